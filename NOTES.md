@@ -1,0 +1,34 @@
+# Notes
+
+## Open questions
+The brief is silent on these. Each says what the app does today.
+
+- **What if the hold turns out to have less than was reported?** A report that would leave an accepted order short is refused, and says which grades are short and by how much. The office chooses whose order to cut, and gives a reason that the buyer sees. The app never cuts an order by itself.
+- **Is a daily report the day's catch, or the total so far?** The total so far. A mistake is mended by entering another report.
+- **Who gets the better grades when there's a choice?** Earlier orders pick first, and take the biggest ticked grade that later orders can spare.
+- **May a buyer back out?** Yes, until the allocation is fixed. They may change an order too, and it keeps its place in the queue.
+- **What does it cost?** The brief has no prices, so the app has none.
+
+## Rules that must always hold
+
+### Who may see and do what
+- A **visitor** sees only the sign-in form. Nobody joins without an invitation from the office.
+- A **buyer** sees each trip, what's in its hold, the daily reports and how much can still be ordered. They place, change and cancel their own orders, and get their own unloading list.
+- A buyer never sees who else has ordered, or anyone else's order or unloading list. The cartons that are left do show how much has been sold in all.
+- The **office** opens trips, lists their species, enters reports, sees every order, fixes the allocation and invites buyers. It doesn't order, and nobody orders in someone else's name.
+- An **admin** is one of the office who also gives out roles.
+
+### Orders
+- An order is accepted exactly when it and all earlier orders can be filled together from the grades that each has ticked.
+- The hold is never oversold: whatever changes, all the orders that stand can be filled together.
+- "You could get N more" is exact. An order for N is accepted, and one for N + 1 isn't.
+- Every order gets exactly its cartons, and only of grades that its buyer ticked. No carton goes to two orders.
+- Another buyer may change which of your ticked grades you get, but never your carton count or your ticks.
+- The office can lower or cancel your order only with a reason that you can read. It can't raise it or change your ticks.
+- A grade never changes its meaning under an order.
+
+### Landing
+- The office fixes the allocation that it was looking at, or none.
+- Nothing shifts after the allocation is fixed: no order, carton count, grade, report or detail of that trip.
+
+## Other rules that a user would notice
