@@ -22,3 +22,16 @@
 .sign-in-again > .row { order: -1 }
 .sign-in-again::backdrop { background: var(--background) }
 fieldset[name=code] { display: contents }
+
+/* Trips */
+:is(.trip-card h2, .trip-header h1) { display: flex; flex-wrap: wrap; align-items: center; gap: 0.25rem 0.75rem }
+.trip-card { display: grid; gap: 1rem; color: inherit; text-decoration: none }
+.trip-card:hover { border-color: var(--primary) }
+
+.trip-header { overflow: hidden; border: 1px solid var(--border); border-radius: calc(var(--radius) * 1.5) }
+.trip-header > .row { padding: 1.5rem; background: var(--deep-sea); color: white }
+.trip-header hgroup p { color: #b5d3e8 }
+.trip-header nav { display: flex; padding-inline: 0.5rem; overflow-x: auto; background: var(--card) }
+.trip-header nav a { padding: 0.75rem clamp(0.5rem, 2vw, 1rem); color: var(--muted-foreground); font-weight: 500; text-decoration: none; white-space: nowrap }
+.trip-header nav a:hover { color: var(--foreground) }
+.trip-header nav a[aria-current] { box-shadow: inset 0 -3px var(--primary); color: var(--foreground) }

@@ -1,6 +1,23 @@
 // Who may see and do what. Queries and mutations get their rows from these functions, and don't
 // test the user themselves. An export that takes `Staff` is only for the office.
+import calls
 import server/backend { User }
 import ./roles { Role }
+import ./state { State, Trip }
 
 pub fn is_office(user: User) -> Bool { user.role >= Role.office.rank() }
+
+// Everyone who has an account may see every trip.
+pub fn trip(db: State, id: Str) -> Trip {
+  db.trips.get(id) else fail calls.not_found("There's no such trip.")
+}
+
+// Returns the trip if it and what belongs to it may still be changed.
+pub fn trip_on_sale(db: State, id: Str) -> Trip {
+  saved = trip(db, id)
+  if saved.fixed_at is not none {
+    fail calls.forbidden("This trip has landed and its allocation is fixed, so nothing can change.")
+  }
+
+  saved
+}

@@ -1,24 +1,57 @@
 // The trawler's trips. Everyone may see them, and the office opens them.
-import calls
+import calls { Edit }
+import time
 import server/backend { Now, Staff, Tx, User }
+import ./access
 import ./calendar
 import ./state { State, Trip }
 
 pub type TripDetails = state.TripDetails
 
-pub data ListedTrip { key id: Text, details: TripDetails }
+pub data ShownTrip { key id: Text, details: TripDetails, fixed_at: Moment?, days_to_go: Int }
+
+fn shown(id: Str, trip: Trip, now: Moment) -> ShownTrip {
+  days_to_go = trip.details.expected_on.day_number() - calendar.today(now).day_number()
+  ShownTrip { id, details: trip.details, fixed_at: trip.fixed_at, days_to_go }
+}
 
 // The newest comes first.
-export query list(_: User, db: State) -> List<ListedTrip> {
-  db.trips.all().reversed().map(row => ListedTrip { id: row.key(), details: row.value().details })
+export query list(_: User, db: State, now: Now) -> List<ShownTrip> {
+  db.trips.all().reversed().map(row => shown(row.key(), row.value(), now))
+}
+
+export query one(_: User, db: State, now: Now, id: Text) -> ShownTrip {
+  shown(id, access.trip(db, id), now)
 }
 
 export mutation open(_: Staff, edit db: State, edit tx: Tx, details: TripDetails) -> Text {
-  if details.expected_on < calendar.today(tx.now) {
-    fail calls.invalid("That day has already passed.", field: "expected_on")
-  }
-
+  check_not_past(details.expected_on, tx.now)
   id = tx.new_id()
   db.trips.insert(id, Trip { details })
   id
+}
+
+export mutation update(
+  _: Staff,
+  edit db: State,
+  edit tx: Tx,
+  id: Text,
+  change: Edit<TripDetails>,
+) -> TripDetails {
+  saved = access.trip_on_sale(db, id)
+  details = change.over(saved.details)
+
+  // A trip that's overdue can still have its port changed.
+  if details.expected_on != saved.details.expected_on {
+    check_not_past(details.expected_on, tx.now)
+  }
+
+  db.trips.put(id, Trip { ..saved, details })
+  details
+}
+
+fn check_not_past(day: time.Date, now: Moment) {
+  if day < calendar.today(now) {
+    fail calls.invalid("That day has already passed.", field: "expected_on")
+  }
 }

@@ -26,7 +26,7 @@ test "the office opens a trip, and a buyer sees it" with test_tabs {
     office.type("Expected landing", "2027-03-12")
     office.click("Open it")
     wait(15s)
-    expect ann.has_text(css(".trip-card"), "Due in Tromsø on Mar 12, 2027")
+    expect ann.has_text(css(".trip-card"), "Due in Tromsø on Mar 12, 2027, in 11 days")
   })
 }
 
@@ -43,5 +43,24 @@ test "a buyer can't open a trip, and a visitor can't see one" {
   play(() => {
     expect joined("ann").send(Server.trips.open(havbris())) fails e and e.kind is :forbidden
     expect anonymous().send(Server.trips.list()) fails e and e.kind is :signed_out
+  })
+}
+
+test "an overdue trip says so, and the office can change its port and then its day" with test_tabs {
+  play(() => {
+    id = signed_in("admin").send(Server.trips.open(havbris(day: 2)))
+    scenarios.wait(72h)
+    tab = signed_in("admin").open_tab("/trips/{id}")
+    tab.click("Edit trip")
+    tab.type("Landing port", "Båtsfjord")
+    tab.click("Save")
+    expect tab.is_visible("Was due in Båtsfjord on Mar 2, 2027, and is still taking orders")
+    tab.click("Edit trip")
+    tab.type("Expected landing", "2027-03-03")
+    tab.click("Save")
+    expect tab.is_visible("That day has already passed.")
+    tab.type("Expected landing", "2027-03-05")
+    tab.click("Save")
+    expect tab.is_visible("Due in Båtsfjord on Mar 5, 2027, tomorrow")
   })
 }

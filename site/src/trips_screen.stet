@@ -1,9 +1,9 @@
 // The first screen, which lists the trips.
 import icons { Icon }
-import locale
-import widgets/dialog
-import ../../src/trips { ListedTrip }
-import ./layout { Field, Shell }
+import ../../src/trips { ShownTrip }
+import ./layout { Shell }
+import ./trip_forms { OpenTripDialog }
+import ./trip_header { TripStatus, landing_text }
 import ../../src/account
 
 view TripsScreen() at "/" in Shell {
@@ -23,32 +23,16 @@ view TripsScreen() at "/" in Shell {
   </header>
   if @all_trips.is_empty() { <p class="empty">"No trip is on sale right now."</p> }
   for trip in @all_trips { <TripCard trip={trip}/> }
-  if @is_opening { <OpenTripDialog on.close={@is_opening = false}/> }
+  if @is_opening {
+    <OpenTripDialog last={@all_trips.first()?.details} on.close={@is_opening = false}/>
+  }
 }
 
-view TripCard(trip: ListedTrip) {
-  <article class="card trip-card">
-    <h2>{trip.details.vessel}</h2>
-    <p>"Due in {trip.details.port} on {locale.date(trip.details.expected_on)}"</p>
-  </article>
-}
-
-view OpenTripDialog(on.close) {
-  <dialog.Dialog aria-label="Open a trip" on.close={on.close()}>
-    <form
-      on.submit={
-        _ = await Server.trips.open(form)
-        on.close()
-      }
-    >
-      <h2>"Open a trip"</h2>
-      <Field label="Vessel" name="vessel" required autofocus/>
-      <Field label="Landing port" name="port" required/>
-      <Field label="Expected landing" name="expected_on" type="date" required/>
-      <footer>
-        <button type="button" on.click={on.close()}>"Cancel"</button>
-        <button class="primary">"Open it"</button>
-      </footer>
-    </form>
-  </dialog.Dialog>
+view TripCard(trip: ShownTrip) {
+  <a class="card trip-card" href="/trips/{trip.id}">
+    <hgroup>
+      <h2>{trip.details.vessel} <TripStatus trip={trip}/></h2>
+      <p>{landing_text(trip)}</p>
+    </hgroup>
+  </a>
 }

@@ -1,0 +1,66 @@
+// The top of each of a trip's screens.
+import icons { Icon }
+import locale
+import ../../src/trips { ShownTrip }
+import ./trip_forms { EditTripDialog }
+
+pub table Section | label: Str {
+  hold            | "Hold"
+}
+
+pub view TripHeader(trip: ShownTrip, section: Section, is_office: Bool) {
+  var is_editing = false
+
+  <title>"{section.label} · {trip.details.vessel}"</title>
+  <div class="trip-header">
+    <div class="row dark">
+      <hgroup>
+        <h1>{trip.details.vessel} <TripStatus trip={trip}/></h1>
+        <p>{landing_text(trip)}</p>
+      </hgroup>
+      if is_office and trip.fixed_at is none {
+        <button class="ghost end" on.click={@is_editing = true}>
+          <Icon name={icons.pencil}/>
+          "Edit trip"
+        </button>
+      }
+    </div>
+    <nav aria-label="This trip">
+      for other in Section.all {
+        <a href={address(trip.id, other)} aria-current={if other == section { "page" }}>
+          {other.label}
+        </a>
+      }
+    </nav>
+  </div>
+  if @is_editing {
+    <EditTripDialog trip={trip} on.close={@is_editing = false}/>
+  }
+}
+
+fn address(trip_id: Str, section: Section) -> Href {
+  if section is :hold { "/trips/{trip_id}" } else { "/trips/{trip_id}/{section.name}" }
+}
+
+pub view TripStatus(trip: ShownTrip) {
+  if trip.fixed_at is none {
+    <span class="badge success">"At sea"</span>
+  } else {
+    <span class="badge">"Landed"</span>
+  }
+}
+
+pub fn landing_text(trip: ShownTrip) -> Text {
+  port = trip.details.port
+  if trip.fixed_at is some(moment) {
+    return "Landed in {port}. The allocation was fixed on {locale.date_time(moment)}"
+  }
+
+  day = locale.date(trip.details.expected_on)
+  match trip.days_to_go {
+    0 => "Due in {port} on {day}, today"
+    1 => "Due in {port} on {day}, tomorrow"
+    days if days > 1 => "Due in {port} on {day}, in {days} days"
+    else => "Was due in {port} on {day}, and is still taking orders"
+  }
+}
