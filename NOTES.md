@@ -32,3 +32,7 @@ The brief is silent on these. Each says what the app does today.
 - Nothing shifts after the allocation is fixed: no order, carton count, grade, report or detail of that trip.
 
 ## Other rules that a user would notice
+- "Today" is the day in Norway. A trip's expected landing can't be set to a day that has passed, and passing it doesn't stop orders. Only fixing the allocation does.
+- A new trip starts with the last trip's species, and an empty hold.
+- A species has 1 to 8 grades, which can't be changed. It can be removed while it has no cartons and has never been ordered.
+- A report can't be dated in the future, or before the latest one. Buyers see the reports and the crew's remarks too.

@@ -35,3 +35,19 @@ fieldset[name=code] { display: contents }
 .trip-header nav a { padding: 0.75rem clamp(0.5rem, 2vw, 1rem); color: var(--muted-foreground); font-weight: 500; text-decoration: none; white-space: nowrap }
 .trip-header nav a:hover { color: var(--foreground) }
 .trip-header nav a[aria-current] { box-shadow: inset 0 -3px var(--primary); color: var(--foreground) }
+
+/* The hold */
+.lots { display: grid; grid-template-columns: repeat(auto-fill, minmax(min(26rem, 100%), 1fr)); gap: 1.25rem }
+.lots:empty { display: none }
+.lot { display: grid; align-content: start; gap: 1rem }
+.lot > header { flex-wrap: nowrap; align-items: start }
+
+/* The daily report */
+.tallies { display: grid; grid-template-columns: repeat(auto-fill, minmax(min(19rem, 100%), 1fr)); gap: 1rem }
+.tally { display: grid; align-content: start; gap: 0.6rem }
+.count-field { display: grid; grid-template-columns: 1fr auto 6rem; align-items: center; gap: 0 0.75rem }
+.count-field > span { display: grid; line-height: 1.25 }
+.count-field > :is(input, output) { font-variant-numeric: tabular-nums; text-align: end }
+.count-field > :nth-child(n + 4) { grid-column: 1 / -1 }
+.report-details { display: flex; flex-wrap: wrap; gap: 1rem }
+.report-details > :last-child { flex: 1 1 18rem }

@@ -3,7 +3,7 @@
 import calls
 import server/backend { User }
 import ./roles { Role }
-import ./state { State, Trip }
+import ./state { Lot, Report, State, Trip }
 
 pub fn is_office(user: User) -> Bool { user.role >= Role.office.rank() }
 
@@ -20,4 +20,21 @@ pub fn trip_on_sale(db: State, id: Str) -> Trip {
   }
 
   saved
+}
+
+// A trip's lots and their ids, in the order that they were added.
+pub fn lots(db: State, trip_id: Str) -> List<(Text, Lot)> {
+  _ = trip(db, trip_id)
+  db.lots.all().under(trip_id).map(row => (row.key().1, row.value()))
+}
+
+pub fn lot_on_sale(db: State, trip_id: Str, lot_id: Str) -> Lot {
+  _ = trip_on_sale(db, trip_id)
+  db.lots.get((trip_id, lot_id)) else fail calls.not_found("That species isn't on this trip.")
+}
+
+// A trip's reports and their ids, in the order that they were entered.
+pub fn reports(db: State, trip_id: Str) -> List<(Text, Report)> {
+  _ = trip(db, trip_id)
+  db.reports.all().under(trip_id).map(row => (row.key().1, row.value()))
 }

@@ -2,8 +2,11 @@ import server/access_test { Customer }
 import server/scenarios { anonymous }
 import server/two_worlds
 import ./account { joined, signed_in }
+import ./hold { open_sale }
 import ./main { play }
 import ./people { invited }
+import ./reports { report }
+import ./trips { havbris }
 
 // This fails if a user can see or change what's another's, or use what's only for staff. It finds
 // each export by itself. What every user is meant to see is listed as shared.
@@ -12,6 +15,8 @@ test "each route keeps users apart" with scenarios {
   access_test.run(play, set_up_users, [
     :shared("/_calls/account/join"),
     :shared("/_calls/reset/*"),
+    :shared("/_calls/hold/lots"),
+    :shared("/_calls/reports/list"),
     :shared("/_calls/trips/list"),
     :shared("/_calls/trips/one"),
   ])
@@ -32,6 +37,11 @@ test "only staff can tell what a member's email address is" with scenarios {
   })
 }
 
+const only_for_the_office: List<Text> = [
+  "/_calls/people/*", "/_calls/trips/open", "/_calls/trips/update", "/_calls/hold/add_species",
+  "/_calls/hold/remove_species", "/_calls/reports/blank", "/_calls/reports/enter",
+]
+
 // List what a lower role may use after `except`, so that a route that's added later is refused too.
 const only_for_admins = """
   /_calls/people/* except /_calls/people/list /_calls/people/invite /_calls/people/withdraw
@@ -45,10 +55,19 @@ fn set_up_users(name: Str) -> Customer {
   expect signed_out.post("/_calls/sign_out", "").status() == 204
   ((clerk, _), (leaver, leaver_id)) =
     (invited("clerk-{name}", :office), invited("left-{name}", :office))
+  sale = open_sale()
+  report(sale, [50, 50, 50])
+
+  // A trip starts with the last one's species, so this lets the next customer's start with none.
+  spare_trip = admin.send(Server.trips.open(havbris()))
+  for lot in admin.send(Server.hold.lots(spare_trip)) {
+    admin.send(Server.hold.remove_species(spare_trip, lot.id))
+  }
+
   Customer {
     people: [user],
     staff: [copy admin, copy clerk],  // They may see every user's data.
-    staff_only: ["/_calls/people/*", "/_calls/trips/open", "/_calls/trips/update"],
+    staff_only: only_for_the_office,
     refused: [(signed_out, "/_calls/account/my_name"), (clerk, only_for_admins)],
     leavers: [(leaver, admin.new_call(Server.people.set_disabled(leaver_id, true)))],
   }

@@ -6,6 +6,7 @@
 fn is_allowed(user_id: Str, role: Int = 0, make_edit: fn(edit State)) -> Bool {
   var before = State {}
   before.trips.insert("trip", sample_trip())
+  before.lots.insert(("trip", "cod"), cod(["Large", "Small"]))
   var after = copy before, tx = saved_state.fake_tx(user_id, Moment.epoch(), role)
   make_edit(edit after)
   saved_state.run_rules(before, after, edit tx)
@@ -23,8 +24,21 @@ fn sample_trip() -> Trip {
   Trip { details: TripDetails { vessel: "Havbris", port: "Tromsø", expected_on } }
 }
 
-test "only the office can change a trip" {
+fn cod(grades: List<GradeName>) -> Lot {
+  Lot {
+    species: Species { name: "Cod", carton_kg: 25.0, grades },
+    frozen: [10, 10, 0, 0, 0, 0, 0, 0],
+  }
+}
+
+test "only the office can change a trip or its hold" {
   expect is_allowed("kari", Role.office.rank(), db => db.trips.put("another", sample_trip()))
   expect not is_allowed("ann", db => db.trips.put("another", sample_trip()))
   expect not is_allowed("ann", db => db.trips.remove("trip"))
+  expect not is_allowed("ann", db => db.lots.put(("trip", "more"), cod(["Any"])))
+}
+
+test "a grade never changes its meaning" {
+  swapped = cod(["Small", "Large"])
+  expect not is_allowed("kari", Role.office.rank(), db => db.lots.put(("trip", "cod"), swapped))
 }

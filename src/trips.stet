@@ -4,7 +4,7 @@ import time
 import server/backend { Now, Staff, Tx, User }
 import ./access
 import ./calendar
-import ./state { State, Trip }
+import ./state { Lot, State, Trip }
 
 pub type TripDetails = state.TripDetails
 
@@ -24,9 +24,16 @@ export query one(_: User, db: State, now: Now, id: Text) -> ShownTrip {
   shown(id, access.trip(db, id), now)
 }
 
+// The new trip starts with the last one's species, and an empty hold.
 export mutation open(_: Staff, edit db: State, edit tx: Tx, details: TripDetails) -> Text {
   check_not_past(details.expected_on, tx.now)
   id = tx.new_id()
+  if db.trips.all().keys().last() is some(last_id) {
+    for (_, lot) in access.lots(db, last_id) {
+      db.lots.insert((id, tx.new_id()), Lot { species: lot.species })
+    }
+  }
+
   db.trips.insert(id, Trip { details })
   id
 }

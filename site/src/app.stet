@@ -6,6 +6,8 @@ import ./layout { Doorway }
 import ./account_screen
 import ./hold_screen
 import ./people_screen
+import ./report_form
+import ./reports_screen
 import ./reset_screens
 import ./sign_in { SignInForm }
 import ./trips_screen

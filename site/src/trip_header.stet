@@ -6,6 +6,7 @@ import ./trip_forms { EditTripDialog }
 
 pub table Section | label: Str {
   hold            | "Hold"
+  reports         | "Reports"
 }
 
 pub view TripHeader(trip: ShownTrip, section: Section, is_office: Bool) {
@@ -19,10 +20,14 @@ pub view TripHeader(trip: ShownTrip, section: Section, is_office: Bool) {
         <p>{landing_text(trip)}</p>
       </hgroup>
       if is_office and trip.fixed_at is none {
-        <button class="ghost end" on.click={@is_editing = true}>
-          <Icon name={icons.pencil}/>
-          "Edit trip"
-        </button>
+        <div class="row end">
+          <button class="ghost" on.click={@is_editing = true}>
+            <Icon name={icons.pencil}/>"Edit trip"
+          </button>
+          <a class="button" href="/trips/{trip.id}/reports/new">
+            <Icon name={icons.radio}/>"Enter a report"
+          </a>
+        </div>
       }
     </div>
     <nav aria-label="This trip">

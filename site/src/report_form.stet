@@ -1,0 +1,71 @@
+// The screen where the office enters the crew's daily report.
+import editing { Draft }
+import locale
+import router
+import widgets/toasts
+import ../../src/hold { ShownGrade }
+import ../../src/reports { Count }
+import ../../src/trips
+import ./layout { Field, Shell }
+import ./trip_header { TripHeader }
+import ./wording { signed }
+
+view ReportForm(id: Text) at "/trips/{id}/reports/new" in Shell {
+  live trip = await Server.trips.one(id)
+  live lots = await Server.hold.lots(id)
+  live blank = await Server.reports.blank(id)
+  var draft = Draft.of(@blank.tally)
+
+  <TripHeader trip={@trip} section={:reports} is_office/>
+  <hgroup>
+    <h2>"Enter a daily report"</h2>
+    <p>"Give the cartons frozen so far on this trip, and not just the day's."</p>
+  </hgroup>
+  <form
+    edits={edit @draft}
+    key={id}
+    on.submit={
+      await Server.reports.enter(id, form)
+      toasts.show("The report is in.", kind: :success)
+      router.push("/trips/{id}")
+    }
+  >
+    <div class="tallies">
+      for i, tally in @draft.lots {
+        lot = @lots.first_where(it => it.id == tally.id.value()) else continue
+        <div class="card tally" role="group" aria-label={lot.name}>
+          <h3>{lot.name}</h3>
+          for j, grade in lot.grades key j {
+            <CountField
+              species={lot.name}
+              grade={grade}
+              count={edit @draft.lots[i].grades[j].cartons}
+            />
+          }
+        </div>
+      }
+    </div>
+    <div class="report-details">
+      <Field label="Day of the report" name="day" type="date" value="{@blank.today}" required/>
+      <Field label="Word from the bridge, which buyers see too" name="note" autocomplete="off"/>
+    </div>
+    <footer>
+      <button type="button" on.click={router.push("/trips/{id}/reports")}>"Cancel"</button>
+      <button class="primary">"Save the report"</button>
+    </footer>
+  </form>
+}
+
+// The difference is shown as it's typed, since a day's catch that's typed as the total looks like a
+// large loss.
+view CountField(species: Str, grade: ShownGrade, edit count: Draft<Count>) {
+  live added = (@count.value() else grade.frozen) - grade.frozen
+
+  <div class="count-field">
+    <span>{grade.name} <small class="muted">"was {locale.number(grade.frozen)}"</small></span>
+    <output class={if @added < 0 { "danger" } else { "success" }}>
+      if @added != 0 { {signed(@added)} }
+    </output>
+    <input aria-label="{species} {grade.name}" inputmode="numeric" value={edit @count} required/>
+  </div>
+}

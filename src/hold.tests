@@ -1,0 +1,66 @@
+import test_tabs { css }
+import server/scenarios { TestClient }
+import ./account { joined, signed_in }
+import ./main { play }
+import ./trips { havbris }
+
+with scenarios
+
+// A trip that has cod in three grades, and the office that opened it.
+pub type Sale { pub office: TestClient, pub trip: Text, pub cod: Text }
+
+pub fn open_sale() -> Sale {
+  office = signed_in("admin")
+  trip = office.send(Server.trips.open(havbris()))
+  cod = office.send(Server.hold.add_species(trip, "Cod", 25.0, "Large\nMedium\nSmall"))
+  Sale { office, trip, cod }
+}
+
+pub fn Sale.lots(self) -> List<ShownLot> { @office.send(Server.hold.lots(@trip)) }
+
+test "the office adds a usual species with grades of its own, and removes another" with test_tabs {
+  play(() => {
+    sale = open_sale()
+    tab = sale.office.open_tab("/trips/{sale.trip}")
+    tab.click("Add a species")
+    tab.click("Haddock")
+    tab.type("Kilos in a carton", "22.5")
+    tab.type("Size grades", " 1+ kg \n\nUnder 1 kg\n")
+    tab.click("Add it")
+    tab.click("Remove Cod")
+    expect tab.texts(css(".lot h2")) == ["Haddock"]
+    expect tab.texts(css(".grade-name")) == ["1+ kg", "Under 1 kg"]
+    expect tab.has_text(css(".lot"), "in cartons of 22.5 kg")
+  })
+}
+
+test "a species that makes no sense is refused, with the reason" {
+  play(() => {
+    sale = open_sale()
+    for (name, grades, reason) in [
+      ("COD", "Big", "This trip already has COD."),
+      ("Ling", " \n", "Enter at least one grade."),
+      ("Ling", "Big\nbig", "That has a grade twice."),
+      ("Ling", "1\n2\n3\n4\n5\n6\n7\n8\n9", "A species can have up to 8 grades."),
+      ("Ling", "The very biggest of them all", "Keep each grade to 24 characters."),
+    ] {
+      adding = Server.hold.add_species(sale.trip, name, 25.0, grades)
+      expect sale.office.send(adding) fails e and e.message == reason
+    }
+
+    _ = sale.office.send(Server.hold.add_species(sale.trip, "Ling", 25.0, "1\n2\n3\n4\n5\n6\n7\n8"))
+    expect sale.lots().map(lot => lot.grades.size) == [3, 8]
+  })
+}
+
+test "a buyer can't add or remove a species" with test_tabs {
+  play(() => {
+    (sale, ann) = (open_sale(), joined("ann"))
+    tab = ann.open_tab("/trips/{sale.trip}")
+    expect not tab.is_visible("Add a species") and not tab.is_visible("Remove Cod")
+    expect ann.send(Server.hold.add_species(sale.trip, "Ling", 25.0, "Big")) fails e
+      and e.kind is :forbidden
+    expect ann.send(Server.hold.remove_species(sale.trip, sale.cod)) fails e
+      and e.kind is :forbidden
+  })
+}
