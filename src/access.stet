@@ -2,6 +2,8 @@
 // test the user themselves. An export that takes `Staff` is only for the office.
 import calls
 import server/backend { User }
+import server/private_rows { Private }
+import ./order { Order }
 import ./roles { Role }
 import ./state { Lot, Report, State, Trip }
 
@@ -37,4 +39,31 @@ pub fn lot_on_sale(db: State, trip_id: Str, lot_id: Str) -> Lot {
 pub fn reports(db: State, trip_id: Str) -> List<(Text, Report)> {
   _ = trip(db, trip_id)
   db.reports.all().under(trip_id).map(row => (row.key().1, row.value()))
+}
+
+// ## Orders
+
+pub fn check_is_buyer(user: User) {
+  if is_office(user) { fail calls.forbidden("Only a buyer can do that.") }
+}
+
+// Returns none if it's another buyer's. Nothing else shows what's in an order to a user.
+pub fn read_order(user: User, row: Private<Order>) -> read Order? {
+  from row
+  claim if result is not none { row.owner == user.id or user.role >= Role.office.rank() }
+
+  row.read(private_rows.read_as(if is_office(user) { row.owner } else { user.id }))
+}
+
+// `position` is its place among all of its lot's orders.
+pub data VisibleOrder { id: Text, position: Int, buyer_id: Text, order: Order }
+
+pub fn orders(db: State, user: User, trip_id: Str, lot_id: Str) -> List<VisibleOrder> {
+  var visible = List<VisibleOrder>()
+  for position, (key, row) in db.orders.all().under((trip_id, lot_id)).to_list() {
+    order = read_order(user, row) else continue
+    visible.push(VisibleOrder { id: key.2, position, buyer_id: row.owner, order })
+  }
+
+  visible
 }

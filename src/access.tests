@@ -4,6 +4,7 @@ import server/two_worlds
 import ./account { joined, signed_in }
 import ./hold { open_sale }
 import ./main { play }
+import ./orders { Terms, ordering, stocked_sale }
 import ./people { invited }
 import ./reports { report }
 import ./trips { havbris }
@@ -19,6 +20,10 @@ test "each route keeps users apart" with scenarios {
     :shared("/_calls/reports/list"),
     :shared("/_calls/trips/list"),
     :shared("/_calls/trips/one"),
+
+    // Every buyer orders from the same trips and lots.
+    :shared_input("/_calls/orders/*", "trip_id"),
+    :shared_input("/_calls/orders/*", "lot_id"),
   ])
 }
 
@@ -33,6 +38,24 @@ test "only staff can tell what a member's email address is" with scenarios {
       outsiders: [bo, anonymous()],
       () => admin.post_call(Server.people.invite("Ann", "ann@example.com", :buyer)),
       () => admin.post_call(Server.people.invite("Ann", "amy@example.com", :buyer)),
+    )
+  })
+}
+
+test "a buyer can't tell who else has ordered, or under what reference" with scenarios {
+  set_time_limit(5m)
+  two_worlds.run(play, worlds => {
+    (sale, ann, bo, cy) = (stocked_sale(), joined("ann"), joined("bo"), joined("cy"))
+    _ = bo.send(ordering(sale, 90, [0, 1]))
+    terms = Terms { cartons: 50, grades: [0], reference: "For Porto" }
+    _ = worlds.secretly_either(
+      owner: sale.office,
+      outsiders: [bo, anonymous()],
+      () => ann.post_call(Server.orders.place(sale.trip, sale.cod, terms)),
+      () => cy.post_call(Server.orders.place(sale.trip, sale.cod, Terms {
+        ..terms,
+        reference: "For Hull",
+      })),
     )
   })
 }
@@ -57,6 +80,8 @@ fn set_up_users(name: Str) -> Customer {
     (invited("clerk-{name}", :office), invited("left-{name}", :office))
   sale = open_sale()
   report(sale, [50, 50, 50])
+  terms = Terms { cartons: 10, grades: [0, 1], reference: "For {name}" }
+  _ = user.send(Server.orders.place(sale.trip, sale.cod, terms))
 
   // A trip starts with the last one's species, so this lets the next customer's start with none.
   spare_trip = admin.send(Server.trips.open(havbris()))

@@ -2,11 +2,13 @@
 import calls
 import unicode
 import server/backend { Staff, Tx, User }
-import ../share/grades { max_grades }
+import ../share/grades { GradeSet, max_grades }
 import ./access
+import ./book { Book }
 import ./state { CartonWeight, GradeName, Kilos, Lot, Name, Species, State }
 
-pub data ShownGrade { name: Text, frozen: Int }
+// `unsold` are the cartons that no order has been given, as things stand.
+pub data ShownGrade { name: Text, frozen: Int, unsold: Int }
 
 pub data ShownLot {
   key id: Text,
@@ -14,24 +16,30 @@ pub data ShownLot {
   carton_kg: Kilos,
   grades: List<ShownGrade>,
   is_unused: Bool,
+
+  // How many more could be ordered from each set of its grades, by that set's number. The page can
+  // then answer as soon as a box is ticked.
+  room: List<Int>,
 }
 
 export query lots(_: User, db: State, trip_id: Text) -> List<ShownLot> {
-  access.lots(db, trip_id).map(((id, lot)) => shown(id, lot))
+  access.lots(db, trip_id).map(((id, lot)) => shown(db, trip_id, id, lot))
 }
 
-fn shown(id: Str, lot: Lot) -> ShownLot {
-  var grades = List<ShownGrade>()
-  for grade, name in lot.species.grades {
-    grades.push(ShownGrade { name, frozen: lot.frozen[grade] })
-  }
-
+fn shown(db: State, trip_id: Str, id: Str, lot: Lot) -> ShownLot {
+  Species { name, carton_kg, grades: names } = lot.species
+  book = Book(lot.frozen, db.bookings(trip_id, id))
   ShownLot {
     id,
-    name: lot.species.name,
-    carton_kg: lot.species.carton_kg,
-    grades,
-    is_unused: lot.is_empty(),
+    name,
+    carton_kg,
+    grades: List.filled_by(names.size, grade => ShownGrade {
+      name: names[grade],
+      frozen: lot.frozen[grade],
+      unsold: book.unsold(grade),
+    }),
+    is_unused: is_unused(db, trip_id, id, lot),
+    room: List.filled_by(1 << names.size, number => book.room_for(GradeSet.numbered(number))),
   }
 }
 
@@ -80,9 +88,15 @@ fn is_same_name(a: Str, b: Str) -> Bool { unicode.name_key(a) == unicode.name_ke
 
 export mutation remove_species(_: Staff, edit db: State, trip_id: Text, lot_id: Text) {
   lot = access.lot_on_sale(db, trip_id, lot_id)
-  if not lot.is_empty() {
-    fail calls.invalid("{lot.species.name} is in the hold now, so it has to stay on the list.")
+  if not is_unused(db, trip_id, lot_id, lot) {
+    fail calls.invalid(
+      "{lot.species.name} has been frozen or ordered, so it has to stay on the list."
+    )
   }
 
   db.lots.remove((trip_id, lot_id))
+}
+
+fn is_unused(db: State, trip_id: Str, lot_id: Str, lot: Lot) -> Bool {
+  lot.frozen.all(cartons => cartons == 0) and db.bookings(trip_id, lot_id).is_empty()
 }

@@ -5,6 +5,7 @@ import server/backend { Now, Staff, Tx, User }
 import ./access
 import ./account
 import ./calendar
+import ./spares { Spares, total_in }
 import ./state { Lot, Remark, Report, ReportLine, State }
 
 pub type Count = Int where 0 <= it <= 999_999, "Enter a whole number from 0 to 999,999."
@@ -117,6 +118,22 @@ fn recount(edit db: State, trip_id: Str, counted: LotTally) -> List<ReportLine> 
     lot.frozen[grade] = cartons
   }
 
-  db.lots.put((trip_id, counted.id), lot)
+  db.lots.put((trip_id, counted.id), copy lot)
+  if not db.can_fill_orders(trip_id, counted.id) {
+    fail shortfall(lot, db.spares(trip_id, counted.id))
+  }
+
   changes
+}
+
+// Says which orders the office has to choose among.
+fn shortfall(lot: Lot, spares: Spares) -> calls.CallError {
+  short = spares.shortage() else panic("the orders can't be filled")
+  (missing, frozen) = (-spares.of(short), total_in(lot.frozen, short))
+  names = short.to_list().map(grade => Text(lot.species.grades[grade])).join(" or ")
+  calls.invalid(
+    "That would leave {lot.species.name} {missing.with_noun("carton", "cartons")} short. "
+      + "Orders that accept only {names} need {(frozen + missing).with_commas()}, and there would be {frozen.with_commas()}. "
+      + "Check the figures, or cut those orders first."
+  )
 }

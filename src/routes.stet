@@ -4,6 +4,7 @@ import server/http
 import ./account
 import ./account_mail
 import ./hold
+import ./orders
 import ./people
 import ./reports
 import ./reset
@@ -21,6 +22,7 @@ pub fn config() -> http.Config {
 pub fn add(edit router: backend.Router) {
   account.add_routes(edit router)
   hold.add_routes(edit router)
+  orders.add_routes(edit router)
   people.add_routes(edit router)
   reports.add_routes(edit router)
   reset.add_routes(edit router)

@@ -93,7 +93,16 @@ pub fn Spares.bottleneck(self, grades: GradeSet) -> GradeSet {
 // The largest order for these grades that could be added.
 pub fn Spares.room_for(self, grades: GradeSet) -> Int { @of(@bottleneck(grades)) }
 
-pub proof fn room_is_exact(spares: Spares, frozen: ByGrade, demands: [Demand], new: Demand) {
-  require spares.are_of(frozen, demands) and can_fill(frozen, demands)
-  claim can_fill(frozen, demands + [new]) == (new.cartons <= spares.room_for(new.grades))
+// The set that's furthest from filling its orders, if any is short.
+pub fn Spares.shortage(self) -> GradeSet? {
+  claim (result is none) == every set: GradeSet { @of(set) >= 0 }
+
+  tightest = @bottleneck(GradeSet { bits: 0 })
+  if @of(tightest) < 0 { tightest } else { none }
+}
+
+pub fn can_be_filled(frozen: ByGrade, demands: [Demand]) -> Bool {
+  claim result == can_fill(frozen, demands)
+
+  Spares(frozen, demands).shortage() is none
 }

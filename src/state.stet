@@ -1,12 +1,16 @@
-// What the server saves, and the rules that it follows. Rows are held in memory, and each change is
-// synced to a log on disk before the reply is sent.
+// What the server saves. Rows are held in memory, and each change is synced to a log on disk before
+// the reply is sent.
+part rules
+
 import time
 import server/members
+import server/private_rows { Private }
 import server/saved_state
 import server/store
 import ../share/grades { max_grades }
+import ./order { Booking, Order }
 import ./roles { Role }
-import ./spares { ByGrade }
+import ./spares { ByGrade, Demand, Spares, can_be_filled, can_fill }
 
 // A form shows the message that follows each `where`.
 pub type UserName = Text
@@ -31,8 +35,6 @@ pub data Species { name: Name, carton_kg: CartonWeight, grades: List<GradeName> 
 // All of one species on one trip. `frozen` is what the latest report gave.
 pub data Lot { species: Species, frozen: ByGrade = [0; max_grades] }
 
-pub fn Lot.is_empty(self) -> Bool { @frozen.all(cartons => cartons == 0) }
-
 pub type Remark = Text where it.char_count() <= 300, "Keep that to 300 characters."
 
 // `added` is below zero for a correction.
@@ -53,6 +55,10 @@ pub type State {
   pub trips: store.Table<Text, Trip> = store.Table(),  // by id, so the oldest comes first
   pub lots: store.Table<(Text, Text), Lot> = store.Table(),  // by trip and id
   pub reports: store.Table<(Text, Text), Report> = store.Table(),  // by trip and id
+
+  // By trip, lot and id, so a lot's orders are in the order that they were placed. Each is owned by
+  // its buyer.
+  pub orders: store.Table<(Text, Text, Text), Private<Order>> = store.Table(),
 }
 
 pub State is store.Tables
@@ -70,34 +76,32 @@ pub const store_options: saved_state.Options = saved_state.Options {
   },
 }
 
-pub State is saved_state.Stored {
-  keeps_members = true
-  keeps_jobs = true
-  staff_role = Role.office.rank()  // The lowest rank for an export that takes `Staff`.
+// ## What anyone may know of a lot's orders
 
-  // This runs after every change, whichever mutation, job or sign-up made it. If a rule is broken,
-  // nothing is saved.
-  fn rules(before: State, after: State, edit tx: saved_state.Tx) {
-    State { names, trips, lots, reports } = after
+// The earliest comes first.
+pub fn State.bookings(self, trip_id: Str, lot_id: Str) -> List<Booking> {
+  @orders.all().under((trip_id, lot_id)).values().map(row => inside(row).booking)
+}
 
-    only_own_name = names.all_changes(before.names, (member_id, _, _) => member_id == tx.user_id)
-    tx.guard_rule(
-      "only staff can set someone else's name",
-      only_own_name or tx.role >= Role.office.rank(),
-    )
+fn State.demands(self, trip_id: Str, lot_id: Str) -> List<Demand> {
+  @bookings(trip_id, lot_id).map(booking => booking.demand())
+}
 
-    is_office = tx.role >= Role.office.rank()
-    only_office = trips.all_changes(before.trips, (_, _, _) => is_office)
-      and lots.all_changes(before.lots, (_, _, _) => is_office)
-      and reports.all_changes(before.reports, (_, _, _) => is_office)
-    kept_only_office = tx.keeps_rule("only the office can change a trip or its hold", only_office)
-    proved require kept_only_office
+fn State.frozen(self, trip_id: Str, lot_id: Str) -> ByGrade {
+  @lots.get((trip_id, lot_id))?.frozen else [0; max_grades]
+}
 
-    same_grades = lots.all_changes(before.lots, (_, old_lot, new_lot) => {
-      old_lot is none or new_lot is none or old_lot?.species == new_lot?.species
-    })
+pub fn State.spares(self, trip_id: Str, lot_id: Str) -> Spares {
+  Spares(@frozen(trip_id, lot_id), @demands(trip_id, lot_id))
+}
 
-    kept_same_grades = tx.keeps_rule("a grade never changes its meaning", same_grades)
-    proved require kept_same_grades
-  }
+pub fn State.can_fill_orders(self, trip_id: Str, lot_id: Str) -> Bool {
+  claim result == can_fill(@frozen(trip_id, lot_id), @demands(trip_id, lot_id))
+
+  can_be_filled(@frozen(trip_id, lot_id), @demands(trip_id, lot_id))
+}
+
+// This opens anyone's order, so it has to stay private to this module.
+fn inside(row: Private<Order>) -> Order {
+  row.read(private_rows.read_as(row.owner)) else panic("an owner can read their row")
 }

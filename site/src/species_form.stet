@@ -25,6 +25,7 @@ pub view AddSpeciesDialog(trip_id: Text, on.close) {
         </button>
       }
     </div>
+    // allow(unchecked-edit): it adds a species, and the fields only start from a suggestion.
     <form
       key={@usual?.name else ""}
       on.submit={

@@ -8,6 +8,7 @@ import ./layout { Field }
 // `last` is the newest trip's details, since the vessel and the port seldom change.
 pub view OpenTripDialog(last: TripDetails?, on.close) {
   <dialog.Dialog aria-label="Open a trip" on.close={on.close()}>
+    // allow(unchecked-edit): it adds a trip, and the last one's details are only a suggestion.
     <form
       on.submit={
         id = await Server.trips.open(form)

@@ -1,0 +1,38 @@
+// Where the sale of one lot stands. Nothing here says who has ordered, so anyone may be shown it.
+import ../share/grades { GradeSet }
+import ./allocation { allocate, given, is_allocation }
+import ./order { Booking }
+import ./spares { ByGrade, Demand, Spares, can_be_filled, can_fill }
+
+// `shares` are the orders' cartons, in the order that they were placed.
+pub type Book {
+  frozen: ByGrade,
+  demands: List<Demand>,
+  spares: Spares,
+  pub readonly shares: List<ByGrade>,
+}
+  claim @spares.are_of(@frozen, @demands) and can_fill(@frozen, @demands)
+
+pub fn Book.new(frozen: ByGrade, bookings: [Booking]) -> Book {
+  claim is_allocation(result.shares, frozen, bookings.map(booking => booking.demand()))
+
+  demands = bookings.map(booking => booking.demand())
+  if not can_be_filled(frozen, demands) { panic("the rules never let a lot be oversold") }
+  Book { frozen, demands, spares: Spares(frozen, demands), shares: allocate(frozen, demands) }
+}
+
+// How many more cartons someone who accepts these grades could get.
+pub fn Book.room_for(self, grades: GradeSet) -> Int {
+  claim every cartons: Size {
+    can_fill(@frozen, @demands + [Demand { cartons, grades }]) == (cartons <= result)
+  }
+
+  @spares.room_for(grades)
+}
+
+// The cartons of a grade that no order has been given.
+pub fn Book.unsold(self, grade: grades.Grade) -> Int {
+  claim result == @frozen[grade] - given(@shares, grade)
+
+  @frozen[grade] - @shares.sum(share => share[grade])
+}

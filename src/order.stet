@@ -1,0 +1,20 @@
+// An order, as it's saved.
+import ../share/grades { GradeSet }
+import ./spares { Demand }
+
+pub type Cartons = Int where 1 <= it <= 999_999, "Enter a whole number from 1 to 999,999."
+pub type Reference = Text where it.char_count() <= 40, "Keep the reference to 40 characters."
+
+pub type Status = open | cancelled
+
+// The part of an order that other people's depend on. It doesn't say whose it is.
+pub data Booking { cartons: Cartons, grades: GradeSet, status: Status = :open }
+
+pub fn Booking.demand(self) -> Demand {
+  claim result.grades == @grades
+  claim result.cartons == if @status is :cancelled { 0 } else { @cartons }
+
+  Demand { cartons: if @status is :cancelled { 0 } else { @cartons }, grades: @grades }
+}
+
+pub data Order { booking: Booking, reference: Reference, placed_at: Moment }

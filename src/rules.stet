@@ -1,0 +1,65 @@
+// The rules that every change has to follow, whichever mutation makes it. If one is broken, nothing
+// is saved. `stet prove` shows that no mutation can break those that say `proved require`.
+part of state
+
+pub State is saved_state.Stored {
+  keeps_members = true
+  keeps_jobs = true
+  staff_role = Role.office.rank()  // The lowest rank for an export that takes `Staff`.
+
+  fn rules(before: State, after: State, edit tx: saved_state.Tx) {
+    State { names, trips, lots, reports, orders } = after
+    is_office = tx.role >= Role.office.rank()
+
+    only_own_name = names.all_changes(before.names, (member_id, _, _) => member_id == tx.user_id)
+    tx.guard_rule("only the office can set someone else's name", only_own_name or is_office)
+
+    only_office = trips.all_changes(before.trips, (_, _, _) => is_office)
+      and lots.all_changes(before.lots, (_, _, _) => is_office)
+      and reports.all_changes(before.reports, (_, _, _) => is_office)
+    kept_only_office = tx.keeps_rule("only the office can change a trip or its hold", only_office)
+    proved require kept_only_office
+
+    same_grades = lots.all_changes(before.lots, (_, old_lot, new_lot) => {
+      old_lot is none or new_lot is none or old_lot?.species == new_lot?.species
+    })
+
+    kept_same_grades = tx.keeps_rule("a grade never changes its meaning", same_grades)
+    proved require kept_same_grades
+
+    own_name = orders.all_new_values(
+      before.orders,
+      row => row.owner,
+      buyer_id => buyer_id == tx.user_id and not is_office,
+    )
+    kept_own_name = tx.keeps_rule("only a buyer can order, and only in their own name", own_name)
+    proved require kept_own_name
+
+    own_orders = orders.all_changes(before.orders, (_, old_row, new_row) => {
+      was = old_row else return true
+      new_row is not none and was.owner == tx.user_id
+    })
+
+    kept_own_orders = tx.keeps_rule("no buyer can change another's order", own_orders)
+    proved require kept_own_orders
+  }
+
+  // A release also tests these on the rows that it starts with.
+  fn invariants(before: State, after: State, edit checks: saved_state.Checks) {
+    State { lots, orders, .. } = after
+
+    // A lot can be oversold by taking an order, or by lowering or removing what's in it.
+    orders_fit = orders.all_changes(before.orders, ((trip_id, lot_id, _), old_row, new_row) => {
+      demand_in(old_row) == demand_in(new_row) or after.can_fill_orders(trip_id, lot_id)
+    })
+
+    lots_suffice = lots.all_changes(before.lots, ((trip_id, lot_id), old_lot, _) => {
+      old_lot is none or after.can_fill_orders(trip_id, lot_id)
+    })
+
+    kept_filled = checks.keeps_rule("the hold is never oversold", orders_fit and lots_suffice)
+    proved require kept_filled
+  }
+}
+
+fn demand_in(row: Private<Order>?) -> Demand? { inside(try row).booking.demand() }
