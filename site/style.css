@@ -3,7 +3,13 @@
 /* The blue of the Barents Sea. The build works out the page's other colors from it. */
 @palette { color: #0b5c8a; gray: cool }
 
-:root { --deep-sea: linear-gradient(160deg, #0d3b5c, #071f33) }
+:root {
+  --deep-sea: linear-gradient(160deg, #0d3b5c, #071f33);
+  --ice: light-dark(#1b86c2, #4db2ea);
+  --frost: light-dark(#dff0fa, #14364d);
+  --slate: light-dark(#c9d3db, #3d4954);
+  --buoy: #f07a1f;
+}
 
 .form-card { max-width: 30rem }
 
@@ -41,6 +47,40 @@ fieldset[name=code] { display: contents }
 .lots:empty { display: none }
 .lot { display: grid; align-content: start; gap: 1rem }
 .lot > header { flex-wrap: nowrap; align-items: start }
+.lot > header > .end { flex: none }
+.lot ul, .bar-key { margin: 0; padding: 0; list-style: none }
+
+.grades { display: grid; grid-template-columns: minmax(5.5rem, auto) 1fr auto; gap: 0.6rem 0.75rem }
+.grades > li { display: grid; grid-column: 1 / -1; grid-template-columns: subgrid; align-items: center; margin: 0 }
+.grade-room { font-variant-numeric: tabular-nums; text-align: end; white-space: nowrap }
+.bar { display: flex; height: 1.1rem; min-width: 3rem; print-color-adjust: exact }
+.bar > span { transition: width 0.4s }
+.unsold { background: var(--ice) }
+.movable { background: repeating-linear-gradient(135deg, var(--ice) 0 3px, var(--frost) 3px 7px) }
+.sold { background: var(--slate) }
+.bar-key { display: flex; flex-wrap: wrap; gap: 0.25rem 1.25rem; color: var(--muted-foreground); font-size: 0.875rem }
+.bar-key li { display: flex; align-items: center; gap: 0.4rem; margin: 0 }
+.bar-key span { width: 1.25rem; height: 0.75rem }
+
+/* Orders */
+.own-orders { display: grid; gap: 0.5rem }
+.own-orders > li { display: grid; gap: 0.4rem; margin: 0; padding: 0.6rem 0.9rem; border-inline-start: 3px solid var(--buoy); background: color-mix(in srgb, var(--buoy) 7%, var(--card)) }
+.own-orders h3 { font-size: 1rem }
+.own-orders p { font-size: 0.875rem }
+.could-add { color: var(--foreground) }
+.shares { display: inline-flex; flex-wrap: wrap; gap: 0.3rem }
+.share { padding: 0.05rem 0.5rem; border: 1px solid transparent; border-radius: 1rem; background: var(--frost); font-size: 0.85rem; white-space: nowrap }
+.share.none { border: 1px dashed var(--input); background: none; color: var(--muted-foreground) }
+.share.none b { font-weight: inherit }
+
+.ticks { display: grid; gap: 0.35rem; padding: 0; border: 0 }
+.ticks label { display: flex; align-items: center; gap: 0.6rem; width: auto; padding: 0.5rem 0.75rem; border: 1px solid var(--border); border-radius: var(--radius); cursor: pointer }
+.ticks label:has(:checked) { border-color: var(--ice); background: var(--frost) }
+.gain { margin-inline-start: auto; font-variant-numeric: tabular-nums }
+.gain:not(.muted) { color: var(--primary-text); font-weight: 600 }
+.limit { display: flex; align-items: center; justify-content: space-between; gap: 0.75rem; min-height: 3.25rem; padding: 0.5rem 0.75rem; border-radius: var(--radius); background: var(--muted) }
+.limit.over b { color: var(--destructive) }
+.pair { display: grid; grid-template-columns: 2fr 3fr; align-items: start; gap: 1rem }
 
 /* The daily report */
 .tallies { display: grid; grid-template-columns: repeat(auto-fill, minmax(min(19rem, 100%), 1fr)); gap: 1rem }

@@ -5,7 +5,9 @@ import server/backend { Staff, Tx, User }
 import ../share/grades { GradeSet, max_grades }
 import ./access
 import ./book { Book }
-import ./state { CartonWeight, GradeName, Kilos, Lot, Name, Species, State }
+import ./state { CartonWeight, GradeName, Lot, Name, Species, State }
+
+pub type Kilos = state.Kilos
 
 // `unsold` are the cartons that no order has been given, as things stand.
 pub data ShownGrade { name: Text, frozen: Int, unsold: Int }

@@ -30,7 +30,7 @@ test "the office adds a usual species with grades of its own, and removes anothe
     tab.click("Remove Cod")
     expect tab.texts(css(".lot h2")) == ["Haddock"]
     expect tab.texts(css(".grade-name")) == ["1+ kg", "Under 1 kg"]
-    expect tab.has_text(css(".lot"), "in cartons of 22.5 kg")
+    expect tab.has_text(css(".lot"), "22.5 kg each")
   })
 }
 

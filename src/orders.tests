@@ -1,5 +1,6 @@
 import calls { ExportCall }
 import tasks
+import test_tabs { css, wait }
 import server/scenarios { TestClient, kill, start }
 import ./account { joined }
 import ./hold { Sale, open_sale }
@@ -86,5 +87,81 @@ test "a correction moves flexible orders, and is refused if it would leave one s
       and e.message
         == "That would leave Cod 15 cartons short. Orders that accept only Large or Medium need 120, and there would be 105. Check the figures, or cut those orders first."
     expect frozen_cod(sale) == [40, 80, 30]
+  })
+}
+
+// ## Through the page
+
+test "the form says how much could be had as each grade is ticked" with test_tabs {
+  play(() => {
+    sale = stocked_sale()
+    _ = joined("bo").send(ordering(sale, 120, [large, medium]))
+    tab = joined("ann").open_tab("/trips/{sale.trip}")
+    tab.click("Order Cod")
+    expect tab.texts(css(".gain")) == ["+60", "+60", "+30"]
+    tab.click("Place the order")
+    expect tab.is_visible("Tick at least one grade.")
+
+    tab.click("Large")
+    expect tab.is_visible("You could get up to 60 cartons")
+    expect tab.texts(css(".gain")) == ["+0", "+30"]
+    tab.click("Small")
+    tab.click("Take them all")
+    expect tab.value("Cartons") == "90" and tab.is_visible("2,250 kg")
+    tab.type("Cartons", "70")
+    tab.click("Place the order")
+    expect tab.texts(css(".own-orders h3")) == ["Your order: 70 cartons"]
+    expect tab.texts(css(".share")) == ["Large: 40", "Small: 30"]
+    expect tab.is_visible("You could get 20 more")
+  })
+}
+
+test "the bars and a buyer's grades follow other people's orders" with test_tabs {
+  play(() => {
+    (sale, ann) = (stocked_sale(), joined("ann"))
+    _ = ann.send(ordering(sale, 120, [large, medium]))
+    tab = ann.open_tab("/trips/{sale.trip}")
+    expect tab.is_visible("90 of 210 cartons unsold · 25 kg each")
+    expect tab.texts(css(".grade-room")) == ["60 of 100", "60 of 80", "30 of 30"]
+    for (part, width) in [("unsold", "0%"), ("movable", "60%"), ("sold", "40%")] {
+      style = tab.attribute(css(".grades li:first-child .{part}"), "style") else ""
+      expect style.contains(" {width}")
+    }
+
+    _ = joined("bo").send(ordering(sale, 45, [large]))
+    wait(15s)
+    expect tab.texts(css(".grade-room")) == ["15 of 100", "15 of 80", "30 of 30"]
+    expect tab.texts(css(".share")) == ["Large: 55", "Medium: 65"]
+    expect tab.is_visible("You could get 15 more")
+  })
+}
+
+test "a buyer who is overtaken is told what's left, and keeps what they typed" with test_tabs {
+  play(() => {
+    (sale, bo) = (stocked_sale(), joined("bo"))
+    tab = joined("ann").open_tab("/trips/{sale.trip}")
+    tab.click("Order Cod")
+    tab.click("Large")
+    tab.type("Cartons", "70")
+    tab.set_network(:late_request(2s))
+    tab.click("Place the order")
+    _ = bo.send(ordering(sale, 75, [large]))
+    wait(10s)
+    expect tab.has_text(css("dialog"), "The most that you can get in those grades is now 25.")
+    expect tab.value("Cartons") == "70" and tab.count(css(".own-orders")) == 0
+  })
+}
+
+test "an order is placed once, whatever the network does" with test_tabs {
+  play(() => {
+    (sale, ann) = (stocked_sale(), joined("ann"))
+    tab = ann.open_tab("/trips/{sale.trip}")
+    tab.click("Order Cod")
+    tab.click("Small")
+    tab.type("Cartons", "10")
+    tab.set_network(each(:lost_request(1), :lost_reply(1), :repeat(5s)))
+    tab.click("Place the order")
+    wait(45s)
+    expect orders_of(ann, sale).size == 1 and not tab.is_visible("Place the order")
   })
 }

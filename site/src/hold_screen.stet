@@ -1,38 +1,66 @@
-// What's in a trip's hold.
+// What's in a trip's hold. It's where a buyer orders, and where the office lists the species.
 import icons { Icon }
 import ../../src/account
 import ../../src/hold { ShownLot }
+import ../../src/orders
 import ../../src/trips
 import ./layout { Shell }
-import ./lot_card { LotCard }
+import ./lot_card { BarKey, LotCard }
+import ./order_form { NewOrderDialog }
+import ./own_orders { OwnOrders }
 import ./species_form { AddSpeciesDialog }
 import ./trip_header { TripHeader }
 
 view HoldScreen(id: Text) at "/trips/{id}" in Shell {
   live trip = await Server.trips.one(id)
   live lots = await Server.hold.lots(id)
+  live visible_orders = await Server.orders.list(id)
   live is_office = await Server.account.is_office()
-  live may_manage = @is_office and @trip.fixed_at is none
+  live is_on_sale = @trip.fixed_at is none
   var is_adding = false
 
   <TripHeader trip={@trip} section={:hold} is_office={@is_office}/>
   if @lots.is_empty() {
     <p class="empty">"No species are listed for this trip yet."</p>
+  } else {
+    <BarKey is_on_sale={@is_on_sale}/>
   }
   <div class="lots">
     for lot in @lots {
+      own = @visible_orders.filter(order => order.lot_id == lot.id and not @is_office)
       <LotCard lot={lot}>
-        if @may_manage and lot.is_unused { <RemoveButton trip_id={id} lot={lot}/> }
+        view buttons() {
+          if @is_on_sale and not @is_office { <OrderButton trip_id={id} lot={lot}/> }
+          if @is_on_sale and @is_office and lot.is_unused { <RemoveButton trip_id={id} lot={lot}/> }
+        }
+        if not own.is_empty() { <OwnOrders lot={lot} own={own}/> }
       </LotCard>
     }
   </div>
-  if @may_manage {
+  if @is_on_sale and @is_office {
     <div class="row">
       <button on.click={@is_adding = true}><Icon name={icons.plus}/>"Add a species"</button>
     </div>
   }
   if @is_adding {
     <AddSpeciesDialog trip_id={id} on.close={@is_adding = false}/>
+  }
+}
+
+view OrderButton(trip_id: Text, lot: ShownLot) {
+  var is_ordering = false
+
+  if lot.grades.any(grade => grade.unsold > 0) {
+    <button class="primary" aria-label="Order {lot.name}" on.click={@is_ordering = true}>
+      "Order"
+    </button>
+  } else if lot.grades.any(grade => grade.frozen > 0) {
+    <span class="badge warning">"Sold out for now"</span>
+  } else {
+    <span class="badge">"None frozen yet"</span>
+  }
+  if @is_ordering {
+    <NewOrderDialog trip_id={trip_id} lot={lot} on.close={@is_ordering = false}/>
   }
 }
 

@@ -1,25 +1,62 @@
 // One species in the hold, with a bar for each grade.
 import locale
-import ../../src/hold { ShownLot }
+import ../../share/grades { GradeSet }
+import ../../src/hold { ShownGrade, ShownLot }
 
-// `children` are the buttons.
-pub view LotCard(lot: ShownLot, children: view()) {
+pub view LotCard(lot: ShownLot, buttons: view(), children: view()) {
   live frozen = lot.grades.sum(grade => grade.frozen)
+  live unsold = lot.grades.sum(grade => grade.unsold)
+  live longest = max(1, lot.grades.map(grade => grade.frozen).max() else 0)
 
   <article class="card lot" aria-label={lot.name}>
     <header class="row">
       <hgroup>
         <h2>{lot.name}</h2>
-        <p>"{locale.number(@frozen)} frozen, in cartons of {locale.number(lot.carton_kg)} kg"</p>
+        <p>
+          "{locale.number(@unsold)} of {locale.number(@frozen)} cartons unsold · {locale.number(lot.carton_kg)} kg each"
+        </p>
       </hgroup>
-      <div class="end">children()</div>
+      <div class="end">buttons()</div>
     </header>
-    <ul>
-      for grade in lot.grades key grade.name {
-        <li>
-          <span class="grade-name">{grade.name}</span><span>{locale.number(grade.frozen)}</span>
-        </li>
+    <ul class="grades">
+      for position, grade in lot.grades key position {
+        <GradeBar grade={grade} room={lot.room[GradeSet.only(position).bits]} longest={@longest}/>
       }
     </ul>
+    children()
   </article>
+}
+
+// `room` is what an order for just this grade could get. Whatever of that isn't unsold would come
+// from moving flexible orders to their other grades.
+view GradeBar(grade: ShownGrade, room: Int, longest: Int) {
+  live available = max(room, grade.unsold)
+  live movable = @available - grade.unsold
+  live sold = grade.frozen - @available
+  live summary = "{grade.unsold} unsold, {@movable} more by moving orders, {@sold} sold"
+
+  <li>
+    <span class="grade-name">{grade.name}</span>
+    <span class="bar" role="img" aria-label={@summary} title={@summary}>
+      <span class="unsold" style.width="{percent(grade.unsold, longest)}%"></span>
+      <span class="movable" style.width="{percent(@movable, longest)}%"></span>
+      <span class="sold" style.width="{percent(@sold, longest)}%"></span>
+    </span>
+    <span class="grade-room">
+      <b class.muted={@available == 0}>{locale.number(@available)}</b>
+      <small class="muted">" of {locale.number(grade.frozen)}"</small>
+    </span>
+  </li>
+}
+
+fn percent(part: Int, whole: Int) -> F64 { 100.0 * F64(part) / F64(whole) }
+
+pub view BarKey(is_on_sale: Bool) {
+  <ul class="bar-key">
+    <li><span class="unsold"></span>"Unsold"</li>
+    if is_on_sale {
+      <li><span class="movable"></span>"Available by moving flexible orders"</li>
+    }
+    <li><span class="sold"></span>"Sold"</li>
+  </ul>
 }

@@ -1,5 +1,12 @@
 // How figures are written, wherever they're shown.
 import locale
+import ../../src/hold { Kilos }
+
+pub fn cartons_text(count: Int) -> Text {
+  if count == 1 { "1 carton" } else { "{locale.number(count)} cartons" }
+}
+
+pub fn weight_text(weight: Kilos) -> Text { "{locale.number(weight)} kg" }
 
 pub fn signed(change: Int) -> Text {
   if change < 0 { "−{locale.number(-change)}" } else { "+{locale.number(change)}" }
