@@ -31,6 +31,7 @@ fieldset[name=code] { display: contents }
 
 /* Trips */
 :is(.trip-card h2, .trip-header h1) { display: flex; flex-wrap: wrap; align-items: center; gap: 0.25rem 0.75rem }
+:is(h1, h2) .badge { letter-spacing: normal }
 .trip-card { display: grid; gap: 1rem; color: inherit; text-decoration: none }
 .trip-card:hover { border-color: var(--primary) }
 
@@ -46,25 +47,30 @@ fieldset[name=code] { display: contents }
 .lots { display: grid; grid-template-columns: repeat(auto-fill, minmax(min(26rem, 100%), 1fr)); gap: 1.25rem }
 .lots:empty { display: none }
 .lot { display: grid; align-content: start; gap: 1rem }
-.lot > header { flex-wrap: nowrap; align-items: start }
+.lot > header { grid-column: 1 / -1; flex-wrap: nowrap; align-items: start; margin: 0 }
+.lot h2 { font-size: 1.25rem }
 .lot > header > .end { flex: none }
-.lot ul, .bar-key { margin: 0; padding: 0; list-style: none }
+.lot ul { margin: 0; padding: 0; list-style: none }
+.with-orders { grid-template-columns: 1fr }
+@media (width >= 56rem) { .with-orders .lot { grid-template-columns: 6fr 5fr; align-items: start; column-gap: 2.5rem } }
 
 .grades { display: grid; grid-template-columns: minmax(5.5rem, auto) 1fr auto; gap: 0.6rem 0.75rem }
 .grades > li { display: grid; grid-column: 1 / -1; grid-template-columns: subgrid; align-items: center; margin: 0 }
-.grade-room { font-variant-numeric: tabular-nums; text-align: end; white-space: nowrap }
+.grades > li > :last-child { text-align: end }
+.grade-room { font-variant-numeric: tabular-nums; white-space: nowrap }
 .bar { display: flex; height: 1.1rem; min-width: 3rem; print-color-adjust: exact }
 .bar > span { transition: width 0.4s }
 .unsold { background: var(--ice) }
 .movable { background: repeating-linear-gradient(135deg, var(--ice) 0 3px, var(--frost) 3px 7px) }
 .sold { background: var(--slate) }
-.bar-key { display: flex; flex-wrap: wrap; gap: 0.25rem 1.25rem; color: var(--muted-foreground); font-size: 0.875rem }
+.bar-key { display: flex; flex-wrap: wrap; gap: 0.25rem 1.25rem; padding: 0; color: var(--muted-foreground); font-size: 0.875rem }
 .bar-key li { display: flex; align-items: center; gap: 0.4rem; margin: 0 }
 .bar-key span { width: 1.25rem; height: 0.75rem }
 
 /* Orders */
 .own-orders { display: grid; gap: 0.5rem }
 .own-orders > li { display: grid; gap: 0.4rem; margin: 0; padding: 0.6rem 0.9rem; border-inline-start: 3px solid var(--buoy); background: color-mix(in srgb, var(--buoy) 7%, var(--card)) }
+.own-orders > .nothing { border: 1px dashed var(--border); border-radius: var(--radius); background: none; text-align: center }
 .own-orders h3 { font-size: 1rem }
 .own-orders p { font-size: 0.875rem }
 .could-add { color: var(--foreground) }
@@ -79,10 +85,13 @@ fieldset[name=code] { display: contents }
 .gain { margin-inline-start: auto; font-variant-numeric: tabular-nums }
 .gain:not(.muted) { color: var(--primary-text); font-weight: 600 }
 .limit { display: flex; align-items: center; justify-content: space-between; gap: 0.75rem; min-height: 3.25rem; padding: 0.5rem 0.75rem; border-radius: var(--radius); background: var(--muted) }
+.limit p { margin: 0 }
+.limit button { flex: none; background: var(--card) }
 .limit.over b { color: var(--destructive) }
 .pair { display: grid; grid-template-columns: 2fr 3fr; align-items: start; gap: 1rem }
 
 /* The daily report */
+.report-form { max-width: none }
 .tallies { display: grid; grid-template-columns: repeat(auto-fill, minmax(min(19rem, 100%), 1fr)); gap: 1rem }
 .tally { display: grid; align-content: start; gap: 0.6rem }
 .count-field { display: grid; grid-template-columns: 1fr auto 6rem; align-items: center; gap: 0 0.75rem }

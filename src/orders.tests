@@ -124,7 +124,7 @@ test "the bars and a buyer's grades follow other people's orders" with test_tabs
     expect tab.is_visible("90 of 210 cartons unsold · 25 kg each")
     expect tab.texts(css(".grade-room")) == ["60 of 100", "60 of 80", "30 of 30"]
     for (part, width) in [("unsold", "0%"), ("movable", "60%"), ("sold", "40%")] {
-      style = tab.attribute(css(".grades li:first-child .{part}"), "style") else ""
+      style = tab.attribute(css(".grades li:nth-child(2) .{part}"), "style") else ""
       expect style.contains(" {width}")
     }
 
@@ -148,7 +148,7 @@ test "a buyer who is overtaken is told what's left, and keeps what they typed" w
     _ = bo.send(ordering(sale, 75, [large]))
     wait(10s)
     expect tab.has_text(css("dialog"), "The most that you can get in those grades is now 25.")
-    expect tab.value("Cartons") == "70" and tab.count(css(".own-orders")) == 0
+    expect tab.value("Cartons") == "70" and tab.count(css(".own-orders h3")) == 0
   })
 }
 

@@ -25,15 +25,15 @@ view HoldScreen(id: Text) at "/trips/{id}" in Shell {
   } else {
     <BarKey is_on_sale={@is_on_sale}/>
   }
-  <div class="lots">
+  <div class="lots" class.with-orders={not @is_office}>
     for lot in @lots {
-      own = @visible_orders.filter(order => order.lot_id == lot.id and not @is_office)
+      own = @visible_orders.filter(order => order.lot_id == lot.id)
       <LotCard lot={lot}>
         view buttons() {
           if @is_on_sale and not @is_office { <OrderButton trip_id={id} lot={lot}/> }
           if @is_on_sale and @is_office and lot.is_unused { <RemoveButton trip_id={id} lot={lot}/> }
         }
-        if not own.is_empty() { <OwnOrders lot={lot} own={own}/> }
+        if not @is_office { <OwnOrders lot={lot} own={own}/> }
       </LotCard>
     }
   </div>

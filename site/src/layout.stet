@@ -8,7 +8,7 @@ import ../../src/account
 import ./sign_in { SignInAgain }
 
 // Goes around every screen.
-view Layout(children: view()) {
+pub view Layout(children: view()) {
   <title>"Freezer Hold"</title>
   if Server.session_ended { <SignInAgain/> }
 
@@ -19,8 +19,11 @@ view Layout(children: view()) {
   if Server.session_ended { <title>"Sign in again"</title> }
 }
 
-// Goes around the screens that need no account, and around a refusal.
-pub view Doorway(children: view()) in Layout {
+// Goes around the screens that need no account.
+pub view Doorway(children: view()) in Layout { <Pitch>children()</Pitch> }
+
+// Says what the app is, beside a form or a refusal.
+pub view Pitch(children: view()) {
   <div class="doorway">
     <aside class="dark">
       <p class="wordmark"><Icon name={icons.ship}/>"Freezer Hold"</p>

@@ -19,6 +19,9 @@ pub view LotCard(lot: ShownLot, buttons: view(), children: view()) {
       <div class="end">buttons()</div>
     </header>
     <ul class="grades">
+      <li class="muted" aria-hidden="true">
+        <small>"Grade"</small><span></span><small>"Available"</small>
+      </li>
       for position, grade in lot.grades key position {
         <GradeBar grade={grade} room={lot.room[GradeSet.only(position).bits]} longest={@longest}/>
       }

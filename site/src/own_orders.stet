@@ -1,4 +1,4 @@
-// A buyer's orders for one species, which go under its bars.
+// A buyer's orders for one species, which go beside its bars.
 import locale
 import ../../src/hold { ShownLot }
 import ../../src/orders { ShownOrder }
@@ -7,6 +7,9 @@ import ./wording { cartons_text }
 
 pub view OwnOrders(lot: ShownLot, own: List<ShownOrder>) {
   <ul class="own-orders" aria-label="Your orders for {lot.name}">
+    if own.is_empty() {
+      <li class="nothing muted">"You have no order for this species."</li>
+    }
     for order in own { <OwnOrder lot={lot} order={order}/> }
   </ul>
 }
@@ -16,7 +19,7 @@ view OwnOrder(lot: ShownLot, order: ShownOrder) {
     <div class="row">
       <h3>"Your order: {cartons_text(order.terms.cartons)}"</h3>
     </div>
-    <ShareChips lot={lot} order={order}/>
+    <p><span class="muted">"As things stand: "</span><ShareChips lot={lot} order={order}/></p>
     <p class="muted">
       <span class="could-add">
         if order.could_add == 0 {

@@ -22,6 +22,7 @@ view ReportForm(id: Text) at "/trips/{id}/reports/new" in Shell {
     <p>"Give the cartons frozen so far on this trip, and not just the day's."</p>
   </hgroup>
   <form
+    class="report-form"
     edits={edit @draft}
     key={id}
     on.submit={

@@ -24,7 +24,7 @@ pub view TripHeader(trip: ShownTrip, section: Section, is_office: Bool) {
           <button class="ghost" on.click={@is_editing = true}>
             <Icon name={icons.pencil}/>"Edit trip"
           </button>
-          <a class="button" href="/trips/{trip.id}/reports/new">
+          <a class="button primary" href="/trips/{trip.id}/reports/new">
             <Icon name={icons.radio}/>"Enter a report"
           </a>
         </div>
@@ -49,7 +49,7 @@ fn address(trip_id: Str, section: Section) -> Href {
 
 pub view TripStatus(trip: ShownTrip) {
   if trip.fixed_at is none {
-    <span class="badge success">"At sea"</span>
+    <span class="badge primary">"At sea"</span>
   } else {
     <span class="badge">"Landed"</span>
   }
