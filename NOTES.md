@@ -36,3 +36,6 @@ The brief is silent on these. Each says what the app does today.
 - A new trip starts with the last trip's species, and an empty hold.
 - A species has 1 to 8 grades, which can't be changed. It can be removed while it has no cartons and has never been ordered.
 - A report can't be dated in the future, or before the latest one. Buyers see the reports and the crew's remarks too.
+- A cancelled order stays on the list, and can't be brought back.
+- Cartons that a cut frees go back on sale at once, so the office should enter the corrected report straight after it.
+- An order's "could get more" is for that order alone. Two orders that accept the same grades may be counting the same cartons.

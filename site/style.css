@@ -71,9 +71,13 @@ fieldset[name=code] { display: contents }
 .own-orders { display: grid; gap: 0.5rem }
 .own-orders > li { display: grid; gap: 0.4rem; margin: 0; padding: 0.6rem 0.9rem; border-inline-start: 3px solid var(--buoy); background: color-mix(in srgb, var(--buoy) 7%, var(--card)) }
 .own-orders > .nothing { border: 1px dashed var(--border); border-radius: var(--radius); background: none; text-align: center }
+.own-orders > .cancelled { border-color: var(--slate); background: var(--muted) }
+.cancelled h3 { color: var(--muted-foreground); font-weight: 500 }
 .own-orders h3 { font-size: 1rem }
 .own-orders p { font-size: 0.875rem }
 .could-add { color: var(--foreground) }
+.two-lines { display: inline-grid; line-height: 1.3 }
+.cut-note { margin: 0.25rem 0 0; font-size: 0.85rem; overflow-wrap: anywhere }
 .shares { display: inline-flex; flex-wrap: wrap; gap: 0.3rem }
 .share { padding: 0.05rem 0.5rem; border: 1px solid transparent; border-radius: 1rem; background: var(--frost); font-size: 0.85rem; white-space: nowrap }
 .share.none { border: 1px dashed var(--input); background: none; color: var(--muted-foreground) }

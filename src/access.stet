@@ -1,11 +1,11 @@
 // Who may see and do what. Queries and mutations get their rows from these functions, and don't
 // test the user themselves. An export that takes `Staff` is only for the office.
 import calls
-import server/backend { User }
+import server/backend { Staff, User }
 import server/private_rows { Private }
 import ./order { Order }
 import ./roles { Role }
-import ./state { Lot, Report, State, Trip }
+import ./state { Lot, OrderId, Report, State, Trip }
 
 pub fn is_office(user: User) -> Bool { user.role >= Role.office.rank() }
 
@@ -56,14 +56,39 @@ pub fn read_order(user: User, row: Private<Order>) -> read Order? {
 }
 
 // `position` is its place among all of its lot's orders.
-pub data VisibleOrder { id: Text, position: Int, buyer_id: Text, order: Order }
+pub data VisibleOrder { id: OrderId, position: Int, buyer_id: Text, order: Order }
 
 pub fn orders(db: State, user: User, trip_id: Str, lot_id: Str) -> List<VisibleOrder> {
   var visible = List<VisibleOrder>()
   for position, (key, row) in db.orders.all().under((trip_id, lot_id)).to_list() {
     order = read_order(user, row) else continue
-    visible.push(VisibleOrder { id: key.2, position, buyer_id: row.owner, order })
+    id = OrderId { trip: trip_id, lot: lot_id, order: key.2 }
+    visible.push(VisibleOrder { id, position, buyer_id: row.owner, order })
   }
 
   visible
 }
+
+// Returns a buyer's own order, if it may still be changed. Another's looks as if it doesn't exist.
+pub fn own_order(db: State, user: User, id: OrderId) -> Order {
+  check_is_buyer(user)
+  row = db.orders.get(id.key()) else fail no_such_order()
+  order = read_order(user, row) else fail no_such_order()
+  check_is_open(db, id, order)
+  order
+}
+
+// Returns an order's buyer and the order, if it may still be changed.
+pub fn order_to_cut(db: State, staff: Staff, id: OrderId) -> (Text, Order) {
+  row = db.orders.get(id.key()) else fail no_such_order()
+  order = read_order(User.of_staff(staff), row) else fail no_such_order()
+  check_is_open(db, id, order)
+  (row.owner, order)
+}
+
+fn check_is_open(db: State, id: OrderId, order: Order) {
+  _ = trip_on_sale(db, id.trip)
+  if order.booking.status is :cancelled { fail calls.invalid("That order has been cancelled.") }
+}
+
+fn no_such_order() -> calls.CallError { calls.not_found("There's no such order.") }

@@ -1,10 +1,11 @@
+import calls { Edit, Seen }
 import server/access_test { Customer }
 import server/scenarios { anonymous }
 import server/two_worlds
 import ./account { joined, signed_in }
 import ./hold { open_sale }
 import ./main { play }
-import ./orders { Terms, ordering, stocked_sale }
+import ./orders { SeenOrder, Terms, ordering, stocked_sale }
 import ./people { invited }
 import ./reports { report }
 import ./trips { havbris }
@@ -46,7 +47,7 @@ test "a buyer can't tell who else has ordered, or under what reference" with sce
   set_time_limit(5m)
   two_worlds.run(play, worlds => {
     (sale, ann, bo, cy) = (stocked_sale(), joined("ann"), joined("bo"), joined("cy"))
-    _ = bo.send(ordering(sale, 90, [0, 1]))
+    own = bo.send(ordering(sale, 90, [0, 1]))
     terms = Terms { cartons: 50, grades: [0], reference: "For Porto" }
     _ = worlds.secretly_either(
       owner: sale.office,
@@ -57,12 +58,18 @@ test "a buyer can't tell who else has ordered, or under what reference" with sce
         reference: "For Hull",
       })),
     )
+
+    was = Terms { cartons: 90, grades: [0, 1] }
+    _ = bo.send(Server.orders.room_to_change(own))
+    now = bo.send(Server.orders.change(own, Edit.of(was, Terms { ..was, cartons: 130 })))
+    bo.send(Server.orders.cancel(Seen.of(SeenOrder { id: own, terms: now })))
   })
 }
 
 const only_for_the_office: List<Text> = [
   "/_calls/people/*", "/_calls/trips/open", "/_calls/trips/update", "/_calls/hold/add_species",
   "/_calls/hold/remove_species", "/_calls/reports/blank", "/_calls/reports/enter",
+  "/_calls/orders/for_office", "/_calls/cuts/cut",
 ]
 
 // List what a lower role may use after `except`, so that a route that's added later is refused too.
@@ -82,6 +89,9 @@ fn set_up_users(name: Str) -> Customer {
   report(sale, [50, 50, 50])
   terms = Terms { cartons: 10, grades: [0, 1], reference: "For {name}" }
   _ = user.send(Server.orders.place(sale.trip, sale.cod, terms))
+  id = user.send(Server.orders.place(sale.trip, sale.cod, terms))
+  changed = user.send(Server.orders.change(id, Edit.of(terms, Terms { ..terms, cartons: 9 })))
+  user.send(Server.orders.cancel(Seen.of(SeenOrder { id, terms: changed })))
 
   // A trip starts with the last one's species, so this lets the next customer's start with none.
   spare_trip = admin.send(Server.trips.open(havbris()))

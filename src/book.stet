@@ -30,6 +30,11 @@ pub fn Book.room_for(self, grades: GradeSet) -> Int {
   @spares.room_for(grades)
 }
 
+// The room for each set of a species' grades, by that set's number.
+pub fn Book.room_by_set(self, grade_count: Int) -> List<Int> {
+  List.filled_by(1 << grade_count, number => @room_for(GradeSet.numbered(number)))
+}
+
 // The cartons of a grade that no order has been given.
 pub fn Book.unsold(self, grade: grades.Grade) -> Int {
   claim result == @frozen[grade] - given(@shares, grade)

@@ -2,7 +2,7 @@
 import calls
 import unicode
 import server/backend { Staff, Tx, User }
-import ../share/grades { GradeSet, max_grades }
+import ../share/grades { max_grades }
 import ./access
 import ./book { Book }
 import ./state { CartonWeight, GradeName, Lot, Name, Species, State }
@@ -41,7 +41,7 @@ fn shown(db: State, trip_id: Str, id: Str, lot: Lot) -> ShownLot {
       unsold: book.unsold(grade),
     }),
     is_unused: is_unused(db, trip_id, id, lot),
-    room: List.filled_by(1 << names.size, number => book.room_for(GradeSet.numbered(number))),
+    room: book.room_by_set(names.size),
   }
 }
 

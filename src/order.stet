@@ -17,4 +17,10 @@ pub fn Booking.demand(self) -> Demand {
   Demand { cartons: if @status is :cancelled { 0 } else { @cartons }, grades: @grades }
 }
 
-pub data Order { booking: Booking, reference: Reference, placed_at: Moment }
+pub type Reason = Text
+  where not it.is_blank() and it.char_count() <= 300, "Give a reason, in up to 300 characters."
+
+// The office lowered an order's cartons, or cancelled it if `now` is 0.
+pub data Cut { was: Int, now: Int, reason: Reason, at: Moment }
+
+pub data Order { booking: Booking, reference: Reference, placed_at: Moment, cuts: List<Cut> = [] }

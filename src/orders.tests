@@ -20,26 +20,30 @@ pub fn stocked_sale() -> Sale {
   sale
 }
 
-pub fn ordering(sale: Sale, cartons: Cartons, grades: Ticks) -> ExportCall<Text> {
+pub fn ordering(sale: Sale, cartons: Cartons, grades: Ticks) -> ExportCall<OrderId> {
   Server.orders.place(sale.trip, sale.cod, Terms { cartons, grades })
 }
 
 pub fn orders_of(user: TestClient, sale: Sale) -> List<ShownOrder> {
-  user.send(Server.orders.list(sale.trip))
+  user.send(Server.orders.mine(sale.trip))
 }
+
+// What an order gets of each grade that's ticked.
+pub fn cartons_of(order: ShownOrder) -> List<Int> { order.shares.map(share => share.cartons) }
 
 test "a later order changes which grades an earlier one gets, but not how many cartons" {
   play(() => {
     (sale, ann, bo) = (stocked_sale(), joined("ann"), joined("bo"))
     _ = ann.send(ordering(sale, 120, [large, medium]))
-    expect orders_of(ann, sale).map(it => (it.share, it.could_add)) == [([100, 20, 0], 60)]
+    expect orders_of(ann, sale).map(it => (cartons_of(it), it.could_add)) == [([100, 20], 60)]
 
     expect bo.send(ordering(sale, 61, [large])) fails e and e.message.contains("is now 60.")
     _ = bo.send(ordering(sale, 60, [large]))
-    expect orders_of(ann, sale).map(it => (it.share, it.could_add)) == [([40, 80, 0], 0)]
-    expect orders_of(bo, sale).map(it => it.share) == [[60, 0, 0]]
+    expect orders_of(ann, sale).map(it => (cartons_of(it), it.could_add)) == [([40, 80], 0)]
+    expect orders_of(bo, sale).map(it => cartons_of(it)) == [[60]]
     expect bo.send(ordering(sale, 1, [medium])) fails e and e.message.contains("nothing left")
-    expect orders_of(sale.office, sale).map(it => it.buyer) == ["ann", "bo"]
+    expect sale.office.send(Server.orders.for_office(sale.trip)).map(it => it.buyer)
+      == ["ann", "bo"]
   })
 }
 
@@ -73,7 +77,7 @@ test "an order is placed once, even if the server crashes or its disk fails" {
     _ = same_call.send(ordering(sale, 40, [large]))
     kill()
     start([])
-    expect orders_of(ann, sale).map(it => it.share) == [[40, 0, 0]]
+    expect orders_of(ann, sale).map(it => cartons_of(it)) == [[40]]
   })
 }
 
@@ -82,11 +86,46 @@ test "a correction moves flexible orders, and is refused if it would leave one s
     (sale, ann) = (stocked_sale(), joined("ann"))
     _ = ann.send(ordering(sale, 120, [large, medium]))
     report(sale, [40, 80, 30])
-    expect orders_of(ann, sale)[0].share == [40, 80, 0]
+    expect cartons_of(orders_of(ann, sale)[0]) == [40, 80]
     expect report(sale, [35, 70, 500]) fails e
       and e.message
         == "That would leave Cod 15 cartons short. Orders that accept only Large or Medium need 120, and there would be 105. Check the figures, or cut those orders first."
     expect frozen_cod(sale) == [40, 80, 30]
+  })
+}
+
+test "a change that doesn't fit leaves the order as it was" {
+  play(() => {
+    (sale, ann) = (stocked_sale(), joined("ann"))
+    id = ann.send(ordering(sale, 120, [large, medium]))
+    _ = joined("bo").send(ordering(sale, 30, [large]))
+    was = orders_of(ann, sale)[0].terms
+    expect ann.send(Server.orders.change(id, Edit.of(was, Terms {
+      ..was,
+      grades: [large],
+    }))) fails e and e.message.contains("is now 70.")
+
+    expect orders_of(ann, sale).map(it => (it.terms, cartons_of(it))) == [(was, [70, 50])]
+  })
+}
+
+test "only its buyer can change or cancel an order, and not once it's cancelled" {
+  play(() => {
+    (sale, ann, bo) = (stocked_sale(), joined("ann"), joined("bo"))
+    id = ann.send(ordering(sale, 20, [large]))
+    terms = orders_of(ann, sale)[0].terms
+    changing = Server.orders.change(id, Edit.of(terms, Terms { ..terms, cartons: 1 }))
+    cancelling = Server.orders.cancel(Seen.of(SeenOrder { id, terms }))
+    expect bo.send(changing) fails e and e.kind is :not_found
+    expect bo.send(cancelling) fails e and e.kind is :not_found
+    expect bo.send(Server.orders.room_to_change(id)) fails e and e.kind is :not_found
+    expect sale.office.send(changing) fails e and e.kind is :forbidden
+    expect sale.office.send(cancelling) fails e and e.kind is :forbidden
+
+    out_of_date = Seen.of(SeenOrder { id, terms: Terms { ..terms, cartons: 5 } })
+    expect ann.send(Server.orders.cancel(out_of_date)) fails e and e.code == "changed_elsewhere"
+    ann.send(cancelling)
+    expect ann.send(changing) fails e and e.message == "That order has been cancelled."
   })
 }
 
@@ -163,5 +202,27 @@ test "an order is placed once, whatever the network does" with test_tabs {
     tab.click("Place the order")
     wait(45s)
     expect orders_of(ann, sale).size == 1 and not tab.is_visible("Place the order")
+  })
+}
+
+test "a buyer changes an order, counting its own cartons as free, and then cancels it"
+    with test_tabs {
+  play(() => {
+    (sale, ann) = (stocked_sale(), joined("ann"))
+    _ = joined("bo").send(ordering(sale, 25, [large]))
+    _ = ann.send(ordering(sale, 60, [large]))
+    tab = ann.open_tab("/trips/{sale.trip}")
+    tab.click("Change 60 cartons of Cod")
+    expect tab.is_visible("You could get up to 75 cartons")
+    tab.click("Small")
+    tab.click("Take them all")
+    tab.click("Save the change")
+    expect tab.texts(css(".share")) == ["Large: 75", "Small: 30"]
+    expect tab.is_visible("There's no more in these grades")
+
+    tab.click("Cancel 105 cartons of Cod")
+    tab.click("Cancel the order")
+    expect tab.texts(css(".own-orders h3")) == ["Cancelled: 105 cartons"]
+    expect tab.texts(css(".grade-room")) == ["75 of 100", "80 of 80", "30 of 30"]
   })
 }

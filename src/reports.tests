@@ -11,7 +11,8 @@ with scenarios
 pub fn report(sale: Sale, cartons: List<Count>, day: Int = 1) {
   was = sale.office.send(Server.reports.blank(sale.trip)).tally
   var now = copy was
-  now.lots[0].grades =
+  cod = now.lots.find_where(lot => lot.id == sale.cod) else panic("the sale has cod")
+  now.lots[cod].grades =
     List.filled_by(cartons.size, i => GradeTally { id: "{sale.cod}/{i}", cartons: cartons[i] })
   _ = sale.office.send(Server.reports.enter(sale.trip, Edit.of(was, now), march(day), ""))
 }

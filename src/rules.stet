@@ -37,10 +37,13 @@ pub State is saved_state.Stored {
 
     own_orders = orders.all_changes(before.orders, (_, old_row, new_row) => {
       was = old_row else return true
-      new_row is not none and was.owner == tx.user_id
+      now = new_row else return false
+      now.owner == was.owner
+        and (was.owner == tx.user_id or (is_office and is_fair_to_buyer(inside(was), inside(now))))
     })
 
-    kept_own_orders = tx.keeps_rule("no buyer can change another's order", own_orders)
+    kept_own_orders =
+      tx.keeps_rule("only its buyer can change an order, but for the office's cut", own_orders)
     proved require kept_own_orders
   }
 
@@ -48,9 +51,9 @@ pub State is saved_state.Stored {
   fn invariants(before: State, after: State, edit checks: saved_state.Checks) {
     State { lots, orders, .. } = after
 
-    // A lot can be oversold by taking an order, or by lowering or removing what's in it.
+    // A lot can be oversold by asking more of it, or by lowering or removing what's in it.
     orders_fit = orders.all_changes(before.orders, ((trip_id, lot_id, _), old_row, new_row) => {
-      demand_in(old_row) == demand_in(new_row) or after.can_fill_orders(trip_id, lot_id)
+      asks_no_more(demand_in(old_row), demand_in(new_row)) or after.can_fill_orders(trip_id, lot_id)
     })
 
     lots_suffice = lots.all_changes(before.lots, ((trip_id, lot_id), old_lot, _) => {
@@ -62,4 +65,19 @@ pub State is saved_state.Stored {
   }
 }
 
+// The office may leave an order's cartons alone, or else lower them and add a cut that says why.
+fn is_fair_to_buyer(was: Order, now: Order) -> Bool {
+  (old_cartons, new_cartons) = (was.booking.demand().cartons, now.booking.demand().cartons)
+  is_explained = now.cuts.size > was.cuts.size and now.cuts.last()?.now == new_cartons
+  now.booking.grades == was.booking.grades
+    and (new_cartons == old_cartons or (new_cartons < old_cartons and is_explained))
+}
+
 fn demand_in(row: Private<Order>?) -> Demand? { inside(try row).booking.demand() }
+
+fn asks_no_more(was: Demand?, now: Demand?) -> Bool {
+  new_demand = now else return true
+  was is some(old_demand)
+    and new_demand.cartons <= old_demand.cartons
+    and new_demand.grades == old_demand.grades
+}

@@ -49,6 +49,10 @@ pub data Report {
   changes: List<ReportLine>,
 }
 
+pub data OrderId { trip: Text, lot: Text, order: Text }
+
+pub fn OrderId.key(self) -> (Text, Text, Text) { (@trip, @lot, @order) }
+
 pub type State {
   // By user id. Show these to others, and not email addresses.
   pub names: store.Table<Text, UserName> = store.Table(),

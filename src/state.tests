@@ -68,10 +68,27 @@ test "no buyer can change another's order" {
   expect not is_allowed(each("ann", "bo"), db => db.orders.remove(anns))
 }
 
+// Ann's order as the office might leave it, with a cut that gives a reason.
+fn cut_order(cartons: order.Cartons, ticks: [grades.Grade]) -> Private<Order> {
+  cut = order.Cut { was: 8, now: cartons, reason: "A recount.", at: Moment.epoch() }
+  Private("ann", Order { ..inside(order_of("ann", cartons, ticks)), cuts: [cut] })
+}
+
+test "the office can only lower an order, and has to say why" {
+  office = Role.office.rank()
+  expect is_allowed("kari", office, db => db.orders.put(anns, cut_order(7, [0])))
+  expect not is_allowed("bo", db => db.orders.put(anns, cut_order(7, [0])))
+  expect not is_allowed("kari", office, db => db.orders.put(anns, order_of("ann", 7, [0])))
+  expect not is_allowed("kari", office, db => db.orders.put(anns, cut_order(9, [0])))
+  expect not is_allowed("kari", office, db => db.orders.put(anns, cut_order(7, [0, 1])))
+}
+
 test "the hold is never oversold" {
   expect is_allowed("bo", db => db.orders.put(next, order_of("bo", 12, [0, 1])))
   expect not is_allowed("bo", db => db.orders.put(next, order_of("bo", 13, [0, 1])))
   expect not is_allowed("bo", db => db.orders.put(next, order_of("bo", 3, [0])))
+  expect not is_allowed("ann", db => db.orders.put(anns, order_of("ann", 11, [0])))
+  expect not is_allowed("ann", db => db.orders.put(anns, order_of("ann", 8, [2])))
   expect not is_allowed("kari", Role.office.rank(), db => db.lots.remove(("trip", "cod")))
 
   fewer = Lot { ..cod(["Large", "Small"]), frozen: [7, 99, 0, 0, 0, 0, 0, 0] }

@@ -5,6 +5,7 @@ import site
 import ./layout { Layout, Pitch }
 import ./account_screen
 import ./hold_screen
+import ./orders_screen
 import ./people_screen
 import ./report_form
 import ./reports_screen

@@ -14,7 +14,7 @@ import ./trip_header { TripHeader }
 view HoldScreen(id: Text) at "/trips/{id}" in Shell {
   live trip = await Server.trips.one(id)
   live lots = await Server.hold.lots(id)
-  live visible_orders = await Server.orders.list(id)
+  live my_orders = await Server.orders.mine(id)
   live is_office = await Server.account.is_office()
   live is_on_sale = @trip.fixed_at is none
   var is_adding = false
@@ -27,13 +27,15 @@ view HoldScreen(id: Text) at "/trips/{id}" in Shell {
   }
   <div class="lots" class.with-orders={not @is_office}>
     for lot in @lots {
-      own = @visible_orders.filter(order => order.lot_id == lot.id)
+      own = @my_orders.filter(order => order.id.lot == lot.id)
       <LotCard lot={lot}>
         view buttons() {
           if @is_on_sale and not @is_office { <OrderButton trip_id={id} lot={lot}/> }
           if @is_on_sale and @is_office and lot.is_unused { <RemoveButton trip_id={id} lot={lot}/> }
         }
-        if not @is_office { <OwnOrders lot={lot} own={own}/> }
+        if not @is_office {
+          <OwnOrders lot={lot} own={own} is_on_sale={@is_on_sale}/>
+        }
       </LotCard>
     }
   </div>

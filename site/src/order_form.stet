@@ -5,7 +5,7 @@ import widgets/dialog
 import widgets/toasts
 import ../../share/grades { Grade, GradeSet }
 import ../../src/hold { ShownLot }
-import ../../src/orders { Terms }
+import ../../src/orders { ShownOrder, Terms }
 import ./layout { Field }
 import ./wording { cartons_text, weight_text }
 
@@ -27,6 +27,32 @@ pub view NewOrderDialog(trip_id: Text, lot: ShownLot, on.close) {
       <footer>
         <button type="button" on.click={on.close()}>"Cancel"</button>
         <button class="primary">"Place the order"</button>
+      </footer>
+    </form>
+  </dialog.Dialog>
+}
+
+pub view ChangeOrderDialog(lot: ShownLot, order: ShownOrder, on.close) {
+  live room = Server.orders.room_to_change(order.id)
+  var draft = Draft.of(order.terms)
+
+  <dialog.Dialog aria-label="Change your order" on.close={on.close()}>
+    <form
+      edits={edit @draft}
+      key={order.id.order}
+      on.submit={
+        await Server.orders.change(order.id, form)
+        toasts.show("Your order is changed.", kind: :success)
+        on.close()
+      }
+    >
+      <h2>"Change your order for {lot.name}"</h2>
+      if @room is some(room) {
+        <TermsFields terms={edit @draft} lot={lot} room={room}/>
+      }
+      <footer>
+        <button type="button" on.click={on.close()}>"Leave it"</button>
+        <button class="primary">"Save the change"</button>
       </footer>
     </form>
   </dialog.Dialog>

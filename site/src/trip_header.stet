@@ -6,6 +6,7 @@ import ./trip_forms { EditTripDialog }
 
 pub table Section | label: Str {
   hold            | "Hold"
+  orders          | "Orders"
   reports         | "Reports"
 }
 
@@ -31,7 +32,7 @@ pub view TripHeader(trip: ShownTrip, section: Section, is_office: Bool) {
       }
     </div>
     <nav aria-label="This trip">
-      for other in Section.all {
+      for other in Section.all if is_office or other != :orders {
         <a href={address(trip.id, other)} aria-current={if other == section { "page" }}>
           {other.label}
         </a>

@@ -1,0 +1,36 @@
+// The office's form for lowering or cancelling an order.
+import calls
+import widgets/dialog
+import ../../src/cuts
+import ../../src/orders { SeenOrder, ShownOrder }
+import ./layout { Field }
+import ./wording { cartons_text }
+
+pub view CutDialog(order: ShownOrder, on.close) {
+  live decision = calls.deciding_on(SeenOrder { id: order.id, terms: order.terms })
+
+  <dialog.Dialog aria-label="Cut an order" on.close={on.close()}>
+    <form
+      on.submit={
+        await Server.cuts.cut(@decision.seen, form)
+        on.close()
+      }
+    >
+      <h2>"Cut an order"</h2>
+      <p>"{order.buyer} has ordered {cartons_text(order.terms.cartons)} of {order.species}."</p>
+      <Field
+        label="Cartons to leave them, or 0 to cancel"
+        name="cartons"
+        inputmode="numeric"
+        autocomplete="off"
+        required
+        autofocus
+      />
+      <Field label="The reason, which they'll see" name="reason" autocomplete="off" required/>
+      <footer>
+        <button type="button" on.click={on.close()}>"Leave it"</button>
+        <button class="danger">"Cut the order"</button>
+      </footer>
+    </form>
+  </dialog.Dialog>
+}

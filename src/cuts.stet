@@ -1,0 +1,40 @@
+// The office lowers or cancels an order, as when the hold has less than was reported.
+import calls { Seen }
+import server/backend { Staff, Tx }
+import server/private_rows { Private }
+import ./access
+import ./order { Cartons, Cut, Reason }
+import ./orders { SeenOrder, terms_of }
+import ./reports { Count }
+import ./state { State }
+
+// `cartons` is what the order is left with, so 0 cancels it.
+export mutation cut(
+  staff: Staff,
+  edit db: State,
+  edit tx: Tx,
+  seen: Seen<SeenOrder>,
+  cartons: Count,
+  reason: Reason,
+) {
+  id = seen.value.id
+  (buyer_id, saved) = access.order_to_cut(db, staff, id)
+  seen.check_unchanged(SeenOrder { id, terms: terms_of(saved) })
+  was = saved.booking.cartons
+  if cartons >= was {
+    fail calls.invalid(
+      "Enter fewer than {was.with_commas()}. Only its buyer can raise an order.",
+      field: "cartons",
+    )
+  }
+
+  var order = copy saved
+  if Cartons.of(cartons) is some(left) {
+    order.booking.cartons = left
+  } else {
+    order.booking.status = :cancelled
+  }
+
+  order.cuts.push(Cut { was, now: cartons, reason, at: tx.now })
+  db.orders.put(id.key(), Private(buyer_id, order))
+}
