@@ -14,11 +14,24 @@ pub type Book {
   claim @spares.are_of(@frozen, @demands) and can_fill(@frozen, @demands)
 
 pub fn Book.new(frozen: ByGrade, bookings: [Booking]) -> Book {
-  claim is_allocation(result.shares, frozen, bookings.map(booking => booking.demand()))
+  spec asked = bookings.map(booking => booking.demand())
+  claim result.frozen == frozen and result.demands == asked
+  claim if bookings.all(booking => booking.status is not :fixed(_)) {
+    is_allocation(result.shares, frozen, asked)
+  }
+
+  claim every i in 0..bookings.size {
+    if bookings[i].status is :fixed(share) { result.shares[i] == share }
+  }
 
   demands = bookings.map(booking => booking.demand())
   if not can_be_filled(frozen, demands) { panic("the rules never let a lot be oversold") }
-  Book { frozen, demands, spares: Spares(frozen, demands), shares: allocate(frozen, demands) }
+  var shares = allocate(frozen, demands)
+  for position, booking in bookings {
+    if booking.fixed_share() is some(share) { shares[position] = share }
+  }
+
+  Book { frozen, demands, spares: Spares(frozen, demands), shares }
 }
 
 // How many more cartons someone who accepts these grades could get.

@@ -4,7 +4,6 @@ import unicode
 import server/backend { Staff, Tx, User }
 import ../share/grades { max_grades }
 import ./access
-import ./book { Book }
 import ./state { CartonWeight, GradeName, Lot, Name, Species, State }
 
 pub type Kilos = state.Kilos
@@ -30,7 +29,7 @@ export query lots(_: User, db: State, trip_id: Text) -> List<ShownLot> {
 
 fn shown(db: State, trip_id: Str, id: Str, lot: Lot) -> ShownLot {
   Species { name, carton_kg, grades: names } = lot.species
-  book = Book(lot.frozen, db.bookings(trip_id, id))
+  book = db.book(trip_id, id)
   ShownLot {
     id,
     name,
@@ -41,7 +40,8 @@ fn shown(db: State, trip_id: Str, id: Str, lot: Lot) -> ShownLot {
       unsold: book.unsold(grade),
     }),
     is_unused: is_unused(db, trip_id, id, lot),
-    room: book.room_by_set(names.size),
+    room: book.room_by_set(names.size)
+      .map(cartons => if db.is_fixed(trip_id) { 0 } else { cartons }),
   }
 }
 

@@ -1,14 +1,25 @@
 // An order, as it's saved.
 import ../share/grades { GradeSet }
-import ./spares { Demand }
+import ./spares { ByGrade, Demand, total_in }
 
 pub type Cartons = Int where 1 <= it <= 999_999, "Enter a whole number from 1 to 999,999."
 pub type Reference = Text where it.char_count() <= 40, "Keep the reference to 40 characters."
 
-pub type Status = open | cancelled
+// Once its trip's allocation is fixed, an order keeps the cartons that it gets of each grade.
+pub type Status = open | cancelled | fixed(ByGrade)
 
 // The part of an order that other people's depend on. It doesn't say whose it is.
 pub data Booking { cartons: Cartons, grades: GradeSet, status: Status = :open }
+  where is_filled_if_fixed(status, cartons, grades)
+
+fn is_filled_if_fixed(status: Status, cartons: Int, ticked: GradeSet) -> Bool {
+  :fixed(share) = status else return true
+  share.sum() == cartons and total_in(share, ticked) == cartons
+}
+
+pub fn Booking.fixed_share(self) -> ByGrade? {
+  if @status is :fixed(share) { share } else { none }
+}
 
 pub fn Booking.demand(self) -> Demand {
   claim result.grades == @grades

@@ -42,7 +42,7 @@ export query for_office(staff: Staff, db: State, trip_id: Text) -> List<ShownOrd
 
 fn visible_to(user: User, db: State, trip_id: Str) -> List<ShownOrder> {
   access.lots(db, trip_id).flat_map(((lot_id, lot)) => {
-    book = Book(lot.frozen, db.bookings(trip_id, lot_id))
+    book = db.book(trip_id, lot_id)
     access.orders(db, user, trip_id, lot_id).map(visible => shown(db, lot, book, visible))
   })
 }
@@ -61,7 +61,7 @@ fn shown(db: State, lot: Lot, book: Book, visible: VisibleOrder) -> ShownOrder {
       grade: lot.species.grades[grade],
       cartons: book.shares[position][grade],
     }),
-    could_add: book.room_for(order.booking.grades),
+    could_add: if order.booking.status is :open { book.room_for(order.booking.grades) } else { 0 },
   }
 }
 

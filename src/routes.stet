@@ -5,12 +5,14 @@ import ./account
 import ./account_mail
 import ./cuts
 import ./hold
+import ./landing
 import ./orders
 import ./people
 import ./reports
 import ./reset
 import ./state { database }
 import ./trips
+import ./unloading
 
 // To keep one user from filling the server, add `calls_per_tenant` (`stet doc OVERLOAD`).
 pub fn config() -> http.Config {
@@ -24,11 +26,13 @@ pub fn add(edit router: backend.Router) {
   account.add_routes(edit router)
   cuts.add_routes(edit router)
   hold.add_routes(edit router)
+  landing.add_routes(edit router)
   orders.add_routes(edit router)
   people.add_routes(edit router)
   reports.add_routes(edit router)
   reset.add_routes(edit router)
   trips.add_routes(edit router)
+  unloading.add_routes(edit router)
   backend.add_sign_out(edit router, database)
   router.background(() => account_mail.send_codes(database))
   router.background(() => account_mail.send_links(database))

@@ -45,11 +45,18 @@ pub State is saved_state.Stored {
     kept_own_orders =
       tx.keeps_rule("only its buyer can change an order, but for the office's cut", own_orders)
     proved require kept_own_orders
+
+    nothing_shifts = trips.all_changes(before.trips, (id, _, _) => not before.is_fixed(id))
+      and lots.all_changes(before.lots, (key, _, _) => not before.is_fixed(key.0))
+      and reports.all_changes(before.reports, (key, _, _) => not before.is_fixed(key.0))
+      and orders.all_changes(before.orders, (key, _, _) => not before.is_fixed(key.0))
+    kept_fixed = tx.keeps_rule("nothing shifts after the allocation is fixed", nothing_shifts)
+    proved require kept_fixed
   }
 
   // A release also tests these on the rows that it starts with.
   fn invariants(before: State, after: State, edit checks: saved_state.Checks) {
-    State { lots, orders, .. } = after
+    State { trips, lots, orders, .. } = after
 
     // A lot can be oversold by asking more of it, or by lowering or removing what's in it.
     orders_fit = orders.all_changes(before.orders, ((trip_id, lot_id, _), old_row, new_row) => {
@@ -62,7 +69,32 @@ pub State is saved_state.Stored {
 
     kept_filled = checks.keeps_rule("the hold is never oversold", orders_fit and lots_suffice)
     proved require kept_filled
+
+    all_given = trips.all_changes(before.trips, (id, _, _) => {
+      not after.is_fixed(id)
+        or lots.all().under(id).keys().all(key => after.is_given_out(id, key.1))
+    })
+
+    checks.guard_rule("a landing fills every order, and gives no carton twice", all_given)
+
+    none_early = orders.all_changes(before.orders, (key, _, new_row) => {
+      row = new_row else return true
+      after.is_fixed(key.0) or inside(row).booking.fixed_share() is none
+    })
+
+    checks.guard_rule("no order is fixed before its trip", none_early)
   }
+}
+
+// A Booking's own `where` makes sure that its share has the right count and grades.
+fn State.is_given_out(self, trip_id: Str, lot_id: Str) -> Bool {
+  bookings = @bookings(trip_id, lot_id)
+  shares = bookings.filter_map(booking => booking.fixed_share())
+  for grade, frozen in @frozen(trip_id, lot_id) {
+    if shares.sum(share => share[grade]) > frozen { return false }
+  }
+
+  bookings.all(booking => booking.status is not :open)
 }
 
 // The office may leave an order's cartons alone, or else lower them and add a cut that says why.

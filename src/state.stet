@@ -8,6 +8,7 @@ import server/private_rows { Private }
 import server/saved_state
 import server/store
 import ../share/grades { max_grades }
+import ./book { Book }
 import ./order { Booking, Order }
 import ./roles { Role }
 import ./spares { ByGrade, Demand, Spares, can_be_filled, can_fill }
@@ -80,6 +81,36 @@ pub const store_options: saved_state.Options = saved_state.Options {
   },
 }
 
+pub fn State.is_fixed(self, trip_id: Str) -> Bool {
+  claim result == (@trips.row(trip_id) is some(trip) and trip.fixed_at is not none)
+
+  @trips.get(trip_id)?.fixed_at is not none
+}
+
+// Saves each of a trip's open orders with its share.
+pub fn State.fix_orders(edit self, trip_id: Str, shares: Map<(Text, Text, Text), ByGrade>) {
+  spec before = @orders
+  for key in @orders.all().under(trip_id).keys() {
+    invariant every other: (Text, Text, Text) {
+      identical(@orders.row(other), before.row(other))
+        or (other.0 == trip_id and is_same_order(before.row(other), @orders.row(other)))
+    }
+
+    row = @orders.get(key) else panic("its key was just listed")
+    var order = inside(row)
+    if order.booking.status is not :open { continue }
+    order.booking.status = :fixed(shares.get(key) else panic("every order has a share"))
+    @orders.put(key, Private(row.owner, order))
+  }
+}
+
+spec fn is_same_order(old_row: Private<Order>?, new_row: Private<Order>?) -> Bool {
+  old_row is some(was)
+    and new_row is some(now)
+    and was.owner == now.owner
+    and inside(was).booking.demand() == inside(now).booking.demand()
+}
+
 // ## What anyone may know of a lot's orders
 
 // The earliest comes first.
@@ -93,6 +124,10 @@ fn State.demands(self, trip_id: Str, lot_id: Str) -> List<Demand> {
 
 fn State.frozen(self, trip_id: Str, lot_id: Str) -> ByGrade {
   @lots.get((trip_id, lot_id))?.frozen else [0; max_grades]
+}
+
+pub fn State.book(self, trip_id: Str, lot_id: Str) -> Book {
+  Book(@frozen(trip_id, lot_id), @bookings(trip_id, lot_id))
 }
 
 pub fn State.spares(self, trip_id: Str, lot_id: Str) -> Spares {

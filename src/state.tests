@@ -1,14 +1,23 @@
 // These tests break each rule in `State.rules` on purpose. The mutations never do, so nothing else
 // would notice if a rule were weakened or removed.
 
-// Returns whether the rules let `user_id` make this edit, starting from a State in which one trip
-// is at sea.
-// It has ten cartons each of large and small cod, and Ann has ordered eight large.
-fn is_allowed(user_id: Str, role: Int = 0, make_edit: fn(edit State)) -> Bool {
-  var before = State {}
-  before.trips.insert("trip", sample_trip())
-  before.lots.insert(("trip", "cod"), cod(["Large", "Small"]))
-  before.orders.insert(anns, order_of("ann", 8, [0]))
+// One trip is at sea. It has ten cartons each of large and small cod, and Ann has ordered eight
+// large.
+fn at_sea() -> State {
+  var db = State {}
+  db.trips.insert("trip", sample_trip())
+  db.lots.insert(("trip", "cod"), cod(["Large", "Small"]))
+  db.orders.insert(anns, order_of("ann", 8, [0]))
+  db
+}
+
+// Returns whether the rules let `user_id` make this edit.
+fn is_allowed(
+  user_id: Str,
+  role: Int = 0,
+  before: State = at_sea(),
+  make_edit: fn(edit State),
+) -> Bool {
   var after = copy before, tx = saved_state.fake_tx(user_id, Moment.epoch(), role)
   make_edit(edit after)
   saved_state.run_rules(before, after, edit tx)
@@ -93,4 +102,58 @@ test "the hold is never oversold" {
 
   fewer = Lot { ..cod(["Large", "Small"]), frozen: [7, 99, 0, 0, 0, 0, 0, 0] }
   expect not is_allowed("kari", Role.office.rank(), db => db.lots.put(("trip", "cod"), fewer))
+}
+
+fn fix_trip(edit db: State) {
+  db.trips.put("trip", Trip { ..sample_trip(), fixed_at: Moment.epoch() })
+}
+
+fn fix_order(edit db: State, key: (Text, Text, Text), large: Size, small: Size) {
+  row = db.orders.get(key) else panic("no such order")
+  var fixed = inside(row)
+  fixed.booking.status = :fixed([large, small, 0, 0, 0, 0, 0, 0])
+  db.orders.put(key, Private(row.owner, fixed))
+}
+
+test "a landing fills every order, and gives no carton twice" {
+  var before = at_sea()
+  before.orders.insert(next, order_of("bo", 5, [0, 1]))
+  for (bos_large, is_right) in [(2, true), (3, false)] {
+    expect is_right == is_allowed("kari", Role.office.rank(), before, db => {
+      fix_order(edit db, anns, 8, 0)
+      fix_order(edit db, next, bos_large, 5 - bos_large)
+      fix_trip(edit db)
+    })
+  }
+
+  expect not is_allowed("kari", Role.office.rank(), db => fix_trip(edit db))
+  expect not is_allowed("kari", Role.office.rank(), db => fix_order(edit db, anns, 8, 0))
+}
+
+test "nothing shifts after the allocation is fixed" {
+  var landed = at_sea()
+  landed.orders.insert(next, order_of("bo", 5, [0, 1]))
+  fix_order(edit landed, anns, 8, 0)
+  fix_order(edit landed, next, 2, 3)
+  fix_trip(edit landed)
+
+  office = Role.office.rank()
+  report = Report {
+    day: sample_trip().details.expected_on,
+    note: "",
+    author_id: "kari",
+    total: 0,
+    changes: [],
+  }
+
+  expect not is_allowed("kari", office, landed, db => fix_order(edit db, next, 1, 4))
+  expect not is_allowed("kari", office, landed, db => db.trips.put("trip", sample_trip()))
+  expect not is_allowed("kari", office, landed, db => db.lots.put(("trip", "more"), cod(["Any"])))
+  expect not is_allowed("kari", office, landed, db => db.reports.put(("trip", "1"), report))
+  expect not is_allowed(
+    "cy",
+    0,
+    landed,
+    db => db.orders.put(("trip", "cod", "3"), order_of("cy", 1, [1])),
+  )
 }

@@ -1,0 +1,86 @@
+import calls { Edit, ExportCall }
+import tasks
+import server/scenarios { kill, start }
+import ./account { joined }
+import ./hold { Sale }
+import ./main { play }
+import ./orders {
+  SeenOrder, Terms, cartons_of, large, medium, ordering, orders_of, small, stocked_sale,
+}
+import ./reports { Tally }
+import ./trips { havbris, march }
+import ./unloading { Plan }
+import ./cuts
+
+with scenarios
+
+fn plan_of(sale: Sale) -> Plan { sale.office.send(Server.unloading.plan(sale.trip)) }
+
+// The call that fixes the allocation as it stands now.
+pub fn fixing(sale: Sale) -> ExportCall<()> { Server.landing.fix(Seen.of(plan_of(sale).stamp)) }
+
+test "what's fixed is what was shown, even if the server crashes or its disk fails" {
+  play(() => {
+    (sale, ann, bo) = (stocked_sale(), joined("ann"), joined("bo"))
+    _ = ann.send(ordering(sale, 120, [large, medium]))
+    _ = bo.send(ordering(sale, 45, [large]))
+    (shown, call) = (plan_of(sale), fixing(sale))
+    same_call = sale.office.with_header("idempotency-key", "landing")
+    _ = simulate(() => same_call.post_call(call))
+    same_call.send(call)
+    kill()
+    start([])
+    expect plan_of(sale) == shown
+    expect orders_of(ann, sale).map(it => (cartons_of(it), it.could_add)) == [([55, 65], 0)]
+    expect sale.lots()[0].room.all(cartons => cartons == 0)
+  })
+}
+
+test "nothing can be changed once the allocation is fixed" {
+  play(() => {
+    (sale, ann) = (stocked_sale(), joined("ann"))
+    ling = sale.office.send(Server.hold.add_species(sale.trip, "Ling", 25.0, "Any size"))
+    id = ann.send(ordering(sale, 20, [large, medium]))
+    terms = orders_of(ann, sale)[0].terms
+    tally = sale.office.send(Server.reports.blank(sale.trip)).tally
+    expect ann.send(fixing(sale)) fails e and e.kind is :forbidden
+    sale.office.send(fixing(sale))
+
+    (office, seen) = (sale.office, Seen.of(SeenOrder { id, terms }))
+    for reply in [
+      ann.post_call(ordering(sale, 1, [small])),
+      ann.post_call(Server.orders.change(id, Edit.of(terms, Terms { ..terms, grades: [medium] }))),
+      ann.post_call(Server.orders.cancel(seen)),
+      office.post_call(Server.cuts.cut(seen, 1, "A recount.")),
+      office.post_call(Server.reports.enter(sale.trip, Edit.of(tally, tally), march(1), "")),
+      office.post_call(Server.hold.add_species(sale.trip, "Tusk", 25.0, "Any size")),
+      office.post_call(Server.hold.remove_species(sale.trip, ling)),
+      office.post_call(Server.trips.update(sale.trip, Edit.of(havbris(), havbris(day: 20)))),
+      office.post_call(fixing(sale)),
+    ] {
+      expect reply.status() == 403 and reply.contains("its allocation is fixed")
+    }
+  })
+}
+
+test "an order that races the landing is either refused, or stops it until the office has seen it" {
+  play(() => {
+    simulate(only: [], () => {
+      (sale, ann) = (stocked_sale(), joined("ann"))
+      call = fixing(sale)
+      statuses = tasks.map_index(2, i => {
+        reply = if i == 0 {
+          ann.post_call(ordering(sale, 5, [small]))
+        } else {
+          sale.office.post_call(call)
+        }
+
+        reply.status()
+      })
+
+      is_fixed = sale.office.send(Server.trips.one(sale.trip)).fixed_at is not none
+      expect (statuses[0] == 200, statuses[1] == 200) == (not is_fixed, is_fixed)
+      expect orders_of(ann, sale).is_empty() == is_fixed
+    })
+  })
+}

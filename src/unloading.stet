@@ -1,0 +1,98 @@
+// What each buyer is to be given at the quay. It's a draft until the allocation is fixed.
+import codec
+import json { Json }
+import sha256
+import unicode
+import server/backend { Staff, User }
+import ./access { VisibleOrder }
+import ./account
+import ./book { Book }
+import ./state { Kilos, Lot, State }
+
+pub data Line {
+  species: Text,
+  grade: Text,
+  cartons: Int,
+  weight: Kilos,
+  references: List<Text> = [],
+}
+
+pub data UnloadingList { key buyer_id: Text, buyer: Text, lines: List<Line> }
+
+// Stands for everything in a plan, so that the office can say which one it's fixing.
+pub data Stamp { trip_id: Text, digest: Text }
+
+// Every carton in the hold is on one buyer's list, or else is unsold.
+pub data Plan { lists: List<UnloadingList>, unsold: List<Line>, stamp: Stamp }
+
+Line is Json
+UnloadingList is Json
+
+// A buyer gets only their own list.
+export query lists(user: User, db: State, trip_id: Text) -> List<UnloadingList> {
+  lists_for(user, db, trip_id)
+}
+
+export query plan(staff: Staff, db: State, trip_id: Text) -> Plan { plan_for(staff, db, trip_id) }
+
+pub fn plan_for(staff: Staff, db: State, trip_id: Str) -> Plan {
+  buyers_lists = lists_for(User.of_staff(staff), db, trip_id)
+  unsold = access.lots(db, trip_id)
+    .flat_map(((lot_id, lot)) => unsold_lines(lot, db.book(trip_id, lot_id)))
+  digest = codec.hex(sha256.sha256(json.encode(buyers_lists) + json.encode(unsold)))
+  Plan { lists: buyers_lists, unsold, stamp: Stamp { trip_id, digest } }
+}
+
+fn lists_for(user: User, db: State, trip_id: Str) -> List<UnloadingList> {
+  var lines_by_buyer = Map<Text, List<Line>>()
+  for (lot_id, lot) in access.lots(db, trip_id) {
+    book = db.book(trip_id, lot_id)
+    for buyer_id, orders in by_buyer(access.orders(db, user, trip_id, lot_id)) {
+      lines_by_buyer.get_or_insert(buyer_id, []).append(buyers_lines(lot, book, orders))
+    }
+  }
+
+  lines_by_buyer
+    .map((buyer_id, lines) => UnloadingList {
+      buyer_id,
+      buyer: account.name_of(db, buyer_id),
+      lines,
+    })
+    .filter(list => not list.lines.is_empty())
+    .sorted_by(list => unicode.lower(list.buyer))
+}
+
+fn by_buyer(orders: [VisibleOrder]) -> Map<Text, List<VisibleOrder>> {
+  var groups = Map<Text, List<VisibleOrder>>()
+  for order in orders { groups.get_or_insert(order.buyer_id, []).push(order) }
+  groups
+}
+
+// A grade is unloaded once for each buyer, however many of their orders draw on it.
+fn buyers_lines(lot: Lot, book: Book, orders: [VisibleOrder]) -> List<Line> {
+  lines(lot, grade => {
+    drawing = orders.filter(it => book.shares[it.position][grade] > 0)
+    cartons = drawing.sum(it => book.shares[it.position][grade])
+    references =
+      Set.of(drawing.map(it => Text(it.order.reference)).filter(text => not text.is_blank()))
+    Line { ..line(lot, grade, cartons), references: references.into_list() }
+  })
+}
+
+fn unsold_lines(lot: Lot, book: Book) -> List<Line> {
+  lines(lot, grade => line(lot, grade, book.unsold(grade)))
+}
+
+fn lines(lot: Lot, line_for: fn(Int) -> Line) -> List<Line> {
+  List.filled_by(lot.species.grades.size, grade => line_for(grade)).filter(it => it.cartons > 0)
+}
+
+fn line(lot: Lot, grade: Int, cartons: Int) -> Line {
+  species = lot.species
+  Line {
+    species: species.name,
+    grade: species.grades[grade],
+    cartons,
+    weight: species.carton_kg * cartons,
+  }
+}
