@@ -104,3 +104,19 @@ fieldset[name=code] { display: contents }
 .count-field > :nth-child(n + 4) { grid-column: 1 / -1 }
 .report-details { display: flex; flex-wrap: wrap; gap: 1rem }
 .report-details > :last-child { flex: 1 1 18rem }
+
+/* Unloading */
+.fix-panel { border-inline-start: 3px solid var(--buoy) }
+.sheet-tools select { width: auto; max-width: 100% }
+.sheet { display: grid; grid-template-columns: minmax(0, 1fr); gap: 0.75rem }
+.sheet > header { align-items: start; margin: 0 }
+.sheet-total { display: grid; text-align: end }
+.sheet-total b { font-size: 1.15rem }
+.signature { display: none }
+
+@media print {
+  main:has(.sheet) > :not(.sheet), .shell > header { display: none }
+  .sheet { display: block; padding: 0; border: 0; box-shadow: none }
+  .sheet + .sheet { break-before: page }
+  .signature { display: block; width: 20rem; margin-top: 5rem; border-top: 1px solid }
+}

@@ -25,7 +25,7 @@ test "each route keeps users apart" with scenarios {
     // Every buyer orders from the same trips and lots.
     :shared_input("/_calls/orders/*", "trip_id"),
     :shared_input("/_calls/orders/*", "lot_id"),
-    :shared_input("/_calls/unloading/lists", "trip_id"),
+    :shared_input("/_calls/unloading/mine", "trip_id"),
   ])
 }
 

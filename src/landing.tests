@@ -7,7 +7,7 @@ import ./main { play }
 import ./orders {
   SeenOrder, Terms, cartons_of, large, medium, ordering, orders_of, small, stocked_sale,
 }
-import ./reports { Tally }
+import ./reports { report }
 import ./trips { havbris, march }
 import ./unloading { Plan }
 import ./cuts
@@ -60,6 +60,16 @@ test "nothing can be changed once the allocation is fixed" {
     ] {
       expect reply.status() == 403 and reply.contains("its allocation is fixed")
     }
+  })
+}
+
+test "a report that comes after the office has looked stops the landing" {
+  play(() => {
+    sale = stocked_sale()
+    out_of_date = fixing(sale)
+    report(sale, [100, 80, 31])
+    expect sale.office.send(out_of_date) fails e
+      and e.message.contains("has just changed the lists")
   })
 }
 

@@ -28,9 +28,8 @@ pub data Plan { lists: List<UnloadingList>, unsold: List<Line>, stamp: Stamp }
 Line is Json
 UnloadingList is Json
 
-// A buyer gets only their own list.
-export query lists(user: User, db: State, trip_id: Text) -> List<UnloadingList> {
-  lists_for(user, db, trip_id)
+export query mine(user: User, db: State, trip_id: Text) -> UnloadingList? {
+  lists_for(user, db, trip_id).first_where(list => list.buyer_id == user.id)
 }
 
 export query plan(staff: Staff, db: State, trip_id: Text) -> Plan { plan_for(staff, db, trip_id) }

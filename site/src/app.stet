@@ -12,6 +12,7 @@ import ./reports_screen
 import ./reset_screens
 import ./sign_in { SignInForm }
 import ./trips_screen
+import ./unloading_screens
 
 // The page's settings, which an ordinary app leaves as they are.
 const config = site.Config {}

@@ -28,7 +28,7 @@ view HoldScreen(id: Text) at "/trips/{id}" in Shell {
   <div class="lots" class.with-orders={not @is_office}>
     for lot in @lots {
       own = @my_orders.filter(order => order.id.lot == lot.id)
-      <LotCard lot={lot}>
+      <LotCard lot={lot} is_on_sale={@is_on_sale}>
         view buttons() {
           if @is_on_sale and not @is_office { <OrderButton trip_id={id} lot={lot}/> }
           if @is_on_sale and @is_office and lot.is_unused { <RemoveButton trip_id={id} lot={lot}/> }

@@ -3,7 +3,7 @@ import locale
 import ../../share/grades { GradeSet }
 import ../../src/hold { ShownGrade, ShownLot }
 
-pub view LotCard(lot: ShownLot, buttons: view(), children: view()) {
+pub view LotCard(lot: ShownLot, is_on_sale: Bool, buttons: view(), children: view()) {
   live frozen = lot.grades.sum(grade => grade.frozen)
   live unsold = lot.grades.sum(grade => grade.unsold)
   live longest = max(1, lot.grades.map(grade => grade.frozen).max() else 0)
@@ -20,7 +20,11 @@ pub view LotCard(lot: ShownLot, buttons: view(), children: view()) {
     </header>
     <ul class="grades">
       <li class="muted" aria-hidden="true">
-        <small>"Grade"</small><span></span><small>"Available"</small>
+        <small>"Grade"</small>
+        <span></span>
+        <small>
+          if is_on_sale { "Available" } else { "Unsold" }
+        </small>
       </li>
       for position, grade in lot.grades key position {
         <GradeBar grade={grade} room={lot.room[GradeSet.only(position).bits]} longest={@longest}/>

@@ -4,10 +4,20 @@ import locale
 import ../../src/trips { ShownTrip }
 import ./trip_forms { EditTripDialog }
 
-pub table Section | label: Str {
-  hold            | "Hold"
-  orders          | "Orders"
-  reports         | "Reports"
+pub table Section | label: Str            | is_for_office: Bool | is_for_buyers: Bool {
+  hold            | "Hold"                | true                | true
+  orders          | "Orders"              | true                | false
+  reports         | "Reports"             | true                | true
+  unloading       | "Unloading"           | true                | false
+  list            | "Your unloading list" | false               | true
+}
+
+fn sections(is_office: Bool) -> List<Section> {
+  Section.all.filter(section => if is_office {
+    section.is_for_office
+  } else {
+    section.is_for_buyers
+  })
 }
 
 pub view TripHeader(trip: ShownTrip, section: Section, is_office: Bool) {
@@ -32,7 +42,7 @@ pub view TripHeader(trip: ShownTrip, section: Section, is_office: Bool) {
       }
     </div>
     <nav aria-label="This trip">
-      for other in Section.all if is_office or other != :orders {
+      for other in sections(is_office) {
         <a href={address(trip.id, other)} aria-current={if other == section { "page" }}>
           {other.label}
         </a>

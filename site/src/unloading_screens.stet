@@ -1,0 +1,85 @@
+// The office's screen of every unloading list, where it fixes the allocation, and a buyer's of
+// their own.
+import calls
+import icons { Icon }
+import widgets/dialog
+import ../../src/landing
+import ../../src/trips { ShownTrip }
+import ../../src/unloading { Plan }
+import ./layout { Shell }
+import ./trip_header { TripHeader }
+import ./unloading_sheet { SheetButtons, UnloadingSheet }
+import ./wording { cartons_text }
+
+// `buyer` is the id of the only buyer to show, or else is empty.
+view UnloadingScreen(id: Text, edit buyer: Text = "") at "/trips/{id}/unloading" in Shell {
+  live trip = await Server.trips.one(id)
+  live plan = await Server.unloading.plan(id)
+  live chosen = @plan.lists.first_where(list => list.buyer_id == @buyer)
+  live shown = if @chosen is some(list) { [list] } else { @plan.lists }
+
+  <TripHeader trip={@trip} section={:unloading} is_office/>
+  if @trip.fixed_at is none { <FixPanel plan={@plan}/> }
+  if @plan.lists.is_empty() {
+    <p class="empty">"There's nothing to unload for any buyer."</p>
+  } else {
+    <div class="row sheet-tools">
+      <select aria-label="Buyer" value={edit @buyer}>
+        <option value="">"Every buyer"</option>
+        for list in @plan.lists { <option value={list.buyer_id}>{list.buyer}</option> }
+      </select>
+      <SheetButtons trip={@trip} lists={@shown}/>
+    </div>
+  }
+  for list in @shown {
+    <UnloadingSheet trip={@trip} title={list.buyer} lines={list.lines}/>
+  }
+  if @chosen is none and not @plan.unsold.is_empty() {
+    <UnloadingSheet trip={@trip} title="Unsold" lines={@plan.unsold}/>
+  }
+}
+
+view FixPanel(plan: Plan) {
+  live decision = calls.deciding_on(plan.stamp)
+  live sold = plan.lists.sum(list => list.lines.sum(line => line.cartons))
+  live unsold = plan.unsold.sum(line => line.cartons)
+  live summary = "{cartons_text(@sold)} for {plan.lists.size.with_noun("buyer", "buyers")}, and {cartons_text(@unsold)} unsold."
+
+  <div class="card row fix-panel">
+    <hgroup>
+      <h2>{@summary}</h2>
+      <p>
+        "These lists are drafts. Once the vessel is in and its last report is entered, fix them."
+      </p>
+    </hgroup>
+    <button
+      class="primary end"
+      on.click={
+        is_sure = await dialog.confirm(
+          "Fix the allocation?",
+          detail: "{@summary} This ends the sale. No order, grade or report can change afterward, and it can't be undone.",
+          accept: "Fix it for good",
+          decline: "Not yet",
+        )
+
+        if is_sure { await Server.landing.fix(@decision.seen) }
+      }
+    >
+      <Icon name={icons.lock}/>
+      "Fix the allocation"
+    </button>
+  </div>
+}
+
+view OwnListScreen(id: Text) at "/trips/{id}/list" in Shell {
+  live trip = await Server.trips.one(id)
+  live own = await Server.unloading.mine(id)
+
+  <TripHeader trip={@trip} section={:list} is_office={false}/>
+  if @own is some(list) {
+    <div class="row sheet-tools"><SheetButtons trip={@trip} lists={[list]}/></div>
+    <UnloadingSheet trip={@trip} title={list.buyer} lines={list.lines}/>
+  } else {
+    <p class="empty">"You have nothing to collect from this trip."</p>
+  }
+}

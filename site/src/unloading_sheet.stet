@@ -1,0 +1,107 @@
+// One unloading list, which prints on a sheet of its own.
+import browser
+import csv
+import fields
+import icons
+import locale
+import extra/data_table { Query }
+import ../../src/trips { ShownTrip }
+import ../../src/unloading { Line, UnloadingList }
+import ./wording { cartons_text, weight_text }
+
+data Row { species: Text, grade: Text, references: Text, cartons: Int, weight: Text }
+
+Row is fields.Fields
+
+fn Row.new(line: Line) -> Row {
+  Row {
+    species: line.species,
+    grade: line.grade,
+    references: line.references.join(", "),
+    cartons: line.cartons,
+    weight: weight_text(line.weight),
+  }
+}
+
+pub view UnloadingSheet(trip: ShownTrip, title: Text, lines: List<Line>) {
+  live columns = [
+    data_table.column("species", "Species", sortable: false, cell_class: "wrap"),
+    data_table.column("grade", "Grade", sortable: false),
+    data_table.column(
+      "references",
+      "Reference",
+      sortable: false,
+      hidden: lines.all(line => line.references.is_empty()),
+      cell_class: "wrap",
+    ),
+    data_table.column("cartons", "Cartons", sortable: false),
+    data_table.column("weight", "Weight", sortable: false, numeric: true),
+  ]
+
+  // A list is never split into pages, since a line that isn't printed wouldn't be unloaded.
+  live all_rows = Query { page_size: max(1, lines.size) }
+  live table = data_table.table(
+    lines.map(line => Row(line)),
+    row => "{row.species}\n{row.grade}",
+    @columns,
+    @all_rows,
+  )
+
+  <article class="card sheet" aria-label={title}>
+    <header class="row">
+      <hgroup>
+        <h2>{title}</h2>
+        <p>"{trip.details.vessel} · {trip.details.port} · {status_text(trip)}"</p>
+      </hgroup>
+      <p class="end sheet-total">
+        <b>{cartons_text(lines.sum(line => line.cartons))}</b>
+        <span class="muted">{weight_text(lines.sum(line => line.weight))}</span>
+      </p>
+    </header>
+    <data_table.Table table={@table} label={title} cards={false}>
+      view cell(row, field) {
+        if field == "cartons" {
+          <b>{locale.number(row.cartons)}</b>
+        } else {
+          "{@table.cell_text(row, field)}"
+        }
+      }
+    </data_table.Table>
+    <p class="signature">"Received by"</p>
+  </article>
+}
+
+fn status_text(trip: ShownTrip) -> Text {
+  fixed_at = trip.fixed_at else return "Draft, which may still change"
+  "Fixed on {locale.moment_date(fixed_at)}"
+}
+
+pub view SheetButtons(trip: ShownTrip, lists: List<UnloadingList>) {
+  <button on.click={Window.print()}><icons.Icon name={icons.printer}/>"Print"</button>
+  <button on.click={Files.download(spreadsheet(trip, lists))}>
+    <icons.Icon name={icons.download}/>"Download CSV"
+  </button>
+}
+
+fn spreadsheet(trip: ShownTrip, lists: [UnloadingList]) -> File {
+  var sheet = csv.Writer.for_people(',', [:words, :words, :words, :words])
+  sheet.write_row(["Buyer", "Species", "Grade", "Reference", "Cartons", "Kilos"])
+  for list in lists {
+    for line in list.lines {
+      sheet.write_row([
+        list.buyer,
+        line.species,
+        line.grade,
+        line.references.join(", "),
+        "{line.cartons}",
+        "{line.weight}",
+      ])
+    }
+  }
+
+  kind = if trip.fixed_at is none { "draft" } else { "unloading" }
+  name: Text = "{trip.details.vessel} {trip.details.expected_on} {kind}.csv"
+
+  // Without the mark at the start, Excel would garble a name such as Tromsø.
+  File(["\u{feff}{sheet.take_text()}"], name)
+}

@@ -1,0 +1,108 @@
+import calls { Seen }
+import test_tabs { BrowserTab, css, wait }
+import server/scenarios { TestClient }
+import ./account { joined }
+import ./hold { Sale }
+import ./landing { fixing }
+import ./main { play }
+import ./orders { SeenOrder, Terms, large, medium, ordering, small, stocked_sale }
+
+with scenarios
+
+// Bo gets 45 large. Ann's two orders that stand get 55 large, 65 + 15 medium and 5 small.
+fn busy_sale() -> (Sale, TestClient) {
+  (sale, bo, ann) = (stocked_sale(), joined("Bo"), joined("ann"))
+  _ = bo.send(ordering(sale, 45, [large]))
+  _ = ann.send(Server.orders.place(sale.trip, sale.cod, Terms {
+    cartons: 120,
+    grades: [large, medium],
+    reference: "PO 1",
+  }))
+
+  _ = ann.send(Server.orders.place(sale.trip, sale.cod, Terms {
+    cartons: 20,
+    grades: [medium, small],
+    reference: "PO 2",
+  }))
+
+  id = ann.send(ordering(sale, 9, [small]))
+  ann.send(Server.orders.cancel(Seen.of(SeenOrder {
+    id,
+    terms: Terms { cartons: 9, grades: [small] },
+  })))
+
+  (sale, ann)
+}
+
+fn sheet(tab: BrowserTab, title: Str) -> List<Text> {
+  tab.texts(css(".sheet[aria-label={title}] tbody td"))
+}
+
+const anns_sheet: List<Text> = [
+  "Cod", "Large", "PO 1", "55", "1,375 kg",
+  "Cod", "Medium", "PO 1, PO 2", "80", "2,000 kg",
+  "Cod", "Small", "PO 2", "5", "125 kg",
+]
+
+test "the office fixes the allocation, and gets a list for each buyer and one of what's unsold"
+    with test_tabs {
+  play(() => {
+    (sale, _) = busy_sale()
+    tab = sale.office.open_tab("/trips/{sale.trip}")
+    tab.click("Unloading")
+    expect tab.is_visible("185 cartons for 2 buyers, and 25 cartons unsold.")
+    expect tab.texts(css(".sheet hgroup p"))[0]
+      == "Havbris · Tromsø · Draft, which may still change"
+    tab.click("Fix the allocation")
+    tab.click("Fix it for good")
+
+    expect tab.texts(css(".sheet hgroup p"))[0] == "Havbris · Tromsø · Fixed on Mar 1, 2027"
+    expect tab.texts(css(".sheet h2")) == ["ann", "Bo", "Unsold"]
+    expect sheet(tab, "ann") == anns_sheet
+    expect sheet(tab, "Bo") == ["Cod", "Large", "45", "1,125 kg"]
+    expect sheet(tab, "Unsold") == ["Cod", "Small", "25", "625 kg"]
+    expect tab.texts(css(".sheet-total > *"))
+      == ["140 cartons", "3,500 kg", "45 cartons", "1,125 kg", "25 cartons", "625 kg"]
+    expect not tab.is_visible("Fix the allocation") and not tab.is_visible("Enter a report")
+
+    tab.type("Buyer", "Bo")
+    expect tab.texts(css(".sheet h2")) == ["Bo"]
+    tab.click("Download CSV")
+    file = tab.downloads()[0]
+    expect file.name == "Havbris 2027-03-12 unloading.csv"
+    expect file.text().replace("\"", "").lines()[1..] == ["Bo,Cod,Large,,45,1125.0"]
+  })
+}
+
+test "a buyer gets only their own list, and can no longer order" with test_tabs {
+  play(() => {
+    (sale, ann) = busy_sale()
+    tab = ann.open_tab("/trips/{sale.trip}")
+    sale.office.send(fixing(sale))
+    wait(15s)
+    expect tab.count(css(".lot button")) == 0
+    expect tab.texts(css(".grade-room")) == ["0 of 100", "0 of 80", "25 of 30"]
+    tab.click("Your unloading list")
+    expect tab.texts(css(".sheet h2")) == ["ann"] and sheet(tab, "ann") == anns_sheet
+    expect ann.send(Server.unloading.plan(sale.trip)) fails e and e.kind is :forbidden
+    expect joined("cy")
+      .open_tab("/trips/{sale.trip}/list")
+      .is_visible("You have nothing to collect from this trip.")
+  })
+}
+
+test "an order that comes while the office is being asked stops the landing" with test_tabs {
+  play(() => {
+    (sale, ann) = busy_sale()
+    tab = sale.office.open_tab("/trips/{sale.trip}/unloading")
+    tab.click("Fix the allocation")
+    _ = ann.send(ordering(sale, 25, [small]))
+    wait(15s)
+    tab.click("Fix it for good")
+    expect tab.has_text(css("#notices"), "this has changed since you opened it")
+    expect tab.is_visible("210 cartons for 2 buyers, and 0 cartons unsold.")
+    tab.click("Fix the allocation")
+    tab.click("Fix it for good")
+    expect tab.is_visible("Landed")
+  })
+}
