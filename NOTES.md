@@ -40,3 +40,4 @@ The brief is silent on these. Each says what the app does today.
 - Cartons that a cut frees go back on sale at once, so the office should enter the corrected report straight after it.
 - An order's "could get more" is for that order alone. Two orders that accept the same grades may be counting the same cartons.
 - An unloading list has one line for each species and grade, however many of the buyer's orders draw on it. Until the allocation is fixed, it's marked as a draft. Fixing can't be undone.
+- A trip can be discarded until its first report.

@@ -30,13 +30,20 @@
 fieldset[name=code] { display: contents }
 
 /* Trips */
-:is(.trip-card h2, .trip-header h1) { display: flex; flex-wrap: wrap; align-items: center; gap: 0.25rem 0.75rem }
-:is(h1, h2) .badge { letter-spacing: normal }
-.trip-card { display: grid; gap: 1rem; color: inherit; text-decoration: none }
+.trip-card { display: block; color: inherit; text-decoration: none }
 .trip-card:hover { border-color: var(--primary) }
+.species-totals { display: grid; grid-template-columns: repeat(auto-fill, minmax(14rem, 1fr)); gap: 1.25rem 2rem; margin: 0; padding: 1.5rem; background: var(--card); list-style: none }
+.species-totals:empty { display: none }
+.species-totals li { display: grid; gap: 0.15rem; margin: 0 }
+.species-totals b { font-size: 1.5rem }
+.species-totals .bar { height: 0.5rem }
+.discard { margin-inline-end: auto }
 
 .trip-header { overflow: hidden; border: 1px solid var(--border); border-radius: calc(var(--radius) * 1.5) }
 .trip-header > .row { padding: 1.5rem; background: var(--deep-sea); color: white }
+.trip-header :is(h1, h2) { margin: 0; font-size: 1.7rem; overflow-wrap: anywhere }
+.trip-header .badge { background: #ffffff26; color: white }
+.trip-header .at-sea { background: var(--buoy); color: #1f0e00; font-weight: 600 }
 .trip-header hgroup p { color: #b5d3e8 }
 .trip-header nav { display: flex; padding-inline: 0.5rem; overflow-x: auto; background: var(--card) }
 .trip-header nav a { padding: 0.75rem clamp(0.5rem, 2vw, 1rem); color: var(--muted-foreground); font-weight: 500; text-decoration: none; white-space: nowrap }

@@ -56,6 +56,7 @@ test "nothing can be changed once the allocation is fixed" {
       office.post_call(Server.hold.add_species(sale.trip, "Tusk", 25.0, "Any size")),
       office.post_call(Server.hold.remove_species(sale.trip, ling)),
       office.post_call(Server.trips.update(sale.trip, Edit.of(havbris(), havbris(day: 20)))),
+      office.post_call(Server.trips.discard(sale.trip)),
       office.post_call(fixing(sale)),
     ] {
       expect reply.status() == 403 and reply.contains("its allocation is fixed")

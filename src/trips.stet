@@ -8,21 +8,41 @@ import ./state { Lot, State, Trip }
 
 pub type TripDetails = state.TripDetails
 
-pub data ShownTrip { key id: Text, details: TripDetails, fixed_at: Moment?, days_to_go: Int }
+pub data ShownTrip {
+  id: Text,
+  details: TripDetails,
+  fixed_at: Moment?,
+  days_to_go: Int,
+  last_report: time.Date?,
+}
 
-fn shown(id: Str, trip: Trip, now: Moment) -> ShownTrip {
-  days_to_go = trip.details.expected_on.day_number() - calendar.today(now).day_number()
-  ShownTrip { id, details: trip.details, fixed_at: trip.fixed_at, days_to_go }
+pub data SpeciesTotal { key name: Text, frozen: Int, ordered: Int }
+pub data ListedTrip { trip: ShownTrip, totals: List<SpeciesTotal> }
+
+fn shown(db: State, id: Str, now: Moment) -> ShownTrip {
+  Trip { details, fixed_at } = access.trip(db, id)
+  days_to_go = details.expected_on.day_number() - calendar.today(now).day_number()
+  last_report = access.reports(db, id).last().map(((_, report)) => report.day)
+  ShownTrip { id, details, fixed_at, days_to_go, last_report }
+}
+
+fn totals(db: State, trip_id: Str) -> List<SpeciesTotal> {
+  access.lots(db, trip_id).map(((lot_id, lot)) => SpeciesTotal {
+    name: lot.species.name,
+    frozen: lot.frozen.sum(),
+    ordered: db.bookings(trip_id, lot_id).sum(booking => booking.demand().cartons),
+  })
 }
 
 // The newest comes first.
-export query list(_: User, db: State, now: Now) -> List<ShownTrip> {
-  db.trips.all().reversed().map(row => shown(row.key(), row.value(), now))
+export query list(_: User, db: State, now: Now) -> List<ListedTrip> {
+  db.trips.all()
+    .reversed()
+    .keys()
+    .map(id => ListedTrip { trip: shown(db, id, now), totals: totals(db, id) })
 }
 
-export query one(_: User, db: State, now: Now, id: Text) -> ShownTrip {
-  shown(id, access.trip(db, id), now)
-}
+export query one(_: User, db: State, now: Now, id: Text) -> ShownTrip { shown(db, id, now) }
 
 // The new trip starts with the last one's species, and an empty hold.
 export mutation open(_: Staff, edit db: State, edit tx: Tx, details: TripDetails) -> Text {
@@ -55,6 +75,21 @@ export mutation update(
 
   db.trips.put(id, Trip { ..saved, details })
   details
+}
+
+// For a trip that was opened by mistake. Nothing can have been ordered before the first report.
+export mutation discard(_: Staff, edit db: State, id: Text) {
+  _ = access.trip_on_sale(db, id)
+  if not access.reports(db, id).is_empty() {
+    fail calls.invalid("This trip has a report, so it has to stay.")
+  }
+
+  for key in db.lots.all().under(id).keys() {
+    db.lots.remove(key)
+    if not db.can_fill_orders(key.0, key.1) { panic("an empty hold has no orders") }
+  }
+
+  db.trips.remove(id)
 }
 
 fn check_not_past(day: time.Date, now: Moment) {

@@ -2,7 +2,11 @@ import test_tabs { css, wait }
 import time
 import server/scenarios { anonymous }
 import ./account { joined, signed_in }
+import ./hold { open_sale }
+import ./landing { fixing }
 import ./main { play }
+import ./orders { SeenOrder, Terms, large, medium, ordering, stocked_sale }
+import ./reports { report }
 
 with scenarios
 
@@ -62,5 +66,48 @@ test "an overdue trip says so, and the office can change its port and then its d
     tab.type("Expected landing", "2027-03-05")
     tab.click("Save")
     expect tab.is_visible("Due in Båtsfjord on Mar 5, 2027, tomorrow")
+  })
+}
+
+test "the first screen totals what's unsold, and lists a trip as landed once it's fixed"
+    with test_tabs {
+  play(() => {
+    (sale, ann) = (stocked_sale(), joined("ann"))
+    _ = ann.send(ordering(sale, 105, [large, medium]))
+    id = ann.send(ordering(sale, 9, [large]))
+    ann.send(Server.orders.cancel(calls.Seen.of(SeenOrder {
+      id,
+      terms: Terms { cartons: 9, grades: [large] },
+    })))
+
+    tab = ann.open_tab("/")
+    expect tab.is_visible("105 of 210 cartons unsold")
+      and tab.has_text(css(".trip-card"), "Last report Mar 1")
+    expect (tab.attribute(css(".unsold"), "style") else "").contains(" 50%")
+
+    _ = ann.send(ordering(sale, 5, [large]))
+    sale.office.send(fixing(sale))
+    wait(15s)
+    expect tab.is_visible("No trip is on sale right now.")
+    expect tab.texts(css("tbody td")) == ["Havbris", "Tromsø", "Mar 1, 2027", "210", "110"]
+    tab.click("Havbris")
+    expect tab.address() == "/trips/{sale.trip}/list"
+  })
+}
+
+test "the office can discard a trip until its first report" with test_tabs {
+  play(() => {
+    sale = open_sale()
+    expect joined("ann").send(Server.trips.discard(sale.trip)) fails e and e.kind is :forbidden
+    tab = sale.office.open_tab("/trips/{sale.trip}")
+    tab.click("Edit trip")
+    tab.click("Discard the trip")
+    tab.click("Discard it")
+    expect tab.address() == "/" and tab.is_visible("No trip is on sale right now.")
+
+    next = open_sale()
+    report(next, [1, 0, 0])
+    expect next.office.send(Server.trips.discard(next.trip)) fails e
+      and e.message.contains("has to stay")
   })
 }

@@ -2,11 +2,12 @@
 import locale
 import ../../share/grades { GradeSet }
 import ../../src/hold { ShownGrade, ShownLot }
+import ./wording { percent }
 
 pub view LotCard(lot: ShownLot, is_on_sale: Bool, buttons: view(), children: view()) {
   live frozen = lot.grades.sum(grade => grade.frozen)
   live unsold = lot.grades.sum(grade => grade.unsold)
-  live longest = max(1, lot.grades.map(grade => grade.frozen).max() else 0)
+  live longest = lot.grades.map(grade => grade.frozen).max() else 0
 
   <article class="card lot" aria-label={lot.name}>
     <header class="row">
@@ -55,8 +56,6 @@ view GradeBar(grade: ShownGrade, room: Int, longest: Int) {
     </span>
   </li>
 }
-
-fn percent(part: Int, whole: Int) -> F64 { 100.0 * F64(part) / F64(whole) }
 
 pub view BarKey(is_on_sale: Bool) {
   <ul class="bar-key">

@@ -44,9 +44,25 @@ pub view EditTripDialog(trip: ShownTrip, on.close) {
       <Field label="Landing port" value={edit @draft.port} required/>
       <Field label="Expected landing" type="date" value={edit @draft.expected_on} required/>
       <footer>
+        if trip.last_report is none { <DiscardButton trip={trip}/> }
         <button type="button" on.click={on.close()}>"Cancel"</button>
         <button class="primary">"Save"</button>
       </footer>
     </form>
   </dialog.Dialog>
+}
+
+view DiscardButton(trip: ShownTrip) {
+  <button
+    type="button"
+    class="ghost danger discard"
+    on.click={
+      if await dialog.confirm("Discard this trip?", accept: "Discard it", is_destructive: true) {
+        await Server.trips.discard(trip.id)
+        router.replace("/")
+      }
+    }
+  >
+    "Discard the trip"
+  </button>
 }

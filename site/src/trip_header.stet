@@ -26,10 +26,7 @@ pub view TripHeader(trip: ShownTrip, section: Section, is_office: Bool) {
   <title>"{section.label} · {trip.details.vessel}"</title>
   <div class="trip-header">
     <div class="row dark">
-      <hgroup>
-        <h1>{trip.details.vessel} <TripStatus trip={trip}/></h1>
-        <p>{landing_text(trip)}</p>
-      </hgroup>
+      <TripTitle trip={trip} is_page_title/>
       if is_office and trip.fixed_at is none {
         <div class="row end">
           <button class="ghost" on.click={@is_editing = true}>
@@ -58,15 +55,24 @@ fn address(trip_id: Str, section: Section) -> Href {
   if section is :hold { "/trips/{trip_id}" } else { "/trips/{trip_id}/{section.name}" }
 }
 
-pub view TripStatus(trip: ShownTrip) {
-  if trip.fixed_at is none {
-    <span class="badge primary">"At sea"</span>
-  } else {
-    <span class="badge">"Landed"</span>
-  }
+pub view TripTitle(trip: ShownTrip, is_page_title: Bool) {
+  <hgroup>
+    <div class="row">
+      if is_page_title { <h1>{trip.details.vessel}</h1> } else { <h2>{trip.details.vessel}</h2> }
+      <span class="badge" class.at-sea={trip.fixed_at is none}>
+        if trip.fixed_at is none { "At sea" } else { "Landed" }
+      </span>
+    </div>
+    <p>
+      <span>{landing_text(trip)}</span>
+      if trip.fixed_at is none and trip.last_report is some(day) {
+        " · Last report {locale.date(day, :month_and_day)}"
+      }
+    </p>
+  </hgroup>
 }
 
-pub fn landing_text(trip: ShownTrip) -> Text {
+fn landing_text(trip: ShownTrip) -> Text {
   port = trip.details.port
   if trip.fixed_at is some(moment) {
     return "Landed in {port}. The allocation was fixed on {locale.date_time(moment)}"

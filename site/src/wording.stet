@@ -11,3 +11,7 @@ pub fn weight_text(weight: Kilos) -> Text { "{locale.number(weight)} kg" }
 pub fn signed(change: Int) -> Text {
   if change < 0 { "−{locale.number(-change)}" } else { "+{locale.number(change)}" }
 }
+
+pub fn percent(part: Int, whole: Int) -> F64 {
+  if whole == 0 { 0.0 } else { 100.0 * F64(part) / F64(whole) }
+}
