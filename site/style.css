@@ -12,11 +12,13 @@
 }
 
 .form-card { max-width: 30rem }
+main td.wrap { padding-block: 0.6rem }
 
 /* Signing in */
 .doorway { display: grid; grid-template-columns: 1fr 1fr; min-height: 100dvh }
 .doorway > * { align-content: center; justify-content: center; padding: clamp(1.5rem, 6vw, 6rem) }
 .doorway > aside { display: grid; gap: 1.25rem; background: var(--deep-sea); color: #dcecf7 }
+.doorway > aside > * { margin: 0 }
 .doorway > aside h2 { font-size: clamp(1.6rem, 3.4vw, 2.75rem); line-height: 1.1; color: white }
 .wordmark { display: flex; align-items: center; gap: 0.5rem; font-weight: 600; color: #8fd0f5 }
 @media (width < 48rem) { .doorway { grid-template: auto 1fr / 1fr } }
@@ -71,7 +73,8 @@ fieldset[name=code] { display: contents }
 .movable { background: repeating-linear-gradient(135deg, var(--ice) 0 3px, var(--frost) 3px 7px) }
 .sold { background: var(--slate) }
 .bar-key { display: flex; flex-wrap: wrap; gap: 0.25rem 1.25rem; padding: 0; color: var(--muted-foreground); font-size: 0.875rem }
-.bar-key li { display: flex; align-items: center; gap: 0.4rem; margin: 0 }
+.bar-key li { display: flex; align-items: center; gap: 0.4rem; margin-block: 0 }
+@media (width < 56rem) { .bar-key .end { margin-inline-start: 0 } }
 .bar-key span { width: 1.25rem; height: 0.75rem }
 
 /* Orders */
@@ -81,7 +84,9 @@ fieldset[name=code] { display: contents }
 .own-orders > .cancelled { border-color: var(--slate); background: var(--muted) }
 .cancelled h3 { color: var(--muted-foreground); font-weight: 500 }
 .own-orders h3 { font-size: 1rem }
-.own-orders p { font-size: 0.875rem }
+.own-orders > li > .row { flex-wrap: nowrap }
+.own-orders .end { flex: none }
+.own-orders p { margin: 0; font-size: 0.875rem }
 .could-add { color: var(--foreground) }
 .two-lines { display: inline-grid; line-height: 1.3 }
 .cut-note { margin: 0.25rem 0 0; font-size: 0.85rem; overflow-wrap: anywhere }
@@ -116,14 +121,19 @@ fieldset[name=code] { display: contents }
 .fix-panel { border-inline-start: 3px solid var(--buoy) }
 .sheet-tools select { width: auto; max-width: 100% }
 .sheet { display: grid; grid-template-columns: minmax(0, 1fr); gap: 0.75rem }
-.sheet > header { align-items: start; margin: 0 }
-.sheet-total { display: grid; text-align: end }
+.sheet > header { flex-wrap: nowrap; align-items: start; margin: 0 }
+.sheet > :not(header) { margin-block: 0 }
+.sheet td.wrap { min-width: 0 }
+.sheet-total { display: grid; flex: none; text-align: end }
 .sheet-total b { font-size: 1.15rem }
 .signature { display: none }
+
+/* On a phone, the weight of each line gives way to its cartons. */
+@media screen and (width < 40rem) { .sheet :is(th, td):last-child { display: none } }
 
 @media print {
   main:has(.sheet) > :not(.sheet), .shell > header { display: none }
   .sheet { display: block; padding: 0; border: 0; box-shadow: none }
   .sheet + .sheet { break-before: page }
-  .signature { display: block; width: 20rem; margin-top: 5rem; border-top: 1px solid }
+  .sheet > .signature { display: block; width: 20rem; margin-top: 5rem; border-top: 1px solid }
 }

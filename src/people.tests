@@ -19,12 +19,12 @@ fn id_of(staff: TestClient, name: Str) -> Text {
   copy (everyone.first_where(it => it.email == "{name}@example.com") else panic("not listed")).id
 }
 
-test "an admin invites someone as staff, demotes them, and disables them"
+test "an admin invites someone to the office, changes their role, and disables them"
     with scenarios, test_tabs {
   play(() => {
     (office, since) = (signed_in("admin").open_tab("/"), checkpoint())
     office.click("People")
-    office.type("Their name", "ann")
+    office.type("Their name, or their firm's", "ann")
     office.type("Their email", "ann@example.com")
     office.type("Their role", "office")
     office.click("Invite")
@@ -34,6 +34,10 @@ test "an admin invites someone as staff, demotes them, and disables them"
     expect ann.send(Server.people.list()).size == 2
     office.click("Make ann@example.com buyer")
     expect ann.send(Server.people.list()) fails e and e.kind is :forbidden
+    office.click("Make ann@example.com office")
+    expect ann.send(Server.people.list()) fails e and e.kind is :forbidden
+    office.click("Give the role")
+    expect ann.send(Server.people.list()).size == 2
     office.click("Disable ann@example.com")
     expect ann.send(Server.people.list()) fails e and e.kind is :signed_out
   })

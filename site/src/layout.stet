@@ -29,7 +29,7 @@ pub view Pitch(children: view()) {
       <p class="wordmark"><Icon name={icons.ship}/>"Freezer Hold"</p>
       <h2>"Buy the catch while it's still at sea."</h2>
       <p>
-        "Tick every size grade that you'd accept. Your carton count is firm from the moment you order, and your grades are fixed at landing."
+        "Tick every size grade that you'd accept. No other buyer can take a carton from your order, and your grades are fixed at landing."
       </p>
     </aside>
     <main class="stack">children()</main>

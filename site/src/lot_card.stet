@@ -64,5 +64,8 @@ pub view BarKey(is_on_sale: Bool) {
       <li><span class="movable"></span>"Available by moving flexible orders"</li>
     }
     <li><span class="sold"></span>"Sold"</li>
+    if is_on_sale {
+      <li class="end">"Each figure is for that grade alone, so they don't add up."</li>
+    }
   </ul>
 }

@@ -1,4 +1,5 @@
 // The staff's list of accounts. For anyone else the query is refused, and they get the error page.
+import widgets/dialog
 import ../../src/account
 import ../../src/people { Person }
 import ../../src/roles { Role }
@@ -21,7 +22,7 @@ view PeopleScreen() at "/people" in Shell {
       form.reset()
     }
   >
-    <Field label="Their name" name="name" required autocomplete="off"/>
+    <Field label="Their name, or their firm's" name="name" required autocomplete="off"/>
     <Field label="Their email" name="email" type="email" required autocomplete="off"/>
     <label>
       "Their role"
@@ -45,13 +46,14 @@ view PersonRow(person: Person, is_admin: Bool) {
       <small>
         {person.role.name}
         if person.is_invited { ", invited" }
+        if person.is_disabled { ", disabled" }
       </small>
     </div>
     if person.may_change {
       for role in Role.all.filter(it => is_admin and it != person.role) key role {
         <button
           aria-label="Make {person.email} {role.name}"
-          on.click={await Server.people.set_role(person.id, role)}
+          on.click={await give_role(person, role)}
         >
           "Make {role.name}"
         </button>
@@ -73,4 +75,19 @@ view PersonRow(person: Person, is_admin: Bool) {
       }
     }
   </li>
+}
+
+// One stray click shouldn't show a buyer all of their competitors' orders.
+fn give_role(person: Person, role: Role) {
+  if person.role is :buyer {
+    is_sure = await dialog.confirm(
+      "Make {person.name} {role.name}?",
+      detail: "They'll see every buyer's orders, and can no longer order themselves.",
+      accept: "Give the role",
+    )
+
+    if not is_sure { return }
+  }
+
+  await Server.people.set_role(person.id, role)
 }

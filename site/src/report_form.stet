@@ -31,6 +31,13 @@ view ReportForm(id: Text) at "/trips/{id}/reports/new" in Shell {
       router.push("/trips/{id}")
     }
   >
+    if @lots.is_empty() {
+      <p class="empty">
+        <span>
+          "There's nothing to count yet. " <a href="/trips/{id}">"Add a species"</a> " first."
+        </span>
+      </p>
+    }
     <div class="tallies">
       for i, tally in @draft.lots {
         lot = @lots.first_where(it => it.id == tally.id.value()) else continue
