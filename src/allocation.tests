@@ -32,15 +32,15 @@ test "the last grade is used like any other, and an empty hold has no room" {
 
 // ## Against a slow model that knows nothing of spares
 
-type Few = Int where 0 <= it <= 3
-data SmallOrder { cartons: Few, accepts: [Bool; 4] }
+pub type Few = Int where 0 <= it <= 3
+pub data SmallOrder { cartons: Few, accepts: [Bool; 4] }
 
 fn SmallOrder.demand(self) -> Demand {
   order(@cartons, [0, 1, 2, 3].filter(grade => @accepts[grade]).map(grade => Grade(grade)))
 }
 
 // Tries each grade for each carton in turn.
-fn is_possible(frozen: [Int; 4], orders: [SmallOrder]) -> Bool {
+pub fn is_possible(frozen: [Int; 4], orders: [SmallOrder]) -> Bool {
   first = orders.first() else return true
   if first.cartons == 0 { return is_possible(frozen, orders[1..]) }
   for grade in 0..4 {
