@@ -9,6 +9,7 @@ import ./orders { SeenOrder, Terms, ordering, stocked_sale }
 import ./people { invited }
 import ./reports { report }
 import ./trips { havbris }
+import ./cuts
 
 // This fails if a user can see or change what's another's, or use what's only for staff. It finds
 // each export by itself. What every user is meant to see is listed as shared.
@@ -63,7 +64,12 @@ test "a buyer can't tell who else has ordered, or under what reference" with sce
     was = Terms { cartons: 90, grades: [0, 1] }
     _ = bo.send(Server.orders.room_to_change(own))
     now = bo.send(Server.orders.change(own, Edit.of(was, Terms { ..was, cartons: 130 })))
-    bo.send(Server.orders.cancel(Seen.of(SeenOrder { id: own, terms: now })))
+    seen = Seen.of(SeenOrder { id: own, terms: now })
+    for outsider in [copy bo, anonymous()] {
+      _ = outsider.post_call(Server.cuts.cut(seen, 1, "None."))
+    }
+
+    bo.send(Server.orders.cancel(seen))
   })
 }
 
