@@ -54,8 +54,8 @@ test "a buyer can't tell who else has ordered, or under what reference" with sce
     _ = worlds.secretly_either(
       owner: sale.office,
       outsiders: [bo, anonymous()],
-      () => ann.post_call(Server.orders.place(sale.trip, sale.cod, terms)),
-      () => cy.post_call(Server.orders.place(sale.trip, sale.cod, Terms {
+      () => ann.post_call(Server.orders.place(sale.trip, sale.lot, terms)),
+      () => cy.post_call(Server.orders.place(sale.trip, sale.lot, Terms {
         ..terms,
         reference: "For Hull",
       })),
@@ -96,8 +96,8 @@ fn set_up_users(name: Str) -> Customer {
   sale = open_sale()
   report(sale, [50, 50, 50])
   terms = Terms { cartons: 10, grades: [0, 1], reference: "For {name}" }
-  _ = user.send(Server.orders.place(sale.trip, sale.cod, terms))
-  id = user.send(Server.orders.place(sale.trip, sale.cod, terms))
+  _ = user.send(Server.orders.place(sale.trip, sale.lot, terms))
+  id = user.send(Server.orders.place(sale.trip, sale.lot, terms))
   changed = user.send(Server.orders.change(id, Edit.of(terms, Terms { ..terms, cartons: 9 })))
   user.send(Server.orders.cancel(Seen.of(SeenOrder { id, terms: changed })))
 

@@ -47,8 +47,15 @@ test "the office cuts orders to fit a recount, and their buyer is told why" with
     office.click("Cut the order")
     report(sale, [60, 80, 0])
 
+    // A cancelled order counts as none when the table is sorted.
+    _ = ann.send(ordering(sale, 2, [medium]))
+    wait(15s)
+    office.click(css("th button", text: "Cartons"))
+    expect office.texts(css("tbody td:nth-child(3)")) == ["5", "2", "60"]
+
     tab = ann.open_tab("/trips/{sale.trip}")
-    expect tab.texts(css(".own-orders h3")) == ["Your order: 60 cartons", "Cancelled: 5 cartons"]
+    expect tab.texts(css(".own-orders h3"))
+      == ["Your order: 60 cartons", "Cancelled: 5 cartons", "Your order: 2 cartons"]
     expect tab.texts(css(".cut-note")) == [
       "The office cut this from 100 to 60 on Mar 1: A pallet thawed.",
       "The office cancelled this on Mar 1: Miscounted.",

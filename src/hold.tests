@@ -6,14 +6,14 @@ import ./trips { havbris }
 
 with scenarios
 
-// A trip that has cod in three grades, and the office that opened it.
-pub type Sale { pub office: TestClient, pub trip: Text, pub cod: Text }
+// A trip, one of its lots, and the office that opened it. `open_sale` lists cod, in three grades.
+pub type Sale { pub office: TestClient, pub trip: Text, pub lot: Text }
 
 pub fn open_sale() -> Sale {
   office = signed_in("admin")
   trip = office.send(Server.trips.open(havbris()))
-  cod = office.send(Server.hold.add_species(trip, "Cod", 25.0, "Large\nMedium\nSmall"))
-  Sale { office, trip, cod }
+  lot = office.send(Server.hold.add_species(trip, "Cod", 25.0, "Large\nMedium\nSmall"))
+  Sale { office, trip, lot }
 }
 
 pub fn Sale.lots(self) -> List<ShownLot> { @office.send(Server.hold.lots(@trip)) }
@@ -60,7 +60,7 @@ test "a buyer can't add or remove a species" with test_tabs {
     expect not tab.is_visible("Add a species") and not tab.is_visible("Remove Cod")
     expect ann.send(Server.hold.add_species(sale.trip, "Ling", 25.0, "Big")) fails e
       and e.kind is :forbidden
-    expect ann.send(Server.hold.remove_species(sale.trip, sale.cod)) fails e
+    expect ann.send(Server.hold.remove_species(sale.trip, sale.lot)) fails e
       and e.kind is :forbidden
   })
 }

@@ -21,7 +21,7 @@ pub fn stocked_sale() -> Sale {
 }
 
 pub fn ordering(sale: Sale, cartons: Cartons, grades: Ticks) -> ExportCall<OrderId> {
-  Server.orders.place(sale.trip, sale.cod, Terms { cartons, grades })
+  Server.orders.place(sale.trip, sale.lot, Terms { cartons, grades })
 }
 
 pub fn orders_of(user: TestClient, sale: Sale) -> List<ShownOrder> {
@@ -52,7 +52,7 @@ test "an order is a buyer's, for a grade that the species has" {
     (sale, ann) = (stocked_sale(), joined("ann"))
     expect ann.send(ordering(sale, 1, [large, 3])) fails e and e.message == "Cod has no such grade."
     expect sale.office.send(ordering(sale, 1, [large])) fails e and e.kind is :forbidden
-    expect ann.send(ordering(Sale { ..sale, cod: "ling" }, 1, [large])) fails e
+    expect ann.send(ordering(Sale { ..sale, lot: "ling" }, 1, [large])) fails e
       and e.kind is :not_found
   })
 }

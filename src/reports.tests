@@ -7,13 +7,13 @@ import ./trips { havbris, march }
 
 with scenarios
 
-// Reports these totals of large, medium and small cod.
+// Reports these totals for the grades of the sale's lot.
 pub fn report(sale: Sale, cartons: List<Count>, day: Int = 1) {
   was = sale.office.send(Server.reports.blank(sale.trip)).tally
   var now = copy was
-  cod = now.lots.find_where(lot => lot.id == sale.cod) else panic("the sale has cod")
-  now.lots[cod].grades =
-    List.filled_by(cartons.size, i => GradeTally { id: "{sale.cod}/{i}", cartons: cartons[i] })
+  at = now.lots.find_where(lot => lot.id == sale.lot) else panic("the lot is on the trip")
+  now.lots[at].grades =
+    List.filled_by(cartons.size, i => GradeTally { id: "{sale.lot}/{i}", cartons: cartons[i] })
   _ = sale.office.send(Server.reports.enter(sale.trip, Edit.of(was, now), march(day), ""))
 }
 
@@ -96,7 +96,7 @@ test "a species that has cartons stays, and the next trip has it with none" {
   play(() => {
     sale = open_sale()
     report(sale, [0, 0, 1])
-    expect sale.office.send(Server.hold.remove_species(sale.trip, sale.cod)) fails e
+    expect sale.office.send(Server.hold.remove_species(sale.trip, sale.lot)) fails e
       and e.kind is :invalid
     next = sale.office.send(Server.hold.lots(sale.office.send(Server.trips.open(havbris()))))
     expect next.map(lot => lot.name) == ["Cod"] and next[0].grades.map(it => it.frozen) == [0, 0, 0]

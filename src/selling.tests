@@ -58,7 +58,7 @@ fn Market.try_step(self, edit model: Model, step: Step) -> Bool {
     }
     :place(cartons, ticked) => {
       model.orders.push(small_order(cartons, ticked))
-      placing = Server.orders.place(@sale.trip, @sale.cod, terms(cartons, ticked))
+      placing = Server.orders.place(@sale.trip, @sale.lot, terms(cartons, ticked))
       @buyers[model.orders.size % 2].post_call(placing).status() == 200
     }
     :change(which, _, _) | :cancel(which) | :cut_by_one(which) =>

@@ -6,6 +6,7 @@ import ./hold { Sale }
 import ./landing { fixing }
 import ./main { play }
 import ./orders { SeenOrder, Terms, large, medium, ordering, small, stocked_sale }
+import ./reports { report }
 
 with scenarios
 
@@ -13,13 +14,13 @@ with scenarios
 fn busy_sale() -> (Sale, TestClient) {
   (sale, bo, ann) = (stocked_sale(), joined("Bo"), joined("ann"))
   _ = bo.send(ordering(sale, 45, [large]))
-  _ = ann.send(Server.orders.place(sale.trip, sale.cod, Terms {
+  _ = ann.send(Server.orders.place(sale.trip, sale.lot, Terms {
     cartons: 120,
     grades: [large, medium],
     reference: "PO 1",
   }))
 
-  _ = ann.send(Server.orders.place(sale.trip, sale.cod, Terms {
+  _ = ann.send(Server.orders.place(sale.trip, sale.lot, Terms {
     cartons: 20,
     grades: [medium, small],
     reference: "PO 2",
@@ -104,5 +105,32 @@ test "an order that comes while the office is being asked stops the landing" wit
     tab.click("Fix the allocation")
     tab.click("Fix it for good")
     expect tab.is_visible("Landed")
+  })
+}
+
+test "each species is sold by itself, and they share a buyer's list" with test_tabs {
+  play(() => {
+    (sale, ann) = (stocked_sale(), joined("ann"))
+    ling = sale.office.send(Server.hold.add_species(sale.trip, "Ling", 22.5, "Long\nShort"))
+    report(Sale { ..sale, lot: ling }, [40, 10])
+    _ = ann.send(ordering(Sale { ..sale, lot: ling }, 45, [0, 1]))
+    _ = ann.send(ordering(sale, 100, [large]))
+
+    tab = ann.open_tab("/trips/{sale.trip}")
+    expect tab.texts(css(".lot[aria-label=Cod] .share")) == ["Large: 100"]
+    expect tab.texts(css(".lot[aria-label=Ling] .share")) == ["Long: 40", "Short: 5"]
+    expect tab.texts(css(".lot[aria-label=Ling] .grade-room")) == ["5 of 40", "5 of 10"]
+
+    // A bar is drawn against the fullest grade of its own species.
+    bar = tab.attribute(css(".lot[aria-label=Ling] li:last-child .unsold"), "style") else ""
+    expect bar.contains(" 12.5%")
+
+    sale.office.send(fixing(sale))
+    tab.click("Your unloading list")
+    expect sheet(tab, "ann") == [
+      "Cod", "Large", "100", "2,500 kg", "Ling", "Long", "40", "900 kg", "Ling", "Short", "5",
+      "112.5 kg",
+    ]
+    expect tab.texts(css(".sheet-total > *")) == ["145 cartons", "3,512.5 kg"]
   })
 }
