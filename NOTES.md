@@ -24,7 +24,8 @@ The brief is silent on these. Each says what the app does today.
 - "You could get N more" is exact. An order for N is accepted, and one for N + 1 isn't.
 - Every order gets exactly its cartons, and only of grades that its buyer ticked. No carton goes to two orders.
 - Another buyer may change which of your ticked grades you get, but never your carton count or your ticks.
-- The office can lower or cancel your order only with a reason that you can read. It can't raise it or change your ticks.
+- The office can lower or cancel your order only with a reason that you can read. It can't raise it, or change your ticks or your reference. Nobody can erase or reword the reason for a cut.
+- A cancelled order stays on the list as it was, and can't be brought back.
 - A grade never changes its meaning under an order.
 
 ### Landing
@@ -36,7 +37,6 @@ The brief is silent on these. Each says what the app does today.
 - A new trip starts with the last trip's species, and an empty hold.
 - A species has 1 to 8 grades, which can't be changed. It can be removed while it has no cartons and has never been ordered.
 - A report can't be dated in the future, or before the latest one. Buyers see the reports and the crew's remarks too.
-- A cancelled order stays on the list, and can't be brought back.
 - Cartons that a cut frees go back on sale at once, so the office should enter the corrected report straight after it.
 - An order's "could get more" is for that order alone. Two orders that accept the same grades may be counting the same cartons.
 - An unloading list has one line for each species and grade, however many of the buyer's orders draw on it. Until the allocation is fixed, it's marked as a draft. Fixing can't be undone.

@@ -88,7 +88,11 @@ pub fn order_to_cut(db: State, staff: Staff, id: OrderId) -> (Text, Order) {
 
 fn check_is_open(db: State, id: OrderId, order: Order) {
   _ = trip_on_sale(db, id.trip)
-  if order.booking.status is :cancelled { fail calls.invalid("That order has been cancelled.") }
+  match order.booking.status {
+    :open => {}
+    :cancelled => fail calls.invalid("That order has been cancelled.")
+    :fixed(_) => panic("no order is fixed before its trip")
+  }
 }
 
 fn no_such_order() -> calls.CallError { calls.not_found("There's no such order.") }

@@ -39,12 +39,29 @@ pub State is saved_state.Stored {
       was = old_row else return true
       now = new_row else return false
       now.owner == was.owner
-        and (was.owner == tx.user_id or (is_office and is_fair_to_buyer(inside(was), inside(now))))
+        and if is_office {
+          is_fair_to_buyer(inside(was), inside(now))
+        } else {
+          was.owner == tx.user_id
+        }
     })
 
     kept_own_orders =
       tx.keeps_rule("only its buyer can change an order, but for the office's cut", own_orders)
     proved require kept_own_orders
+
+    // The office's cuts are covered above.
+    cuts_kept = orders.all_changes(before.orders, (_, old_row, new_row) => {
+      is_office or cuts_in(new_row) == cuts_in(old_row)
+    })
+
+    kept_cuts = tx.keeps_rule("a buyer can't add, reword or erase a cut", cuts_kept)
+    proved require kept_cuts
+
+    stays_cancelled =
+      orders.all_old_rows(before.orders, row => inside(row).booking.status is not :cancelled)
+    kept_cancelled = tx.keeps_rule("a cancelled order never changes", stays_cancelled)
+    proved require kept_cancelled
 
     nothing_shifts = trips.all_changes(before.trips, (id, _, _) => not before.is_fixed(id))
       and lots.all_changes(before.lots, (key, _, _) => not before.is_fixed(key.0))
@@ -97,13 +114,36 @@ fn State.is_given_out(self, trip_id: Str, lot_id: Str) -> Bool {
   bookings.all(booking => booking.status is not :open)
 }
 
-// The office may leave an order's cartons alone, or else lower them and add a cut that says why.
+// The office may give an open order its share, or else cut it. Each compares the whole order, so a
+// field that's added later is kept from the office too.
 fn is_fair_to_buyer(was: Order, now: Order) -> Bool {
-  (old_cartons, new_cartons) = (was.booking.demand().cartons, now.booking.demand().cartons)
-  is_explained = now.cuts.size > was.cuts.size and now.cuts.last()?.now == new_cartons
-  now.booking.grades == was.booking.grades
-    and (new_cartons == old_cartons or (new_cartons < old_cartons and is_explained))
+  was.booking.status is :open
+    and if now.booking.status is :fixed(_) {
+      is_same_but_for_status(was, now)
+    } else {
+      is_cut(was, now)
+    }
 }
+
+fn is_same_but_for_status(was: Order, now: Order) -> Bool {
+  was == Order { ..now, booking: Booking { ..now.booking, status: :open } }
+}
+
+// Whether the order was lowered or cancelled, with one more cut that says so.
+fn is_cut(was: Order, now: Order) -> Bool {
+  cut = now.cuts.last() else return false
+  booking = if Cartons.of(cut.now) is some(cartons) {
+    Booking { cartons, grades: was.booking.grades }
+  } else {
+    Booking { ..was.booking, status: :cancelled }
+  }
+
+  0 <= cut.now < cut.was
+    and cut.was == was.booking.cartons
+    and now == Order { ..was, booking, cuts: was.cuts + [cut] }
+}
+
+fn cuts_in(row: Private<Order>?) -> List<Cut> { inside(row else return []).cuts }
 
 fn demand_in(row: Private<Order>?) -> Demand? { inside(try row).booking.demand() }
 

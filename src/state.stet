@@ -9,7 +9,7 @@ import server/saved_state
 import server/store
 import ../share/grades { max_grades }
 import ./book { Book }
-import ./order { Booking, Order }
+import ./order { Booking, Cartons, Cut, Order }
 import ./roles { Role }
 import ./spares { ByGrade, Demand, Spares, can_be_filled, can_fill }
 
@@ -108,7 +108,8 @@ spec fn is_same_order(old_row: Private<Order>?, new_row: Private<Order>?) -> Boo
   old_row is some(was)
     and new_row is some(now)
     and was.owner == now.owner
-    and inside(was).booking.demand() == inside(now).booking.demand()
+    and inside(now).booking.status is :fixed(_)
+    and is_same_but_for_status(inside(was), inside(now))
 }
 
 // ## What anyone may know of a lot's orders

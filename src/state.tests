@@ -57,7 +57,7 @@ test "a grade never changes its meaning" {
 const anns: (Text, Text, Text) = ("trip", "cod", "1")
 const next: (Text, Text, Text) = ("trip", "cod", "2")
 
-fn order_of(buyer_id: Str, cartons: order.Cartons, ticks: [grades.Grade]) -> Private<Order> {
+fn order_of(buyer_id: Str, cartons: Cartons, ticks: [grades.Grade]) -> Private<Order> {
   booking = Booking { cartons, grades: grades.GradeSet.of(ticks) }
   Private(buyer_id, Order { booking, reference: "", placed_at: Moment.epoch() })
 }
@@ -77,10 +77,20 @@ test "no buyer can change another's order" {
   expect not is_allowed(each("ann", "bo"), db => db.orders.remove(anns))
 }
 
+fn edit_order(edit db: State, key: (Text, Text, Text), make_edit: fn(edit Order)) {
+  row = db.orders.get(key) else panic("no such order")
+  var edited = inside(row)
+  make_edit(edit edited)
+  db.orders.put(key, Private(row.owner, edited))
+}
+
+fn cut_from(was: Int, now: Int) -> Cut {
+  Cut { was, now, reason: "A recount.", at: Moment.epoch() }
+}
+
 // Ann's order as the office might leave it, with a cut that gives a reason.
-fn cut_order(cartons: order.Cartons, ticks: [grades.Grade]) -> Private<Order> {
-  cut = order.Cut { was: 8, now: cartons, reason: "A recount.", at: Moment.epoch() }
-  Private("ann", Order { ..inside(order_of("ann", cartons, ticks)), cuts: [cut] })
+fn cut_order(cartons: Cartons, ticks: [grades.Grade]) -> Private<Order> {
+  Private("ann", Order { ..inside(order_of("ann", cartons, ticks)), cuts: [cut_from(8, cartons)] })
 }
 
 test "the office can only lower an order, and has to say why" {
@@ -90,6 +100,90 @@ test "the office can only lower an order, and has to say why" {
   expect not is_allowed("kari", office, db => db.orders.put(anns, order_of("ann", 7, [0])))
   expect not is_allowed("kari", office, db => db.orders.put(anns, cut_order(9, [0])))
   expect not is_allowed("kari", office, db => db.orders.put(anns, cut_order(7, [0, 1])))
+}
+
+test "a buyer who has joined the office can't raise their old order" {
+  raised = order_of("ann", 9, [0])
+  expect is_allowed("ann", db => db.orders.put(anns, raised))
+  expect not is_allowed("ann", Role.office.rank(), db => db.orders.put(anns, raised))
+}
+
+// Whether the rules allow this edit of Ann's order, once the office has cut it from 8 cartons to 7.
+fn may_edit_cut_order(user_id: Str, make_edit: fn(edit Order)) -> Bool {
+  var before = at_sea()
+  before.orders.put(anns, cut_order(7, [0]))
+  role = if user_id == "kari" { Role.office } else { Role.buyer }
+  is_allowed(user_id, role.rank(), before, db => edit_order(edit db, anns, make_edit))
+}
+
+fn cut_to_six(edit edited: Order) {
+  edited.booking.cartons = 6
+  edited.cuts.push(cut_from(7, 6))
+}
+
+fn cut_to_none(edit edited: Order) {
+  edited.booking.status = :cancelled
+  edited.cuts.push(cut_from(7, 0))
+}
+
+test "a cut changes nothing else about an order" {
+  expect may_edit_cut_order("kari", it => cut_to_six(edit it))
+  expect may_edit_cut_order("kari", it => cut_to_none(edit it))
+  expect not may_edit_cut_order("kari", it => { it.reference = "PO 9" })
+  expect not may_edit_cut_order("kari", it => {
+    cut_to_six(edit it)
+    it.reference = "PO 9"
+  })
+
+  expect not may_edit_cut_order("kari", it => {
+    cut_to_six(edit it)
+    it.placed_at += 1h
+  })
+
+  expect not may_edit_cut_order("kari", it => {
+    cut_to_none(edit it)
+    it.booking.cartons = 1
+  })
+}
+
+test "a cut says truly what it did" {
+  expect not may_edit_cut_order("kari", it => it.cuts.push(cut_from(7, 7)))
+  expect not may_edit_cut_order("kari", it => {
+    cut_to_six(edit it)
+    it.cuts[1].was = 8
+  })
+
+  expect not may_edit_cut_order("kari", it => {
+    cut_to_six(edit it)
+    it.cuts[1].now = 5
+  })
+}
+
+test "nobody can erase or reword a cut, and a buyer can't make one up" {
+  expect may_edit_cut_order("ann", it => { it.reference = "PO 9" })
+  expect not may_edit_cut_order(each("ann", "kari"), it => it.cuts.clear())
+  expect not may_edit_cut_order(each("ann", "kari"), it => { it.cuts[0].reason = "She asked." })
+  expect not may_edit_cut_order("kari", it => {
+    cut_to_six(edit it)
+    it.cuts[0].reason = "None."
+  })
+
+  expect not may_edit_cut_order("ann", it => cut_to_six(edit it))
+  expect not is_allowed("ann", db => db.orders.put(next, cut_order(1, [0])))
+}
+
+test "a cancelled order stays as it was" {
+  var before = at_sea()
+  edit_order(edit before, anns, it => { it.booking.status = :cancelled })
+  expect not is_allowed("ann", 0, before, db => db.orders.put(anns, order_of("ann", 8, [0])))
+  expect not is_allowed("ann", 0, before, db => edit_order(edit db, anns, it => {
+    it.booking.cartons = 1
+  }))
+
+  expect not is_allowed("kari", Role.office.rank(), before, db => {
+    fix_order(edit db, anns, 8, 0)
+    fix_trip(edit db)
+  })
 }
 
 test "the hold is never oversold" {
@@ -109,10 +203,7 @@ fn fix_trip(edit db: State) {
 }
 
 fn fix_order(edit db: State, key: (Text, Text, Text), large: Size, small: Size) {
-  row = db.orders.get(key) else panic("no such order")
-  var fixed = inside(row)
-  fixed.booking.status = :fixed([large, small, 0, 0, 0, 0, 0, 0])
-  db.orders.put(key, Private(row.owner, fixed))
+  edit_order(edit db, key, it => { it.booking.status = :fixed([large, small, 0, 0, 0, 0, 0, 0]) })
 }
 
 test "a landing fills every order, and gives no carton twice" {
