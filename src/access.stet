@@ -60,7 +60,7 @@ pub data VisibleOrder { id: OrderId, position: Int, buyer_id: Text, order: Order
 
 pub fn orders(db: State, user: User, trip_id: Str, lot_id: Str) -> List<VisibleOrder> {
   var visible = List<VisibleOrder>()
-  for position, (key, row) in db.orders.all().under((trip_id, lot_id)).to_list() {
+  for position, (key, row) in db.order_rows(trip_id, lot_id) {
     order = read_order(user, row) else continue
     id = OrderId { trip: trip_id, lot: lot_id, order: key.2 }
     visible.push(VisibleOrder { id, position, buyer_id: row.owner, order })

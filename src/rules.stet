@@ -100,7 +100,38 @@ pub State is saved_state.Stored {
     })
 
     checks.guard_rule("no order is fixed before its trip", none_early)
+
+    // At a start `before` is empty, so every lot that has an order is tested.
+    is_first = before.orders.size() == 0
+    all_fit = not is_first or after.can_fill_every_lot()
+    checks.guard_rule("no saved lot is oversold", all_fit)
+
+    // These guards are enough for every lot, even one that they didn't look at.
+    prove if before.is_valid() and checks.have_passed() and not is_first { after.is_valid() } by {
+      no_lot_is_oversold(before, after)
+    }
+
+    proved require if before.is_valid() and all_fit and checks.have_passed() { after.is_valid() }
   }
+}
+
+fn State.can_fill_every_lot(self) -> Bool {
+  claim if result { @is_valid() }
+
+  ordered = Set.of(@orders.all().keys().map(((trip_id, lot_id, _)) => (copy trip_id, copy lot_id)))
+  for lot in ordered {
+    invariant every done in ordered { _rest.has(done) or @is_fillable(done.0, done.1) }
+
+    if not @can_fill_orders(lot.0, lot.1) { return false }
+  }
+
+  prove every trip_id: Text {
+    every lot_id: Text { @is_fillable(trip_id, lot_id) }
+  } by {
+    if @rows_of(trip_id, lot_id).first() is some((key, _)) { prove ordered.has((key.0, key.1)) }
+  }
+
+  true
 }
 
 // A Booking's own `where` makes sure that its share has the right count and grades.

@@ -1,17 +1,18 @@
 // What the server saves. Rows are held in memory, and each change is synced to a log on disk before
 // the reply is sent.
 part rules
+part lemmas
 
 import time
 import server/members
 import server/private_rows { Private }
 import server/saved_state
 import server/store
-import ../share/grades { max_grades }
+import ../share/grades { GradeSet, max_grades }
 import ./book { Book }
 import ./order { Booking, Cartons, Cut, Order }
 import ./roles { Role }
-import ./spares { ByGrade, Demand, Spares, can_be_filled, can_fill }
+import ./spares { ByGrade, Demand, Spares, can_be_filled, can_fill, spare }
 
 // A form shows the message that follows each `where`.
 pub type UserName = Text
@@ -52,7 +53,10 @@ pub data Report {
 
 pub data OrderId { trip: Text, lot: Text, order: Text }
 
-pub fn OrderId.key(self) -> (Text, Text, Text) { (@trip, @lot, @order) }
+pub type OrderKey = (Text, Text, Text)
+pub type OrderRow = (OrderKey, Private<Order>)
+
+pub fn OrderId.key(self) -> OrderKey { (@trip, @lot, @order) }
 
 pub type State {
   // By user id. Show these to others, and not email addresses.
@@ -112,18 +116,67 @@ spec fn is_same_order(old_row: Private<Order>?, new_row: Private<Order>?) -> Boo
     and is_same_but_for_status(inside(was), inside(now))
 }
 
+// ## What the claims mean by a lot's orders
+//
+// These read the tables themselves, and share nothing with the code that finds a lot's orders.
+
+pub spec fn State.rows_of(self, trip_id: Str, lot_id: Str) -> [OrderRow] {
+  @orders.entries().filter(((key, _)) => key.0 == trip_id and key.1 == lot_id)
+}
+
+pub spec fn State.asked_of(self, trip_id: Str, lot_id: Str) -> [Demand] {
+  @rows_of(trip_id, lot_id).map(((_, row)) => inside(row).booking.demand())
+}
+
+pub spec fn State.held_in(self, trip_id: Str, lot_id: Str) -> ByGrade {
+  if @lots.row((trip_id, lot_id)) is some(lot) { lot.frozen } else { [0; max_grades] }
+}
+
+pub spec fn State.is_fillable(self, trip_id: Str, lot_id: Str) -> Bool {
+  can_fill(@held_in(trip_id, lot_id), @asked_of(trip_id, lot_id))
+}
+
+// The hold is never oversold.
+pub spec fn State.is_valid(self) -> Bool {
+  every trip_id: Text {
+    every lot_id: Text { @is_fillable(trip_id, lot_id) }
+  }
+}
+
+pub proof fn new_state_is_valid() { claim State {}.is_valid() }
+
 // ## What anyone may know of a lot's orders
 
-// The earliest comes first.
+// The earliest comes first. All the code finds a lot's orders here, so each has the same position
+// in every list.
+pub fn State.order_rows(self, trip_id: Str, lot_id: Str) -> List<OrderRow> {
+  claim identical(result, @rows_of(trip_id, lot_id))
+
+  rows = @orders.all().under((trip_id, lot_id)).to_list()
+  spec wanted = @rows_of(trip_id, lot_id)
+  prove every row in rows { @orders.entries().has(row) }
+  prove every row in rows { wanted.has(row) }
+  prove every row in wanted { rows.map(it => it.0).has(row.0) }
+  prove every row in wanted { rows.has(row) }
+  proof same_members_sorted(rows, wanted, (a, b) => a.0 < b.0)
+  rows
+}
+
 pub fn State.bookings(self, trip_id: Str, lot_id: Str) -> List<Booking> {
-  @orders.all().under((trip_id, lot_id)).values().map(row => inside(row).booking)
+  claim result == @rows_of(trip_id, lot_id).map(((_, row)) => inside(row).booking)
+
+  @order_rows(trip_id, lot_id).map(((_, row)) => inside(row).booking)
 }
 
 fn State.demands(self, trip_id: Str, lot_id: Str) -> List<Demand> {
+  claim result == @asked_of(trip_id, lot_id)
+
   @bookings(trip_id, lot_id).map(booking => booking.demand())
 }
 
 fn State.frozen(self, trip_id: Str, lot_id: Str) -> ByGrade {
+  claim result == @held_in(trip_id, lot_id)
+
   @lots.get((trip_id, lot_id))?.frozen else [0; max_grades]
 }
 
@@ -136,7 +189,7 @@ pub fn State.spares(self, trip_id: Str, lot_id: Str) -> Spares {
 }
 
 pub fn State.can_fill_orders(self, trip_id: Str, lot_id: Str) -> Bool {
-  claim result == can_fill(@frozen(trip_id, lot_id), @demands(trip_id, lot_id))
+  claim result == @is_fillable(trip_id, lot_id)
 
   can_be_filled(@frozen(trip_id, lot_id), @demands(trip_id, lot_id))
 }

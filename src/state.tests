@@ -198,6 +198,16 @@ test "the hold is never oversold" {
   expect not is_allowed("kari", Role.office.rank(), db => db.lots.put(("trip", "cod"), fewer))
 }
 
+test "the test at a start finds an oversold lot, and counts each trip's orders apart" {
+  for (cartons, is_fillable) in [(2, true), (3, false)] {
+    var saved = at_sea()
+    saved.lots.insert(("other trip", "cod"), cod(["Large", "Small"]))
+    saved.orders.insert(("other trip", "cod", "1"), order_of("bo", 10, [0]))
+    saved.orders.insert(next, order_of("bo", cartons, [0]))
+    expect saved.can_fill_every_lot() == is_fillable
+  }
+}
+
 fn fix_trip(edit db: State) {
   db.trips.put("trip", Trip { ..sample_trip(), fixed_at: Moment.epoch() })
 }
