@@ -2,7 +2,6 @@
 import calls { Seen }
 import server/backend { Staff, Tx, User }
 import ./access
-import ./spares { ByGrade }
 import ./state { State, Trip }
 import ./unloading { Stamp, plan_for }
 
@@ -15,18 +14,6 @@ export mutation fix(staff: Staff, edit db: State, edit tx: Tx, seen: Seen<Stamp>
     message: "An order or a report has just changed the lists. Look them over, and press again.",
   )
 
-  db.fix_orders(trip_id, shares_by_order(db, trip_id))
+  db.fix_orders(trip_id)
   db.trips.put(trip_id, Trip { ..trip, fixed_at: tx.now })
-}
-
-fn shares_by_order(db: State, trip_id: Str) -> Map<(Text, Text, Text), ByGrade> {
-  var shares = Map<(Text, Text, Text), ByGrade>()
-  for (lot_id, _) in access.lots(db, trip_id) {
-    book = db.book(trip_id, lot_id)
-    for position, key in db.orders.all().under((trip_id, lot_id)).keys() {
-      shares[key] = book.shares[position]
-    }
-  }
-
-  shares
 }

@@ -91,3 +91,36 @@ proof fn rows_need_no_more(fewer: [OrderRow], more: [OrderRow], set: GradeSet) {
     rows_need_no_more(if fewer[0].0 == more[0].0 { fewer[1..] } else { fewer }, more[1..], set)
   }
 }
+
+// ## One lot in two States
+
+proof fn same_keys(a: State, b: State, trip_id: Str, lot_id: Str) {
+  require every key: OrderKey {
+    if key.0 == trip_id and key.1 == lot_id {
+      (a.orders.row(key) is none) == (b.orders.row(key) is none)
+    }
+  }
+
+  spec a_rows = a.rows_of(trip_id, lot_id)
+  spec b_rows = b.rows_of(trip_id, lot_id)
+  spec a_keys = a_rows.map(row => row.0)
+  spec b_keys = b_rows.map(row => row.0)
+  claim identical(a_keys, b_keys)
+
+  prove is_in_key_order(a_rows) and is_in_key_order(b_rows)
+  prove every (key, _) in a_rows { b.orders.row(key) is some(row) and b_rows.has((key, row)) }
+  prove every (key, _) in b_rows { a.orders.row(key) is some(row) and a_rows.has((key, row)) }
+  prove every key in a_keys { b_keys.has(key) }
+  prove every key in b_keys { a_keys.has(key) }
+  same_members_sorted(a_keys, b_keys, (x, y) => x < y)
+}
+
+proof fn same_rows(a: State, b: State, trip_id: Str, lot_id: Str) {
+  require every key: OrderKey {
+    if key.0 == trip_id and key.1 == lot_id { identical(a.orders.row(key), b.orders.row(key)) }
+  }
+
+  claim identical(a.rows_of(trip_id, lot_id), b.rows_of(trip_id, lot_id))
+
+  same_keys(a, b, trip_id, lot_id)
+}

@@ -1,5 +1,6 @@
 // An order, as it's saved.
-import ../share/grades { GradeSet }
+import ../share/grades { GradeSet, max_grades }
+import ./allocation { fills }
 import ./spares { ByGrade, Demand, total_in }
 
 pub type Cartons = Int where 1 <= it <= 999_999, "Enter a whole number from 1 to 999,999."
@@ -17,8 +18,25 @@ fn is_filled_if_fixed(status: Status, cartons: Int, ticked: GradeSet) -> Bool {
   share.sum() == cartons and total_in(share, ticked) == cartons
 }
 
+// The share is proved to be right, so the `where` above never refuses a landing.
+pub fn Booking.fixed_with(self, share: ByGrade) -> Booking {
+  proved require fills(share, Demand { cartons: @cartons, grades: @grades })
+  claim never panics
+  claim result.cartons == @cartons and result.grades == @grades and result.status == :fixed(share)
+
+  Booking { ..self, status: :fixed(share) }
+}
+
 pub fn Booking.fixed_share(self) -> ByGrade? {
   if @status is :fixed(share) { share } else { none }
+}
+
+// The cartons that have been saved for it, of which an order that isn't fixed has none.
+pub fn Booking.saved_share(self) -> ByGrade {
+  claim result == if @status is :fixed(share) { share } else { [0; max_grades] }
+  claim fills(result, @demand()) == (@status is not :open)
+
+  @fixed_share() else [0; max_grades]
 }
 
 pub fn Booking.demand(self) -> Demand {

@@ -88,18 +88,20 @@ pub State is saved_state.Stored {
     proved require kept_filled
 
     all_given = trips.all_changes(before.trips, (id, _, _) => {
-      not after.is_fixed(id)
-        or lots.all().under(id).keys().all(key => after.is_given_out(id, key.1))
+      not after.is_fixed(id) or after.is_given_out(id)
     })
 
-    checks.guard_rule("a landing fills every order, and gives no carton twice", all_given)
+    kept_given =
+      checks.keeps_rule("a landing fills every order, and gives no carton twice", all_given)
+    proved require kept_given
 
     none_early = orders.all_changes(before.orders, (key, _, new_row) => {
       row = new_row else return true
       after.is_fixed(key.0) or inside(row).booking.fixed_share() is none
     })
 
-    checks.guard_rule("no order is fixed before its trip", none_early)
+    kept_none_early = checks.keeps_rule("no order is fixed before its trip", none_early)
+    proved require kept_none_early
 
     // At a start `before` is empty, so every lot that has an order is tested.
     is_first = before.orders.size() == 0
@@ -134,11 +136,26 @@ fn State.can_fill_every_lot(self) -> Bool {
   true
 }
 
+fn State.is_given_out(self, trip_id: Str) -> Bool {
+  claim result == @has_landed(trip_id)
+
+  @lots.all().under(trip_id).keys().all(key => @is_lot_given_out(trip_id, key.1))
+}
+
 // A Booking's own `where` makes sure that its share has the right count and grades.
-fn State.is_given_out(self, trip_id: Str, lot_id: Str) -> Bool {
+fn State.is_lot_given_out(self, trip_id: Str, lot_id: Str) -> Bool {
+  claim result == @is_landed(trip_id, lot_id)
+
   bookings = @bookings(trip_id, lot_id)
-  shares = bookings.filter_map(booking => booking.fixed_share())
+  shares = bookings.map(booking => booking.saved_share())
+  prove shares == @shares_of(trip_id, lot_id)
+  prove every i in 0..bookings.size {
+    fills(shares[i], @asked_of(trip_id, lot_id)[i]) == (bookings[i].status is not :open)
+  }
+
   for grade, frozen in @frozen(trip_id, lot_id) {
+    invariant every done in 0..grade { given(shares, done) <= @held_in(trip_id, lot_id)[done] }
+
     if shares.sum(share => share[grade]) > frozen { return false }
   }
 

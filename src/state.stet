@@ -1,5 +1,6 @@
 // What the server saves. Rows are held in memory, and each change is synced to a log on disk before
 // the reply is sent.
+part fixing
 part rules
 part lemmas
 
@@ -9,6 +10,7 @@ import server/private_rows { Private }
 import server/saved_state
 import server/store
 import ../share/grades { GradeSet, max_grades }
+import ./allocation { fills, given, is_allocation }
 import ./book { Book }
 import ./order { Booking, Cartons, Cut, Order }
 import ./roles { Role }
@@ -91,31 +93,6 @@ pub fn State.is_fixed(self, trip_id: Str) -> Bool {
   @trips.get(trip_id)?.fixed_at is not none
 }
 
-// Saves each of a trip's open orders with its share.
-pub fn State.fix_orders(edit self, trip_id: Str, shares: Map<(Text, Text, Text), ByGrade>) {
-  spec before = @orders
-  for key in @orders.all().under(trip_id).keys() {
-    invariant every other: (Text, Text, Text) {
-      identical(@orders.row(other), before.row(other))
-        or (other.0 == trip_id and is_same_order(before.row(other), @orders.row(other)))
-    }
-
-    row = @orders.get(key) else panic("its key was just listed")
-    var order = inside(row)
-    if order.booking.status is not :open { continue }
-    order.booking.status = :fixed(shares.get(key) else panic("every order has a share"))
-    @orders.put(key, Private(row.owner, order))
-  }
-}
-
-spec fn is_same_order(old_row: Private<Order>?, new_row: Private<Order>?) -> Bool {
-  old_row is some(was)
-    and new_row is some(now)
-    and was.owner == now.owner
-    and inside(now).booking.status is :fixed(_)
-    and is_same_but_for_status(inside(was), inside(now))
-}
-
 // ## What the claims mean by a lot's orders
 //
 // These read the tables themselves, and share nothing with the code that finds a lot's orders.
@@ -134,6 +111,21 @@ pub spec fn State.held_in(self, trip_id: Str, lot_id: Str) -> ByGrade {
 
 pub spec fn State.is_fillable(self, trip_id: Str, lot_id: Str) -> Bool {
   can_fill(@held_in(trip_id, lot_id), @asked_of(trip_id, lot_id))
+}
+
+pub spec fn State.shares_of(self, trip_id: Str, lot_id: Str) -> [ByGrade] {
+  @rows_of(trip_id, lot_id).map(((_, row)) => inside(row).booking.saved_share())
+}
+
+// Each order has been given exactly its cartons in its ticked grades, and no carton is given twice.
+pub spec fn State.is_landed(self, trip_id: Str, lot_id: Str) -> Bool {
+  is_allocation(@shares_of(trip_id, lot_id), @held_in(trip_id, lot_id), @asked_of(trip_id, lot_id))
+}
+
+pub spec fn State.has_landed(self, trip_id: Str) -> Bool {
+  every lot_id: Text {
+    if @lots.row((trip_id, lot_id)) is not none { @is_landed(trip_id, lot_id) }
+  }
 }
 
 // The hold is never oversold.
@@ -195,6 +187,6 @@ pub fn State.can_fill_orders(self, trip_id: Str, lot_id: Str) -> Bool {
 }
 
 // This opens anyone's order, so it has to stay private to this module.
-fn inside(row: Private<Order>) -> Order {
+fn inside(row: Private<Order>) -> read Order {
   row.read(private_rows.read_as(row.owner)) else panic("an owner can read their row")
 }

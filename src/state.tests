@@ -79,7 +79,7 @@ test "no buyer can change another's order" {
 
 fn edit_order(edit db: State, key: (Text, Text, Text), make_edit: fn(edit Order)) {
   row = db.orders.get(key) else panic("no such order")
-  var edited = inside(row)
+  var edited: Order = copy inside(row)
   make_edit(edit edited)
   db.orders.put(key, Private(row.owner, edited))
 }
@@ -226,6 +226,11 @@ test "a landing fills every order, and gives no carton twice" {
       fix_trip(edit db)
     })
   }
+
+  expect is_allowed("kari", Role.office.rank(), before, db => {
+    db.fix_orders("trip")
+    fix_trip(edit db)
+  })
 
   expect not is_allowed("kari", Role.office.rank(), db => fix_trip(edit db))
   expect not is_allowed("kari", Role.office.rank(), db => fix_order(edit db, anns, 8, 0))
