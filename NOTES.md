@@ -26,7 +26,7 @@ The brief is silent on these. Each says what the app does today.
 - Another buyer may change which of your ticked grades you get, but never your carton count or your ticks.
 - The office can lower or cancel your order only with a reason that you can read. It can't raise it, or change your ticks or your reference. Nobody can erase or reword the reason for a cut.
 - A cancelled order stays on the list as it was, and can't be brought back.
-- A grade never changes its meaning under an order.
+- A grade never changes its meaning under an order. An order only ticks grades that its species has, and that species and its trip stay listed.
 
 ### Landing
 - The office fixes the allocation that it was looking at, or none.

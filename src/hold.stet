@@ -100,5 +100,5 @@ export mutation remove_species(_: Staff, edit db: State, trip_id: Text, lot_id: 
 }
 
 fn is_unused(db: State, trip_id: Str, lot_id: Str, lot: Lot) -> Bool {
-  lot.frozen.all(cartons => cartons == 0) and db.bookings(trip_id, lot_id).is_empty()
+  lot.frozen.all(cartons => cartons == 0) and db.orders.count_under((trip_id, lot_id)) == 0
 }

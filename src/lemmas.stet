@@ -14,6 +14,7 @@ proof fn no_lot_is_oversold(before: State, after: State) {
   require every key: (Text, Text) {
     before.lots.row(key) is none
       or after.held_in(key.0, key.1) == before.held_in(key.0, key.1)
+      or after.orders.count_in(:under(key)) == 0
       or after.is_fillable(key.0, key.1)
   }
 
@@ -24,6 +25,7 @@ proof fn no_lot_is_oversold(before: State, after: State) {
   } by {
     if not after.is_fillable(trip_id, lot_id) {
       prove before.is_fillable(trip_id, lot_id)
+      lot_has_orders(after, trip_id, lot_id)
       prove before.lots.row((trip_id, lot_id)) is none
         or after.held_in(trip_id, lot_id) == before.held_in(trip_id, lot_id)
       prove every set: GradeSet {
@@ -33,6 +35,16 @@ proof fn no_lot_is_oversold(before: State, after: State) {
       }
     }
   }
+}
+
+proof fn lot_has_orders(db: State, trip_id: Text, lot_id: Text) {
+  require not db.is_fillable(trip_id, lot_id)
+  claim db.orders.count_in(:under((trip_id, lot_id))) > 0
+
+  prove db.rows_of(trip_id, lot_id).first() is some((key, _))
+    and db.orders.row(key) is not none
+    and key.0 == trip_id
+    and key.1 == lot_id
 }
 
 spec fn State.spare_in(self, trip_id: Str, lot_id: Str, set: GradeSet) -> Int {

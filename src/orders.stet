@@ -118,11 +118,12 @@ export mutation cancel(user: User, edit db: State, seen: Seen<SeenOrder>) {
 }
 
 fn booking_for(lot: Lot, terms: Terms) -> Booking {
-  if terms.grades.any(grade => grade >= lot.species.grades.size) {
+  ticked = GradeSet.of(terms.grades)
+  if not lot.species.has_all(ticked) {
     fail calls.invalid("{lot.species.name} has no such grade.", field: "grades")
   }
 
-  Booking { cartons: terms.cartons, grades: GradeSet.of(terms.grades) }
+  Booking { cartons: terms.cartons, grades: ticked }
 }
 
 // Call this once the booking has been saved. A refusal undoes the whole change.

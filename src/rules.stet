@@ -27,6 +27,13 @@ pub State is saved_state.Stored {
     kept_same_grades = tx.keeps_rule("a grade never changes its meaning", same_grades)
     proved require kept_same_grades
 
+    has_grades = orders.all_changes(before.orders, (key, old_row, new_row) => {
+      ticks_in(new_row) == ticks_in(old_row) or after.has_grades(key, ticks_in(new_row))
+    })
+
+    kept_has_grades = tx.keeps_rule("an order only ticks grades that its lot has", has_grades)
+    proved require kept_has_grades
+
     own_name = orders.all_new_values(
       before.orders,
       row => row.owner,
@@ -76,16 +83,35 @@ pub State is saved_state.Stored {
     State { trips, lots, orders, .. } = after
 
     // A lot can be oversold by asking more of it, or by lowering or removing what's in it.
-    orders_fit = orders.all_changes(before.orders, ((trip_id, lot_id, _), old_row, new_row) => {
-      asks_no_more(demand_in(old_row), demand_in(new_row)) or after.can_fill_orders(trip_id, lot_id)
+    none_asks_more = orders.all_changes(before.orders, (_, old_row, new_row) => {
+      asks_no_more(demand_in(old_row), demand_in(new_row))
     })
 
-    lots_suffice = lots.all_changes(before.lots, ((trip_id, lot_id), old_lot, _) => {
-      old_lot is none or after.can_fill_orders(trip_id, lot_id)
+    orders_fit = none_asks_more
+      or orders.all_changes(before.orders, (key, _, _) => after.can_fill_orders(key.0, key.1))
+
+    lots_suffice = lots.all_changes(before.lots, (key, old_lot, _) => {
+      old_lot is none or orders.count_under(key) == 0 or after.can_fill_orders(key.0, key.1)
     })
 
     kept_filled = checks.keeps_rule("the hold is never oversold", orders_fit and lots_suffice)
     proved require kept_filled
+
+    // Orders are found through their trip and lot, so one that lost either would never be unloaded.
+    lots_stay = lots.all_changes(before.lots, (key, _, new_lot) => {
+      new_lot is not none or orders.count_under(key) == 0
+    })
+
+    kept_lots = checks.keeps_rule("a lot that has been ordered stays listed", lots_stay)
+    proved require kept_lots
+
+    has_trip = lots.all_changes(before.lots, (key, _, lot) => lot is none or trips.has(key.0))
+    trips_stay = trips.all_changes(
+      before.trips,
+      (id, _, trip) => trip is not none or lots.count_under(id) == 0,
+    )
+    kept_trips = checks.keeps_rule("a lot's trip stays listed", has_trip and trips_stay)
+    proved require kept_trips
 
     all_given = trips.all_changes(before.trips, (id, _, _) => {
       not after.is_fixed(id) or after.is_given_out(id)
@@ -189,6 +215,14 @@ fn is_cut(was: Order, now: Order) -> Bool {
   0 <= cut.now < cut.was
     and cut.was == was.booking.cartons
     and now == Order { ..was, booking, cuts: was.cuts + [cut] }
+}
+
+fn ticks_in(row: Private<Order>?) -> GradeSet {
+  inside(row else return GradeSet { bits: 0 }).booking.grades
+}
+
+fn State.has_grades(self, key: OrderKey, ticked: GradeSet) -> Bool {
+  @lots.get((key.0, key.1)) is some(lot) and lot.species.has_all(ticked)
 }
 
 fn cuts_in(row: Private<Order>?) -> List<Cut> { inside(row else return []).cuts }

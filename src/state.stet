@@ -36,6 +36,12 @@ pub type GradeName = Text where not it.is_blank() and it.char_count() <= 24
 pub data Species { name: Name, carton_kg: CartonWeight, grades: List<GradeName> }
   where 1 <= grades.size <= max_grades
 
+pub fn Species.has_all(self, ticked: GradeSet) -> Bool {
+  claim result == every grade in @grades.size..max_grades { not ticked.has(grade) }
+
+  ticked.from(@grades.size).bits == 0
+}
+
 // All of one species on one trip. `frozen` is what the latest report gave.
 pub data Lot { species: Species, frozen: ByGrade = [0; max_grades] }
 

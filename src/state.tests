@@ -54,6 +54,19 @@ test "a grade never changes its meaning" {
   expect not is_allowed("kari", Role.office.rank(), db => db.lots.put(("trip", "cod"), swapped))
 }
 
+test "an order is for grades that its lot has, and neither the lot nor its trip can go" {
+  expect not is_allowed("bo", db => db.orders.put(next, order_of("bo", 1, [0, 2])))
+  expect not is_allowed("ann", db => db.orders.put(anns, order_of("ann", 8, [0, 7])))
+
+  // A cancelled order asks for no cartons, but it still names its grades.
+  var cancelled = at_sea()
+  edit_order(edit cancelled, anns, it => { it.booking.status = :cancelled })
+  office = Role.office.rank()
+  expect not is_allowed("kari", office, cancelled, db => db.lots.remove(("trip", "cod")))
+  expect not is_allowed("kari", office, db => db.trips.remove("trip"))
+  expect not is_allowed("kari", office, db => db.lots.put(("no trip", "cod"), cod(["Any"])))
+}
+
 const anns: (Text, Text, Text) = ("trip", "cod", "1")
 const next: (Text, Text, Text) = ("trip", "cod", "2")
 

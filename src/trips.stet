@@ -84,9 +84,13 @@ export mutation discard(_: Staff, edit db: State, id: Text) {
     fail calls.invalid("This trip has a report, so it has to stay.")
   }
 
-  for key in db.lots.all().under(id).keys() {
+  keys = db.lots.keys_in(:under(id))
+  for done, key in keys {
+    invariant db.lots.count_in(:under(id)) == keys.size - done
+    invariant every i in done..keys.size { db.lots.row(keys[i]) is not none }
+
+    if db.orders.count_under(key) > 0 { panic("an empty hold has no orders") }
     db.lots.remove(key)
-    if not db.can_fill_orders(key.0, key.1) { panic("an empty hold has no orders") }
   }
 
   db.trips.remove(id)
