@@ -5,16 +5,17 @@ import server/private_rows { Private }
 import ./access
 import ./order { Cartons, Cut, Reason }
 import ./orders { SeenOrder, terms_of }
-import ./reports { Count }
 import ./state { State }
 
-// `cartons` is what the order is left with, so 0 cancels it.
+// What an order is left with, so 0 cancels it.
+pub type Left = Int where 0 <= it <= 9_999_999, "Enter a whole number from 0 to 9,999,999."
+
 export mutation cut(
   staff: Staff,
   edit db: State,
   edit tx: Tx,
   seen: Seen<SeenOrder>,
-  cartons: Count,
+  cartons: Left,
   reason: Reason,
 ) {
   id = seen.value.id

@@ -3,7 +3,8 @@ import ../share/grades { GradeSet, max_grades }
 import ./allocation { fills }
 import ./spares { ByGrade, Demand, total_in }
 
-pub type Cartons = Int where 1 <= it <= 999_999, "Enter a whole number from 1 to 999,999."
+// A report can give each of eight grades 999,999 cartons, and one order may take them all.
+pub type Cartons = Int where 1 <= it <= 9_999_999, "Enter a whole number from 1 to 9,999,999."
 pub type Reference = Text where it.char_count() <= 40, "Keep the reference to 40 characters."
 
 // Once its trip's allocation is fixed, an order keeps the cartons that it gets of each grade.

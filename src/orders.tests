@@ -3,9 +3,10 @@ import tasks
 import test_tabs { css, wait }
 import server/scenarios { TestClient, kill, start }
 import ./account { joined }
+import ./cuts { Left }
 import ./hold { Sale, open_sale }
 import ./main { play }
-import ./reports { frozen_cod, report }
+import ./reports { Count, frozen_cod, report }
 
 with scenarios
 
@@ -54,6 +55,32 @@ test "an order is a buyer's, for a grade that the species has" {
     expect sale.office.send(ordering(sale, 1, [large])) fails e and e.kind is :forbidden
     expect ann.send(ordering(Sale { ..sale, lot: "ling" }, 1, [large])) fails e
       and e.kind is :not_found
+  })
+}
+
+test "all that's on offer can be ordered, even from the fullest hold" with test_tabs {
+  play(() => {
+    (sale, ann) = (open_sale(), joined("ann"))
+    ling = Sale {
+      ..sale,
+      lot: sale.office.send(
+        Server.hold.add_species(sale.trip, "Ling", 1000.0, "A\nB\nC\nD\nE\nF\nG\nH")
+      ),
+    }
+
+    report(ling, List.filled(8, Count(999_999)))
+    tab = ann.open_tab("/trips/{sale.trip}")
+    tab.click("Order Ling")
+    for grade in ["A", "B", "C", "D", "E", "F", "G", "H"] { tab.click(grade) }
+    expect tab.is_visible("You could get up to 7,999,992 cartons")
+    tab.click("Take them all")
+    tab.click("Place the order")
+    order = copy orders_of(ann, sale)[0]
+    expect (order.terms.cartons, order.could_add) == (7_999_992, 0)
+
+    seen = Seen.of(SeenOrder { id: order.id, terms: order.terms })
+    sale.office.send(Server.cuts.cut(seen, Left(order.terms.cartons - 1), "One thawed."))
+    expect orders_of(ann, sale)[0].could_add == 1
   })
 }
 

@@ -118,4 +118,4 @@ view TermsFields(edit terms: Draft<Terms>, lot: ShownLot, room: List<Int>) {
   </p>
 }
 
-fn take_all(edit terms: Draft<Terms>, most: Int) { terms.cartons.set(min(most, 999_999)) }
+fn take_all(edit terms: Draft<Terms>, most: Int) { terms.cartons.set(most) }
