@@ -2,7 +2,7 @@
 import ../share/grades { GradeSet }
 import ./allocation { allocate, given, is_allocation }
 import ./order { Booking }
-import ./spares { ByGrade, Demand, Spares, can_be_filled, can_fill }
+import ./spares { ByGrade, Demand, Spares, can_be_filled, can_fill, is_room }
 
 // `shares` are the orders' cartons, in the order that they were placed.
 pub type Book {
@@ -13,9 +13,13 @@ pub type Book {
 }
   claim @spares.are_of(@frozen, @demands) and can_fill(@frozen, @demands)
 
+pub spec fn Book.is_of(self, frozen: ByGrade, demands: [Demand]) -> Bool {
+  @frozen == frozen and @demands == demands
+}
+
 pub fn Book.new(frozen: ByGrade, bookings: [Booking]) -> Book {
   spec asked = bookings.map(booking => booking.demand())
-  claim result.frozen == frozen and result.demands == asked
+  claim result.is_of(frozen, asked)
   claim if bookings.all(booking => booking.status is not :fixed(_)) {
     is_allocation(result.shares, frozen, asked)
   }
@@ -36,15 +40,17 @@ pub fn Book.new(frozen: ByGrade, bookings: [Booking]) -> Book {
 
 // How many more cartons someone who accepts these grades could get.
 pub fn Book.room_for(self, grades: GradeSet) -> Int {
-  claim every cartons: Size {
-    can_fill(@frozen, @demands + [Demand { cartons, grades }]) == (cartons <= result)
-  }
+  claim is_room(@frozen, @demands, grades, result)
 
   @spares.room_for(grades)
 }
 
 // The room for each set of a species' grades, by that set's number.
 pub fn Book.room_by_set(self, grade_count: Int) -> List<Int> {
+  require 1 <= grade_count <= grades.max_grades
+  claim result.size == 1 << grade_count
+  claim every number, most in result { is_room(@frozen, @demands, GradeSet.numbered(number), most) }
+
   List.filled_by(1 << grade_count, number => @room_for(GradeSet.numbered(number)))
 }
 

@@ -2,8 +2,9 @@
 import calls
 import unicode
 import server/backend { Staff, Tx, User }
-import ../share/grades { max_grades }
+import ../share/grades { GradeSet, max_grades }
 import ./access
+import ./spares { is_room }
 import ./state { CartonWeight, GradeName, Lot, Name, Species, State }
 
 pub type Kilos = state.Kilos
@@ -24,10 +25,31 @@ pub data ShownLot {
 }
 
 export query lots(_: User, db: State, trip_id: Text) -> List<ShownLot> {
+  claim if succeeds {
+    every lot in result { shows_exact_room(db, trip_id, lot) }
+  }
+
   access.lots(db, trip_id).map(((id, lot)) => shown(db, trip_id, id, lot))
 }
 
+spec fn shows_exact_room(db: State, trip_id: Str, lot: ShownLot) -> Bool {
+  lot.room.size == 1 << lot.grades.size and every number, most in lot.room {
+    if db.is_fixed(trip_id) {
+      most == 0
+    } else {
+      is_room(
+        db.held_in(trip_id, lot.id),
+        db.asked_of(trip_id, lot.id),
+        GradeSet.numbered(number),
+        most,
+      )
+    }
+  }
+}
+
 fn shown(db: State, trip_id: Str, id: Str, lot: Lot) -> ShownLot {
+  claim shows_exact_room(db, trip_id, result)
+
   Species { name, carton_kg, grades: names } = lot.species
   book = db.book(trip_id, id)
   ShownLot {

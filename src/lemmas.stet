@@ -136,3 +136,89 @@ proof fn same_rows(a: State, b: State, trip_id: Str, lot_id: Str) {
 
   same_keys(a, b, trip_id, lot_id)
 }
+
+// ## Placing or changing an order
+
+// Where an order is saved in its lot makes no difference to whether they can all be filled.
+pub proof fn order_is_saved(before: State, after: State, key: OrderKey) {
+  require identical(after.lots, before.lots), after.orders.differs_only_at(before.orders, key)
+
+  spec held = before.held_in(key.0, key.1)
+  claim if after.order_at(key) is some(order) {
+    after.is_fillable(key.0, key.1)
+      == can_fill(held, before.asked_beside(key) + [order.booking.demand()])
+  }
+
+  claim if before.orders.row(key) is none {
+    before.asked_beside(key) == before.asked_of(key.0, key.1)
+  }
+
+  same_other_rows(before, after, key)
+  if after.orders.row(key) is some(row) {
+    prove every set: GradeSet {
+      after.spare_in(key.0, key.1, set)
+        == spare(held, after.asked_beside(key) + [inside(row).booking.demand()], set)
+    } by {
+      row_and_others(after, key, row, set)
+    }
+  }
+}
+
+proof fn same_other_rows(a: State, b: State, key: OrderKey) {
+  require b.orders.differs_only_at(a.orders, key)
+  claim identical(a.other_rows(key), b.other_rows(key))
+
+  other_rows_are_listed(a, key)
+  other_rows_are_listed(b, key)
+  prove every it in a.other_rows(key) {
+    identical(b.orders.row(it.0), some(it.1)) and b.other_rows(key).has(it)
+  }
+
+  prove every it in b.other_rows(key) {
+    identical(a.orders.row(it.0), some(it.1)) and a.other_rows(key).has(it)
+  }
+
+  same_members_sorted(a.other_rows(key), b.other_rows(key), (x, y) => x.0 < y.0)
+}
+
+proof fn other_rows_are_listed(db: State, key: OrderKey) {
+  claim is_in_key_order(db.other_rows(key))
+  claim every it in db.other_rows(key) {
+    it.0 != key
+      and it.0.0 == key.0
+      and it.0.1 == key.1
+      and identical(db.orders.row(it.0), some(it.1))
+  }
+
+  claim every other: OrderKey {
+    if other != key
+        and other.0 == key.0
+        and other.1 == key.1
+        and db.orders.row(other) is some(row) {
+      db.other_rows(key).has((other, row))
+    }
+  }
+
+  prove is_in_key_order(db.rows_of(key.0, key.1))
+  prove every other: OrderKey {
+    if other.0 == key.0 and other.1 == key.1 and db.orders.row(other) is some(row) {
+      db.rows_of(key.0, key.1).has((other, row))
+    }
+  }
+}
+
+proof fn row_and_others(db: State, key: OrderKey, row: Private<Order>, set: GradeSet) {
+  require identical(db.orders.row(key), some(row))
+  claim db.asked_of(key.0, key.1).sum(it => it.confined_to(set))
+    == db.asked_beside(key).sum(it => it.confined_to(set)) + need(row, set)
+
+  spec rows = db.rows_of(key.0, key.1)
+  prove is_in_key_order(rows) and rows.has((key, row))
+  if rows.find((key, row)) is some(at) {
+    prove rows == rows[..at] + [rows[at]] + rows[at + 1..]
+    prove identical(rows[..at].filter(((other, _)) => other != key), rows[..at])
+    prove identical(rows[at + 1..].filter(((other, _)) => other != key), rows[at + 1..])
+    prove identical(db.other_rows(key), rows.without(at))
+    sum_without(rows, at, it => need(it.1, set))
+  }
+}

@@ -7,6 +7,8 @@ import ./access { VisibleOrder }
 import ./account
 import ./book { Book }
 import ./order { Booking, Cartons, Cut, Order, Reference }
+import ./roles { Role }
+import ./spares { Demand, can_fill, is_room }
 import ./state { Lot, State }
 
 pub type Ticks = List<Grade> where not it.is_empty(), "Tick at least one grade."
@@ -78,33 +80,87 @@ export mutation place(
   lot_id: Text,
   terms: Terms,
 ) -> OrderId {
+  spec with_earlier = (old db).asked_of(trip_id, lot_id) + [demand_of(terms)]
+  claim succeeds
+    == (user.role < Role.office.rank()
+      and is_on_offer(old db, trip_id, lot_id, terms)
+      and can_fill((old db).held_in(trip_id, lot_id), with_earlier))
+  claim if succeeds {
+    result.trip == trip_id
+      and result.lot == lot_id
+      and db.order_at(result.key()) is some(saved)
+      and has_terms(saved, terms)
+  }
+
   access.check_is_buyer(user)
   lot = access.lot_on_sale(db, trip_id, lot_id)
   order = Order { booking: booking_for(lot, terms), reference: terms.reference, placed_at: tx.now }
   id = OrderId { trip: trip_id, lot: lot_id, order: tx.new_id() }
   db.orders.insert(id.key(), Private(user.id, copy order))
+  proof state.order_is_saved(old db, db, id.key())
+  prove order.booking.demand() == demand_of(terms)
+  prove (old db).asked_beside(id.key()) == (old db).asked_of(trip_id, lot_id)
+  prove db.is_fillable(trip_id, lot_id) == can_fill((old db).held_in(trip_id, lot_id), with_earlier)
   check_fits(db, id, order.booking)
   id
 }
 
+// The trip is still on sale, and the species has each grade that's ticked.
+spec fn is_on_offer(db: State, trip_id: Str, lot_id: Str, terms: Terms) -> Bool {
+  (db.trips.row(trip_id) is some(trip) and trip.fixed_at is none)
+    and (db.lots.row((trip_id, lot_id)) is some(lot)
+      and every grade in terms.grades { grade < lot.species.grades.size })
+}
+
+spec fn has_terms(order: Order, terms: Terms) -> Bool {
+  order.booking.status is :open
+    and order.booking.demand() == demand_of(terms)
+    and order.reference == terms.reference
+}
+
+spec fn demand_of(terms: Terms) -> Demand {
+  Demand { cartons: terms.cartons, grades: GradeSet.of(terms.grades) }
+}
+
 // The most that this order could be changed to, for each set of its species' grades.
 export query room_to_change(user: User, db: State, id: OrderId) -> List<Int> {
+  claim if succeeds {
+    every number, most in result {
+      is_room(
+        db.held_in(id.trip, id.lot),
+        db.asked_beside(id.key()),
+        GradeSet.numbered(number),
+        most,
+      )
+    }
+  }
+
   _ = access.own_order(db, user, id)
   lot = access.lot_on_sale(db, id.trip, id.lot)
-  var others = db.bookings(id.trip, id.lot)
-  own = access.orders(db, user, id.trip, id.lot).first_where(it => it.id == id)
-    else panic("it was just found")
-  _ = others.remove(own.position)
-  Book(lot.frozen, others).room_by_set(lot.species.grades.size)
+  db.book_without(id.key()).room_by_set(lot.species.grades.size)
+}
+
+export mutation change(user: User, edit db: State, id: OrderId, terms: Edit<Terms>) -> Terms {
+  order = access.own_order(db, user, id)
+  revise(user, edit db, id, order, terms.over(terms_of(order)))
 }
 
 // The order keeps its place in the queue. If the new terms can't be filled, the old ones stand.
-export mutation change(user: User, edit db: State, id: OrderId, terms: Edit<Terms>) -> Terms {
-  var order = access.own_order(db, user, id)
-  typed = terms.over(terms_of(order))
-  order.booking = booking_for(access.lot_on_sale(db, id.trip, id.lot), typed)
-  order.reference = typed.reference
+fn revise(user: User, edit db: State, id: OrderId, take order: Order, terms: Terms) -> Terms {
+  spec with_others = (old db).asked_beside(id.key()) + [demand_of(terms)]
+  claim succeeds
+    == (is_on_offer(old db, id.trip, id.lot, terms)
+      and can_fill((old db).held_in(id.trip, id.lot), with_others))
+  claim if succeeds {
+    db.order_at(id.key()) is some(saved)
+      and has_terms(saved, terms)
+      and saved.cuts == (old order).cuts
+  }
+
+  order.booking = booking_for(access.lot_on_sale(db, id.trip, id.lot), terms)
+  order.reference = terms.reference
   db.orders.put(id.key(), Private(user.id, copy order))
+  proof state.order_is_saved(old db, db, id.key())
   check_fits(db, id, order.booking)
   terms_of(order)
 }
@@ -128,7 +184,7 @@ fn booking_for(lot: Lot, terms: Terms) -> Booking {
 
 // Call this once the booking has been saved. A refusal undoes the whole change.
 fn check_fits(db: State, id: OrderId, booking: Booking) {
-  claim succeeds == db.can_fill_orders(id.trip, id.lot)
+  claim succeeds == db.is_fillable(id.trip, id.lot)
 
   if not db.can_fill_orders(id.trip, id.lot) {
     too_many_by = -db.spares(id.trip, id.lot).room_for(booking.grades)

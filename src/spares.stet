@@ -30,6 +30,14 @@ pub spec fn can_fill(frozen: ByGrade, demands: [Demand]) -> Bool {
   every set: GradeSet { spare(frozen, demands, set) >= 0 }
 }
 
+// One more order from these grades can be filled if it's for up to `most` cartons, and not
+// otherwise.
+pub spec fn is_room(frozen: ByGrade, demands: [Demand], grades: GradeSet, most: Int) -> Bool {
+  every cartons: Size {
+    can_fill(frozen, demands + [Demand { cartons, grades }]) == (cartons <= most)
+  }
+}
+
 // ## Working them out
 
 pub fn total_in(cartons: ByGrade, set: GradeSet) -> Int {

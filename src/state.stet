@@ -111,12 +111,23 @@ pub spec fn State.asked_of(self, trip_id: Str, lot_id: Str) -> [Demand] {
   @rows_of(trip_id, lot_id).map(((_, row)) => inside(row).booking.demand())
 }
 
+pub spec fn State.order_at(self, key: OrderKey) -> Order? { inside(try @orders.row(key)) }
+
 pub spec fn State.held_in(self, trip_id: Str, lot_id: Str) -> ByGrade {
   if @lots.row((trip_id, lot_id)) is some(lot) { lot.frozen } else { [0; max_grades] }
 }
 
 pub spec fn State.is_fillable(self, trip_id: Str, lot_id: Str) -> Bool {
   can_fill(@held_in(trip_id, lot_id), @asked_of(trip_id, lot_id))
+}
+
+pub spec fn State.other_rows(self, key: OrderKey) -> [OrderRow] {
+  @rows_of(key.0, key.1).filter(((other, _)) => other != key)
+}
+
+// What the rest of an order's lot asks for.
+pub spec fn State.asked_beside(self, key: OrderKey) -> [Demand] {
+  @other_rows(key).map(((_, row)) => inside(row).booking.demand())
 }
 
 pub spec fn State.shares_of(self, trip_id: Str, lot_id: Str) -> [ByGrade] {
@@ -179,7 +190,17 @@ fn State.frozen(self, trip_id: Str, lot_id: Str) -> ByGrade {
 }
 
 pub fn State.book(self, trip_id: Str, lot_id: Str) -> Book {
+  claim result.is_of(@held_in(trip_id, lot_id), @asked_of(trip_id, lot_id))
+
   Book(@frozen(trip_id, lot_id), @bookings(trip_id, lot_id))
+}
+
+// The Book of an order's lot, as if that order hadn't been placed.
+pub fn State.book_without(self, key: OrderKey) -> Book {
+  claim result.is_of(@held_in(key.0, key.1), @asked_beside(key))
+
+  others = @order_rows(key.0, key.1).filter(((other, _)) => other != key)
+  Book(@frozen(key.0, key.1), others.map(((_, row)) => inside(row).booking))
 }
 
 pub fn State.spares(self, trip_id: Str, lot_id: Str) -> Spares {
