@@ -1,141 +1,254 @@
-// Plays generated sales through the real server, beside a model that tries each carton in each
-// grade. The proofs cover the sums, and this covers the code that feeds them and uses their
-// answers.
+// Plays generated sales through the real server, and compares all that it shows with the slow model
+// in model.tests. This covers the code that takes the proved answers to the screens and the quay.
 import calls { Edit, Seen }
-import server/scenarios { TestClient }
+import server/scenarios { Call, TestClient, kill, start }
 import ../share/grades { Grade }
-import ./account { joined }
-import ./allocation { Few, SmallOrder, is_possible }
+import ./account { joined, signed_in }
+import ./allocation { Few }
 import ./cuts
-import ./hold { Sale, open_sale }
-import ./landing { fixing }
+import ./hold
+import ./landing
 import ./main { play }
-import ./orders { SeenOrder, ShownOrder, Terms, cartons_of }
-import ./reports { report }
+import ./model { Either, LotAt, Model, ModelLot, ModelTrip, Step, Wish, grades_in }
+import ./orders { GradeShare, SeenOrder, ShownOrder, Terms }
+import ./reports
+import ./state { CartonWeight }
+import ./trips { havbris, march }
+import ./unloading { Line }
 
-type Wanted = Int where 1 <= it <= 3
-type Ticked = Int where 1 <= it <= 7  // A bit for each of the three grades.
+data Listed { name: Text, carton_kg: CartonWeight, grades: List<Text> }
 
-// `which` picks one of the orders that stand.
-type Step =
-  | count(frozen: [Few; 3])
-  | place(cartons: Wanted, ticked: Ticked)
-  | change(which: Few, cartons: Wanted, ticked: Ticked)
-  | cancel(which: Few)
-  | cut_by_one(which: Few)
+// Neither these nor their grades are in alphabetical order, so a list that's sorted so would
+// differ.
+const listed: List<Listed> = [
+  Listed { name: "Ling", carton_kg: 22.5, grades: ["Long", "Middling", "Baby"] },
+  Listed { name: "Cod", carton_kg: 25.0, grades: ["4+", "2-4", "1-2", "0-1"] },
+]
 
-data Model { frozen: [Int; 4] = [0; 4], orders: List<SmallOrder> = [] }
+const buyer_names: List<Text> = ["ann", "Bo"]
+const references: List<Text> = ["", "PO 1", "PO 2", " "]
 
-fn Model.is_possible(self) -> Bool { is_possible(@frozen, @orders) }
-
-fn small_order(cartons: Few, ticked: Ticked) -> SmallOrder {
-  SmallOrder { cartons, accepts: [ticked & 1 != 0, ticked & 2 != 0, ticked & 4 != 0, false] }
+fn terms_for(wish: Wish) -> Terms {
+  ticks = grades_in(wish.ticked).map(grade => Grade(grade))
+  Terms { cartons: wish.cartons, grades: ticks, reference: references[wish.reference] }
 }
 
-fn terms(cartons: Wanted, ticked: Ticked) -> Terms {
-  Terms {
-    cartons,
-    grades: [0, 1, 2].filter(grade => (ticked >> grade) & 1 == 1).map(it => Grade(it)),
+pub type Market { office: TestClient, buyers: List<TestClient>, trips: List<Text> }
+
+pub fn Market.open() -> Market {
+  office = signed_in("admin")
+  first = office.send(Server.trips.open(havbris()))
+  for it in listed {
+    _ = office.send(Server.hold.add_species(first, it.name, it.carton_kg, it.grades.join("\n")))
   }
+
+  second = office.send(Server.trips.open(havbris()))
+  Market { office, buyers: buyer_names.map(name => joined(name)), trips: [first, second] }
 }
 
-type Market { sale: Sale, buyers: List<TestClient> }
-
-fn Market.standing(self) -> List<ShownOrder> {
-  @sale.office.send(Server.orders.for_office(@sale.trip)).filter(order => not order.is_cancelled)
+fn Market.orders_in(self, at: LotAt) -> List<ShownOrder> {
+  @office.send(Server.orders.for_office(@trips[at.trip]))
+    .filter(it => it.species == listed[at.species].name)
 }
 
-fn Market.buyer_of(self, order: ShownOrder) -> read TestClient {
-  @buyers[if order.buyer == "ann" { 0 } else { 1 }]
-}
+// ## Taking a step
 
-// Sends the step to the server, and returns whether it was accepted. The model takes it regardless.
-fn Market.try_step(self, edit model: Model, step: Step) -> Bool {
+// The call for a step, from someone whose screen is up to date. It's none if there's no order to
+// pick.
+pub fn Market.call_for(self, model: Model, step: Step) -> Call? {
+  trip = @trips[step.trip()]
   match step {
-    :count(frozen) => {
-      model.frozen = [frozen[0], frozen[1], frozen[2], 0]
-      not (report(@sale, [frozen[0], frozen[1], frozen[2]]) fails _)
+    :count(at, frozen) => {
+      was = @tally(trip)
+      var now = copy was
+      for grade, edit it in now.lots[at.species].grades { it.cartons = frozen[grade] }
+      @office.new_call(Server.reports.enter(trip, Edit.of(was, now), march(1), ""))
     }
-    :place(cartons, ticked) => {
-      model.orders.push(small_order(cartons, ticked))
-      placing = Server.orders.place(@sale.trip, @sale.lot, terms(cartons, ticked))
-      @buyers[model.orders.size % 2].post_call(placing).status() == 200
+    :place(at, buyer, wish) => {
+      lot = copy @office.send(Server.hold.lots(trip))[at.species].id
+      @buyers[buyer].new_call(Server.orders.place(trip, lot, terms_for(wish)))
     }
-    :change(which, _, _) | :cancel(which) | :cut_by_one(which) =>
-      model.orders.is_empty() or @try_on_order(edit model, which % model.orders.size, step)
+    :change(at, which, _) | :cancel(at, which) | :cut(at, which, _) => {
+      position = try model.lot(at).pick(which)
+      (order, buyer) =
+        (copy @orders_in(at)[position], @buyers[model.lot(at).orders[position].buyer])
+      seen = Seen.of(SeenOrder { id: order.id, terms: order.terms })
+      match step {
+        :change(_, _, wish) =>
+          buyer.new_call(Server.orders.change(order.id, Edit.of(order.terms, terms_for(wish))))
+        :cut(_, _, left) => @office.new_call(Server.cuts.cut(seen, left, "A recount."))
+        else => buyer.new_call(Server.orders.cancel(seen))
+      }
+    }
+    :land(_) =>
+      @office.new_call(Server.landing.fix(Seen.of(@office.send(Server.unloading.plan(trip)).stamp)))
   }
 }
 
-fn Market.try_on_order(self, edit model: Model, at: Int, step: Step) -> Bool {
-  order = copy @standing()[at]
-  seen = Seen.of(SeenOrder { id: order.id, terms: order.terms })
-  reply = match step {
-    :change(_, cartons, ticked) => {
-      model.orders[at] = small_order(cartons, ticked)
-      @buyer_of(order)
-        .post_call(Server.orders.change(order.id, Edit.of(order.terms, terms(cartons, ticked))))
-    }
-    :cut_by_one(_) => {
-      model.orders[at].cartons -= 1
-      @sale.office.post_call(Server.cuts.cut(seen, order.terms.cartons - 1, "A recount."))
-    }
-    else => {
-      model.orders[at].cartons = 0
-      @buyer_of(order).post_call(Server.orders.cancel(seen))
-    }
-  }
+// A trip that has landed has no blank report, so this makes one from its lots.
+fn Market.tally(self, trip: Str) -> reports.Tally {
+  lots = @office.send(Server.hold.lots(trip)).map(lot => reports.LotTally {
+    id: lot.id,
+    grades: List.filled_by(lot.grades.size, grade => reports.GradeTally {
+      id: "{lot.id}/{grade}",
+      cartons: lot.grades[grade].frozen,
+    }),
+  })
 
-  model.orders.retain(it => it.cartons > 0)
-  reply.status() == 200
+  reports.Tally { lots }
 }
 
-fn Market.check_shares(self, model: Model) {
-  (orders, lot) = (@standing(), copy @sale.lots()[0])
-  expect orders.map(order => cartons_of(order).sum())
-    == model.orders.map(order => Int(order.cartons))
-  var left = model.frozen
-  for i, order in orders {
-    for j, grade in order.terms.grades {
-      expect model.orders[i].accepts[grade]
-      left[grade] -= order.shares[j].cartons
-    }
-  }
-
-  expect left.all(cartons => cartons >= 0) and lot.grades.map(grade => grade.unsold) == left[..3]
+// A refusal has to be the server's own, and not a crash or a broken rule.
+pub fn is_accepted(call: Call) -> Bool {
+  status = call.send().status()
+  expect status < 500
+  status == 200
 }
 
-// The room that's shown for each set of grades can be had, and one more carton can't.
-fn Market.check_room(self, model: Model) {
-  room = copy @sale.lots()[0].room
-  for ticked in 1..=7 {
-    exact = model.orders + List.filled(room[ticked], small_order(1, ticked))
-    expect is_possible(model.frozen, exact)
-    expect not is_possible(model.frozen, exact + [small_order(1, ticked)])
+pub fn Market.play(self, edit model: Model, step: Step) {
+  call = @call_for(model, step) else return
+  expect is_accepted(call) == model.try_step(step)
+}
+
+// ## Comparing what's shown
+
+pub fn Market.check(self, model: Model) {
+  for trip in 0..=1 {
+    for species in 0..=1 {
+      @check_lot(model, LotAt { trip, species })
+      @check_orders(model, LotAt { trip, species })
+    }
+
+    @check_lists(@trips[trip], model.trips[trip])
+  }
+
+  for i, shown in @buyers[0].send(Server.trips.list()).reversed() {
+    expect (shown.trip.fixed_at is not none) == model.trips[i].is_fixed
+    expect shown.totals.map(it => (it.frozen, it.ordered))
+      == model.trips[i].lots.map(lot => (lot.frozen.sum(), lot.shares().sum(share => share.sum())))
   }
 }
 
-test "the server accepts just what the model can fill, and lands what it showed" (
-  frozen: [Few; 3],
-  orders: [(Wanted, Ticked); 3],
-  steps: [Step; 6],
+fn unsold(lot: ModelLot) -> List<Int> {
+  shares = lot.shares()
+  List.filled_by(lot.frozen.size, grade => lot.frozen[grade] - shares.sum(share => share[grade]))
+}
+
+fn Market.check_lot(self, model: Model, at: LotAt) {
+  (lot, shown) =
+    (model.lot(at), copy @buyers[0].send(Server.hold.lots(@trips[at.trip]))[at.species])
+  expect shown.grades.map(it => it.frozen) == lot.frozen
+  expect shown.grades.map(it => it.unsold) == unsold(lot)
+  expect shown.room == lot.room().map(room => if model.trips[at.trip].is_fixed { 0 } else { room })
+}
+
+fn Market.check_orders(self, model: Model, at: LotAt) {
+  (lot, all_shown) = (model.lot(at), @orders_in(at))
+  (shares, room) = (lot.shares(), lot.room())
+  expect all_shown.size == lot.orders.size
+  for i, order in lot.orders {
+    shown = all_shown[i]
+    expect shown.buyer == buyer_names[order.buyer] and shown.terms == terms_for(order.wish)
+    expect shown.is_cancelled == order.is_cancelled
+      and shown.cuts.map(it => (it.was, it.now)) == order.cuts
+    expect shown.shares == grades_in(order.wish.ticked).map(grade => GradeShare {
+      grade: listed[at.species].grades[grade],
+      cartons: shares[i][grade],
+    })
+
+    is_open = not order.is_cancelled and not model.trips[at.trip].is_fixed
+    expect shown.could_add == if is_open { room[order.wish.ticked] } else { 0 }
+    if is_open {
+      others = ModelLot { ..lot, orders: lot.orders[..i] + lot.orders[i + 1..] }
+      expect @buyers[order.buyer].send(Server.orders.room_to_change(shown.id)) == others.room()
+    }
+  }
+}
+
+// Each buyer is shown their own part of what the office is.
+fn Market.check_lists(self, trip_id: Str, trip: ModelTrip) {
+  (plan, orders) =
+    (@office.send(Server.unloading.plan(trip_id)), @office.send(Server.orders.for_office(trip_id)))
+  expect plan.lists.map(list => (copy list.buyer, copy list.lines)) == lists_for(trip)
+  expect plan.unsold == unsold_lines(trip)
+  for i, name in buyer_names {
+    expect @buyers[i].send(Server.unloading.mine(trip_id))
+      == plan.lists.first_where(it => it.buyer == name)
+    expect @buyers[i].send(Server.orders.mine(trip_id)) == orders.filter(it => it.buyer == name)
+  }
+}
+
+pub fn lists_for(trip: ModelTrip) -> List<(Text, List<Line>)> {
+  [0, 1]
+    .map(buyer => (copy buyer_names[buyer], lines_for(trip, buyer)))
+    .filter(it => not it.1.is_empty())
+}
+
+fn lines_for(trip: ModelTrip, buyer: Int) -> List<Line> {
+  var lines = List<Line>()
+  for species, lot in trip.lots {
+    shares = lot.shares()
+    for grade in 0..lot.frozen.size {
+      var cartons = 0, marks = List<Text>()
+      for i, order in lot.orders {
+        if order.buyer != buyer or shares[i][grade] == 0 { continue }
+        cartons += shares[i][grade]
+        mark = references[order.wish.reference]
+        if not mark.is_blank() and not marks.has(mark) { marks.push(mark) }
+      }
+
+      if cartons > 0 {
+        lines.push(Line { ..line(species, grade, cartons), references: marks })
+      }
+    }
+  }
+
+  lines
+}
+
+pub fn unsold_lines(trip: ModelTrip) -> List<Line> {
+  var lines = List<Line>()
+  for species, lot in trip.lots {
+    for grade, cartons in unsold(lot) {
+      if cartons > 0 { lines.push(line(species, grade, cartons)) }
+    }
+  }
+
+  lines
+}
+
+fn line(species: Int, grade: Int, cartons: Int) -> Line {
+  Listed { name, carton_kg, grades: names } = listed[species]
+  Line { species: name, grade: names[grade], cartons, weight: carton_kg * cartons }
+}
+
+// ## The sales
+
+// How one lot's sale begins.
+data Opening { frozen: [Few; 4], orders: [(Either, Wish); 4] }
+
+test "the server accepts just what the model can fill, shows what it does, and lands that" (
+  openings: [Opening; 4],
+  steps: [Step; 10],
 ) with scenarios {
   set_time_limit(5m)
   play(() => {
-    market = Market { sale: open_sale(), buyers: [joined("ann"), joined("bo")] }
-    var model = Model {}
-    opening = [Step.count(frozen)] + orders.map(((cartons, ticked)) => Step.place(cartons, ticked))
-    for step in opening + steps[..] {
-      var next = copy model
-      is_accepted = market.try_step(edit next, step)
-      expect is_accepted == next.is_possible()
-      if is_accepted { model = next }
-      market.check_shares(model)
+    market = Market.open()
+    var model = Model.empty()
+    for i, Opening { frozen, orders } in openings {
+      at = LotAt { trip: i / 2, species: i % 2 }
+      market.play(edit model, :count(at, frozen))
+      for (buyer, wish) in orders { market.play(edit model, :place(at, buyer, wish)) }
     }
 
-    market.check_room(model)
-    shown = market.standing().map(order => cartons_of(order))
-    market.sale.office.send(fixing(market.sale))
-    expect market.standing().map(order => cartons_of(order)) == shown
-    market.check_shares(model)
+    market.check(model)
+    for step in steps[..] + [Step.land(0), Step.land(1)] {
+      market.play(edit model, step)
+      market.check(model)
+    }
+
+    kill()
+    start([])
+    market.check(model)
   })
 }

@@ -1,0 +1,173 @@
+// A slow model of a sale, which tries each carton in each grade. It's written from SPEC.md and
+// NOTES.md, and shares no code with the server.
+import ./allocation { Few }
+
+pub type Wanted = Int where 1 <= it <= 3
+pub type Ticked = Int where 1 <= it <= 15  // A bit for each of up to four grades.
+pub data Wish { cartons: Wanted, ticked: Ticked, reference: Few = 0 }
+
+// There are two trips, two species on each, and two buyers.
+pub type Either = Int where 0 <= it <= 1
+pub data LotAt { trip: Either, species: Either }
+
+// `which` picks one of a lot's orders, which may have been cancelled.
+pub type Step =
+  | count(lot: LotAt, frozen: [Few; 4])
+  | place(lot: LotAt, buyer: Either, wish: Wish)
+  | change(lot: LotAt, which: Few, wish: Wish)
+  | cancel(lot: LotAt, which: Few)
+  | cut(lot: LotAt, which: Few, left: Few)
+  | land(trip: Either)
+
+// Each cut is the cartons that there were, and those that it left.
+pub data ModelOrder {
+  buyer: Either,
+  wish: Wish,
+  is_cancelled: Bool = false,
+  cuts: List<(Int, Int)> = [],
+}
+
+pub data ModelLot { frozen: List<Int>, orders: List<ModelOrder> = [] }
+pub data ModelTrip { lots: List<ModelLot>, is_fixed: Bool = false }
+pub data Model { trips: List<ModelTrip> }
+
+// The first species has three grades, and the second has four.
+pub fn Model.empty() -> Model {
+  trip = ModelTrip { lots: [ModelLot { frozen: [0, 0, 0] }, ModelLot { frozen: [0, 0, 0, 0] }] }
+  Model { trips: [copy trip, trip] }
+}
+
+pub fn Model.lot(self, at: LotAt) -> edit ModelLot { @trips[at.trip].lots[at.species] }
+
+// ## Who could get what
+
+pub fn grades_in(ticked: Int) -> List<Int> {
+  [0, 1, 2, 3].filter(grade => (ticked >> grade) & 1 == 1)
+}
+
+// The ticks of each carton that these orders ask for.
+fn cartons_of(orders: [ModelOrder]) -> List<Int> {
+  orders
+    .filter(order => not order.is_cancelled)
+    .flat_map(order => List.filled(order.wish.cartons, Int(order.wish.ticked)))
+}
+
+// What could be left in the hold, for each way of finding all of these cartons.
+fn leftovers(frozen: List<Int>, cartons: [Int]) -> List<List<Int>> {
+  var ways: List<List<Int>> = [frozen]
+  for ticked in cartons {
+    var next = Set<List<Int>>()
+    for way in ways {
+      for grade in grades_in(ticked) {
+        if way[grade] > 0 { next.add(less_one(way, grade)) }
+      }
+    }
+
+    ways = next.into_list()
+  }
+
+  ways
+}
+
+fn less_one(take counts: List<Int>, grade: Int) -> List<Int> {
+  counts[grade] -= 1
+  counts
+}
+
+fn ModelLot.is_possible(self) -> Bool {
+  @orders.all(order => order.wish.ticked < 1 << @frozen.size)
+    and not leftovers(@frozen, cartons_of(@orders)).is_empty()
+}
+
+// The most that could be left in each set of grades.
+pub fn ModelLot.room(self) -> List<Int> {
+  ways = leftovers(@frozen, cartons_of(@orders))
+  List.filled_by(1 << @frozen.size, ticked => {
+    ways.map(way => grades_in(ticked).sum(grade => way[grade])).max() else panic("it's oversold")
+  })
+}
+
+// Each carton in turn comes from the biggest grade that leaves a way to find all the later ones.
+pub fn ModelLot.shares(self) -> List<List<Int>> {
+  var left = copy @frozen, later = cartons_of(@orders), shares = List<List<Int>>()
+  for order in @orders {
+    var share = List.filled(@frozen.size, 0)
+    for ticked in cartons_of([copy order]) {
+      _ = later.remove(0)
+      grade = grades_in(ticked)
+          .first_where(it => left[it] > 0 and not leftovers(less_one(left, it), later).is_empty())
+        else panic("it's oversold")
+      left[grade] -= 1
+      share[grade] += 1
+    }
+
+    shares.push(share)
+  }
+
+  shares
+}
+
+// ## Steps
+
+// Takes the step, unless it should be refused, and returns whether it did.
+pub fn Model.try_step(edit self, step: Step) -> Bool {
+  next = @after(step) else return false
+  if not next.trips.all(trip => trip.lots.all(lot => lot.is_possible())) { return false }
+  self = next
+  true
+}
+
+fn Model.after(self, step: Step) -> Model? {
+  if @trips[step.trip()].is_fixed { return none }
+  var next = copy self
+  match step {
+    :count(at, frozen) =>
+      next.lot(at).frozen = List.filled_by(@lot(at).frozen.size, grade => Int(frozen[grade]))
+    :place(at, buyer, wish) => next.lot(at).orders.push(ModelOrder { buyer, wish })
+    :change(at, which, _) | :cancel(at, which) | :cut(at, which, _) => {
+      position = try @lot(at).pick(which)
+      next.lot(at).orders[position] = try @lot(at).orders[position].after(step)
+    }
+    :land(trip) => next.trips[trip].is_fixed = true
+  }
+
+  next
+}
+
+fn ModelOrder.after(self, step: Step) -> ModelOrder? {
+  if @is_cancelled { return none }
+  match step {
+    :change(_, _, wish) => ModelOrder { ..self, wish }
+    :cut(_, _, left) => {
+      if left >= @wish.cartons { return none }
+      wish = Wish { ..@wish, cartons: Wanted.of(left) else @wish.cartons }
+      ModelOrder {
+        ..self,
+        wish,
+        is_cancelled: left == 0,
+        cuts: @cuts + [(Int(@wish.cartons), Int(left))],
+      }
+    }
+    else => ModelOrder { ..self, is_cancelled: true }
+  }
+}
+
+pub fn ModelLot.pick(self, which: Few) -> Int? {
+  if @orders.is_empty() { none } else { which % @orders.size }
+}
+
+pub fn Step.trip(self) -> Either {
+  match self {
+    :count(at, _) | :place(at, _, _) | :change(at, _, _) | :cancel(at, _) | :cut(at, _, _) =>
+      at.trip
+    :land(trip) => trip
+  }
+}
+
+test "the model moves one order to make room for another, as the brief describes" {
+  flexible = ModelOrder { buyer: 0, wish: Wish { cartons: 3, ticked: 0b011 } }
+  var lot = ModelLot { frozen: [3, 2, 1], orders: [flexible] }
+  expect lot.shares() == [[3, 0, 0]] and lot.room() == [0, 2, 2, 2, 1, 3, 3, 3]
+  lot.orders.push(ModelOrder { buyer: 1, wish: Wish { cartons: 2, ticked: 0b001 } })
+  expect lot.shares() == [[1, 2, 0], [2, 0, 0]]
+}
