@@ -1,5 +1,4 @@
 import calls { Edit, ExportCall }
-import tasks
 import server/scenarios { kill, start }
 import ./account { joined }
 import ./hold { Sale }
@@ -71,27 +70,5 @@ test "a report that comes after the office has looked stops the landing" {
     report(sale, [100, 80, 31])
     expect sale.office.send(out_of_date) fails e
       and e.message.contains("has just changed the lists")
-  })
-}
-
-test "an order that races the landing is either refused, or stops it until the office has seen it" {
-  play(() => {
-    simulate(only: [], () => {
-      (sale, ann) = (stocked_sale(), joined("ann"))
-      call = fixing(sale)
-      statuses = tasks.map_index(2, i => {
-        reply = if i == 0 {
-          ann.post_call(ordering(sale, 5, [small]))
-        } else {
-          sale.office.post_call(call)
-        }
-
-        reply.status()
-      })
-
-      is_fixed = sale.office.send(Server.trips.one(sale.trip)).fixed_at is not none
-      expect (statuses[0] == 200, statuses[1] == 200) == (not is_fixed, is_fixed)
-      expect orders_of(ann, sale).is_empty() == is_fixed
-    })
   })
 }

@@ -1,5 +1,4 @@
 import calls { ExportCall }
-import tasks
 import test_tabs { css, wait }
 import server/scenarios { TestClient, kill, start }
 import ./account { joined }
@@ -81,18 +80,6 @@ test "all that's on offer can be ordered, even from the fullest hold" with test_
     seen = Seen.of(SeenOrder { id: order.id, terms: order.terms })
     sale.office.send(Server.cuts.cut(seen, Left(order.terms.cartons - 1), "One thawed."))
     expect orders_of(ann, sale)[0].could_add == 1
-  })
-}
-
-test "five buyers race for 30 cartons each of 100, and exactly three get them" {
-  play(() => {
-    simulate(only: [], () => {
-      sale = stocked_sale()
-      buyers = ["ann", "bo", "cy", "di", "ed"].map(name => joined(name))
-      replies = tasks.map_index(5, i => buyers[i].post_call(ordering(sale, 30, [large])))
-      expect replies.count(reply => reply.status() == 200) == 3
-      expect sale.lots()[0].grades[large].unsold == 10
-    })
   })
 }
 

@@ -112,6 +112,13 @@ pub fn Market.play(self, edit model: Model, step: Step) {
 
 // ## Comparing what's shown
 
+// Tells apart the ways that a race may have ended.
+pub fn Market.has_orders_of(self, model: Model, at: LotAt) -> Bool {
+  @orders_in(at).map(it => (copy it.buyer, copy it.terms, it.is_cancelled, it.cuts.size))
+    == model.lot(at).orders
+      .map(it => (copy buyer_names[it.buyer], terms_for(it.wish), it.is_cancelled, it.cuts.size))
+}
+
 pub fn Market.check(self, model: Model) {
   for trip in 0..=1 {
     for species in 0..=1 {

@@ -1,0 +1,124 @@
+// People who act at the same moment. A simulation tries few orders of a server's tasks, since its
+// runs are long, so each of these takes generated delays, and every input runs in another order.
+import tasks
+import server/scenarios { Call, wait }
+import ./account { joined }
+import ./allocation { Few }
+import ./landing { fixing }
+import ./main { play }
+import ./model { Either, LotAt, Model, Step, Wish }
+import ./orders { large, ordering, orders_of, small, stocked_sale }
+import ./selling { Market, is_accepted, lists_for, unsold_lines }
+import ./trips
+
+with scenarios
+
+// Sends each call after its delay in milliseconds, and returns which were accepted.
+fn race(calls: [Call], delays: [Few]) -> List<Bool> {
+  simulate(only: [], () => tasks.map_index(calls.size, i => {
+    wait(1ms * delays[i])
+    is_accepted(calls[i])
+  }))
+}
+
+test "five buyers race for 30 cartons each of 100, and exactly three get them" (delays: [Few; 5]) {
+  set_time_limit(5m)
+  play(() => {
+    sale = stocked_sale()
+    buyers = ["ann", "bo", "cy", "di", "ed"].map(name => joined(name))
+    accepted = race(buyers.map(buyer => buyer.new_call(ordering(sale, 30, [large]))), delays)
+    expect accepted.count(it => it) == 3
+    expect buyers.map(buyer => orders_of(buyer, sale).size == 1) == accepted
+    expect sale.lots()[0].grades[large].unsold == 10
+  })
+}
+
+test "an order that races the landing is either refused, or stops it until the office has seen it" (
+  delays: [Few; 2],
+) {
+  set_time_limit(5m)
+  play(() => {
+    (sale, ann) = (stocked_sale(), joined("ann"))
+    accepted =
+      race([ann.new_call(ordering(sale, 5, [small])), sale.office.new_call(fixing(sale))], delays)
+    if sale.office.send(Server.trips.one(sale.trip)).fixed_at is none {
+      expect accepted == [true, false] and orders_of(ann, sale).size == 1
+    } else {
+      expect accepted == [false, true] and orders_of(ann, sale).is_empty()
+    }
+  })
+}
+
+// ## Any three steps, on one lot
+
+const contested = LotAt { trip: 0, species: 1 }
+
+fn on_contested_lot(step: Step) -> Step {
+  match step {
+    :count(_, frozen) => :count(contested, frozen)
+    :place(_, buyer, wish) => :place(contested, buyer, wish)
+    :change(_, which, wish) => :change(contested, which, wish)
+    :cancel(_, which) => :cancel(contested, which)
+    :cut(_, which, left) => :cut(contested, which, left)
+    :land(_) => :land(contested.trip)
+  }
+}
+
+// A step is also refused if what it was decided on has changed since `seen`.
+fn try_late_step(edit model: Model, seen: Model, step: Step) -> Bool {
+  (was, now) = (seen.lot(contested), copy model.lot(contested))
+  (old_trip, new_trip) = (seen.trips[contested.trip], copy model.trips[contested.trip])
+  is_as_seen = match step {
+    :count(_, _) => now.frozen == was.frozen
+    :place(_, _, _) => true
+    :change(_, which, _) | :cancel(_, which) | :cut(_, which, _) =>
+      now.orders[which].wish == was.orders[which].wish
+    :land(_) => lists_for(new_trip) == lists_for(old_trip)
+      and unsold_lines(new_trip) == unsold_lines(old_trip)
+  }
+
+  is_as_seen and model.try_step(step)
+}
+
+const turns: List<[Int; 3]> = [[0, 1, 2], [0, 2, 1], [1, 0, 2], [1, 2, 0], [2, 0, 1], [2, 1, 0]]
+
+// The ways that the sale could stand, if the steps took turns and gave these answers.
+fn explanations(seen: Model, steps: [Step], accepted: [Bool]) -> List<Model> {
+  var found = List<Model>()
+  for turn in turns {
+    var model = copy seen
+    if turn.all(i => try_late_step(edit model, seen, steps[i]) == accepted[i]) { found.push(model) }
+  }
+
+  found
+}
+
+test "three steps at once end as they would have, had they taken turns" (
+  orders: [(Either, Wish); 4],
+  racing: [Step; 3],
+  delays: [Few; 3],
+) {
+  set_time_limit(5m)
+  play(() => {
+    market = Market.open()
+    var model = Model.empty()
+
+    // Four orders always stand, so `which` picks the same one whatever is placed in the race.
+    market.play(edit model, :count(contested, [2, 2, 1, 1]))
+    for grade, (buyer, wish) in orders {
+      market.play(edit model, :place(contested, buyer, Wish {
+        ..wish,
+        cartons: 1,
+        ticked: wish.ticked | (1 << grade),
+      }))
+    }
+
+    steps = racing.map(step => on_contested_lot(step))
+    accepted =
+      race(steps.map(step => market.call_for(model, step) else panic("it has orders")), delays)
+    ending =
+      explanations(model, steps, accepted).first_where(it => market.has_orders_of(it, contested))
+    expect ending is not none
+    if ending is some(it) { market.check(it) }
+  })
+}
