@@ -41,6 +41,8 @@ pub fn GradeSet.from(self, position: Int) -> GradeSet {
 }
 
 pub fn GradeSet.to_list(self) -> List<Grade> {
+  claim every grade in 0..max_grades { result.has(grade) == @has(grade) }
+
   var grades = List<Grade>()
   for grade in 0..max_grades {
     if @has(grade) { grades.push(grade) }

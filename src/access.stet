@@ -3,9 +3,10 @@
 import calls
 import server/backend { Staff, User }
 import server/private_rows { Private }
+import ./book { Book }
 import ./order { Order }
 import ./roles { Role }
-import ./state { Lot, OrderId, Report, State, Trip }
+import ./state { Lot, OrderId, OrderRow, Report, State, Trip, order_in }
 
 pub fn is_office(user: User) -> Bool { user.role >= Role.office.rank() }
 
@@ -50,7 +51,8 @@ pub fn check_is_buyer(user: User) {
 // Returns none if it's another buyer's. Nothing else shows what's in an order to a user.
 pub fn read_order(user: User, row: Private<Order>) -> read Order? {
   from row
-  claim if result is not none { row.owner == user.id or user.role >= Role.office.rank() }
+  claim (result is not none) == (row.owner == user.id or user.role >= Role.office.rank())
+  claim if result is some(order) { identical(order, order_in(row)) }
 
   row.read(private_rows.read_as(if is_office(user) { row.owner } else { user.id }))
 }
@@ -58,15 +60,41 @@ pub fn read_order(user: User, row: Private<Order>) -> read Order? {
 // `position` is its place among all of its lot's orders.
 pub data VisibleOrder { id: OrderId, position: Int, buyer_id: Text, order: Order }
 
+// A lot, and those of its orders that one user may see.
+pub data VisibleLot { lot: Lot, book: Book, orders: List<VisibleOrder> }
+
+pub fn visible_lots(db: State, user: User, trip_id: Str) -> List<VisibleLot> {
+  lots(db, trip_id).map(((lot_id, lot)) => VisibleLot {
+    lot,
+    book: db.book(trip_id, lot_id),
+    orders: orders(db, user, trip_id, lot_id),
+  })
+}
+
 pub fn orders(db: State, user: User, trip_id: Str, lot_id: Str) -> List<VisibleOrder> {
+  claim db.rows_of(trip_id, lot_id).size <= Size.max_items()
+  claim identical(result, visible_among(db.rows_of(trip_id, lot_id), user))
+
+  rows = db.order_rows(trip_id, lot_id)
   var visible = List<VisibleOrder>()
-  for position, (key, row) in db.order_rows(trip_id, lot_id) {
+  for position, (key, row) in rows {
+    invariant identical(visible, visible_among(rows[..position], user))
+
     order = read_order(user, row) else continue
-    id = OrderId { trip: trip_id, lot: lot_id, order: key.2 }
+    id = OrderId { trip: key.0, lot: key.1, order: key.2 }
     visible.push(VisibleOrder { id, position, buyer_id: row.owner, order })
   }
 
   visible
+}
+
+pub spec fn visible_among(rows: [OrderRow], user: User) -> [VisibleOrder] {
+  (key, row) = rows.last() else return []
+  position = rows.size - 1
+  earlier = visible_among(rows[..position], user)
+  if row.owner != user.id and user.role < Role.office.rank() { return earlier }
+  id = OrderId { trip: key.0, lot: key.1, order: key.2 }
+  earlier + [VisibleOrder { id, position, buyer_id: row.owner, order: order_in(row) }]
 }
 
 // Returns a buyer's own order, if it may still be changed. Another's looks as if it doesn't exist.

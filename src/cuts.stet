@@ -18,6 +18,16 @@ export mutation cut(
   cartons: Left,
   reason: Reason,
 ) {
+  spec key = seen.value.id.key()
+  claim if succeeds {
+    (old db).order_at(key) is some(before)
+      and db.order_at(key) is some(after)
+      and after.booking.grades == before.booking.grades
+      and after.booking.demand().cartons == cartons
+      and cartons < before.booking.demand().cartons
+      and after.cuts.last()?.reason == reason
+  }
+
   id = seen.value.id
   (buyer_id, saved) = access.order_to_cut(db, staff, id)
   seen.check_unchanged(SeenOrder { id, terms: terms_of(saved) })

@@ -7,8 +7,7 @@ part of state
 proof fn no_lot_is_oversold(before: State, after: State) {
   require before.is_valid()
   require every key: OrderKey {
-    asks_no_more(demand_in(before.orders.row(key)), demand_in(after.orders.row(key)))
-      or after.is_fillable(key.0, key.1)
+    asks_no_more(before.orders.row(key), after.orders.row(key)) or after.is_fillable(key.0, key.1)
   }
 
   require every key: (Text, Text) {
@@ -60,7 +59,7 @@ proof fn lot_needs_no_more(
 ) {
   require every key: OrderKey {
     if key.0 == trip_id and key.1 == lot_id {
-      asks_no_more(demand_in(before.orders.row(key)), demand_in(after.orders.row(key)))
+      asks_no_more(before.orders.row(key), after.orders.row(key))
     }
   }
 
@@ -221,4 +220,60 @@ proof fn row_and_others(db: State, key: OrderKey, row: Private<Order>, set: Grad
     prove identical(db.other_rows(key), rows.without(at))
     sum_without(rows, at, it => need(it.1, set))
   }
+}
+
+// ## Privacy
+
+pub proof fn same_bookings(a: State, b: State, buyer_id: Str) {
+  require a.looks_like(b, buyer_id)
+  claim every trip_id: Text {
+    every lot_id: Text {
+      identical(a.bookings_of(trip_id, lot_id), b.bookings_of(trip_id, lot_id))
+    }
+  }
+
+  prove every trip_id: Text {
+    every lot_id: Text {
+      identical(a.bookings_of(trip_id, lot_id), b.bookings_of(trip_id, lot_id))
+    }
+  } by {
+    lot_looks_alike(a, b, buyer_id, trip_id, lot_id)
+  }
+}
+
+pub proof fn lot_looks_alike(a: State, b: State, buyer_id: Str, trip_id: Str, lot_id: Str) {
+  require a.looks_like(b, buyer_id)
+
+  spec a_rows = a.rows_of(trip_id, lot_id)
+  spec b_rows = b.rows_of(trip_id, lot_id)
+  claim a_rows.size == b_rows.size
+  claim every i in 0..a_rows.size {
+    a_rows[i].0 == b_rows[i].0 and rows_look_alike(a_rows[i].1, b_rows[i].1, buyer_id)
+  }
+
+  claim identical(a.bookings_of(trip_id, lot_id), b.bookings_of(trip_id, lot_id))
+
+  same_keys(a, b, trip_id, lot_id)
+}
+
+pub proof fn same_bookings_beside(a: State, b: State, buyer_id: Str, key: OrderKey) {
+  require a.looks_like(b, buyer_id)
+  claim identical(a.bookings_beside(key), b.bookings_beside(key))
+
+  lot_looks_alike(a, b, buyer_id, key.0, key.1)
+  same_beside_in(a.rows_of(key.0, key.1), b.rows_of(key.0, key.1), key)
+}
+
+proof fn same_beside_in(a: [OrderRow], b: [OrderRow], key: OrderKey) {
+  require a.size == b.size
+  require every i in 0..a.size {
+    a[i].0 == b[i].0 and identical(inside(a[i].1).booking, inside(b[i].1).booking)
+  }
+
+  claim identical(
+    a.filter(((other, _)) => other != key).map(((_, row)) => inside(row).booking),
+    b.filter(((other, _)) => other != key).map(((_, row)) => inside(row).booking),
+  )
+
+  if a.size > 0 { same_beside_in(a[1..], b[1..], key) }
 }

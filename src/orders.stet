@@ -43,10 +43,16 @@ export query for_office(staff: Staff, db: State, trip_id: Text) -> List<ShownOrd
 }
 
 fn visible_to(user: User, db: State, trip_id: Str) -> List<ShownOrder> {
-  access.lots(db, trip_id).flat_map(((lot_id, lot)) => {
-    book = db.book(trip_id, lot_id)
-    access.orders(db, user, trip_id, lot_id).map(visible => shown(db, lot, book, visible))
-  })
+  all_shown(db, access.visible_lots(db, user, trip_id))
+}
+
+fn all_shown(db: State, lots: [access.VisibleLot]) -> List<ShownOrder> {
+  var found = List<ShownOrder>()
+  for it in lots {
+    for order in it.orders { found.push(shown(db, it.lot, it.book, order)) }
+  }
+
+  found
 }
 
 fn shown(db: State, lot: Lot, book: Book, visible: VisibleOrder) -> ShownOrder {
@@ -166,6 +172,14 @@ fn revise(user: User, edit db: State, id: OrderId, take order: Order, terms: Ter
 }
 
 export mutation cancel(user: User, edit db: State, seen: Seen<SeenOrder>) {
+  spec key = seen.value.id.key()
+  claim if succeeds {
+    (old db).order_at(key) is some(was)
+      and db.order_at(key) is some(now)
+      and now.booking.grades == was.booking.grades
+      and now.booking.status is :cancelled
+  }
+
   id = seen.value.id
   var order = access.own_order(db, user, id)
   seen.check_unchanged(SeenOrder { id, terms: terms_of(order) })

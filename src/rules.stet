@@ -83,9 +83,8 @@ pub State is saved_state.Stored {
     State { trips, lots, orders, .. } = after
 
     // A lot can be oversold by asking more of it, or by lowering or removing what's in it.
-    none_asks_more = orders.all_changes(before.orders, (_, old_row, new_row) => {
-      asks_no_more(demand_in(old_row), demand_in(new_row))
-    })
+    none_asks_more =
+      orders.all_changes(before.orders, (_, old_row, new_row) => asks_no_more(old_row, new_row))
 
     orders_fit = none_asks_more
       or orders.all_changes(before.orders, (key, _, _) => after.can_fill_orders(key.0, key.1))
@@ -227,11 +226,9 @@ fn State.has_grades(self, key: OrderKey, ticked: GradeSet) -> Bool {
 
 fn cuts_in(row: Private<Order>?) -> List<Cut> { inside(row else return []).cuts }
 
-fn demand_in(row: Private<Order>?) -> Demand? { inside(try row).booking.demand() }
-
-fn asks_no_more(was: Demand?, now: Demand?) -> Bool {
-  new_demand = now else return true
-  was is some(old_demand)
-    and new_demand.cartons <= old_demand.cartons
-    and new_demand.grades == old_demand.grades
+fn asks_no_more(old_row: Private<Order>?, new_row: Private<Order>?) -> Bool {
+  now = inside(new_row else return true).booking
+  was = inside(old_row else return false).booking
+  now.grades == was.grades
+    and (now.status is :cancelled or (was.status is not :cancelled and now.cartons <= was.cartons))
 }

@@ -103,6 +103,8 @@ pub fn State.is_fixed(self, trip_id: Str) -> Bool {
 //
 // These read the tables themselves, and share nothing with the code that finds a lot's orders.
 
+pub spec fn order_in(row: Private<Order>) -> Order { inside(row) }
+
 pub spec fn State.rows_of(self, trip_id: Str, lot_id: Str) -> [OrderRow] {
   @orders.entries().filter(((key, _)) => key.0 == trip_id and key.1 == lot_id)
 }
@@ -145,6 +147,31 @@ pub spec fn State.has_landed(self, trip_id: Str) -> Bool {
   }
 }
 
+// The two differ only in what this buyer mustn't learn: whose the other orders are, their
+// references, their cuts and when they were placed.
+pub spec fn State.looks_like(self, other: State, buyer_id: Str) -> Bool {
+  identical(other, State { ..self, orders: other.orders }) and every key: OrderKey {
+    rows_look_alike(@orders.row(key), other.orders.row(key), buyer_id)
+  }
+}
+
+pub spec fn rows_look_alike(a: Private<Order>?, b: Private<Order>?, buyer_id: Str) -> Bool {
+  identical(a, b)
+    or (a is some(x)
+      and b is some(y)
+      and x.owner != buyer_id
+      and y.owner != buyer_id
+      and identical(inside(x).booking, inside(y).booking))
+}
+
+pub spec fn State.bookings_beside(self, key: OrderKey) -> [Booking] {
+  @other_rows(key).map(((_, row)) => inside(row).booking)
+}
+
+pub spec fn State.bookings_of(self, trip_id: Str, lot_id: Str) -> [Booking] {
+  @rows_of(trip_id, lot_id).map(((_, row)) => inside(row).booking)
+}
+
 // The hold is never oversold.
 pub spec fn State.is_valid(self) -> Bool {
   every trip_id: Text {
@@ -172,7 +199,7 @@ pub fn State.order_rows(self, trip_id: Str, lot_id: Str) -> List<OrderRow> {
 }
 
 pub fn State.bookings(self, trip_id: Str, lot_id: Str) -> List<Booking> {
-  claim result == @rows_of(trip_id, lot_id).map(((_, row)) => inside(row).booking)
+  claim identical(result, @bookings_of(trip_id, lot_id))
 
   @order_rows(trip_id, lot_id).map(((_, row)) => inside(row).booking)
 }
@@ -199,8 +226,15 @@ pub fn State.book(self, trip_id: Str, lot_id: Str) -> Book {
 pub fn State.book_without(self, key: OrderKey) -> Book {
   claim result.is_of(@held_in(key.0, key.1), @asked_beside(key))
 
-  others = @order_rows(key.0, key.1).filter(((other, _)) => other != key)
-  Book(@frozen(key.0, key.1), others.map(((_, row)) => inside(row).booking))
+  Book(@frozen(key.0, key.1), @other_bookings(key))
+}
+
+fn State.other_bookings(self, key: OrderKey) -> List<Booking> {
+  claim identical(result, @bookings_beside(key))
+
+  @order_rows(key.0, key.1)
+    .filter(((other, _)) => other != key)
+    .map(((_, row)) => inside(row).booking)
 }
 
 pub fn State.spares(self, trip_id: Str, lot_id: Str) -> Spares {

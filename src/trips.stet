@@ -26,8 +26,8 @@ fn shown(db: State, id: Str, now: Moment) -> ShownTrip {
   ShownTrip { id, details, fixed_at, days_to_go, last_report }
 }
 
-fn totals(db: State, trip_id: Str) -> List<SpeciesTotal> {
-  access.lots(db, trip_id).map(((lot_id, lot)) => SpeciesTotal {
+fn totals(db: State, trip_id: Str, lots: [(Text, Lot)]) -> List<SpeciesTotal> {
+  lots.map(((lot_id, lot)) => SpeciesTotal {
     name: lot.species.name,
     frozen: lot.frozen.sum(),
     ordered: db.bookings(trip_id, lot_id).sum(booking => booking.demand().cartons),
@@ -36,10 +36,11 @@ fn totals(db: State, trip_id: Str) -> List<SpeciesTotal> {
 
 // The newest comes first.
 export query list(_: User, db: State, now: Now) -> List<ListedTrip> {
-  db.trips.all()
-    .reversed()
-    .keys()
-    .map(id => ListedTrip { trip: shown(db, id, now), totals: totals(db, id) })
+  with_lots(db, now).map(((trip, lots)) => ListedTrip { trip, totals: totals(db, trip.id, lots) })
+}
+
+fn with_lots(db: State, now: Moment) -> List<(ShownTrip, List<(Text, Lot)>)> {
+  db.trips.all().reversed().keys().map(id => (shown(db, id, now), access.lots(db, id)))
 }
 
 export query one(_: User, db: State, now: Now, id: Text) -> ShownTrip { shown(db, id, now) }

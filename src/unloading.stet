@@ -4,7 +4,7 @@ import json { Json }
 import sha256
 import unicode
 import server/backend { Staff, User }
-import ./access { VisibleOrder }
+import ./access { VisibleLot, VisibleOrder }
 import ./account
 import ./book { Book }
 import ./state { Kilos, Lot, State }
@@ -43,22 +43,25 @@ pub fn plan_for(staff: Staff, db: State, trip_id: Str) -> Plan {
 }
 
 fn lists_for(user: User, db: State, trip_id: Str) -> List<UnloadingList> {
-  var lines_by_buyer = Map<Text, List<Line>>()
-  for (lot_id, lot) in access.lots(db, trip_id) {
-    book = db.book(trip_id, lot_id)
-    for buyer_id, orders in by_buyer(access.orders(db, user, trip_id, lot_id)) {
-      lines_by_buyer.get_or_insert(buyer_id, []).append(buyers_lines(lot, book, orders))
-    }
-  }
-
-  lines_by_buyer
-    .map((buyer_id, lines) => UnloadingList {
+  lines_by_buyer(access.visible_lots(db, user, trip_id))
+    .map(((buyer_id, lines)) => UnloadingList {
       buyer_id,
       buyer: account.name_of(db, buyer_id),
       lines,
     })
     .filter(list => not list.lines.is_empty())
     .sorted_by(list => unicode.lower(list.buyer))
+}
+
+fn lines_by_buyer(lots: [VisibleLot]) -> List<(Text, List<Line>)> {
+  var found = Map<Text, List<Line>>()
+  for VisibleLot { lot, book, orders } in lots {
+    for buyer_id, own in by_buyer(orders) {
+      found.get_or_insert(buyer_id, []).append(buyers_lines(lot, book, own))
+    }
+  }
+
+  found.map((buyer_id, lines) => (buyer_id, lines))
 }
 
 fn by_buyer(orders: [VisibleOrder]) -> Map<Text, List<VisibleOrder>> {
