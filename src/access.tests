@@ -1,11 +1,13 @@
 import calls { Edit, Seen }
 import server/access_test { Customer }
-import server/scenarios { anonymous }
+import server/scenarios { Reply, TestClient, anonymous }
 import server/two_worlds
 import ./account { joined, signed_in }
-import ./hold { open_sale }
+import ./hold { Sale, open_sale }
+import ./landing { fixing }
 import ./main { play }
-import ./orders { SeenOrder, Terms, ordering, stocked_sale }
+import ./order { Reason }
+import ./orders { OrderId, SeenOrder, Terms, ordering, stocked_sale }
 import ./people { invited }
 import ./reports { report }
 import ./trips { havbris }
@@ -51,7 +53,7 @@ test "a buyer can't tell who else has ordered, or under what reference" with sce
     (sale, ann, bo, cy) = (stocked_sale(), joined("ann"), joined("bo"), joined("cy"))
     own = bo.send(ordering(sale, 90, [0, 1]))
     terms = Terms { cartons: 50, grades: [0], reference: "For Porto" }
-    _ = worlds.secretly_either(
+    placed = worlds.secretly_either(
       owner: sale.office,
       outsiders: [bo, anonymous()],
       () => ann.post_call(Server.orders.place(sale.trip, sale.lot, terms)),
@@ -61,6 +63,7 @@ test "a buyer can't tell who else has ordered, or under what reference" with sce
       })),
     )
 
+    for outsider in [copy bo, anonymous()] { pry(outsider, id_in(placed), terms) }
     was = Terms { cartons: 90, grades: [0, 1] }
     _ = bo.send(Server.orders.room_to_change(own))
     now = bo.send(Server.orders.change(own, Edit.of(was, Terms { ..was, cartons: 130 })))
@@ -71,6 +74,62 @@ test "a buyer can't tell who else has ordered, or under what reference" with sce
 
     bo.send(Server.orders.cancel(seen))
   })
+}
+
+fn id_in(placed: Reply) -> OrderId {
+  OrderId {
+    trip: placed.text_at("trip"),
+    lot: placed.text_at("lot"),
+    order: placed.text_at("order"),
+  }
+}
+
+// Makes each call that names an order. The terms are right in one world only, in case a wrong guess
+// were refused in another way.
+fn pry(outsider: TestClient, id: OrderId, terms: Terms) {
+  seen = Seen.of(SeenOrder { id, terms })
+  for reply in [
+    outsider.post_call(Server.orders.room_to_change(id)),
+    outsider.post_call(Server.orders.change(id, Edit.of(terms, terms))),
+    outsider.post_call(Server.orders.cancel(seen)),
+    outsider.post_call(Server.cuts.cut(seen, 1, "None.")),
+  ] {
+    expect reply.status() is 401 | 403 | 404
+  }
+}
+
+// In one world Ann has both of the other orders, so there are fewer unloading lists.
+test "nor can they after a cut and a landing, or tell how many buyers there are" with scenarios {
+  set_time_limit(5m)
+  two_worlds.run(play, worlds => {
+    (sale, ann, bo, cy) = (stocked_sale(), joined("ann"), joined("bo"), joined("cy"))
+    _ = ann.send(ordering(sale, 20, [1, 2]))
+    _ = bo.send(ordering(sale, 90, [0, 1]))
+    terms = Terms { cartons: 50, grades: [0], reference: "For Porto" }
+    placed = worlds.secretly_either(
+      owner: sale.office,
+      outsiders: [bo, anonymous()],
+      () => place_and_cut(sale, ann, terms, "Her credit is poor."),
+      () => place_and_cut(
+        sale,
+        cy,
+        Terms { ..terms, cartons: 70, reference: "For Hull" },
+        "A recount.",
+      ),
+    )
+
+    sale.office.send(fixing(sale))
+    for outsider in [copy bo, anonymous()] {
+      pry(outsider, id_in(placed), Terms { ..terms, cartons: 40 })
+    }
+  })
+}
+
+// Leaves the order with 40 cartons, and returns the reply to placing it.
+fn place_and_cut(sale: Sale, buyer: TestClient, terms: Terms, reason: Reason) -> Reply {
+  placed = buyer.post_call(Server.orders.place(sale.trip, sale.lot, terms))
+  sale.office.send(Server.cuts.cut(Seen.of(SeenOrder { id: id_in(placed), terms }), 40, reason))
+  placed
 }
 
 const only_for_the_office: List<Text> = [
