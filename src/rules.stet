@@ -12,7 +12,8 @@ pub State is saved_state.Stored {
     is_office = tx.role >= Role.office.rank()
 
     only_own_name = names.all_changes(before.names, (member_id, _, _) => member_id == tx.user_id)
-    tx.guard_rule("only the office can set someone else's name", only_own_name or is_office)
+    kept_names = tx.keeps_rule("only the office can set someone else's name", only_own_name or is_office)
+    proved require kept_names
 
     only_office = trips.all_changes(before.trips, (_, _, _) => is_office)
       and lots.all_changes(before.lots, (_, _, _) => is_office)
