@@ -122,7 +122,6 @@ proof fn same_keys(a: State, b: State, trip_id: Str, lot_id: Str) {
   prove every (key, _) in a_rows { b.orders.row(key) is some(row) and b_rows.has((key, row)) }
   prove every (key, _) in b_rows { a.orders.row(key) is some(row) and a_rows.has((key, row)) }
   prove every key in a_keys { b_keys.has(key) }
-  prove every key in b_keys { a_keys.has(key) }
   same_members_sorted(a_keys, b_keys, (x, y) => x < y)
 }
 
@@ -199,11 +198,6 @@ proof fn other_rows_are_listed(db: State, key: OrderKey) {
   }
 
   prove is_in_key_order(db.rows_of(key.0, key.1))
-  prove every other: OrderKey {
-    if other.0 == key.0 and other.1 == key.1 and db.orders.row(other) is some(row) {
-      db.rows_of(key.0, key.1).has((other, row))
-    }
-  }
 }
 
 proof fn row_and_others(db: State, key: OrderKey, row: Private<Order>, set: GradeSet) {
@@ -215,7 +209,6 @@ proof fn row_and_others(db: State, key: OrderKey, row: Private<Order>, set: Grad
   prove is_in_key_order(rows) and rows.has((key, row))
   if rows.find((key, row)) is some(at) {
     prove rows == rows[..at] + [rows[at]] + rows[at + 1..]
-    prove identical(rows[..at].filter(((other, _)) => other != key), rows[..at])
     prove identical(rows[at + 1..].filter(((other, _)) => other != key), rows[at + 1..])
     prove identical(db.other_rows(key), rows.without(at))
     sum_without(rows, at, it => need(it.1, set))
@@ -227,12 +220,6 @@ proof fn row_and_others(db: State, key: OrderKey, row: Private<Order>, set: Grad
 pub proof fn same_bookings(a: State, b: State, buyer_id: Str) {
   require a.looks_like(b, buyer_id)
   claim every trip_id: Text {
-    every lot_id: Text {
-      identical(a.bookings_of(trip_id, lot_id), b.bookings_of(trip_id, lot_id))
-    }
-  }
-
-  prove every trip_id: Text {
     every lot_id: Text {
       identical(a.bookings_of(trip_id, lot_id), b.bookings_of(trip_id, lot_id))
     }

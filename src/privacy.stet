@@ -105,11 +105,8 @@ pub fn same_cancelling(edit a: State, edit b: State, user: User, seen: Seen<Seen
   proved require look_alike(a, b, user)
   claim result
 
-  prove rows_look_alike(
-    a.orders.row(seen.value.id.key()),
-    b.orders.row(seen.value.id.key()),
-    user.id,
-  )
+  spec key = seen.value.id.key()
+  prove rows_look_alike(a.orders.row(key), b.orders.row(key), user.id)
   in_a = outcome(() => orders.cancel(user, edit a, seen))
   in_b = outcome(() => orders.cancel(user, edit b, seen))
   proof_only(identical(in_a, in_b) and look_alike(a, b, user))
@@ -131,17 +128,11 @@ pub fn same_changing(
   prove identical(own_in_a, own_in_b)
   in_a = outcome(() => orders.change(user, edit a, id, terms))
   in_b = outcome(() => orders.change(user, edit b, id, terms))
-  prove look_alike(a, b, user)
   proof state.lot_looks_alike(a, b, user.id, id.trip, id.lot)
   prove identical(a.asked_of(id.trip, id.lot), b.asked_of(id.trip, id.lot))
   prove a.is_fillable(id.trip, id.lot) == b.is_fillable(id.trip, id.lot)
   prove (in_a is :replied(_)) == (in_b is :replied(_))
   prove if in_a is :replied(_) { identical(in_a, in_b) }
-  prove if identical(a, old a) and identical(b, old b) and a.is_fillable(id.trip, id.lot) {
-    identical(in_a, in_b)
-  }
-
-  prove if a.is_fillable(id.trip, id.lot) { identical(in_a, in_b) }
   prove if not a.is_fillable(id.trip, id.lot) { identical(in_a, in_b) }
   proof_only(identical(in_a, in_b) and look_alike(a, b, user))
 }

@@ -12,7 +12,8 @@ pub State is saved_state.Stored {
     is_office = tx.role >= Role.office.rank()
 
     only_own_name = names.all_changes(before.names, (member_id, _, _) => member_id == tx.user_id)
-    kept_names = tx.keeps_rule("only the office can set someone else's name", only_own_name or is_office)
+    kept_names =
+      tx.keeps_rule("only the office can set someone else's name", only_own_name or is_office)
     proved require kept_names
 
     only_office = trips.all_changes(before.trips, (_, _, _) => is_office)
@@ -113,6 +114,7 @@ pub State is saved_state.Stored {
     kept_trips = checks.keeps_rule("a lot's trip stays listed", has_trip and trips_stay)
     proved require kept_trips
 
+    // Nothing shifts afterward, so this only has to be tested as a trip is fixed.
     all_given = trips.all_changes(before.trips, (id, _, _) => {
       not after.is_fixed(id) or after.is_given_out(id)
     })
@@ -175,9 +177,6 @@ fn State.is_lot_given_out(self, trip_id: Str, lot_id: Str) -> Bool {
   bookings = @bookings(trip_id, lot_id)
   shares = bookings.map(booking => booking.saved_share())
   prove shares == @shares_of(trip_id, lot_id)
-  prove every i in 0..bookings.size {
-    fills(shares[i], @asked_of(trip_id, lot_id)[i]) == (bookings[i].status is not :open)
-  }
 
   for grade, frozen in @frozen(trip_id, lot_id) {
     invariant every done in 0..grade { given(shares, done) <= @held_in(trip_id, lot_id)[done] }

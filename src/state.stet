@@ -1,8 +1,9 @@
 // What the server saves. Rows are held in memory, and each change is synced to a log on disk before
 // the reply is sent.
 part fixing
-part rules
 part lemmas
+part meanings
+part rules
 
 import time
 import server/members
@@ -99,92 +100,10 @@ pub fn State.is_fixed(self, trip_id: Str) -> Bool {
   @trips.get(trip_id)?.fixed_at is not none
 }
 
-// ## What the claims mean by a lot's orders
-//
-// These read the tables themselves, and share nothing with the code that finds a lot's orders.
-
-pub spec fn order_in(row: Private<Order>) -> Order { inside(row) }
-
-pub spec fn State.rows_of(self, trip_id: Str, lot_id: Str) -> [OrderRow] {
-  @orders.entries().filter(((key, _)) => key.0 == trip_id and key.1 == lot_id)
-}
-
-pub spec fn State.asked_of(self, trip_id: Str, lot_id: Str) -> [Demand] {
-  @rows_of(trip_id, lot_id).map(((_, row)) => inside(row).booking.demand())
-}
-
-pub spec fn State.order_at(self, key: OrderKey) -> Order? { inside(try @orders.row(key)) }
-
-pub spec fn State.held_in(self, trip_id: Str, lot_id: Str) -> ByGrade {
-  if @lots.row((trip_id, lot_id)) is some(lot) { lot.frozen } else { [0; max_grades] }
-}
-
-pub spec fn State.is_fillable(self, trip_id: Str, lot_id: Str) -> Bool {
-  can_fill(@held_in(trip_id, lot_id), @asked_of(trip_id, lot_id))
-}
-
-pub spec fn State.other_rows(self, key: OrderKey) -> [OrderRow] {
-  @rows_of(key.0, key.1).filter(((other, _)) => other != key)
-}
-
-// What the rest of an order's lot asks for.
-pub spec fn State.asked_beside(self, key: OrderKey) -> [Demand] {
-  @other_rows(key).map(((_, row)) => inside(row).booking.demand())
-}
-
-pub spec fn State.shares_of(self, trip_id: Str, lot_id: Str) -> [ByGrade] {
-  @rows_of(trip_id, lot_id).map(((_, row)) => inside(row).booking.saved_share())
-}
-
-// Each order has been given exactly its cartons in its ticked grades, and no carton is given twice.
-pub spec fn State.is_landed(self, trip_id: Str, lot_id: Str) -> Bool {
-  is_allocation(@shares_of(trip_id, lot_id), @held_in(trip_id, lot_id), @asked_of(trip_id, lot_id))
-}
-
-pub spec fn State.has_landed(self, trip_id: Str) -> Bool {
-  every lot_id: Text {
-    if @lots.row((trip_id, lot_id)) is not none { @is_landed(trip_id, lot_id) }
-  }
-}
-
-// The two differ only in what this buyer mustn't learn: whose the other orders are, their
-// references, their cuts and when they were placed.
-pub spec fn State.looks_like(self, other: State, buyer_id: Str) -> Bool {
-  identical(other, State { ..self, orders: other.orders }) and every key: OrderKey {
-    rows_look_alike(@orders.row(key), other.orders.row(key), buyer_id)
-  }
-}
-
-pub spec fn rows_look_alike(a: Private<Order>?, b: Private<Order>?, buyer_id: Str) -> Bool {
-  identical(a, b)
-    or (a is some(x)
-      and b is some(y)
-      and x.owner != buyer_id
-      and y.owner != buyer_id
-      and identical(inside(x).booking, inside(y).booking))
-}
-
-pub spec fn State.bookings_beside(self, key: OrderKey) -> [Booking] {
-  @other_rows(key).map(((_, row)) => inside(row).booking)
-}
-
-pub spec fn State.bookings_of(self, trip_id: Str, lot_id: Str) -> [Booking] {
-  @rows_of(trip_id, lot_id).map(((_, row)) => inside(row).booking)
-}
-
-// The hold is never oversold.
-pub spec fn State.is_valid(self) -> Bool {
-  every trip_id: Text {
-    every lot_id: Text { @is_fillable(trip_id, lot_id) }
-  }
-}
-
-pub proof fn new_state_is_valid() { claim State {}.is_valid() }
-
 // ## What anyone may know of a lot's orders
 
-// The earliest comes first. All the code finds a lot's orders here, so each has the same position
-// in every list.
+// The earliest comes first. Every list of a lot's orders is made from this one, so their positions
+// agree.
 pub fn State.order_rows(self, trip_id: Str, lot_id: Str) -> List<OrderRow> {
   claim identical(result, @rows_of(trip_id, lot_id))
 

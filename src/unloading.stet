@@ -53,6 +53,7 @@ fn lists_for(user: User, db: State, trip_id: Str) -> List<UnloadingList> {
     .sorted_by(list => unicode.lower(list.buyer))
 }
 
+// This isn't given the State, so privacy.stet can tell that it shows no more than `lots` has.
 fn lines_by_buyer(lots: [VisibleLot]) -> List<(Text, List<Line>)> {
   var found = Map<Text, List<Line>>()
   for VisibleLot { lot, book, orders } in lots {
