@@ -74,6 +74,9 @@ test "a buyer can't tell who else has ordered, or under what reference" with sce
     for outsider in [copy bo, anonymous()] { pry(outsider, id_in(placed), terms) }
     was = Terms { cartons: 90, grades: [0, 1] }
     _ = bo.send(Server.orders.room_to_change(own))
+    expect bo.send(ordering(sale, 9000, [0])) fails e and e.message.contains("is now 40.")
+    greedy = Server.orders.change(own, Edit.of(was, Terms { ..was, cartons: 9000 }))
+    expect bo.send(greedy) fails e and e.message.contains("is now 130.")
     now = bo.send(Server.orders.change(own, Edit.of(was, Terms { ..was, cartons: 130 })))
     seen = Seen.of(SeenOrder { id: own, terms: now })
     for outsider in [copy bo, anonymous()] {
