@@ -7,6 +7,7 @@ The brief is silent on these. Each says what the app does today.
 - **Is a daily report the day's catch, or the total so far?** The total so far. A mistake is mended by entering another report.
 - **Who gets the better grades when there's a choice?** Earlier orders pick first, and take the biggest ticked grade that later orders can spare.
 - **May a buyer back out?** Yes, until the allocation is fixed. They may change an order too, and it keeps its place in the queue.
+- **How much may a buyer work out about other orders?** Never whose they are. But "how many more" is exact for every set of grades, so a buyer who watches it can tell the cartons and ticks of each order that's placed, changed or cancelled. Hiding that would mean showing less than the brief asks for.
 - **What does it cost?** The brief has no prices, so the app has none.
 
 ## Rules that must always hold
@@ -14,7 +15,7 @@ The brief is silent on these. Each says what the app does today.
 ### Who may see and do what
 - A **visitor** sees only the sign-in form. Nobody joins without an invitation from the office.
 - A **buyer** sees each trip, what's in its hold, the daily reports and how much can still be ordered. They place, change and cancel their own orders, and get their own unloading list.
-- A buyer never sees who else has ordered, or anyone else's order or unloading list. The cartons that are left do show how much has been sold in all.
+- A buyer never sees who else has ordered, or anyone else's order or unloading list. The cartons that are left do show how much has been sold, and for which grades.
 - The **office** opens trips, lists their species, enters reports, sees every order, fixes the allocation and invites buyers. It doesn't order, and nobody orders in someone else's name.
 - An **admin** is one of the office who also gives out roles.
 
@@ -36,7 +37,8 @@ The brief is silent on these. Each says what the app does today.
 - "Today" is the day in Norway. A trip's expected landing can't be set to a day that has passed, and passing it doesn't stop orders. Only fixing the allocation does.
 - A new trip starts with the last trip's species, and an empty hold.
 - A species has 1 to 8 grades, which can't be changed. It can be removed while it has no cartons and has never been ordered.
-- A report can't be dated in the future, or before the latest one. Buyers see the reports and the crew's remarks too.
+- A buyer who is given the office's role keeps their orders, which the office can then only cut.
+- A report gives each grade up to 999,999 cartons. It can't be dated in the future, or before the latest one. Buyers see the reports and the crew's remarks too.
 - Cartons that a cut frees go back on sale at once, so the office should enter the corrected report straight after it.
 - An order's "could get more" is for that order alone. Two orders that accept the same grades may be counting the same cartons.
 - An unloading list has one line for each species and grade, however many of the buyer's orders draw on it. Until the allocation is fixed, it's marked as a draft. Fixing can't be undone.

@@ -6,28 +6,37 @@ Buyers order frozen fish from a trawler that's still at sea. They give a number 
 
 Sign in at http://127.0.0.1:8081, open a trip, add a species and enter a report. Then invite a buyer under People. `stet run` prints the mail with their link. Admins give roles, and can demote or disable each other.
 
-To read the code, start at src/spares.stet and src/allocation.stet, which decide what can be sold and who gets it. src/state.stet has what's saved, src/rules.stet the rules for every change, and src/access.stet who may see what. The other files in src/ export what the screens in site/src/ call.
+To read the code, start at src/spares.stet and src/allocation.stet, which decide what can be sold and who gets it. src/state.stet has what's saved, src/rules.stet the rules for every change, src/fixing.stet the landing, and src/access.stet who may see what. src/meanings.stet defines the words that the claims use, and src/privacy.stet and src/lemmas.stet are only for proofs. The other files in src/ export what the screens in site/src/ call.
 
 ## What's proved and what's tested
 
-`stet prove` shows these, for any hold and any orders:
-- **The test for accepting an order is exact.** If it passes, every order can be given exactly its cartons from its ticked grades with no grade overdrawn, and the allocation does that. If it fails, no way of moving the orders would have worked.
-- **"How many more" is exact.** Any order up to that number passes the test, and any larger one fails it.
+### Proved
+`stet prove` shows these, for any hold and any saved orders:
+- **An order is accepted exactly when it can be filled.** A buyer's order for a species' own grades, on a trip that's still on sale, is saved as they typed it if it and that species' other orders can all be given their cartons from their ticked grades. Otherwise it's refused, and no way of moving the orders would have worked. The same goes for a change, once the order has been found to be theirs, open and as they last saw it.
+- **"You could get up to N" is exact.** For each set of grades, the server sends the forms for placing and changing an order the largest number that can be filled.
+- **The hold is never oversold.** After every change, each species' orders on every trip can be filled together, counting every saved order.
+- **A landing gives every order exactly its cartons, in its ticked grades, and gives no carton twice.** It changes nothing else about an order, and the run-time check of its shares never refuses it.
+- **A buyer learns nothing of who else has ordered.** Whose the other orders are, their references, their cuts and when they were placed make no difference to any reply or refusal when a buyer reads the trips, a hold, its reports, their orders or their unloading list, or places, changes or cancels an order.
 
 It shows these for every mutation, and the server also checks them on every change:
-- A new order, a change that raises an order or alters its ticks, and a recount are only saved if all of that species' orders pass the test.
-- Only a buyer orders, and only in their own name. No buyer can change another's saved order. The office can't raise a buyer's order or change its ticks, and can only lower it with a reason.
-- Only the office changes a trip, its species or its reports, and a species' grades never change.
-- Once a trip's allocation is fixed, nothing that's saved for it changes: not its orders, their grades, its hold or its reports.
+- Only a buyer orders, only in their own name, and only for grades that the species has. No buyer can change another's order.
+- Apart from giving an order its share at landing, the office can only lower or cancel it, with one new cut that has a reason and the true counts. Its ticks and its reference stay.
+- No cut is ever reworded or erased, a buyer can't add one, and a cancelled order never changes.
+- Only the office changes a trip, its species, its reports or someone else's name. A species' grades never change, and a species that has been ordered stays listed, as does its trip.
+- No order is fixed before its trip. Once a trip is fixed, nothing that's saved for it changes: not its orders, their grades, its hold or its reports.
 
-These are checked on every change, and not proved: a landing gives every order its cartons in its ticked grades, and gives no carton twice.
+### Where the proofs stop
+- They take Stet's word for the store and for who is signed in. They say nothing of a call that panics, which saves nothing.
+- The proof of privacy holds the other orders' ids, cartons, ticks and status the same, since what's left in the hold depends on those (NOTES.md, Open questions). It covers only the exports that src/privacy.stet lists, and not timing or the signal that tells a page to refresh.
+- Rows that another release saved are checked as the server starts, by `State.invariants`, and it doesn't start if a lot is oversold or a landing is short. The rules about who may change what aren't checked on those.
 
-The rest is only tested, by `stet test --scripts`:
-- The code that finds a species' orders for that test, saves an order that passes, and takes the answers to the screens. Generated sales are played through the server beside a slow model, in src/selling.tests.
-- That earlier orders pick first, and that what's fixed is what the office was shown.
-- That a buyer learns nothing of who else has ordered. Orders are private rows, and the compiler checks that only two functions open them.
-- The unloading lists, and everything on the page.
-- Races, lost replies, crashes and restarts, and a sale of 2,000 orders on the built server.
+### Only tested
+By `stet test --scripts`:
+- The shares and the "You could get N more" that are shown beside an order, the cartons unsold, and the unloading lists. That earlier orders pick first, that what's fixed is what the office was shown, and that a report, a cut or a cancellation is accepted when it should be. src/selling.tests plays generated sales of two species on two trips through the server, and compares all of these with a slow model after each step.
+- Races. src/races.tests makes any three steps at once, and expects what the model does when they take turns.
+- The number in a refusal's "The most that you can get", and everything on the page.
+- Who may call each export, that joining needs an invitation, and that no other export tells a buyer who has ordered. Orders are private rows, and the compiler checks that only two functions open them.
+- Lost replies, crashes and restarts, and a sale of 2,000 orders on the built server.
 
 ## Parts that weren't used
 The tables are extra/data_table. Its grid saves a cell at a time, and a daily report has to be accepted or refused whole, so that's a plain form. A trip's sections are links and not widgets/tabs, since each has an address. Grades are checkboxes and not a MultiSelect, since there are at most eight, and each shows what ticking it would add.

@@ -136,7 +136,8 @@ pub State is saved_state.Stored {
     all_fit = not is_first or after.can_fill_every_lot()
     checks.guard_rule("no saved lot is oversold", all_fit)
 
-    // These guards are enough for every lot, even one that they didn't look at.
+    // These guards are enough for every lot, even one that they didn't look at. That holds whatever
+    // a mutation does, so `stet prove` calls the last line empty. It fails if a guard is weakened.
     prove if before.is_valid() and checks.have_passed() and not is_first { after.is_valid() } by {
       no_lot_is_oversold(before, after)
     }
