@@ -12,7 +12,7 @@ To read the code, start at src/spares.stet and src/allocation.stet, which decide
 
 ### Proved
 `stet prove` shows these, for any hold and any saved orders:
-- **An order is accepted exactly when it can be filled.** A buyer's order for a species' own grades, on a trip that's still on sale, is saved as they typed it if it and that species' other orders can all be given their cartons from their ticked grades. Otherwise it's refused, and no way of moving the orders would have worked. The same goes for a change, once the order has been found to be theirs, open and as they last saw it.
+- **An order is accepted exactly when it can be filled.** A buyer's order for a species' own grades, on a trip that's still on sale, is saved as they typed it if it and that species' other orders can all be given their cartons from their ticked grades. Otherwise it's refused, and no way of moving the orders would have worked. The same goes for an order's new terms. Finding the order that a buyer wants to change, and refusing an out-of-date form, are only tested.
 - **"You could get up to N" is exact.** For each set of grades, the server sends the forms for placing and changing an order the largest number that can be filled.
 - **The hold is never oversold.** After every change, each species' orders on every trip can be filled together, counting every saved order.
 - **A landing gives every order exactly its cartons, in its ticked grades, and gives no carton twice.** It changes nothing else about an order, and the run-time check of its shares never refuses it.
@@ -32,7 +32,7 @@ It shows these for every mutation, and the server also checks them on every chan
 
 ### Only tested
 By `stet test --scripts`:
-- The shares and the "You could get N more" that are shown beside an order, the cartons unsold, and the unloading lists. That earlier orders pick first, that what's fixed is what the office was shown, and that a report, a cut or a cancellation is accepted when it should be. src/selling.tests plays generated sales of two species on two trips through the server, and compares all of these with a slow model after each step.
+- The shares and the "You could get N more" that are shown beside an order, the cartons unsold, and the unloading lists. That earlier orders pick first, that what's fixed is what the office was shown, and that a report, a cut, a cancellation or a landing is accepted when it should be. src/selling.tests plays generated sales of two species on two trips through the server, and compares all of these with a slow model after each step.
 - Races. src/races.tests makes any three steps at once, and expects what the model does when they take turns.
 - The number in a refusal's "The most that you can get", and everything on the page.
 - Who may call each export, that joining needs an invitation, and that no other export tells a buyer who has ordered. Orders are private rows, and the compiler checks that only two functions open them.

@@ -131,6 +131,10 @@ spec fn demand_of(terms: Terms) -> Demand {
 // The most that this order could be changed to, for each set of its species' grades.
 export query room_to_change(user: User, db: State, id: OrderId) -> List<Int> {
   claim if succeeds {
+    db.lots.row((id.trip, id.lot)) is some(lot) and result.size == 1 << lot.species.grades.size
+  }
+
+  claim if succeeds {
     every number, most in result {
       is_room(
         db.held_in(id.trip, id.lot),
