@@ -6,6 +6,7 @@ import ./cuts { Left }
 import ./hold { Sale, open_sale }
 import ./main { play }
 import ./reports { Count, frozen_cod, report }
+import ./trips { havbris }
 
 with scenarios
 
@@ -140,6 +141,33 @@ test "only its buyer can change or cancel an order, and not once it's cancelled"
     expect ann.send(Server.orders.cancel(out_of_date)) fails e and e.code == "changed_elsewhere"
     ann.send(cancelling)
     expect ann.send(changing) fails e and e.message == "That order has been cancelled."
+  })
+}
+
+fn cancelling_new_order(buyer: TestClient, sale: Sale) -> ExportCall<()> {
+  id = buyer.send(ordering(sale, 1, [large]))
+  Server.orders.cancel(Seen.of(SeenOrder { id, terms: Terms { cartons: 1, grades: [large] } }))
+}
+
+test "a buyer can cancel 100 orders for one species, and then only the office can cancel theirs" {
+  set_time_limit(2m)
+  play(() => {
+    (sale, ann, bo) = (stocked_sale(), joined("ann"), joined("bo"))
+    for _ in 0..100 { ann.send(cancelling_new_order(ann, sale)) }
+    expect ann.send(cancelling_new_order(ann, sale)) fails e
+      and e.message.starts_with("You already have 100 cancelled orders for this species.")
+
+    // The limit doesn't stop another buyer, another trip, a change or the office.
+    bo.send(cancelling_new_order(bo, sale))
+    trip = sale.office.send(Server.trips.open(havbris()))
+    next = Sale { ..sale, trip, lot: sale.office.send(Server.hold.lots(trip))[0].id }
+    report(next, [1, 0, 0])
+    ann.send(cancelling_new_order(ann, next))
+
+    ShownOrder { id, terms: was, .. } = copy orders_of(ann, sale)[100]
+    terms = ann.send(Server.orders.change(id, Edit.of(was, Terms { ..was, cartons: 2 })))
+    sale.office.send(Server.cuts.cut(Seen.of(SeenOrder { id, terms }), 0, "She asked."))
+    expect orders_of(ann, sale).count(order => order.is_cancelled) == 101
   })
 }
 
