@@ -24,6 +24,10 @@ pub spec fn State.asked_of(self, trip_id: Str, lot_id: Str) -> [Demand] {
   @rows_of(trip_id, lot_id).map(((_, row)) => inside(row).booking.demand())
 }
 
+pub spec fn cancelled_among(rows: [OrderRow], buyer_id: Str) -> Int {
+  rows.count(((_, row)) => row.owner == buyer_id and inside(row).booking.status is :cancelled)
+}
+
 // ## The rest of one order's lot
 
 pub spec fn State.other_rows(self, key: OrderKey) -> [OrderRow] {

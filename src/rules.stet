@@ -67,10 +67,20 @@ pub State is saved_state.Stored {
     kept_cuts = tx.keeps_rule("a buyer can't add, reword or erase a cut", cuts_kept)
     proved require kept_cuts
 
-    stays_cancelled =
-      orders.all_old_rows(before.orders, row => inside(row).booking.status is not :cancelled)
+    stays_cancelled = orders.all_old_rows(before.orders, row => not is_cancelled(row))
     kept_cancelled = tx.keeps_rule("a cancelled order never changes", stays_cancelled)
     proved require kept_cancelled
+
+    // Every other order holds a carton, so this limits the rows that one buyer can add.
+    few_cancelled = orders.all_changes(before.orders, (key, _, new_row) => {
+      row = new_row else return true
+      is_office
+        or not is_cancelled(row)
+        or after.count_cancelled(key.0, key.1, row.owner) <= max_cancelled
+    })
+
+    kept_few = tx.keeps_rule("a buyer can't pile up cancelled orders", few_cancelled)
+    proved require kept_few
 
     nothing_shifts = trips.all_changes(before.trips, (id, _, _) => not before.is_fixed(id))
       and lots.all_changes(before.lots, (key, _, _) => not before.is_fixed(key.0))

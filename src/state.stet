@@ -13,7 +13,7 @@ import server/store
 import ../share/grades { GradeSet, max_grades }
 import ./allocation { fills, given, is_allocation }
 import ./book { Book }
-import ./order { Booking, Cartons, Cut, Order }
+import ./order { Booking, Cartons, Cut, Order, max_cancelled }
 import ./roles { Role }
 import ./spares { ByGrade, Demand, Spares, can_be_filled, can_fill, spare }
 
@@ -165,6 +165,14 @@ pub fn State.can_fill_orders(self, trip_id: Str, lot_id: Str) -> Bool {
 
   can_be_filled(@frozen(trip_id, lot_id), @demands(trip_id, lot_id))
 }
+
+pub fn State.count_cancelled(self, trip_id: Str, lot_id: Str, buyer_id: Str) -> Int {
+  claim result == cancelled_among(@rows_of(trip_id, lot_id), buyer_id)
+
+  @order_rows(trip_id, lot_id).count(((_, row)) => row.owner == buyer_id and is_cancelled(row))
+}
+
+fn is_cancelled(row: Private<Order>) -> Bool { inside(row).booking.status is :cancelled }
 
 // This opens anyone's order, so it has to stay private to this module.
 fn inside(row: Private<Order>) -> read Order {

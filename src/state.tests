@@ -199,6 +199,25 @@ test "a cancelled order stays as it was" {
   })
 }
 
+fn cancelled_order(buyer_id: Str) -> Private<Order> {
+  var cancelled: Order = copy inside(order_of(buyer_id, 1, [0]))
+  cancelled.booking.status = :cancelled
+  Private(buyer_id, cancelled)
+}
+
+test "a buyer can't pile up cancelled orders, by cancelling or by adding them" {
+  for (earlier, is_few) in [(99, true), (100, false)] {
+    var before = at_sea()
+    for i in 0..earlier {
+      before.orders.insert(("trip", "cod", "old {i}"), cancelled_order("ann"))
+    }
+
+    expect is_few == is_allowed("ann", 0, before, db => db.orders.put(anns, cancelled_order("ann")))
+    expect is_few == is_allowed("ann", 0, before, db => db.orders.put(next, cancelled_order("ann")))
+    expect is_allowed("bo", 0, before, db => db.orders.put(next, cancelled_order("bo")))
+  }
+}
+
 test "the hold is never oversold" {
   expect is_allowed("bo", db => db.orders.put(next, order_of("bo", 12, [0, 1])))
   expect not is_allowed("bo", db => db.orders.put(next, order_of("bo", 13, [0, 1])))
