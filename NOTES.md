@@ -6,7 +6,7 @@ The brief is silent on these. Each says what the app does today.
 - **What if the hold turns out to have less than was reported?** A report that would leave an accepted order short is refused, and says which grades are short and by how much. The office chooses whose order to cut, and gives a reason that the buyer sees. The app never cuts an order by itself.
 - **Is a daily report the day's catch, or the total so far?** The total so far. A mistake is mended by entering another report.
 - **Who gets the better grades when there's a choice?** Earlier orders pick first, and take the biggest ticked grade that later orders can spare.
-- **May a buyer back out?** Yes, until the allocation is fixed. They may change an order too, and it keeps its place in the queue.
+- **May a buyer back out?** Yes, until the allocation is fixed. They may change an order too, and it keeps its place in the queue. A buyer who has 100 cancelled orders for one species on a trip has to ask the office to cancel any more.
 - **How much may a buyer work out about other orders?** Never whose they are. But "how many more" is exact for every set of grades, so a buyer who watches it can tell the cartons and ticks of each order that's placed, changed or cancelled. Hiding that would mean showing less than the brief asks for.
 - **What does it cost?** The brief has no prices, so the app has none.
 
@@ -26,7 +26,7 @@ The brief is silent on these. Each says what the app does today.
 - Every order gets exactly its cartons, and only of grades that its buyer ticked. No carton goes to two orders.
 - Another buyer may change which of your ticked grades you get, but never your carton count or your ticks.
 - The office can lower or cancel your order only with a reason that you can read. It can't raise it, or change your ticks or your reference. Nobody can erase or reword the reason for a cut.
-- A cancelled order stays on the list as it was, and can't be brought back.
+- A cancelled order stays on the list as it was, and can't be brought back. No buyer can pile them up, since a trip with too many orders can't be landed.
 - A grade never changes its meaning under an order. An order only ticks grades that its species has, and that species and its trip stay listed.
 
 ### Landing

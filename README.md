@@ -22,6 +22,7 @@ It shows these for every mutation, and the server also checks them on every chan
 - Only a buyer orders, only in their own name, and only for grades that the species has. No buyer can change another's order.
 - Apart from giving an order its share at landing, the office can only lower or cancel it, with one new cut that has a reason and the true counts. Its ticks and its reference stay.
 - No cut is ever reworded or erased, a buyer can't add one, and a cancelled order never changes.
+- A buyer can't take their cancelled orders for one species on a trip past 100.
 - Only the office changes a trip, its species, its reports or someone else's name. A species' grades never change, and a species that has been ordered stays listed, as does its trip.
 - No order is fixed before its trip. Once a trip is fixed, nothing that's saved for it changes: not its orders, their grades, its hold or its reports.
 

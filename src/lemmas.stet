@@ -243,6 +243,23 @@ pub proof fn lot_looks_alike(a: State, b: State, buyer_id: Str, trip_id: Str, lo
   same_keys(a, b, trip_id, lot_id)
 }
 
+pub proof fn same_cancelled(a: State, b: State, buyer_id: Str, trip_id: Str, lot_id: Str) {
+  require a.looks_like(b, buyer_id)
+  claim cancelled_among(a.rows_of(trip_id, lot_id), buyer_id)
+    == cancelled_among(b.rows_of(trip_id, lot_id), buyer_id)
+
+  lot_looks_alike(a, b, buyer_id, trip_id, lot_id)
+  same_cancelled_in(a.rows_of(trip_id, lot_id), b.rows_of(trip_id, lot_id), buyer_id)
+}
+
+proof fn same_cancelled_in(a: [OrderRow], b: [OrderRow], buyer_id: Str) {
+  require a.size == b.size
+  require every i in 0..a.size { rows_look_alike(a[i].1, b[i].1, buyer_id) }
+  claim cancelled_among(a, buyer_id) == cancelled_among(b, buyer_id)
+
+  if a.size > 0 { same_cancelled_in(a[1..], b[1..], buyer_id) }
+}
+
 pub proof fn same_bookings_beside(a: State, b: State, buyer_id: Str, key: OrderKey) {
   require a.looks_like(b, buyer_id)
   claim identical(a.bookings_beside(key), b.bookings_beside(key))

@@ -6,10 +6,10 @@ import ../share/grades { Grade, GradeSet }
 import ./access { VisibleOrder }
 import ./account
 import ./book { Book }
-import ./order { Booking, Cartons, Cut, Order, Reference }
+import ./order { Booking, Cartons, Cut, Order, Reference, max_cancelled }
 import ./roles { Role }
 import ./spares { Demand, can_fill, is_room }
-import ./state { Lot, State }
+import ./state { Lot, State, cancelled_among }
 
 pub type Ticks = List<Grade> where not it.is_empty(), "Tick at least one grade."
 pub data Terms { cartons: Cartons, grades: Ticks, reference: Reference = "" }
@@ -182,6 +182,8 @@ export mutation cancel(user: User, edit db: State, seen: Seen<SeenOrder>) {
       and db.order_at(key) is some(now)
       and now.booking.grades == was.booking.grades
       and now.booking.status is :cancelled
+      and now.cuts == was.cuts
+      and cancelled_among(db.rows_of(key.0, key.1), user.id) <= max_cancelled
   }
 
   id = seen.value.id
@@ -189,6 +191,11 @@ export mutation cancel(user: User, edit db: State, seen: Seen<SeenOrder>) {
   seen.check_unchanged(SeenOrder { id, terms: terms_of(order) })
   order.booking.status = :cancelled
   db.orders.put(id.key(), Private(user.id, order))
+  if db.count_cancelled(id.trip, id.lot, user.id) > max_cancelled {
+    fail calls.invalid(
+      "You already have {max_cancelled} cancelled orders for this species. Change this one, or ask the office to cancel it."
+    )
+  }
 }
 
 fn booking_for(lot: Lot, terms: Terms) -> Booking {

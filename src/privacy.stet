@@ -109,6 +109,7 @@ pub fn same_cancelling(edit a: State, edit b: State, user: User, seen: Seen<Seen
   prove rows_look_alike(a.orders.row(key), b.orders.row(key), user.id)
   in_a = outcome(() => orders.cancel(user, edit a, seen))
   in_b = outcome(() => orders.cancel(user, edit b, seen))
+  proof state.same_cancelled(a, b, user.id, key.0, key.1)
   proof_only(identical(in_a, in_b) and look_alike(a, b, user))
 }
 
