@@ -240,6 +240,28 @@ test "the test at a start finds an oversold lot, and counts each trip's orders a
   }
 }
 
+// A release tests its invariants on the saved rows as if one change had added them all, and serves
+// nobody until that's over. Work that grew with the square of the orders would time these tests
+// out.
+const many_orders = 10_000
+
+test "a lot with very many orders is tested promptly at a start" {
+  var before = at_sea()
+  before.orders.remove(anns)
+  before.lots.put(("trip", "cod"), Lot {
+    ..cod(["Large"]),
+    frozen: [many_orders, 0, 0, 0, 0, 0, 0, 0],
+  })
+
+  for (count, is_fillable) in [(many_orders, true), (many_orders + 1, false)] {
+    expect is_fillable == is_allowed("bo", 0, before, db => {
+      for i in 0..count {
+        db.orders.insert(("trip", "cod", "{i}"), order_of("bo", 1, [0]))
+      }
+    })
+  }
+}
+
 fn fix_trip(edit db: State) {
   db.trips.put("trip", Trip { ..sample_trip(), fixed_at: Moment.epoch() })
 }
