@@ -245,14 +245,14 @@ test "the test at a start finds an oversold lot, and counts each trip's orders a
 // out.
 const many_orders = 10_000
 
+fn full_cod() -> Lot {
+  Lot { ..cod(["Large"]), frozen: [many_orders, 0, 0, 0, 0, 0, 0, 0] }
+}
+
 test "a lot with very many orders is tested promptly at a start" {
   var before = at_sea()
   before.orders.remove(anns)
-  before.lots.put(("trip", "cod"), Lot {
-    ..cod(["Large"]),
-    frozen: [many_orders, 0, 0, 0, 0, 0, 0, 0],
-  })
-
+  before.lots.put(("trip", "cod"), full_cod())
   for (count, is_fillable) in [(many_orders, true), (many_orders + 1, false)] {
     expect is_fillable == is_allowed("bo", 0, before, db => {
       for i in 0..count {
@@ -260,6 +260,36 @@ test "a lot with very many orders is tested promptly at a start" {
       }
     })
   }
+}
+
+// Every third order is cancelled.
+fn many_rows(trip_count: Int, lot_count: Int, has_landed: Bool) -> State {
+  var db = State {}
+  for i in 0..many_orders {
+    trip: Text = "{i % trip_count}"
+    lot: Text = "{i % lot_count}"
+    db.trips.put(trip, Trip {
+      ..sample_trip(),
+      fixed_at: if has_landed { Moment.epoch() } else { none },
+    })
+
+    db.lots.put((trip, lot), full_cod())
+    db.orders.insert(
+      (trip, lot, "{i}"),
+      if i % 3 == 0 { cancelled_order("ann") } else { order_of("bo", 1, [0]) },
+    )
+    if has_landed and i % 3 != 0 { fix_order(edit db, (trip, lot, "{i}"), 1, 0) }
+  }
+
+  db
+}
+
+test "so are as many orders of every kind, however they're spread over trips and lots" {
+  (trip_count, lot_count) = each((1, 1), (1, 500), (500, 1))
+  saved = many_rows(trip_count, lot_count, each(false, true))
+
+  // Only the time matters here. A start skips `rules`, by which nobody could add all of these.
+  _ = is_allowed("kari", Role.office.rank(), State {}, db => { db = copy saved })
 }
 
 fn fix_trip(edit db: State) {
