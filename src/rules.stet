@@ -94,11 +94,15 @@ pub State is saved_state.Stored {
   fn invariants(before: State, after: State, edit checks: saved_state.Checks) {
     State { trips, lots, orders, .. } = after
 
+    is_first = before.orders.size() == 0  // as it is at a start
+
     // A lot can be oversold by asking more of it, or by lowering or removing what's in it.
     none_asks_more =
       orders.all_changes(before.orders, (_, old_row, new_row) => asks_no_more(old_row, new_row))
 
+    // A start would test a whole lot again for each of its orders, so it's left to `all_fit`.
     orders_fit = none_asks_more
+      or (is_first and orders.size() > 1)
       or orders.all_changes(before.orders, (key, _, _) => after.can_fill_orders(key.0, key.1))
 
     lots_suffice = lots.all_changes(before.lots, (key, old_lot, _) => {
@@ -141,8 +145,7 @@ pub State is saved_state.Stored {
     kept_none_early = checks.keeps_rule("no order is fixed before its trip", none_early)
     proved require kept_none_early
 
-    // At a start `before` is empty, so every lot that has an order is tested.
-    is_first = before.orders.size() == 0
+    // This tests each lot that has an order, once.
     all_fit = not is_first or after.can_fill_every_lot()
     checks.guard_rule("no saved lot is oversold", all_fit)
 

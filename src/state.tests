@@ -288,8 +288,8 @@ test "so are as many orders of every kind, however they're spread over trips and
   (trip_count, lot_count) = each((1, 1), (1, 500), (500, 1))
   saved = many_rows(trip_count, lot_count, each(false, true))
 
-  // Only the time matters here. A start skips `rules`, by which nobody could add all of these.
-  _ = is_allowed("kari", Role.office.rank(), State {}, db => { db = copy saved })
+  // What's tested is the time. A start skips `rules`, by which nobody could add all of these.
+  expect not is_allowed("kari", Role.office.rank(), State {}, db => { db = copy saved })
 }
 
 fn fix_trip(edit db: State) {
