@@ -75,6 +75,26 @@ test "the office fixes the allocation, and gets a list for each buyer and one of
   })
 }
 
+test "if the chosen buyer cancels, the office isn't given everyone's lists in place of theirs"
+    with test_tabs {
+  play(() => {
+    ((sale, _), cy) = (busy_sale(), joined("cy"))
+    id = cy.send(ordering(sale, 6, [small]))
+    tab = sale.office.open_tab("/trips/{sale.trip}/unloading")
+    tab.type("Buyer", "cy")
+    cy.send(Server.orders.cancel(Seen.of(SeenOrder {
+      id,
+      terms: Terms { cartons: 6, grades: [small] },
+    })))
+
+    wait(15s)
+    expect tab.texts(css(".sheet h2")) == []
+    expect tab.is_visible("That buyer has nothing to collect from this trip.")
+    tab.type("Buyer", "Every buyer")
+    expect tab.texts(css(".sheet h2")) == ["ann", "Bo", "Unsold"]
+  })
+}
+
 test "a buyer gets only their own list, and can no longer order" with test_tabs {
   play(() => {
     (sale, ann) = busy_sale()
