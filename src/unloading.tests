@@ -7,6 +7,7 @@ import ./landing { fixing }
 import ./main { play }
 import ./orders { SeenOrder, Terms, large, medium, ordering, small, stocked_sale }
 import ./reports { report }
+import ./people
 
 with scenarios
 
@@ -92,6 +93,27 @@ test "if the chosen buyer cancels, the office isn't given everyone's lists in pl
     expect tab.is_visible("That buyer has nothing to collect from this trip.")
     tab.type("Buyer", "Every buyer")
     expect tab.texts(css(".sheet h2")) == ["ann", "Bo", "Unsold"]
+  })
+}
+
+test "whoever the address picks, no sheet or file has anyone else's cartons" with test_tabs {
+  play(() => {
+    ((sale, _), _) = (busy_sale(), joined("cy"))
+    if each(false, true) { sale.office.send(fixing(sale)) }
+    everyone = sale.office.send(Server.people.list()).map(it => (copy it.id, copy it.name))
+    for (id, name) in everyone + [("no-such-id", "nobody")] {
+      tab = sale.office.open_tab("/trips/{sale.trip}/unloading?buyer={id}")
+      has_list = name is "ann" | "Bo"
+      expect tab.texts(css(".sheet h2")) == [copy name].filter(_ => has_list)
+      expect tab.is_visible("Download CSV") == has_list
+      if has_list {
+        tab.click("Download CSV")
+        rows = (tab.downloads().last()?.text() else "").lines()[1..]
+        expect Set.of(rows.map(row => Text(row.cut(',').0))).into_list() == [copy name]
+      }
+
+      tab.close()
+    }
   })
 }
 
