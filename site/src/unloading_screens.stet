@@ -15,26 +15,27 @@ import ./wording { cartons_text }
 view UnloadingScreen(id: Text, edit buyer: Text = "") at "/trips/{id}/unloading" in Shell {
   live trip = await Server.trips.one(id)
   live plan = await Server.unloading.plan(id)
-  live chosen = @plan.lists.first_where(list => list.buyer_id == @buyer)
-  live shown = if @chosen is some(list) { [list] } else { @plan.lists }
+  live shown = @plan.lists.filter(list => @buyer.is_empty() or list.buyer_id == @buyer)
 
   <TripHeader trip={@trip} section={:unloading} is_office/>
   if @trip.fixed_at is none { <FixPanel plan={@plan}/> }
-  if @plan.lists.is_empty() {
+  if @plan.lists.is_empty() and @buyer.is_empty() {
     <p class="empty">"There's nothing to unload for any buyer."</p>
   } else {
     <div class="row sheet-tools">
       <select aria-label="Buyer" value={edit @buyer}>
         <option value="">"Every buyer"</option>
         for list in @plan.lists { <option value={list.buyer_id}>{list.buyer}</option> }
+        if @shown.is_empty() { <option value={@buyer}>"A buyer with no list"</option> }
       </select>
-      <SheetButtons trip={@trip} lists={@shown}/>
+      if not @shown.is_empty() { <SheetButtons trip={@trip} lists={@shown}/> }
     </div>
+    if @shown.is_empty() { <p class="empty">"That buyer has nothing to collect from this trip."</p> }
   }
   for list in @shown {
     <UnloadingSheet trip={@trip} title={list.buyer} lines={list.lines}/>
   }
-  if @chosen is none and not @plan.unsold.is_empty() {
+  if @buyer.is_empty() and not @plan.unsold.is_empty() {
     <UnloadingSheet trip={@trip} title="Unsold" lines={@plan.unsold}/>
   }
 }
