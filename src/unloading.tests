@@ -176,3 +176,26 @@ test "each species is sold by itself, and they share a buyer's list" with test_t
     expect tab.texts(css(".sheet-total > *")) == ["145 cartons", "3,512.5 kg"]
   })
 }
+
+// ## On paper
+
+const paper_width = 700  // A4 less its margins, in pixels.
+
+// Opens the office's lists as they're printed, and says whether all of their text is on the paper.
+fn fits_on_paper(sale: Sale) -> Bool {
+  tab = sale.office.open_tab("/trips/{sale.trip}/unloading")
+  tab.resize(paper_width, 1000)
+  tab.set_printing(true)
+  boxes = tab.bounding_boxes(css(".sheet :is(td, h2, p, b)"))
+  not boxes.is_empty() and boxes.all(box => box.x + box.width <= F64(paper_width))
+}
+
+test "a reference with no spaces doesn't push the cartons off the paper" with test_tabs {
+  set_time_limit(2m)
+  play(() => {
+    sale = stocked_sale()
+    terms = Terms { cartons: 5, grades: [medium], reference: "W".repeat(40) }
+    _ = joined("ann").send(Server.orders.place(sale.trip, sale.lot, terms))
+    expect fits_on_paper(sale)
+  })
+}
