@@ -1,12 +1,14 @@
-import calls { Seen }
+import calls { Edit, Seen }
 import test_tabs { BrowserTab, css, wait }
 import server/scenarios { TestClient }
-import ./account { joined }
+import ./account { joined, mailed_code, signed_in }
 import ./hold { Sale }
 import ./landing { fixing }
 import ./main { play }
 import ./orders { SeenOrder, Terms, large, medium, ordering, small, stocked_sale }
 import ./reports { report }
+import ./reset
+import ./trips { TripDetails, havbris }
 import ./people
 
 with scenarios
@@ -196,6 +198,26 @@ test "a reference with no spaces doesn't push the cartons off the paper" with te
     sale = stocked_sale()
     terms = Terms { cartons: 5, grades: [medium], reference: "W".repeat(40) }
     _ = joined("ann").send(Server.orders.place(sale.trip, sale.lot, terms))
+    expect fits_on_paper(sale)
+  })
+}
+
+test "a list fits on the paper with the longest of everything that people can type" with test_tabs {
+  set_time_limit(2m)
+  letter = each("W", "8", "Ø")
+  play(() => {
+    sale = stocked_sale()
+    details = TripDetails { ..havbris(), vessel: letter.repeat(60), port: letter.repeat(60) }
+    _ = sale.office.send(Server.trips.update(sale.trip, Edit.of(havbris(), details)))
+    grades: Text = "{letter.repeat(24)}\nSmall"
+    lot = sale.office.send(Server.hold.add_species(sale.trip, letter.repeat(60), 1000.0, grades))
+    report(Sale { ..sale, lot }, [999_999, 999_999])
+
+    since = scenarios.checkpoint()
+    sale.office.send(Server.people.invite(letter.repeat(100), "ann@example.com", :buyer))
+    scenarios.anonymous().send(Server.reset.set_password(mailed_code("ann", since), "a-password"))
+    terms = Terms { cartons: 1_500_000, grades: [0, 1], reference: letter.repeat(40) }
+    _ = signed_in("ann").send(Server.orders.place(sale.trip, lot, terms))
     expect fits_on_paper(sale)
   })
 }
