@@ -136,4 +136,8 @@ fieldset[name=code] { display: contents }
   .sheet { display: block; padding: 0; border: 0; box-shadow: none }
   .sheet + .sheet { break-before: page }
   .sheet > .signature { display: block; width: 20rem; margin-top: 5rem; border-top: 1px solid }
+
+  /* Paper can't scroll, so one long word would push the cartons off it. */
+  .sheet hgroup { overflow-wrap: anywhere }
+  .sheet td.wrap { min-width: 8rem; overflow-wrap: anywhere }
 }

@@ -26,7 +26,7 @@ fn Row.new(line: Line) -> Row {
 pub view UnloadingSheet(trip: ShownTrip, title: Text, lines: List<Line>) {
   live columns = [
     data_table.column("species", "Species", sortable: false, cell_class: "wrap"),
-    data_table.column("grade", "Grade", sortable: false),
+    data_table.column("grade", "Grade", sortable: false, cell_class: "wrap"),
     data_table.column(
       "references",
       "Reference",
