@@ -79,6 +79,24 @@ test "a form that was left open doesn't undo a colleague's report" with test_tab
   })
 }
 
+test "a report can still be saved if a colleague removes a species that it has counted"
+    with test_tabs {
+  play(() => {
+    sale = open_sale()
+    ling = sale.office.send(Server.hold.add_species(sale.trip, "Ling", 25.0, "Any size"))
+    tab = sale.office.open_tab("/trips/{sale.trip}/reports/new")
+    tab.type("Cod Small", "30")
+    tab.type("Ling Any size", "7")
+    sale.office.send(Server.hold.remove_species(sale.trip, ling))
+    test_tabs.wait(15s)
+    tab.click("Save the report")
+    tab.click("Keep mine")
+    tab.click("Leave it out")
+    tab.click("Save the report")
+    expect frozen_cod(sale) == [0, 0, 30]
+  })
+}
+
 test "a report has to be the office's, and to fit the trip's species and grades" {
   play(() => {
     sale = open_sale()
