@@ -97,6 +97,36 @@ test "a report can still be saved if a colleague removes a species that it has c
   })
 }
 
+test "whatever a colleague does to the hold, an open report can be saved with what was typed"
+    with test_tabs {
+  set_time_limit(5m)
+  (removed, answer) = (each(0..=3), each("Keep mine", "Use theirs"))
+  (adds_species, counts_cod) = (each(false, true), each(false, true))
+  play(() => {
+    (sale, names) = (open_sale(), ["Ling", "Tusk", "Hake"])
+    ids = names.map(name => sale.office.send(Server.hold.add_species(sale.trip, name, 25.0, "Any")))
+    tab = sale.office.open_tab("/trips/{sale.trip}/reports/new")
+    for name in names { tab.type("{name} Any", "7") }
+
+    if ids.get(removed) is some(id) { sale.office.send(Server.hold.remove_species(sale.trip, id)) }
+    if adds_species {
+      _ = sale.office.send(Server.hold.add_species(sale.trip, "Dab", 5.0, "Any"))
+    }
+
+    if counts_cod { report(sale, [100, 0, 0]) }
+
+    test_tabs.wait(15s)
+    for label in ["Save the report", answer, "Leave it out", "Save the report"] {
+      if tab.is_visible(label) { tab.click(label) }
+      test_tabs.wait(1s)
+    }
+
+    expect tab.address() == "/trips/{sale.trip}"
+    expect sale.lots().filter(lot => ids.has(lot.id)).all(lot => lot.grades[0].frozen == 7)
+    expect frozen_cod(sale) == [if counts_cod { 100 } else { 0 }, 0, 0]
+  })
+}
+
 test "a report has to be the office's, and to fit the trip's species and grades" {
   play(() => {
     sale = open_sale()
