@@ -15,6 +15,7 @@ view ReportForm(id: Text) at "/trips/{id}/reports/new" in Shell {
   live lots = await Server.hold.lots(id)
   live blank = await Server.reports.blank(id)
   var draft = Draft.of(@blank.tally)
+  live listed = Set.of(@lots.map(lot => lot.id))
 
   <TripHeader trip={@trip} section={:reports} is_office/>
   <hgroup>
@@ -53,6 +54,15 @@ view ReportForm(id: Text) at "/trips/{id}/reports/new" in Shell {
         </div>
       }
     </div>
+    // Such a row isn't drawn above, and the server refuses a report that has it.
+    if @draft.lots.any(tally => not @listed.has(tally.id.text())) {
+      <p class="row warning">
+        "A species that you've counted has been removed from this trip."
+        <button type="button" on.click={@draft.lots.retain(tally => @listed.has(tally.id.text()))}>
+          "Leave it out"
+        </button>
+      </p>
+    }
     <div class="report-details">
       <Field label="Day of the report" name="day" type="date" value="{@blank.today}" required/>
       <Field label="Word from the bridge, which buyers see too" name="note" autocomplete="off"/>
