@@ -217,6 +217,16 @@ test "the bars and a buyer's grades follow other people's orders" with test_tabs
   })
 }
 
+test "a grade says how many of its cartons would come from moving orders" with test_tabs {
+  play(() => {
+    sale = stocked_sale()
+    _ = joined("bo").send(ordering(sale, 70, [large, medium]))
+    tab = joined("ann").open_tab("/trips/{sale.trip}")
+    expect tab.texts(css(".grade-room")) == ["100 of 100", "80 of 80", "30 of 30"]
+    expect tab.texts(css(".by-moving")) == ["30 unsold, and 70 by moving orders"]
+  })
+}
+
 test "a buyer who is overtaken is told what's left, and keeps what they typed" with test_tabs {
   play(() => {
     (sale, bo) = (stocked_sale(), joined("bo"))
