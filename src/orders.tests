@@ -227,6 +227,24 @@ test "a grade says how many of its cartons would come from moving orders" with t
   })
 }
 
+test "no screen keeps anything in a tooltip that only a mouse can open" with test_tabs {
+  play(() => {
+    (sale, ann) = (stocked_sale(), joined("ann"))
+    _ = ann.send(ordering(sale, 70, [large, medium]))
+    check_tooltips(ann, sale, ["", "/reports", "/list"])
+    check_tooltips(sale.office, sale, ["", "/orders", "/reports", "/reports/new", "/unloading"])
+  })
+}
+
+fn check_tooltips(user: TestClient, sale: Sale, screens: [Str]) {
+  tab = user.open_tab("/")
+  expect tab.count(css("[title]")) == 0
+  for screen in screens {
+    tab.visit("/trips/{sale.trip}{screen}")
+    expect tab.count(css("[title]")) == 0
+  }
+}
+
 test "a buyer who is overtaken is told what's left, and keeps what they typed" with test_tabs {
   play(() => {
     (sale, bo) = (stocked_sale(), joined("bo"))
