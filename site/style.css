@@ -65,7 +65,8 @@ fieldset[name=code] { display: contents }
 
 .grades { display: grid; grid-template-columns: minmax(5.5rem, auto) 1fr auto; gap: 0.6rem 0.75rem }
 .grades > li { display: grid; grid-column: 1 / -1; grid-template-columns: subgrid; align-items: center; margin: 0 }
-.grades > li > :last-child { text-align: end }
+.grades > li > :nth-child(3) { text-align: end }
+.by-moving { grid-column: 2 / -1 }
 .grade-room { font-variant-numeric: tabular-nums; white-space: nowrap }
 .bar { display: flex; height: 1.1rem; min-width: 3rem; print-color-adjust: exact }
 .bar > span { transition: width 0.4s }

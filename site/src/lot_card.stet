@@ -45,7 +45,7 @@ view GradeBar(grade: ShownGrade, room: Int, longest: Int) {
 
   <li>
     <span class="grade-name">{grade.name}</span>
-    <span class="bar" role="img" aria-label={@summary} title={@summary}>
+    <span class="bar" role="img" aria-label={@summary}>
       <span class="unsold" style.width="{percent(grade.unsold, longest)}%"></span>
       <span class="movable" style.width="{percent(@movable, longest)}%"></span>
       <span class="sold" style.width="{percent(@sold, longest)}%"></span>
@@ -54,6 +54,11 @@ view GradeBar(grade: ShownGrade, room: Int, longest: Int) {
       <b class.muted={@available == 0}>{locale.number(@available)}</b>
       <small class="muted">" of {locale.number(grade.frozen)}"</small>
     </span>
+    if @movable > 0 {
+      <small class="by-moving muted">
+        "{locale.number(grade.unsold)} unsold, and {locale.number(@movable)} by moving orders"
+      </small>
+    }
   </li>
 }
 
