@@ -7,8 +7,8 @@ import ./spares { ByGrade, Demand, total_in }
 pub type Cartons = Int where 1 <= it <= 9_999_999, "Enter a whole number from 1 to 9,999,999."
 pub type Reference = Text where it.char_count() <= 40, "Keep the reference to 40 characters."
 
-// How many cancelled orders a buyer may leave in one lot. The hold limits the orders that stand, but
-// these use no cartons and stay for good, and a trip with too many rows can't be landed.
+// How many cancelled orders a buyer may leave in one lot. The hold limits the orders that stand,
+// but these use no cartons and stay for good, and a trip with too many rows can't be landed.
 pub const max_cancelled = 100
 
 // Once its trip's allocation is fixed, an order keeps the cartons that it gets of each grade.

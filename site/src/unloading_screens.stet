@@ -30,7 +30,9 @@ view UnloadingScreen(id: Text, edit buyer: Text = "") at "/trips/{id}/unloading"
       </select>
       if not @shown.is_empty() { <SheetButtons trip={@trip} lists={@shown}/> }
     </div>
-    if @shown.is_empty() { <p class="empty">"That buyer has nothing to collect from this trip."</p> }
+    if @shown.is_empty() {
+      <p class="empty">"That buyer has nothing to collect from this trip."</p>
+    }
   }
   for list in @shown {
     <UnloadingSheet trip={@trip} title={list.buyer} lines={list.lines}/>
