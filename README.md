@@ -12,8 +12,8 @@ To read the code, start at src/spares.stet and src/allocation.stet, which decide
 
 ### Proved
 `stet prove` shows these, for any hold and any saved orders:
-- **An order is accepted exactly when it can be filled.** A buyer's order for a species' own grades, on a trip that's still on sale, is saved as they typed it if it and that species' other orders can all be given their cartons from their ticked grades. Otherwise it's refused, and no way of moving the orders would have worked. The same goes for an order's new terms. Finding the order that a buyer wants to change, and refusing an out-of-date form, are only tested.
-- **"You could get up to N" is exact.** For each set of grades, the server sends the forms for placing and changing an order the largest number that can be filled.
+- **An order is accepted exactly when it can be filled.** A buyer's order for a species' own grades, on a trip that's still on sale, is saved as they typed it if it and that species' other orders can all be given their cartons from their ticked grades. Otherwise it's refused, and no way of moving the orders would have worked. The same goes for the new terms of a buyer's own standing order, if their form was up to date. Refusing one that wasn't is only tested.
+- **"You could get up to N" is exact.** For each of a trip's species and each set of its grades, the server sends the form for placing an order the largest number that can be filled. It does the same for every order that a buyer may change.
 - **The hold is never oversold.** After every change, each species' orders on every trip can be filled together, counting every saved order.
 - **A landing gives every order exactly its cartons, in its ticked grades, and gives no carton twice.** It changes nothing else about an order, and the run-time check of its shares never refuses it.
 - **A buyer learns nothing of who else has ordered.** Whose the other orders are, their references, their cuts and when they were placed make no difference to any reply or refusal when a buyer reads the trips, a hold, its reports, their orders or their unloading list, or places, changes or cancels an order.

@@ -27,8 +27,15 @@ pub fn trip_on_sale(db: State, id: Str) -> Trip {
 
 // A trip's lots and their ids, in the order that they were added.
 pub fn lots(db: State, trip_id: Str) -> List<(Text, Lot)> {
+  claim succeeds == (db.trips.row(trip_id) is not none)
+  claim if succeeds {
+    every lot_id: Text {
+      if db.lots.row((trip_id, lot_id)) is some(lot) { result.has((lot_id, lot)) }
+    }
+  }
+
   _ = trip(db, trip_id)
-  db.lots.all().under(trip_id).map(row => (row.key().1, row.value()))
+  db.lots.all().under(trip_id).to_list().map(((key, lot)) => (key.1, lot))
 }
 
 pub fn lot_on_sale(db: State, trip_id: Str, lot_id: Str) -> Lot {
@@ -99,11 +106,25 @@ pub spec fn visible_among(rows: [OrderRow], user: User) -> [VisibleOrder] {
 
 // Returns a buyer's own order, if it may still be changed. Another's looks as if it doesn't exist.
 pub fn own_order(db: State, user: User, id: OrderId) -> Order {
+  claim succeeds == may_change(db, user, id)
+  claim if succeeds {
+    db.order_at(id.key()) is some(saved) and identical(result, saved)
+  }
+
   check_is_buyer(user)
   row = db.orders.get(id.key()) else fail no_such_order()
   order = read_order(user, row) else fail no_such_order()
   check_is_open(db, id, order)
   order
+}
+
+// It's this buyer's own order, it stands, and its trip is still on sale.
+pub spec fn may_change(db: State, user: User, id: OrderId) -> Bool {
+  user.role < Role.office.rank()
+    and (db.trips.row(id.trip) is some(trip) and trip.fixed_at is none)
+    and (db.orders.row(id.key()) is some(row)
+      and row.owner == user.id
+      and order_in(row).booking.status is :open)
 }
 
 // Returns an order's buyer and the order, if it may still be changed.

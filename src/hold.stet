@@ -25,6 +25,17 @@ pub data ShownLot {
 }
 
 export query lots(_: User, db: State, trip_id: Text) -> List<ShownLot> {
+  claim succeeds == (db.trips.row(trip_id) is not none)
+  claim if succeeds {
+    every lot_id: Text {
+      if db.lots.row((trip_id, lot_id)) is some(saved) {
+        any lot in result {
+          lot.id == lot_id and lot.grades.size == saved.species.grades.size
+        }
+      }
+    }
+  }
+
   claim if succeeds {
     every lot in result { shows_exact_room(db, trip_id, lot) }
   }
@@ -49,6 +60,7 @@ spec fn shows_exact_room(db: State, trip_id: Str, lot: ShownLot) -> Bool {
 
 fn shown(db: State, trip_id: Str, id: Str, lot: Lot) -> ShownLot {
   claim shows_exact_room(db, trip_id, result)
+  claim result.id == id and result.grades.size == lot.species.grades.size
 
   Species { name, carton_kg, grades: names } = lot.species
   book = db.book(trip_id, id)

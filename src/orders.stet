@@ -3,7 +3,7 @@ import calls { Edit, Seen }
 import server/backend { Staff, Tx, User }
 import server/private_rows { Private }
 import ../share/grades { Grade, GradeSet }
-import ./access { VisibleOrder }
+import ./access { VisibleOrder, may_change }
 import ./account
 import ./book { Book }
 import ./order { Booking, Cartons, Cut, Order, Reference, max_cancelled }
@@ -130,6 +130,7 @@ spec fn demand_of(terms: Terms) -> Demand {
 
 // The most that this order could be changed to, for each set of its species' grades.
 export query room_to_change(user: User, db: State, id: OrderId) -> List<Int> {
+  claim succeeds == (may_change(db, user, id) and db.lots.row((id.trip, id.lot)) is not none)
   claim if succeeds {
     db.lots.row((id.trip, id.lot)) is some(lot) and result.size == 1 << lot.species.grades.size
   }
@@ -151,6 +152,24 @@ export query room_to_change(user: User, db: State, id: OrderId) -> List<Int> {
 }
 
 export mutation change(user: User, edit db: State, id: OrderId, terms: Edit<Terms>) -> Terms {
+  spec held = (old db).held_in(id.trip, id.lot)
+  spec others = (old db).asked_beside(id.key())
+
+  // `wanted` is what the buyer typed, if their form was up to date.
+  claim if (old db).order_at(id.key()) is some(was) and terms.over(terms_of(was)) returns wanted {
+    succeeds
+      == (may_change(old db, user, id)
+        and is_on_offer(old db, id.trip, id.lot, wanted)
+        and can_fill(held, others + [demand_of(wanted)]))
+  }
+
+  claim if succeeds {
+    (old db).order_at(id.key()) is some(was)
+      and terms.over(terms_of(was)) returns wanted
+      and db.order_at(id.key()) is some(saved)
+      and has_terms(saved, wanted)
+  }
+
   order = access.own_order(db, user, id)
   revise(user, edit db, id, order, terms.over(terms_of(order)))
 }
