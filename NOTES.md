@@ -4,10 +4,13 @@
 The brief is silent on these. Each says what the app does today.
 
 - **What if the hold turns out to have less than was reported?** A report that would leave an accepted order short is refused, and says which grades are short and by how much. The office chooses whose order to cut, and gives a reason that the buyer sees. The app never cuts an order by itself.
+- **Should the sale pause while the office mends a shortage?** It doesn't. The refused report isn't saved, and the cartons that a cut frees go back on sale at once, though they don't exist. Until the corrected report is in, another buyer can order them, or the buyer who was cut can raise their order again, and the office then has to cut again. The alternatives are a switch that pauses a trip's sale, or saving the cuts and the report together.
+- **Should there be a limit on a buyer's standing orders?** There's none, since the brief accepts every order that can be filled. A trip lands with 100,000 orders, but with 140,000 the office's screens run out of memory and it can't be landed. So if a hold has that many cartons, a buyer who orders them one at a time could block it.
+- **May two buyers have the same name?** Yes, as two people from one firm might. Each gets an unloading list with that name on it, and nothing else on the list says whose it is. The alternatives are to refuse the second name, or to print the email address.
 - **Is a daily report the day's catch, or the total so far?** The total so far. A mistake is mended by entering another report.
 - **Who gets the better grades when there's a choice?** Earlier orders pick first, and take the biggest ticked grade that later orders can spare.
 - **May a buyer back out?** Yes, until the allocation is fixed. They may change an order too, and it keeps its place in the queue. A buyer who has 100 cancelled orders for one species on a trip has to ask the office to cancel any more.
-- **How much may a buyer work out about other orders?** Never whose they are. But "how many more" is exact for every set of grades, so a buyer who watches it can tell the cartons and ticks of each order that's placed, changed or cancelled. Hiding that would mean showing less than the brief asks for.
+- **How much may a buyer work out about other orders?** Never whose they are. But "how many more" is exact for every set of grades, so a buyer who watches it can tell the cartons of each order that's placed, changed or cancelled, and often its ticks. Hiding that would mean showing less than the brief asks for.
 - **What does it cost?** The brief has no prices, so the app has none.
 
 ## Rules that must always hold
@@ -39,7 +42,6 @@ The brief is silent on these. Each says what the app does today.
 - A species has 1 to 8 grades, which can't be changed. It can be removed while it has no cartons and has never been ordered.
 - A buyer who is given the office's role keeps their orders, which the office can then only cut.
 - A report gives each grade up to 999,999 cartons. It can't be dated in the future, or before the latest one. Buyers see the reports and the crew's remarks too.
-- Cartons that a cut frees go back on sale at once, so the office should enter the corrected report straight after it.
 - An order's "could get more" is for that order alone. Two orders that accept the same grades may be counting the same cartons.
 - An unloading list has one line for each species and grade, however many of the buyer's orders draw on it. Until the allocation is fixed, it's marked as a draft. Fixing can't be undone.
 - A trip can be discarded until its first report.

@@ -29,15 +29,17 @@ It shows these for every mutation, and the server also checks them on every chan
 ### Where the proofs stop
 - They take Stet's word for the store and for who is signed in. They say nothing of a call that panics, which saves nothing.
 - The proof of privacy holds the other orders' ids, cartons, ticks and status the same, since what's left in the hold depends on those (NOTES.md, Open questions). It covers only the exports that src/privacy.stet lists, and not timing or the signal that tells a page to refresh.
+- The rules let any of the office's mutations make a cut. That a report or a landing never does is only tested.
+- They say nothing of time or memory, so a trip can have too many standing orders to be landed (NOTES.md, Open questions).
 - Rows that another release saved are checked as the server starts, by `State.invariants`, and it doesn't start if a lot is oversold or a landing is short. The rules about who may change what aren't checked on those.
 
 ### Only tested
 By `stet test --scripts`:
 - The shares and the "You could get N more" that are shown beside an order, the cartons unsold, and the unloading lists. That earlier orders pick first, that what's fixed is what the office was shown, and that a report, a cut, a cancellation or a landing is accepted when it should be. src/selling.tests plays generated sales of two species on two trips through the server, and compares all of these with a slow model after each step.
 - Races. src/races.tests makes any three steps at once, and expects what the model does when they take turns.
-- The number in a refusal's "The most that you can get", and everything on the page.
+- The number in a refusal's "The most that you can get", and everything on the page. That a list fits on the paper is tested in Chromium, which `stet test` needs.
 - Who may call each export, that joining needs an invitation, and that no other export tells a buyer who has ordered. Orders are private rows, and the compiler checks that only two functions open them.
-- Lost replies, crashes and restarts, and a sale of 2,000 orders on the built server.
+- Lost replies, crashes and restarts, a prompt start on 10,000 orders, and a sale of 2,000 on the built server.
 
 ## Parts that weren't used
 The tables are extra/data_table. Its grid saves a cell at a time, and a daily report has to be accepted or refused whole, so that's a plain form. A trip's sections are links and not widgets/tabs, since each has an address. Grades are checkboxes and not a MultiSelect, since there are at most eight, and each shows what ticking it would add.
