@@ -62,6 +62,8 @@ fn Stock.pick(edit self, demand: Demand, later: [Demand]) -> ByGrade {
   for grade in 0..max_grades {
     invariant @suits(later, needed, demand.grades.from(grade))
     invariant share.sum() + needed == demand.cartons
+
+    // What's taken has left the stock, and is of ticked grades that have had their turn.
     invariant every other in 0..max_grades {
       @left[other] + share[other] == (old @left)[other]
         and (share[other] == 0 or (other < grade and demand.grades.has(other)))

@@ -30,6 +30,7 @@ fn State.fix_lot(edit self, trip_id: Str, lot_id: Str) {
   prove is_allocation(book.shares, @held_in(trip_id, lot_id), @asked_of(trip_id, lot_id))
   prove is_in_key_order(rows)
   for position, (key, row) in rows {
+    // Nothing has changed but the rows so far.
     invariant identical(self, State { ..before, orders: @orders })
     invariant every other: OrderKey {
       identical(@orders.row(other), before.orders.row(other))
@@ -48,6 +49,7 @@ fn State.fix_lot(edit self, trip_id: Str, lot_id: Str) {
     has_share(rows[i].1, @rows_of(trip_id, lot_id)[i].1, book.shares[i])
   }
 
+  // The Book's allocation is what's saved, and it's for the same orders.
   prove @shares_of(trip_id, lot_id) == book.shares
   prove @asked_of(trip_id, lot_id) == before.asked_of(trip_id, lot_id)
 }

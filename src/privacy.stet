@@ -129,12 +129,8 @@ pub fn same_changing(
   prove identical(own_in_a, own_in_b)
   in_a = outcome(() => orders.change(user, edit a, id, terms))
   in_b = outcome(() => orders.change(user, edit b, id, terms))
-  prove look_alike(a, b, user)
   proof state.same_bookings(a, b, user.id)
-  prove identical(a.held_in(id.trip, id.lot), b.held_in(id.trip, id.lot))
   prove identical(a.asked_of(id.trip, id.lot), b.asked_of(id.trip, id.lot))
-  prove a.is_fillable(id.trip, id.lot) == b.is_fillable(id.trip, id.lot)
-  prove (in_a is :replied(_)) == (in_b is :replied(_))
   prove if in_a is :replied(_) { identical(in_a, in_b) }
   prove if not a.is_fillable(id.trip, id.lot) { identical(in_a, in_b) }
   proof_only(identical(in_a, in_b) and look_alike(a, b, user))
