@@ -10,9 +10,13 @@ pub data Wish { cartons: Wanted, ticked: Ticked, reference: Few = 0 }
 pub type Either = Int where 0 <= it <= 1
 pub data LotAt { trip: Either, species: Either }
 
+// One species' part of a report, with the cartons that the office enters to leave its first orders.
+pub data Recount { frozen: [Few; 4], left: [Few?; 4] = [none; 4] }
+
 // `which` picks one of a lot's orders, which may have been cancelled.
 pub type Step =
   | count(lot: LotAt, frozen: [Few; 4])
+  | report(trip: Either, recounts: [Recount; 2])
   | place(lot: LotAt, buyer: Either, wish: Wish)
   | change(lot: LotAt, which: Few, wish: Wish)
   | cancel(lot: LotAt, which: Few)
@@ -107,6 +111,26 @@ pub fn ModelLot.shares(self) -> List<List<Int>> {
   shares
 }
 
+// The cartons that can't be found, if as many as possible are.
+pub fn ModelLot.fewest_to_cut(self) -> Int {
+  var ways: List<List<Int>> = [copy @frozen]
+  for ticked in cartons_of(@orders) {
+    ways = Set.of(ways + ways.flat_map(way => leftovers(way, [ticked]))).into_list()
+  }
+
+  found = ways.map(way => @frozen.sum() - way.sum()).max() else panic("finding none is a way")
+  cartons_of(@orders).size - found
+}
+
+// A grade is short if one more carton of it would save a cut.
+pub fn ModelLot.short_grades(self) -> List<Int> {
+  grades_in((1 << @frozen.size) - 1).filter(grade => {
+    var fuller = copy self
+    fuller.frozen[grade] += 1
+    fuller.fewest_to_cut() < @fewest_to_cut()
+  })
+}
+
 // ## Steps
 
 // Takes the step, unless it should be refused, and returns whether it did.
@@ -121,8 +145,10 @@ fn Model.after(self, step: Step) -> Model? {
   if @trips[step.trip()].is_fixed { return none }
   var next = copy self
   match step {
-    :count(at, frozen) =>
-      next.lot(at).frozen = List.filled_by(@lot(at).frozen.size, grade => Int(frozen[grade]))
+    :count(at, frozen) => next.lot(at) = @lot(at).with_counts(frozen)
+    :report(trip, recounts) => {
+      for species, edit lot in next.trips[trip].lots { lot = try lot.after(recounts[species]) }
+    }
     :place(at, buyer, wish) => next.lot(at).orders.push(ModelOrder { buyer, wish })
     :change(at, which, _) | :cancel(at, which) | :cut(at, which, _) => {
       position = try @lot(at).pick(which)
@@ -134,21 +160,44 @@ fn Model.after(self, step: Step) -> Model? {
   next
 }
 
+pub fn ModelLot.with_counts(self, frozen: [Few; 4]) -> ModelLot {
+  ModelLot { ..self, frozen: List.filled_by(@frozen.size, grade => Int(frozen[grade])) }
+}
+
+fn ModelLot.after(self, recount: Recount) -> ModelLot? {
+  var next = @with_counts(recount.frozen)
+  is_short = not next.is_possible()
+  for position, order in @orders {
+    left = recount.left_for(position) else continue
+    if not order.is_cancelled and left == order.wish.cartons { continue }
+    if not is_short { return none }
+    next.orders[position] = try order.cut_to(left)
+  }
+
+  next
+}
+
+pub fn Recount.left_for(self, position: Int) -> Few? {
+  if position < @left.size { @left[position] } else { none }
+}
+
 fn ModelOrder.after(self, step: Step) -> ModelOrder? {
   if @is_cancelled { return none }
   match step {
     :change(_, _, wish) => ModelOrder { ..self, wish }
-    :cut(_, _, left) => {
-      if left >= @wish.cartons { return none }
-      wish = Wish { ..@wish, cartons: Wanted.of(left) else @wish.cartons }
-      ModelOrder {
-        ..self,
-        wish,
-        is_cancelled: left == 0,
-        cuts: @cuts + [(Int(@wish.cartons), Int(left))],
-      }
-    }
+    :cut(_, _, left) => @cut_to(left)
     else => ModelOrder { ..self, is_cancelled: true }
+  }
+}
+
+fn ModelOrder.cut_to(self, left: Few) -> ModelOrder? {
+  if @is_cancelled or left >= @wish.cartons { return none }
+  wish = Wish { ..@wish, cartons: Wanted.of(left) else @wish.cartons }
+  ModelOrder {
+    ..self,
+    wish,
+    is_cancelled: left == 0,
+    cuts: @cuts + [(Int(@wish.cartons), Int(left))],
   }
 }
 
@@ -160,7 +209,7 @@ pub fn Step.trip(self) -> Either {
   match self {
     :count(at, _) | :place(at, _, _) | :change(at, _, _) | :cancel(at, _) | :cut(at, _, _) =>
       at.trip
-    :land(trip) => trip
+    :report(trip, _) | :land(trip) => trip
   }
 }
 

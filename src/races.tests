@@ -56,6 +56,7 @@ const contested = LotAt { trip: 0, species: 1 }
 fn on_contested_lot(step: Step) -> Step {
   match step {
     :count(_, frozen) => :count(contested, frozen)
+    :report(_, recounts) => :count(contested, recounts[contested.species].frozen)
     :place(_, buyer, wish) => :place(contested, buyer, wish)
     :change(_, which, wish) => :change(contested, which, wish)
     :cancel(_, which) => :cancel(contested, which)
@@ -69,7 +70,7 @@ fn try_late_step(edit model: Model, seen: Model, step: Step) -> Bool {
   (was, now) = (seen.lot(contested), copy model.lot(contested))
   (old_trip, new_trip) = (seen.trips[contested.trip], copy model.trips[contested.trip])
   is_as_seen = match step {
-    :count(_, _) => now.frozen == was.frozen
+    :count(_, _) | :report(_, _) => now.frozen == was.frozen
     :place(_, _, _) => true
     :change(_, which, _) | :cancel(_, which) | :cut(_, which, _) =>
       now.orders[which].wish == was.orders[which].wish

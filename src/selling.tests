@@ -16,11 +16,11 @@ import ./state { CartonWeight }
 import ./trips { havbris, march }
 import ./unloading { Line }
 
-data Listed { name: Text, carton_kg: CartonWeight, grades: List<Text> }
+pub data Listed { name: Text, carton_kg: CartonWeight, grades: List<Text> }
 
 // Neither these nor their grades are in alphabetical order, so a list that's sorted so would
 // differ.
-const listed: List<Listed> = [
+pub const listed: List<Listed> = [
   Listed { name: "Ling", carton_kg: 22.5, grades: ["Long", "Middling", "Baby"] },
   Listed { name: "Cod", carton_kg: 25.0, grades: ["4+", "2-4", "1-2", "0-1"] },
 ]
@@ -33,7 +33,7 @@ fn terms_for(wish: Wish) -> Terms {
   Terms { cartons: wish.cartons, grades: ticks, reference: references[wish.reference] }
 }
 
-pub type Market { office: TestClient, buyers: List<TestClient>, trips: List<Text> }
+pub type Market { pub office: TestClient, buyers: List<TestClient>, pub trips: List<Text> }
 
 pub fn Market.open() -> Market {
   office = signed_in("admin")
@@ -64,6 +64,7 @@ pub fn Market.call_for(self, model: Model, step: Step) -> Call? {
       for grade, edit it in now.lots[at.species].grades { it.cartons = frozen[grade] }
       @office.new_call(Server.reports.enter(trip, Edit.of(was, now), march(1), ""))
     }
+    :report(_, _) => none  // The server has no call for this yet.
     :place(at, buyer, wish) => {
       lot = copy @office.send(Server.hold.lots(trip))[at.species].id
       @buyers[buyer].new_call(Server.orders.place(trip, lot, terms_for(wish)))
@@ -232,7 +233,18 @@ fn line(species: Int, grade: Int, cartons: Int) -> Line {
 // ## The sales
 
 // How one lot's sale begins.
-data Opening { frozen: [Few; 4], orders: [(Either, Wish); 4] }
+pub data Opening { frozen: [Few; 4], orders: [(Either, Wish); 4] }
+
+pub fn Market.begin(self, openings: [Opening]) -> Model {
+  var model = Model.empty()
+  for i, Opening { frozen, orders } in openings {
+    at = LotAt { trip: i / 2, species: i % 2 }
+    @play(edit model, :count(at, frozen))
+    for (buyer, wish) in orders { @play(edit model, :place(at, buyer, wish)) }
+  }
+
+  model
+}
 
 test "the server accepts just what the model can fill, shows what it does, and lands that" (
   openings: [Opening; 4],
@@ -241,13 +253,7 @@ test "the server accepts just what the model can fill, shows what it does, and l
   set_time_limit(5m)
   play(() => {
     market = Market.open()
-    var model = Model.empty()
-    for i, Opening { frozen, orders } in openings {
-      at = LotAt { trip: i / 2, species: i % 2 }
-      market.play(edit model, :count(at, frozen))
-      for (buyer, wish) in orders { market.play(edit model, :place(at, buyer, wish)) }
-    }
-
+    var model = market.begin(openings)
     market.check(model)
     for step in steps[..] + [Step.land(0), Step.land(1)] {
       market.play(edit model, step)
