@@ -1,9 +1,12 @@
+import calls { Edit, ExportCall }
 import test_tabs { css, wait }
-import server/scenarios
+import server/scenarios { TestClient, kill, start }
 import ./account { joined }
+import ./hold { Sale }
 import ./main { play }
-import ./orders { Terms, large, medium, ordering, orders_of, small, stocked_sale }
-import ./reports { frozen_cod, report }
+import ./orders { ShownOrder, Terms, large, medium, ordering, orders_of, small, stocked_sale }
+import ./reports { Count, Tally, frozen_cod, report }
+import ./trips { havbris, march }
 
 with scenarios
 
@@ -70,8 +73,87 @@ test "a buyer can't cut an order, and the office can't cut one that has changed 
     terms = orders_of(ann, sale)[0].terms
     cutting = Server.cuts.cut(Seen.of(SeenOrder { id, terms }), 40, "A recount.")
     expect joined("bo").send(cutting) fails e and e.kind is :forbidden
-    _ = ann.send(Server.orders.change(id, calls.Edit.of(terms, Terms { ..terms, cartons: 90 })))
+    _ = ann.send(Server.orders.change(id, Edit.of(terms, Terms { ..terms, cartons: 90 })))
     expect sale.office.send(cutting) fails e and e.code == "changed_elsewhere"
     expect orders_of(ann, sale)[0].terms.cartons == 90
+  })
+}
+
+// ## With a report
+
+pub fn leaving(order: ShownOrder, cartons: Left) -> ChosenCut {
+  ChosenCut { order: SeenOrder { id: order.id, terms: order.terms }, cartons }
+}
+
+// The call that reports this many Large cod, with these cuts.
+pub fn recounting(sale: Sale, cartons: Count, chosen: List<ChosenCut>) -> ExportCall<Tally> {
+  was = sale.office.send(Server.reports.blank(sale.trip)).tally
+  var now = copy was
+  now.lots[0].grades[large].cartons = cartons
+  Server.reports.enter(sale.trip, Edit.of(was, now), march(1), "", "Recount", chosen)
+}
+
+// The cartons of each of a buyer's orders, and its cuts.
+pub fn standing(buyer: TestClient, sale: Sale) -> List<(Int, List<Text>)> {
+  orders_of(buyer, sale).map(
+    order => (
+      if order.is_cancelled { 0 } else { Int(order.terms.cartons) },
+      order.cuts.map(cut => Text("{cut.was} to {cut.now}: {cut.reason}")),
+    )
+  )
+}
+
+test "a report gives one cut to each order that it lowers, and none to the rest" {
+  play(() => {
+    (sale, ann) = (stocked_sale(), joined("ann"))
+    for _ in 0..4 { _ = ann.send(ordering(sale, 25, [large])) }
+    orders = orders_of(ann, sale)
+    chosen = [leaving(orders[3], 0), leaving(orders[0], 25), leaving(orders[1], 24)]
+    _ = sale.office.send(recounting(sale, 80, chosen))
+    expect standing(ann, sale)
+      == [(25, []), (24, ["25 to 24: Recount"]), (25, []), (0, ["25 to 0: Recount"])]
+  })
+}
+
+test "a report can't cut an order twice, or another trip's, or a species that has enough" {
+  play(() => {
+    (sale, ann) = (stocked_sale(), joined("ann"))
+    trip = sale.office.send(Server.trips.open(havbris()))
+    next = Sale { ..sale, trip, lot: sale.office.send(Server.hold.lots(trip))[0].id }
+    ling = sale.office.send(Server.hold.add_species(sale.trip, "Ling", 25.0, "Any size"))
+    report(next, [9, 0, 0])
+    report(Sale { ..sale, lot: ling }, [9])
+    _ = ann.send(ordering(sale, 100, [large]))
+    for it in [copy next, Sale { ..sale, lot: ling }] { _ = ann.send(ordering(it, 9, [0])) }
+
+    (cod_order, ling_order) = (copy orders_of(ann, sale)[0], copy orders_of(ann, sale)[1])
+    after_a_cut = ShownOrder { ..cod_order, terms: Terms { ..cod_order.terms, cartons: 80 } }
+    for (second, refusal) in [
+      (leaving(after_a_cut, 70), "each of those once"),
+      (leaving(orders_of(ann, next)[0], 1), "its own trip's orders"),
+      (leaving(ling_order, 1), "Ling is no longer short"),
+    ] {
+      expect sale.office.send(recounting(sale, 80, [leaving(cod_order, 80), second])) fails e
+        and e.message.contains(refusal)
+    }
+
+    expect frozen_cod(sale) == [100, 80, 30] and standing(ann, sale) == [(100, []), (9, [])]
+  })
+}
+
+test "a report and its cuts are saved whole or not at all, even if the server or its disk fails" {
+  play(() => {
+    (sale, ann) = (stocked_sale(), joined("ann"))
+    for _ in 0..2 { _ = ann.send(ordering(sale, 50, [large])) }
+    call = recounting(sale, 80, orders_of(ann, sale).map(order => leaving(order, 40)))
+    _ = simulate(() => sale.office.post_call(call))
+    kill()
+    start([])
+    reports = sale.office.send(Server.reports.list(sale.trip)).size
+    if frozen_cod(sale)[large] == 80 {
+      expect reports == 2 and standing(ann, sale) == List.filled(2, (40, ["50 to 40: Recount"]))
+    } else {
+      expect reports == 1 and standing(ann, sale) == [(50, []), (50, [])]
+    }
   })
 }

@@ -104,7 +104,7 @@ test "a correction moves flexible orders, and is refused if it would leave one s
     expect cartons_of(orders_of(ann, sale)[0]) == [40, 80]
     expect report(sale, [35, 70, 500]) fails e
       and e.message
-        == "That would leave Cod 15 cartons short. Orders that accept only Large or Medium need 120, and there would be 105. Check the figures, or cut those orders first."
+        == "That would leave Cod 15 cartons short in Large or Medium. Check the figures, or choose what to cut."
     expect frozen_cod(sale) == [40, 80, 30]
   })
 }

@@ -4,9 +4,10 @@ import tasks
 import server/scenarios { Call, wait }
 import ./account { joined }
 import ./allocation { Few }
+import ./cuts { leaving, recounting, standing }
 import ./landing { fixing }
 import ./main { play }
-import ./model { Either, LotAt, Model, Step, Wish }
+import ./model { Either, LotAt, Model, Recount, Step, Wish }
 import ./orders { large, ordering, orders_of, small, stocked_sale }
 import ./selling { Market, is_accepted, lists_for, unsold_lines }
 import ./trips
@@ -49,6 +50,24 @@ test "an order that races the landing is either refused, or stops it until the o
   })
 }
 
+test "nobody gets the cartons that a report's cut frees, however soon they order" (
+  delays: [Few; 3],
+) {
+  set_time_limit(5m)
+  play(() => {
+    (sale, ann, bo) = (stocked_sale(), joined("ann"), joined("bo"))
+    _ = ann.send(ordering(sale, 100, [large]))
+    calls = [
+      sale.office.new_call(recounting(sale, 80, [leaving(orders_of(ann, sale)[0], 80)])),
+      ann.new_call(ordering(sale, 1, [large])),
+      bo.new_call(ordering(sale, 20, [large])),
+    ]
+
+    expect race(calls, delays) == [true, false, false]
+    expect standing(ann, sale) == [(80, ["100 to 80: Recount"])]
+  })
+}
+
 // ## Any three steps, on one lot
 
 const contested = LotAt { trip: 0, species: 1 }
@@ -56,7 +75,8 @@ const contested = LotAt { trip: 0, species: 1 }
 fn on_contested_lot(step: Step) -> Step {
   match step {
     :count(_, frozen) => :count(contested, frozen)
-    :report(_, recounts) => :count(contested, recounts[contested.species].frozen)
+    :report(_, recounts) =>
+      :report(contested.trip, [Recount { frozen: [0; 4] }, recounts[contested.species]])
     :place(_, buyer, wish) => :place(contested, buyer, wish)
     :change(_, which, wish) => :change(contested, which, wish)
     :cancel(_, which) => :cancel(contested, which)
@@ -70,7 +90,10 @@ fn try_late_step(edit model: Model, seen: Model, step: Step) -> Bool {
   (was, now) = (seen.lot(contested), copy model.lot(contested))
   (old_trip, new_trip) = (seen.trips[contested.trip], copy model.trips[contested.trip])
   is_as_seen = match step {
-    :count(_, _) | :report(_, _) => now.frozen == was.frozen
+    :count(_, _) => now.frozen == was.frozen
+    :report(_, recounts) => now.frozen == was.frozen and [0, 1, 2, 3].all(i => {
+      recounts[contested.species].left[i] is none or now.orders[i].wish == was.orders[i].wish
+    })
     :place(_, _, _) => true
     :change(_, which, _) | :cancel(_, which) | :cut(_, which, _) =>
       now.orders[which].wish == was.orders[which].wish

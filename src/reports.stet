@@ -5,7 +5,9 @@ import server/backend { Now, Staff, Tx, User }
 import ./access
 import ./account
 import ./calendar
-import ./spares { Spares, total_in }
+import ./cuts { ChosenCut, cut_for_report }
+import ./order { Reason }
+import ./shortages { Shortage, check_none_short, shortage_in }
 import ./state { Lot, Remark, Report, ReportLine, State }
 
 pub type Count = Int where 0 <= it <= 999_999, "Enter a whole number from 0 to 999,999."
@@ -62,7 +64,17 @@ fn Tally.layout(self) -> List<(Text, List<Text>)> {
   @lots.map(lot => (copy lot.id, lot.grades.map(grade => grade.id)))
 }
 
-// The tally is an Edit, so a form that has been open for a while can't undo a newer report.
+// What these counts would leave short, for the orders as they stand. It leaves out any species that
+// a colleague has removed.
+export query shortages(_: Staff, db: State, trip_id: Text, tally: Tally) -> List<Shortage> {
+  access.lots(db, trip_id).filter_map(((id, lot)) => {
+    counted = try tally.lots.first_where(it => it.id == id)
+    shortage_in(db, trip_id, id, with_counts(lot, counted))
+  })
+}
+
+// The tally is an Edit, so a form that has been open for a while can't undo a newer report. The
+// cuts are in the same change, so the cartons that they free are never on sale.
 export mutation enter(
   staff: Staff,
   edit db: State,
@@ -71,18 +83,23 @@ export mutation enter(
   change: Edit<Tally>,
   day: time.Date,
   note: Remark,
+  reason: Reason? = none,
+  cuts: List<ChosenCut> = [],
 ) -> Tally {
   _ = access.trip_on_sale(db, trip_id)
   saved = tally_of(access.lots(db, trip_id))
   tally = change.over(saved)
-  if tally.layout() != saved.layout() {
-    fail calls.invalid("That report doesn't match this trip's species and grades.")
-  }
-
+  if tally.layout() != saved.layout() { fail mismatch() }
   check_day(db, trip_id, day, tx.now)
 
   var changes = List<ReportLine>()
   for counted in tally.lots { changes.append(recount(edit db, trip_id, counted)) }
+  if not cuts.is_empty() {
+    short_lots = shortages(staff, db, trip_id, tally).map(it => it.lot_id)
+    cut_for_report(staff, edit db, trip_id, short_lots, cuts, reason, tx.now)
+  }
+
+  check_none_short(db, trip_id, not cuts.is_empty())
   total = tally.lots.sum(lot => lot.grades.sum(grade => grade.cartons))
   db.reports.insert((trip_id, tx.new_id()), Report {
     day,
@@ -110,30 +127,26 @@ fn check_day(db: State, trip_id: Str, day: time.Date, now: Moment) {
 
 // Saves one lot's new totals, and returns those that changed.
 fn recount(edit db: State, trip_id: Str, counted: LotTally) -> List<ReportLine> {
-  var lot = access.lot_on_sale(db, trip_id, counted.id), changes = List<ReportLine>()
-  for grade, GradeTally { cartons, .. } in counted.grades {
-    added = cartons - lot.frozen[grade]
-    if added == 0 { continue }
-    changes.push(ReportLine { species: lot.species.name, grade: lot.species.grades[grade], added })
-    lot.frozen[grade] = cartons
+  was = access.lot_on_sale(db, trip_id, counted.id)
+  now = with_counts(was, counted)
+  var changes = List<ReportLine>()
+  for position, grade in was.species.grades {
+    added = now.frozen[position] - was.frozen[position]
+    if added != 0 {
+      changes.push(ReportLine { species: was.species.name, grade, added })
+    }
   }
 
-  db.lots.put((trip_id, counted.id), copy lot)
-  if not db.can_fill_orders(trip_id, counted.id) {
-    fail shortfall(lot, db.spares(trip_id, counted.id))
-  }
-
+  db.lots.put((trip_id, counted.id), now)
   changes
 }
 
-// Says which orders the office has to choose among.
-fn shortfall(lot: Lot, spares: Spares) -> calls.CallError {
-  short = spares.shortage() else panic("the orders can't be filled")
-  (missing, frozen) = (-spares.of(short), total_in(lot.frozen, short))
-  names = short.to_list().map(grade => Text(lot.species.grades[grade])).join(" or ")
-  calls.invalid(
-    "That would leave {lot.species.name} {missing.with_noun("carton", "cartons")} short. "
-      + "Orders that accept only {names} need {(frozen + missing).with_commas()}, and there would be {frozen.with_commas()}. "
-      + "Check the figures, or cut those orders first."
-  )
+fn with_counts(take lot: Lot, counted: LotTally) -> Lot {
+  if counted.grades.size != lot.species.grades.size { fail mismatch() }
+  for grade, it in counted.grades { lot.frozen[grade] = it.cartons }
+  lot
+}
+
+fn mismatch() -> calls.CallError {
+  calls.invalid("That report doesn't match this trip's species and grades.")
 }

@@ -5,7 +5,7 @@ import server/scenarios { Call, TestClient, kill, start }
 import ../share/grades { Grade }
 import ./account { joined, signed_in }
 import ./allocation { Few }
-import ./cuts
+import ./cuts { ChosenCut }
 import ./hold
 import ./landing
 import ./main { play }
@@ -64,7 +64,20 @@ pub fn Market.call_for(self, model: Model, step: Step) -> Call? {
       for grade, edit it in now.lots[at.species].grades { it.cartons = frozen[grade] }
       @office.new_call(Server.reports.enter(trip, Edit.of(was, now), march(1), ""))
     }
-    :report(_, _) => none  // The server has no call for this yet.
+    :report(which_trip, recounts) => {
+      was = @tally(trip)
+      var now = copy was, chosen = List<ChosenCut>()
+      for species, recount in recounts {
+        for grade, edit it in now.lots[species].grades { it.cartons = recount.frozen[grade] }
+        for position, order in @orders_in(LotAt { trip: which_trip, species }) {
+          cartons = recount.left_for(position) else continue
+          chosen.push(ChosenCut { order: SeenOrder { id: order.id, terms: order.terms }, cartons })
+        }
+      }
+
+      change = Edit.of(was, now)
+      @office.new_call(Server.reports.enter(trip, change, march(1), "", "A recount.", chosen))
+    }
     :place(at, buyer, wish) => {
       lot = copy @office.send(Server.hold.lots(trip))[at.species].id
       @buyers[buyer].new_call(Server.orders.place(trip, lot, terms_for(wish)))

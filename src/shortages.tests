@@ -3,6 +3,7 @@ import calls { Edit }
 import test_tabs { BrowserTab, css }
 import server/scenarios { TestClient }
 import ./account { joined }
+import ./cuts { standing }
 import ./hold { Sale, open_sale }
 import ./main { play }
 import ./model { Model, ModelLot, Recount }
@@ -35,16 +36,6 @@ fn left_field(species: Str, row: Int) -> Text {
 }
 
 fn shortages_on(tab: BrowserTab) -> List<Text> { tab.texts(css(".shortage h3")) }
-
-// The cartons of each of a buyer's orders, and its cuts.
-fn standing(buyer: TestClient, sale: Sale) -> List<(Int, List<Text>)> {
-  orders_of(buyer, sale).map(
-    order => (
-      if order.is_cancelled { 0 } else { Int(order.terms.cartons) },
-      order.cuts.map(cut => Text("{cut.was} to {cut.now}: {cut.reason}")),
-    )
-  )
-}
 
 fn large_on_offer(buyer: TestClient, sale: Sale) -> Int {
   buyer.send(Server.hold.lots(sale.trip))[0].room[0b001]

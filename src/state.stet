@@ -157,7 +157,12 @@ fn State.other_bookings(self, key: OrderKey) -> List<Booking> {
 }
 
 pub fn State.spares(self, trip_id: Str, lot_id: Str) -> Spares {
-  Spares(@frozen(trip_id, lot_id), @demands(trip_id, lot_id))
+  @spares_from(@frozen(trip_id, lot_id), trip_id, lot_id)
+}
+
+// What a lot's orders would leave, if it held these cartons.
+pub fn State.spares_from(self, frozen: ByGrade, trip_id: Str, lot_id: Str) -> Spares {
+  Spares(frozen, @demands(trip_id, lot_id))
 }
 
 pub fn State.can_fill_orders(self, trip_id: Str, lot_id: Str) -> Bool {
