@@ -3,8 +3,6 @@
 ## Open questions
 The brief is silent on these. Each says what the app does today.
 
-- **What if the hold turns out to have less than was reported?** A report that would leave an accepted order short is refused, and says which grades are short and by how much. The office chooses whose order to cut, and gives a reason that the buyer sees. The app never cuts an order by itself.
-- **Should the sale pause while the office mends a shortage?** It doesn't. The refused report isn't saved, and the cartons that a cut frees go back on sale at once, though they don't exist. Until the corrected report is in, another buyer can order them, or the buyer who was cut can raise their order again, and the office then has to cut again. The alternatives are a switch that pauses a trip's sale, or saving the cuts and the report together.
 - **Should there be a limit on a buyer's standing orders?** There's none, since the brief accepts every order that can be filled. A trip lands with 100,000 orders, but with 140,000 the office's screens run out of memory and it can't be landed. So if a hold has that many cartons, a buyer who orders them one at a time could block it.
 - **May two buyers have the same name?** Yes, as two people from one firm might. Each gets an unloading list with that name on it, and nothing else on the list says whose it is. The alternatives are to refuse the second name, or to print the email address.
 - **Is a daily report the day's catch, or the total so far?** The total so far. A mistake is mended by entering another report.
@@ -32,6 +30,12 @@ The brief is silent on these. Each says what the app does today.
 - A cancelled order stays on the list as it was, and can't be brought back. No buyer can pile them up, since a trip with too many orders can't be landed.
 - A grade never changes its meaning under an order. An order only ticks grades that its species has, and that species and its trip stay listed.
 
+### Reports
+- A report that would leave an order short saves nothing. The office chooses what to cut, and the app never does.
+- A report and its cuts are saved whole or not at all, so nobody can order between them.
+- A report lowers only the orders that the office chose, as it saw them, to exactly the cartons that it entered. Each gets one cut, with a reason that its buyer can read.
+- A report only cuts a species that it would otherwise leave short.
+
 ### Landing
 - The office fixes the allocation that it was looking at, or none.
 - Nothing shifts after the allocation is fixed: no order, carton count, grade, report or detail of that trip.
@@ -42,6 +46,10 @@ The brief is silent on these. Each says what the app does today.
 - A species has 1 to 8 grades, which can't be changed. It can be removed while it has no cartons and has never been ordered.
 - A buyer who is given the office's role keeps their orders, which the office can then only cut.
 - A report gives each grade up to 999,999 cartons. It can't be dated in the future, or before the latest one. Buyers see the reports and the crew's remarks too.
+- Once a save has found a shortage, the report's form shows each short species, with its short grades, the fewest cartons that must be cut, and its standing orders, oldest first. Those follow the figures and the orders as they change.
+- There, an order that's left blank, or with the cartons that it has, gets no cut, and 0 cancels it. The office may cut more than it must. A reason is only needed if there's a cut.
+- If an order changes after the office has entered its cartons, one save is refused. The next is for the order as it's then shown, or leaves it out if it was cancelled.
+- The sale never pauses, so the cartons that are freed by cutting one order by itself go back on sale at once.
 - An order's "could get more" is for that order alone. Two orders that accept the same grades may be counting the same cartons.
 - An unloading list has one line for each species and grade, however many of the buyer's orders draw on it. Until the allocation is fixed, it's marked as a draft. Fixing can't be undone.
 - A trip can be discarded until its first report.

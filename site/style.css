@@ -115,6 +115,10 @@ fieldset[name=code] { display: contents }
 .count-field > span { display: grid; line-height: 1.25 }
 .count-field > :is(input, output) { font-variant-numeric: tabular-nums; text-align: end }
 .count-field > :nth-child(n + 4) { grid-column: 1 / -1 }
+.shortage { display: grid; grid-template-columns: minmax(0, 1fr); gap: 0.75rem; border-inline-start: 3px solid var(--buoy) }
+.shortage td.wrap { overflow-wrap: anywhere }
+.left-field { display: grid; justify-items: end }
+.left-field input { width: 6rem; font-variant-numeric: tabular-nums; text-align: end }
 .report-details { display: flex; flex-wrap: wrap; gap: 1rem }
 .report-details > :last-child { flex: 1 1 18rem }
 

@@ -1,13 +1,13 @@
 // A report that leaves orders short, and the cuts that are saved with it.
-import calls { Edit }
-import test_tabs { BrowserTab, css }
+import calls { Edit, Seen }
+import test_tabs { BrowserTab, css, wait }
 import server/scenarios { TestClient }
 import ./account { joined }
 import ./cuts { standing }
 import ./hold { Sale, open_sale }
 import ./main { play }
 import ./model { Model, ModelLot, Recount }
-import ./orders { Terms, large, ordering, orders_of }
+import ./orders { SeenOrder, Terms, cartons_of, large, medium, ordering, orders_of }
 import ./reports { frozen_cod, report }
 import ./selling { Market, Opening, listed }
 
@@ -37,6 +37,13 @@ fn left_field(species: Str, row: Int) -> Text {
 
 fn shortages_on(tab: BrowserTab) -> List<Text> { tab.texts(css(".shortage h3")) }
 
+fn refusal_on(tab: BrowserTab) -> List<Text> { tab.texts(css(".form-error, .field-error")) }
+
+// The cartons of each order that's listed under a species.
+fn listed_on(tab: BrowserTab, species: Str) -> List<Text> {
+  tab.texts(css(".shortage[aria-label={species}] td:nth-child(4)"))
+}
+
 fn large_on_offer(buyer: TestClient, sale: Sale) -> Int {
   buyer.send(Server.hold.lots(sale.trip))[0].room[0b001]
 }
@@ -63,6 +70,214 @@ test "a recount is saved with its cut, so the cartons that aren't there are neve
     was = orders_of(ann, sale)[0].terms
     undoing = Server.orders.change(id, Edit.of(was, Terms { ..was, cartons: 81 }))
     expect ann.send(undoing) fails e and e.message.contains("is now 80.")
+  })
+}
+
+test "the office may cut more than it must" {
+  play(() => {
+    (sale, ann) = (hundred_large(), joined("ann"))
+    _ = ann.send(ordering(sale, 100, [large]))
+    tab = recount_of_80(sale)
+    tab.type(left_field("Cod", 1), "70")
+    tab.type(reason_field, "Recount")
+    tab.click(save)
+    expect standing(ann, sale) == [(70, ["100 to 70: Recount"])]
+    expect large_on_offer(joined("bo"), sale) == 10
+  })
+}
+
+test "nothing is saved with no reason, a raised order, a slip of the keys or tomorrow's date" {
+  (field, typed, refusal) = each(
+    (Text(reason_field), "", "Give a reason"),
+    (Text(reason_field), "  ", "Give a reason"),
+    (left_field("Cod", 1), "101", "Only its buyer can raise it."),
+    (left_field("Cod", 1), "8o", "This isn't valid."),
+    (Text("Day of the report"), "2027-03-02", "That day hasn't come yet."),
+  )
+
+  play(() => {
+    (sale, ann) = (hundred_large(), joined("ann"))
+    _ = ann.send(ordering(sale, 100, [large]))
+    tab = recount_of_80(sale)
+    tab.type(left_field("Cod", 1), "80")
+    tab.type(reason_field, "Recount")
+    tab.type(field, typed)
+    tab.click(save)
+    expect refusal_on(tab) is [message] and message.contains(refusal)
+    expect tab.value(field) == typed and tab.value("Cod Large") == "80"
+    expect frozen_cod(sale) == [100, 0, 0] and count_reports(sale) == 1
+    expect standing(ann, sale) == [(100, [])]
+  })
+}
+
+test "every short species is shown at once, and no cut is saved until they're all mended" {
+  play(() => {
+    (sale, ann, bo) = (open_sale(), joined("ann"), joined("bo"))
+    lot = sale.office.send(Server.hold.add_species(sale.trip, "Haddock", 20.0, "Large"))
+    report(sale, [100, 50, 0])
+    report(Sale { ..sale, lot }, [40])
+    terms = Terms { cartons: 60, grades: [large], reference: "PO 1" }
+    _ = ann.send(Server.orders.place(sale.trip, sale.lot, terms))
+    _ = bo.send(ordering(sale, 80, [large, medium]))
+    _ = bo.send(ordering(Sale { ..sale, lot }, 40, [large]))
+
+    tab = sale.office.open_tab("/trips/{sale.trip}/reports/new")
+    for (field, count) in [("Cod Large", 50), ("Cod Medium", 70), ("Haddock Large", 35)] {
+      tab.type(field, "{count}")
+    }
+
+    tab.click(save)
+    expect shortages_on(tab) == ["Cod is 20 cartons short", "Haddock is 5 cartons short"]
+    expect tab.has_text(
+      css(".shortage[aria-label=Cod]"),
+      "only Large or Medium need 140, and there would be 120.",
+    )
+    expect tab.texts(css(".shortage[aria-label=Cod] td:nth-child(-n + 4)"))
+      == ["ann", "PO 1", "Large", "60", "bo", "", "Large, Medium", "80"]
+
+    tab.type(left_field("Cod", 2), "60")
+    tab.type(left_field("Haddock", 1), "35")
+    tab.type(reason_field, "Recount")
+    tab.click(save)
+    expect refusal_on(tab) == ["Those cuts would still leave Cod 10 cartons short in Large."]
+    expect standing(bo, sale) == [(80, []), (40, [])]
+
+    tab.type(left_field("Cod", 1), "50")
+    tab.type(left_field("Cod", 2), "70")
+    tab.click(save)
+    expect orders_of(ann, sale).map(it => cartons_of(it)) == [[50]]
+    expect orders_of(bo, sale).map(it => cartons_of(it)) == [[0, 70], [35]]
+  })
+}
+
+test "what's short follows the figures as they're corrected, and then no reason is needed" {
+  play(() => {
+    (sale, ann) = (hundred_large(), joined("ann"))
+    _ = ann.send(ordering(sale, 100, [large]))
+    tab = recount_of_80(sale)
+    tab.type("Cod Large", "")
+    expect shortages_on(tab) == ["Cod is 20 cartons short"]
+    tab.type("Cod Large", "99")
+    expect shortages_on(tab) == ["Cod is 1 carton short"]
+    tab.type("Cod Large", "180")
+    expect shortages_on(tab) == [] and not tab.is_visible(reason_field)
+    tab.click(save)
+    expect frozen_cod(sale) == [180, 0, 0] and standing(ann, sale) == [(100, [])]
+  })
+}
+
+test "cuts on several pages of orders are all saved" {
+  play(() => {
+    (sale, ann) = (hundred_large(), joined("ann"))
+    for _ in 0..27 { _ = ann.send(ordering(sale, 3, [large])) }
+    tab = recount_of_80(sale)
+    tab.type(reason_field, "Recount")
+    tab.type(left_field("Cod", 1), "2")
+    tab.click("Next page")
+    expect tab.value(left_field("Cod", 1)) == ""
+    tab.type(left_field("Cod", 2), "1")
+    tab.click("Previous page")
+    expect tab.value(left_field("Cod", 1)) == "2" and count_reports(sale) == 1
+    tab.click(save)
+    expect standing(ann, sale).map(it => it.0) == [2] + List.filled(25, 3) + [1]
+  })
+}
+
+// ## While the office is typing
+//
+// The buyer's change comes before the press, so that the page has heard, or while that's on its
+// way.
+
+fn save_after(tab: BrowserTab, has_heard: Bool, change: fn()) {
+  if has_heard {
+    change()
+    wait(15s)
+    tab.click(save)
+  } else {
+    tab.set_network(:late_request(1s))
+    tab.click(save)
+    change()
+  }
+
+  wait(5s)
+}
+
+fn cancel_order(buyer: TestClient, sale: Sale) {
+  order = copy orders_of(buyer, sale)[0]
+  buyer.send(Server.orders.cancel(Seen.of(SeenOrder { id: order.id, terms: order.terms })))
+}
+
+test "a new order is listed, and what was typed stays" {
+  has_heard = each(false, true)
+  play(() => {
+    (sale, ann, bo) = (hundred_large(), joined("ann"), joined("bo"))
+    _ = ann.send(ordering(sale, 90, [large]))
+    tab = recount_of_80(sale)
+    tab.type(left_field("Cod", 1), "80")
+    tab.type(reason_field, "Recount")
+    save_after(tab, has_heard, () => { _ = bo.send(ordering(sale, 10, [large])) })
+    expect refusal_on(tab) == ["Those cuts would still leave Cod 10 cartons short in Large."]
+    expect listed_on(tab, "Cod") == ["90", "10"]
+    expect tab.value("Cod Large") == "80" and tab.value(left_field("Cod", 1)) == "80"
+    expect tab.value(reason_field) == "Recount"
+
+    tab.type(left_field("Cod", 2), "0")
+    tab.click(save)
+    expect standing(ann, sale) == [(80, ["90 to 80: Recount"])]
+    expect standing(bo, sale) == [(0, ["10 to 0: Recount"])] and orders_of(bo, sale)[0].is_cancelled
+  })
+}
+
+// Ann has ordered 70 and Bo 30, and the office has typed a recount of 80 that leaves her 50.
+fn leaving_ann_50() -> (Sale, TestClient, TestClient, BrowserTab) {
+  (sale, ann, bo) = (hundred_large(), joined("ann"), joined("bo"))
+  _ = ann.send(ordering(sale, 70, [large]))
+  _ = bo.send(ordering(sale, 30, [large]))
+  tab = recount_of_80(sale)
+  tab.type(left_field("Cod", 1), "50")
+  tab.type(reason_field, "Recount")
+  (sale, ann, bo, tab)
+}
+
+const has_changed =
+  "An order that you're cutting has been changed or cancelled. Look again, and then save."
+
+test "an order that its buyer changes isn't cut until the office has been told" {
+  has_heard = each(false, true)
+  play(() => {
+    (sale, ann, _, tab) = leaving_ann_50()
+    was = copy orders_of(ann, sale)[0]
+    change = Edit.of(was.terms, Terms { ..was.terms, cartons: 65 })
+    save_after(tab, has_heard, () => { _ = ann.send(Server.orders.change(was.id, change)) })
+    expect refusal_on(tab) == [has_changed] and standing(ann, sale) == [(65, [])]
+    expect listed_on(tab, "Cod") == ["65", "30"] and tab.is_visible("This order has changed.")
+    tab.click(save)
+    expect standing(ann, sale) == [(50, ["65 to 50: Recount"])]
+  })
+}
+
+test "an order that its buyer cancels stops one save, and not the next" {
+  has_heard = each(false, true)
+  play(() => {
+    (sale, ann, _, tab) = leaving_ann_50()
+    save_after(tab, has_heard, () => cancel_order(ann, sale))
+    expect refusal_on(tab) == [has_changed] and frozen_cod(sale) == [100, 0, 0]
+    tab.click(save)
+    expect frozen_cod(sale) == [80, 0, 0] and standing(ann, sale) == [(0, [])]
+  })
+}
+
+test "a species that's no longer short can't be cut, and the report can be saved without that" {
+  has_heard = each(false, true)
+  play(() => {
+    (sale, ann, bo, tab) = leaving_ann_50()
+    save_after(tab, has_heard, () => cancel_order(bo, sale))
+    expect refusal_on(tab) == ["Cod is no longer short, so this report can't cut its orders."]
+    expect frozen_cod(sale) == [100, 0, 0] and listed_on(tab, "Cod") == ["70"]
+    expect tab.value(left_field("Cod", 1)) == "50" and tab.value(reason_field) == "Recount"
+    tab.click("Don't cut Cod")
+    tab.click(save)
+    expect frozen_cod(sale) == [80, 0, 0] and standing(ann, sale) == [(70, [])]
   })
 }
 
@@ -111,7 +326,7 @@ test "whatever a recount leaves short, the form mends it in one save, as the mod
 
 // Returns whether the report was saved.
 fn press_save(tab: BrowserTab, market: Market, edit model: Model, typed: [Recount]) -> Bool {
-  test_tabs.wait(1s)
+  wait(1s)
   tab.click(save)
   is_saved = model.try_step(:report(0, [typed[0], typed[1]]))
   expect tab.is_visible(save) == not is_saved
@@ -130,6 +345,5 @@ fn check_shortage(tab: BrowserTab, species: Int, lot: ModelLot) {
   expect tab.texts(css("{card} h3")) == ["{name} is {missing} short"]
   short_grades = lot.short_grades().map(grade => copy grades[grade]).join(" or ")
   expect tab.has_text(css(card), "Orders that accept only {short_grades} need")
-  expect tab.texts(css("{card} td:nth-child(4)"))
-    == standing_in(lot).map(i => Text("{lot.orders[i].wish.cartons}"))
+  expect listed_on(tab, name) == standing_in(lot).map(i => Text("{lot.orders[i].wish.cartons}"))
 }

@@ -3,10 +3,12 @@ import editing { Draft }
 import locale
 import router
 import widgets/toasts
+import ../../share/refusals { Refusal }
 import ../../src/hold { ShownGrade }
 import ../../src/reports { Count }
 import ../../src/trips
 import ./layout { Field, Shell }
+import ./report_cuts { Cuts, ReportCuts }
 import ./trip_header { TripHeader }
 import ./wording { signed }
 
@@ -16,6 +18,18 @@ view ReportForm(id: Text) at "/trips/{id}/reports/new" in Shell {
   live blank = await Server.reports.blank(id)
   var draft = Draft.of(@blank.tally)
   live listed = Set.of(@lots.map(lot => lot.id))
+  var cuts = Cuts()
+  var changes_told = 0
+
+  // Shortages are only shown once a save has found one, since a half-typed count is usually short.
+  var has_been_short = false
+
+  fn note_refusal(code: Text?) {
+    match Refusal.from_name(code else return) else return {
+      :leaves_orders_short => @has_been_short = true
+      :order_has_changed => @changes_told += 1
+    }
+  }
 
   <TripHeader trip={@trip} section={:reports} is_office/>
   <hgroup>
@@ -27,7 +41,11 @@ view ReportForm(id: Text) at "/trips/{id}/reports/new" in Shell {
     edits={edit @draft}
     key={id}
     on.submit={
-      await Server.reports.enter(id, form)
+      await Server.reports.enter(id, form, cuts: @cuts.values()) catch refusal {
+        note_refusal(refusal.code)
+        fail refusal
+      }
+
       toasts.show("The report is in.", kind: :success)
       router.push("/trips/{id}")
     }
@@ -62,6 +80,15 @@ view ReportForm(id: Text) at "/trips/{id}/reports/new" in Shell {
           "Leave it out"
         </button>
       </p>
+    }
+    if @has_been_short {
+      <ReportCuts
+        trip_id={id}
+        lots={@lots}
+        tally={@draft.value()}
+        changes_told={@changes_told}
+        cuts={edit @cuts}
+      />
     }
     <div class="report-details">
       <Field label="Day of the report" name="day" type="date" value="{@blank.today}" required/>

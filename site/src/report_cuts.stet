@@ -1,0 +1,184 @@
+// The part of the report's form where the office chooses what to cut, if the report is short.
+import calls
+import fields
+import locale
+import extra/data_table
+import ../../src/cuts { ChosenCut, Left }
+import ../../src/hold { ShownLot }
+import ../../src/orders { SeenOrder, ShownOrder }
+import ../../src/reports { Tally }
+import ../../src/shortages { Shortage }
+import ./layout { Field }
+import ./wording { cartons_text }
+
+// These are by order id, and not in the fields, so they last while their rows aren't drawn. Each
+// has its order as it was when the cartons were entered.
+pub type Cuts = Map<Text, ChosenCut>
+
+// `tally` is none while a count doesn't read. `changes_told` counts the saves that were refused
+// because an order had changed.
+pub view ReportCuts(
+  trip_id: Text,
+  lots: List<ShownLot>,
+  tally: Tally?,
+  changes_told: Int,
+  edit cuts: Cuts,
+) {
+  var counts = Tally { lots: [] }
+  var reason = ""
+  var changed = Set<Text>()
+  live latest = Server.reports.shortages(trip_id, @counts)
+  live short = calls.keep_previous(@latest)
+  live all_orders = Server.orders.for_office(trip_id)
+  live standing = (@all_orders else []).filter(order => not order.is_cancelled)
+
+  task follow_counts {
+    restart on tally
+
+    if tally is some(typed) { @counts = typed }
+  }
+
+  // The office has now been told, so its next save is for the orders as they're shown.
+  task look_again {
+    restart on changes_told
+
+    if @all_orders is none { return }
+    var kept = Cuts()
+    for order in @standing {
+      cut = @cuts.get(order.id.order) else continue
+      if cut.order.terms != order.terms { @changed.add(order.id.order) }
+      kept[order.id.order] = cut_of(order, cut.cartons)
+    }
+
+    @cuts = kept
+  }
+
+  if (@latest.failure else @all_orders.failure) is some(failure) {
+    <p class="alert danger">{failure.message}</p>
+  }
+  if @all_orders is none { return }
+
+  shortages = @short.value else return
+
+  for lot in lots {
+    shortage = shortages.first_where(it => it.lot_id == lot.id)
+    if shortage is none and not @cuts.any((_, cut) => cut.order.id.lot == lot.id) { continue }
+    <div class="card shortage" role="group" aria-label={lot.name}>
+      if shortage is some(it) {
+        <ShortageHeading shortage={it}/>
+      } else {
+        <div class="row">
+          <h3>"{lot.name} is no longer short"</h3>
+          <button
+            type="button"
+            class="end"
+            on.click={@cuts.retain((_, cut) => cut.order.id.lot != lot.id)}
+          >
+            "Don't cut {lot.name}"
+          </button>
+        </div>
+      }
+      <OrdersToCut
+        species={lot.name}
+        standing={@standing.filter(order => order.id.lot == lot.id)}
+        changed={@changed}
+        cuts={edit @cuts}
+      />
+    </div>
+  }
+  if not shortages.is_empty() or not @cuts.is_empty() {
+    <Field
+      label="The reason for the cuts, which their buyers will see"
+      name="reason"
+      autocomplete="off"
+      value={edit @reason}
+    />
+  }
+}
+
+fn cut_of(order: ShownOrder, cartons: Left) -> ChosenCut {
+  ChosenCut { order: SeenOrder { id: order.id, terms: order.terms }, cartons }
+}
+
+view ShortageHeading(shortage: Shortage) {
+  Shortage { species, grades, frozen, missing, .. } = shortage
+
+  <hgroup>
+    <h3>"{species} is {cartons_text(missing)} short"</h3>
+    <p>
+      "Orders that accept only {grades.join(" or ")} need {locale.number(frozen + missing)}, and there would be {locale.number(frozen)}. "
+      "Cut those by at least {locale.number(missing)}. An order that you leave blank isn't cut, and 0 cancels it."
+    </p>
+  </hgroup>
+}
+
+data Row { id: Text, buyer: Text, reference: Text, ticks: Text, cartons: Int }
+
+Row is fields.Fields
+
+fn Row.new(order: ShownOrder) -> Row {
+  Row {
+    id: order.id.order,
+    buyer: order.buyer,
+    reference: order.terms.reference,
+    ticks: order.shares.map(share => share.grade).join(", "),
+    cartons: order.terms.cartons,
+  }
+}
+
+// The oldest comes first.
+view OrdersToCut(species: Text, standing: List<ShownOrder>, changed: Set<Text>, edit cuts: Cuts) {
+  live by_id = Map.of(standing, order => (order.id.order, order))
+  live columns = [
+    data_table.column("buyer", "Buyer", sortable: false, cell_class: "wrap"),
+    data_table.column("reference", "Reference", sortable: false, cell_class: "wrap"),
+    data_table.column("ticks", "Ticked grades", sortable: false, cell_class: "wrap"),
+    data_table.column("cartons", "Cartons", sortable: false),
+    data_table.column("left", "Cartons to leave", width: 180, numeric: true, has_data: false),
+  ]
+  live table = data_table.table(standing.map(order => Row(order)), row => row.id, @columns)
+
+  <data_table.Table table={@table} label="Orders for {species}" empty="No order stands.">
+    view cell(row, field) {
+      order = @by_id.get(row.id) else return
+      match field {
+        "cartons" => "{locale.number(row.cartons)}"
+        "left" => <LeftField
+          key={row.id}
+          order={order}
+          has_changed={changed.has(row.id)}
+          cuts={edit @cuts}
+        />
+        else => "{@table.cell_text(row, field)}"
+      }
+    }
+  </data_table.Table>
+  if @table.page_count > 1 { <data_table.Footer table={@table}/> }
+}
+
+view LeftField(order: ShownOrder, has_changed: Bool, edit cuts: Cuts) {
+  var left: Left? = @cuts.get(order.id.order)?.cartons
+
+  fn store() {
+    if @left is some(cartons) {
+      @cuts[order.id.order] = cut_of(order, cartons)
+    } else {
+      _ = @cuts.swap_remove(order.id.order)
+    }
+  }
+
+  <div class="left-field">
+    <input
+      aria-label="Cartons to leave of the {order.terms.cartons} {order.species} for {order.buyer}"
+      inputmode="numeric"
+      autocomplete="off"
+      value={edit @left}
+      on.input={store()}
+    />
+    if (@left else 0) > order.terms.cartons {
+      <small class="danger">"That's more than the order."</small>
+    } else if has_changed {
+      <small class="warning">"This order has changed."</small>
+    }
+  </div>
+}
