@@ -1,0 +1,70 @@
+// Two buyers who have the same name are told apart by their email addresses.
+import test_tabs { BrowserTab, css }
+import server/scenarios { TestClient }
+import ./hold { Sale }
+import ./main { play }
+import ./orders { large, ordering, stocked_sale }
+import ./people { invited }
+
+with scenarios, test_tabs
+
+// Ann and Bo are both called Nordfisk. She orders 60 Large, and he orders 30.
+fn two_nordfisks() -> (Sale, TestClient) {
+  sale = stocked_sale()
+  ((ann, _), (bo, _)) = (invited("ann", known_as: "Nordfisk"), invited("bo", known_as: "Nordfisk"))
+  _ = ann.send(ordering(sale, 60, [large]))
+  _ = bo.send(ordering(sale, 30, [large]))
+  (sale, ann)
+}
+
+fn downloaded(tab: BrowserTab) -> List<Text> {
+  tab.click("Download CSV")
+  (tab.downloads().last()?.text() else "")
+    .replace("\"", "")
+    .replace("\u{feff}", "")
+    .lines()
+    .map(line => Text(line))
+}
+
+const heading = "Buyer,Species,Grade,Reference,Cartons,Kilos,Email"
+const anns_row = "Nordfisk,Cod,Large,,60,1500.0,ann@example.com"
+const bos_row = "Nordfisk,Cod,Large,,30,750.0,bo@example.com"
+
+test "the office's orders, its choice of buyer, the lists and the CSV say who has which cartons" {
+  play(() => {
+    (sale, _) = two_nordfisks()
+    tab = sale.office.open_tab("/trips/{sale.trip}/unloading")
+    expect tab.texts(css(".sheet :is(.email, td b)"))[..4]
+      == ["ann@example.com", "60", "bo@example.com", "30"]
+    expect downloaded(tab) == [heading, anns_row, bos_row]
+    tab.type("Buyer", "Nordfisk (bo@example.com)")
+    expect tab.texts(css(".sheet :is(.email, td b)")) == ["bo@example.com", "30"]
+    expect downloaded(tab) == [heading, bos_row]
+
+    tab.click("Orders")
+    expect tab.texts(css("tbody :is(.email, td:nth-child(3))"))
+      == ["ann@example.com", "60", "bo@example.com", "30"]
+    tab.click("Cut 30 Cod for Nordfisk (bo@example.com)")
+    expect tab.is_visible("Nordfisk (bo@example.com) has ordered 30 cartons of Cod.")
+
+    tab.visit("/trips/{sale.trip}/reports/new")
+    tab.type("Cod Large", "80")
+    tab.click("Save the report")
+    expect tab.texts(css(".shortage tbody :is(.email, td:nth-child(4))"))
+      == ["ann@example.com", "60", "bo@example.com", "30"]
+  })
+}
+
+test "a buyer's own list and CSV have her address, and she's sent nothing with her namesake's" {
+  play(() => {
+    (sale, ann) = two_nordfisks()
+    tab = ann.open_tab("/")
+    for section in ["", "/reports", "/orders", "/unloading", "/reports/new", "/list"] {
+      tab.visit("/trips/{sale.trip}{section}")
+    }
+
+    expect tab.texts(css(".sheet :is(.email, td b)")) == ["ann@example.com", "60"]
+    expect downloaded(tab) == [heading, anns_row]
+    expect tab.received_text().contains("ann@") and not tab.received_text().contains("bo@")
+  })
+}
