@@ -2,6 +2,7 @@
 import test_tabs { BrowserTab, css }
 import server/scenarios { TestClient }
 import ./hold { Sale }
+import ./landing { fixing }
 import ./main { play }
 import ./orders { large, ordering, stocked_sale }
 import ./people { invited }
@@ -66,5 +67,40 @@ test "a buyer's own list and CSV have her address, and she's sent nothing with h
     expect tab.texts(css(".sheet :is(.email, td b)")) == ["ann@example.com", "60"]
     expect downloaded(tab) == [heading, anns_row]
     expect tab.received_text().contains("ann@") and not tab.received_text().contains("bo@")
+  })
+}
+
+// The places on a screen that have the name with no address just after it. That takes in the labels
+// of buttons and fields, and the options of a select.
+fn bare_names(tab: BrowserTab) -> List<Text> {
+  shown = tab.screen() + tab.texts(css("option")).join("\n")
+  shown.split_text("Nordfisk")
+    .list()[1..]
+    .map(after => Text(after.first_bytes(24)))
+    .filter(after => not after.contains("@example.com"))
+}
+
+test "no section of a trip, or dialog that it opens, names a buyer without their address" {
+  set_time_limit(2m)
+  has_landed = each(false, true)
+  play(() => {
+    (sale, _) = two_nordfisks()
+    if has_landed { sale.office.send(fixing(sale)) }
+    tab = sale.office.open_tab("/trips/{sale.trip}")
+    for section in tab.texts(css(".trip-header nav a")) {
+      tab.click(css(".trip-header nav a", text: section))
+      expect bare_names(tab) == []
+      for row in 1..=tab.count(css("tbody button")) {
+        tab.click(css("tbody tr:nth-child({row}) button"))
+        expect bare_names(tab) == []
+        tab.press("escape")
+      }
+    }
+
+    if has_landed { return }
+    tab.click("Enter a report")
+    tab.type("Cod Large", "0")
+    tab.click("Save the report")
+    expect tab.screen().contains("Nordfisk") and bare_names(tab) == []
   })
 }
