@@ -4,7 +4,6 @@
 The brief is silent on these. Each says what the app does today.
 
 - **Should there be a limit on a buyer's standing orders?** There's none, since the brief accepts every order that can be filled. A trip lands with 100,000 orders, but with 140,000 the office's screens run out of memory and it can't be landed. So if a hold has that many cartons, a buyer who orders them one at a time could block it.
-- **May two buyers have the same name?** Yes, as two people from one firm might. Each gets an unloading list with that name on it, and nothing else on the list says whose it is. The alternatives are to refuse the second name, or to print the email address.
 - **Is a daily report the day's catch, or the total so far?** The total so far. A mistake is mended by entering another report.
 - **Who gets the better grades when there's a choice?** Earlier orders pick first, and take the biggest ticked grade that later orders can spare.
 - **May a buyer back out?** Yes, until the allocation is fixed. They may change an order too, and it keeps its place in the queue. A buyer who has 100 cancelled orders for one species on a trip has to ask the office to cancel any more.
@@ -16,7 +15,7 @@ The brief is silent on these. Each says what the app does today.
 ### Who may see and do what
 - A **visitor** sees only the sign-in form. Nobody joins without an invitation from the office.
 - A **buyer** sees each trip, what's in its hold, the daily reports and how much can still be ordered. They place, change and cancel their own orders, and get their own unloading list.
-- A buyer never sees who else has ordered, or anyone else's order or unloading list. The cartons that are left do show how much has been sold, and for which grades.
+- A buyer never sees who else has ordered, or another buyer's name, address, order or unloading list. The cartons that are left do show how much has been sold, and for which grades.
 - The **office** opens trips, lists their species, enters reports, sees every order, fixes the allocation and invites buyers. It doesn't order, and nobody orders in someone else's name.
 - An **admin** is one of the office who also gives out roles.
 
@@ -51,5 +50,6 @@ The brief is silent on these. Each says what the app does today.
 - If an order changes after the office has entered its cartons, one save is refused. The next is for the order as it's then shown, or leaves it out if it was cancelled.
 - The sale never pauses, so the cartons that are freed by cutting one order by itself go back on sale at once.
 - An order's "could get more" is for that order alone. Two orders that accept the same grades may be counting the same cartons.
+- Two buyers may have the same name. A buyer's email address is shown with it on every unloading list, in the choice of buyer, and wherever the office sees or cuts an order. It's the CSV's last column.
 - An unloading list has one line for each species and grade, however many of the buyer's orders draw on it. Until the allocation is fixed, it's marked as a draft. Fixing can't be undone.
 - A trip can be discarded until its first report.

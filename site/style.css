@@ -90,6 +90,7 @@ fieldset[name=code] { display: contents }
 .own-orders p { margin: 0; font-size: 0.875rem }
 .could-add { color: var(--foreground) }
 .two-lines { display: inline-grid; line-height: 1.3 }
+.email { overflow-wrap: anywhere }
 .cut-note { margin: 0.25rem 0 0; font-size: 0.85rem; overflow-wrap: anywhere }
 .shares { display: inline-flex; flex-wrap: wrap; gap: 0.3rem }
 .share { padding: 0.05rem 0.5rem; border: 1px solid transparent; border-radius: 1rem; background: var(--frost); font-size: 0.85rem; white-space: nowrap }
@@ -129,6 +130,7 @@ fieldset[name=code] { display: contents }
 .sheet > header { flex-wrap: nowrap; align-items: start; margin: 0 }
 .sheet > :not(header) { margin-block: 0 }
 .sheet td.wrap { min-width: 0 }
+.sheet .email { color: inherit; font-weight: 500 }
 .sheet-total { display: grid; flex: none; text-align: end }
 .sheet-total b { font-size: 1.15rem }
 .signature { display: none }

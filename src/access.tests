@@ -55,6 +55,28 @@ test "only staff can tell what a member's email address is" with scenarios {
   })
 }
 
+// The test hands an outsider every word of the scene, so he could sign in with her own password.
+test "nor can a buyer tell the name or the address of someone who has ordered" with scenarios {
+  set_time_limit(5m)
+  two_worlds.run(
+    play,
+    worlds => {
+      (sale, bo) = (stocked_sale(), joined("bo"))
+      _ = bo.send(ordering(sale, 30, [0]))
+      placed = worlds.secretly_either(
+        owner: sale.office,
+        outsiders: [bo, anonymous()],
+        () => invited("ann", known_as: "bo").0.post_call(ordering(sale, 60, [0])),
+        () => invited("amy", known_as: "Amy").0.post_call(ordering(sale, 60, [0])),
+      )
+
+      terms = Terms { cartons: 60, grades: [0] }
+      for outsider in [copy bo, anonymous()] { pry(outsider, id_in(placed), terms) }
+    },
+    except: ["POST /_calls/account/sign_in"],
+  )
+}
+
 test "a buyer can't tell who else has ordered, or under what reference" with scenarios {
   set_time_limit(5m)
   two_worlds.run(play, worlds => {

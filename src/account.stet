@@ -13,6 +13,10 @@ pub fn name_of(db: State, user_id: Str) -> Text { db.names.get(user_id) else "" 
 
 export query my_name(user: User, db: State) -> Text { name_of(db, user.id) }
 
+export query my_email(user: User) -> Text {
+  database.members().get(user.id)?.name else fail calls.not_found()
+}
+
 export query is_office(user: User) -> Bool { access.is_office(user) }
 export query is_admin(user: User) -> Bool { user.role >= Role.admin.rank() }
 

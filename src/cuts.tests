@@ -21,7 +21,8 @@ test "the office sees every order, with its grades and how many more it could ge
     _ = bo.send(ordering(sale, 45, [large]))
     _ = bo.send(ordering(sale, 10, [medium, small]))
     wait(15s)
-    expect tab.texts(css("tbody td:nth-child(1)")) == ["ann", "bo", "bo"]
+    expect tab.texts(css("tbody td:nth-child(1)"))
+      == ["ann ann@example.com", "bo bo@example.com", "bo bo@example.com"]
     expect tab.texts(css("tbody td:nth-child(3)")) == ["120", "45", "10"]
     expect tab.texts(css(".share"))
       == ["Large: 55", "Medium: 65", "Large: 45", "Medium: 10", "Small: 0"]
@@ -36,7 +37,7 @@ test "the office cuts orders to fit a recount, and their buyer is told why" with
     _ = ann.send(ordering(sale, 100, [large]))
     _ = ann.send(ordering(sale, 5, [small]))
     office = sale.office.open_tab("/trips/{sale.trip}/orders")
-    office.click("Cut ann's 100 Cod")
+    office.click("Cut 100 Cod for ann (ann@example.com)")
     office.type("Cartons to leave them, or 0 to cancel", "100")
     office.type("The reason, which they'll see", "A pallet thawed.")
     office.click("Cut the order")
@@ -44,7 +45,7 @@ test "the office cuts orders to fit a recount, and their buyer is told why" with
     office.type("Cartons to leave them, or 0 to cancel", "60")
     office.click("Cut the order")
 
-    office.click("Cut ann's 5 Cod")
+    office.click("Cut 5 Cod for ann (ann@example.com)")
     office.type("Cartons to leave them, or 0 to cancel", "0")
     office.type("The reason, which they'll see", "Miscounted.")
     office.click("Cut the order")

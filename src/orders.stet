@@ -23,6 +23,7 @@ pub data GradeShare { grade: Text, cartons: Int }
 
 pub data ShownOrder {
   id: OrderId,
+  buyer_id: Text,
   buyer: Text,
   species: Text,
   placed_at: Moment,
@@ -59,6 +60,7 @@ fn shown(db: State, lot: Lot, book: Book, visible: VisibleOrder) -> ShownOrder {
   VisibleOrder { id, position, buyer_id, order } = visible
   ShownOrder {
     id,
+    buyer_id,
     buyer: account.name_of(db, buyer_id),
     species: lot.species.name,
     placed_at: order.placed_at,

@@ -132,8 +132,16 @@ test "every short species is shown at once, and no cut is saved until they're al
       css(".shortage[aria-label=Cod]"),
       "only Large or Medium need 140, and there would be 120.",
     )
-    expect tab.texts(css(".shortage[aria-label=Cod] td:nth-child(-n + 4)"))
-      == ["ann", "PO 1", "Large", "60", "bo", "", "Large, Medium", "80"]
+    expect tab.texts(css(".shortage[aria-label=Cod] td:nth-child(-n + 4)")) == [
+      "ann ann@example.com",
+      "PO 1",
+      "Large",
+      "60",
+      "bo bo@example.com",
+      "",
+      "Large, Medium",
+      "80",
+    ]
 
     tab.type(left_field("Cod", 2), "60")
     tab.type(left_field("Haddock", 1), "35")

@@ -68,7 +68,7 @@ pub type OrderRow = (OrderKey, Private<Order>)
 pub fn OrderId.key(self) -> OrderKey { (@trip, @lot, @order) }
 
 pub type State {
-  // By user id. Show these to others, and not email addresses.
+  // By user id. Email addresses aren't in the State, so no query that reads it can give one away.
   pub names: store.Table<Text, UserName> = store.Table(),
   pub trips: store.Table<Text, Trip> = store.Table(),  // by id, so the oldest comes first
   pub lots: store.Table<(Text, Text), Lot> = store.Table(),  // by trip and id

@@ -1,15 +1,14 @@
 import calls { Edit, Seen }
 import test_tabs { BrowserTab, css, wait }
 import server/scenarios { TestClient }
-import ./account { joined, mailed_code, signed_in }
+import ./account { joined }
 import ./hold { Sale }
 import ./landing { fixing }
 import ./main { play }
 import ./orders { SeenOrder, Terms, large, medium, ordering, small, stocked_sale }
+import ./people { invited }
 import ./reports { report }
-import ./reset
 import ./trips { TripDetails, havbris }
-import ./people
 
 with scenarios
 
@@ -39,7 +38,7 @@ fn busy_sale() -> (Sale, TestClient) {
 }
 
 fn sheet(tab: BrowserTab, title: Str) -> List<Text> {
-  tab.texts(css(".sheet[aria-label={title}] tbody td"))
+  tab.texts(css(".sheet[aria-label^={title}] tbody td"))
 }
 
 const anns_sheet: List<Text> = [
@@ -55,12 +54,13 @@ test "the office fixes the allocation, and gets a list for each buyer and one of
     tab = sale.office.open_tab("/trips/{sale.trip}")
     tab.click("Unloading")
     expect tab.is_visible("185 cartons for 2 buyers, and 25 cartons unsold.")
-    expect tab.texts(css(".sheet hgroup p"))[0]
+    expect tab.texts(css(".sheet hgroup p:last-child"))[0]
       == "Havbris · Tromsø · Draft, which may still change"
     tab.click("Fix the allocation")
     tab.click("Fix it for good")
 
-    expect tab.texts(css(".sheet hgroup p"))[0] == "Havbris · Tromsø · Fixed on Mar 1, 2027"
+    expect tab.texts(css(".sheet hgroup p:last-child"))[0]
+      == "Havbris · Tromsø · Fixed on Mar 1, 2027"
     expect tab.texts(css(".sheet h2")) == ["ann", "Bo", "Unsold"]
     expect sheet(tab, "ann") == anns_sheet
     expect sheet(tab, "Bo") == ["Cod", "Large", "45", "1,125 kg"]
@@ -69,12 +69,12 @@ test "the office fixes the allocation, and gets a list for each buyer and one of
       == ["140 cartons", "3,500 kg", "45 cartons", "1,125 kg", "25 cartons", "625 kg"]
     expect not tab.is_visible("Fix the allocation") and not tab.is_visible("Enter a report")
 
-    tab.type("Buyer", "Bo")
+    tab.type("Buyer", "Bo (Bo@example.com)")
     expect tab.texts(css(".sheet h2")) == ["Bo"]
     tab.click("Download CSV")
     file = tab.downloads()[0]
     expect file.name == "Havbris 2027-03-12 unloading.csv"
-    expect file.text().replace("\"", "").lines()[1..] == ["Bo,Cod,Large,,45,1125.0"]
+    expect file.text().replace("\"", "").lines()[1..] == ["Bo,Cod,Large,,45,1125.0,Bo@example.com"]
   })
 }
 
@@ -84,7 +84,7 @@ test "if the chosen buyer cancels, the office isn't given everyone's lists in pl
     ((sale, _), cy) = (busy_sale(), joined("cy"))
     id = cy.send(ordering(sale, 6, [small]))
     tab = sale.office.open_tab("/trips/{sale.trip}/unloading")
-    tab.type("Buyer", "cy")
+    tab.type("Buyer", "cy (cy@example.com)")
     cy.send(Server.orders.cancel(Seen.of(SeenOrder {
       id,
       terms: Terms { cartons: 6, grades: [small] },
@@ -110,7 +110,7 @@ test "whoever the address picks, no sheet or file has anyone else's cartons" wit
       expect tab.is_visible("Download CSV") == has_list
       if has_list {
         tab.click("Download CSV")
-        rows = (tab.downloads().last()?.text() else "").lines()[1..]
+        rows = (tab.downloads().last()?.text() else "").replace("\"", "").lines()[1..]
         expect Set.of(rows.map(row => Text(row.cut(',').0))).into_list() == [copy name]
       }
 
@@ -213,11 +213,9 @@ test "a list fits on the paper with the longest of everything that people can ty
     lot = sale.office.send(Server.hold.add_species(sale.trip, letter.repeat(60), 1000.0, grades))
     report(Sale { ..sale, lot }, [999_999, 999_999])
 
-    since = scenarios.checkpoint()
-    sale.office.send(Server.people.invite(letter.repeat(100), "ann@example.com", :buyer))
-    scenarios.anonymous().send(Server.reset.set_password(mailed_code("ann", since), "a-password"))
+    (buyer, _) = invited("w".repeat(64), known_as: letter.repeat(100))
     terms = Terms { cartons: 1_500_000, grades: [0, 1], reference: letter.repeat(40) }
-    _ = signed_in("ann").send(Server.orders.place(sale.trip, lot, terms))
+    _ = buyer.send(Server.orders.place(sale.trip, lot, terms))
     expect fits_on_paper(sale)
   })
 }

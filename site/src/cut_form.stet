@@ -3,10 +3,11 @@ import calls
 import widgets/dialog
 import ../../src/cuts
 import ../../src/orders { SeenOrder, ShownOrder }
+import ./buyers { Buyer }
 import ./layout { Field }
 import ./wording { cartons_text }
 
-pub view CutDialog(order: ShownOrder, on.close) {
+pub view CutDialog(order: ShownOrder, buyer: Buyer, on.close) {
   live decision = calls.deciding_on(SeenOrder { id: order.id, terms: order.terms })
 
   <dialog.Dialog aria-label="Cut an order" on.close={on.close()}>
@@ -17,7 +18,7 @@ pub view CutDialog(order: ShownOrder, on.close) {
       }
     >
       <h2>"Cut an order"</h2>
-      <p>"{order.buyer} has ordered {cartons_text(order.terms.cartons)} of {order.species}."</p>
+      <p>"{buyer.label()} has ordered {cartons_text(order.terms.cartons)} of {order.species}."</p>
       <Field
         label="Cartons to leave them, or 0 to cancel"
         name="cartons"

@@ -5,7 +5,9 @@ import extra/data_table
 import ../../src/hold
 import ../../src/orders { ShownOrder }
 import ../../src/cuts
+import ../../src/people
 import ../../src/trips
+import ./buyers { Buyer, BuyerName, Directory }
 import ./cut_form { CutDialog }
 import ./layout { Shell }
 import ./order_parts { CutNotes, ShareChips }
@@ -24,10 +26,10 @@ data Row {
 
 Row is fields.Fields
 
-fn Row.new(order: ShownOrder) -> Row {
+fn Row.new(order: ShownOrder, directory: Directory) -> Row {
   Row {
     id: order.id.order,
-    buyer: order.buyer,
+    buyer: directory.buyer(order.buyer_id, order.buyer).label(),
     reference: order.terms.reference,
     species: order.species,
     cartons: if order.is_cancelled { 0 } else { order.terms.cartons },
@@ -56,28 +58,41 @@ fn columns(is_on_sale: Bool) -> List<data_table.Column> {
 view OrdersScreen(id: Text) at "/trips/{id}/orders" in Shell {
   live trip = await Server.trips.one(id)
   live all_orders = await Server.orders.for_office(id)
+  live everyone = await Server.people.list()
+  live directory = Directory(@everyone)
   live by_id = Map.of(@all_orders, order => (order.id.order, order))
   live is_on_sale = @trip.fixed_at is none
-  live table =
-    data_table.table(@all_orders.map(order => Row(order)), row => row.id, columns(@is_on_sale))
+  live table = data_table.table(
+    @all_orders.map(order => Row(order, @directory)),
+    row => row.id,
+    columns(@is_on_sale),
+  )
   var cutting_id = ""
 
   <TripHeader trip={@trip} section={:orders} is_office/>
   <data_table.DataTable table={@table} label="Orders" empty="Nobody has ordered yet.">
     view cell(row, field) {
       order = @by_id.get(row.id) else return
-      <Cell order={order} field={field} is_on_sale={@is_on_sale} on.cut={@cutting_id = row.id}/>
+      buyer = @directory.buyer(order.buyer_id, order.buyer)
+      <Cell
+        order={order}
+        buyer={buyer}
+        field={field}
+        is_on_sale={@is_on_sale}
+        on.cut={@cutting_id = row.id}
+      />
     }
   </data_table.DataTable>
   if @by_id.get(@cutting_id) is some(order) {
-    <CutDialog order={order} on.close={@cutting_id = ""}/>
+    buyer = @directory.buyer(order.buyer_id, order.buyer)
+    <CutDialog order={order} buyer={buyer} on.close={@cutting_id = ""}/>
   }
 }
 
-view Cell(order: ShownOrder, field: Str, is_on_sale: Bool, on.cut) {
+view Cell(order: ShownOrder, buyer: Buyer, field: Str, is_on_sale: Bool, on.cut) {
   match field {
     "buyer" => <span class="two-lines">
-      {order.buyer}<small class="muted">{order.terms.reference}</small>
+      <BuyerName buyer={buyer}/><small class="muted">{order.terms.reference}</small>
     </span>
     "species" => "{order.species}"
     "cartons" if order.is_cancelled => <del class="muted">{locale.number(order.terms.cartons)}</del>
@@ -94,7 +109,7 @@ view Cell(order: ShownOrder, field: Str, is_on_sale: Bool, on.cut) {
     "placed_at" => "{locale.moment_date(order.placed_at, :month_and_day)}, {locale.moment_time(order.placed_at)}"
     "actions" if is_on_sale and not order.is_cancelled => <button
       class="ghost small"
-      aria-label="Cut {order.buyer}'s {order.terms.cartons} {order.species}"
+      aria-label="Cut {order.terms.cartons} {order.species} for {buyer.label()}"
       on.click={on.cut()}
     >
       "Cut"

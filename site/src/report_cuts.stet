@@ -6,8 +6,10 @@ import extra/data_table
 import ../../src/cuts { ChosenCut, Left }
 import ../../src/hold { ShownLot }
 import ../../src/orders { SeenOrder, ShownOrder }
+import ../../src/people
 import ../../src/reports { Tally }
 import ../../src/shortages { Shortage }
+import ./buyers { Buyer, BuyerName, Directory }
 import ./layout { Field }
 import ./wording { cartons_text }
 
@@ -30,6 +32,8 @@ pub view ReportCuts(
   live latest = Server.reports.shortages(trip_id, @counts)
   live short = calls.keep_previous(@latest)
   live all_orders = Server.orders.for_office(trip_id)
+  live everyone = Server.people.list()
+  live directory = Directory(@everyone else [])
   live standing = (@all_orders else []).filter(order => not order.is_cancelled)
 
   task follow_counts {
@@ -53,10 +57,10 @@ pub view ReportCuts(
     @cuts = kept
   }
 
-  if (@latest.failure else @all_orders.failure) is some(failure) {
+  if (@latest.failure else @all_orders.failure else @everyone.failure) is some(failure) {
     <p class="alert danger">{failure.message}</p>
   }
-  if @all_orders is none { return }
+  if @all_orders is none or @everyone is none { return }
 
   shortages = @short.value else return
 
@@ -81,6 +85,7 @@ pub view ReportCuts(
       <OrdersToCut
         species={lot.name}
         standing={@standing.filter(order => order.id.lot == lot.id)}
+        directory={@directory}
         changed={@changed}
         cuts={edit @cuts}
       />
@@ -127,7 +132,13 @@ fn Row.new(order: ShownOrder) -> Row {
 }
 
 // The oldest comes first.
-view OrdersToCut(species: Text, standing: List<ShownOrder>, changed: Set<Text>, edit cuts: Cuts) {
+view OrdersToCut(
+  species: Text,
+  standing: List<ShownOrder>,
+  directory: Directory,
+  changed: Set<Text>,
+  edit cuts: Cuts,
+) {
   live by_id = Map.of(standing, order => (order.id.order, order))
   live columns = [
     data_table.column("buyer", "Buyer", sortable: false, cell_class: "wrap"),
@@ -141,11 +152,14 @@ view OrdersToCut(species: Text, standing: List<ShownOrder>, changed: Set<Text>, 
   <data_table.Table table={@table} label="Orders for {species}" empty="No order stands.">
     view cell(row, field) {
       order = @by_id.get(row.id) else return
+      buyer = directory.buyer(order.buyer_id, order.buyer)
       match field {
+        "buyer" => <BuyerName buyer={buyer}/>
         "cartons" => "{locale.number(row.cartons)}"
         "left" => <LeftField
           key={row.id}
           order={order}
+          buyer={buyer}
           has_changed={changed.has(row.id)}
           cuts={edit @cuts}
         />
@@ -156,7 +170,7 @@ view OrdersToCut(species: Text, standing: List<ShownOrder>, changed: Set<Text>, 
   if @table.page_count > 1 { <data_table.Footer table={@table}/> }
 }
 
-view LeftField(order: ShownOrder, has_changed: Bool, edit cuts: Cuts) {
+view LeftField(order: ShownOrder, buyer: Buyer, has_changed: Bool, edit cuts: Cuts) {
   var left: Left? = @cuts.get(order.id.order)?.cartons
 
   fn store() {
@@ -169,7 +183,7 @@ view LeftField(order: ShownOrder, has_changed: Bool, edit cuts: Cuts) {
 
   <div class="left-field">
     <input
-      aria-label="Cartons to leave of the {order.terms.cartons} {order.species} for {order.buyer}"
+      aria-label="Cartons to leave of the {order.terms.cartons} {order.species} for {buyer.label()}"
       inputmode="numeric"
       autocomplete="off"
       value={edit @left}

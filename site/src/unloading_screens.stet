@@ -3,19 +3,30 @@
 import calls
 import icons { Icon }
 import widgets/dialog
+import ../../src/account
 import ../../src/landing
+import ../../src/people
 import ../../src/trips { ShownTrip }
 import ../../src/unloading { Plan }
+import ./buyers { Buyer, Directory }
 import ./layout { Shell }
 import ./trip_header { TripHeader }
-import ./unloading_sheet { SheetButtons, UnloadingSheet }
+import ./unloading_sheet { BuyersList, SheetButtons, UnloadingSheet }
 import ./wording { cartons_text }
 
 // `buyer` is the id of the only buyer to show, or else is empty.
 view UnloadingScreen(id: Text, edit buyer: Text = "") at "/trips/{id}/unloading" in Shell {
   live trip = await Server.trips.one(id)
   live plan = await Server.unloading.plan(id)
-  live shown = @plan.lists.filter(list => @buyer.is_empty() or list.buyer_id == @buyer)
+  live everyone = await Server.people.list()
+  live directory = Directory(@everyone)
+  live lists = @plan.lists.map(it => BuyersList {
+    id: it.buyer_id,
+    buyer: @directory.buyer(it.buyer_id, it.buyer),
+    lines: it.lines,
+  })
+
+  live shown = @lists.filter(list => @buyer.is_empty() or list.id == @buyer)
 
   <TripHeader trip={@trip} section={:unloading} is_office/>
   if @trip.fixed_at is none { <FixPanel plan={@plan}/> }
@@ -25,7 +36,7 @@ view UnloadingScreen(id: Text, edit buyer: Text = "") at "/trips/{id}/unloading"
     <div class="row sheet-tools">
       <select aria-label="Buyer" value={edit @buyer}>
         <option value="">"Every buyer"</option>
-        for list in @plan.lists { <option value={list.buyer_id}>{list.buyer}</option> }
+        for list in @lists { <option value={list.id}>{list.buyer.label()}</option> }
         if @shown.is_empty() { <option value={@buyer}>"A buyer with no list"</option> }
       </select>
       if not @shown.is_empty() { <SheetButtons trip={@trip} lists={@shown}/> }
@@ -35,10 +46,10 @@ view UnloadingScreen(id: Text, edit buyer: Text = "") at "/trips/{id}/unloading"
     }
   }
   for list in @shown {
-    <UnloadingSheet trip={@trip} title={list.buyer} lines={list.lines}/>
+    <UnloadingSheet trip={@trip} buyer={list.buyer} lines={list.lines}/>
   }
   if @buyer.is_empty() and not @plan.unsold.is_empty() {
-    <UnloadingSheet trip={@trip} title="Unsold" lines={@plan.unsold}/>
+    <UnloadingSheet trip={@trip} buyer={none} lines={@plan.unsold}/>
   }
 }
 
@@ -77,11 +88,17 @@ view FixPanel(plan: Plan) {
 view OwnListScreen(id: Text) at "/trips/{id}/list" in Shell {
   live trip = await Server.trips.one(id)
   live own = await Server.unloading.mine(id)
+  live email = await Server.account.my_email()
 
   <TripHeader trip={@trip} section={:list} is_office={false}/>
-  if @own is some(list) {
+  if @own is some(it) {
+    list = BuyersList {
+      id: it.buyer_id,
+      buyer: Buyer { name: it.buyer, email: @email },
+      lines: it.lines,
+    }
     <div class="row sheet-tools"><SheetButtons trip={@trip} lists={[list]}/></div>
-    <UnloadingSheet trip={@trip} title={list.buyer} lines={list.lines}/>
+    <UnloadingSheet trip={@trip} buyer={list.buyer} lines={list.lines}/>
   } else {
     <p class="empty">"You have nothing to collect from this trip."</p>
   }

@@ -6,8 +6,11 @@ import icons
 import locale
 import extra/data_table { Query }
 import ../../src/trips { ShownTrip }
-import ../../src/unloading { Line, UnloadingList }
+import ../../src/unloading { Line }
+import ./buyers { Buyer }
 import ./wording { cartons_text, weight_text }
+
+pub data BuyersList { key id: Text, buyer: Buyer, lines: List<Line> }
 
 data Row { species: Text, grade: Text, references: Text, cartons: Int, weight: Text }
 
@@ -23,7 +26,9 @@ fn Row.new(line: Line) -> Row {
   }
 }
 
-pub view UnloadingSheet(trip: ShownTrip, title: Text, lines: List<Line>) {
+// The sheet of what's unsold has no buyer.
+pub view UnloadingSheet(trip: ShownTrip, buyer: Buyer?, lines: List<Line>) {
+  live label = buyer?.label() else "Unsold"
   live columns = [
     data_table.column("species", "Species", sortable: false, cell_class: "wrap"),
     data_table.column("grade", "Grade", sortable: false, cell_class: "wrap"),
@@ -47,10 +52,11 @@ pub view UnloadingSheet(trip: ShownTrip, title: Text, lines: List<Line>) {
     @all_rows,
   )
 
-  <article class="card sheet" aria-label={title}>
+  <article class="card sheet" aria-label={@label}>
     <header class="row">
       <hgroup>
-        <h2>{title}</h2>
+        <h2>{buyer?.name else "Unsold"}</h2>
+        if buyer is some(it) { <p class="email">{it.email}</p> }
         <p>"{trip.details.vessel} · {trip.details.port} · {status_text(trip)}"</p>
       </hgroup>
       <p class="end sheet-total">
@@ -58,7 +64,7 @@ pub view UnloadingSheet(trip: ShownTrip, title: Text, lines: List<Line>) {
         <span class="muted">{weight_text(lines.sum(line => line.weight))}</span>
       </p>
     </header>
-    <data_table.Table table={@table} label={title} cards={false}>
+    <data_table.Table table={@table} label={@label} cards={false}>
       view cell(row, field) {
         if field == "cartons" {
           <b>{locale.number(row.cartons)}</b>
@@ -76,25 +82,27 @@ fn status_text(trip: ShownTrip) -> Text {
   "Fixed on {locale.moment_date(fixed_at)}"
 }
 
-pub view SheetButtons(trip: ShownTrip, lists: List<UnloadingList>) {
+pub view SheetButtons(trip: ShownTrip, lists: List<BuyersList>) {
   <button on.click={Window.print()}><icons.Icon name={icons.printer}/>"Print"</button>
   <button on.click={Files.download(spreadsheet(trip, lists))}>
     <icons.Icon name={icons.download}/>"Download CSV"
   </button>
 }
 
-fn spreadsheet(trip: ShownTrip, lists: [UnloadingList]) -> File {
-  var sheet = csv.Writer.for_people(',', [:words, :words, :words, :words])
-  sheet.write_row(["Buyer", "Species", "Grade", "Reference", "Cartons", "Kilos"])
+fn spreadsheet(trip: ShownTrip, lists: [BuyersList]) -> File {
+  var sheet =
+    csv.Writer.for_people(',', [:words, :words, :words, :words, :general, :general, :words])
+  sheet.write_row(["Buyer", "Species", "Grade", "Reference", "Cartons", "Kilos", "Email"])
   for list in lists {
     for line in list.lines {
       sheet.write_row([
-        list.buyer,
+        list.buyer.name,
         line.species,
         line.grade,
         line.references.join(", "),
         "{line.cartons}",
         "{line.weight}",
+        list.buyer.email,
       ])
     }
   }
