@@ -179,6 +179,38 @@ test "each species is sold by itself, and they share a buyer's list" with test_t
   })
 }
 
+// ## The CSV's name
+
+fn download_name(tab: BrowserTab) -> Text {
+  wait(1s)
+  tab.click("Download CSV")
+  tab.downloads().last()?.name else panic("nothing was downloaded")
+}
+
+// Havbris is expected on 1 March, and only Ann has ordered.
+fn anns_sale() -> (Sale, TestClient) {
+  (sale, (ann, _)) = (stocked_sale(), invited("ann", known_as: "Ann"))
+  _ = sale.office.send(Server.trips.update(sale.trip, Edit.of(havbris(), havbris(day: 1))))
+  _ = ann.send(ordering(sale, 60, [large]))
+  (sale, ann)
+}
+
+test "one buyer's file has their name, and the file for every buyer doesn't" with test_tabs {
+  play(() => {
+    (sale, ann) = anns_sale()
+    office = sale.office.open_tab("/trips/{sale.trip}/unloading")
+    expect download_name(office) == "Havbris 2027-03-01 draft.csv"
+    office.type("Buyer", "Ann (ann@example.com)")
+    expect download_name(office) == "Havbris 2027-03-01 draft Ann.csv"
+
+    own = ann.open_tab("/trips/{sale.trip}/list")
+    expect download_name(own) == "Havbris 2027-03-01 draft Ann.csv"
+    sale.office.send(fixing(sale))
+    wait(15s)
+    expect download_name(own) == "Havbris 2027-03-01 unloading Ann.csv"
+  })
+}
+
 // ## On paper
 
 const paper_width = 700  // A4 less its margins, in pixels.
