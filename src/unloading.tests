@@ -211,6 +211,26 @@ test "one buyer's file has their name, and the file for every buyer doesn't" wit
   })
 }
 
+test "however a file is got, it's named for a buyer exactly when it's meant for just that buyer"
+    with test_tabs {
+  set_time_limit(2m)
+  (names, has_landed) = (["ann", "Bo", "cy"][..each(1..=3)], each(false, true))
+  play(() => {
+    (sale, buyers) = (stocked_sale(), names.map(name => joined(name)))
+    for buyer in buyers { _ = buyer.send(ordering(sale, 5, [large])) }
+    if has_landed { sale.office.send(fixing(sale)) }
+    stem: Text = "Havbris 2027-03-12 {if has_landed { "unloading" } else { "draft" }}"
+    office = sale.office.open_tab("/trips/{sale.trip}/unloading")
+    for i, name in names {
+      office.type("Buyer", "{name} ({name}@example.com)")
+      expect download_name(office) == "{stem} {name}.csv"
+      expect download_name(buyers[i].open_tab("/trips/{sale.trip}/list")) == "{stem} {name}.csv"
+      office.type("Buyer", "Every buyer")
+      expect download_name(office) == "{stem}.csv"
+    }
+  })
+}
+
 // ## On paper
 
 const paper_width = 700  // A4 less its margins, in pixels.
