@@ -73,7 +73,7 @@ test "the office fixes the allocation, and gets a list for each buyer and one of
     expect tab.texts(css(".sheet h2")) == ["Bo"]
     tab.click("Download CSV")
     file = tab.downloads()[0]
-    expect file.name == "Havbris 2027-03-12 unloading.csv"
+    expect file.name == "Havbris 2027-03-12 unloading Bo.csv"
     expect file.text().replace("\"", "").lines()[1..] == ["Bo,Cod,Large,,45,1125.0,Bo@example.com"]
   })
 }

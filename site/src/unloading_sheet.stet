@@ -82,14 +82,15 @@ fn status_text(trip: ShownTrip) -> Text {
   "Fixed on {locale.moment_date(fixed_at)}"
 }
 
-pub view SheetButtons(trip: ShownTrip, lists: List<BuyersList>) {
+// `only_for` is none if the lists are every buyer's, even if there's just one.
+pub view SheetButtons(trip: ShownTrip, lists: List<BuyersList>, only_for: Buyer?) {
   <button on.click={Window.print()}><icons.Icon name={icons.printer}/>"Print"</button>
-  <button on.click={Files.download(spreadsheet(trip, lists))}>
+  <button on.click={Files.download(spreadsheet(trip, lists, only_for))}>
     <icons.Icon name={icons.download}/>"Download CSV"
   </button>
 }
 
-fn spreadsheet(trip: ShownTrip, lists: [BuyersList]) -> File {
+fn spreadsheet(trip: ShownTrip, lists: [BuyersList], only_for: Buyer?) -> File {
   var sheet =
     csv.Writer.for_people(',', [:words, :words, :words, :words, :general, :general, :words])
   sheet.write_row(["Buyer", "Species", "Grade", "Reference", "Cartons", "Kilos", "Email"])
@@ -108,7 +109,8 @@ fn spreadsheet(trip: ShownTrip, lists: [BuyersList]) -> File {
   }
 
   kind = if trip.fixed_at is none { "draft" } else { "unloading" }
-  name: Text = "{trip.details.vessel} {trip.details.expected_on} {kind}.csv"
+  whose: Text = if only_for is some(buyer) { " {buyer.name}" } else { "" }
+  name: Text = "{trip.details.vessel} {trip.details.expected_on} {kind}{whose}.csv"
 
   // Without the mark at the start, Excel would garble a name such as Tromsø.
   File(["\u{feff}{sheet.take_text()}"], name)
