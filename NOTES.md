@@ -51,6 +51,6 @@ The brief is silent on these. Each says what the app does today.
 - The sale never pauses, so the cartons that are freed by cutting one order by itself go back on sale at once.
 - An order's "could get more" is for that order alone. Two orders that accept the same grades may be counting the same cartons.
 - Two buyers may have the same name. A buyer's email address is shown with it on every unloading list, in the choice of buyer, and wherever the office sees or cuts an order. It's the CSV's last column.
-- An unloading list has one line for each species and grade, however many of the buyer's orders draw on it. Until the allocation is fixed, it's marked as a draft. Fixing can't be undone.
+- An unloading list has one line for each species and grade, however many of the buyer's orders draw on it. Until the allocation is fixed, it's marked as a draft, and shows the expected landing date. Fixing can't be undone.
 - The CSV of every buyer's lists has a name such as "Havbris 2027-03-01 draft.csv", with "unloading" for "draft" once it's fixed. When one buyer is chosen, or downloads their own, a space and their name come before ".csv".
 - A trip can be discarded until its first report.

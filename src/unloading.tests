@@ -55,7 +55,7 @@ test "the office fixes the allocation, and gets a list for each buyer and one of
     tab.click("Unloading")
     expect tab.is_visible("185 cartons for 2 buyers, and 25 cartons unsold.")
     expect tab.texts(css(".sheet hgroup p:last-child"))[0]
-      == "Havbris · Tromsø · Draft, which may still change"
+      == "Havbris · Tromsø · Expected on Mar 12, 2027 · Draft, which may still change"
     tab.click("Fix the allocation")
     tab.click("Fix it for good")
 
@@ -232,6 +232,14 @@ test "however a file is got, it's named for a buyer exactly when it's meant for 
 }
 
 // ## On paper
+
+test "a buyer's draft shows the expected landing" with test_tabs {
+  play(() => {
+    (sale, ann) = anns_sale()
+    expect ann.open_tab("/trips/{sale.trip}/list").texts(css(".sheet hgroup p:last-child"))
+      == ["Havbris · Tromsø · Expected on Mar 1, 2027 · Draft, which may still change"]
+  })
+}
 
 const paper_width = 700  // A4 less its margins, in pixels.
 

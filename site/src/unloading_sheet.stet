@@ -78,7 +78,8 @@ pub view UnloadingSheet(trip: ShownTrip, buyer: Buyer?, lines: List<Line>) {
 }
 
 fn status_text(trip: ShownTrip) -> Text {
-  fixed_at = trip.fixed_at else return "Draft, which may still change"
+  fixed_at = trip.fixed_at
+    else return "Expected on {locale.date(trip.details.expected_on)} · Draft, which may still change"
   "Fixed on {locale.moment_date(fixed_at)}"
 }
 
