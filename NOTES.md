@@ -52,5 +52,6 @@ The brief is silent on these. Each says what the app does today.
 - An order's "could get more" is for that order alone. Two orders that accept the same grades may be counting the same cartons.
 - Two buyers may have the same name. A buyer's email address is shown with it on every unloading list, in the choice of buyer, and wherever the office sees or cuts an order. It's the CSV's last column.
 - An unloading list has one line for each species and grade, however many of the buyer's orders draw on it. Until the allocation is fixed, it's marked as a draft, and shows the expected landing date. Fixing can't be undone.
+- A trip's lists have the same columns, which line up. They all have one for references if any buyer's list needs it. A buyer's own copy goes by their own references.
 - The CSV of every buyer's lists has a name such as "Havbris 2027-03-01 draft.csv", with "unloading" for "draft" once it's fixed. When one buyer is chosen, or downloads their own, a space and their name come before ".csv".
 - A trip can be discarded until its first report.

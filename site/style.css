@@ -129,11 +129,16 @@ fieldset[name=code] { display: contents }
 .sheet { display: grid; grid-template-columns: minmax(0, 1fr); gap: 0.75rem }
 .sheet > header { flex-wrap: nowrap; align-items: start; margin: 0 }
 .sheet > :not(header) { margin-block: 0 }
-.sheet td.wrap { min-width: 0 }
 .sheet .email { color: inherit; font-weight: 500 }
 .sheet-total { display: grid; flex: none; text-align: end }
 .sheet-total b { font-size: 1.15rem }
 .signature { display: none }
+
+/* No column's width depends on what's in it, so they line up from one sheet to the next. */
+.sheet table { table-layout: fixed; width: 100%; min-width: 0 }
+.sheet th:nth-last-child(2) { width: 5.5rem }
+.sheet th:last-child { width: 8.5rem }
+.sheet td.wrap { min-width: 0; overflow-wrap: anywhere }
 
 /* On a phone, the weight of each line gives way to its cartons. */
 @media screen and (width < 40rem) { .sheet :is(th, td):last-child { display: none } }
@@ -146,5 +151,4 @@ fieldset[name=code] { display: contents }
 
   /* Paper can't scroll, so one long word would push the cartons off it. */
   .sheet hgroup { overflow-wrap: anywhere }
-  .sheet td.wrap { min-width: 8rem; overflow-wrap: anywhere }
 }

@@ -63,8 +63,8 @@ test "the office fixes the allocation, and gets a list for each buyer and one of
       == "Havbris · Tromsø · Fixed on Mar 1, 2027"
     expect tab.texts(css(".sheet h2")) == ["ann", "Bo", "Unsold"]
     expect sheet(tab, "ann") == anns_sheet
-    expect sheet(tab, "Bo") == ["Cod", "Large", "45", "1,125 kg"]
-    expect sheet(tab, "Unsold") == ["Cod", "Small", "25", "625 kg"]
+    expect sheet(tab, "Bo") == ["Cod", "Large", "", "45", "1,125 kg"]
+    expect sheet(tab, "Unsold") == ["Cod", "Small", "", "25", "625 kg"]
     expect tab.texts(css(".sheet-total > *"))
       == ["140 cartons", "3,500 kg", "45 cartons", "1,125 kg", "25 cartons", "625 kg"]
     expect not tab.is_visible("Fix the allocation") and not tab.is_visible("Enter a report")
@@ -243,11 +243,41 @@ test "a buyer's draft shows the expected landing" with test_tabs {
 
 const paper_width = 700  // A4 less its margins, in pixels.
 
-// Opens the office's lists as they're printed, and says whether all of their text is on the paper.
-fn fits_on_paper(sale: Sale) -> Bool {
+// Opens the office's lists as they're printed.
+fn printed(sale: Sale) -> BrowserTab {
   tab = sale.office.open_tab("/trips/{sale.trip}/unloading")
   tab.resize(paper_width, 1000)
   tab.set_printing(true)
+  tab
+}
+
+test "the columns line up from one list to the next, whatever is in them" with test_tabs {
+  set_time_limit(2m)
+  reference = each("", "PO 1", "W".repeat(40))
+  play(() => {
+    sale = stocked_sale()
+    lot = sale.office.send(
+      Server.hold.add_species(sale.trip, "Greenland halibut", 1000.0, "Over 3 kg, headed")
+    )
+    report(Sale { ..sale, lot }, [999_999])
+    _ = joined("ann").send(ordering(Sale { ..sale, lot }, 999_999, [0]))
+    terms = Terms { cartons: 5, grades: [medium], reference }
+    _ = joined("bo").send(Server.orders.place(sale.trip, sale.lot, terms))
+
+    tab = printed(sale)
+    columns = ["ann", "bo", "Unsold"].map(title => {
+      tab.bounding_boxes(css(".sheet[aria-label^={title}] th")).map(box => (box.x, box.width))
+    })
+
+    expect columns[0].size == if reference.is_empty() { 4 } else { 5 }
+    expect columns[1] == columns[0] and columns[2] == columns[0]
+    expect not tab.overflows_horizontally(css(".sheet[aria-label^=ann] td:last-child"))
+  })
+}
+
+// Whether all of the lists' text is on the paper.
+fn fits_on_paper(sale: Sale) -> Bool {
+  tab = printed(sale)
   boxes = tab.bounding_boxes(css(".sheet :is(td, h2, p, b)"))
   not boxes.is_empty() and boxes.all(box => box.x + box.width <= F64(paper_width))
 }

@@ -26,6 +26,7 @@ view UnloadingScreen(id: Text, edit buyer: Text = "") at "/trips/{id}/unloading"
     lines: it.lines,
   })
 
+  live has_references = @lists.any(list => list.has_references())
   live chosen = @lists.first_where(list => list.id == @buyer)
   live shown = @lists.filter(list => @buyer.is_empty() or list.id == @buyer)
 
@@ -40,17 +41,29 @@ view UnloadingScreen(id: Text, edit buyer: Text = "") at "/trips/{id}/unloading"
         for list in @lists { <option value={list.id}>{list.buyer.label()}</option> }
         if @shown.is_empty() { <option value={@buyer}>"A buyer with no list"</option> }
       </select>
-      if not @shown.is_empty() { <SheetButtons trip={@trip} lists={@shown} only_for={@chosen?.buyer}/> }
+      if not @shown.is_empty() {
+        <SheetButtons trip={@trip} lists={@shown} only_for={@chosen?.buyer}/>
+      }
     </div>
     if @shown.is_empty() {
       <p class="empty">"That buyer has nothing to collect from this trip."</p>
     }
   }
   for list in @shown {
-    <UnloadingSheet trip={@trip} buyer={list.buyer} lines={list.lines}/>
+    <UnloadingSheet
+      trip={@trip}
+      buyer={list.buyer}
+      lines={list.lines}
+      shows_references={@has_references}
+    />
   }
   if @buyer.is_empty() and not @plan.unsold.is_empty() {
-    <UnloadingSheet trip={@trip} buyer={none} lines={@plan.unsold}/>
+    <UnloadingSheet
+      trip={@trip}
+      buyer={none}
+      lines={@plan.unsold}
+      shows_references={@has_references}
+    />
   }
 }
 
@@ -98,8 +111,15 @@ view OwnListScreen(id: Text) at "/trips/{id}/list" in Shell {
       buyer: Buyer { name: it.buyer, email: @email },
       lines: it.lines,
     }
-    <div class="row sheet-tools"><SheetButtons trip={@trip} lists={[list]} only_for={list.buyer}/></div>
-    <UnloadingSheet trip={@trip} buyer={list.buyer} lines={list.lines}/>
+    <div class="row sheet-tools">
+      <SheetButtons trip={@trip} lists={[list]} only_for={list.buyer}/>
+    </div>
+    <UnloadingSheet
+      trip={@trip}
+      buyer={list.buyer}
+      lines={list.lines}
+      shows_references={list.has_references()}
+    />
   } else {
     <p class="empty">"You have nothing to collect from this trip."</p>
   }

@@ -26,8 +26,13 @@ fn Row.new(line: Line) -> Row {
   }
 }
 
-// The sheet of what's unsold has no buyer.
-pub view UnloadingSheet(trip: ShownTrip, buyer: Buyer?, lines: List<Line>) {
+pub fn BuyersList.has_references(self) -> Bool {
+  @lines.any(line => not line.references.is_empty())
+}
+
+// The sheet of what's unsold has no buyer. Give a trip's sheets the same `shows_references`, so
+// that their columns line up.
+pub view UnloadingSheet(trip: ShownTrip, buyer: Buyer?, lines: List<Line>, shows_references: Bool) {
   live label = buyer?.label() else "Unsold"
   live columns = [
     data_table.column("species", "Species", sortable: false, cell_class: "wrap"),
@@ -36,7 +41,7 @@ pub view UnloadingSheet(trip: ShownTrip, buyer: Buyer?, lines: List<Line>) {
       "references",
       "Reference",
       sortable: false,
-      hidden: lines.all(line => line.references.is_empty()),
+      hidden: not shows_references,
       cell_class: "wrap",
     ),
     data_table.column("cartons", "Cartons", sortable: false),
