@@ -34,6 +34,10 @@ pub fn lots(db: State, trip_id: Str) -> List<(Text, Lot)> {
     }
   }
 
+  claim if succeeds {
+    every (lot_id, lot) in result { db.lots.row((trip_id, lot_id)) == some(lot) }
+  }
+
   _ = trip(db, trip_id)
   db.lots.all().under(trip_id).to_list().map(((key, lot)) => (key.1, lot))
 }

@@ -4,9 +4,10 @@ import server/backend { Staff, Tx }
 import server/private_rows { Private }
 import ../share/refusals { Refusal }
 import ./access
-import ./order { Cartons, Cut, Order, Reason }
+import ./order { Booking, Cartons, Cut, Order, Reason }
 import ./orders { SeenOrder, terms_of }
-import ./state { OrderKey, State }
+import ./shortages { saved_shortages }
+import ./state { OrderKey, State, order_in }
 
 // What an order is left with, so 0 cancels it.
 pub type Left = Int where 0 <= it <= 9_999_999, "Enter a whole number from 0 to 9,999,999."
@@ -59,19 +60,78 @@ fn lowered(take order: Order, cartons: Left, reason: Reason, at: Moment) -> Orde
 // An order as the office saw it, and the cartons that it entered to leave.
 pub data ChosenCut { order: SeenOrder, cartons: Left }
 
-// `short_lots` are the ids of those that the report leaves short before any cut. A refusal may come
-// after some of the cuts, so the caller has to pass it on, which undoes them.
+// No other order has changed, and each of these was as the office saw it, and is as it chose.
+pub spec fn are_cut_as_chosen(
+  before: State,
+  after: State,
+  chosen: [ChosenCut],
+  reason: Reason?,
+  at: Moment,
+) -> Bool {
+  (every key: OrderKey {
+    identical(after.orders.row(key), before.orders.row(key))
+      or chosen.any(it => it.order.id.key() == key)
+  })
+    and every it in chosen {
+      is_as_chosen(
+        before.orders.row(it.order.id.key()),
+        after.orders.row(it.order.id.key()),
+        it,
+        reason,
+        at,
+      )
+    }
+}
+
+spec fn is_as_chosen(
+  old_row: Private<Order>?,
+  new_row: Private<Order>?,
+  chosen: ChosenCut,
+  reason: Reason?,
+  at: Moment,
+) -> Bool {
+  (some(old_private), some(new_private)) = (old_row, new_row) else return false
+  (was, now) = (order_in(old_private), order_in(new_private))
+  if was.booking.status is not :open or terms_of(was) != chosen.order.terms { return false }
+  if chosen.cartons == was.booking.cartons { return identical(old_row, new_row) }
+  why = reason else return false
+  booking = if Cartons.of(chosen.cartons) is some(cartons) {
+    Booking { ..was.booking, cartons }
+  } else {
+    Booking { ..was.booking, status: :cancelled }
+  }
+
+  new_cut = Cut { was: was.booking.cartons, now: chosen.cartons, reason: why, at }
+  chosen.cartons < was.booking.cartons
+    and new_private.owner == old_private.owner
+    and now == Order { ..was, booking, cuts: was.cuts + [new_cut] }
+}
+
+// Call this once the report's counts have been saved. A refusal undoes the whole change.
 pub fn cut_for_report(
   staff: Staff,
   edit db: State,
   trip_id: Str,
-  short_lots: [Text],
   chosen: [ChosenCut],
   reason: Reason?,
   at: Moment,
 ) {
+  spec before = old db
+  claim if succeeds {
+    identical(db, State { ..before, orders: db.orders })
+      and are_cut_as_chosen(before, db, chosen, reason, at)
+  }
+
+  claim if succeeds { are_all_short(before, trip_id, chosen) }
+
+  short = saved_shortages(db, trip_id)
   var done = Set<OrderKey>()
-  for ChosenCut { order: seen, cartons } in chosen {
+  for position, ChosenCut { order: seen, cartons } in chosen {
+    invariant identical(db, State { ..before, orders: db.orders })
+    invariant every it in chosen[..position] { done.has(it.order.id.key()) }
+    invariant are_cut_as_chosen(before, db, chosen[..position], reason, at)
+    invariant are_all_short(before, trip_id, chosen[..position])
+
     id = seen.id
     if id.trip != trip_id or done.has(id.key()) {
       fail calls.invalid("A report can only cut its own trip's orders, and each of those once.")
@@ -87,13 +147,20 @@ pub fn cut_for_report(
       )
     }
 
-    if not short_lots.has(id.lot) {
+    if not short.any(it => it.lot_id == id.lot) {
       species = access.lot_on_sale(db, trip_id, id.lot).species.name
       fail calls.invalid("{species} is no longer short, so this report can't cut its orders.")
     }
 
     why = reason else fail calls.invalid("Give a reason for the cuts.", field: "reason")
     db.orders.put(id.key(), Private(buyer_id, lowered(saved, cartons, why, at)))
+  }
+}
+
+spec fn are_all_short(db: State, trip_id: Str, chosen: [ChosenCut]) -> Bool {
+  every it in chosen {
+    it.order.id.trip == trip_id
+      and (it.cartons == it.order.terms.cartons or not db.is_fillable(trip_id, it.order.id.lot))
   }
 }
 

@@ -5,9 +5,10 @@ import server/backend { Now, Staff, Tx, User }
 import ./access
 import ./account
 import ./calendar
-import ./cuts { ChosenCut, cut_for_report }
+import ./cuts { ChosenCut, are_cut_as_chosen, cut_for_report }
 import ./order { Reason }
 import ./shortages { Shortage, check_none_short, shortage_in }
+import ./spares { can_fill }
 import ./state { Lot, Remark, Report, ReportLine, State }
 
 pub type Count = Int where 0 <= it <= 999_999, "Enter a whole number from 0 to 999,999."
@@ -86,6 +87,20 @@ export mutation enter(
   reason: Reason? = none,
   cuts: List<ChosenCut> = [],
 ) -> Tally {
+  claim if succeeds { are_cut_as_chosen(old db, db, cuts, reason, tx.now) }
+
+  // It only cuts a species whose orders the new counts couldn't fill.
+  claim if succeeds {
+    every it in cuts {
+      it.cartons == it.order.terms.cartons
+        or (it.order.id.trip == trip_id
+          and not can_fill(
+            db.held_in(trip_id, it.order.id.lot),
+            (old db).asked_of(trip_id, it.order.id.lot),
+          ))
+    }
+  }
+
   _ = access.trip_on_sale(db, trip_id)
   saved = tally_of(access.lots(db, trip_id))
   tally = change.over(saved)
@@ -93,10 +108,17 @@ export mutation enter(
   check_day(db, trip_id, day, tx.now)
 
   var changes = List<ReportLine>()
-  for counted in tally.lots { changes.append(recount(edit db, trip_id, counted)) }
+  for counted in tally.lots {
+    invariant every key: (Text, Text) {
+      identical(db.lots.row(key), (old db).lots.row(key))
+        or (key.0 == trip_id and db.lots.row(key) is not none)
+    }
+
+    changes.append(recount(edit db, trip_id, counted))
+  }
+
   if not cuts.is_empty() {
-    short_lots = shortages(staff, db, trip_id, tally).map(it => it.lot_id)
-    cut_for_report(staff, edit db, trip_id, short_lots, cuts, reason, tx.now)
+    cut_for_report(staff, edit db, trip_id, cuts, reason, tx.now)
   }
 
   check_none_short(db, trip_id, not cuts.is_empty())

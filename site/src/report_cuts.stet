@@ -65,7 +65,7 @@ pub view ReportCuts(
   shortages = @short.value else return
 
   for lot in lots {
-    shortage = shortages.first_where(it => it.lot_id == lot.id)
+    shortage: read Shortage? = shortages.first_where(it => it.lot_id == lot.id)
     if shortage is none and not @cuts.any((_, cut) => cut.order.id.lot == lot.id) { continue }
     <div class="card shortage" role="group" aria-label={lot.name}>
       if shortage is some(it) {
