@@ -2,6 +2,7 @@
 """Sells a far busier hold than any trawler's through the built server, and then lands it.
 
 It has eight grades, which is the most that a species can have, and 2,000 orders for that species.
+A second such trip is recounted, with a cut to every order.
 """
 import datetime
 import http.client
@@ -58,13 +59,17 @@ def invited_buyer(office):
     return signed_in("ann@example.com")
 
 
-def stocked_trip(office):
+def tally_of(blank, lot, counts):
+    grades = [{"id": f"{lot}/{grade}", "cartons": cartons} for grade, cartons in enumerate(counts)]
+    return {"lots": [{"id": lot, "grades": grades} if it["id"] == lot else it for it in blank["tally"]["lots"]]}
+
+
+def stocked_trip(office, species):
     details = {"vessel": "Havbris", "port": "Tromsø", "expected_on": str(datetime.date.today() + datetime.timedelta(9))}
     trip = office.call("trips/open", details=details)
-    lot = office.call("hold/add_species", trip_id=trip, name="Cod", carton_kg=25, grades="\n".join("ABCDEFGH"))
+    lot = office.call("hold/add_species", trip_id=trip, name=species, carton_kg=25, grades="\n".join("ABCDEFGH"))
     blank = office.call("reports/blank", trip_id=trip)
-    grades = [{"id": f"{lot}/{grade}", "cartons": cartons} for grade, cartons in enumerate(FROZEN)]
-    change = {"was": blank["tally"], "now": {"lots": [{"id": lot, "grades": grades}]}}
+    change = {"was": blank["tally"], "now": tally_of(blank, lot, FROZEN)}
     office.call("reports/enter", trip_id=trip, change=change, day=blank["today"], note="")
     return trip, lot
 
@@ -73,7 +78,7 @@ def sell(buyer, trip, lot):
     """Places orders that each fit the room that's shown, and returns the cartons sold."""
     draw, sold, placed = random.Random(1), 0, 0
     while placed < ORDERS:
-        room = buyer.call("hold/lots", trip_id=trip)[0]["room"]
+        room = buyer.call("hold/lots", trip_id=trip)[-1]["room"]
         ticked = draw.choice([number for number, cartons in enumerate(room) if cartons > 0])
         for _ in range(min(20, ORDERS - placed)):
             cartons = min(draw.randint(1, 45), room[ticked])
@@ -87,10 +92,27 @@ def sell(buyer, trip, lot):
     return sold
 
 
+def recount(office, trip, lot):
+    """Halves every grade and cuts every order to a carton, in one report."""
+    blank = office.call("reports/blank", trip_id=trip)
+    counts = [cartons // 2 for cartons in FROZEN]
+    tally = tally_of(blank, lot, counts)
+    [shortage] = office.call("reports/shortages", trip_id=trip, tally=tally)
+    orders = office.call("orders/for_office", trip_id=trip)
+    assert shortage["missing"] >= sum(it["terms"]["cartons"] for it in orders) - sum(counts) > 0
+
+    cuts = [{"order": {"id": it["id"], "terms": it["terms"]}, "cartons": 1} for it in orders]
+    change = {"was": blank["tally"], "now": tally}
+    office.call("reports/enter", trip_id=trip, change=change, day=blank["today"], note="", reason="Thawed", cuts=cuts)
+    assert [grade["frozen"] for grade in office.call("hold/lots", trip_id=trip)[-1]["grades"]] == counts
+    orders = office.call("orders/for_office", trip_id=trip)
+    assert len(orders) == ORDERS and all(it["terms"]["cartons"] == 1 for it in orders)
+
+
 def main():
     office = eventually(lambda: signed_in("office@example.com"))
     buyer = invited_buyer(office)
-    trip, lot = stocked_trip(office)
+    trip, lot = stocked_trip(office, "Cod")
     sold = sell(buyer, trip, lot)
 
     started = time.monotonic()
@@ -105,6 +127,10 @@ def main():
     assert sum(line["cartons"] for line in lines) == sold
     for grade, frozen in zip("ABCDEFGH", FROZEN):
         assert sum(line["cartons"] for line in lines + plan["unsold"] if line["grade"] == grade) == frozen
+
+    trip, lot = stocked_trip(office, "Ling")
+    sell(buyer, trip, lot)
+    recount(office, trip, lot)
 
 
 settings = {"ADMIN_EMAIL": "office@example.com", "ADMIN_PASSWORD": PASSWORD, "SMTP": "log"}
