@@ -1,28 +1,25 @@
 # Notes
 
 ## Open questions
-The brief is silent on these. Each says what the app does today.
+Each says what the app does today.
 
-- **Should there be a limit on a buyer's standing orders?** There's none, since the brief accepts every order that can be filled. A trip lands with 100,000 orders, but with 140,000 the office's screens run out of memory and it can't be landed. So if a hold has that many cartons, a buyer who orders them one at a time could block it.
-- **Is a daily report the day's catch, or the total so far?** The total so far. A mistake is mended by entering another report.
-- **Who gets the better grades when there's a choice?** Earlier orders pick first, and take the biggest ticked grade that later orders can spare.
-- **May a buyer back out?** Yes, until the allocation is fixed. They may change an order too, and it keeps its place in the queue. A buyer who has 100 cancelled orders for one species on a trip has to ask the office to cancel any more.
-- **How much may a buyer work out about other orders?** Never whose they are. But "how many more" is exact for every set of grades, so a buyer who watches it can tell the cartons of each order that's placed, changed or cancelled, and often its ticks. Hiding that would mean showing less than the brief asks for.
-- **What does it cost?** The brief has no prices, so the app has none.
+- **Should two buyers with one name get CSVs with different names?** Both files end in that name, and only the Email column says whose each is. The alternative is to add the address to the file's name.
+- **Should a report still say who entered it, if that person has since been made a buyer?** It does, and buyers can read that. It doesn't say that they're a buyer, or whether they've ordered.
 
 ## Rules that must always hold
 
 ### Who may see and do what
 - A **visitor** sees only the sign-in form. Nobody joins without an invitation from the office.
 - A **buyer** sees each trip, what's in its hold, the daily reports and how much can still be ordered. They place, change and cancel their own orders, and get their own unloading list.
-- A buyer never sees who else has ordered, or another buyer's name, address, order or unloading list. The cartons that are left do show how much has been sold, and for which grades.
+- A buyer never sees who else has ordered, or another buyer's name, address, order or unloading list.
 - The **office** opens trips, lists their species, enters reports, sees every order, fixes the allocation and invites buyers. It doesn't order, and nobody orders in someone else's name.
 - An **admin** is one of the office who also gives out roles.
 
 ### Orders
 - An order is accepted exactly when it and all earlier orders can be filled together from the grades that each has ticked.
+- There's no limit on standing orders. README.md gives the number with which a trip is known to land.
 - The hold is never oversold: whatever changes, all the orders that stand can be filled together.
-- "You could get N more" is exact. An order for N is accepted, and one for N + 1 isn't.
+- "You could get N more" is exact. An order for N is accepted, and one for N + 1 isn't. It stays exact though a buyer who watches it can tell the cartons of other orders, and often their ticks.
 - Every order gets exactly its cartons, and only of grades that its buyer ticked. No carton goes to two orders.
 - Another buyer may change which of your ticked grades you get, but never your carton count or your ticks.
 - The office can lower or cancel your order only with a reason that you can read. It can't raise it, or change your ticks or your reference. Nobody can erase or reword the reason for a cut.
@@ -44,6 +41,10 @@ The brief is silent on these. Each says what the app does today.
 - A new trip starts with the last trip's species, and an empty hold.
 - A species has 1 to 8 grades, which can't be changed. It can be removed while it has no cartons and has never been ordered.
 - A buyer who is given the office's role keeps their orders, which the office can then only cut.
+- Earlier orders pick first, and take the biggest ticked grade that later orders can spare.
+- A buyer may change or cancel an order until the allocation is fixed, and a changed order keeps its place in the queue. A buyer who has 100 cancelled orders for one species on a trip has to ask the office to cancel any more.
+- The app has no prices.
+- A report is the total frozen so far, and not the day's catch. A mistake is mended by entering another.
 - A report gives each grade up to 999,999 cartons. It can't be dated in the future, or before the latest one. Buyers see the reports and the crew's remarks too.
 - Once a save has found a shortage, the report's form shows each short species, with its short grades, the fewest cartons that must be cut, and its standing orders, oldest first. Those follow the figures and the orders as they change.
 - There, an order that's left blank, or with the cartons that it has, gets no cut, and 0 cancels it. The office may cut more than it must. A reason is only needed if there's a cut.

@@ -1,12 +1,15 @@
 # Freezer Hold
 
-Buyers order frozen fish from a trawler that's still at sea. They give a number of cartons and tick every size grade that they'd accept, and flexible orders shift between grades to make room for more particular ones. The shore office enters the crew's daily reports, fixes the allocation at landing, and prints an unloading list for each buyer. NOTES.md has the rules and the open questions.
+Buyers order frozen fish from a trawler that's still at sea. They give a number of cartons and tick every size grade that they'd accept, and flexible orders shift between grades to make room for more particular ones. The shore office enters the crew's daily reports, along with any cuts that a recount calls for, fixes the allocation at landing, and prints an unloading list for each buyer. NOTES.md has the rules and the open questions.
 
     ADMIN_EMAIL=you@example.com ADMIN_PASSWORD=… stet run --watch    # needs Node 22.15 or later
 
 Sign in at http://127.0.0.1:8081, open a trip, add a species and enter a report. Then invite a buyer under People. `stet run` prints the mail with their link. Admins give roles, and can demote or disable each other.
 
-To read the code, start at src/spares.stet and src/allocation.stet, which decide what can be sold and who gets it. src/state.stet has what's saved, src/rules.stet the rules for every change, src/fixing.stet the landing, and src/access.stet who may see what. src/meanings.stet defines the words that the claims use, and src/privacy.stet and src/lemmas.stet are only for proofs. The other files in src/ export what the screens in site/src/ call.
+To read the code, start at src/spares.stet and src/allocation.stet, which decide what can be sold and who gets it. src/state.stet has what's saved, src/rules.stet the rules for every change, src/fixing.stet the landing, src/shortages.stet and src/cuts.stet a short recount, and src/access.stet who may see what. src/meanings.stet defines the words that the claims use, and src/privacy.stet and src/lemmas.stet are only for proofs. The other files in src/ export what the screens in site/src/ call.
+
+## How large a trip can be
+Standing orders have no limit. **A trip is known to land with 100,000 orders,** which takes the built server about two seconds. With 140,000, the office's screens ran out of memory and it couldn't be landed. One report has been saved with 5,000 cuts, and at about 9,000 its request would pass the server's limit of 2 MB.
 
 ## What's proved and what's tested
 
@@ -15,6 +18,7 @@ To read the code, start at src/spares.stet and src/allocation.stet, which decide
 - **An order is accepted exactly when it can be filled.** A buyer's order for a species' own grades, on a trip that's still on sale, is saved as they typed it if it and that species' other orders can all be given their cartons from their ticked grades. Otherwise it's refused, and no way of moving the orders would have worked. The same goes for the new terms of a buyer's own standing order, if their form was up to date. Refusing one that wasn't is only tested.
 - **"You could get up to N" is exact.** For each of a trip's species and each set of its grades, the server sends the form for placing an order the largest number that can be filled. It does the same for every order that a buyer may change.
 - **The hold is never oversold.** After every change, each species' orders on every trip can be filled together, counting every saved order.
+- **A report lowers only the orders that the office chose, to exactly the cartons that it sent.** If a report is accepted, each of those orders was as the office saw it, and none is raised. Each that's lowered has one new cut with the reason, and is of a species that the new counts couldn't fill. No other order changes.
 - **A landing gives every order exactly its cartons, in its ticked grades, and gives no carton twice.** It changes nothing else about an order, and the run-time check of its shares never refuses it.
 - **A buyer learns nothing of who else has ordered.** Whose the other orders are, their references, their cuts and when they were placed make no difference to any reply or refusal when a buyer reads the trips, a hold, its reports, their orders or their unloading list, or places, changes or cancels an order.
 
@@ -28,21 +32,22 @@ It shows these for every mutation, and the server also checks them on every chan
 
 ### Where the proofs stop
 - They take Stet's word for the store and for who is signed in. They say nothing of a call that panics, which saves nothing.
-- The proof of privacy holds the other orders' ids, cartons, ticks and status the same, since what's left in the hold depends on those (NOTES.md, Open questions). It covers only the exports that src/privacy.stet lists, and not timing or the signal that tells a page to refresh.
-- The rules let any of the office's mutations make a cut. That a report or a landing never does is only tested.
-- They say nothing of time or memory, so a trip can have too many standing orders to be landed (NOTES.md, Open questions).
+- The proof of privacy holds the other orders' ids, cartons, ticks and status the same, since what's left in the hold depends on those (NOTES.md, Orders). It holds everyone's names the same too, and doesn't see their email addresses. It covers only the exports that src/privacy.stet lists, and not timing or the signal that tells a page to refresh.
+- The rules let any of the office's mutations make a cut. A report's are covered above, and that a landing never makes one is only tested.
+- They say nothing of time or memory, so a trip can have too many standing orders to be landed.
 - Rows that another release saved are checked as the server starts, by `State.invariants`, and it doesn't start if a lot is oversold or a landing is short. The rules about who may change what aren't checked on those.
 
 ### Only tested
 By `stet test --scripts`:
 - The shares and the "You could get N more" that are shown beside an order, the cartons unsold, and the unloading lists. That earlier orders pick first, that what's fixed is what the office was shown, and that a report, a cut, a cancellation or a landing is accepted when it should be. src/selling.tests plays generated sales of two species on two trips through the server, and compares all of these with a slow model after each step.
+- That a report's counts are saved as they were typed, and with all of its cuts or none, even if the server crashes. That its form names the short grades and the fewest cartons to cut, and sends the cuts that were entered. src/shortages.tests plays generated recounts through the form, and compares them with the model.
 - Races. src/races.tests makes any three steps at once, and expects what the model does when they take turns.
-- The number in a refusal's "The most that you can get", and everything on the page. That a list fits on the paper is tested in Chromium, which `stet test` needs.
-- Who may call each export, that joining needs an invitation, and that no other export tells a buyer who has ordered. Orders are private rows, and the compiler checks that only two functions open them.
-- Lost replies, crashes and restarts, a prompt start on 10,000 orders, and a sale of 2,000 on the built server.
+- The number in a refusal's "The most that you can get", and everything on the page. That takes in the address beside each buyer's name, and a CSV's name. That the lists fit on the paper and their columns line up is tested in Chromium, which `stet test` needs.
+- Who may call each export, that joining needs an invitation, that no other export tells a buyer who has ordered, and that none gives them another buyer's name or address. Orders are private rows, and the compiler checks that only two functions open them.
+- Lost replies, crashes and restarts, a prompt start on 10,000 orders, and a sale and a recount of 2,000 on the built server.
 
 ## Parts that weren't used
-The tables are extra/data_table. Its grid saves a cell at a time, and a daily report has to be accepted or refused whole, so that's a plain form. A trip's sections are links and not widgets/tabs, since each has an address. Grades are checkboxes and not a MultiSelect, since there are at most eight, and each shows what ticking it would add.
+The tables are extra/data_table. Its grid saves a cell at a time, and a daily report has to be accepted or refused whole, so that's a plain form, with a table of plain fields for its cuts. A trip's sections are links and not widgets/tabs, since each has an address. Grades are checkboxes and not a MultiSelect, since there are at most eight, and each shows what ticking it would add.
 
 ## Putting it online
 Stet's pages are experimental, and `stet doc KNOWN.pages` lists their known bugs.
