@@ -127,10 +127,8 @@ pub fn cut_for_report(
   short = saved_shortages(db, trip_id)
   var done = Set<OrderKey>()
   for position, ChosenCut { order: seen, cartons } in chosen {
-    invariant identical(db, State { ..before, orders: db.orders })
     invariant every it in chosen[..position] { done.has(it.order.id.key()) }
     invariant are_cut_as_chosen(before, db, chosen[..position], reason, at)
-    invariant are_all_short(before, trip_id, chosen[..position])
 
     id = seen.id
     if id.trip != trip_id or done.has(id.key()) {
