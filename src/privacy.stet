@@ -60,6 +60,9 @@ pub fn same_hold(a: State, b: State, user: User, trip_id: Text) -> Same fails no
   claim result
 
   proof state.same_bookings(a, b, user.id)
+  lots_in_a = outcome(() => access.lots(a, trip_id))
+  lots_in_b = outcome(() => access.lots(b, trip_id))
+  prove identical(lots_in_a, lots_in_b)  // Without this, the proof needs a longer search.
   in_a = outcome(() => hold.lots(user, a, trip_id))
   in_b = outcome(() => hold.lots(user, b, trip_id))
   proof_only(identical(in_a, in_b))
