@@ -53,6 +53,11 @@ pub fn reports(db: State, trip_id: Str) -> List<(Text, Report)> {
   db.reports.all().under(trip_id).map(row => (row.key().1, row.value()))
 }
 
+// Only the office is told who entered a report, since that person may now be a buyer.
+pub fn author_id(user: User, report: Report) -> Text? {
+  if is_office(user) { report.author_id } else { none }
+}
+
 // ## Orders
 
 pub fn check_is_buyer(user: User) {

@@ -10,7 +10,7 @@ import ./order { Reason }
 import ./orders { OrderId, SeenOrder, Terms, ordering, stocked_sale }
 import ./people { invited }
 import ./reports { report }
-import ./trips { havbris }
+import ./trips { havbris, march }
 import ./cuts
 
 // This fails if a user can see or change what's another's, or use what's only for staff. It finds
@@ -106,6 +106,22 @@ test "a buyer can't tell who else has ordered, or under what reference" with sce
     }
 
     bo.send(Server.orders.cancel(seen))
+  })
+}
+
+test "a buyer can't tell who entered a report" with scenarios {
+  set_time_limit(5m)
+  two_worlds.run(play, worlds => {
+    (sale, bo) = (stocked_sale(), joined("bo"))
+    ((kari, _), (ola, _)) = (invited("kari", :office), invited("ola", :office))
+    tally = sale.office.send(Server.reports.blank(sale.trip)).tally
+    entering = Server.reports.enter(sale.trip, Edit.of(tally, tally), march(1), "")
+    _ = worlds.secretly_either(
+      owner: sale.office,
+      outsiders: [bo, anonymous()],
+      () => kari.post_call(entering),
+      () => ola.post_call(entering),
+    )
   })
 }
 

@@ -25,18 +25,18 @@ pub data ShownReport {
   key id: Text,
   day: time.Date,
   note: Text,
-  entered_by: Text,
+  entered_by: Text?,  // A buyer gets none.
   total: Int,
   changes: List<ReportLine>,
 }
 
 // The newest comes first.
-export query list(_: User, db: State, trip_id: Text) -> List<ShownReport> {
+export query list(user: User, db: State, trip_id: Text) -> List<ShownReport> {
   access.reports(db, trip_id).reversed().map(((id, report)) => ShownReport {
     id,
     day: report.day,
     note: report.note,
-    entered_by: account.name_of(db, report.author_id),
+    entered_by: access.author_id(user, report).map(author_id => account.name_of(db, author_id)),
     total: report.total,
     changes: report.changes,
   })

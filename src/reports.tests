@@ -3,6 +3,7 @@ import server/scenarios { wait }
 import ./account { joined }
 import ./hold { Sale, open_sale }
 import ./main { play }
+import ./people { invited }
 import ./trips { havbris, march }
 
 with scenarios
@@ -44,13 +45,26 @@ test "the office enters totals, and the log shows what each report added" with t
       "1,252",
       "Cod +1,050, Cod (Medium) −5, Haddock +60",
       "Good fishing",
-      "Admin",
       "Mar 1, 2027",
       "+147",
       "147",
       "Cod +147",
-      "Admin",
     ]
+  })
+}
+
+test "only the office is told who entered a report" with test_tabs {
+  play(() => {
+    (sale, (clerk, clerk_id)) = (open_sale(), invited("kari", :office, known_as: "Kari Nordmann"))
+    report(Sale { ..sale, office: clerk }, [100, 40, 7])
+    office = sale.office.open_tab("/trips/{sale.trip}/reports")
+    expect office.is_visible("Entered by")
+    expect office.texts(css("tbody td:last-child")) == ["Kari Nordmann"]
+
+    ann = joined("ann").open_tab("/")
+    for section in ["", "/list", "/reports"] { ann.visit("/trips/{sale.trip}{section}") }
+    expect ann.is_visible("Cod +147") and not ann.is_visible("Entered by")
+    expect not ann.received_text().contains("Kari") and not ann.received_text().contains(clerk_id)
   })
 }
 

@@ -17,7 +17,7 @@ data Row {
   total: Int,
   changes: Text,
   note: Text,
-  entered_by: Text,
+  entered_by: Text?,
 }
 
 Row is fields.Fields
@@ -56,7 +56,7 @@ view ReportsScreen(id: Text) at "/trips/{id}/reports" in Shell {
     data_table.column("total", "In the hold"),
     data_table.column("changes", "By species", sortable: false, cell_class: "wrap"),
     data_table.column("note", "From the bridge", sortable: false, cell_class: "wrap"),
-    data_table.column("entered_by", "Entered by"),
+    data_table.column("entered_by", "Entered by", hidden: not @is_office),
   ]
   live table = data_table.table(@log.map(report => Row(report)), row => row.id, @columns)
 
