@@ -68,6 +68,7 @@ fieldset[name=code] { display: contents }
 .grades > li > :nth-child(3) { text-align: end }
 .by-moving { grid-column: 2 / -1 }
 .grade-room { font-variant-numeric: tabular-nums; white-space: nowrap }
+.price { font-variant-numeric: tabular-nums; white-space: nowrap }
 .bar { display: flex; height: 1.1rem; min-width: 3rem; print-color-adjust: exact }
 .bar > span { transition: width 0.4s }
 .unsold { background: var(--ice) }

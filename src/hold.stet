@@ -3,6 +3,7 @@ import calls
 import unicode
 import server/backend { Staff, Tx, User }
 import ../share/grades { GradeSet, max_grades }
+import ../share/money { Prices }
 import ./access
 import ./spares { is_room }
 import ./state { CartonWeight, GradeName, Lot, Name, Species, State }
@@ -17,6 +18,7 @@ pub data ShownLot {
   name: Text,
   carton_kg: Kilos,
   grades: List<ShownGrade>,
+  prices: Prices,
   is_unused: Bool,
 
   // How many more could be ordered from each set of its grades, by that set's number. The page can
@@ -73,6 +75,7 @@ fn shown(db: State, trip_id: Str, id: Str, lot: Lot) -> ShownLot {
       frozen: lot.frozen[grade],
       unsold: book.unsold(grade),
     }),
+    prices: lot.prices,
     is_unused: is_unused(db, trip_id, id, lot),
     room: book.room_by_set(names.size)
       .map(cartons => if db.is_fixed(trip_id) { 0 } else { cartons }),

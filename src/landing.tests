@@ -6,6 +6,7 @@ import ./main { play }
 import ./orders {
   SeenOrder, Terms, cartons_of, large, medium, ordering, orders_of, small, stocked_sale,
 }
+import ./prices { pricing }
 import ./reports { report }
 import ./trips { havbris, march }
 import ./unloading { Plan }
@@ -56,6 +57,7 @@ test "nothing can be changed once the allocation is fixed" {
       office.post_call(Server.hold.remove_species(sale.trip, ling)),
       office.post_call(Server.trips.update(sale.trip, Edit.of(havbris(), havbris(day: 20)))),
       office.post_call(Server.trips.discard(sale.trip)),
+      office.post_call(pricing(sale, [60.00, 50.00, 40.00])),
       office.post_call(fixing(sale)),
     ] {
       expect reply.status() == 403 and reply.contains("its allocation is fixed")

@@ -8,6 +8,7 @@ import ./hold
 import ./landing
 import ./orders
 import ./people
+import ./prices
 import ./reports
 import ./reset
 import ./state { database }
@@ -29,6 +30,7 @@ pub fn add(edit router: backend.Router) {
   landing.add_routes(edit router)
   orders.add_routes(edit router)
   people.add_routes(edit router)
+  prices.add_routes(edit router)
   reports.add_routes(edit router)
   reset.add_routes(edit router)
   trips.add_routes(edit router)

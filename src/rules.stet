@@ -29,6 +29,15 @@ pub State is saved_state.Stored {
     kept_same_grades = tx.keeps_rule("a grade never changes its meaning", same_grades)
     proved require kept_same_grades
 
+    whole_prices = lots.all_changes(before.lots, (_, old_lot, new_lot) => {
+      lot = new_lot else return true
+      lot.prices == (old_lot?.prices else no_prices) or lot.is_priced()
+    })
+
+    kept_whole_prices =
+      tx.keeps_rule("a species' prices are set together, and never removed", whole_prices)
+    proved require kept_whole_prices
+
     has_grades = orders.all_changes(before.orders, (key, old_row, new_row) => {
       ticks_in(new_row) == ticks_in(old_row) or after.has_grades(key, ticks_in(new_row))
     })
@@ -228,6 +237,10 @@ fn is_cut(was: Order, now: Order) -> Bool {
   0 <= cut.now < cut.was
     and cut.was == was.booking.cartons
     and now == Order { ..was, booking, cuts: was.cuts + [cut] }
+}
+
+fn Lot.is_priced(self) -> Bool {
+  @prices[..@species.grades.size].all(price => price is not none)
 }
 
 fn ticks_in(row: Private<Order>?) -> GradeSet {

@@ -11,6 +11,7 @@ import server/private_rows { Private }
 import server/saved_state
 import server/store
 import ../share/grades { GradeSet, max_grades }
+import ../share/money { Prices, no_prices }
 import ./allocation { fills, given, is_allocation }
 import ./book { Book }
 import ./order { Booking, Cartons, Cut, Order, max_cancelled }
@@ -43,8 +44,9 @@ pub fn Species.has_all(self, ticked: GradeSet) -> Bool {
   ticked.from(@grades.size).bits == 0
 }
 
-// All of one species on one trip. `frozen` is what the latest report gave.
-pub data Lot { species: Species, frozen: ByGrade = [0; max_grades] }
+// All of one species on one trip. `frozen` is what the latest report gave, and `prices` are what an
+// order would take now.
+pub data Lot { species: Species, frozen: ByGrade = [0; max_grades], prices: Prices = no_prices }
 
 pub type Remark = Text where it.char_count() <= 300, "Keep that to 300 characters."
 

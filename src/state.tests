@@ -54,6 +54,27 @@ test "a grade never changes its meaning" {
   expect not is_allowed("kari", Role.office.rank(), db => db.lots.put(("trip", "cod"), swapped))
 }
 
+fn price_cod(edit db: State, large: money.Price?, small: money.Price?) {
+  lot = Lot { ..cod(["Large", "Small"]), prices: two_prices(large, small) }
+  db.lots.put(("trip", "cod"), lot)
+}
+
+fn two_prices(large: money.Price?, small: money.Price?) -> Prices {
+  [large, small, none, none, none, none, none, none]
+}
+
+test "a species' prices are set together by the office, and never removed" {
+  office = Role.office.rank()
+  expect is_allowed("kari", office, db => price_cod(edit db, 60.00, 40.00))
+  expect not is_allowed("ann", db => price_cod(edit db, 60.00, 40.00))
+  expect not is_allowed("kari", office, db => price_cod(edit db, 60.00, none))
+
+  var priced = at_sea()
+  price_cod(edit priced, 60.00, 40.00)
+  expect is_allowed("kari", office, priced, db => price_cod(edit db, 64.00, 40.00))
+  expect not is_allowed("kari", office, priced, db => price_cod(edit db, none, none))
+}
+
 test "an order is for grades that its lot has, and neither the lot nor its trip can go" {
   expect not is_allowed("bo", db => db.orders.put(next, order_of("bo", 1, [0, 2])))
   expect not is_allowed("ann", db => db.orders.put(anns, order_of("ann", 8, [0, 7])))

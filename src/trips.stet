@@ -2,6 +2,7 @@
 import calls { Edit }
 import time
 import server/backend { Now, Staff, Tx, User }
+import ../share/money { no_prices }
 import ./access
 import ./calendar
 import ./state { Lot, State, Trip }
@@ -45,13 +46,13 @@ fn with_lots(db: State, now: Moment) -> List<(ShownTrip, List<(Text, Lot)>)> {
 
 export query one(_: User, db: State, now: Now, id: Text) -> ShownTrip { shown(db, id, now) }
 
-// The new trip starts with the last one's species, and an empty hold.
+// The new trip starts with the last one's species, an empty hold and no prices.
 export mutation open(_: Staff, edit db: State, edit tx: Tx, details: TripDetails) -> Text {
   check_not_past(details.expected_on, tx.now)
   id = tx.new_id()
   if db.trips.all().keys().last() is some(last_id) {
     for (_, lot) in access.lots(db, last_id) {
-      db.lots.insert((id, tx.new_id()), Lot { species: lot.species })
+      db.lots.insert((id, tx.new_id()), Lot { species: lot.species, prices: no_prices })
     }
   }
 

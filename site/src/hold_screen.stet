@@ -1,4 +1,5 @@
-// What's in a trip's hold. It's where a buyer orders, and where the office lists the species.
+// What's in a trip's hold. It's where a buyer orders, and where the office lists and prices the
+// species.
 import icons { Icon }
 import ../../src/account
 import ../../src/hold { ShownLot }
@@ -8,6 +9,7 @@ import ./layout { Shell }
 import ./lot_card { BarKey, LotCard }
 import ./order_form { NewOrderDialog }
 import ./own_orders { OwnOrders }
+import ./price_form { PricesDialog }
 import ./species_form { AddSpeciesDialog }
 import ./trip_header { TripHeader }
 
@@ -32,6 +34,7 @@ view HoldScreen(id: Text) at "/trips/{id}" in Shell {
         view buttons() {
           if @is_on_sale and not @is_office { <OrderButton trip_id={id} lot={lot}/> }
           if @is_on_sale and @is_office and lot.is_unused { <RemoveButton trip_id={id} lot={lot}/> }
+          if @is_on_sale and @is_office { <PricesButton trip_id={id} lot={lot}/> }
         }
         if not @is_office {
           <OwnOrders lot={lot} own={own} is_on_sale={@is_on_sale}/>
@@ -63,6 +66,15 @@ view OrderButton(trip_id: Text, lot: ShownLot) {
   }
   if @is_ordering {
     <NewOrderDialog trip_id={trip_id} lot={lot} on.close={@is_ordering = false}/>
+  }
+}
+
+view PricesButton(trip_id: Text, lot: ShownLot) {
+  var is_pricing = false
+
+  <button aria-label="Set prices for {lot.name}" on.click={@is_pricing = true}>"Set prices"</button>
+  if @is_pricing {
+    <PricesDialog trip_id={trip_id} lot={lot} on.close={@is_pricing = false}/>
   }
 }
 

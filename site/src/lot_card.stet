@@ -1,8 +1,9 @@
 // One species in the hold, with a bar for each grade.
 import locale
 import ../../share/grades { GradeSet }
+import ../../share/money { Price }
 import ../../src/hold { ShownGrade, ShownLot }
-import ./wording { percent }
+import ./wording { money_text, percent }
 
 pub view LotCard(lot: ShownLot, is_on_sale: Bool, buttons: view(), children: view()) {
   live frozen = lot.grades.sum(grade => grade.frozen)
@@ -28,7 +29,12 @@ pub view LotCard(lot: ShownLot, is_on_sale: Bool, buttons: view(), children: vie
         </small>
       </li>
       for position, grade in lot.grades key position {
-        <GradeBar grade={grade} room={lot.room[GradeSet.only(position).bits]} longest={@longest}/>
+        <GradeBar
+          grade={grade}
+          price={lot.prices[position]}
+          room={lot.room[GradeSet.only(position).bits]}
+          longest={@longest}
+        />
       }
     </ul>
     children()
@@ -37,14 +43,17 @@ pub view LotCard(lot: ShownLot, is_on_sale: Bool, buttons: view(), children: vie
 
 // `room` is what an order for just this grade could get. Whatever of that isn't unsold would come
 // from moving flexible orders to their other grades.
-view GradeBar(grade: ShownGrade, room: Int, longest: Int) {
+view GradeBar(grade: ShownGrade, price: Price?, room: Int, longest: Int) {
   live available = max(room, grade.unsold)
   live movable = @available - grade.unsold
   live sold = grade.frozen - @available
   live summary = "{grade.unsold} unsold, {@movable} more by moving orders, {@sold} sold"
 
   <li>
-    <span class="grade-name">{grade.name}</span>
+    <span class="two-lines">
+      <span class="grade-name">{grade.name}</span>
+      if price is some(it) { <small class="price">"{money_text(it)} kr/kg"</small> }
+    </span>
     <span class="bar" role="img" aria-label={@summary}>
       <span class="unsold" style.width="{percent(grade.unsold, longest)}%"></span>
       <span class="movable" style.width="{percent(@movable, longest)}%"></span>

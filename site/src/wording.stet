@@ -1,5 +1,6 @@
 // How figures are written, wherever they're shown.
 import locale
+import ../../share/money { Kroner }
 import ../../src/hold { Kilos }
 
 pub fn cartons_text(count: Int) -> Text {
@@ -7,6 +8,8 @@ pub fn cartons_text(count: Int) -> Text {
 }
 
 pub fn weight_text(weight: Kilos) -> Text { "{locale.number(weight)} kg" }
+
+pub fn money_text(kroner: Kroner) -> Text { locale.number(kroner, decimals: 2) }
 
 pub fn signed(change: Int) -> Text {
   if change < 0 { "−{locale.number(-change)}" } else { "+{locale.number(change)}" }
