@@ -1,7 +1,8 @@
 // Prices, and what fish costs at them.
-import ./grades { max_grades }
+import ./grades { Grade, GradeSet, max_grades }
 
 pub type Kroner = Decimal(2)
+pub type Kilos = Decimal(1)
 
 // For a kilo.
 pub type Price = Kroner
@@ -20,4 +21,38 @@ pub type PriceList = List<GradePrice>
 
 pub fn price_list(prices: [Price?]) -> PriceList {
   List.filled_by(prices.size, grade => GradePrice { grade, price: prices[grade] })
+}
+
+// ## An order's prices
+
+// An order as it was last saved, as far as its prices go. Placing one raises it from `not_placed`.
+pub data Held { cartons: Int, prices: Prices }
+
+pub const not_placed = Held { cartons: 0, prices: no_prices }
+
+// Raising an order gives up all of its prices, or else one carton could reserve them for a hundred.
+pub fn Held.keeps_price(self, cartons: Int, grade: Grade) -> Bool {
+  cartons <= @cartons and @prices[grade] is not none
+}
+
+// What the order would hold, if it were saved with these cartons and ticks.
+pub fn Held.prices_on_saving(self, cartons: Int, ticked: GradeSet, current: Prices) -> Prices {
+  var prices = no_prices
+  for grade in 0..max_grades {
+    if ticked.has(grade) {
+      prices[grade] = if @keeps_price(cartons, grade) { @prices[grade] } else { current[grade] }
+    }
+  }
+
+  prices
+}
+
+// ## Amounts
+
+// It's rounded down to whole øre.
+pub fn cost(weight: Kilos, price: Price) -> Kroner { Kroner.units(weight.units * price.units / 10) }
+
+// All of an order's cartons at its dearest price, if it has prices.
+pub fn most_cost(cartons: Int, carton_kg: Kilos, prices: Prices) -> Kroner? {
+  cost(carton_kg * cartons, try prices.filter_map(price => price).max())
 }

@@ -1,2 +1,13 @@
-// The refusals of a report that its form has to tell apart. Each case's name is an error's code.
+// The refusals that a form has to tell apart from the rest.
+import calls
+
+// A report's. Each case's name is an error's code.
 pub type Refusal = leaves_orders_short | order_has_changed
+
+// An order would take other prices than its form showed.
+pub const price_has_changed = "price_has_changed"
+
+pub fn changed_price() -> calls.CallError {
+  calls.invalid("A price has changed, so this wasn't saved. Check the prices, and save again.")
+    .with_code(price_has_changed)
+}

@@ -107,6 +107,8 @@ fieldset[name=code] { display: contents }
 .limit p { margin: 0 }
 .limit button { flex: none; background: var(--card) }
 .limit.over b { color: var(--destructive) }
+.quote { display: grid; gap: 0.4rem }
+.quote p { margin: 0 }
 .pair { display: grid; grid-template-columns: 2fr 3fr; align-items: start; gap: 1rem }
 
 /* The daily report */

@@ -3,12 +3,10 @@ import calls
 import unicode
 import server/backend { Staff, Tx, User }
 import ../share/grades { GradeSet, max_grades }
-import ../share/money { Prices }
+import ../share/money { Kilos, Prices }
 import ./access
 import ./spares { is_room }
 import ./state { CartonWeight, GradeName, Lot, Name, Species, State }
-
-pub type Kilos = state.Kilos
 
 // `unsold` are the cartons that no order has been given, as things stand.
 pub data ShownGrade { name: Text, frozen: Int, unsold: Int }

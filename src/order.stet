@@ -1,5 +1,6 @@
 // An order, as it's saved.
 import ../share/grades { GradeSet, max_grades }
+import ../share/money { Prices, no_prices }
 import ./allocation { fills }
 import ./spares { ByGrade, Demand, total_in }
 
@@ -57,4 +58,12 @@ pub type Reason = Text
 // The office lowered an order's cartons, or cancelled it if `now` is 0.
 pub data Cut { was: Int, now: Int, reason: Reason, at: Moment }
 
-pub data Order { booking: Booking, reference: Reference, placed_at: Moment, cuts: List<Cut> = [] }
+// The prices aren't part of the Booking, so they can't affect who gets which grade, or be shown to
+// another buyer. An order that has none is "To be agreed".
+pub data Order {
+  booking: Booking,
+  reference: Reference,
+  placed_at: Moment,
+  cuts: List<Cut> = [],
+  prices: Prices = no_prices,
+}

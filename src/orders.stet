@@ -3,6 +3,8 @@ import calls { Edit, Seen }
 import server/backend { Staff, Tx, User }
 import server/private_rows { Private }
 import ../share/grades { Grade, GradeSet }
+import ../share/money { Held, Prices, no_prices, not_placed }
+import ../share/refusals
 import ./access { VisibleOrder, may_change }
 import ./account
 import ./book { Book }
@@ -28,6 +30,7 @@ pub data ShownOrder {
   species: Text,
   placed_at: Moment,
   terms: Terms,
+  prices: Prices,
   is_cancelled: Bool,
   cuts: List<Cut>,
   shares: List<GradeShare>,  // What it gets of each grade that's ticked, as things stand.
@@ -65,6 +68,7 @@ fn shown(db: State, lot: Lot, book: Book, visible: VisibleOrder) -> ShownOrder {
     species: lot.species.name,
     placed_at: order.placed_at,
     terms: terms_of(order),
+    prices: order.prices,
     is_cancelled: order.booking.status is :cancelled,
     cuts: order.cuts,
     shares: order.booking.grades.to_list().map(grade => GradeShare {
@@ -80,6 +84,7 @@ pub fn terms_of(order: Order) -> Terms {
   Terms { cartons, grades: ticked.to_list(), reference: order.reference }
 }
 
+// `shown_prices` are those that the form said the order would take.
 export mutation place(
   user: User,
   edit db: State,
@@ -87,6 +92,7 @@ export mutation place(
   trip_id: Text,
   lot_id: Text,
   terms: Terms,
+  shown_prices: Prices = no_prices,
 ) -> OrderId {
   spec with_earlier = (old db).asked_of(trip_id, lot_id) + [demand_of(terms)]
   claim succeeds
@@ -102,7 +108,9 @@ export mutation place(
 
   access.check_is_buyer(user)
   lot = access.lot_on_sale(db, trip_id, lot_id)
-  order = Order { booking: booking_for(lot, terms), reference: terms.reference, placed_at: tx.now }
+  booking = booking_for(lot, terms)
+  prices = agreed_prices(not_placed, booking, lot, shown_prices)
+  order = Order { booking, reference: terms.reference, placed_at: tx.now, prices }
   id = OrderId { trip: trip_id, lot: lot_id, order: tx.new_id() }
   db.orders.insert(id.key(), Private(user.id, copy order))
   proof state.order_is_saved(old db, db, id.key())
@@ -153,7 +161,13 @@ export query room_to_change(user: User, db: State, id: OrderId) -> List<Int> {
   db.book_without(id.key()).room_by_set(lot.species.grades.size)
 }
 
-export mutation change(user: User, edit db: State, id: OrderId, terms: Edit<Terms>) -> Terms {
+export mutation change(
+  user: User,
+  edit db: State,
+  id: OrderId,
+  terms: Edit<Terms>,
+  shown_prices: Prices = no_prices,
+) -> Terms {
   spec held = (old db).held_in(id.trip, id.lot)
   spec others = (old db).asked_beside(id.key())
 
@@ -173,11 +187,18 @@ export mutation change(user: User, edit db: State, id: OrderId, terms: Edit<Term
   }
 
   order = access.own_order(db, user, id)
-  revise(user, edit db, id, order, terms.over(terms_of(order)))
+  revise(user, edit db, id, order, terms.over(terms_of(order)), shown_prices)
 }
 
 // The order keeps its place in the queue. If the new terms can't be filled, the old ones stand.
-fn revise(user: User, edit db: State, id: OrderId, take order: Order, terms: Terms) -> Terms {
+fn revise(
+  user: User,
+  edit db: State,
+  id: OrderId,
+  take order: Order,
+  terms: Terms,
+  shown_prices: Prices,
+) -> Terms {
   spec with_others = (old db).asked_beside(id.key()) + [demand_of(terms)]
   claim succeeds
     == (is_on_offer(old db, id.trip, id.lot, terms)
@@ -188,7 +209,10 @@ fn revise(user: User, edit db: State, id: OrderId, take order: Order, terms: Ter
       and saved.cuts == (old order).cuts
   }
 
-  order.booking = booking_for(access.lot_on_sale(db, id.trip, id.lot), terms)
+  lot = access.lot_on_sale(db, id.trip, id.lot)
+  held = Held { cartons: order.booking.cartons, prices: order.prices }
+  order.booking = booking_for(lot, terms)
+  order.prices = agreed_prices(held, order.booking, lot, shown_prices)
   order.reference = terms.reference
   db.orders.put(id.key(), Private(user.id, copy order))
   proof state.order_is_saved(old db, db, id.key())
@@ -226,6 +250,12 @@ fn booking_for(lot: Lot, terms: Terms) -> Booking {
   }
 
   Booking { cartons: terms.cartons, grades: ticked }
+}
+
+fn agreed_prices(held: Held, booking: Booking, lot: Lot, shown_prices: Prices) -> Prices {
+  prices = held.prices_on_saving(booking.cartons, booking.grades, lot.prices)
+  if prices != shown_prices { fail refusals.changed_price() }
+  prices
 }
 
 // Call this once the booking has been saved. A refusal undoes the whole change.

@@ -76,6 +76,15 @@ pub State is saved_state.Stored {
     kept_cuts = tx.keeps_rule("a buyer can't add, reword or erase a cut", cuts_kept)
     proved require kept_cuts
 
+    // The office can't change an order's prices at all, as is covered above.
+    fair_prices = orders.all_changes(before.orders, (key, old_row, new_row) => {
+      is_office or has_fair_prices(old_row, new_row, after.prices_in(key))
+    })
+
+    kept_fair_prices =
+      tx.keeps_rule("an order takes the current prices, unless it may keep its own", fair_prices)
+    proved require kept_fair_prices
+
     stays_cancelled = orders.all_old_rows(before.orders, row => not is_cancelled(row))
     kept_cancelled = tx.keeps_rule("a cancelled order never changes", stays_cancelled)
     proved require kept_cancelled
@@ -237,6 +246,25 @@ fn is_cut(was: Order, now: Order) -> Bool {
   0 <= cut.now < cut.was
     and cut.was == was.booking.cartons
     and now == Order { ..was, booking, cuts: was.cuts + [cut] }
+}
+
+// Each price is one that the order had, if it hasn't been raised, or else is a ticked grade's
+// current one.
+fn has_fair_prices(old_row: Private<Order>?, new_row: Private<Order>?, current: Prices) -> Bool {
+  now = inside(new_row else return true)
+  for grade, price in now.prices {
+    is_kept = old_row is some(row)
+      and now.booking.cartons <= inside(row).booking.cartons
+      and price == inside(row).prices[grade]
+    is_current = price == if now.booking.grades.has(grade) { current[grade] } else { none }
+    if not is_kept and not is_current { return false }
+  }
+
+  true
+}
+
+fn State.prices_in(self, key: OrderKey) -> Prices {
+  @lots.get((key.0, key.1))?.prices else no_prices
 }
 
 fn Lot.is_priced(self) -> Bool {

@@ -11,7 +11,7 @@ import server/private_rows { Private }
 import server/saved_state
 import server/store
 import ../share/grades { GradeSet, max_grades }
-import ../share/money { Prices, no_prices }
+import ../share/money { Kilos, Prices, no_prices }
 import ./allocation { fills, given, is_allocation }
 import ./book { Book }
 import ./order { Booking, Cartons, Cut, Order, max_cancelled }
@@ -30,7 +30,6 @@ pub data TripDetails { vessel: Name, port: Name, expected_on: time.Date }
 // One voyage. It's on sale until the office fixes its allocation, at landing.
 pub data Trip { details: TripDetails, fixed_at: Moment? = none }
 
-pub type Kilos = Decimal(1)
 pub type CartonWeight = Kilos where 0.1 <= it <= 1000.0, "Enter a weight from 0.1 to 1,000 kg."
 pub type GradeName = Text where not it.is_blank() and it.char_count() <= 24
 

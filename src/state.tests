@@ -206,6 +206,56 @@ test "nobody can erase or reword a cut, and a buyer can't make one up" {
   expect not is_allowed("ann", db => db.orders.put(next, cut_order(1, [0])))
 }
 
+fn priced_order(buyer_id: Str, cartons: Cartons, large: money.Price?) -> Private<Order> {
+  unpriced = order_of(buyer_id, cartons, [0])
+  Private(buyer_id, Order { ..inside(unpriced), prices: two_prices(large, none) })
+}
+
+// Ann holds Large at 60.00, and it has since gone to 64.00.
+fn repriced() -> State {
+  var db = at_sea()
+  price_cod(edit db, 64.00, 40.00)
+  db.orders.put(anns, priced_order("ann", 8, 60.00))
+  db
+}
+
+test "an order takes the current prices, unless it may keep its own" {
+  price: money.Price? = each(none, 1.00, 60.00, 64.00)
+  (is_held, is_current) = (price == 60.00, price == 64.00)
+  expect is_allowed("bo", 0, repriced(), db => db.orders.put(next, priced_order("bo", 1, price)))
+    == is_current
+  expect is_allowed("ann", 0, repriced(), db => db.orders.put(anns, priced_order("ann", 9, price)))
+    == is_current
+  expect is_allowed("ann", 0, repriced(), db => db.orders.put(anns, priced_order("ann", 7, price)))
+    == (is_held or is_current)
+
+  // Nor can she reserve a price for a grade that she hasn't ticked.
+  expect not is_allowed("ann", 0, repriced(), db => edit_order(edit db, anns, it => {
+    it.prices[1] = 40.00
+  }))
+}
+
+test "nobody else can change an order's prices, even with a cut or a landing" {
+  (office, price) = (Role.office.rank(), each(none, some(money.Price(60)), some(money.Price(64))))
+  expect (price == 60.00) == is_allowed("kari", office, repriced(), db => {
+    db.orders.put(anns, cut_order(7, [0]))
+    edit_order(edit db, anns, it => { it.prices[0] = price })
+  })
+
+  expect (price == 60.00) == is_allowed("kari", office, repriced(), db => {
+    db.orders.put(anns, priced_order("ann", 8, price))
+    fix_order(edit db, anns, 8, 0)
+    fix_trip(edit db)
+  })
+
+  expect not is_allowed(
+    "bo",
+    0,
+    repriced(),
+    db => db.orders.put(anns, priced_order("ann", 8, 64.00)),
+  )
+}
+
 test "a cancelled order stays as it was" {
   var before = at_sea()
   edit_order(edit before, anns, it => { it.booking.status = :cancelled })

@@ -4,10 +4,11 @@ import json { Json }
 import sha256
 import unicode
 import server/backend { Staff, User }
+import ../share/money { Kilos }
 import ./access { VisibleLot, VisibleOrder }
 import ./account
 import ./book { Book }
-import ./state { Kilos, Lot, State }
+import ./state { Lot, State }
 
 pub data Line {
   species: Text,

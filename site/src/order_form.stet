@@ -4,26 +4,29 @@ import locale
 import widgets/dialog
 import widgets/toasts
 import ../../share/grades { Grade, GradeSet }
+import ../../share/money { Held, not_placed }
 import ../../src/hold { ShownLot }
 import ../../src/orders { ShownOrder, Terms }
 import ./layout { Field }
+import ./order_prices { Quote, QuotedCost, QuotedPrice }
 import ./wording { cartons_text, weight_text }
 
 pub view NewOrderDialog(trip_id: Text, lot: ShownLot, on.close) {
   var draft = Draft<Terms>.blank()
+  live quote = quote_for(not_placed, @draft, lot)
 
   <dialog.Dialog aria-label="Order {lot.name}" on.close={on.close()}>
     <form
       edits={edit @draft}
       key={lot.id}
       on.submit={
-        _ = await Server.orders.place(trip_id, lot.id, form)
+        _ = await Server.orders.place(trip_id, lot.id, form, shown_prices: @quote.prices())
         toasts.show("Your order is accepted.", kind: :success)
         on.close()
       }
     >
       <h2>"Order {lot.name}"</h2>
-      <TermsFields terms={edit @draft} lot={lot} room={lot.room}/>
+      <TermsFields terms={edit @draft} lot={lot} room={lot.room} quote={@quote}/>
       <footer>
         <button type="button" on.click={on.close()}>"Cancel"</button>
         <button class="primary">"Place the order"</button>
@@ -35,34 +38,45 @@ pub view NewOrderDialog(trip_id: Text, lot: ShownLot, on.close) {
 pub view ChangeOrderDialog(lot: ShownLot, order: ShownOrder, on.close) {
   live room = Server.orders.room_to_change(order.id)
   var draft = Draft.of(order.terms)
+  live quote = quote_for(Held { cartons: order.terms.cartons, prices: order.prices }, @draft, lot)
 
   <dialog.Dialog aria-label="Change your order" on.close={on.close()}>
     <form
       edits={edit @draft}
       key={order.id.order}
       on.submit={
-        await Server.orders.change(order.id, form)
+        await Server.orders.change(order.id, form, shown_prices: @quote.prices())
         toasts.show("Your order is changed.", kind: :success)
         on.close()
       }
     >
       <h2>"Change your order for {lot.name}"</h2>
       if @room is some(room) {
-        <TermsFields terms={edit @draft} lot={lot} room={room}/>
+        <TermsFields terms={edit @draft} lot={lot} room={room} quote={@quote}/>
       }
       <footer>
         <button type="button" on.click={on.close()}>"Leave it"</button>
-        <button class="primary">"Save the change"</button>
+        // Even an unchanged order may take new prices, so it can't be saved before they're drawn.
+        <button class="primary" disabled={@room is none}>"Save the change"</button>
       </footer>
     </form>
   </dialog.Dialog>
 }
 
+fn quote_for(held: Held, terms: Draft<Terms>, lot: ShownLot) -> Quote {
+  Quote {
+    held,
+    cartons: terms.cartons.value() else 0,
+    ticked: GradeSet.of(terms.grades.value() else []),
+    current: lot.prices,
+  }
+}
+
 // `room` may be out of date by the time that this is sent, so it only advises. The server decides.
-view TermsFields(edit terms: Draft<Terms>, lot: ShownLot, room: List<Int>) {
-  live ticked = GradeSet.of(@terms.grades.value() else [])
+view TermsFields(edit terms: Draft<Terms>, lot: ShownLot, room: List<Int>, quote: Quote) {
+  live ticked = quote.ticked
   live most = room[@ticked.bits]
-  live wanted = @terms.cartons.value() else 0
+  live wanted = quote.cartons
 
   <fieldset class="ticks">
     <legend>"Tick every grade that you'd accept"</legend>
@@ -76,6 +90,7 @@ view TermsFields(edit terms: Draft<Terms>, lot: ShownLot, room: List<Int>) {
           checked={edit @terms.grades}
         />
         {grade.name}
+        <QuotedPrice quote={quote} grade={position}/>
         if not @ticked.has(position) {
           <span class="gain" class.muted={gain == 0}>"+{locale.number(gain)}"</span>
         }
@@ -113,6 +128,7 @@ view TermsFields(edit terms: Draft<Terms>, lot: ShownLot, room: List<Int>) {
     </div>
     <Field label="Your reference, if any" autocomplete="off" value={edit @terms.reference}/>
   </div>
+  <QuotedCost quote={quote} carton_kg={lot.carton_kg}/>
   <p class="muted">
     "Later orders may move you among the grades that you've ticked, but never change your carton count."
   </p>

@@ -1,7 +1,6 @@
 // How figures are written, wherever they're shown.
 import locale
-import ../../share/money { Kroner }
-import ../../src/hold { Kilos }
+import ../../share/money { Kilos, Kroner }
 
 pub fn cartons_text(count: Int) -> Text {
   if count == 1 { "1 carton" } else { "{locale.number(count)} cartons" }

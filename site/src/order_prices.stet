@@ -1,0 +1,45 @@
+// The prices in a buyer's form for an order.
+import ../../share/grades { Grade, GradeSet }
+import ../../share/money { Held, Kilos, Price, Prices, most_cost }
+import ./wording { money_text }
+
+// An order as it's typed, beside the order as it's saved and its species' current prices.
+pub data Quote { held: Held, cartons: Int, ticked: GradeSet, current: Prices }
+
+pub fn Quote.prices(self) -> Prices { @held.prices_on_saving(@cartons, @ticked, @current) }
+
+fn Quote.if_ticked(self, grade: Grade) -> Price? {
+  @held.prices_on_saving(@cartons, GradeSet.only(grade), @current)[grade]
+}
+
+// The price that the order holds for a ticked grade, if saving would replace it.
+fn Quote.replaced(self, grade: Grade) -> Price? {
+  was = @held.prices[grade]
+  if @ticked.has(grade) and was != @if_ticked(grade) { was } else { none }
+}
+
+pub view QuotedPrice(quote: Quote, grade: Grade) {
+  price = quote.if_ticked(grade) else return
+
+  if quote.replaced(grade) is some(was) {
+    <b class="price warning">"{money_text(was)} becomes {money_text(price)} kr/kg"</b>
+  } else {
+    <span class="price">"{money_text(price)} kr/kg"</span>
+  }
+}
+
+pub view QuotedCost(quote: Quote, carton_kg: Kilos) {
+  <div class="quote" aria-live="polite">
+    if quote.current == money.no_prices {
+      <p>"Price: " <b>"To be agreed"</b></p>
+    } else if quote.cartons > 0
+        and most_cost(quote.cartons, carton_kg, quote.prices()) is some(most) {
+      <p>"It will cost at most " <b>"{money_text(most)} kr"</b></p>
+    }
+    if quote.ticked.to_list().any(grade => quote.replaced(grade) is not none) {
+      <p class="warning">
+        "Raising this order takes the current prices for all of it. A second order would leave this one's prices alone."
+      </p>
+    }
+  </div>
+}
