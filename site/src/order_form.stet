@@ -8,19 +8,29 @@ import ../../share/money { Held, not_placed }
 import ../../src/hold { ShownLot }
 import ../../src/orders { ShownOrder, Terms }
 import ./layout { Field }
-import ./order_prices { Quote, QuotedCost, QuotedPrice }
+import ./order_prices { Quote, QuotedCost, QuotedPrice, price_watch }
 import ./wording { cartons_text, weight_text }
 
 pub view NewOrderDialog(trip_id: Text, lot: ShownLot, on.close) {
   var draft = Draft<Terms>.blank()
   live quote = quote_for(not_placed, @draft, lot)
+  live watch = price_watch(@quote)
 
   <dialog.Dialog aria-label="Order {lot.name}" on.close={on.close()}>
     <form
       edits={edit @draft}
       key={lot.id}
       on.submit={
-        _ = await Server.orders.place(trip_id, lot.id, form, shown_prices: @quote.prices())
+        _ = await Server.orders.place(
+          trip_id,
+          lot.id,
+          form,
+          shown_prices: @watch.shown_prices(),
+        ) catch refusal {
+          @watch.note_refusal(refusal.code)
+          fail refusal
+        }
+
         toasts.show("Your order is accepted.", kind: :success)
         on.close()
       }
@@ -39,13 +49,22 @@ pub view ChangeOrderDialog(lot: ShownLot, order: ShownOrder, on.close) {
   live room = Server.orders.room_to_change(order.id)
   var draft = Draft.of(order.terms)
   live quote = quote_for(Held { cartons: order.terms.cartons, prices: order.prices }, @draft, lot)
+  live watch = price_watch(@quote)
 
   <dialog.Dialog aria-label="Change your order" on.close={on.close()}>
     <form
       edits={edit @draft}
       key={order.id.order}
       on.submit={
-        await Server.orders.change(order.id, form, shown_prices: @quote.prices())
+        await Server.orders.change(
+          order.id,
+          form,
+          shown_prices: @watch.shown_prices(),
+        ) catch refusal {
+          @watch.note_refusal(refusal.code)
+          fail refusal
+        }
+
         toasts.show("Your order is changed.", kind: :success)
         on.close()
       }

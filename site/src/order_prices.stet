@@ -1,6 +1,7 @@
 // The prices in a buyer's form for an order.
-import ../../share/grades { Grade, GradeSet }
+import ../../share/grades { Grade, GradeSet, max_grades }
 import ../../share/money { Held, Kilos, Price, Prices, most_cost }
+import ../../share/refusals
 import ./wording { money_text }
 
 // An order as it's typed, beside the order as it's saved and its species' current prices.
@@ -16,6 +17,44 @@ fn Quote.if_ticked(self, grade: Grade) -> Price? {
 fn Quote.replaced(self, grade: Grade) -> Price? {
   was = @held.prices[grade]
   if @ticked.has(grade) and was != @if_ticked(grade) { was } else { none }
+}
+
+// The form follows the prices, so a buyer could press just as one changes. This refuses one save if
+// the page has heard of that, and the server refuses it if the page hasn't.
+pub helper price_watch(quote: Quote) {
+  var known = quote.current
+  var changed = GradeSet { bits: 0 }
+  var changes_told = 0
+
+  task follow_prices {
+    restart on quote.current
+
+    for grade in 0..max_grades {
+      if quote.current[grade] != @known[grade] { @changed = @changed.union(GradeSet.only(grade)) }
+    }
+
+    @known = quote.current
+  }
+
+  // The buyer has now been told, so their next save is for the prices as they're shown. This is a
+  // task because the prices that come with a refusal are only drawn after its handler has ended.
+  task look_again {
+    restart on @changes_told
+
+    @known = quote.current
+    @changed = GradeSet { bits: 0 }
+  }
+
+  // The prices to send with the form.
+  pub fn shown_prices() -> Prices {
+    taken = quote.ticked.to_list().filter(grade => not quote.held.keeps_price(quote.cartons, grade))
+    if taken.any(grade => @changed.has(grade)) { fail refusals.changed_price() }
+    quote.prices()
+  }
+
+  pub fn note_refusal(code: Text?) {
+    if code == refusals.price_has_changed { @changes_told += 1 }
+  }
 }
 
 pub view QuotedPrice(quote: Quote, grade: Grade) {

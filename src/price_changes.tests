@@ -1,0 +1,128 @@
+// A price changes while an order's form is open.
+import test_tabs { BrowserTab, wait }
+import server/scenarios { TestClient }
+import ../share/money { Price }
+import ./account { joined }
+import ./held_prices { at, buying, cut_to, first_order, of_large, quoted }
+import ./hold { Sale }
+import ./main { play }
+import ./orders { orders_of, stocked_sale }
+import ./prices { priced_sale, set_prices }
+
+with scenarios, test_tabs
+
+const place = "Place the order"
+const save = "Save the change"
+const refusal = "A price has changed, so this wasn't saved. Check the prices, and save again."
+
+fn typing_ten_large(buyer: TestClient, sale: Sale) -> BrowserTab {
+  tab = buyer.open_tab("/trips/{sale.trip}")
+  tab.click("Order Cod")
+  tab.click("Large")
+  tab.type("Cartons", "10")
+  tab.type("Your reference, if any", "PO 1")
+  tab
+}
+
+// When the prices change, next to the press. The page only hears in time of the first.
+type When = well_before | while_offline | just_before | on_the_way
+
+fn press_as_prices_change(tab: BrowserTab, button: Str, sale: Sale, prices: [Price?], when: When) {
+  if when is :on_the_way {
+    tab.set_network(:late_request(1s))
+    tab.click(button)
+    set_prices(sale, prices)
+    tab.set_network(:ok)
+  } else {
+    if when is :while_offline { tab.set_network(:offline) }
+    set_prices(sale, prices)
+    if when is not :just_before { wait(5s) }
+    tab.click(button)
+    if when is :while_offline { tab.set_network(:ok) }
+  }
+
+  wait(15s)
+}
+
+test "exactly one save is refused, whenever the price changes and whichever way" {
+  set_time_limit(2m)
+  when = each(When.all)
+  (price, had_prices) = each((Price(58), true), (Price(64), true), (Price(60), false))
+  play(() => {
+    (sale, ann) = (if had_prices { priced_sale() } else { stocked_sale() }, joined("ann"))
+    tab = typing_ten_large(ann, sale)
+    press_as_prices_change(tab, place, sale, [price, 50.00, 40.00], when)
+    expect tab.is_visible(refusal) and orders_of(ann, sale).is_empty()
+    expect quoted(tab)[0] == "{price} kr/kg" and tab.value("Cartons") == "10"
+
+    tab.click(place)
+    expect orders_of(ann, sale).map(it => (copy it.terms, it.prices))
+      == [(of_large(10, "PO 1"), at([price]))]
+  })
+}
+
+test "a price that the order wouldn't take refuses nothing" {
+  when = each(When.all)
+  play(() => {
+    (sale, ann) = (priced_sale(), joined("ann"))
+    tab = typing_ten_large(ann, sale)
+    press_as_prices_change(tab, place, sale, [60.00, 50.00, 45.00], when)
+    expect first_order(ann, sale).prices == at([60.00])
+
+    // Lowering it keeps the price that it has.
+    tab.click("Change 10 cartons of Cod")
+    tab.type("Cartons", "9")
+    press_as_prices_change(tab, save, sale, [64.00, 50.00, 45.00], when)
+    expect orders_of(ann, sale).map(it => (it.terms.cartons, it.prices)) == [(9, at([60.00]))]
+  })
+}
+
+test "one save of a raised order is refused too" {
+  when = each(When.all)
+  play(() => {
+    (sale, ann) = (priced_sale(), joined("ann"))
+    _ = ann.send(buying(sale, of_large(10), [60.00]))
+    tab = ann.open_tab("/trips/{sale.trip}")
+    tab.click("Change 10 cartons of Cod")
+    tab.type("Cartons", "11")
+    press_as_prices_change(tab, save, sale, [64.00, 50.00, 40.00], when)
+    expect tab.is_visible(refusal) and first_order(ann, sale).prices == at([60.00])
+    expect quoted(tab)[0] == "60.00 becomes 64.00 kr/kg" and tab.value("Cartons") == "11"
+    tab.click(save)
+    expect orders_of(ann, sale).map(it => (it.terms.cartons, it.prices)) == [(11, at([64.00]))]
+  })
+}
+
+test "a price that's shown falling and then goes back refuses a save, and so does the next change" {
+  play(() => {
+    (sale, ann) = (priced_sale(), joined("ann"))
+    tab = typing_ten_large(ann, sale)
+    set_prices(sale, [58.00, 50.00, 40.00])
+    wait(15s)
+    for price in [Price(60), Price(61)] {
+      press_as_prices_change(tab, place, sale, [price, 50.00, 40.00], :well_before)
+      expect tab.is_visible(refusal) and orders_of(ann, sale).is_empty()
+    }
+
+    tab.click(place)
+    expect first_order(ann, sale).prices == at([61.00])
+  })
+}
+
+test "a cut that turns a buyer's lowering into a raise doesn't reprice the order unseen" {
+  play(() => {
+    (sale, ann) = (priced_sale(), joined("ann"))
+    _ = ann.send(buying(sale, of_large(40), [60.00]))
+    set_prices(sale, [64.00, 50.00, 40.00])
+    tab = ann.open_tab("/trips/{sale.trip}")
+    tab.click("Change 40 cartons of Cod")
+    tab.type("Cartons", "30")
+    cut_to(sale, first_order(ann, sale), 20)
+    tab.click(save)
+    expect orders_of(ann, sale).map(it => (it.terms.cartons, it.prices)) == [(20, at([60.00]))]
+    tab.click("Keep mine")
+    expect quoted(tab)[0] == "60.00 becomes 64.00 kr/kg"
+    tab.click(save)
+    expect orders_of(ann, sale).map(it => (it.terms.cartons, it.prices)) == [(30, at([64.00]))]
+  })
+}
