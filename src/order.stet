@@ -1,6 +1,6 @@
 // An order, as it's saved.
-import ../share/grades { GradeSet, max_grades }
-import ../share/money { Prices, no_prices }
+import ../share/grades { Grade, GradeSet, max_grades }
+import ../share/money { Kilos, Kroner, Prices, cost, no_prices }
 import ./allocation { fills }
 import ./spares { ByGrade, Demand, total_in }
 
@@ -66,4 +66,19 @@ pub data Order {
   placed_at: Moment,
   cuts: List<Cut> = [],
   prices: Prices = no_prices,
+}
+
+// What it pays for one grade, if it gets this share. Every other amount is a sum of these.
+pub fn Order.amount_for(self, grade: Grade, share: ByGrade, carton_kg: Kilos) -> Kroner? {
+  cost(carton_kg * share[grade], try @prices[grade])
+}
+
+pub fn Order.amount(self, share: ByGrade, carton_kg: Kilos) -> Kroner? {
+  if @prices == no_prices { return none }
+  var total: Kroner = 0
+  for grade in 0..max_grades {
+    if @amount_for(grade, share, carton_kg) is some(amount) { total += amount }
+  }
+
+  total
 }

@@ -3,7 +3,7 @@ import calls { Edit, Seen }
 import server/backend { Staff, Tx, User }
 import server/private_rows { Private }
 import ../share/grades { Grade, GradeSet }
-import ../share/money { Held, Prices, no_prices, not_placed }
+import ../share/money { Held, Kroner, Prices, no_prices, not_placed }
 import ../share/refusals
 import ./access { VisibleOrder, may_change }
 import ./account
@@ -34,6 +34,7 @@ pub data ShownOrder {
   is_cancelled: Bool,
   cuts: List<Cut>,
   shares: List<GradeShare>,  // What it gets of each grade that's ticked, as things stand.
+  amount: Kroner?,           // What those cost, if it has prices.
   could_add: Int,
 }
 
@@ -75,6 +76,7 @@ fn shown(db: State, lot: Lot, book: Book, visible: VisibleOrder) -> ShownOrder {
       grade: lot.species.grades[grade],
       cartons: book.shares[position][grade],
     }),
+    amount: order.amount(book.shares[position], lot.species.carton_kg),
     could_add: if order.booking.status is :open { book.room_for(order.booking.grades) } else { 0 },
   }
 }

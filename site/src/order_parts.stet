@@ -1,13 +1,15 @@
 // The parts of an order that its buyer and the office are both shown.
 import locale
 import ../../src/orders { ShownOrder }
+import ./wording { money_text }
 
-// Each grade that an order accepts, with the cartons that it gets of that grade.
+// Each grade that an order accepts, with the cartons that it gets of that grade and its price.
 pub view ShareChips(order: ShownOrder) {
   <span class="shares">
-    for share in order.shares key share.grade {
+    for i, share in order.shares key share.grade {
       <span class="share" class.none={share.cartons == 0}>
         "{share.grade}: " <b>{locale.number(share.cartons)}</b>
+        if order.prices[order.terms.grades[i]] is some(price) { " at {money_text(price)}" }
       </span>
     }
   </span>

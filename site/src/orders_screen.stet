@@ -2,6 +2,7 @@
 import fields
 import locale
 import extra/data_table
+import ../../share/money { Kroner }
 import ../../src/hold
 import ../../src/orders { ShownOrder }
 import ../../src/cuts
@@ -12,6 +13,7 @@ import ./cut_form { CutDialog }
 import ./layout { Shell }
 import ./order_parts { CutNotes, ShareChips }
 import ./trip_header { TripHeader }
+import ./wording { agreed_text }
 
 // What the table sorts, filters and searches by.
 data Row {
@@ -21,6 +23,7 @@ data Row {
   species: Text,
   cartons: Int,
   could_add: Int,
+  amount: Kroner?,
   placed_at: Moment,
 }
 
@@ -34,6 +37,7 @@ fn Row.new(order: ShownOrder, directory: Directory) -> Row {
     species: order.species,
     cartons: if order.is_cancelled { 0 } else { order.terms.cartons },
     could_add: order.could_add,
+    amount: order.amount,
     placed_at: order.placed_at,
   }
 }
@@ -50,6 +54,7 @@ fn columns(is_on_sale: Bool) -> List<data_table.Column> {
       has_data: false,
     ),
     data_table.column("could_add", "Could get more", hidden: not is_on_sale),
+    data_table.column("amount", "Amount, kr"),
     data_table.column("placed_at", "Placed"),
     data_table.actions_column("Actions", width: 72),
   ]
@@ -106,6 +111,7 @@ view Cell(order: ShownOrder, buyer: Buyer, field: Str, is_on_sale: Bool, on.cut)
       <CutNotes order={order}/>
     </div>
     "could_add" if not order.is_cancelled => "{locale.number(order.could_add)}"
+    "amount" if not order.is_cancelled => <span class="amount">{agreed_text(order.amount)}</span>
     "placed_at" => "{locale.moment_date(order.placed_at, :month_and_day)}, {locale.moment_time(order.placed_at)}"
     "actions" if is_on_sale and not order.is_cancelled => <button
       class="ghost small"

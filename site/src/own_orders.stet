@@ -6,7 +6,7 @@ import ../../src/hold { ShownLot }
 import ../../src/orders { SeenOrder, ShownOrder }
 import ./order_form { ChangeOrderDialog }
 import ./order_parts { CutNotes, ShareChips }
-import ./wording { cartons_text }
+import ./wording { cartons_text, money_text }
 
 pub view OwnOrders(lot: ShownLot, own: List<ShownOrder>, is_on_sale: Bool) {
   <ul class="own-orders" aria-label="Your orders for {lot.name}">
@@ -36,6 +36,12 @@ view StandingOrder(lot: ShownLot, order: ShownOrder, is_on_sale: Bool) {
         if is_on_sale { "As things stand: " } else { "You get: " }
       </span>
       <ShareChips order={order}/>
+    </p>
+    <p class="amount">
+      <span class="muted">"Amount: "</span>
+      <b>
+        if order.amount is some(amount) { "{money_text(amount)} kr" } else { "To be agreed" }
+      </b>
     </p>
     <p class="muted">
       if is_on_sale {

@@ -10,6 +10,9 @@ pub fn weight_text(weight: Kilos) -> Text { "{locale.number(weight)} kg" }
 
 pub fn money_text(kroner: Kroner) -> Text { locale.number(kroner, decimals: 2) }
 
+// For a price or an amount that an order may not have.
+pub fn agreed_text(kroner: Kroner?) -> Text { money_text(kroner else return "To be agreed") }
+
 pub fn signed(change: Int) -> Text {
   if change < 0 { "−{locale.number(-change)}" } else { "+{locale.number(change)}" }
 }
