@@ -135,6 +135,8 @@ fieldset[name=code] { display: contents }
 .sheet .email { color: inherit; font-weight: 500 }
 .sheet-total { display: grid; flex: none; text-align: end }
 .sheet-total b { font-size: 1.15rem }
+.total { margin-inline-start: auto; text-align: end }
+.total b { white-space: nowrap }
 .signature { display: none }
 
 /* No column's width depends on what's in it, so they line up from one sheet to the next. */
@@ -143,12 +145,29 @@ fieldset[name=code] { display: contents }
 .sheet th:last-child { width: 8.5rem }
 .sheet td.wrap { min-width: 0; overflow-wrap: anywhere }
 
+/* Seven columns only fit on the paper if they're set closer. Each has room for its largest figure. */
+.sheet.priced table { font-size: 0.8rem }
+.sheet.priced :is(th, td) { padding-inline: 0.35rem }
+.sheet.priced th:nth-last-child(4) { width: 4.5rem }
+.sheet.priced th:nth-last-child(3) { width: 7.25rem }
+.sheet.priced th:nth-last-child(2) { width: 6rem }
+.sheet.priced th:last-child { width: 8.75rem }
+
 /* On a phone, the weight of each line gives way to its cartons. */
-@media screen and (width < 40rem) { .sheet :is(th, td):last-child { display: none } }
+@media screen and (width < 40rem) {
+  .sheet:not(.priced) :is(th, td):last-child { display: none }
+  .sheet.priced :is(th, td):nth-last-child(3) { display: none }
+
+  /* A priced line takes two rows, and the second has its figures. */
+  .sheet.priced tr { display: grid; grid-template-columns: repeat(3, minmax(0, 1fr)); padding-block: 0.4rem; border-bottom: 1px solid var(--border) }
+  .sheet.priced tr > :is(th, td):nth-child(n) { width: auto; height: auto; padding-block: 0.1rem; border: 0; box-shadow: none; overflow-wrap: anywhere; white-space: normal }
+  .sheet.priced :is(th, td):nth-last-child(4) { grid-column: 1 }
+}
 
 @media print {
   main:has(.sheet) > :not(.sheet), .shell > header { display: none }
   .sheet { display: block; padding: 0; border: 0; box-shadow: none }
+  .sheet > .total { margin-top: 0.75rem }
   .sheet + .sheet { break-before: page }
   .sheet > .signature { display: block; width: 20rem; margin-top: 5rem; border-top: 1px solid }
 

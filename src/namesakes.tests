@@ -18,7 +18,7 @@ fn two_nordfisks() -> (Sale, TestClient) {
   (sale, ann)
 }
 
-fn downloaded(tab: BrowserTab) -> List<Text> {
+pub fn downloaded(tab: BrowserTab) -> List<Text> {
   tab.click("Download CSV")
   (tab.downloads().last()?.text() else "")
     .replace("\"", "")
@@ -27,9 +27,9 @@ fn downloaded(tab: BrowserTab) -> List<Text> {
     .map(line => Text(line))
 }
 
-const heading = "Buyer,Species,Grade,Reference,Cartons,Kilos,Email"
-const anns_row = "Nordfisk,Cod,Large,,60,1500.0,ann@example.com"
-const bos_row = "Nordfisk,Cod,Large,,30,750.0,bo@example.com"
+const heading = "Buyer,Species,Grade,Reference,Cartons,Kilos,Email,Price,Amount"
+const anns_row = "Nordfisk,Cod,Large,,60,1500.0,ann@example.com,,"
+const bos_row = "Nordfisk,Cod,Large,,30,750.0,bo@example.com,,"
 
 test "the office's orders, its choice of buyer, the lists and the CSV say who has which cartons" {
   play(() => {

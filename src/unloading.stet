@@ -4,18 +4,21 @@ import json { Json }
 import sha256
 import unicode
 import server/backend { Staff, User }
-import ../share/money { Kilos }
+import ../share/money { Kilos, Kroner, Price }
 import ./access { VisibleLot, VisibleOrder }
 import ./account
 import ./book { Book }
 import ./state { Lot, State }
 
+// Cartons that are unsold, or whose price is to be agreed, have no price and no amount.
 pub data Line {
   species: Text,
   grade: Text,
   cartons: Int,
   weight: Kilos,
   references: List<Text> = [],
+  price: Price? = none,
+  amount: Kroner? = none,
 }
 
 pub data UnloadingList { key buyer_id: Text, buyer: Text, lines: List<Line> }
@@ -72,23 +75,47 @@ fn by_buyer(orders: [VisibleOrder]) -> Map<Text, List<VisibleOrder>> {
   groups
 }
 
-// A grade is unloaded once for each buyer, however many of their orders draw on it.
+// A grade is unloaded once for each buyer and price, however many of their orders draw on it.
 fn buyers_lines(lot: Lot, book: Book, orders: [VisibleOrder]) -> List<Line> {
   lines(lot, grade => {
-    drawing = orders.filter(it => book.shares[it.position][grade] > 0)
-    cartons = drawing.sum(it => book.shares[it.position][grade])
-    references =
-      Set.of(drawing.map(it => Text(it.order.reference)).filter(text => not text.is_blank()))
-    Line { ..line(lot, grade, cartons), references: references.into_list() }
+    var by_price = Map<Price?, List<VisibleOrder>>()
+    for it in orders {
+      if book.shares[it.position][grade] > 0 {
+        by_price.get_or_insert(it.order.prices[grade], []).push(it)
+      }
+    }
+
+    by_price
+      .map((price, drawing) => buyers_line(lot, book, grade, price, drawing))
+      .sorted_by(it => (it.price is none, it.price?.units else 0))
   })
 }
 
-fn unsold_lines(lot: Lot, book: Book) -> List<Line> {
-  lines(lot, grade => line(lot, grade, book.unsold(grade)))
+// Each order's amount is rounded by itself, so the line's can be less than its weight would give.
+fn buyers_line(lot: Lot, book: Book, grade: Int, price: Price?, drawing: [VisibleOrder]) -> Line {
+  cartons = drawing.sum(it => book.shares[it.position][grade])
+  references =
+    Set.of(drawing.map(it => Text(it.order.reference)).filter(text => not text.is_blank()))
+  amounts = drawing.filter_map(it => {
+    it.order.amount_for(grade, book.shares[it.position], lot.species.carton_kg)
+  })
+
+  Line {
+    ..line(lot, grade, cartons),
+    references: references.into_list(),
+    price,
+    amount: price.map(_ => amounts.sum()),
+  }
 }
 
-fn lines(lot: Lot, line_for: fn(Int) -> Line) -> List<Line> {
-  List.filled_by(lot.species.grades.size, grade => line_for(grade)).filter(it => it.cartons > 0)
+fn unsold_lines(lot: Lot, book: Book) -> List<Line> {
+  lines(lot, grade => [line(lot, grade, book.unsold(grade))]).filter(it => it.cartons > 0)
+}
+
+fn lines(lot: Lot, lines_for: fn(Int) -> List<Line>) -> List<Line> {
+  var found = List<Line>()
+  for grade in 0..lot.species.grades.size { found.append(lines_for(grade)) }
+  found
 }
 
 fn line(lot: Lot, grade: Int, cartons: Int) -> Line {

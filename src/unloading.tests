@@ -37,7 +37,7 @@ fn busy_sale() -> (Sale, TestClient) {
   (sale, ann)
 }
 
-fn sheet(tab: BrowserTab, title: Str) -> List<Text> {
+pub fn sheet(tab: BrowserTab, title: Str) -> List<Text> {
   tab.texts(css(".sheet[aria-label^={title}] tbody td"))
 }
 
@@ -74,7 +74,8 @@ test "the office fixes the allocation, and gets a list for each buyer and one of
     tab.click("Download CSV")
     file = tab.downloads()[0]
     expect file.name == "Havbris 2027-03-12 unloading Bo.csv"
-    expect file.text().replace("\"", "").lines()[1..] == ["Bo,Cod,Large,,45,1125.0,Bo@example.com"]
+    expect file.text().replace("\"", "").lines()[1..]
+      == ["Bo,Cod,Large,,45,1125.0,Bo@example.com,,"]
   })
 }
 
@@ -244,7 +245,7 @@ test "a buyer's draft shows the expected landing" with test_tabs {
 const paper_width = 700  // A4 less its margins, in pixels.
 
 // Opens the office's lists as they're printed.
-fn printed(sale: Sale) -> BrowserTab {
+pub fn printed(sale: Sale) -> BrowserTab {
   tab = sale.office.open_tab("/trips/{sale.trip}/unloading")
   tab.resize(paper_width, 1000)
   tab.set_printing(true)
@@ -276,7 +277,7 @@ test "the columns line up from one list to the next, whatever is in them" with t
 }
 
 // Whether all of the lists' text is on the paper.
-fn fits_on_paper(sale: Sale) -> Bool {
+pub fn fits_on_paper(sale: Sale) -> Bool {
   tab = printed(sale)
   boxes = tab.bounding_boxes(css(".sheet :is(td, h2, p, b)"))
   not boxes.is_empty() and boxes.all(box => box.x + box.width <= F64(paper_width))

@@ -11,7 +11,7 @@ import ../../src/unloading { Plan }
 import ./buyers { Buyer, Directory }
 import ./layout { Shell }
 import ./trip_header { TripHeader }
-import ./unloading_sheet { BuyersList, SheetButtons, UnloadingSheet }
+import ./unloading_sheet { BuyersList, SheetButtons, Total, UnloadingSheet }
 import ./wording { cartons_text }
 
 // `buyer` is the id of the only buyer to show, or else is empty.
@@ -27,6 +27,7 @@ view UnloadingScreen(id: Text, edit buyer: Text = "") at "/trips/{id}/unloading"
   })
 
   live has_references = @lists.any(list => list.has_references())
+  live has_prices = @lists.any(list => list.has_prices())
   live chosen = @lists.first_where(list => list.id == @buyer)
   live shown = @lists.filter(list => @buyer.is_empty() or list.id == @buyer)
 
@@ -44,6 +45,9 @@ view UnloadingScreen(id: Text, edit buyer: Text = "") at "/trips/{id}/unloading"
       if not @shown.is_empty() {
         <SheetButtons trip={@trip} lists={@shown} only_for={@chosen?.buyer}/>
       }
+      if @has_prices {
+        <Total label="The trip's total" lines={@lists.flat_map(list => list.lines)}/>
+      }
     </div>
     if @shown.is_empty() {
       <p class="empty">"That buyer has nothing to collect from this trip."</p>
@@ -55,6 +59,7 @@ view UnloadingScreen(id: Text, edit buyer: Text = "") at "/trips/{id}/unloading"
       buyer={list.buyer}
       lines={list.lines}
       shows_references={@has_references}
+      shows_prices={@has_prices}
     />
   }
   if @buyer.is_empty() and not @plan.unsold.is_empty() {
@@ -63,6 +68,7 @@ view UnloadingScreen(id: Text, edit buyer: Text = "") at "/trips/{id}/unloading"
       buyer={none}
       lines={@plan.unsold}
       shows_references={@has_references}
+      shows_prices={@has_prices}
     />
   }
 }
@@ -119,6 +125,7 @@ view OwnListScreen(id: Text) at "/trips/{id}/list" in Shell {
       buyer={list.buyer}
       lines={list.lines}
       shows_references={list.has_references()}
+      shows_prices={list.has_prices()}
     />
   } else {
     <p class="empty">"You have nothing to collect from this trip."</p>

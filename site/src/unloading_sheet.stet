@@ -8,21 +8,31 @@ import extra/data_table { Query }
 import ../../src/trips { ShownTrip }
 import ../../src/unloading { Line }
 import ./buyers { Buyer }
-import ./wording { cartons_text, weight_text }
+import ./wording { agreed_text, cartons_text, money_text, weight_text }
 
 pub data BuyersList { key id: Text, buyer: Buyer, lines: List<Line> }
 
-data Row { species: Text, grade: Text, references: Text, cartons: Int, weight: Text }
+data Row {
+  species: Text,
+  grade: Text,
+  references: Text,
+  cartons: Int,
+  weight: Text,
+  price: Text,
+  amount: Text,
+}
 
 Row is fields.Fields
 
-fn Row.new(line: Line) -> Row {
+fn Row.new(line: Line, is_sold: Bool) -> Row {
   Row {
     species: line.species,
     grade: line.grade,
     references: line.references.join(", "),
     cartons: line.cartons,
     weight: weight_text(line.weight),
+    price: if is_sold { agreed_text(line.price) } else { "" },
+    amount: line.amount.map(amount => money_text(amount)) else "",
   }
 }
 
@@ -30,9 +40,29 @@ pub fn BuyersList.has_references(self) -> Bool {
   @lines.any(line => not line.references.is_empty())
 }
 
-// The sheet of what's unsold has no buyer. Give a trip's sheets the same `shows_references`, so
-// that their columns line up.
-pub view UnloadingSheet(trip: ShownTrip, buyer: Buyer?, lines: List<Line>, shows_references: Bool) {
+pub fn BuyersList.has_prices(self) -> Bool { @lines.any(line => line.price is not none) }
+
+pub view Total(label: Str, lines: List<Line>) {
+  live amount = lines.filter_map(line => line.amount).sum()
+  live unpriced = lines.filter(line => line.amount is none).sum(line => line.cartons)
+
+  <p class="total">
+    "{label}: " <b>"{money_text(@amount)} kr"</b>
+    if @unpriced > 0 {
+      ", leaving out {cartons_text(@unpriced)} whose price is to be agreed"
+    }
+  </p>
+}
+
+// The sheet of what's unsold has no buyer. Give a trip's sheets the same `shows_references` and
+// `shows_prices`, so that their columns line up.
+pub view UnloadingSheet(
+  trip: ShownTrip,
+  buyer: Buyer?,
+  lines: List<Line>,
+  shows_references: Bool,
+  shows_prices: Bool,
+) {
   live label = buyer?.label() else "Unsold"
   live columns = [
     data_table.column("species", "Species", sortable: false, cell_class: "wrap"),
@@ -46,18 +76,32 @@ pub view UnloadingSheet(trip: ShownTrip, buyer: Buyer?, lines: List<Line>, shows
     ),
     data_table.column("cartons", "Cartons", sortable: false),
     data_table.column("weight", "Weight", sortable: false, numeric: true),
+    data_table.column(
+      "price",
+      "Price, kr/kg",
+      sortable: false,
+      hidden: not shows_prices,
+      numeric: true,
+    ),
+    data_table.column(
+      "amount",
+      "Amount, kr",
+      sortable: false,
+      hidden: not shows_prices,
+      numeric: true,
+    ),
   ]
 
   // A list is never split into pages, since a line that isn't printed wouldn't be unloaded.
   live all_rows = Query { page_size: max(1, lines.size) }
   live table = data_table.table(
-    lines.map(line => Row(line)),
-    row => "{row.species}\n{row.grade}",
+    lines.map(line => Row(line, buyer is not none)),
+    row => "{row.species}\n{row.grade}\n{row.price}",
     @columns,
     @all_rows,
   )
 
-  <article class="card sheet" aria-label={@label}>
+  <article class="card sheet" class.priced={shows_prices} aria-label={@label}>
     <header class="row">
       <hgroup>
         <h2>{buyer?.name else "Unsold"}</h2>
@@ -78,6 +122,7 @@ pub view UnloadingSheet(trip: ShownTrip, buyer: Buyer?, lines: List<Line>, shows
         }
       }
     </data_table.Table>
+    if shows_prices and buyer is not none { <Total label="Total" lines={lines}/> }
     <p class="signature">"Received by"</p>
   </article>
 }
@@ -97,9 +142,12 @@ pub view SheetButtons(trip: ShownTrip, lists: List<BuyersList>, only_for: Buyer?
 }
 
 fn spreadsheet(trip: ShownTrip, lists: [BuyersList], only_for: Buyer?) -> File {
-  var sheet =
-    csv.Writer.for_people(',', [:words, :words, :words, :words, :general, :general, :words])
-  sheet.write_row(["Buyer", "Species", "Grade", "Reference", "Cartons", "Kilos", "Email"])
+  var sheet = csv.Writer.for_people(',', [
+    :words, :words, :words, :words, :general, :general, :words, :general, :general,
+  ])
+  sheet.write_row([
+    "Buyer", "Species", "Grade", "Reference", "Cartons", "Kilos", "Email", "Price", "Amount",
+  ])
   for list in lists {
     for line in list.lines {
       sheet.write_row([
@@ -110,6 +158,8 @@ fn spreadsheet(trip: ShownTrip, lists: [BuyersList], only_for: Buyer?) -> File {
         "{line.cartons}",
         "{line.weight}",
         list.buyer.email,
+        line.price.map(price => Text("{price}")) else "",
+        line.amount.map(amount => Text("{amount}")) else "",
       ])
     }
   }
