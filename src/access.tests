@@ -2,13 +2,16 @@ import calls { Edit, Seen }
 import server/access_test { Customer }
 import server/scenarios { Reply, TestClient, anonymous }
 import server/two_worlds
+import ../share/money { Price }
 import ./account { joined, signed_in }
+import ./held_prices { buying, changing, first_order, of_large }
 import ./hold { Sale, open_sale }
 import ./landing { fixing }
 import ./main { play }
-import ./order { Reason }
+import ./order { Cartons, Reason }
 import ./orders { OrderId, SeenOrder, Terms, ordering, stocked_sale }
 import ./people { invited }
+import ./prices { priced_sale, set_prices }
 import ./reports { report }
 import ./trips { havbris, march }
 import ./cuts
@@ -107,6 +110,32 @@ test "a buyer can't tell who else has ordered, or under what reference" with sce
 
     bo.send(Server.orders.cancel(seen))
   })
+}
+
+// In one world Ann ordered before the price rose, and in the other she raised her order after it.
+test "a buyer can't tell another's prices or amounts" with scenarios {
+  set_time_limit(5m)
+  two_worlds.run(play, worlds => {
+    (sale, ann, bo) = (priced_sale(), joined("ann"), joined("bo"))
+    id = ann.send(buying(sale, of_large(40), [60.00]))
+    set_prices(sale, [64.00, 50.00, 40.00])
+    _ = bo.send(buying(sale, Terms { cartons: 90, grades: [0, 1] }, [64.00, 50.00]))
+    _ = worlds.secretly_either(
+      owner: sale.office,
+      outsiders: [bo, anonymous()],
+      () => change_twice(sale, ann, 39, 60.00),
+      () => change_twice(sale, ann, 41, 64.00),
+    )
+
+    for outsider in [copy bo, anonymous()] { pry(outsider, id, of_large(39)) }
+    sale.office.send(fixing(sale))
+  })
+}
+
+// Leaves the buyer's order with 39 cartons, at this price.
+fn change_twice(sale: Sale, buyer: TestClient, cartons: Cartons, price: Price) -> Reply {
+  _ = buyer.send(changing(first_order(buyer, sale), of_large(cartons), [price]))
+  buyer.post_call(changing(first_order(buyer, sale), of_large(39), [price]))
 }
 
 test "a buyer can't tell who entered a report" with scenarios {

@@ -17,21 +17,28 @@ pub data Recount { frozen: [Few; 4], left: [Few?; 4] = [none; 4] }
 pub type Step =
   | count(lot: LotAt, frozen: [Few; 4])
   | report(trip: Either, recounts: [Recount; 2])
+  | price(lot: LotAt, levels: [Few; 4])
   | place(lot: LotAt, buyer: Either, wish: Wish)
   | change(lot: LotAt, which: Few, wish: Wish)
   | cancel(lot: LotAt, which: Few)
   | cut(lot: LotAt, which: Few, left: Few)
   | land(trip: Either)
 
-// Each cut is the cartons that there were, and those that it left.
+// Each cut is the cartons that there were, and those that it left. Prices are in øre, by grade.
 pub data ModelOrder {
   buyer: Either,
   wish: Wish,
   is_cancelled: Bool = false,
   cuts: List<(Int, Int)> = [],
+  prices: Map<Int, Int> = Map(),
 }
 
-pub data ModelLot { frozen: List<Int>, orders: List<ModelOrder> = [] }
+pub data ModelLot {
+  frozen: List<Int>,
+  orders: List<ModelOrder> = [],
+  prices: Map<Int, Int> = Map(),
+}
+
 pub data ModelTrip { lots: List<ModelLot>, is_fixed: Bool = false }
 pub data Model { trips: List<ModelTrip> }
 
@@ -131,6 +138,48 @@ pub fn ModelLot.short_grades(self) -> List<Int> {
   })
 }
 
+// ## Prices
+
+// There are few, so that orders often share one. A carton of 22.5 kg rounds down at each.
+const price_levels = [4125, 1, 99_999, 4127]
+
+pub fn ModelLot.with_prices(self, levels: [Few; 4]) -> ModelLot {
+  all_grades = grades_in((1 << @frozen.size) - 1)
+  ModelLot { ..self, prices: Map.of(all_grades, grade => (grade, price_levels[levels[grade]])) }
+}
+
+fn ModelLot.current_prices(self, wish: Wish) -> Map<Int, Int> {
+  var prices = copy @prices
+  prices.retain((grade, _) => grades_in(wish.ticked).has(grade))
+  prices
+}
+
+fn ModelLot.prices_after_change(self, order: ModelOrder, wish: Wish) -> Map<Int, Int> {
+  var prices = @current_prices(wish)
+  if order.prices.is_empty() or wish.cartons > order.wish.cartons { return prices }
+  for grade in grades_in(order.wish.ticked & wish.ticked) { prices[grade] = order.prices[grade] }
+  prices
+}
+
+// What a buyer's form shows for this step. Other steps have no prices.
+pub fn Model.quote(self, step: Step) -> Map<Int, Int> {
+  match step {
+    :place(at, _, wish) => @lot(at).current_prices(wish)
+    :change(at, which, wish) => {
+      position = @lot(at).pick(which) else return Map()
+      @lot(at).prices_after_change(@lot(at).orders[position], wish)
+    }
+    else => Map()
+  }
+}
+
+// In whole øre. It's counted up a carton at a time, in tenths of an øre.
+pub fn amount_of(cartons: Int, tenths_of_kg: Int, price: Int) -> Int {
+  var tenths = 0
+  for _ in 0..cartons { tenths += tenths_of_kg * price }
+  tenths.floor_div(10)
+}
+
 // ## Steps
 
 // Takes the step, unless it should be refused, and returns whether it did.
@@ -149,10 +198,13 @@ fn Model.after(self, step: Step) -> Model? {
     :report(trip, recounts) => {
       for species, edit lot in next.trips[trip].lots { lot = try lot.after(recounts[species]) }
     }
-    :place(at, buyer, wish) => next.lot(at).orders.push(ModelOrder { buyer, wish })
+    :price(at, levels) => next.lot(at) = @lot(at).with_prices(levels)
+    :place(at, buyer, wish) =>
+      next.lot(at).orders.push(ModelOrder { buyer, wish, prices: @quote(step) })
     :change(at, which, _) | :cancel(at, which) | :cut(at, which, _) => {
       position = try @lot(at).pick(which)
       next.lot(at).orders[position] = try @lot(at).orders[position].after(step)
+      if step is :change(_, _, _) { next.lot(at).orders[position].prices = @quote(step) }
     }
     :land(trip) => next.trips[trip].is_fixed = true
   }
@@ -207,8 +259,12 @@ pub fn ModelLot.pick(self, which: Few) -> Int? {
 
 pub fn Step.trip(self) -> Either {
   match self {
-    :count(at, _) | :place(at, _, _) | :change(at, _, _) | :cancel(at, _) | :cut(at, _, _) =>
-      at.trip
+    :count(at, _)
+      | :price(at, _)
+      | :place(at, _, _)
+      | :change(at, _, _)
+      | :cancel(at, _)
+      | :cut(at, _, _) => at.trip
     :report(trip, _) | :land(trip) => trip
   }
 }

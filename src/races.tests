@@ -5,10 +5,12 @@ import server/scenarios { Call, wait }
 import ./account { joined }
 import ./allocation { Few }
 import ./cuts { leaving, recounting, standing }
+import ./held_prices { buying, changing, first_order, of_large }
 import ./landing { fixing }
 import ./main { play }
 import ./model { Either, LotAt, Model, Recount, Step, Wish }
 import ./orders { large, ordering, orders_of, small, stocked_sale }
+import ./prices { priced_sale, pricing }
 import ./selling { Market, is_accepted, lists_for, unsold_lines }
 import ./trips
 
@@ -68,6 +70,26 @@ test "nobody gets the cartons that a report's cut frees, however soon they order
   })
 }
 
+test "an order that races a change of price gets the price that it was shown, or is refused" (
+  delays: [Few; 3],
+) {
+  set_time_limit(5m)
+  play(() => {
+    (sale, ann, bo) = (priced_sale(), joined("ann"), joined("bo"))
+    _ = bo.send(buying(sale, of_large(1), [60.00]))
+    calls = [
+      sale.office.new_call(pricing(sale, [64.00, 50.00, 40.00])),
+      ann.new_call(buying(sale, of_large(10), [60.00])),
+      bo.new_call(changing(first_order(bo, sale), of_large(20), [60.00])),
+    ]
+
+    accepted = race(calls, delays)
+    expect accepted[0]
+    expect orders_of(ann, sale).map(it => it.amount == 15_000.00) == [true].filter(_ => accepted[1])
+    expect first_order(bo, sale).amount == if accepted[2] { 30_000.00 } else { 1500.00 }
+  })
+}
+
 // ## Any three steps, on one lot
 
 const contested = LotAt { trip: 0, species: 1 }
@@ -77,6 +99,7 @@ fn on_contested_lot(step: Step) -> Step {
     :count(_, frozen) => :count(contested, frozen)
     :report(_, recounts) =>
       :report(contested.trip, [Recount { frozen: [0; 4] }, recounts[contested.species]])
+    :price(_, levels) => :price(contested, levels)
     :place(_, buyer, wish) => :place(contested, buyer, wish)
     :change(_, which, wish) => :change(contested, which, wish)
     :cancel(_, which) => :cancel(contested, which)
@@ -94,6 +117,7 @@ fn try_late_step(edit model: Model, seen: Model, step: Step) -> Bool {
     :report(_, recounts) => now.frozen == was.frozen and [0, 1, 2, 3].all(i => {
       recounts[contested.species].left[i] is none or now.orders[i].wish == was.orders[i].wish
     })
+    :price(_, _) => now.prices == was.prices
     :place(_, _, _) => true
     :change(_, which, _) | :cancel(_, which) | :cut(_, which, _) =>
       now.orders[which].wish == was.orders[which].wish
@@ -101,7 +125,7 @@ fn try_late_step(edit model: Model, seen: Model, step: Step) -> Bool {
       and unsold_lines(new_trip) == unsold_lines(old_trip)
   }
 
-  is_as_seen and model.try_step(step)
+  is_as_seen and model.quote(step) == seen.quote(step) and model.try_step(step)
 }
 
 const turns: List<[Int; 3]> = [[0, 1, 2], [0, 2, 1], [1, 0, 2], [1, 2, 0], [2, 0, 1], [2, 1, 0]]
@@ -119,6 +143,8 @@ fn explanations(seen: Model, steps: [Step], accepted: [Bool]) -> List<Model> {
 
 test "three steps at once end as they would have, had they taken turns" (
   orders: [(Either, Wish); 4],
+  prices_before: [Few; 4]?,
+  prices_after: [Few; 4]?,
   racing: [Step; 3],
   delays: [Few; 3],
 ) {
@@ -129,6 +155,7 @@ test "three steps at once end as they would have, had they taken turns" (
 
     // Four orders always stand, so `which` picks the same one whatever is placed in the race.
     market.play(edit model, :count(contested, [2, 2, 1, 1]))
+    if prices_before is some(levels) { market.play(edit model, :price(contested, levels)) }
     for grade, (buyer, wish) in orders {
       market.play(edit model, :place(contested, buyer, Wish {
         ..wish,
@@ -137,6 +164,7 @@ test "three steps at once end as they would have, had they taken turns" (
       }))
     }
 
+    if prices_after is some(levels) { market.play(edit model, :price(contested, levels)) }
     steps = racing.map(step => on_contested_lot(step))
     accepted =
       race(steps.map(step => market.call_for(model, step) else panic("it has orders")), delays)

@@ -3,14 +3,16 @@
 import calls { Edit, Seen }
 import server/scenarios { Call, TestClient, kill, start }
 import ../share/grades { Grade }
+import ../share/money { Kroner, Price, Prices, price_list }
 import ./account { joined, signed_in }
 import ./allocation { Few }
 import ./cuts { ChosenCut }
 import ./hold
 import ./landing
 import ./main { play }
-import ./model { Either, LotAt, Model, ModelLot, ModelTrip, Step, Wish, grades_in }
+import ./model { Either, LotAt, Model, ModelLot, ModelTrip, Step, Wish, amount_of, grades_in }
 import ./orders { GradeShare, SeenOrder, ShownOrder, Terms }
+import ./prices
 import ./reports
 import ./state { CartonWeight }
 import ./trips { havbris, march }
@@ -33,6 +35,12 @@ fn terms_for(wish: Wish) -> Terms {
   Terms { cartons: wish.cartons, grades: ticks, reference: references[wish.reference] }
 }
 
+fn prices_for(in_ore: Map<Int, Int>) -> Prices {
+  var by_grade = money.no_prices
+  for grade, price in in_ore { by_grade[grade] = Price.units(price) }
+  by_grade
+}
+
 pub type Market { pub office: TestClient, buyers: List<TestClient>, pub trips: List<Text> }
 
 pub fn Market.open() -> Market {
@@ -46,6 +54,10 @@ pub fn Market.open() -> Market {
   Market { office, buyers: buyer_names.map(name => joined(name)), trips: [first, second] }
 }
 
+fn Market.shown_lot(self, at: LotAt) -> hold.ShownLot {
+  copy @buyers[0].send(Server.hold.lots(@trips[at.trip]))[at.species]
+}
+
 fn Market.orders_in(self, at: LotAt) -> List<ShownOrder> {
   @office.send(Server.orders.for_office(@trips[at.trip]))
     .filter(it => it.species == listed[at.species].name)
@@ -56,7 +68,7 @@ fn Market.orders_in(self, at: LotAt) -> List<ShownOrder> {
 // The call for a step, from someone whose screen is up to date. It's none if there's no order to
 // pick.
 pub fn Market.call_for(self, model: Model, step: Step) -> Call? {
-  trip = @trips[step.trip()]
+  (trip, quote) = (@trips[step.trip()], prices_for(model.quote(step)))
   match step {
     :count(at, frozen) => {
       was = @tally(trip)
@@ -78,18 +90,23 @@ pub fn Market.call_for(self, model: Model, step: Step) -> Call? {
       change = Edit.of(was, now)
       @office.new_call(Server.reports.enter(trip, change, march(1), "", "A recount.", chosen))
     }
-    :place(at, buyer, wish) => {
-      lot = copy @office.send(Server.hold.lots(trip))[at.species].id
-      @buyers[buyer].new_call(Server.orders.place(trip, lot, terms_for(wish)))
+    :price(at, levels) => {
+      (lot, now) = (@shown_lot(at), prices_for(model.lot(at).with_prices(levels).prices))
+      change =
+        Edit.of(price_list(lot.prices[..lot.grades.size]), price_list(now[..lot.grades.size]))
+      @office.new_call(Server.prices.set(trip, lot.id, change))
     }
+    :place(at, buyer, wish) =>
+      @buyers[buyer].new_call(Server.orders.place(trip, @shown_lot(at).id, terms_for(wish), quote))
     :change(at, which, _) | :cancel(at, which) | :cut(at, which, _) => {
       position = try model.lot(at).pick(which)
       (order, buyer) =
         (copy @orders_in(at)[position], @buyers[model.lot(at).orders[position].buyer])
       seen = Seen.of(SeenOrder { id: order.id, terms: order.terms })
       match step {
-        :change(_, _, wish) =>
-          buyer.new_call(Server.orders.change(order.id, Edit.of(order.terms, terms_for(wish))))
+        :change(_, _, wish) => buyer.new_call(
+          Server.orders.change(order.id, Edit.of(order.terms, terms_for(wish)), quote)
+        )
         :cut(_, _, left) => @office.new_call(Server.cuts.cut(seen, left, "A recount."))
         else => buyer.new_call(Server.orders.cancel(seen))
       }
@@ -129,8 +146,9 @@ pub fn Market.play(self, edit model: Model, step: Step) {
 // Tells apart the ways that a race may have ended.
 pub fn Market.has_orders_of(self, model: Model, at: LotAt) -> Bool {
   @orders_in(at).map(it => (copy it.buyer, copy it.terms, it.is_cancelled, it.cuts.size))
-    == model.lot(at).orders
-      .map(it => (copy buyer_names[it.buyer], terms_for(it.wish), it.is_cancelled, it.cuts.size))
+      == model.lot(at).orders
+        .map(it => (copy buyer_names[it.buyer], terms_for(it.wish), it.is_cancelled, it.cuts.size))
+    and @orders_in(at).map(it => it.prices) == model.lot(at).orders.map(it => prices_for(it.prices))
 }
 
 pub fn Market.check(self, model: Model) {
@@ -156,8 +174,8 @@ fn unsold(lot: ModelLot) -> List<Int> {
 }
 
 fn Market.check_lot(self, model: Model, at: LotAt) {
-  (lot, shown) =
-    (model.lot(at), copy @buyers[0].send(Server.hold.lots(@trips[at.trip]))[at.species])
+  (lot, shown) = (model.lot(at), @shown_lot(at))
+  expect shown.prices == prices_for(lot.prices)
   expect shown.grades.map(it => it.frozen) == lot.frozen
   expect shown.grades.map(it => it.unsold) == unsold(lot)
   expect shown.room == lot.room().map(room => if model.trips[at.trip].is_fixed { 0 } else { room })
@@ -176,6 +194,11 @@ fn Market.check_orders(self, model: Model, at: LotAt) {
       grade: listed[at.species].grades[grade],
       cartons: shares[i][grade],
     })
+
+    expect shown.prices == prices_for(order.prices)
+    kg = listed[at.species].carton_kg.units
+    amounts = order.prices.map((grade, price) => amount_of(shares[i][grade], kg, price))
+    expect shown.amount?.units == if amounts.is_empty() { none } else { amounts.sum() }
 
     is_open = not order.is_cancelled and not model.trips[at.trip].is_fixed
     expect shown.could_add == if is_open { room[order.wish.ticked] } else { 0 }
@@ -210,16 +233,29 @@ fn lines_for(trip: ModelTrip, buyer: Int) -> List<Line> {
   for species, lot in trip.lots {
     shares = lot.shares()
     for grade in 0..lot.frozen.size {
-      var cartons = 0, marks = List<Text>()
-      for i, order in lot.orders {
-        if order.buyer != buyer or shares[i][grade] == 0 { continue }
-        cartons += shares[i][grade]
-        mark = references[order.wish.reference]
-        if not mark.is_blank() and not marks.has(mark) { marks.push(mark) }
-      }
+      held = Set.of(lot.orders.filter_map(order => order.prices.get(grade).map(it => it)))
+        .into_list()
+        .sorted()
+      for price in held.map(it => some(it)) + [none] {
+        var cartons = 0, amount = 0, marks = List<Text>()
+        for i, order in lot.orders {
+          if order.buyer != buyer or shares[i][grade] == 0 or order.prices.get(grade) != price {
+            continue
+          }
 
-      if cartons > 0 {
-        lines.push(Line { ..line(species, grade, cartons), references: marks })
+          cartons += shares[i][grade]
+          amount += amount_of(shares[i][grade], listed[species].carton_kg.units, price else 0)
+          mark = references[order.wish.reference]
+          if not mark.is_blank() and not marks.has(mark) { marks.push(mark) }
+        }
+
+        if cartons == 0 { continue }
+        lines.push(Line {
+          ..line(species, grade, cartons),
+          references: marks,
+          price: price.map(it => Price.units(it)),
+          amount: price.map(_ => Kroner.units(amount)),
+        })
       }
     }
   }
@@ -245,15 +281,18 @@ fn line(species: Int, grade: Int, cartons: Int) -> Line {
 
 // ## The sales
 
-// How one lot's sale begins.
-pub data Opening { frozen: [Few; 4], orders: [(Either, Wish); 4] }
+// How one lot's sale begins. The office may set its prices before each order.
+pub data Opening { frozen: [Few; 4], orders: [([Few; 4]?, Either, Wish); 4] }
 
 pub fn Market.begin(self, openings: [Opening]) -> Model {
   var model = Model.empty()
   for i, Opening { frozen, orders } in openings {
     at = LotAt { trip: i / 2, species: i % 2 }
     @play(edit model, :count(at, frozen))
-    for (buyer, wish) in orders { @play(edit model, :place(at, buyer, wish)) }
+    for (new_prices, buyer, wish) in orders {
+      if new_prices is some(levels) { @play(edit model, :price(at, levels)) }
+      @play(edit model, :place(at, buyer, wish))
+    }
   }
 
   model
