@@ -151,6 +151,10 @@ test "a buyer can't tell who entered a report" with scenarios {
       () => kari.post_call(entering),
       () => ola.post_call(entering),
     )
+
+    id = joined("ann").send(ordering(sale, 5, [0]))
+    for outsider in [copy bo, anonymous()] { pry(outsider, id, of_large(5)) }
+    _ = bo.send(ordering(sale, 5, [0]))
   })
 }
 
