@@ -69,16 +69,17 @@ fn lines_by_buyer(lots: [VisibleLot]) -> List<(Text, List<Line>)> {
   found.map((buyer_id, lines) => (buyer_id, lines))
 }
 
-fn by_buyer(orders: [VisibleOrder]) -> Map<Text, List<VisibleOrder>> {
-  var groups = Map<Text, List<VisibleOrder>>()
+// The groups borrow their orders, since copies would lower how many a trip can land with.
+fn by_buyer(orders: [VisibleOrder]) -> Map<Text, List<read VisibleOrder>> {
+  var groups = Map<Text, List<read VisibleOrder>>()
   for order in orders { groups.get_or_insert(order.buyer_id, []).push(order) }
   groups
 }
 
 // A grade is unloaded once for each buyer and price, however many of their orders draw on it.
-fn buyers_lines(lot: Lot, book: Book, orders: [VisibleOrder]) -> List<Line> {
+fn buyers_lines(lot: Lot, book: Book, orders: [read VisibleOrder]) -> List<Line> {
   lines(lot, grade => {
-    var by_price = Map<Price?, List<VisibleOrder>>()
+    var by_price = Map<Price?, List<read VisibleOrder>>()
     for it in orders {
       if book.shares[it.position][grade] > 0 {
         by_price.get_or_insert(it.order.prices[grade], []).push(it)
@@ -92,7 +93,13 @@ fn buyers_lines(lot: Lot, book: Book, orders: [VisibleOrder]) -> List<Line> {
 }
 
 // Each order's amount is rounded by itself, so the line's can be less than its weight would give.
-fn buyers_line(lot: Lot, book: Book, grade: Int, price: Price?, drawing: [VisibleOrder]) -> Line {
+fn buyers_line(
+  lot: Lot,
+  book: Book,
+  grade: Int,
+  price: Price?,
+  drawing: [read VisibleOrder],
+) -> Line {
   cartons = drawing.sum(it => book.shares[it.position][grade])
   references =
     Set.of(drawing.map(it => Text(it.order.reference)).filter(text => not text.is_blank()))
