@@ -37,6 +37,17 @@ pub fn Held.keeps_price(self, cartons: Int, grade: Grade) -> Bool {
 
 // What the order would hold, if it were saved with these cartons and ticks.
 pub fn Held.prices_on_saving(self, cartons: Int, ticked: GradeSet, current: Prices) -> Prices {
+  claim every grade in 0..max_grades {
+    result[grade]
+      == if not ticked.has(grade) {
+        none
+      } else if @keeps_price(cartons, grade) {
+        @prices[grade]
+      } else {
+        current[grade]
+      }
+  }
+
   var prices = no_prices
   for grade in 0..max_grades {
     if ticked.has(grade) {
@@ -50,9 +61,23 @@ pub fn Held.prices_on_saving(self, cartons: Int, ticked: GradeSet, current: Pric
 // ## Amounts
 
 // It's rounded down to whole øre.
-pub fn cost(weight: Kilos, price: Price) -> Kroner { Kroner.units(weight.units * price.units / 10) }
+pub fn cost(weight: Kilos, price: Price) -> Kroner {
+  spec tenths_of_ore = weight.units * price.units
+  claim if weight >= 0 { 10 * result.units <= tenths_of_ore < 10 * (result.units + 1) }
+
+  Kroner.units(weight.units * price.units / 10)
+}
 
 // All of an order's cartons at its dearest price, if it has prices.
 pub fn most_cost(cartons: Int, carton_kg: Kilos, prices: Prices) -> Kroner? {
+  claim (result is none) == (prices == no_prices)
+  claim if result is some(most) {
+    any price in prices {
+      price is some(dearest)
+        and (every other in prices { (other else dearest) <= dearest })
+        and most.units == carton_kg.units * cartons * dearest.units / 10
+    }
+  }
+
   cost(carton_kg * cartons, try prices.filter_map(price => price).max())
 }

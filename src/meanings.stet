@@ -76,7 +76,7 @@ pub spec fn State.has_landed(self, trip_id: Str) -> Bool {
 // ## Privacy
 
 // The two differ only in what this buyer mustn't learn: whose the other orders are, their
-// references, their cuts and when they were placed.
+// references, their cuts, their prices and when they were placed.
 pub spec fn State.looks_like(self, other: State, buyer_id: Str) -> Bool {
   identical(other, State { ..self, orders: other.orders }) and every key: OrderKey {
     rows_look_alike(@orders.row(key), other.orders.row(key), buyer_id)

@@ -1,6 +1,6 @@
 // An order, as it's saved.
 import ../share/grades { Grade, GradeSet, max_grades }
-import ../share/money { Kilos, Kroner, Prices, cost, no_prices }
+import ../share/money { Kilos, Kroner, Prices, cost, most_cost, no_prices }
 import ./allocation { fills }
 import ./spares { ByGrade, Demand, total_in }
 
@@ -74,6 +74,13 @@ pub fn Order.amount_for(self, grade: Grade, share: ByGrade, carton_kg: Kilos) ->
 }
 
 pub fn Order.amount(self, share: ByGrade, carton_kg: Kilos) -> Kroner? {
+  claim (result is none) == (@prices == no_prices)
+  claim if result is some(amount) {
+    amount.units == [0, 1, 2, 3, 4, 5, 6, 7].sum(grade => {
+      carton_kg.units * share[grade] * (@prices[grade]?.units else 0) / 10
+    })
+  }
+
   if @prices == no_prices { return none }
   var total: Kroner = 0
   for grade in 0..max_grades {
@@ -81,4 +88,36 @@ pub fn Order.amount(self, share: ByGrade, carton_kg: Kilos) -> Kroner? {
   }
 
   total
+}
+
+// Whichever grades it ends up with, and however it's cut, an order costs no more than its form said
+// that `cartons` could.
+pub proof fn never_costs_more(order: Order, share: ByGrade, carton_kg: Kilos, cartons: Cartons) {
+  require 0.1 <= carton_kg <= 1000.0, share.sum() <= cartons
+  claim if order.amount(share, carton_kg) is some(amount)
+      and most_cost(cartons, carton_kg, order.prices) is some(most) {
+    amount <= most
+  }
+
+  if most_cost(cartons, carton_kg, order.prices) is some(most) {
+    // The buyer was shown the cost of all the cartons at a price that none of these is above.
+    spec kg = carton_kg.units
+    spec dearest = order.prices.map(price => price?.units else 0).max() else 0
+    prove most.units == kg * cartons * dearest / 10
+    parts_cost_no_more(kg, share, order.prices, dearest, cartons)
+  }
+}
+
+proof fn parts_cost_no_more(kg: Int, share: ByGrade, prices: Prices, dearest: Int, cartons: Int) {
+  require kg > 0, dearest >= 0, share.sum() <= cartons
+  require every grade in 0..max_grades { (prices[grade]?.units else 0) <= dearest }
+  claim [0, 1, 2, 3, 4, 5, 6, 7].sum(
+    grade => kg * share[grade] * (prices[grade]?.units else 0) / 10
+  ) <= kg * cartons * dearest / 10
+
+  prove every grade in 0..max_grades {
+    10 * (kg * share[grade] * (prices[grade]?.units else 0) / 10) <= kg * dearest * share[grade]
+  }
+
+  prove kg * dearest * share.sum() <= kg * cartons * dearest
 }

@@ -2,7 +2,7 @@
 import calls { Edit, Seen }
 import server/backend { Staff, Tx, User }
 import server/private_rows { Private }
-import ../share/grades { Grade, GradeSet }
+import ../share/grades { Grade, GradeSet, max_grades }
 import ../share/money { Held, Kroner, Prices, no_prices, not_placed }
 import ../share/refusals
 import ./access { VisibleOrder, may_change }
@@ -100,12 +100,14 @@ export mutation place(
   claim succeeds
     == (user.role < Role.office.rank()
       and is_on_offer(old db, trip_id, lot_id, terms)
+      and are_due(shown_prices, (old db).lots.row((trip_id, lot_id)), none, terms)
       and can_fill((old db).held_in(trip_id, lot_id), with_earlier))
   claim if succeeds {
     result.trip == trip_id
       and result.lot == lot_id
       and db.order_at(result.key()) is some(saved)
       and has_terms(saved, terms)
+      and saved.prices == shown_prices
   }
 
   access.check_is_buyer(user)
@@ -128,6 +130,23 @@ spec fn is_on_offer(db: State, trip_id: Str, lot_id: Str, terms: Terms) -> Bool 
   (db.trips.row(trip_id) is some(trip) and trip.fixed_at is none)
     and (db.lots.row((trip_id, lot_id)) is some(lot)
       and every grade in terms.grades { grade < lot.species.grades.size })
+}
+
+// These are the prices that an order should hold once it's saved with `terms`. A new one has no
+// `was`.
+spec fn are_due(prices: Prices, lot: Lot?, was: Order?, terms: Terms) -> Bool {
+  lot is some(listed) and every grade in 0..max_grades {
+    prices[grade]
+      == if not terms.grades.has(grade) {
+        none
+      } else if was is some(it)
+          and terms.cartons <= it.booking.cartons
+          and it.prices[grade] is not none {
+            it.prices[grade]
+          } else {
+            listed.prices[grade]
+          }
+  }
 }
 
 spec fn has_terms(order: Order, terms: Terms) -> Bool {
@@ -178,6 +197,7 @@ export mutation change(
     succeeds
       == (may_change(old db, user, id)
         and is_on_offer(old db, id.trip, id.lot, wanted)
+        and are_due(shown_prices, (old db).lots.row((id.trip, id.lot)), was, wanted)
         and can_fill(held, others + [demand_of(wanted)]))
   }
 
@@ -186,6 +206,7 @@ export mutation change(
       and terms.over(terms_of(was)) returns wanted
       and db.order_at(id.key()) is some(saved)
       and has_terms(saved, wanted)
+      and saved.prices == shown_prices
   }
 
   order = access.own_order(db, user, id)
@@ -204,10 +225,12 @@ fn revise(
   spec with_others = (old db).asked_beside(id.key()) + [demand_of(terms)]
   claim succeeds
     == (is_on_offer(old db, id.trip, id.lot, terms)
+      and are_due(shown_prices, (old db).lots.row((id.trip, id.lot)), old order, terms)
       and can_fill((old db).held_in(id.trip, id.lot), with_others))
   claim if succeeds {
     db.order_at(id.key()) is some(saved)
       and has_terms(saved, terms)
+      and saved.prices == shown_prices
       and saved.cuts == (old order).cuts
   }
 
@@ -227,9 +250,11 @@ export mutation cancel(user: User, edit db: State, seen: Seen<SeenOrder>) {
   claim if succeeds {
     (old db).order_at(key) is some(was)
       and db.order_at(key) is some(now)
+      and now.booking.cartons == was.booking.cartons
       and now.booking.grades == was.booking.grades
       and now.booking.status is :cancelled
       and now.cuts == was.cuts
+      and now.prices == was.prices
       and cancelled_among(db.rows_of(key.0, key.1), user.id) <= max_cancelled
   }
 

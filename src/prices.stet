@@ -12,6 +12,16 @@ export mutation set(
   lot_id: Text,
   change: Edit<PriceList>,
 ) -> PriceList {
+  claim identical(db, State { ..old db, lots: db.lots })
+  claim db.lots.differs_only_at((old db).lots, (trip_id, lot_id))
+  claim if succeeds {
+    (old db).lots.row((trip_id, lot_id)) is some(was)
+      and db.lots.row((trip_id, lot_id)) is some(now)
+      and now == Lot { ..was, prices: now.prices }
+      and result.size == was.species.grades.size
+      and every grade, it in result { it.price is not none and now.prices[grade] == it.price }
+  }
+
   lot = access.lot_on_sale(db, trip_id, lot_id)
   saved = price_list(lot.prices[..lot.species.grades.size])
   typed = change.over(saved)

@@ -1,8 +1,10 @@
 // Proves that a buyer's calls tell them nothing of who else has ordered. Each function makes one
-// call on two States that differ only in whose the other orders are, and in their references, cuts
-// and times. Nothing calls this code. Add a function for each new export that reads the orders.
+// call on two States that differ only in whose the other orders are, and in their references, cuts,
+// prices and times. Nothing calls this code. Add a function for each new export that reads the
+// orders.
 import calls { Edit, Seen }
 import server/backend { Now, Tx, User }
+import ../share/money { Prices }
 import ./access { visible_among }
 import ./hold
 import ./orders { SeenOrder, Terms }
@@ -122,6 +124,7 @@ pub fn same_changing(
   user: User,
   id: OrderId,
   terms: Edit<Terms>,
+  shown: Prices,
 ) -> Same fails nothing {
   proved require look_alike(a, b, user)
   claim result
@@ -130,8 +133,8 @@ pub fn same_changing(
   own_in_a = outcome(() => access.own_order(a, user, id))
   own_in_b = outcome(() => access.own_order(b, user, id))
   prove identical(own_in_a, own_in_b)
-  in_a = outcome(() => orders.change(user, edit a, id, terms))
-  in_b = outcome(() => orders.change(user, edit b, id, terms))
+  in_a = outcome(() => orders.change(user, edit a, id, terms, shown))
+  in_b = outcome(() => orders.change(user, edit b, id, terms, shown))
   proof state.same_bookings(a, b, user.id)
   prove identical(a.asked_of(id.trip, id.lot), b.asked_of(id.trip, id.lot))
   prove if in_a is :replied(_) { identical(in_a, in_b) }
@@ -148,12 +151,13 @@ pub fn same_placing(
   trip_id: Text,
   lot_id: Text,
   terms: Terms,
+  shown: Prices,
 ) -> Same fails nothing {
   proved require look_alike(a, b, user) and identical(tx_a, tx_b)
   claim result
 
-  in_a = outcome(() => orders.place(user, edit a, edit tx_a, trip_id, lot_id, terms))
-  in_b = outcome(() => orders.place(user, edit b, edit tx_b, trip_id, lot_id, terms))
+  in_a = outcome(() => orders.place(user, edit a, edit tx_a, trip_id, lot_id, terms, shown))
+  in_b = outcome(() => orders.place(user, edit b, edit tx_b, trip_id, lot_id, terms, shown))
   prove look_alike(a, b, user)
   proof state.same_bookings(a, b, user.id)
   proof_only(identical(in_a, in_b) and look_alike(a, b, user))

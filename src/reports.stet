@@ -7,6 +7,7 @@ import ./account
 import ./calendar
 import ./cuts { ChosenCut, are_cut_as_chosen, cut_for_report }
 import ./order { Reason }
+import ./roles { Role }
 import ./shortages { Shortage, check_none_short, shortage_in }
 import ./spares { can_fill }
 import ./state { Lot, Remark, Report, ReportLine, State }
@@ -32,6 +33,8 @@ pub data ShownReport {
 
 // The newest comes first.
 export query list(user: User, db: State, trip_id: Text) -> List<ShownReport> {
+  claim if succeeds and user.role < Role.office.rank() { result.all(it => it.entered_by is none) }
+
   access.reports(db, trip_id).reversed().map(((id, report)) => ShownReport {
     id,
     day: report.day,

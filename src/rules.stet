@@ -123,8 +123,11 @@ pub State is saved_state.Stored {
       or (is_first and orders.size() > 1)
       or orders.all_changes(before.orders, (key, _, _) => after.can_fill_orders(key.0, key.1))
 
-    lots_suffice = lots.all_changes(before.lots, (key, old_lot, _) => {
-      old_lot is none or orders.count_under(key) == 0 or after.can_fill_orders(key.0, key.1)
+    lots_suffice = lots.all_changes(before.lots, (key, old_lot, new_lot) => {
+      old_lot is none
+        or old_lot?.frozen == new_lot?.frozen
+        or orders.count_under(key) == 0
+        or after.can_fill_orders(key.0, key.1)
     })
 
     kept_filled = checks.keeps_rule("the hold is never oversold", orders_fit and lots_suffice)
