@@ -2,9 +2,11 @@
 """Sells a far busier hold than any trawler's through the built server, and then lands it.
 
 It has eight grades, which is the most that a species can have, and 2,000 orders for that species.
-A second such trip is recounted, with a cut to every order.
+Their prices change as they come. A second such trip has no prices, and is recounted, with a cut
+to every order.
 """
 import datetime
+import decimal
 import http.client
 import json
 import os
@@ -15,6 +17,8 @@ import time
 
 ORDERS = 2000
 FROZEN = [9000, 3000, 12000, 500, 7000, 0, 15000, 4000]
+CARTON_KG = decimal.Decimal("22.5")
+ORE = decimal.Decimal("0.01")
 PASSWORD = "a-long-password"
 PORT = int(os.environ["PORT"])
 
@@ -26,13 +30,13 @@ class Client:
     def call(self, export, **arguments):
         connection = http.client.HTTPConnection("127.0.0.1", PORT, timeout=30)
         headers = {"content-type": "application/json", "cookie": self.cookie, "origin": os.environ["URL"]}
-        connection.request("POST", f"/_calls/{export}", json.dumps(arguments), headers)
+        connection.request("POST", f"/_calls/{export}", json.dumps(arguments, default=float), headers)
         reply = connection.getresponse()
         body = reply.read()
         connection.close()
         assert reply.status == 200, (export, reply.status, body)
         self.cookie = (reply.getheader("set-cookie") or self.cookie).split(";")[0]
-        return json.loads(body)
+        return json.loads(body, parse_float=decimal.Decimal)
 
 
 def eventually(attempt):
@@ -67,17 +71,26 @@ def tally_of(blank, lot, counts):
 def stocked_trip(office, species):
     details = {"vessel": "Havbris", "port": "Tromsø", "expected_on": str(datetime.date.today() + datetime.timedelta(9))}
     trip = office.call("trips/open", details=details)
-    lot = office.call("hold/add_species", trip_id=trip, name=species, carton_kg=25, grades="\n".join("ABCDEFGH"))
+    lot = office.call("hold/add_species", trip_id=trip, name=species, carton_kg=CARTON_KG, grades="\n".join("ABCDEFGH"))
     blank = office.call("reports/blank", trip_id=trip)
     change = {"was": blank["tally"], "now": tally_of(blank, lot, FROZEN)}
     office.call("reports/enter", trip_id=trip, change=change, day=blank["today"], note="")
     return trip, lot
 
 
-def sell(buyer, trip, lot):
-    """Places orders that each fit the room that's shown, and returns the cartons sold."""
+def price_list(prices):
+    return [{"grade": grade, "price": price} for grade, price in enumerate(prices)]
+
+
+def sell(buyer, trip, lot, pricing_office=None):
+    """Places orders that each fit the room that's shown, and returns the cartons sold and each order's prices."""
     draw, sold, placed = random.Random(1), 0, 0
+    prices, agreed = [None] * 8, []
     while placed < ORDERS:
+        if pricing_office:
+            was, prices = prices, [draw.randint(1, 99_999) * ORE for _ in range(8)]
+            change = {"was": price_list(was), "now": price_list(prices)}
+            pricing_office.call("prices/set", trip_id=trip, lot_id=lot, change=change)
         room = buyer.call("hold/lots", trip_id=trip)[-1]["room"]
         ticked = draw.choice([number for number, cartons in enumerate(room) if cartons > 0])
         for _ in range(min(20, ORDERS - placed)):
@@ -85,11 +98,17 @@ def sell(buyer, trip, lot):
             if cartons == 0:
                 break
             terms = {"cartons": cartons, "grades": [g for g in range(8) if ticked >> g & 1]}
-            buyer.call("orders/place", trip_id=trip, lot_id=lot, terms=terms)
+            agreed.append([prices[g] if ticked >> g & 1 else None for g in range(8)])
+            buyer.call("orders/place", trip_id=trip, lot_id=lot, terms=terms, shown_prices=agreed[-1])
             room[ticked] -= cartons
             sold += cartons
             placed += 1
-    return sold
+    return sold, agreed
+
+
+def amount_of(order, prices):
+    amounts = [it["cartons"] * CARTON_KG * prices["ABCDEFGH".index(it["grade"])] for it in order["shares"]]
+    return sum(amount.quantize(ORE, decimal.ROUND_DOWN) for amount in amounts)
 
 
 def recount(office, trip, lot):
@@ -113,7 +132,7 @@ def main():
     office = eventually(lambda: signed_in("office@example.com"))
     buyer = invited_buyer(office)
     trip, lot = stocked_trip(office, "Cod")
-    sold = sell(buyer, trip, lot)
+    sold, agreed = sell(buyer, trip, lot, office)
 
     started = time.monotonic()
     plan = office.call("unloading/plan", trip_id=trip)
@@ -127,6 +146,10 @@ def main():
     assert sum(line["cartons"] for line in lines) == sold
     for grade, frozen in zip("ABCDEFGH", FROZEN):
         assert sum(line["cartons"] for line in lines + plan["unsold"] if line["grade"] == grade) == frozen
+
+    amounts = [amount_of(order, prices) for order, prices in zip(orders, agreed)]
+    assert [it["prices"] for it in orders] == agreed and [it["amount"] for it in orders] == amounts
+    assert sum(line["amount"] for line in lines) == sum(amounts)
 
     trip, lot = stocked_trip(office, "Ling")
     sell(buyer, trip, lot)
