@@ -29,7 +29,7 @@ Standing orders have no limit. **A trip is known to land with 100,000 orders,** 
 It shows these for every mutation, and the server also checks them on every change:
 - Only a buyer orders, only in their own name, and only for grades that the species has. No buyer can change another's order.
 - Apart from giving an order its share at landing, the office can only lower or cancel it, with one new cut that has a reason and the true counts. Its ticks, its reference and its prices stay.
-- A price that an order holds is either a ticked grade's current one, or one that it already held and hasn't been raised since. A species' prices are never removed, or set for only some of its grades.
+- A change can only give an order a ticked grade's current price, or leave a price as it was. Raising an order gives it the current ones. A species' prices are never removed, or set for only some of its grades.
 - No cut is ever reworded or erased, a buyer can't add one, and a cancelled order never changes.
 - A buyer can't take their cancelled orders for one species on a trip past 100.
 - Only the office changes a trip, its species, its prices, its reports or someone else's name. A species' grades never change, and a species that has been ordered stays listed, as does its trip.
