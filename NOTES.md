@@ -3,8 +3,7 @@
 ## Open questions
 Each says what the app does today.
 
-- **Should a species that has prices still be removable?** It is, while it has no cartons and has never been ordered, and its prices go with it. Adding it again starts it with none.
-- **Should the office be stopped from fixing an allocation that has unpriced orders?** It isn't. They stay "To be agreed" for good, since only their buyer's save prices them, and the totals say how many cartons they leave out.
+- **Should the office be able to make cartons heavier, if an order could then cost more than the most that its buyer was shown?** It can't. "Correct a carton's weight" has amounts follow every correction, but doesn't lift that rule (Prices, below), so such a correction is refused. That's nearly every correction upward once a species has a priced order. For now, the office has to cancel those orders and have them placed again, or cut them. The other ways would be to ask each buyer to agree, or to make corrections an exception to the rule.
 
 ## Rules that must always hold
 
@@ -17,7 +16,7 @@ Each says what the app does today.
 - An **admin** is one of the office who also gives out roles.
 
 ### Orders
-- An order is accepted exactly when it and all earlier orders can be filled together from the grades that each has ticked. The one exception is a price that has changed while its form was open.
+- An order is accepted exactly when it and all earlier orders can be filled together from the grades that each has ticked. The one exception is a price or a carton weight that has changed while its form was open.
 - There's no limit on standing orders. README.md gives the number with which a trip is known to land.
 - The hold is never oversold: whatever changes, all the orders that stand can be filled together.
 - "You could get N more" is exact. An order for N is accepted, and one for N + 1 isn't. It stays exact though a buyer who watches it can tell the cartons of other orders, and often their ticks.
@@ -34,6 +33,11 @@ Each says what the app does today.
 - Prices play no part in who gets which grade.
 - A species has a price for every grade or for none. Its prices are saved together, and can't be removed.
 
+### Carton weights
+- Only the office corrects a weight, and that changes no other species and no other trip.
+- A correction never changes an order's cartons, ticks, prices or place in the queue, or which grades it gets.
+- A correction is for all of that species' cartons on that trip, sold or not. One that's refused changes nothing.
+
 ### Reports
 - A report that would leave an order short saves nothing. The office chooses what to cut, and the app never does.
 - A report and its cuts are saved whole or not at all, so nobody can order between them.
@@ -41,13 +45,16 @@ Each says what the app does today.
 - A report only cuts a species that it would otherwise leave short.
 
 ### Landing
-- The office fixes the allocation that it was looking at, with its prices and amounts, or none.
-- Nothing shifts after the allocation is fixed: no order, carton count, grade, price, amount, report or detail of that trip.
+- The office fixes the allocation that it was looking at, with its weights, prices and amounts, or none.
+- Nothing shifts after the allocation is fixed: no order, carton count, grade, weight, price, amount, report or detail of that trip.
 
 ## Other rules that a user would notice
 - "Today" is the day in Norway. A trip's expected landing can't be set to a day that has passed, and passing it doesn't stop orders. Only fixing the allocation does.
-- A new trip starts with the last trip's species, an empty hold and no prices.
-- A species has 1 to 8 grades, which can't be changed. It can be removed while it has no cartons and has never been ordered.
+- A new trip starts with the last trip's species at their weights as they then stand, an empty hold and no prices.
+- A species has 1 to 8 grades. Those and its name can't be changed. It can be removed while it has no cartons and has never been ordered, and any prices go with it.
+- A carton weighs 0.1 to 1,000 kg, in tenths. The office may correct that from the hold until the allocation is fixed, and every weight and amount follows. Saving the same weight changes nothing. A correction that's refused says why, and its form keeps what was typed.
+- A correction is refused if a standing order, with all its cartons at its dearest price, would then cost more than the most that its form showed when its buyer last saved it. So cartons can always be made lighter, cancelled and unpriced orders never stand in the way, and a cut leaves room for heavier cartons. A mistaken correction downward can be undone, unless a priced order has been saved since.
+- A priced order that was last saved before weights could be corrected has no record of that most. While it stands, its cartons can't be made heavier than they were then, even if it has been cut.
 - A buyer who is given the office's role keeps their orders, which the office can then only cut.
 - Earlier orders pick first, and take the biggest ticked grade that later orders can spare.
 - A buyer may change or cancel an order until the allocation is fixed, and a changed order keeps its place in the queue. A buyer who has 100 cancelled orders for one species on a trip has to ask the office to cancel any more.
@@ -56,7 +63,8 @@ Each says what the app does today.
 - Raising an order takes the current prices for all of it, even if that only undoes a cut. If that changes a price, the form shows the old and the new, and says that a second order would leave this one's alone.
 - An order's form shows the prices that saving would give it, and the most that it could cost: all its cartons at the dearest of those, rounded down.
 - If a price that an order would take changes while its form is open, one save is refused, and the form keeps what was typed. That goes for a species' first prices too, and for a grade that's only ticked after its price has changed.
-- An order that was saved with no prices is "To be agreed", and setting prices doesn't price it. It takes the current prices when its buyer next saves it, even unchanged.
+- If a carton's weight is corrected while an order's form is open, one save is refused in the same way, even if the order is unpriced or is only being lowered. If a price has changed too, it's still just one.
+- An order that was saved with no prices is "To be agreed", and setting prices doesn't price it. It takes the current prices when its buyer next saves it, even unchanged. The office may fix an allocation that has such orders, and they stay "To be agreed".
 - The buyer and the office see each standing order's prices, and its amount as things stand.
 - A report is the total frozen so far, and not the day's catch. A mistake is mended by entering another.
 - A report gives each grade up to 999,999 cartons. It can't be dated in the future, or before the latest one. Buyers see the reports and the crew's remarks too.
