@@ -66,6 +66,10 @@ pub data Order {
   placed_at: Moment,
   cuts: List<Cut> = [],
   prices: Prices = no_prices,
+
+  // The most that its form said it could cost, when its buyer last saved it. An order has none if
+  // it's unpriced, or was last saved before weights could be corrected.
+  most_shown: Kroner? = none,
 }
 
 // What it pays for one grade, if it gets this share. Every other amount is a sum of these.

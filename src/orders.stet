@@ -3,7 +3,7 @@ import calls { Edit, Seen }
 import server/backend { Staff, Tx, User }
 import server/private_rows { Private }
 import ../share/grades { Grade, GradeSet, max_grades }
-import ../share/money { Held, Kroner, Prices, no_prices, not_placed }
+import ../share/money { Held, Kroner, Prices, most_cost, no_prices, not_placed }
 import ../share/refusals
 import ./access { VisibleOrder, may_change }
 import ./account
@@ -114,7 +114,8 @@ export mutation place(
   lot = access.lot_on_sale(db, trip_id, lot_id)
   booking = booking_for(lot, terms)
   prices = agreed_prices(not_placed, booking, lot, shown_prices)
-  order = Order { booking, reference: terms.reference, placed_at: tx.now, prices }
+  most_shown = most_cost(terms.cartons, lot.species.carton_kg, prices)
+  order = Order { booking, reference: terms.reference, placed_at: tx.now, prices, most_shown }
   id = OrderId { trip: trip_id, lot: lot_id, order: tx.new_id() }
   db.orders.insert(id.key(), Private(user.id, copy order))
   proof state.order_is_saved(old db, db, id.key())
@@ -238,6 +239,7 @@ fn revise(
   held = Held { cartons: order.booking.cartons, prices: order.prices }
   order.booking = booking_for(lot, terms)
   order.prices = agreed_prices(held, order.booking, lot, shown_prices)
+  order.most_shown = most_cost(terms.cartons, lot.species.carton_kg, order.prices)
   order.reference = terms.reference
   db.orders.put(id.key(), Private(user.id, copy order))
   proof state.order_is_saved(old db, db, id.key())

@@ -133,6 +133,26 @@ pub State is saved_state.Stored {
     kept_filled = checks.keeps_rule("the hold is never oversold", orders_fit and lots_suffice)
     proved require kept_filled
 
+    // An order can be overcharged by a change to it, or by making its cartons heavier.
+    orders_within_most = orders.all_changes(before.orders, (key, old_row, new_row) => {
+      row = new_row else return true
+      costs_no_more(old_row, row)
+        or (lots.get((key.0, key.1)) is some(lot) and not lot.could_overcharge(inside(row)))
+    })
+
+    weights_within_most = lots.all_changes(before.lots, (key, old_lot, new_lot) => {
+      (some(was), some(now)) = (old_lot, new_lot) else return true
+      now.first_weight() == was.first_weight()
+        and (now.species.carton_kg <= was.species.carton_kg
+          or after.count_overcharged(key.0, key.1, now) == 0)
+    })
+
+    kept_within_most = checks.keeps_rule(
+      "no order can cost more than its buyer was shown",
+      orders_within_most and weights_within_most,
+    )
+    proved require kept_within_most
+
     // Orders are found through their trip and lot, so one that lost either would never be unloaded.
     lots_stay = lots.all_changes(before.lots, (key, _, new_lot) => {
       new_lot is not none or orders.count_under(key) == 0
@@ -289,4 +309,9 @@ fn asks_no_more(old_row: Private<Order>?, new_row: Private<Order>?) -> Bool {
   was = inside(old_row else return false).booking
   now.grades == was.grades
     and (now.status is :cancelled or (was.status is not :cancelled and now.cartons <= was.cartons))
+}
+
+fn costs_no_more(old_row: Private<Order>?, new_row: Private<Order>) -> Bool {
+  (was, now) = (inside(old_row else return false), inside(new_row))
+  now.prices == was.prices and now.most_shown == was.most_shown and asks_no_more(old_row, new_row)
 }

@@ -11,7 +11,7 @@ import server/private_rows { Private }
 import server/saved_state
 import server/store
 import ../share/grades { GradeSet, max_grades }
-import ../share/money { Kilos, Prices, no_prices }
+import ../share/money { Kilos, Prices, most_cost, no_prices }
 import ./allocation { fills, given, is_allocation }
 import ./book { Book }
 import ./order { Booking, Cartons, Cut, Order, max_cancelled }
@@ -45,7 +45,25 @@ pub fn Species.has_all(self, ticked: GradeSet) -> Bool {
 
 // All of one species on one trip. `frozen` is what the latest report gave, and `prices` are what an
 // order would take now.
-pub data Lot { species: Species, frozen: ByGrade = [0; max_grades], prices: Prices = no_prices }
+pub data Lot {
+  species: Species,
+  frozen: ByGrade = [0; max_grades],
+  prices: Prices = no_prices,
+  first_kg: CartonWeight? = none,  // What a carton weighed at first, if that has been corrected.
+}
+
+pub fn Lot.first_weight(self) -> CartonWeight { @first_kg else @species.carton_kg }
+
+// Whether the order could cost more than its buyer was shown. It goes by the dearest grade, and not
+// by the grades that the order has now, since other people's changes can move it there.
+fn Lot.could_overcharge(self, order: Order) -> Bool {
+  if order.booking.status is :cancelled { return false }
+  most = most_cost(order.booking.cartons, @species.carton_kg, order.prices) else return false
+
+  // With no record, all that's known is that its buyer was shown the first weight.
+  shown = order.most_shown else return @species.carton_kg > @first_weight()
+  most > shown
+}
 
 pub type Remark = Text where it.char_count() <= 300, "Keep that to 300 characters."
 
@@ -176,6 +194,11 @@ pub fn State.count_cancelled(self, trip_id: Str, lot_id: Str, buyer_id: Str) -> 
   claim result == cancelled_among(@rows_of(trip_id, lot_id), buyer_id)
 
   @order_rows(trip_id, lot_id).count(((_, row)) => row.owner == buyer_id and is_cancelled(row))
+}
+
+// How many of a lot's orders could cost more than their buyers were shown, if it were `lot`.
+pub fn State.count_overcharged(self, trip_id: Str, lot_id: Str, lot: Lot) -> Int {
+  @order_rows(trip_id, lot_id).count(((_, row)) => lot.could_overcharge(inside(row)))
 }
 
 fn is_cancelled(row: Private<Order>) -> Bool { inside(row).booking.status is :cancelled }

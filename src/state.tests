@@ -256,6 +256,17 @@ test "nobody else can change an order's prices, even with a cut or a landing" {
   )
 }
 
+fn show_most(edit db: State, most: money.Kroner) {
+  edit_order(edit db, anns, it => { it.most_shown = most })
+}
+
+test "no order can cost more than the most that's saved with it, and only its buyer changes that" {
+  // Eight cartons of 25 kg at 60.00 cost 12,000.00.
+  most = each(money.Kroner(11_999.99), money.Kroner(12_000))
+  expect is_allowed("ann", 0, repriced(), db => show_most(edit db, most)) == (most == 12_000.00)
+  expect not is_allowed("kari", Role.office.rank(), repriced(), db => show_most(edit db, most))
+}
+
 test "a cancelled order stays as it was" {
   var before = at_sea()
   edit_order(edit before, anns, it => { it.booking.status = :cancelled })
