@@ -216,9 +216,10 @@ fn place_and_cut(sale: Sale, buyer: TestClient, terms: Terms, reason: Reason) ->
 
 const only_for_the_office: List<Text> = [
   "/_calls/people/*", "/_calls/trips/open", "/_calls/trips/update", "/_calls/trips/discard",
-  "/_calls/hold/add_species", "/_calls/hold/remove_species", "/_calls/reports/blank",
-  "/_calls/reports/enter", "/_calls/reports/shortages", "/_calls/orders/for_office",
-  "/_calls/cuts/cut", "/_calls/prices/set", "/_calls/unloading/plan", "/_calls/landing/fix",
+  "/_calls/hold/add_species", "/_calls/hold/remove_species", "/_calls/hold/correct_weight",
+  "/_calls/reports/blank", "/_calls/reports/enter", "/_calls/reports/shortages",
+  "/_calls/orders/for_office", "/_calls/cuts/cut", "/_calls/prices/set", "/_calls/unloading/plan",
+  "/_calls/landing/fix",
 ]
 
 // List what a lower role may use after `except`, so that a route that's added later is refused too.

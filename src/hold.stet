@@ -1,9 +1,9 @@
-// The species in a trip's hold. Everyone may see them, and the office lists them.
-import calls
+// The species in a trip's hold. Everyone may see them, and the office lists and corrects them.
+import calls { Edit }
 import unicode
 import server/backend { Staff, Tx, User }
 import ../share/grades { GradeSet, max_grades }
-import ../share/money { Kilos, Prices }
+import ../share/money { Prices }
 import ./access
 import ./spares { is_room }
 import ./state { CartonWeight, GradeName, Lot, Name, Species, State }
@@ -14,7 +14,7 @@ pub data ShownGrade { name: Text, frozen: Int, unsold: Int }
 pub data ShownLot {
   key id: Text,
   name: Text,
-  carton_kg: Kilos,
+  carton_kg: CartonWeight,
   grades: List<ShownGrade>,
   prices: Prices,
   is_unused: Bool,
@@ -122,6 +122,34 @@ fn read_grades(lines: Str) -> List<GradeName> {
 fn bad_grades(message: Str) -> calls.CallError { calls.invalid(message, field: "grades") }
 
 fn is_same_name(a: Str, b: Str) -> Bool { unicode.name_key(a) == unicode.name_key(b) }
+
+// Kilos and amounts are worked out from the weight as they're shown, so no order is touched.
+export mutation correct_weight(
+  _: Staff,
+  edit db: State,
+  trip_id: Text,
+  lot_id: Text,
+  change: Edit<CartonWeight>,
+) -> CartonWeight {
+  lot = access.lot_on_sale(db, trip_id, lot_id)
+  carton_kg = change.over(lot.species.carton_kg)
+  if carton_kg == lot.species.carton_kg { return carton_kg }
+
+  species = Species { ..lot.species, carton_kg }
+  corrected = Lot { ..lot, species, first_kg: lot.first_weight() }
+  if carton_kg > lot.species.carton_kg { check_overcharges_nobody(db, trip_id, lot_id, corrected) }
+  db.lots.put((trip_id, lot_id), corrected)
+  carton_kg
+}
+
+fn check_overcharges_nobody(db: State, trip_id: Str, lot_id: Str, lot: Lot) {
+  count = db.count_overcharged(trip_id, lot_id, lot)
+  if count > 0 {
+    fail calls.invalid(
+      "No order may cost more than the most that its buyer was shown. At {lot.species.carton_kg} kg, {count.with_noun("order", "orders")} could, so this wasn't saved."
+    )
+  }
+}
 
 export mutation remove_species(_: Staff, edit db: State, trip_id: Text, lot_id: Text) {
   lot = access.lot_on_sale(db, trip_id, lot_id)

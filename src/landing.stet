@@ -11,7 +11,7 @@ export mutation fix(staff: Staff, edit db: State, edit tx: Tx, seen: Seen<Stamp>
   trip = access.trip_on_sale(db, trip_id)
   seen.check_unchanged(
     plan_for(staff, db, trip_id).stamp,
-    message: "An order or a report has just changed the lists. Look them over, and press again.",
+    message: "An order, a report or a corrected weight has just changed the lists. Look them over, and press again.",
   )
 
   db.fix_orders(trip_id)

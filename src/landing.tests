@@ -10,6 +10,7 @@ import ./prices { pricing }
 import ./reports { report }
 import ./trips { havbris, march }
 import ./unloading { Plan }
+import ./weights { correcting }
 import ./cuts
 
 with scenarios
@@ -58,6 +59,7 @@ test "nothing can be changed once the allocation is fixed" {
       office.post_call(Server.trips.update(sale.trip, Edit.of(havbris(), havbris(day: 20)))),
       office.post_call(Server.trips.discard(sale.trip)),
       office.post_call(pricing(sale, [60.00, 50.00, 40.00])),
+      office.post_call(correcting(sale, 23.0)),
       office.post_call(fixing(sale)),
     ] {
       expect reply.status() == 403 and reply.contains("its allocation is fixed")

@@ -19,13 +19,13 @@ import ./state
 
 with scenarios, test_tabs
 
-fn own_list(buyer: TestClient, sale: Sale) -> BrowserTab {
+pub fn own_list(buyer: TestClient, sale: Sale) -> BrowserTab {
   buyer.open_tab("/trips/{sale.trip}/list")
 }
 
-fn all_lists(sale: Sale) -> BrowserTab { sale.office.open_tab("/trips/{sale.trip}/unloading") }
+pub fn all_lists(sale: Sale) -> BrowserTab { sale.office.open_tab("/trips/{sale.trip}/unloading") }
 
-fn totals(tab: BrowserTab) -> List<Text> { tab.texts(css(".total")) }
+pub fn totals(tab: BrowserTab) -> List<Text> { tab.texts(css(".total")) }
 
 test "each list has its amounts and a total, and only the office sees the trip's" {
   set_time_limit(2m)

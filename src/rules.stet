@@ -23,7 +23,8 @@ pub State is saved_state.Stored {
     proved require kept_only_office
 
     same_grades = lots.all_changes(before.lots, (_, old_lot, new_lot) => {
-      old_lot is none or new_lot is none or old_lot?.species == new_lot?.species
+      (some(was), some(now)) = (old_lot, new_lot) else return true
+      was.species == Species { ..now.species, carton_kg: was.species.carton_kg }
     })
 
     kept_same_grades = tx.keeps_rule("a grade never changes its meaning", same_grades)

@@ -54,6 +54,26 @@ test "a grade never changes its meaning" {
   expect not is_allowed("kari", Role.office.rank(), db => db.lots.put(("trip", "cod"), swapped))
 }
 
+fn weigh_cod(edit db: State, kg: CartonWeight) {
+  _ = db.lots.update(("trip", "cod"), lot => {
+    lot.first_kg = lot.first_weight()
+    lot.species.carton_kg = kg
+  })
+}
+
+test "only the office can change a carton's weight, and nobody a species' name or first weight" {
+  office = Role.office.rank()
+  expect is_allowed("kari", office, db => weigh_cod(edit db, 27.5))
+  expect not is_allowed("ann", db => weigh_cod(edit db, 22.5))
+  expect not is_allowed("kari", office, db => {
+    _ = db.lots.update(("trip", "cod"), lot => { lot.species.name = "Ling" })
+  })
+
+  expect not is_allowed("kari", office, db => {
+    _ = db.lots.update(("trip", "cod"), lot => { lot.species.carton_kg = 22.5 })
+  })
+}
+
 fn price_cod(edit db: State, large: money.Price?, small: money.Price?) {
   lot = Lot { ..cod(["Large", "Small"]), prices: two_prices(large, small) }
   db.lots.put(("trip", "cod"), lot)
@@ -267,6 +287,15 @@ test "no order can cost more than the most that's saved with it, and only its bu
   expect not is_allowed("kari", Role.office.rank(), repriced(), db => show_most(edit db, most))
 }
 
+test "nor can a heavier carton take it past that, or past the first weight if it has no record" {
+  (kg, office) =
+    (each(CartonWeight(22.5), CartonWeight(25), CartonWeight(25.1)), Role.office.rank())
+  var before = repriced()
+  if each(false, true) { show_most(edit before, 12_000.00) }
+  weigh_cod(edit before, 20.0)
+  expect is_allowed("kari", office, before, db => weigh_cod(edit db, kg)) == (kg <= 25.0)
+}
+
 test "a cancelled order stays as it was" {
   var before = at_sea()
   edit_order(edit before, anns, it => { it.booking.status = :cancelled })
@@ -421,6 +450,7 @@ test "nothing shifts after the allocation is fixed" {
   expect not is_allowed("kari", office, landed, db => fix_order(edit db, next, 1, 4))
   expect not is_allowed("kari", office, landed, db => db.trips.put("trip", sample_trip()))
   expect not is_allowed("kari", office, landed, db => db.lots.put(("trip", "more"), cod(["Any"])))
+  expect not is_allowed("kari", office, landed, db => weigh_cod(edit db, 22.5))
   expect not is_allowed("kari", office, landed, db => db.reports.put(("trip", "1"), report))
   expect not is_allowed(
     "cy",

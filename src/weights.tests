@@ -1,0 +1,169 @@
+// The office corrects a carton's weight.
+import calls { Edit, ExportCall }
+import test_tabs { css }
+import server/scenarios { kill, start }
+import ./account { joined }
+import ./amounts { amounts, with_species }
+import ./held_prices { buying, cut_to, first_order, of_large }
+import ./hold { Sale }
+import ./landing { fixing }
+import ./main { play }
+import ./namesakes { downloaded }
+import ./orders { Terms, large, medium, orders_of }
+import ./people { invited }
+import ./priced_lists { all_lists, own_list, totals }
+import ./prices { priced_sale, set_prices }
+import ./state { CartonWeight }
+import ./trips { havbris }
+import ./unloading { sheet }
+
+with scenarios, test_tabs
+
+pub fn weight_of(sale: Sale) -> CartonWeight {
+  sale.lots().first_where(it => it.id == sale.lot)?.carton_kg else panic("the lot is on the trip")
+}
+
+pub fn correcting(sale: Sale, kg: CartonWeight) -> ExportCall<CartonWeight> {
+  Server.hold.correct_weight(sale.trip, sale.lot, Edit.of(weight_of(sale), kg))
+}
+
+pub fn correct(sale: Sale, kg: CartonWeight) { _ = sale.office.send(correcting(sale, kg)) }
+
+test "kilos and amounts follow a correction, and cartons and grades don't" {
+  play(() => {
+    (sale, (ann, _), bo) = (priced_sale(), invited("ann", known_as: "Ann"), joined("bo"))
+    _ = ann.send(buying(sale, Terms { cartons: 60, grades: [large, medium] }, [60.00, 50.00]))
+    _ = bo.send(buying(sale, of_large(70), [60.00]))
+    correct(sale, 22.5)
+
+    tab = ann.open_tab("/trips/{sale.trip}")
+    expect amounts(tab) == ["Large: 30 at 60.00", "Medium: 30 at 50.00", "Amount: 74,250.00 kr"]
+    expect tab.is_visible("You could get 50 more") and tab.has_text(css(".lot"), "22.5 kg each")
+    tab.click("Your unloading list")
+    expect sheet(tab, "Ann") == [
+      "Cod", "Large", "30", "675 kg", "60.00", "40,500.00",
+      "Cod", "Medium", "30", "675 kg", "50.00", "33,750.00",
+    ]
+    expect downloaded(tab)[1] == "Ann,Cod,Large,,30,675.0,ann@example.com,60.00,40500.00"
+
+    office = all_lists(sale)
+    expect sheet(office, "bo") == ["Cod", "Large", "70", "1,575 kg", "60.00", "94,500.00"]
+    expect totals(office)[0] == "The trip's total: 168,750.00 kr"
+    expect sheet(office, "Unsold")[..4] == ["Cod", "Medium", "50", "1,125 kg"]
+  })
+}
+
+test "an order keeps its own price through a correction, and its amount is rounded down" {
+  play(() => {
+    (sale, ann) = (priced_sale(), joined("ann"))
+    set_prices(sale, [41.25, 50.00, 40.00])
+    _ = ann.send(buying(sale, of_large(3), [41.25]))
+    set_prices(sale, [64.00, 50.00, 40.00])
+    correct(sale, 22.5)
+    expect sheet(own_list(ann, sale), "ann")
+      == ["Cod", "Large", "3", "67.5 kg", "41.25", "2,784.37"]
+  })
+}
+
+test "an unpriced order's cartons can be made heavier, and no other species changes" {
+  play(() => {
+    (sale, ann) = (priced_sale(), joined("ann"))
+    haddock = with_species(sale, "Haddock", 20.0, "Large", [40])
+    _ = ann.send(buying(haddock, of_large(10), []))
+    _ = ann.send(buying(sale, of_large(10), [60.00]))
+    correct(haddock, 21.0)
+    expect sheet(own_list(ann, sale), "ann") == [
+      "Cod", "Large", "10", "250 kg", "60.00", "15,000.00",
+      "Haddock", "Large", "10", "210 kg", "To be agreed", "",
+    ]
+  })
+}
+
+test "the server refuses a weight that's out of range, and a buyer's correction" {
+  play(() => {
+    sale = priced_sale()
+    call = correcting(sale, 22.5)
+    for kg in ["0", "1000.1", "22.55", "null", "-1"] {
+      expect sale.office.post(call.path, call.body.replace("22.5", kg)).status() is 400 | 422
+    }
+
+    expect joined("ann").send(call) fails e and e.kind is :forbidden
+    expect weight_of(sale) == 25.0
+  })
+}
+
+test "the office fixes the weights that it saw, and the next trip starts from those" {
+  play(() => {
+    (sale, ann) = (priced_sale(), joined("ann"))
+    _ = ann.send(buying(sale, of_large(40), [60.00]))
+    as_seen = fixing(sale)
+    _ = invited("kari", :office).0.send(correcting(sale, 24.0))
+    expect sale.office.send(as_seen) fails e and e.message.contains("has just changed the lists")
+    sale.office.send(fixing(sale))
+    expect correct(sale, 23.0) fails e and e.kind is :forbidden
+
+    trip = sale.office.send(Server.trips.open(havbris()))
+    next = Sale { ..sale, trip, lot: sale.office.send(Server.hold.lots(trip))[0].id }
+    expect weight_of(next) == 24.0
+    correct(next, 20.0)
+    kill()
+    start([])
+    expect (weight_of(sale), weight_of(next)) == (24.0, 20.0)
+    expect sheet(own_list(ann, sale), "ann")
+      == ["Cod", "Large", "40", "960 kg", "60.00", "57,600.00"]
+  })
+}
+
+// ## No order costs more than its buyer was shown
+
+pub fn overcharge(kg: Str, orders: Str) -> Text {
+  "No order may cost more than the most that its buyer was shown. At {kg} kg, {orders} could, so this wasn't saved."
+}
+
+test "cartons can go back to the weight that a priced order was shown, but not past it" {
+  play(() => {
+    (sale, ann) = (priced_sale(), joined("ann"))
+    for _ in 0..2 { _ = ann.send(buying(sale, of_large(10), [60.00])) }
+    set_prices(sale, [1.00, 1.00, 1.00])  // The orders keep theirs, so this makes no room.
+    correct(sale, 2.5)
+    correct(sale, 25.0)
+    expect correct(sale, 25.1) fails e and e.message == overcharge("25.1", "2 orders")
+    expect weight_of(sale) == 25.0 and first_order(ann, sale).amount == 15_000.00
+  })
+}
+
+test "an order that has a cheap grade for now still counts, since it can be moved to a dear one" {
+  play(() => {
+    (sale, ann, bo) = (priced_sale(), joined("ann"), joined("bo"))
+    set_prices(sale, [30.00, 60.00, 40.00])
+    _ = ann.send(buying(sale, Terms { cartons: 10, grades: [large, medium] }, [30.00, 60.00]))
+    expect correct(sale, 27.5) fails e and e.message == overcharge("27.5", "1 order")
+    expect first_order(ann, sale).amount == 7500.00
+    _ = bo.send(buying(sale, of_large(100), [30.00]))
+    expect first_order(ann, sale).amount == 15_000.00
+  })
+}
+
+test "a cut leaves room for heavier cartons, and a cancelled order is never in the way" {
+  play(() => {
+    (sale, ann) = (priced_sale(), joined("ann"))
+    _ = ann.send(buying(sale, of_large(11), [60.00]))
+    cut_to(sale, first_order(ann, sale), 10)
+    expect correct(sale, 27.6) fails e and e.message == overcharge("27.6", "1 order")
+    correct(sale, 27.5)
+    expect first_order(ann, sale).amount == 16_500.00
+    cut_to(sale, first_order(ann, sale), 0)
+    correct(sale, 1000.0)
+  })
+}
+
+test "a correction that's lost in the rounding is accepted" {
+  play(() => {
+    (sale, ann) = (priced_sale(), joined("ann"))
+    set_prices(sale, [0.01, 0.01, 0.01])
+    _ = ann.send(buying(sale, of_large(1), [0.01]))
+    correct(sale, 25.9)
+    expect correct(sale, 26.0) fails e and e.message == overcharge("26.0", "1 order")
+    expect first_order(ann, sale).amount == 0.25
+  })
+}
