@@ -2,7 +2,7 @@
 import calls { Edit, ExportCall, Seen }
 import test_tabs { BrowserTab, css, wait }
 import server/scenarios { TestClient }
-import ../share/money { Price, Prices }
+import ../share/money { Kilos, Price, Prices }
 import ./account { joined }
 import ./cuts { Left }
 import ./hold { Sale }
@@ -20,12 +20,17 @@ pub fn at(prices: [Price?]) -> Prices {
   all
 }
 
-pub fn buying(sale: Sale, terms: Terms, shown: [Price?]) -> ExportCall<OrderId> {
-  Server.orders.place(sale.trip, sale.lot, terms, at(shown))
+pub fn buying(sale: Sale, terms: Terms, shown: [Price?], kg: Kilos? = none) -> ExportCall<OrderId> {
+  Server.orders.place(sale.trip, sale.lot, terms, at(shown), kg)
 }
 
-pub fn changing(order: ShownOrder, terms: Terms, shown: [Price?]) -> ExportCall<Terms> {
-  Server.orders.change(order.id, Edit.of(order.terms, terms), at(shown))
+pub fn changing(
+  order: ShownOrder,
+  terms: Terms,
+  shown: [Price?],
+  kg: Kilos? = none,
+) -> ExportCall<Terms> {
+  Server.orders.change(order.id, Edit.of(order.terms, terms), at(shown), kg)
 }
 
 pub fn of_large(cartons: Cartons, reference: Reference = "") -> Terms {

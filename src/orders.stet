@@ -3,7 +3,7 @@ import calls { Edit, Seen }
 import server/backend { Staff, Tx, User }
 import server/private_rows { Private }
 import ../share/grades { Grade, GradeSet, max_grades }
-import ../share/money { Held, Kroner, Prices, most_cost, no_prices, not_placed }
+import ../share/money { Held, Kilos, Kroner, Prices, most_cost, no_prices, not_placed }
 import ../share/refusals
 import ./access { VisibleOrder, may_change }
 import ./account
@@ -86,7 +86,8 @@ pub fn terms_of(order: Order) -> Terms {
   Terms { cartons, grades: ticked.to_list(), reference: order.reference }
 }
 
-// `shown_prices` are those that the form said the order would take.
+// `shown_prices` are those that the form said the order would take, and `shown_kg` is what it said
+// a carton weighs.
 export mutation place(
   user: User,
   edit db: State,
@@ -95,6 +96,7 @@ export mutation place(
   lot_id: Text,
   terms: Terms,
   shown_prices: Prices = no_prices,
+  shown_kg: Kilos? = none,
 ) -> OrderId {
   spec with_earlier = (old db).asked_of(trip_id, lot_id) + [demand_of(terms)]
   claim succeeds
@@ -113,6 +115,7 @@ export mutation place(
   access.check_is_buyer(user)
   lot = access.lot_on_sale(db, trip_id, lot_id)
   booking = booking_for(lot, terms)
+  check_weight(lot, shown_kg)
   prices = agreed_prices(not_placed, booking, lot, shown_prices)
   most_shown = most_cost(terms.cartons, lot.species.carton_kg, prices)
   order = Order { booking, reference: terms.reference, placed_at: tx.now, prices, most_shown }
@@ -189,6 +192,7 @@ export mutation change(
   id: OrderId,
   terms: Edit<Terms>,
   shown_prices: Prices = no_prices,
+  shown_kg: Kilos? = none,
 ) -> Terms {
   spec held = (old db).held_in(id.trip, id.lot)
   spec others = (old db).asked_beside(id.key())
@@ -211,7 +215,7 @@ export mutation change(
   }
 
   order = access.own_order(db, user, id)
-  revise(user, edit db, id, order, terms.over(terms_of(order)), shown_prices)
+  revise(user, edit db, id, order, terms.over(terms_of(order)), shown_prices, shown_kg)
 }
 
 // The order keeps its place in the queue. If the new terms can't be filled, the old ones stand.
@@ -222,6 +226,7 @@ fn revise(
   take order: Order,
   terms: Terms,
   shown_prices: Prices,
+  shown_kg: Kilos?,
 ) -> Terms {
   spec with_others = (old db).asked_beside(id.key()) + [demand_of(terms)]
   claim succeeds
@@ -238,6 +243,7 @@ fn revise(
   lot = access.lot_on_sale(db, id.trip, id.lot)
   held = Held { cartons: order.booking.cartons, prices: order.prices }
   order.booking = booking_for(lot, terms)
+  check_weight(lot, shown_kg)
   order.prices = agreed_prices(held, order.booking, lot, shown_prices)
   order.most_shown = most_cost(terms.cartons, lot.species.carton_kg, order.prices)
   order.reference = terms.reference
@@ -279,6 +285,16 @@ fn booking_for(lot: Lot, terms: Terms) -> Booking {
   }
 
   Booking { cartons: terms.cartons, grades: ticked }
+}
+
+// A tab that was opened before weights could be corrected sends none, so it's only known to have
+// shown the right one if there has never been another.
+fn check_weight(lot: Lot, shown_kg: Kilos?) {
+  if shown_kg is some(kg) {
+    if kg != lot.species.carton_kg { fail refusals.changed_weight() }
+  } else if lot.first_kg is not none {
+    fail calls.invalid("This page is out of date, so this wasn't saved. Reload it, and try again.")
+  }
 }
 
 fn agreed_prices(held: Held, booking: Booking, lot: Lot, shown_prices: Prices) -> Prices {

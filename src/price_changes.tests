@@ -11,11 +11,11 @@ import ./prices { priced_sale, set_prices }
 
 with scenarios, test_tabs
 
-const place = "Place the order"
-const save = "Save the change"
+pub const place = "Place the order"
+pub const save = "Save the change"
 const refusal = "A price has changed, so this wasn't saved. Check the prices, and save again."
 
-fn typing_ten_large(buyer: TestClient, sale: Sale) -> BrowserTab {
+pub fn typing_ten_large(buyer: TestClient, sale: Sale) -> BrowserTab {
   tab = buyer.open_tab("/trips/{sale.trip}")
   tab.click("Order Cod")
   tab.click("Large")
@@ -24,18 +24,22 @@ fn typing_ten_large(buyer: TestClient, sale: Sale) -> BrowserTab {
   tab
 }
 
-// When the prices change, next to the press. The page only hears in time of the first.
-type When = well_before | while_offline | just_before | on_the_way
+// When the office saves, next to the press. The page only hears in time of the first.
+pub type When = well_before | while_offline | just_before | on_the_way
 
 fn press_as_prices_change(tab: BrowserTab, button: Str, sale: Sale, prices: [Price?], when: When) {
+  press_as(tab, button, when, () => set_prices(sale, prices))
+}
+
+pub fn press_as(tab: BrowserTab, button: Str, when: When, office_saves: fn()) {
   if when is :on_the_way {
     tab.set_network(:late_request(1s))
     tab.click(button)
-    set_prices(sale, prices)
+    office_saves()
     tab.set_network(:ok)
   } else {
     if when is :while_offline { tab.set_network(:offline) }
-    set_prices(sale, prices)
+    office_saves()
     if when is not :just_before { wait(5s) }
     tab.click(button)
     if when is :while_offline { tab.set_network(:ok) }

@@ -4,7 +4,7 @@
 // orders.
 import calls { Edit, Seen }
 import server/backend { Now, Tx, User }
-import ../share/money { Prices }
+import ../share/money { Kilos, Prices }
 import ./access { visible_among }
 import ./hold
 import ./orders { SeenOrder, Terms }
@@ -125,6 +125,7 @@ pub fn same_changing(
   id: OrderId,
   terms: Edit<Terms>,
   shown: Prices,
+  kg: Kilos?,
 ) -> Same fails nothing {
   proved require look_alike(a, b, user)
   claim result
@@ -133,8 +134,8 @@ pub fn same_changing(
   own_in_a = outcome(() => access.own_order(a, user, id))
   own_in_b = outcome(() => access.own_order(b, user, id))
   prove identical(own_in_a, own_in_b)
-  in_a = outcome(() => orders.change(user, edit a, id, terms, shown))
-  in_b = outcome(() => orders.change(user, edit b, id, terms, shown))
+  in_a = outcome(() => orders.change(user, edit a, id, terms, shown, kg))
+  in_b = outcome(() => orders.change(user, edit b, id, terms, shown, kg))
   proof state.same_bookings(a, b, user.id)
   prove identical(a.asked_of(id.trip, id.lot), b.asked_of(id.trip, id.lot))
   prove if in_a is :replied(_) { identical(in_a, in_b) }
@@ -152,12 +153,13 @@ pub fn same_placing(
   lot_id: Text,
   terms: Terms,
   shown: Prices,
+  kg: Kilos?,
 ) -> Same fails nothing {
   proved require look_alike(a, b, user) and identical(tx_a, tx_b)
   claim result
 
-  in_a = outcome(() => orders.place(user, edit a, edit tx_a, trip_id, lot_id, terms, shown))
-  in_b = outcome(() => orders.place(user, edit b, edit tx_b, trip_id, lot_id, terms, shown))
+  in_a = outcome(() => orders.place(user, edit a, edit tx_a, trip_id, lot_id, terms, shown, kg))
+  in_b = outcome(() => orders.place(user, edit b, edit tx_b, trip_id, lot_id, terms, shown, kg))
   prove look_alike(a, b, user)
   proof state.same_bookings(a, b, user.id)
   proof_only(identical(in_a, in_b) and look_alike(a, b, user))

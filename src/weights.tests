@@ -4,7 +4,7 @@ import test_tabs { css }
 import server/scenarios { kill, start }
 import ./account { joined }
 import ./amounts { amounts, with_species }
-import ./held_prices { buying, cut_to, first_order, of_large }
+import ./held_prices { buying, changing, cut_to, first_order, of_large }
 import ./hold { Sale }
 import ./landing { fixing }
 import ./main { play }
@@ -129,6 +129,16 @@ test "cartons can go back to the weight that a priced order was shown, but not p
     correct(sale, 25.0)
     expect correct(sale, 25.1) fails e and e.message == overcharge("25.1", "2 orders")
     expect weight_of(sale) == 25.0 and first_order(ann, sale).amount == 15_000.00
+  })
+}
+
+test "the most is the one that was shown when the buyer last saved" {
+  play(() => {
+    (sale, ann) = (priced_sale(), joined("ann"))
+    _ = ann.send(buying(sale, of_large(10), [60.00]))
+    correct(sale, 22.5)
+    _ = ann.send(changing(first_order(ann, sale), of_large(9), [60.00], 22.5))
+    expect correct(sale, 22.6) fails e and e.message == overcharge("22.6", "1 order")
   })
 }
 

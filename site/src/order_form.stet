@@ -26,6 +26,7 @@ pub view NewOrderDialog(trip_id: Text, lot: ShownLot, on.close) {
           lot.id,
           form,
           shown_prices: @watch.shown_prices(),
+          shown_kg: lot.carton_kg,
         ) catch refusal {
           @watch.note_refusal(refusal.code)
           fail refusal
@@ -60,6 +61,7 @@ pub view ChangeOrderDialog(lot: ShownLot, order: ShownOrder, on.close) {
           order.id,
           form,
           shown_prices: @watch.shown_prices(),
+          shown_kg: lot.carton_kg,
         ) catch refusal {
           @watch.note_refusal(refusal.code)
           fail refusal
@@ -88,6 +90,7 @@ fn quote_for(held: Held, terms: Draft<Terms>, lot: ShownLot) -> Quote {
     cartons: terms.cartons.value() else 0,
     ticked: GradeSet.of(terms.grades.value() else []),
     current: lot.prices,
+    carton_kg: lot.carton_kg,
   }
 }
 
@@ -147,7 +150,7 @@ view TermsFields(edit terms: Draft<Terms>, lot: ShownLot, room: List<Int>, quote
     </div>
     <Field label="Your reference, if any" autocomplete="off" value={edit @terms.reference}/>
   </div>
-  <QuotedCost quote={quote} carton_kg={lot.carton_kg}/>
+  <QuotedCost quote={quote}/>
   <p class="muted">
     "Later orders may move you among the grades that you've ticked, but never change your carton count."
   </p>

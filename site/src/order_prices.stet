@@ -4,8 +4,8 @@ import ../../share/money { Held, Kilos, Price, Prices, most_cost }
 import ../../share/refusals
 import ./wording { money_text }
 
-// An order as it's typed, beside the order as it's saved and its species' current prices.
-pub data Quote { held: Held, cartons: Int, ticked: GradeSet, current: Prices }
+// An order as it's typed, beside the order as it's saved and its species' prices and weight.
+pub data Quote { held: Held, cartons: Int, ticked: GradeSet, current: Prices, carton_kg: Kilos }
 
 pub fn Quote.prices(self) -> Prices { @held.prices_on_saving(@cartons, @ticked, @current) }
 
@@ -19,11 +19,13 @@ fn Quote.replaced(self, grade: Grade) -> Price? {
   if @ticked.has(grade) and was != @if_ticked(grade) { was } else { none }
 }
 
-// The form follows the prices, so a buyer could press just as one changes. This refuses one save if
-// the page has heard of that, and the server refuses it if the page hasn't.
+// The form follows the prices and the weight, so a buyer could press just as one changes. This
+// refuses one save if the page has heard of that, and the server refuses it if the page hasn't.
 pub helper price_watch(quote: Quote) {
   var known = quote.current
   var changed = GradeSet { bits: 0 }
+  var known_kg = quote.carton_kg
+  var is_weight_changed = false
   var changes_told = 0
 
   task follow_prices {
@@ -36,24 +38,35 @@ pub helper price_watch(quote: Quote) {
     @known = quote.current
   }
 
-  // The buyer has now been told, so their next save is for the prices as they're shown. This is a
+  task follow_weight {
+    restart on quote.carton_kg
+
+    if quote.carton_kg != @known_kg { @is_weight_changed = true }
+  }
+
+  // The buyer has now been told, so their next save is for the figures as they're shown. This is a
   // task because the prices that come with a refusal are only drawn after its handler has ended.
   task look_again {
     restart on @changes_told
 
     @known = quote.current
     @changed = GradeSet { bits: 0 }
+    @known_kg = quote.carton_kg
+    @is_weight_changed = false
   }
 
-  // The prices to send with the form.
+  // The prices to send with the form. An order may keep its own, but it never keeps a weight.
   pub fn shown_prices() -> Prices {
+    if @is_weight_changed { fail refusals.changed_weight() }
     taken = quote.ticked.to_list().filter(grade => not quote.held.keeps_price(quote.cartons, grade))
     if taken.any(grade => @changed.has(grade)) { fail refusals.changed_price() }
     quote.prices()
   }
 
   pub fn note_refusal(code: Text?) {
-    if code == refusals.price_has_changed { @changes_told += 1 }
+    if code == refusals.price_has_changed or code == refusals.weight_has_changed {
+      @changes_told += 1
+    }
   }
 }
 
@@ -67,12 +80,12 @@ pub view QuotedPrice(quote: Quote, grade: Grade) {
   }
 }
 
-pub view QuotedCost(quote: Quote, carton_kg: Kilos) {
+pub view QuotedCost(quote: Quote) {
   <div class="quote" aria-live="polite">
     if quote.current == money.no_prices {
       <p>"Price: " <b>"To be agreed"</b></p>
     } else if quote.cartons > 0
-        and most_cost(quote.cartons, carton_kg, quote.prices()) is some(most) {
+        and most_cost(quote.cartons, quote.carton_kg, quote.prices()) is some(most) {
       <p>"It will cost at most " <b>"{money_text(most)} kr"</b></p>
     }
     if quote.ticked.to_list().any(grade => quote.replaced(grade) is not none) {
