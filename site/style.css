@@ -59,6 +59,12 @@ fieldset[name=code] { display: contents }
 .lot > header { grid-column: 1 / -1; flex-wrap: nowrap; align-items: start; margin: 0 }
 .lot h2 { font-size: 1.25rem }
 .lot > header > .end { flex: none }
+
+/* The office has up to three buttons, which don't fit beside the name. */
+.lots:not(.with-orders) .lot > header { flex-direction: column }
+.lots:not(.with-orders) .lot > header > .end { display: flex; flex-wrap: wrap; gap: 0.5rem; margin: 0 }
+.lots:not(.with-orders) .lot > header > .end:empty { display: none }
+
 .lot ul { margin: 0; padding: 0; list-style: none }
 .with-orders { grid-template-columns: 1fr }
 @media (width >= 56rem) { .with-orders .lot { grid-template-columns: 6fr 5fr; align-items: start; column-gap: 2.5rem } }

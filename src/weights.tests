@@ -1,6 +1,6 @@
 // The office corrects a carton's weight.
 import calls { Edit, ExportCall }
-import test_tabs { css }
+import test_tabs { BrowserTab, css, wait }
 import server/scenarios { kill, start }
 import ./account { joined }
 import ./amounts { amounts, with_species }
@@ -175,5 +175,88 @@ test "a correction that's lost in the rounding is accepted" {
     correct(sale, 25.9)
     expect correct(sale, 26.0) fails e and e.message == overcharge("26.0", "1 order")
     expect first_order(ann, sale).amount == 0.25
+  })
+}
+
+// ## The office's form
+
+const open_form = "Correct weight for Cod"
+const field = "Kilos in a carton"
+const save = "Save the weight"
+
+fn typing(sale: Sale, kg: Str) -> BrowserTab {
+  tab = sale.office.open_tab("/trips/{sale.trip}")
+  tab.click(open_form)
+  tab.type(field, kg)
+  tab
+}
+
+test "the form starts with the present weight, and only the office is offered it" {
+  (typed, shown) = each(("27.5", "27.5"), ("0.1", "0.1"), ("1000", "1,000"), ("25", "25"))
+  play(() => {
+    sale = priced_sale()
+    ann = joined("ann").open_tab("/trips/{sale.trip}")
+    expect not ann.is_visible(open_form)
+    tab = sale.office.open_tab("/trips/{sale.trip}")
+    tab.click(open_form)
+    expect tab.value(field) == "25.0"
+    tab.type(field, typed)
+    tab.click(save)
+    wait(15s)
+    expect not tab.is_visible(save) and tab.has_text(css(".lot"), "· {shown} kg each")
+    expect ann.has_text(css(".lot"), "· {shown} kg each")
+    tab.click(open_form)
+    expect tab.value(field).to_float() == typed.to_float()
+  })
+}
+
+test "a weight that makes no sense is refused with a reason, and stays in the form" {
+  typed = each("0", "1000.1", "22.55", "", "22,5")
+  play(() => {
+    sale = priced_sale()
+    tab = typing(sale, typed)
+    tab.click(save)
+    expect tab.count(css(".field-error")) == 1 and tab.value(field) == typed
+    expect weight_of(sale) == 25.0
+  })
+}
+
+test "so is one that could overcharge a buyer" {
+  play(() => {
+    sale = priced_sale()
+    tab = typing(sale, "27.5")
+    _ = joined("ann").send(buying(sale, of_large(10), [60.00]))
+    tab.click(save)
+    expect tab.has_text(css("dialog"), overcharge("27.5", "1 order")) and tab.value(field) == "27.5"
+    expect weight_of(sale) == 25.0
+  })
+}
+
+test "so is one that comes after a colleague has fixed the allocation" {
+  has_heard = each(true, false)
+  play(() => {
+    sale = priced_sale()
+    tab = typing(sale, "23")
+    sale.office.send(fixing(sale))
+    if has_heard { wait(15s) }
+    tab.click(save)
+    expect tab.has_text(css("dialog"), "its allocation is fixed") and tab.value(field) == "23"
+    tab.click("Cancel")
+    expect not tab.is_visible(open_form) and weight_of(sale) == 25.0
+  })
+}
+
+test "a form that was left open doesn't undo a colleague's correction unasked" {
+  has_heard = each(true, false)
+  play(() => {
+    sale = priced_sale()
+    tab = typing(sale, "23")
+    correct(sale, 24.0)
+    if has_heard { wait(15s) }
+    tab.click(save)
+    expect weight_of(sale) == 24.0 and tab.value(field) == "23"
+    tab.click("Keep mine")
+    tab.click(save)
+    expect weight_of(sale) == 23.0
   })
 }

@@ -1,5 +1,5 @@
-// What's in a trip's hold. It's where a buyer orders, and where the office lists and prices the
-// species.
+// What's in a trip's hold. It's where a buyer orders, and where the office lists, prices and
+// corrects the species.
 import icons { Icon }
 import ../../src/account
 import ../../src/hold { ShownLot }
@@ -12,6 +12,7 @@ import ./own_orders { OwnOrders }
 import ./price_form { PricesDialog }
 import ./species_form { AddSpeciesDialog }
 import ./trip_header { TripHeader }
+import ./weight_form { WeightDialog }
 
 view HoldScreen(id: Text) at "/trips/{id}" in Shell {
   live trip = await Server.trips.one(id)
@@ -33,8 +34,9 @@ view HoldScreen(id: Text) at "/trips/{id}" in Shell {
       <LotCard lot={lot} is_on_sale={@is_on_sale}>
         view buttons() {
           if @is_on_sale and not @is_office { <OrderButton trip_id={id} lot={lot}/> }
-          if @is_on_sale and @is_office and lot.is_unused { <RemoveButton trip_id={id} lot={lot}/> }
           if @is_on_sale and @is_office { <PricesButton trip_id={id} lot={lot}/> }
+          if @is_office { <WeightButton trip_id={id} lot={lot} is_on_sale={@is_on_sale}/> }
+          if @is_on_sale and @is_office and lot.is_unused { <RemoveButton trip_id={id} lot={lot}/> }
         }
         if not @is_office {
           <OwnOrders lot={lot} own={own} is_on_sale={@is_on_sale}/>
@@ -75,6 +77,20 @@ view PricesButton(trip_id: Text, lot: ShownLot) {
   <button aria-label="Set prices for {lot.name}" on.click={@is_pricing = true}>"Set prices"</button>
   if @is_pricing {
     <PricesDialog trip_id={trip_id} lot={lot} on.close={@is_pricing = false}/>
+  }
+}
+
+// The form outlasts a colleague's landing, so that it can say why the correction is refused.
+view WeightButton(trip_id: Text, lot: ShownLot, is_on_sale: Bool) {
+  var is_correcting = false
+
+  if is_on_sale {
+    <button aria-label="Correct weight for {lot.name}" on.click={@is_correcting = true}>
+      "Correct weight"
+    </button>
+  }
+  if @is_correcting {
+    <WeightDialog trip_id={trip_id} lot={lot} on.close={@is_correcting = false}/>
   }
 }
 
