@@ -18,23 +18,27 @@ pub type Step =
   | count(lot: LotAt, frozen: [Few; 4])
   | report(trip: Either, recounts: [Recount; 2])
   | price(lot: LotAt, levels: [Few; 4])
+  | weigh(lot: LotAt, level: Few)
   | place(lot: LotAt, buyer: Either, wish: Wish)
   | change(lot: LotAt, which: Few, wish: Wish)
   | cancel(lot: LotAt, which: Few)
   | cut(lot: LotAt, which: Few, left: Few)
   | land(trip: Either)
 
-// Each cut is the cartons that there were, and those that it left. Prices are in øre, by grade.
+// Each cut is the cartons that there were, and those that it left. Prices are in øre, by grade,
+// and `most` is what its form last said that it could cost.
 pub data ModelOrder {
   buyer: Either,
   wish: Wish,
   is_cancelled: Bool = false,
   cuts: List<(Int, Int)> = [],
   prices: Map<Int, Int> = Map(),
+  most: Int = 0,
 }
 
 pub data ModelLot {
   frozen: List<Int>,
+  tenths_of_kg: Int = 250,
   orders: List<ModelOrder> = [],
   prices: Map<Int, Int> = Map(),
 }
@@ -44,7 +48,10 @@ pub data Model { trips: List<ModelTrip> }
 
 // The first species has three grades, and the second has four.
 pub fn Model.empty() -> Model {
-  trip = ModelTrip { lots: [ModelLot { frozen: [0, 0, 0] }, ModelLot { frozen: [0, 0, 0, 0] }] }
+  trip = ModelTrip {
+    lots: [ModelLot { frozen: [0, 0, 0], tenths_of_kg: 225 }, ModelLot { frozen: [0, 0, 0, 0] }],
+  }
+
   Model { trips: [copy trip, trip] }
 }
 
@@ -180,6 +187,33 @@ pub fn amount_of(cartons: Int, tenths_of_kg: Int, price: Int) -> Int {
   tenths.floor_div(10)
 }
 
+// ## Weights
+
+// In tenths of a kilo. At 0.01 kr, the step from 25.0 to 25.1 is lost in the rounding.
+pub const weight_levels = [225, 250, 251, 124]
+
+// The most that any way of giving it its cartons would cost. An unpriced order costs nothing yet.
+fn ModelOrder.dearest(self, tenths_of_kg: Int) -> Int {
+  plenty = List.filled(4, Int(@wish.cartons))
+  costs = leftovers(plenty, cartons_of([copy self])).map(left => {
+    @prices.map((grade, price) => amount_of(plenty[grade] - left[grade], tenths_of_kg, price)).sum()
+  })
+
+  costs.max() else panic("there's plenty")
+}
+
+fn ModelLot.with_weight(self, tenths_of_kg: Int) -> ModelLot? {
+  if @orders.any(order => order.dearest(tenths_of_kg) > order.most) { return none }
+  ModelLot { ..self, tenths_of_kg }
+}
+
+// The order once its buyer has saved it from the form for this step.
+fn Model.as_quoted(self, step: Step, at: LotAt, take order: ModelOrder) -> ModelOrder {
+  order.prices = @quote(step)
+  order.most = order.dearest(@lot(at).tenths_of_kg)
+  order
+}
+
 // ## Steps
 
 // Takes the step, unless it should be refused, and returns whether it did.
@@ -199,12 +233,17 @@ fn Model.after(self, step: Step) -> Model? {
       for species, edit lot in next.trips[trip].lots { lot = try lot.after(recounts[species]) }
     }
     :price(at, levels) => next.lot(at) = @lot(at).with_prices(levels)
+    :weigh(at, level) => next.lot(at) = try @lot(at).with_weight(weight_levels[level])
     :place(at, buyer, wish) =>
-      next.lot(at).orders.push(ModelOrder { buyer, wish, prices: @quote(step) })
+      next.lot(at).orders.push(@as_quoted(step, at, ModelOrder { buyer, wish }))
     :change(at, which, _) | :cancel(at, which) | :cut(at, which, _) => {
       position = try @lot(at).pick(which)
-      next.lot(at).orders[position] = try @lot(at).orders[position].after(step)
-      if step is :change(_, _, _) { next.lot(at).orders[position].prices = @quote(step) }
+      order = try @lot(at).orders[position].after(step)
+      next.lot(at).orders[position] = if step is :change(_, _, _) {
+        @as_quoted(step, at, order)
+      } else {
+        order
+      }
     }
     :land(trip) => next.trips[trip].is_fixed = true
   }
@@ -257,10 +296,30 @@ pub fn ModelLot.pick(self, which: Few) -> Int? {
   if @orders.is_empty() { none } else { which % @orders.size }
 }
 
+// The same step, for this lot. A report leaves the trip's other lot empty.
+pub fn Step.on(self, at: LotAt) -> Step {
+  match self {
+    :count(_, frozen) => :count(at, frozen)
+    :report(_, recounts) => {
+      var only = [Recount { frozen: [0; 4] }; 2]
+      only[at.species] = recounts[at.species]
+      :report(at.trip, only)
+    }
+    :price(_, levels) => :price(at, levels)
+    :weigh(_, level) => :weigh(at, level)
+    :place(_, buyer, wish) => :place(at, buyer, wish)
+    :change(_, which, wish) => :change(at, which, wish)
+    :cancel(_, which) => :cancel(at, which)
+    :cut(_, which, left) => :cut(at, which, left)
+    :land(_) => :land(at.trip)
+  }
+}
+
 pub fn Step.trip(self) -> Either {
   match self {
     :count(at, _)
       | :price(at, _)
+      | :weigh(at, _)
       | :place(at, _, _)
       | :change(at, _, _)
       | :cancel(at, _)

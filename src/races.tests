@@ -8,10 +8,11 @@ import ./cuts { leaving, recounting, standing }
 import ./held_prices { buying, changing, first_order, of_large }
 import ./landing { fixing }
 import ./main { play }
-import ./model { Either, LotAt, Model, Recount, Step, Wish }
+import ./model { Either, LotAt, Model, Step, Wish }
 import ./orders { large, ordering, orders_of, small, stocked_sale }
 import ./prices { priced_sale, pricing }
 import ./selling { Market, is_accepted, lists_for, unsold_lines }
+import ./weights { correcting, weight_of }
 import ./trips
 
 with scenarios
@@ -90,23 +91,26 @@ test "an order that races a change of price gets the price that it was shown, or
   })
 }
 
+test "of an order and a heavier carton that race, exactly one is accepted" (delays: [Few; 2]) {
+  set_time_limit(5m)
+  play(() => {
+    (sale, ann) = (priced_sale(), joined("ann"))
+    calls = [
+      sale.office.new_call(correcting(sale, 27.5)),
+      ann.new_call(buying(sale, of_large(10), [60.00], 25.0)),
+    ]
+
+    if race(calls, delays) is [true, is_placed] {
+      expect not is_placed and weight_of(sale) == 27.5 and orders_of(ann, sale).is_empty()
+    } else {
+      expect weight_of(sale) == 25.0 and first_order(ann, sale).amount == 15_000.00
+    }
+  })
+}
+
 // ## Any three steps, on one lot
 
 const contested = LotAt { trip: 0, species: 1 }
-
-fn on_contested_lot(step: Step) -> Step {
-  match step {
-    :count(_, frozen) => :count(contested, frozen)
-    :report(_, recounts) =>
-      :report(contested.trip, [Recount { frozen: [0; 4] }, recounts[contested.species]])
-    :price(_, levels) => :price(contested, levels)
-    :place(_, buyer, wish) => :place(contested, buyer, wish)
-    :change(_, which, wish) => :change(contested, which, wish)
-    :cancel(_, which) => :cancel(contested, which)
-    :cut(_, which, left) => :cut(contested, which, left)
-    :land(_) => :land(contested.trip)
-  }
-}
 
 // A step is also refused if what it was decided on has changed since `seen`.
 fn try_late_step(edit model: Model, seen: Model, step: Step) -> Bool {
@@ -118,9 +122,10 @@ fn try_late_step(edit model: Model, seen: Model, step: Step) -> Bool {
       recounts[contested.species].left[i] is none or now.orders[i].wish == was.orders[i].wish
     })
     :price(_, _) => now.prices == was.prices
-    :place(_, _, _) => true
-    :change(_, which, _) | :cancel(_, which) | :cut(_, which, _) =>
-      now.orders[which].wish == was.orders[which].wish
+    :weigh(_, _) | :place(_, _, _) => now.tenths_of_kg == was.tenths_of_kg
+    :change(_, which, _) =>
+      now.orders[which].wish == was.orders[which].wish and now.tenths_of_kg == was.tenths_of_kg
+    :cancel(_, which) | :cut(_, which, _) => now.orders[which].wish == was.orders[which].wish
     :land(_) => lists_for(new_trip) == lists_for(old_trip)
       and unsold_lines(new_trip) == unsold_lines(old_trip)
   }
@@ -165,7 +170,7 @@ test "three steps at once end as they would have, had they taken turns" (
     }
 
     if prices_after is some(levels) { market.play(edit model, :price(contested, levels)) }
-    steps = racing.map(step => on_contested_lot(step))
+    steps = racing.map(step => step.on(contested))
     accepted =
       race(steps.map(step => market.call_for(model, step) else panic("it has orders")), delays)
     ending =

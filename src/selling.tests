@@ -3,14 +3,16 @@
 import calls { Edit, Seen }
 import server/scenarios { Call, TestClient, kill, start }
 import ../share/grades { Grade }
-import ../share/money { Kroner, Price, Prices, price_list }
+import ../share/money { Kilos, Kroner, Price, Prices, price_list }
 import ./account { joined, signed_in }
 import ./allocation { Few }
 import ./cuts { ChosenCut }
 import ./hold
 import ./landing
 import ./main { play }
-import ./model { Either, LotAt, Model, ModelLot, ModelTrip, Step, Wish, amount_of, grades_in }
+import ./model {
+  Either, LotAt, Model, ModelLot, ModelTrip, Step, Wish, amount_of, grades_in, weight_levels,
+}
 import ./orders { GradeShare, SeenOrder, ShownOrder, Terms }
 import ./prices
 import ./reports
@@ -96,8 +98,17 @@ pub fn Market.call_for(self, model: Model, step: Step) -> Call? {
         Edit.of(price_list(lot.prices[..lot.grades.size]), price_list(now[..lot.grades.size]))
       @office.new_call(Server.prices.set(trip, lot.id, change))
     }
-    :place(at, buyer, wish) =>
-      @buyers[buyer].new_call(Server.orders.place(trip, @shown_lot(at).id, terms_for(wish), quote))
+    :weigh(at, level) => {
+      lot = @shown_lot(at)
+      change = Edit.of(lot.carton_kg, CartonWeight.units(weight_levels[level]))
+      @office.new_call(Server.hold.correct_weight(trip, lot.id, change))
+    }
+    :place(at, buyer, wish) => {
+      lot = @shown_lot(at)
+      @buyers[buyer].new_call(
+        Server.orders.place(trip, lot.id, terms_for(wish), quote, lot.carton_kg)
+      )
+    }
     :change(at, which, _) | :cancel(at, which) | :cut(at, which, _) => {
       position = try model.lot(at).pick(which)
       (order, buyer) =
@@ -105,7 +116,12 @@ pub fn Market.call_for(self, model: Model, step: Step) -> Call? {
       seen = Seen.of(SeenOrder { id: order.id, terms: order.terms })
       match step {
         :change(_, _, wish) => buyer.new_call(
-          Server.orders.change(order.id, Edit.of(order.terms, terms_for(wish)), quote)
+          Server.orders.change(
+            order.id,
+            Edit.of(order.terms, terms_for(wish)),
+            quote,
+            @shown_lot(at).carton_kg,
+          )
         )
         :cut(_, _, left) => @office.new_call(Server.cuts.cut(seen, left, "A recount."))
         else => buyer.new_call(Server.orders.cancel(seen))
@@ -175,7 +191,7 @@ fn unsold(lot: ModelLot) -> List<Int> {
 
 fn Market.check_lot(self, model: Model, at: LotAt) {
   (lot, shown) = (model.lot(at), @shown_lot(at))
-  expect shown.prices == prices_for(lot.prices)
+  expect shown.prices == prices_for(lot.prices) and shown.carton_kg.units == lot.tenths_of_kg
   expect shown.grades.map(it => it.frozen) == lot.frozen
   expect shown.grades.map(it => it.unsold) == unsold(lot)
   expect shown.room == lot.room().map(room => if model.trips[at.trip].is_fixed { 0 } else { room })
@@ -196,9 +212,10 @@ fn Market.check_orders(self, model: Model, at: LotAt) {
     })
 
     expect shown.prices == prices_for(order.prices)
-    kg = listed[at.species].carton_kg.units
+    kg = lot.tenths_of_kg
     amounts = order.prices.map((grade, price) => amount_of(shares[i][grade], kg, price))
     expect shown.amount?.units == if amounts.is_empty() { none } else { amounts.sum() }
+    expect amounts.sum() <= order.most
 
     is_open = not order.is_cancelled and not model.trips[at.trip].is_fixed
     expect shown.could_add == if is_open { room[order.wish.ticked] } else { 0 }
@@ -244,14 +261,14 @@ fn lines_for(trip: ModelTrip, buyer: Int) -> List<Line> {
           }
 
           cartons += shares[i][grade]
-          amount += amount_of(shares[i][grade], listed[species].carton_kg.units, price else 0)
+          amount += amount_of(shares[i][grade], lot.tenths_of_kg, price else 0)
           mark = references[order.wish.reference]
           if not mark.is_blank() and not marks.has(mark) { marks.push(mark) }
         }
 
         if cartons == 0 { continue }
         lines.push(Line {
-          ..line(species, grade, cartons),
+          ..line(species, lot, grade, cartons),
           references: marks,
           price: price.map(it => Price.units(it)),
           amount: price.map(_ => Kroner.units(amount)),
@@ -267,16 +284,17 @@ pub fn unsold_lines(trip: ModelTrip) -> List<Line> {
   var lines = List<Line>()
   for species, lot in trip.lots {
     for grade, cartons in unsold(lot) {
-      if cartons > 0 { lines.push(line(species, grade, cartons)) }
+      if cartons > 0 { lines.push(line(species, lot, grade, cartons)) }
     }
   }
 
   lines
 }
 
-fn line(species: Int, grade: Int, cartons: Int) -> Line {
-  Listed { name, carton_kg, grades: names } = listed[species]
-  Line { species: name, grade: names[grade], cartons, weight: carton_kg * cartons }
+fn line(species: Int, lot: ModelLot, grade: Int, cartons: Int) -> Line {
+  Listed { name, grades: names, .. } = listed[species]
+  weight = Kilos.units(lot.tenths_of_kg * cartons)
+  Line { species: name, grade: names[grade], cartons, weight }
 }
 
 // ## The sales
@@ -314,6 +332,29 @@ test "the server accepts just what the model can fill, shows what it does, and l
 
     kill()
     start([])
+    market.check(model)
+  })
+}
+
+// A sale's ten steps seldom correct one lot twice, so these follow each of its steps with one.
+test "it accepts just the corrections that could take no order past its most" (
+  opening: Opening,
+  levels: [Few; 4],
+  steps: [(Step, Few); 5],
+) with scenarios {
+  set_time_limit(5m)
+  play(() => {
+    market = Market.open()
+    var model = market.begin([copy opening])
+    at = LotAt { trip: 0, species: 0 }
+    market.play(edit model, :price(at, levels))
+    for (step, level) in steps {
+      if step is not :land(_) { market.play(edit model, step.on(at)) }
+      market.play(edit model, :weigh(at, level))
+      market.check_lot(model, at)
+      market.check_orders(model, at)
+    }
+
     market.check(model)
   })
 }
