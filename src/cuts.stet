@@ -27,6 +27,8 @@ export mutation cut(
       and after.booking.grades == before.booking.grades
       and after.booking.demand().cartons == cartons
       and cartons < before.booking.demand().cartons
+      and after.prices == before.prices
+      and after.most_shown == before.most_shown
       and after.cuts.last()?.reason == reason
   }
 

@@ -131,6 +131,32 @@ export mutation correct_weight(
   lot_id: Text,
   change: Edit<CartonWeight>,
 ) -> CartonWeight {
+  spec key = (trip_id, lot_id)
+  claim identical(db, State { ..old db, lots: db.lots })
+  claim db.lots.differs_only_at((old db).lots, key)
+
+  // `typed` is what the office entered, if its form was up to date.
+  claim if (old db).lots.row(key) is some(was)
+      and change.over(was.species.carton_kg) returns typed {
+    succeeds
+      == ((old db).trips.row(trip_id) is some(trip)
+        and trip.fixed_at is none
+        and (typed <= was.species.carton_kg
+          or (old db).are_within_most(trip_id, lot_id, typed, was.first_weight())))
+  }
+
+  claim if succeeds {
+    (old db).lots.row(key) is some(was)
+      and change.over(was.species.carton_kg) returns typed
+      and db.lots.row(key) is some(now)
+      and now == Lot {
+        ..was,
+        species: Species { ..was.species, carton_kg: typed },
+        first_kg: now.first_kg,
+      }
+      and if typed == was.species.carton_kg { now == was }
+  }
+
   lot = access.lot_on_sale(db, trip_id, lot_id)
   carton_kg = change.over(lot.species.carton_kg)
   if carton_kg == lot.species.carton_kg { return carton_kg }

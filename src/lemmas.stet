@@ -103,6 +103,60 @@ proof fn rows_need_no_more(fewer: [OrderRow], more: [OrderRow], set: GradeSet) {
   }
 }
 
+// ## No order costs more than its buyer was shown
+
+pub proof fn own_most_is_enough(order: Order, lot: Lot) {
+  require order.most_shown == most_cost(order.booking.cartons, lot.species.carton_kg, order.prices)
+  claim is_within_most(order, lot.species.carton_kg, lot.first_weight())
+}
+
+// A change needn't test an order again if it hasn't grown and its cartons are no heavier.
+proof fn nobody_is_overcharged(before: State, after: State) {
+  require before.overcharges_nobody()
+  require every key: OrderKey {
+    costs_no_more(before.orders.row(key), after.orders.row(key)) or after.is_fairly_charged(key)
+  }
+
+  require every key: (Text, Text) {
+    if before.lots.row(key) is some(was) {
+      if after.lots.row(key) is some(now) {
+        now.first_weight() == was.first_weight()
+          and (now.species.carton_kg <= was.species.carton_kg
+            or after.are_within_most(key.0, key.1, now.species.carton_kg, now.first_weight()))
+      } else {
+        after.orders.count_in(:under(key)) == 0
+      }
+    }
+  }
+
+  claim after.overcharges_nobody()
+
+  prove every key: OrderKey { after.is_fairly_charged(key) } by {
+    if after.orders.row(key) is some(row) and costs_no_more(before.orders.row(key), row) {
+      prove before.is_fairly_charged(key)
+      prove after.rows_of(key.0, key.1).has((key, row))
+      prove after.lots.row((key.0, key.1)) is not none
+      if before.order_at(key) is some(earlier)
+          and before.lots.row((key.0, key.1)) is some(was)
+          and after.lots.row((key.0, key.1)) is some(now)
+          and now.species.carton_kg <= was.species.carton_kg
+          and inside(row).booking.status is not :cancelled {
+        less_costs_no_more(earlier, inside(row), was, now.species.carton_kg)
+      }
+    }
+  }
+}
+
+proof fn less_costs_no_more(was: Order, now: Order, lot: Lot, carton_kg: CartonWeight) {
+  require was.booking.status is not :cancelled, now.booking.cartons <= was.booking.cartons
+  require now.prices == was.prices, now.most_shown == was.most_shown
+  require carton_kg <= lot.species.carton_kg
+  require is_within_most(was, lot.species.carton_kg, lot.first_weight())
+  claim is_within_most(now, carton_kg, lot.first_weight())
+
+  prove carton_kg.units * now.booking.cartons <= lot.species.carton_kg.units * was.booking.cartons
+}
+
 // ## One lot in two States
 
 proof fn same_keys(a: State, b: State, trip_id: Str, lot_id: Str) {

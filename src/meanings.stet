@@ -56,6 +56,66 @@ pub spec fn State.is_valid(self) -> Bool {
 
 pub proof fn new_state_is_valid() { claim State {}.is_valid() }
 
+// ## No order costs more than its buyer was shown
+
+// In cartons of this weight, it couldn't cost more than its most at any price that it holds. If it
+// has no record of that, they're no heavier than they were at first.
+pub spec fn is_within_most(order: Order, carton_kg: Kilos, first_kg: Kilos) -> Bool {
+  order.booking.status is :cancelled or every held in order.prices {
+    if held is some(price) {
+      if order.most_shown is some(most) {
+        carton_kg.units * order.booking.cartons * price.units / 10 <= most.units
+      } else {
+        carton_kg <= first_kg
+      }
+    }
+  }
+}
+
+pub spec fn State.are_within_most(
+  self,
+  trip_id: Str,
+  lot_id: Str,
+  carton_kg: Kilos,
+  first_kg: Kilos,
+) -> Bool {
+  every (_, row) in @rows_of(trip_id, lot_id) { is_within_most(inside(row), carton_kg, first_kg) }
+}
+
+pub spec fn State.is_fairly_charged(self, key: OrderKey) -> Bool {
+  if @order_at(key) is some(order) {
+    @lots.row((key.0, key.1)) is some(lot)
+      and is_within_most(order, lot.species.carton_kg, lot.first_weight())
+  }
+}
+
+pub spec fn State.overcharges_nobody(self) -> Bool {
+  every key: OrderKey { @is_fairly_charged(key) }
+}
+
+pub proof fn new_state_overcharges_nobody() { claim State {}.overcharges_nobody() }
+
+// So whichever grades a standing order is given, its amount isn't above what its buyer was shown.
+pub proof fn amount_is_within_most(db: State, key: OrderKey, share: ByGrade) {
+  require db.overcharges_nobody()
+  claim if db.order_at(key) is some(order)
+      and order.most_shown is some(most)
+      and order.booking.status is not :cancelled
+      and share.sum() <= order.booking.cartons
+      and db.lots.row((key.0, key.1)) is some(lot)
+      and order.amount(share, lot.species.carton_kg) is some(amount) {
+    amount <= most
+  }
+
+  prove db.is_fairly_charged(key)
+
+  if db.order_at(key) is some(it)
+      and db.lots.row((key.0, key.1)) is some(lot)
+      and share.sum() <= it.booking.cartons {
+    order.never_costs_more(it, share, lot.species.carton_kg, it.booking.cartons)
+  }
+}
+
 // ## Landing
 
 pub spec fn State.shares_of(self, trip_id: Str, lot_id: Str) -> [ByGrade] {

@@ -103,6 +103,7 @@ export mutation place(
     == (user.role < Role.office.rank()
       and is_on_offer(old db, trip_id, lot_id, terms)
       and are_due(shown_prices, (old db).lots.row((trip_id, lot_id)), none, terms)
+      and is_current(shown_kg, (old db).lots.row((trip_id, lot_id)))
       and can_fill((old db).held_in(trip_id, lot_id), with_earlier))
   claim if succeeds {
     result.trip == trip_id
@@ -110,6 +111,7 @@ export mutation place(
       and db.order_at(result.key()) is some(saved)
       and has_terms(saved, terms)
       and saved.prices == shown_prices
+      and has_most(saved, shown_kg, (old db).lots.row((trip_id, lot_id)))
   }
 
   access.check_is_buyer(user)
@@ -151,6 +153,19 @@ spec fn are_due(prices: Prices, lot: Lot?, was: Order?, terms: Terms) -> Bool {
             listed.prices[grade]
           }
   }
+}
+
+// The form sent the weight that a carton has, or sent none and it has never been corrected.
+spec fn is_current(shown_kg: Kilos?, lot: Lot?) -> Bool {
+  lot is some(it)
+    and if shown_kg is some(kg) { kg == it.species.carton_kg } else { it.first_kg is none }
+}
+
+// The order has the most that it could cost at the weight that its form showed.
+spec fn has_most(order: Order, shown_kg: Kilos?, lot: Lot?) -> Bool {
+  lot is some(it)
+    and order.most_shown
+      == most_cost(order.booking.cartons, shown_kg else it.first_weight(), order.prices)
 }
 
 spec fn has_terms(order: Order, terms: Terms) -> Bool {
@@ -203,6 +218,7 @@ export mutation change(
       == (may_change(old db, user, id)
         and is_on_offer(old db, id.trip, id.lot, wanted)
         and are_due(shown_prices, (old db).lots.row((id.trip, id.lot)), was, wanted)
+        and is_current(shown_kg, (old db).lots.row((id.trip, id.lot)))
         and can_fill(held, others + [demand_of(wanted)]))
   }
 
@@ -212,6 +228,8 @@ export mutation change(
       and db.order_at(id.key()) is some(saved)
       and has_terms(saved, wanted)
       and saved.prices == shown_prices
+      and has_most(saved, shown_kg, (old db).lots.row((id.trip, id.lot)))
+      and db.is_fairly_charged(id.key())
   }
 
   order = access.own_order(db, user, id)
@@ -232,13 +250,17 @@ fn revise(
   claim succeeds
     == (is_on_offer(old db, id.trip, id.lot, terms)
       and are_due(shown_prices, (old db).lots.row((id.trip, id.lot)), old order, terms)
+      and is_current(shown_kg, (old db).lots.row((id.trip, id.lot)))
       and can_fill((old db).held_in(id.trip, id.lot), with_others))
   claim if succeeds {
     db.order_at(id.key()) is some(saved)
       and has_terms(saved, terms)
       and saved.prices == shown_prices
+      and has_most(saved, shown_kg, (old db).lots.row((id.trip, id.lot)))
       and saved.cuts == (old order).cuts
   }
+
+  claim if succeeds { db.is_fairly_charged(id.key()) }
 
   lot = access.lot_on_sale(db, id.trip, id.lot)
   held = Held { cartons: order.booking.cartons, prices: order.prices }
@@ -247,6 +269,7 @@ fn revise(
   order.prices = agreed_prices(held, order.booking, lot, shown_prices)
   order.most_shown = most_cost(terms.cartons, lot.species.carton_kg, order.prices)
   order.reference = terms.reference
+  proof state.own_most_is_enough(order, lot)
   db.orders.put(id.key(), Private(user.id, copy order))
   proof state.order_is_saved(old db, db, id.key())
   check_fits(db, id, order.booking)
@@ -263,6 +286,7 @@ export mutation cancel(user: User, edit db: State, seen: Seen<SeenOrder>) {
       and now.booking.status is :cancelled
       and now.cuts == was.cuts
       and now.prices == was.prices
+      and now.most_shown == was.most_shown
       and cancelled_among(db.rows_of(key.0, key.1), user.id) <= max_cancelled
   }
 

@@ -162,6 +162,9 @@ pub fn same_placing(
   in_b = outcome(() => orders.place(user, edit b, edit tx_b, trip_id, lot_id, terms, shown, kg))
   prove look_alike(a, b, user)
   proof state.same_bookings(a, b, user.id)
+  prove identical(a.asked_of(trip_id, lot_id), b.asked_of(trip_id, lot_id))
+  prove if in_a is :replied(_) { identical(in_a, in_b) }
+  prove if not a.is_fillable(trip_id, lot_id) { identical(in_a, in_b) }
   proof_only(identical(in_a, in_b) and look_alike(a, b, user))
 }
 

@@ -114,7 +114,10 @@ export mutation enter(
   for counted in tally.lots {
     invariant every key: (Text, Text) {
       identical(db.lots.row(key), (old db).lots.row(key))
-        or (key.0 == trip_id and db.lots.row(key) is not none)
+        or (key.0 == trip_id
+          and (old db).lots.row(key) is some(was)
+          and db.lots.row(key) is some(now)
+          and now == Lot { ..was, frozen: now.frozen })
     }
 
     changes.append(recount(edit db, trip_id, counted))

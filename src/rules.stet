@@ -134,18 +134,20 @@ pub State is saved_state.Stored {
     kept_filled = checks.keeps_rule("the hold is never oversold", orders_fit and lots_suffice)
     proved require kept_filled
 
-    // An order can be overcharged by a change to it, or by making its cartons heavier.
-    orders_within_most = orders.all_changes(before.orders, (key, old_row, new_row) => {
-      row = new_row else return true
-      costs_no_more(old_row, row)
-        or (lots.get((key.0, key.1)) is some(lot) and not lot.could_overcharge(inside(row)))
+    // An order can be overcharged by a change to it, or by making its cartons heavier. A start is
+    // left to `all_fair`.
+    orders_within_most = is_first or orders.all_changes(before.orders, (key, old_row, new_row) => {
+      costs_no_more(old_row, new_row) or after.charges_fairly(key)
     })
 
     weights_within_most = lots.all_changes(before.lots, (key, old_lot, new_lot) => {
-      (some(was), some(now)) = (old_lot, new_lot) else return true
-      now.first_weight() == was.first_weight()
-        and (now.species.carton_kg <= was.species.carton_kg
-          or after.count_overcharged(key.0, key.1, now) == 0)
+      if old_lot is some(was) and new_lot is some(now) {
+        now.first_weight() == was.first_weight()
+          and (now.species.carton_kg <= was.species.carton_kg
+            or after.count_overcharged(key.0, key.1, now) == 0)
+      } else {
+        true
+      }
     })
 
     kept_within_most = checks.keeps_rule(
@@ -198,6 +200,19 @@ pub State is saved_state.Stored {
     }
 
     proved require if before.is_valid() and all_fit and checks.have_passed() { after.is_valid() }
+
+    // The same goes for what every order could cost.
+    all_fair = not is_first or after.charges_all_fairly()
+    checks.guard_rule("no saved order can cost more than its buyer was shown", all_fair)
+    prove if before.overcharges_nobody() and checks.have_passed() and not is_first {
+      after.overcharges_nobody()
+    } by {
+      nobody_is_overcharged(before, after)
+    }
+
+    proved require if before.overcharges_nobody() and all_fair and checks.have_passed() {
+      after.overcharges_nobody()
+    }
   }
 }
 
@@ -312,7 +327,21 @@ fn asks_no_more(old_row: Private<Order>?, new_row: Private<Order>?) -> Bool {
     and (now.status is :cancelled or (was.status is not :cancelled and now.cartons <= was.cartons))
 }
 
-fn costs_no_more(old_row: Private<Order>?, new_row: Private<Order>) -> Bool {
-  (was, now) = (inside(old_row else return false), inside(new_row))
+fn costs_no_more(old_row: Private<Order>?, new_row: Private<Order>?) -> Bool {
+  now = inside(new_row else return true)
+  was = inside(old_row else return false)
   now.prices == was.prices and now.most_shown == was.most_shown and asks_no_more(old_row, new_row)
+}
+
+fn State.charges_fairly(self, key: OrderKey) -> Bool {
+  claim result == @is_fairly_charged(key)
+
+  row = @orders.get(key) else return true
+  @lots.get((key.0, key.1)) is some(lot) and not lot.could_overcharge(inside(row))
+}
+
+fn State.charges_all_fairly(self) -> Bool {
+  claim if result { @overcharges_nobody() }
+
+  @orders.all().keys().all(key => @charges_fairly(key))
 }

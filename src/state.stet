@@ -57,6 +57,8 @@ pub fn Lot.first_weight(self) -> CartonWeight { @first_kg else @species.carton_k
 // Whether the order could cost more than its buyer was shown. It goes by the dearest grade, and not
 // by the grades that the order has now, since other people's changes can move it there.
 fn Lot.could_overcharge(self, order: Order) -> Bool {
+  claim result == not is_within_most(order, @species.carton_kg, @first_weight())
+
   if order.booking.status is :cancelled { return false }
   most = most_cost(order.booking.cartons, @species.carton_kg, order.prices) else return false
 
@@ -198,6 +200,9 @@ pub fn State.count_cancelled(self, trip_id: Str, lot_id: Str, buyer_id: Str) -> 
 
 // How many of a lot's orders could cost more than their buyers were shown, if it were `lot`.
 pub fn State.count_overcharged(self, trip_id: Str, lot_id: Str, lot: Lot) -> Int {
+  claim (result == 0)
+    == @are_within_most(trip_id, lot_id, lot.species.carton_kg, lot.first_weight())
+
   @order_rows(trip_id, lot_id).count(((_, row)) => lot.could_overcharge(inside(row)))
 }
 

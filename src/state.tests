@@ -296,6 +296,14 @@ test "nor can a heavier carton take it past that, or past the first weight if it
   expect is_allowed("kari", office, before, db => weigh_cod(edit db, kg)) == (kg <= 25.0)
 }
 
+test "the test at a start finds an order that could cost more than its most" {
+  kg = each(CartonWeight(25), CartonWeight(25.1))
+  var saved = repriced()
+  if each(false, true) { show_most(edit saved, 12_000.00) }
+  weigh_cod(edit saved, kg)
+  expect saved.charges_all_fairly() == (kg == 25.0)
+}
+
 test "a cancelled order stays as it was" {
   var before = at_sea()
   edit_order(edit before, anns, it => { it.booking.status = :cancelled })

@@ -52,7 +52,15 @@ export mutation open(_: Staff, edit db: State, edit tx: Tx, details: TripDetails
   id = tx.new_id()
   if db.trips.all().keys().last() is some(last_id) {
     for (_, lot) in access.lots(db, last_id) {
-      db.lots.insert((id, tx.new_id()), Lot { species: lot.species, prices: no_prices, first_kg: none })
+      invariant every key: (Text, Text) {
+        (old db).lots.row(key) is none or identical(db.lots.row(key), (old db).lots.row(key))
+      }
+
+      db.lots.insert((id, tx.new_id()), Lot {
+        species: lot.species,
+        prices: no_prices,
+        first_kg: none,
+      })
     }
   }
 

@@ -35,7 +35,9 @@ view HoldScreen(id: Text) at "/trips/{id}" in Shell {
         view buttons() {
           if @is_on_sale and not @is_office { <OrderButton trip_id={id} lot={lot}/> }
           if @is_on_sale and @is_office { <PricesButton trip_id={id} lot={lot}/> }
-          if @is_office { <WeightButton trip_id={id} lot={lot} is_on_sale={@is_on_sale}/> }
+          if @is_office {
+            <WeightButton trip_id={id} lot={lot} is_on_sale={@is_on_sale}/>
+          }
           if @is_on_sale and @is_office and lot.is_unused { <RemoveButton trip_id={id} lot={lot}/> }
         }
         if not @is_office {
