@@ -2,8 +2,8 @@
 """Sells a far busier hold than any trawler's through the built server, and then lands it.
 
 It has eight grades, which is the most that a species can have, and 2,000 orders for that species.
-Their prices change as they come. A second such trip has no prices, and is recounted, with a cut
-to every order.
+Their prices change as they come, and their weight is then corrected. A second such trip has no
+prices, and is recounted, with a cut to every order.
 """
 import datetime
 import decimal
@@ -17,6 +17,7 @@ import time
 
 ORDERS = 2000
 FROZEN = [9000, 3000, 12000, 500, 7000, 0, 15000, 4000]
+LISTED_KG = decimal.Decimal("25.0")
 CARTON_KG = decimal.Decimal("22.5")
 ORE = decimal.Decimal("0.01")
 PASSWORD = "a-long-password"
@@ -27,14 +28,14 @@ class Client:
     def __init__(self):
         self.cookie = ""
 
-    def call(self, export, **arguments):
+    def call(self, export, status=200, **arguments):
         connection = http.client.HTTPConnection("127.0.0.1", PORT, timeout=30)
         headers = {"content-type": "application/json", "cookie": self.cookie, "origin": os.environ["URL"]}
         connection.request("POST", f"/_calls/{export}", json.dumps(arguments, default=float), headers)
         reply = connection.getresponse()
         body = reply.read()
         connection.close()
-        assert reply.status == 200, (export, reply.status, body)
+        assert reply.status == status, (export, reply.status, body)
         self.cookie = (reply.getheader("set-cookie") or self.cookie).split(";")[0]
         return json.loads(body, parse_float=decimal.Decimal)
 
@@ -71,7 +72,7 @@ def tally_of(blank, lot, counts):
 def stocked_trip(office, species):
     details = {"vessel": "Havbris", "port": "Tromsø", "expected_on": str(datetime.date.today() + datetime.timedelta(9))}
     trip = office.call("trips/open", details=details)
-    lot = office.call("hold/add_species", trip_id=trip, name=species, carton_kg=CARTON_KG, grades="\n".join("ABCDEFGH"))
+    lot = office.call("hold/add_species", trip_id=trip, name=species, carton_kg=LISTED_KG, grades="\n".join("ABCDEFGH"))
     blank = office.call("reports/blank", trip_id=trip)
     change = {"was": blank["tally"], "now": tally_of(blank, lot, FROZEN)}
     office.call("reports/enter", trip_id=trip, change=change, day=blank["today"], note="")
@@ -99,7 +100,7 @@ def sell(buyer, trip, lot, pricing_office=None):
                 break
             terms = {"cartons": cartons, "grades": [g for g in range(8) if ticked >> g & 1]}
             agreed.append([prices[g] if ticked >> g & 1 else None for g in range(8)])
-            buyer.call("orders/place", trip_id=trip, lot_id=lot, terms=terms, shown_prices=agreed[-1])
+            buyer.call("orders/place", trip_id=trip, lot_id=lot, terms=terms, shown_prices=agreed[-1], shown_kg=LISTED_KG)
             room[ticked] -= cartons
             sold += cartons
             placed += 1
@@ -109,6 +110,16 @@ def sell(buyer, trip, lot, pricing_office=None):
 def amount_of(order, prices):
     amounts = [it["cartons"] * CARTON_KG * prices["ABCDEFGH".index(it["grade"])] for it in order["shares"]]
     return sum(amount.quantize(ORE, decimal.ROUND_DOWN) for amount in amounts)
+
+
+def correct_weight(office, trip, lot):
+    """Makes the cartons lighter and then heavier again, which has to look at every order."""
+    lightest, too_heavy = decimal.Decimal("0.1"), decimal.Decimal("1000.0")
+    where = {"trip_id": trip, "lot_id": lot}
+    office.call("hold/correct_weight", **where, change={"was": LISTED_KG, "now": lightest})
+    refusal = office.call("hold/correct_weight", 400, **where, change={"was": lightest, "now": too_heavy})
+    assert f"{ORDERS:,} orders could" in str(refusal), refusal
+    office.call("hold/correct_weight", **where, change={"was": lightest, "now": CARTON_KG})
 
 
 def recount(office, trip, lot):
@@ -133,6 +144,7 @@ def main():
     buyer = invited_buyer(office)
     trip, lot = stocked_trip(office, "Cod")
     sold, agreed = sell(buyer, trip, lot, office)
+    correct_weight(office, trip, lot)
 
     started = time.monotonic()
     plan = office.call("unloading/plan", trip_id=trip)
