@@ -3,7 +3,7 @@
 ## Open questions
 Each says what the app does today.
 
-- **Should the office be able to make cartons heavier, if an order could then cost more than the most that its buyer was shown?** It can't. "Correct a carton's weight" has amounts follow every correction, but doesn't lift that rule (Prices, below), so such a correction is refused. That's nearly every correction upward once a species has a priced order. For now, the office has to cancel those orders and have them placed again, or cut them. The other ways would be to ask each buyer to agree, or to make corrections an exception to the rule.
+- **Should the office be able to make cartons heavier, if an order could then cost more than the most that its buyer was shown?** It can't. "Correct a carton's weight" has amounts follow every correction, but doesn't lift that rule (Prices, below), so such a correction is refused. That's nearly every correction upward once a species has a priced order. For now, the office has to cancel those orders and have them placed again, or cut them far enough (Other rules, below). The other ways would be to ask each buyer to agree, or to make corrections an exception to the rule.
 
 ## Rules that must always hold
 
