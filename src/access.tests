@@ -239,8 +239,9 @@ fn set_up_users(name: Str) -> Customer {
   report(sale, [50, 50, 50])
   terms = Terms { cartons: 10, grades: [0, 1], reference: "For {name}" }
   _ = user.send(Server.orders.place(sale.trip, sale.lot, terms))
-  id = user.send(Server.orders.place(sale.trip, sale.lot, terms))
-  changed = user.send(Server.orders.change(id, Edit.of(terms, Terms { ..terms, cartons: 9 })))
+  id = user.send(Server.orders.place(sale.trip, sale.lot, terms, shown_kg: 25.0))
+  lowering = Edit.of(terms, Terms { ..terms, cartons: 9 })
+  changed = user.send(Server.orders.change(id, lowering, shown_kg: 25.0))
   user.send(Server.orders.cancel(Seen.of(SeenOrder { id, terms: changed })))
 
   // A trip starts with the last one's species, so this lets the next customer's start with none.
