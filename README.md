@@ -14,35 +14,35 @@ Standing orders have no limit. **A trip is known to land with 100,000 orders,** 
 ## What's proved and what's tested
 
 ### Proved
-`stet prove` shows these, for any hold and any saved orders:
-- **An order is accepted exactly when it can be filled.** A buyer's order for a species' own grades, on a trip that's still on sale and sent with the prices that it would take and the present carton weight, is saved as they typed it if it and that species' other orders can all be given their cartons from their ticked grades. Otherwise it's refused, and no way of moving the orders would have worked. The same goes for the new terms of a buyer's own standing order, if their form was up to date. Refusing one that wasn't is only tested.
-- **An order is saved with exactly the prices that its form sent, or is refused.** Those have to be the current ones for a new or a raised order. Otherwise they're the ones that it held, with the current one for each ticked grade that had none. A grade that isn't ticked has none. That the form shows the prices that it sends is only tested.
-- **An order's amount is exact, and never more than the most.** It's the sum, over its grades, of kilos times price rounded down to whole øre. The most is all its cartons at its dearest price, rounded down, and no share of that many cartons or fewer costs more. That the screens pass these sums the right figures, and that the lists add them up, is only tested.
-- **No order can cost more than the most that its buyer was shown.** Each save by its buyer records the most at the weight and the prices that the form sent. After every change, a standing order costs no more than that, whichever grades it gets. One that was last saved before weights could be corrected has no record, so for that it's proved only that its cartons are no heavier than they were at first. That the form shows the weight that it sends is only tested.
-- **A correction changes one species' weight on one trip, to what was typed, and nothing else,** apart from noting its first weight. It touches no order and no count of cartons, and the same weight changes nothing. From a form that's up to date, it's accepted exactly when the trip is on sale and the carton is either no heavier, or takes none of that species' orders past the limit above. That the kilos and amounts on the screens follow it is only tested.
-- **A species' prices are saved together.** If they're accepted, every grade has a price, and no order or anything else has changed.
-- **A buyer's log of reports has no author's name.**
-- **"You could get up to N" is exact.** For each of a trip's species and each set of its grades, the server sends the form for placing an order the largest number that can be filled. It does the same for every order that a buyer may change.
-- **The hold is never oversold.** After every change, each species' orders on every trip can be filled together, counting every saved order.
-- **A report lowers only the orders that the office chose, to exactly the cartons that it sent.** If a report is accepted, each of those orders was as the office saw it, and none is raised. Each that's lowered has one new cut with the reason, and is of a species that the new counts couldn't fill. No other order changes.
-- **A landing gives every order exactly its cartons, in its ticked grades, and gives no carton twice.** It changes nothing else about an order, and the run-time check of its shares never refuses it.
-- **A buyer learns nothing of who else has ordered.** Whose the other orders are, their references, their cuts, their prices and when they were placed make no difference to any reply or refusal when a buyer reads the trips, a hold, its reports, their orders or their unloading list, or places, changes or cancels an order.
+`stet prove` shows these of the server, for any hold and any saved orders. That a form sends what was typed and shown, and that a screen or a list shows the right figures, is only tested.
+- **An order is accepted exactly when it can be filled,** along with that species' other orders, each from its ticked grades. It's then saved as it was sent. If it's refused, no way of moving the orders would have worked. This goes for placing an order and for changing one, from a form that's up to date, on a trip that's still on sale.
+- **An order is saved with exactly the prices that its form sent, or is refused.** A new or a raised order has to have the current prices. Any other keeps those that it held, and takes the current one for a ticked grade that had none. A grade that isn't ticked has no price.
+- **An order's amount is exact.** For each grade it's kilos times price, rounded down to whole øre, and those are added up.
+- **A priced order never costs more than its most,** whichever grades it gets and whatever changes. Its most is all its cartons at its dearest price, rounded down, as they were when its buyer last saved it. That limits the whole order, so after a cut, a correction can make each carton cost more. An order that was last saved before weights could be corrected has no recorded most, and what's proved for it is that its cartons are no heavier than they were at first.
+- **A correction changes one species' weight on one trip, to what was sent.** It touches no order, price or count of cartons, and saving the same weight changes nothing. From a form that's up to date, on a trip that's still on sale, a lighter carton is always accepted. A heavier one is accepted exactly when every order stays within the limit above.
+- **A species' prices are saved together.** If they're accepted, every grade has a price, and nothing else has changed.
+- **"You could get up to N" is exact.** For any grades that a buyer might tick, in a new order or a changed one, the form is sent the largest number that can be filled. The "You could get N more" beside an order is only tested.
+- **The hold is never oversold.** After every change, each species' standing orders can all be filled together.
+- **A report lowers only the orders that its form sent, to exactly the cartons that it sent.** Each was still as the office saw it. Each that's lowered gets one cut with the reason, and is of a species that the new counts would have left short. No order is raised.
+- **Once a trip has landed, every standing order has exactly its cartons, in its ticked grades, and no carton is given twice.** Landing changes nothing else about those orders. That it cancels none is only tested.
+- **A buyer isn't told who else has ordered.** Whose the other orders are, and their references, cuts and prices, make no difference to any reply or refusal. That covers reading the trips, a hold, its reports, their own orders and their own list, and placing, changing or cancelling an order.
+- **A buyer's log of reports doesn't say who entered them.**
 
-It shows these for every mutation, and the server also checks them on every change:
+These are proved for every change, and the server also checks them each time:
 - Only a buyer orders, only in their own name, and only for grades that the species has. No buyer can change another's order.
 - Apart from giving an order its share at landing, the office can only lower or cancel it, with one new cut that has a reason and the true counts. Its ticks, its reference, its prices and its most stay.
 - A change can only give an order a ticked grade's current price, or leave a price as it was. Raising an order gives it the current ones. A species' prices are never removed, or set for only some of its grades.
 - No cut is ever reworded or erased, a buyer can't add one, and a cancelled order never changes.
 - A buyer can't take their cancelled orders for one species on a trip past 100.
-- Only the office changes a trip, its species, their weights, its prices, its reports or someone else's name. A species' name and grades never change, and a species that has been ordered stays listed, as does its trip.
+- Only the office changes a trip, its species, their weights and prices, its reports or someone else's name. A species' name and grades never change, and a species that has been ordered stays listed, as does its trip.
 - No order is fixed before its trip. Once a trip is fixed, nothing that's saved for it changes: not its orders, their grades, their prices, its hold, its weights, its price list or its reports.
 
 ### Where the proofs stop
-- They take Stet's word for the store and for who is signed in. They say nothing of a call that panics, which saves nothing.
-- The proof of privacy holds the other orders' ids, cartons, ticks and status the same, since what's left in the hold depends on those (NOTES.md, Orders). It holds everyone's names the same too, and doesn't see their email addresses. It covers only the exports that src/privacy.stet lists, and not timing or the signal that tells a page to refresh.
-- The rules let any of the office's mutations make a cut. A report's are covered above, and that a landing never makes one is only tested.
-- They say nothing of time or memory, so a trip can have too many standing orders to be landed.
-- Rows that another release saved are checked as the server starts, by `State.invariants`, and it doesn't start if a lot is oversold, a landing is short or an order could cost more than its most. The rules about who may change what aren't checked on those.
+- The proofs take Stet's word for the store and for who is signed in. They say nothing of a call that panics, which saves nothing.
+- A buyer who watches the hold can still tell when another order comes or goes, its cartons, and often its ticks (NOTES.md, Orders). That no buyer is sent another's name or email address is only tested. The proof of privacy covers just the calls that src/privacy.stet lists, and not how long they take or when a page is told to refresh.
+- Every cut has a reason, but it isn't proved that the office's other actions, such as opening a trip, never make one.
+- The proofs say nothing of time or memory, so a trip can have too many standing orders to be landed.
+- Data that another release saved is checked as the server starts. It doesn't start if a species is oversold, a landing is short or an order could cost more than its most. The rules about who may change what aren't checked on that data.
 
 ### Only tested
 By `stet test --scripts`:
