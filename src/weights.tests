@@ -181,10 +181,10 @@ test "a correction that's lost in the rounding is accepted" {
 // ## The office's form
 
 const open_form = "Correct weight for Cod"
-const field = "Kilos in a carton"
-const save = "Save the weight"
+pub const field = "Kilos in a carton"
+pub const save = "Save the weight"
 
-fn typing(sale: Sale, kg: Str) -> BrowserTab {
+pub fn typing(sale: Sale, kg: Str) -> BrowserTab {
   tab = sale.office.open_tab("/trips/{sale.trip}")
   tab.click(open_form)
   tab.type(field, kg)
