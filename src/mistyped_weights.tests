@@ -1,13 +1,18 @@
 // The office is asked before a large correction, and is told whose orders prevent going back.
+import sim
 import test_tabs { BrowserTab, css, wait }
 import server/scenarios
+import ../share/money { Kilos }
 import ./account { joined }
 import ./held_prices { buying, cut_to, first_order, of_large }
+import ./hold { Sale }
 import ./main { play }
 import ./order { Reference }
+import ./orders { ShownOrder }
 import ./people { invited }
 import ./prices { priced_sale }
-import ./weights { field, overcharge, save, typing, weight_of }
+import ./state { CartonWeight }
+import ./weights { correct, field, overcharge, save, typing, weight_of }
 
 with scenarios, test_tabs
 
@@ -74,5 +79,78 @@ test "it names the oldest 20, and says how many more there are" {
     tab.click(save)
     named = List.filled_by(20, i => Text("ann (ann@example.com), “PO {i}”: 1 carton")).join(" ")
     expect refusal_on(tab) == "{overcharge("26.0", "{count} orders")} {named}{more}"
+  })
+}
+
+// ## Any weight
+
+// The weights on either side of four fifths are tried beside the one that is drawn.
+test "the office is asked exactly when over a fifth would go, and only its yes saves that" (
+  present: CartonWeight,
+  drawn: CartonWeight,
+  is_sure: Bool,
+) {
+  set_time_limit(2m)
+  four_fifths = (present.units * 4).ceil_div(5)
+  typed = CartonWeight.of(Kilos.units(each(drawn.units, four_fifths, four_fifths - 1))) else return
+  play(() => {
+    sale = priced_sale()
+    correct(sale, present)
+    tab = typing(sale, "{typed}")
+    tab.click(save)
+    is_asked = tab.is_visible(agree)
+    expect is_asked == (typed.units < four_fifths)
+    if is_asked {
+      expect weight_of(sale) == present
+      tab.click(if is_sure { agree } else { decline })
+    }
+
+    expect weight_of(sale) == if is_asked and not is_sure { present } else { typed }
+  })
+}
+
+type FewKilos = Int where 22 <= it <= 26
+type FewCartons = Int where 0 <= it <= 4
+
+// An order for 4 cartons that's placed at this weight, and is then cut to `left`.
+data Placing { is_anns: Bool, kg: FewKilos, left: FewCartons }
+
+fn all_orders(sale: Sale) -> List<ShownOrder> {
+  sale.office.send(Server.orders.for_office(sale.trip))
+}
+
+// This doesn't work out who is in the way. It cancels the named orders, in a drawn order, and
+// expects the correction to go through after the last of them and no sooner.
+test "the orders that a refusal names are just those that have to go" (
+  placings: [Placing; 5],
+  wanted: FewKilos,
+) {
+  set_time_limit(2m)
+  play(() => {
+    (sale, ann, bo) = (priced_sale(), joined("ann"), joined("bo"))
+    var lines = List<Text>()
+    for i, it in placings.sorted_by(it => -it.kg) {
+      (buyer, name) = if it.is_anns { (copy ann, "ann") } else { (copy bo, "bo") }
+      kg = CartonWeight(Kilos.units(it.kg * 10))
+      correct(sale, kg)
+      _ = buyer.send(buying(sale, of_large(4, Reference("PO {i}")), [60.00], kg))
+      if it.left < 4 { cut_to(sale, all_orders(sale)[i], it.left) }
+      cartons = it.left.with_noun("carton", "cartons")
+      lines.push("{name} ({name}@example.com), “PO {i}”: {cartons}")
+    }
+
+    kg = CartonWeight(Kilos.units(wanted * 10))
+    var named = List<Int>()
+    correct(sale, kg) catch refusal {
+      named = refusal.message.lines()[1..].map(line => lines.find(line) else panic("{line}"))
+      expect not named.is_empty() and named == named.sorted()
+    }
+
+    while not named.is_empty() {
+      expect correct(sale, kg) fails _
+      cut_to(sale, all_orders(sale)[named.remove(Sim.below(named.size))], 0)
+    }
+
+    correct(sale, kg)
   })
 }
