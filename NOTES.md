@@ -1,9 +1,7 @@
 # Notes
 
 ## Open questions
-Each says what the app does today.
-
-- **Should the office be able to make cartons heavier, if an order could then cost more than the most that its buyer was shown?** It can't. "Correct a carton's weight" has amounts follow every correction, but doesn't lift that rule (Prices, below), so such a correction is refused. That's nearly every correction upward once a species has a priced order. For now, the office has to cancel those orders and have them placed again, or cut them far enough (Other rules, below). The other ways would be to ask each buyer to agree, or to make corrections an exception to the rule.
+There are none.
 
 ## Rules that must always hold
 
@@ -54,6 +52,8 @@ Each says what the app does today.
 - A species has 1 to 8 grades. Those and its name can't be changed. It can be removed while it has no cartons and has never been ordered, and any prices go with it.
 - A carton weighs 0.1 to 1,000 kg, in tenths. The office may correct that from the hold until the allocation is fixed, and every weight and amount follows. Saving the same weight changes nothing. A correction that's refused says why, and its form keeps what was typed.
 - A correction is refused if a standing order, with all its cartons at its dearest price, would then cost more than the most that its form showed when its buyer last saved it. So cartons can always be made lighter, cancelled and unpriced orders never stand in the way, and a cut leaves room for heavier cartons. A mistaken correction downward can be undone, unless a priced order has been saved since.
+- That refusal names the orders in the way, oldest first, each with its buyer, email address, reference and cartons. It names 20 at most, and says how many more there are.
+- A correction that takes off more than a fifth of the present weight asks first. It gives both weights, and warns that a buyer's order may prevent going back. Declining saves nothing, and keeps what was typed.
 - A priced order that was last saved before weights could be corrected has no record of that most. While it stands, its cartons can't be made heavier than they were then, even if it has been cut.
 - A buyer who is given the office's role keeps their orders, which the office can then only cut.
 - Earlier orders pick first, and take the biggest ticked grade that later orders can spare.

@@ -14,6 +14,9 @@
 .form-card { max-width: 30rem }
 main td.wrap { padding-block: 0.6rem }
 
+/* A refused weight has a line for each order that's in the way. */
+.form-error { white-space: pre-line; overflow-wrap: anywhere }
+
 /* Signing in */
 .doorway { display: grid; grid-template-columns: 1fr 1fr; min-height: 100dvh }
 .doorway > * { align-content: center; justify-content: center; padding: clamp(1.5rem, 6vw, 6rem) }

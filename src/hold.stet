@@ -5,8 +5,9 @@ import server/backend { Staff, Tx, User }
 import ../share/grades { GradeSet, max_grades }
 import ../share/money { Prices }
 import ./access
+import ./account
 import ./spares { is_room }
-import ./state { CartonWeight, GradeName, Lot, Name, Species, State }
+import ./state { CartonWeight, GradeName, Lot, Name, OrderRow, Species, State }
 
 // `unsold` are the cartons that no order has been given, as things stand.
 pub data ShownGrade { name: Text, frozen: Int, unsold: Int }
@@ -125,8 +126,9 @@ fn is_same_name(a: Str, b: Str) -> Bool { unicode.name_key(a) == unicode.name_ke
 
 // Kilos and amounts are worked out from the weight as they're shown, so no order is touched.
 export mutation correct_weight(
-  _: Staff,
+  staff: Staff,
   edit db: State,
+  edit tx: Tx,
   trip_id: Text,
   lot_id: Text,
   change: Edit<CartonWeight>,
@@ -163,18 +165,40 @@ export mutation correct_weight(
 
   species = Species { ..lot.species, carton_kg }
   corrected = Lot { ..lot, species, first_kg: lot.first_weight() }
-  if carton_kg > lot.species.carton_kg { check_overcharges_nobody(db, trip_id, lot_id, corrected) }
+  if carton_kg > lot.species.carton_kg {
+    in_the_way = db.overcharged_rows(trip_id, lot_id, corrected)
+    if not in_the_way.is_empty() { fail overcharge(staff, db, tx, carton_kg, in_the_way) }
+  }
+
   db.lots.put((trip_id, lot_id), corrected)
   carton_kg
 }
 
-fn check_overcharges_nobody(db: State, trip_id: Str, lot_id: Str, lot: Lot) {
-  count = db.count_overcharged(trip_id, lot_id, lot)
-  if count > 0 {
-    fail calls.invalid(
-      "No order may cost more than the most that its buyer was shown. At {lot.species.carton_kg} kg, {count.with_noun("order", "orders")} could, so this wasn't saved."
-    )
+const max_named = 20
+
+// The refusal has a line for each of the oldest orders that are in the way.
+fn overcharge(
+  staff: Staff,
+  db: State,
+  tx: Tx,
+  kg: CartonWeight,
+  rows: [OrderRow],
+) -> calls.CallError {
+  var message: Text = "No order may cost more than the most that its buyer was shown. At {kg} kg, {rows.size.with_noun("order", "orders")} could, so this wasn't saved."
+  for (_, row) in rows[..min(rows.size, max_named)] {
+    order = access.read_order(User.of_staff(staff), row) else panic("the office may read any order")
+    email = tx.members.get(row.owner)?.name else panic("a buyer's account is never removed")
+    message.add("\n{account.name_of(db, row.owner)} ({email})")
+    reference = order.reference.replace("\n", " ")  // so that it can't pass for another's line
+    if not reference.is_blank() { message.add(", “{reference}”") }
+    message.add(": {order.booking.cartons.with_noun("carton", "cartons")}")
   }
+
+  if rows.size > max_named {
+    message.add("\nAnd {(rows.size - max_named).with_commas()} more.")
+  }
+
+  calls.invalid(message)
 }
 
 export mutation remove_species(_: Staff, edit db: State, trip_id: Text, lot_id: Text) {

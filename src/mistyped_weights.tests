@@ -82,6 +82,16 @@ test "it names the oldest 20, and says how many more there are" {
   })
 }
 
+test "a buyer who has been disabled is named too, and a reference stays on its own line" {
+  play(() => {
+    (sale, (bo, bo_id)) = (priced_sale(), invited("bo", known_as: "Bo"))
+    _ = bo.send(buying(sale, of_large(2, "PO 7\nAnn"), [60.00]))
+    sale.office.send(Server.people.set_disabled(bo_id, true))
+    expect correct(sale, 26.0) fails e
+      and e.message.lines()[1..] == ["Bo (bo@example.com), “PO 7 Ann”: 2 cartons"]
+  })
+}
+
 // ## Any weight
 
 // The weights on either side of four fifths are tried beside the one that is drawn.

@@ -144,7 +144,7 @@ pub State is saved_state.Stored {
       if old_lot is some(was) and new_lot is some(now) {
         now.first_weight() == was.first_weight()
           and (now.species.carton_kg <= was.species.carton_kg
-            or after.count_overcharged(key.0, key.1, now) == 0)
+            or after.overcharged_rows(key.0, key.1, now).is_empty())
       } else {
         true
       }

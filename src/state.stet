@@ -198,12 +198,13 @@ pub fn State.count_cancelled(self, trip_id: Str, lot_id: Str, buyer_id: Str) -> 
   @order_rows(trip_id, lot_id).count(((_, row)) => row.owner == buyer_id and is_cancelled(row))
 }
 
-// How many of a lot's orders could cost more than their buyers were shown, if it were `lot`.
-pub fn State.count_overcharged(self, trip_id: Str, lot_id: Str, lot: Lot) -> Int {
-  claim (result == 0)
+// Those of a lot's orders that could cost more than their buyers were shown, if it were `lot`. The
+// earliest comes first.
+pub fn State.overcharged_rows(self, trip_id: Str, lot_id: Str, lot: Lot) -> List<OrderRow> {
+  claim result.is_empty()
     == @are_within_most(trip_id, lot_id, lot.species.carton_kg, lot.first_weight())
 
-  @order_rows(trip_id, lot_id).count(((_, row)) => lot.could_overcharge(inside(row)))
+  @order_rows(trip_id, lot_id).filter(((_, row)) => lot.could_overcharge(inside(row)))
 }
 
 fn is_cancelled(row: Private<Order>) -> Bool { inside(row).booking.status is :cancelled }

@@ -118,7 +118,9 @@ def correct_weight(office, trip, lot):
     where = {"trip_id": trip, "lot_id": lot}
     office.call("hold/correct_weight", **where, change={"was": LISTED_KG, "now": lightest})
     refusal = office.call("hold/correct_weight", 400, **where, change={"was": lightest, "now": too_heavy})
-    assert f"{ORDERS:,} orders could" in str(refusal), refusal
+    reason, *named, more = refusal["message"].split("\n")
+    assert f"{ORDERS:,} orders could" in reason and more == f"And {ORDERS - 20:,} more.", refusal
+    assert len(named) == 20 and all(line.startswith("Ann (ann@example.com): ") for line in named), refusal
     office.call("hold/correct_weight", **where, change={"was": lightest, "now": CARTON_KG})
 
 

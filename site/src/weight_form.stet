@@ -1,23 +1,26 @@
 // The office's form for correcting a species' carton weight.
+import calls { Edit }
 import editing { Draft }
+import form_state
 import widgets/dialog
 import widgets/toasts
 import ../../src/hold { ShownLot }
+import ../../src/state { CartonWeight }
 import ./layout { Field }
+import ./wording { weight_text }
 
 pub view WeightDialog(trip_id: Text, lot: ShownLot, on.close) {
   var draft = Draft.of(lot.carton_kg)
 
+  fn correct(change: Edit<CartonWeight>) {
+    if not await is_meant(lot, form_state.typed(change)) { return }
+    await Server.hold.correct_weight(trip_id, lot.id, change)
+    toasts.show("The weight is saved.", kind: :success)
+    on.close()
+  }
+
   <dialog.Dialog aria-label="Carton weight for {lot.name}" on.close={on.close()}>
-    <form
-      edits={edit @draft}
-      key={lot.id}
-      on.submit={
-        await Server.hold.correct_weight(trip_id, lot.id, form)
-        toasts.show("The weight is saved.", kind: :success)
-        on.close()
-      }
-    >
+    <form edits={edit @draft} key={lot.id} on.submit={await correct(form)}>
       <hgroup>
         <h2>"Carton weight for {lot.name}"</h2>
         <p>
@@ -37,4 +40,16 @@ pub view WeightDialog(trip_id: Text, lot: ShownLot, on.close) {
       </footer>
     </form>
   </dialog.Dialog>
+}
+
+// Asks if over a fifth would be taken off, since that may be a slip which can't be undone.
+fn is_meant(lot: ShownLot, typed: CartonWeight) -> Bool {
+  if typed * 5 >= lot.carton_kg * 4 { return true }
+  (was, now) = (weight_text(lot.carton_kg), weight_text(typed))
+  await dialog.confirm(
+    "Change a carton of {lot.name} from {was} to {now}?",
+    detail: "That takes off more than a fifth. If it's a mistake, a buyer's order may prevent going back.",
+    accept: "Yes, save it",
+    decline: "No, go back",
+  )
 }
