@@ -14,7 +14,7 @@ import ./selling { Market, Opening, listed }
 with scenarios, test_tabs
 
 const save = "Save the report"
-const reason_field = "The reason for the cuts, which their buyers will see"
+pub const reason_field = "The reason for the cuts, which their buyers will see"
 
 fn hundred_large() -> Sale {
   sale = open_sale()
@@ -23,7 +23,7 @@ fn hundred_large() -> Sale {
 }
 
 // Opens the report's form, and tries to save a recount of 80 Large.
-fn recount_of_80(sale: Sale) -> BrowserTab {
+pub fn recount_of_80(sale: Sale) -> BrowserTab {
   tab = sale.office.open_tab("/trips/{sale.trip}/reports/new")
   tab.type("Cod Large", "80")
   tab.click(save)
@@ -31,7 +31,7 @@ fn recount_of_80(sale: Sale) -> BrowserTab {
 }
 
 // The first row is 1.
-fn left_field(species: Str, row: Int) -> Text {
+pub fn left_field(species: Str, row: Int) -> Text {
   css(".shortage[aria-label={species}] tbody tr:nth-child({row}) input")
 }
 
@@ -48,7 +48,7 @@ fn large_on_offer(buyer: TestClient, sale: Sale) -> Int {
   buyer.send(Server.hold.lots(sale.trip))[0].room[0b001]
 }
 
-fn count_reports(sale: Sale) -> Int { sale.office.send(Server.reports.list(sale.trip)).size }
+pub fn count_reports(sale: Sale) -> Int { sale.office.send(Server.reports.list(sale.trip)).size }
 
 test "a recount is saved with its cut, so the cartons that aren't there are never on sale" {
   play(() => {

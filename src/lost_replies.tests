@@ -1,0 +1,128 @@
+// A form's save gets no answer for a minute, and the person presses again.
+import test_tabs { BrowserTab, css, wait }
+import server/scenarios
+import ./account { joined }
+import ./cuts { standing }
+import ./held_prices { at, buying, first_order, of_large }
+import ./main { play }
+import ./orders { orders_of }
+import ./price_changes { place, typing_ten_large }
+import ./prices { priced_sale, prices_of, set_prices }
+import ./reports { frozen_cod }
+import ./shortages { count_reports, left_field, reason_field, recount_of_80 }
+import ./weights { correct, weight_of }
+
+with scenarios, test_tabs
+
+const saved_once = "That was the same as your earlier try, so it's been saved only once."
+const save_report = "Save the report"
+
+// This ends 15 seconds after the network is back.
+fn press_unanswered(tab: BrowserTab, button: Str, reaches_server: Bool, meanwhile: fn()) {
+  tab.set_network(if reaches_server { :lost_reply(100) } else { :lost_request(100) })
+  tab.click(button)
+  wait(1m)
+  expect tab.has_text(css(".form-error"), "may or may not have been saved")
+  meanwhile()
+  tab.set_network(:ok)
+  wait(15s)
+}
+
+fn expect_told_it_was_saved(tab: BrowserTab, button: Str) {
+  tab.click(button)
+  expect tab.texts(css(".form-error, .field-error")) == []
+  expect tab.has_text(css("#notices"), saved_once) and not tab.is_visible(button)
+}
+
+// ## A new order
+
+test "an order that was saved is said to be, though the weight or a price has changed since" {
+  is_weight = each(true, false)
+  play(() => {
+    (sale, ann) = (priced_sale(), joined("ann"))
+    tab = typing_ten_large(ann, sale)
+    press_unanswered(tab, place, true, () => {
+      if is_weight { correct(sale, 24.0) } else { set_prices(sale, [64.00, 50.00, 40.00]) }
+    })
+
+    expect_told_it_was_saved(tab, place)
+    expect orders_of(ann, sale) is [order] and order.prices == at([60.00])
+    expect first_order(ann, sale).amount == if is_weight { 14_400.00 } else { 15_000.00 }
+  })
+}
+
+test "one that never reached the server is refused once for the weight" {
+  play(() => {
+    (sale, ann) = (priced_sale(), joined("ann"))
+    tab = typing_ten_large(ann, sale)
+    press_unanswered(tab, place, false, () => correct(sale, 24.0))
+    tab.click(place)
+    expect tab.has_text(css(".form-error"), "The carton weight has been corrected")
+    expect orders_of(ann, sale).is_empty() and tab.is_visible("It will cost at most 14,400.00 kr")
+    tab.click(place)
+    expect orders_of(ann, sale) is [order] and order.amount == 14_400.00
+  })
+}
+
+// ## The forms that edit something
+
+test "a raised order that was saved is said to be" {
+  play(() => {
+    (sale, ann) = (priced_sale(), joined("ann"))
+    _ = ann.send(buying(sale, of_large(60), [60.00]))
+    set_prices(sale, [64.00, 50.00, 40.00])
+    tab = ann.open_tab("/trips/{sale.trip}")
+    tab.click("Change 60 cartons of Cod")
+    tab.type("Cartons", "61")
+    press_unanswered(tab, "Save the change", true, () => {})
+    expect_told_it_was_saved(tab, "Save the change")
+    expect orders_of(ann, sale) is [order]
+      and (order.terms.cartons, order.amount) == (61, 97_600.00)
+  })
+}
+
+test "so is a report, which the log has once" {
+  play(() => {
+    sale = priced_sale()
+    tab = sale.office.open_tab("/trips/{sale.trip}/reports/new")
+    tab.type("Cod Large", "120")
+    press_unanswered(tab, save_report, true, () => {})
+    expect_told_it_was_saved(tab, save_report)
+    expect tab.address() == "/trips/{sale.trip}"
+    expect frozen_cod(sale) == [120, 80, 30] and count_reports(sale) == 2
+  })
+}
+
+test "so is a report with a cut, which its buyer gets once" {
+  left = each(80, 0)
+  play(() => {
+    (sale, ann) = (priced_sale(), joined("ann"))
+    _ = ann.send(buying(sale, of_large(100), [60.00]))
+    tab = recount_of_80(sale)
+    tab.type(left_field("Cod", 1), "{left}")
+    tab.type(reason_field, "Recount")
+    press_unanswered(tab, save_report, true, () => {})
+    expect_told_it_was_saved(tab, save_report)
+    expect tab.address() == "/trips/{sale.trip}" and count_reports(sale) == 2
+    expect standing(ann, sale) == [(left, ["100 to {left}: Recount"])]
+  })
+}
+
+test "so are a price and a weight" {
+  play(() => {
+    sale = priced_sale()
+    tab = sale.office.open_tab("/trips/{sale.trip}")
+    for (opener, field, typed, button) in [
+      ("Set prices for Cod", "Large", "64.00", "Save the prices"),
+      ("Correct weight for Cod", "Kilos in a carton", "24", "Save the weight"),
+    ] {
+      tab.click(opener)
+      tab.type(field, typed)
+      press_unanswered(tab, button, true, () => {})
+      expect_told_it_was_saved(tab, button)
+      tab.click("Dismiss")
+    }
+
+    expect prices_of(sale) == [64.00, 50.00, 40.00] and weight_of(sale) == 24.0
+  })
+}
