@@ -18,7 +18,7 @@ const saved_once = "That was the same as your earlier try, so it's been saved on
 const save_report = "Save the report"
 
 // This ends 15 seconds after the network is back.
-fn press_unanswered(tab: BrowserTab, button: Str, reaches_server: Bool, meanwhile: fn()) {
+pub fn press_unanswered(tab: BrowserTab, button: Str, reaches_server: Bool, meanwhile: fn()) {
   tab.set_network(if reaches_server { :lost_reply(100) } else { :lost_request(100) })
   tab.click(button)
   wait(1m)
@@ -28,7 +28,7 @@ fn press_unanswered(tab: BrowserTab, button: Str, reaches_server: Bool, meanwhil
   wait(15s)
 }
 
-fn expect_told_it_was_saved(tab: BrowserTab, button: Str) {
+pub fn expect_told_it_was_saved(tab: BrowserTab, button: Str) {
   tab.click(button)
   expect tab.texts(css(".form-error, .field-error")) == []
   expect tab.has_text(css("#notices"), saved_once) and not tab.is_visible(button)
