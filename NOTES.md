@@ -46,7 +46,12 @@ There are none.
 - The office fixes the allocation that it was looking at, with its weights, prices and amounts, or none.
 - Nothing shifts after the allocation is fixed: no order, carton count, grade, weight, price, amount, report or detail of that trip.
 
+### Forms
+- No form says that something wasn't saved when it was, and pressing again with nothing retyped never saves it twice.
+
 ## Other rules that a user would notice
+- If a save gets no answer, its form says that it may have been saved, and keeps the prices, weight and figures that it was sent with until there's an answer. If it was saved, the next press says so and ends as a save does, whatever has changed since. If something has been retyped, that press says so and sends nothing. If it never arrived, the press is like any other from a page that hasn't heard of a change.
+- After 22 hours with no answer, a form can't tell. Each press then says that the earlier try may have been saved, and the form has to be opened again.
 - "Today" is the day in Norway. A trip's expected landing can't be set to a day that has passed, and passing it doesn't stop orders. Only fixing the allocation does.
 - A new trip starts with the last trip's species at their weights as they then stand, an empty hold and no prices.
 - A species has 1 to 8 grades. Those and its name can't be changed. It can be removed while it has no cartons and has never been ordered, and any prices go with it.

@@ -120,7 +120,7 @@ test "so are a price and a weight" {
       tab.type(field, typed)
       press_unanswered(tab, button, true, () => {})
       expect_told_it_was_saved(tab, button)
-      tab.click("Dismiss")
+      tab.click(css("#notices button"))
     }
 
     expect prices_of(sale) == [64.00, 50.00, 40.00] and weight_of(sale) == 24.0

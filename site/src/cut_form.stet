@@ -1,24 +1,33 @@
 // The office's form for lowering or cancelling an order.
 import calls
 import widgets/dialog
-import ../../src/cuts
+import ../../src/cuts { Left }
+import ../../src/order { Reason }
 import ../../src/orders { SeenOrder, ShownOrder }
 import ./buyers { Buyer }
 import ./layout { Field }
+import ./tries { as_tried }
 import ./wording { cartons_text }
 
 pub view CutDialog(order: ShownOrder, buyer: Buyer, on.close) {
-  live decision = calls.deciding_on(SeenOrder { id: order.id, terms: order.terms })
+  live tried = as_tried(SeenOrder { id: order.id, terms: order.terms })
+  live decision = calls.deciding_on(@tried.value)
+
+  fn cut(cartons: Left, reason: Reason) {
+    await @tried.send(() => await Server.cuts.cut(@decision.seen, cartons, reason))
+  }
 
   <dialog.Dialog aria-label="Cut an order" on.close={on.close()}>
     <form
       on.submit={
-        await Server.cuts.cut(@decision.seen, form)
+        await cut(form)
         on.close()
       }
     >
       <h2>"Cut an order"</h2>
-      <p>"{buyer.label()} has ordered {cartons_text(order.terms.cartons)} of {order.species}."</p>
+      <p>
+        "{buyer.label()} has ordered {cartons_text(@tried.value.terms.cartons)} of {order.species}."
+      </p>
       <Field
         label="Cartons to leave them, or 0 to cancel"
         name="cartons"

@@ -1,4 +1,5 @@
 // A buyer's form for an order, which says how much could be had as the grades are ticked.
+import calls { Edit }
 import editing { Draft }
 import locale
 import widgets/dialog
@@ -9,29 +10,33 @@ import ../../src/hold { ShownLot }
 import ../../src/orders { ShownOrder, Terms }
 import ./layout { Field }
 import ./order_prices { Quote, QuotedCost, QuotedPrice, price_watch }
+import ./tries { as_tried }
 import ./wording { cartons_text, weight_text }
 
 pub view NewOrderDialog(trip_id: Text, lot: ShownLot, on.close) {
+  live tried = as_tried(lot)
   var draft = Draft<Terms>.blank()
-  live quote = quote_for(not_placed, @draft, lot)
+  live quote = quote_for(not_placed, @draft, @tried.value)
   live watch = price_watch(@quote)
+
+  fn place(terms: Terms) {
+    {
+      (prices, kg) = (@watch.shown_prices(), @quote.carton_kg)
+      await @tried.send(() => {
+        _ = await Server.orders.place(trip_id, lot.id, terms, prices, kg)
+      })
+    } catch refusal {
+      @watch.note_refusal(refusal.code)
+      fail refusal
+    }
+  }
 
   <dialog.Dialog aria-label="Order {lot.name}" on.close={on.close()}>
     <form
       edits={edit @draft}
       key={lot.id}
       on.submit={
-        _ = await Server.orders.place(
-          trip_id,
-          lot.id,
-          form,
-          shown_prices: @watch.shown_prices(),
-          shown_kg: lot.carton_kg,
-        ) catch refusal {
-          @watch.note_refusal(refusal.code)
-          fail refusal
-        }
-
+        await place(form)
         toasts.show("Your order is accepted.", kind: :success)
         on.close()
       }
@@ -48,25 +53,29 @@ pub view NewOrderDialog(trip_id: Text, lot: ShownLot, on.close) {
 
 pub view ChangeOrderDialog(lot: ShownLot, order: ShownOrder, on.close) {
   live room = Server.orders.room_to_change(order.id)
-  var draft = Draft.of(order.terms)
-  live quote = quote_for(Held { cartons: order.terms.cartons, prices: order.prices }, @draft, lot)
+  live tried = as_tried((lot, order))
+  live saved = @tried.value.1
+  var draft = Draft.of(@saved.terms)
+  live held = Held { cartons: @saved.terms.cartons, prices: @saved.prices }
+  live quote = quote_for(@held, @draft, @tried.value.0)
   live watch = price_watch(@quote)
+
+  fn change(terms: Edit<Terms>) {
+    {
+      (prices, kg) = (@watch.shown_prices(), @quote.carton_kg)
+      await @tried.send(() => await Server.orders.change(order.id, terms, prices, kg))
+    } catch refusal {
+      @watch.note_refusal(refusal.code)
+      fail refusal
+    }
+  }
 
   <dialog.Dialog aria-label="Change your order" on.close={on.close()}>
     <form
       edits={edit @draft}
       key={order.id.order}
       on.submit={
-        await Server.orders.change(
-          order.id,
-          form,
-          shown_prices: @watch.shown_prices(),
-          shown_kg: lot.carton_kg,
-        ) catch refusal {
-          @watch.note_refusal(refusal.code)
-          fail refusal
-        }
-
+        await change(form)
         toasts.show("Your order is changed.", kind: :success)
         on.close()
       }
@@ -145,7 +154,7 @@ view TermsFields(edit terms: Draft<Terms>, lot: ShownLot, room: List<Int>, quote
           value={edit @terms.cartons}
           required
         />
-        <small>{weight_text(lot.carton_kg * @wanted)}</small>
+        <small>{weight_text(quote.carton_kg * @wanted)}</small>
       </label>
     </div>
     <Field label="Your reference, if any" autocomplete="off" value={edit @terms.reference}/>

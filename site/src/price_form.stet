@@ -1,22 +1,28 @@
 // The office's form for a species' prices.
+import calls { Edit }
 import editing { Draft }
 import widgets/dialog
 import widgets/toasts
-import ../../share/money { price_list }
+import ../../share/money { PriceList, price_list }
 import ../../src/hold { ShownLot }
 import ../../src/prices
 import ./layout { Field }
+import ./tries { as_tried }
 
 pub view PricesDialog(trip_id: Text, lot: ShownLot, on.close) {
-  live saved = price_list(lot.prices[..lot.grades.size])
-  var draft = Draft.of(@saved)
+  live tried = as_tried(price_list(lot.prices[..lot.grades.size]))
+  var draft = Draft.of(@tried.value)
+
+  fn save(change: Edit<PriceList>) {
+    await @tried.send(() => await Server.prices.set(trip_id, lot.id, change))
+  }
 
   <dialog.Dialog aria-label="Prices for {lot.name}" on.close={on.close()}>
     <form
       edits={edit @draft}
       key={lot.id}
       on.submit={
-        await Server.prices.set(trip_id, lot.id, form)
+        await save(form)
         toasts.show("The prices are saved.", kind: :success)
         on.close()
       }

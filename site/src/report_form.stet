@@ -1,14 +1,19 @@
 // The screen where the office enters the crew's daily report.
+import calls { Edit }
 import editing { Draft }
 import locale
 import router
+import time
 import widgets/toasts
 import ../../share/refusals { Refusal }
 import ../../src/hold { ShownGrade }
-import ../../src/reports { Count }
+import ../../src/order { Reason }
+import ../../src/reports { Count, Tally }
+import ../../src/state { Remark }
 import ../../src/trips
 import ./layout { Field, Shell }
 import ./report_cuts { Cuts, ReportCuts }
+import ./tries { as_tried }
 import ./trip_header { TripHeader }
 import ./wording { signed }
 
@@ -16,13 +21,20 @@ view ReportForm(id: Text) at "/trips/{id}/reports/new" in Shell {
   live trip = await Server.trips.one(id)
   live lots = await Server.hold.lots(id)
   live blank = await Server.reports.blank(id)
-  var draft = Draft.of(@blank.tally)
+  live tried = as_tried(@blank)
+  var draft = Draft.of(@tried.value.tally)
   live listed = Set.of(@lots.map(lot => lot.id))
   var cuts = Cuts()
   var changes_told = 0
 
   // Shortages are only shown once a save has found one, since a half-typed count is usually short.
   var has_been_short = false
+
+  fn enter(change: Edit<Tally>, day: time.Date, note: Remark, reason: Reason?) {
+    await @tried.send(
+      () => await Server.reports.enter(id, change, day, note, reason, @cuts.values())
+    )
+  }
 
   fn note_refusal(code: Text?) {
     match Refusal.from_name(code else return) else return {
@@ -41,7 +53,7 @@ view ReportForm(id: Text) at "/trips/{id}/reports/new" in Shell {
     edits={edit @draft}
     key={id}
     on.submit={
-      await Server.reports.enter(id, form, cuts: @cuts.values()) catch refusal {
+      await enter(form) catch refusal {
         note_refusal(refusal.code)
         fail refusal
       }
@@ -91,7 +103,13 @@ view ReportForm(id: Text) at "/trips/{id}/reports/new" in Shell {
       />
     }
     <div class="report-details">
-      <Field label="Day of the report" name="day" type="date" value="{@blank.today}" required/>
+      <Field
+        label="Day of the report"
+        name="day"
+        type="date"
+        value="{@tried.value.today}"
+        required
+      />
       <Field label="Word from the bridge, which buyers see too" name="note" autocomplete="off"/>
     </div>
     <footer>

@@ -1,23 +1,26 @@
 // The office's forms for opening a trip and changing its details.
+import calls { Edit }
 import editing { Draft }
 import router
 import widgets/dialog
 import ../../src/trips { ShownTrip, TripDetails }
 import ./layout { Field }
+import ./tries { as_tried }
 
 // `last` is the newest trip's details, since the vessel and the port seldom change.
 pub view OpenTripDialog(last: TripDetails?, on.close) {
+  live tried = as_tried(last)
+
+  fn open(details: TripDetails) {
+    await @tried.send(() => router.push("/trips/{await Server.trips.open(details)}"))
+  }
+
   <dialog.Dialog aria-label="Open a trip" on.close={on.close()}>
     // allow(unchecked-edit): it adds a trip, and the last one's details are only a suggestion.
-    <form
-      on.submit={
-        id = await Server.trips.open(form)
-        router.push("/trips/{id}")
-      }
-    >
+    <form on.submit={await open(form)}>
       <h2>"Open a trip"</h2>
-      <Field label="Vessel" name="vessel" value={last?.vessel else ""} required autofocus/>
-      <Field label="Landing port" name="port" value={last?.port else ""} required/>
+      <Field label="Vessel" name="vessel" value={@tried.value?.vessel else ""} required autofocus/>
+      <Field label="Landing port" name="port" value={@tried.value?.port else ""} required/>
       <Field label="Expected landing" name="expected_on" type="date" required/>
       <footer>
         <button type="button" on.click={on.close()}>"Cancel"</button>
@@ -28,14 +31,19 @@ pub view OpenTripDialog(last: TripDetails?, on.close) {
 }
 
 pub view EditTripDialog(trip: ShownTrip, on.close) {
-  var draft = Draft.of(trip.details)
+  live tried = as_tried(trip.details)
+  var draft = Draft.of(@tried.value)
+
+  fn save(change: Edit<TripDetails>) {
+    await @tried.send(() => await Server.trips.update(trip.id, change))
+  }
 
   <dialog.Dialog aria-label="Edit this trip" on.close={on.close()}>
     <form
       edits={edit @draft}
       key={trip.id}
       on.submit={
-        await Server.trips.update(trip.id, form)
+        await save(form)
         on.close()
       }
     >

@@ -7,14 +7,20 @@ import widgets/toasts
 import ../../src/hold { ShownLot }
 import ../../src/state { CartonWeight }
 import ./layout { Field }
+import ./tries { as_tried }
 import ./wording { weight_text }
 
 pub view WeightDialog(trip_id: Text, lot: ShownLot, on.close) {
-  var draft = Draft.of(lot.carton_kg)
+  live tried = as_tried(lot.carton_kg)
+  var draft = Draft.of(@tried.value)
+  var last_sent: CartonWeight? = none
 
   fn correct(change: Edit<CartonWeight>) {
-    if not await is_meant(lot, form_state.typed(change)) { return }
-    await Server.hold.correct_weight(trip_id, lot.id, change)
+    typed = form_state.typed(change)
+    is_repeat = @tried.is_in_doubt and @last_sent == typed
+    if not is_repeat and not await is_meant(lot.name, @tried.value, typed) { return }
+    @last_sent = typed
+    await @tried.send(() => await Server.hold.correct_weight(trip_id, lot.id, change))
     toasts.show("The weight is saved.", kind: :success)
     on.close()
   }
@@ -43,11 +49,11 @@ pub view WeightDialog(trip_id: Text, lot: ShownLot, on.close) {
 }
 
 // Asks if over a fifth would be taken off, since that may be a slip which can't be undone.
-fn is_meant(lot: ShownLot, typed: CartonWeight) -> Bool {
-  if typed * 5 >= lot.carton_kg * 4 { return true }
-  (was, now) = (weight_text(lot.carton_kg), weight_text(typed))
+fn is_meant(species: Str, present: CartonWeight, typed: CartonWeight) -> Bool {
+  if typed * 5 >= present * 4 { return true }
+  (was, now) = (weight_text(present), weight_text(typed))
   await dialog.confirm(
-    "Change a carton of {lot.name} from {was} to {now}?",
+    "Change a carton of {species} from {was} to {now}?",
     detail: "That takes off more than a fifth. If it's a mistake, a buyer's order may prevent going back.",
     accept: "Yes, save it",
     decline: "No, go back",
