@@ -13,7 +13,7 @@ import ./selling { Market, Opening, listed }
 
 with scenarios, test_tabs
 
-const save = "Save the report"
+pub const save = "Save the report"
 pub const reason_field = "The reason for the cuts, which their buyers will see"
 
 fn hundred_large() -> Sale {
@@ -37,7 +37,7 @@ pub fn left_field(species: Str, row: Int) -> Text {
 
 fn shortages_on(tab: BrowserTab) -> List<Text> { tab.texts(css(".shortage h3")) }
 
-fn refusal_on(tab: BrowserTab) -> List<Text> { tab.texts(css(".form-error, .field-error")) }
+pub fn refusal_on(tab: BrowserTab) -> List<Text> { tab.texts(css(".form-error, .field-error")) }
 
 // The cartons of each order that's listed under a species.
 fn listed_on(tab: BrowserTab, species: Str) -> List<Text> {
