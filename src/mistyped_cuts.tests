@@ -48,7 +48,7 @@ test "an entry on another page that doesn't read stops the save, and is there on
 
     tab.click("Previous page")
     expect tab.value(left_field("Cod", 1)) == typed
-    tab.type(left_field("Cod", 1), "1490")
+    tab.type(left_field("Cod", 1), if typed == "1 490" { "1,490" } else { "1490" })
     tab.click(save)
     expect standing(ann, sale) == [(1490, ["1500 to 1490: Recount"])]
     expect standing(bo, sale)[24] == (10, ["20 to 10: Recount"])
@@ -86,4 +86,71 @@ test "it stops mattering once it's cleared, its order is cancelled or its specie
     expect count_reports(sale) == 2
     expect standing(ann, sale)[0].0 == if ending is :cancelled { 0 } else { 1500 }
   })
+}
+
+// ## Any entries
+
+// `left` is what an order is left with, if the entry reads and isn't blank.
+table Typed | text: Str  | reads: Bool | left: Int? {
+  five      | "5"        | true        | 5
+  padded    | " 07 "     | true        | 7
+  zero      | "0"        | true        | 0
+  blank     | ""         | true        | none
+  spaces    | "  "       | true        | none
+  letter    | "1o"       | false       | none
+  negative  | "-1"       | false       | none
+  fraction  | "1.5"      | false       | none
+  too_large | "10000000" | false       | none
+}
+
+// The orders are Ann's and Bo's first, on the first page, and Bo's last, on the second.
+table Place | position: Int | page: Int | row: Int {
+  anns      | 0             | 1         | 1
+  bos_first | 1             | 1         | 2
+  bos_last  | 25            | 2         | 1
+}
+
+test "a report is saved with every entry that was last typed, on any page, or not at all" (
+  entries: [(Place, Typed); 4],
+  ends_on_second_page: Bool,
+) {
+  set_time_limit(2m)
+  play(() => {
+    (sale, ann, bo, tab) = short_by_ten()
+    tab.type(left_field("Cod", 3), "10")  // This mends the shortage by itself.
+    var page = 1, last_typed = Map<Int, Typed>()
+    for (place, typed) in entries {
+      turn_to(tab, edit page, place.page)
+      expect tab.value(left_field("Cod", place.row))
+        == (last_typed.get(place.position)?.text else "")
+      tab.type(left_field("Cod", place.row), typed.text)
+      last_typed[place.position] = typed
+    }
+
+    turn_to(tab, edit page, if ends_on_second_page { 2 } else { 1 })
+    tab.click(save)
+    var expected: List<Int> = [1500] + List.filled(25, 20)
+    is_saved = last_typed.all((_, typed) => typed.reads)
+    if is_saved {
+      expected[2] = 10
+      for position, typed in last_typed { expected[position] = typed.left else continue }
+    } else {
+      expect refusal_on(tab).size == 1
+      expect last_typed.any((position, typed) => {
+        not typed.reads
+          and refusal_on(tab)[0].contains(if position == 0 { anns_label } else { "bo@" })
+      })
+    }
+
+    expect (standing(ann, sale) + standing(bo, sale)).map(it => it.0) == expected
+    expect count_reports(sale) == if is_saved { 2 } else { 1 }
+  })
+}
+
+fn turn_to(tab: BrowserTab, edit page: Int, wanted: Int) {
+  if wanted != page {
+    tab.click(if wanted > page { "Next page" } else { "Previous page" })
+  }
+
+  page = wanted
 }
