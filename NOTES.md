@@ -39,6 +39,7 @@ There are none.
 ### Reports
 - A report that would leave an order short saves nothing. The office chooses what to cut, and the app never does.
 - A report and its cuts are saved whole or not at all, so nobody can order between them.
+- A report is saved with every cut that its form holds, on any page, or not at all.
 - A report lowers only the orders that the office chose, as it saw them, to exactly the cartons that it entered. Each gets one cut, with a reason that its buyer can read.
 - A report only cuts a species that it would otherwise leave short.
 
@@ -75,6 +76,7 @@ There are none.
 - A report gives each grade up to 999,999 cartons. It can't be dated in the future, or before the latest one. Buyers see the reports and the crew's remarks too.
 - Once a save has found a shortage, the report's form shows each short species, with its short grades, the fewest cartons that must be cut, and its standing orders, oldest first. Those follow the figures and the orders as they change.
 - There, an order that's left blank, or with the cartons that it has, gets no cut, and 0 cancels it. The office may cut more than it must. A reason is only needed if there's a cut.
+- Nothing is saved while an entry there doesn't read, whichever page it's on. The refusal names its buyer, and the entry stays in its field. It stops mattering once it's cleared, its order is cancelled, or the office chooses not to cut that species.
 - If an order changes after the office has entered its cartons, one save is refused. The next is for the order as it's then shown, or leaves it out if it was cancelled.
 - The sale never pauses, so the cartons that are freed by cutting one order by itself go back on sale at once.
 - An order's "could get more" is for that order alone. Two orders that accept the same grades may be counting the same cartons.

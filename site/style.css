@@ -14,7 +14,7 @@
 .form-card { max-width: 30rem }
 main td.wrap { padding-block: 0.6rem }
 
-/* A refused weight has a line for each order that's in the way. */
+/* A refusal that's about several orders has a line for each. */
 .form-error { white-space: pre-line; overflow-wrap: anywhere }
 
 /* Signing in */

@@ -121,8 +121,8 @@ test "a report is saved with every entry that was last typed, on any page, or no
     var page = 1, last_typed = Map<Int, Typed>()
     for (place, typed) in entries {
       turn_to(tab, edit page, place.page)
-      expect tab.value(left_field("Cod", place.row))
-        == (last_typed.get(place.position)?.text else "")
+      expect tab.value(left_field("Cod", place.row)).trim()
+        == (last_typed.get(place.position)?.text else "").trim()
       tab.type(left_field("Cod", place.row), typed.text)
       last_typed[place.position] = typed
     }

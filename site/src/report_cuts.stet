@@ -1,5 +1,6 @@
 // The part of the report's form where the office chooses what to cut, if the report is short.
 import calls
+import editing { Draft }
 import fields
 import locale
 import extra/data_table
@@ -13,9 +14,33 @@ import ./buyers { Buyer, BuyerName, Directory }
 import ./layout { Field }
 import ./wording { cartons_text }
 
-// These are by order id, and not in the fields, so they last while their rows aren't drawn. Each
-// has its order as it was when the cartons were entered.
-pub type Cuts = Map<Text, ChosenCut>
+// What's typed for an order, whether or not it reads, and that order as it was then.
+pub data Entry { order: SeenOrder, species: Text, buyer: Buyer, left: Draft<Left> }
+
+// These are by order id, and not in the fields, so they last while their rows aren't drawn.
+pub type Cuts = Map<Text, Entry>
+
+// The cuts to send with the report. It fails unless every entry reads.
+pub fn chosen(cuts: Cuts) -> List<ChosenCut> {
+  var found = List<ChosenCut>(), problems = List<Text>()
+  for _, Entry { order, species, buyer, left } in cuts {
+    if left.value() is some(cartons) {
+      found.push(ChosenCut { order, cartons })
+    } else {
+      problems.push(
+        "You've entered “{left.text()}” for the {cartons_text(order.terms.cartons)} of {species} that {buyer.label()} ordered. This isn't valid."
+      )
+    }
+  }
+
+  if not problems.is_empty() {
+    fail calls.invalid(
+      "{problems.join("\n")}\nEnter the whole number of cartons to leave, or clear it."
+    )
+  }
+
+  found
+}
 
 // `tally` is none while a count doesn't read. `changes_told` counts the saves that were refused
 // because an order had changed.
@@ -42,6 +67,18 @@ pub view ReportCuts(
     if tally is some(typed) { @counts = typed }
   }
 
+  // A cancelled order has no field in which to mend its entry. One that reads is left for the
+  // server to refuse, so that the office is told.
+  task drop_unmendable {
+    restart on @all_orders
+
+    for order in (@all_orders else []) {
+      if order.is_cancelled and @cuts.get(order.id.order) is some(it) and it.left.value() is none {
+        _ = @cuts.swap_remove(order.id.order)
+      }
+    }
+  }
+
   // The office has now been told, so its next save is for the orders as they're shown.
   task look_again {
     restart on changes_told
@@ -51,7 +88,7 @@ pub view ReportCuts(
     for order in @standing {
       cut = @cuts.get(order.id.order) else continue
       if cut.order.terms != order.terms { @changed.add(order.id.order) }
-      kept[order.id.order] = cut_of(order, cut.cartons)
+      kept[order.id.order] = Entry { ..cut, order: seen(order) }
     }
 
     @cuts = kept
@@ -101,9 +138,7 @@ pub view ReportCuts(
   }
 }
 
-fn cut_of(order: ShownOrder, cartons: Left) -> ChosenCut {
-  ChosenCut { order: SeenOrder { id: order.id, terms: order.terms }, cartons }
-}
+fn seen(order: ShownOrder) -> SeenOrder { SeenOrder { id: order.id, terms: order.terms } }
 
 view ShortageHeading(shortage: Shortage) {
   Shortage { species, grades, frozen, missing, .. } = shortage
@@ -171,13 +206,19 @@ view OrdersToCut(
 }
 
 view LeftField(order: ShownOrder, buyer: Buyer, has_changed: Bool, edit cuts: Cuts) {
-  var left: Left? = @cuts.get(order.id.order)?.cartons
+  var left = @cuts.get(order.id.order)?.left else Draft<Left>.blank()
+  live is_blank = @left.text().is_blank()
 
   fn store() {
-    if @left is some(cartons) {
-      @cuts[order.id.order] = cut_of(order, cartons)
-    } else {
+    if @is_blank {
       _ = @cuts.swap_remove(order.id.order)
+    } else {
+      @cuts[order.id.order] = Entry {
+        order: seen(order),
+        species: order.species,
+        buyer,
+        left: @left,
+      }
     }
   }
 
@@ -189,7 +230,9 @@ view LeftField(order: ShownOrder, buyer: Buyer, has_changed: Bool, edit cuts: Cu
       value={edit @left}
       on.input={store()}
     />
-    if (@left else 0) > order.terms.cartons {
+    if not @is_blank and @left.value() is none {
+      <small class="danger">"That isn't a number of cartons."</small>
+    } else if (@left.value() else 0) > order.terms.cartons {
       <small class="danger">"That's more than the order."</small>
     } else if has_changed {
       <small class="warning">"This order has changed."</small>

@@ -31,9 +31,8 @@ view ReportForm(id: Text) at "/trips/{id}/reports/new" in Shell {
   var has_been_short = false
 
   fn enter(change: Edit<Tally>, day: time.Date, note: Remark, reason: Reason?) {
-    await @tried.send(
-      () => await Server.reports.enter(id, change, day, note, reason, @cuts.values())
-    )
+    chosen = report_cuts.chosen(@cuts)
+    await @tried.send(() => await Server.reports.enter(id, change, day, note, reason, chosen))
   }
 
   fn note_refusal(code: Text?) {
