@@ -35,7 +35,7 @@ pub fn left_field(species: Str, row: Int) -> Text {
   css(".shortage[aria-label={species}] tbody tr:nth-child({row}) input")
 }
 
-fn shortages_on(tab: BrowserTab) -> List<Text> { tab.texts(css(".shortage h3")) }
+pub fn shortages_on(tab: BrowserTab) -> List<Text> { tab.texts(css(".shortage h3")) }
 
 pub fn refusal_on(tab: BrowserTab) -> List<Text> { tab.texts(css(".form-error, .field-error")) }
 

@@ -1,0 +1,58 @@
+// The office looks at another screen while it's entering a report.
+import test_tabs { BrowserTab, css, wait }
+import server/scenarios
+import ./account { joined }
+import ./cuts { standing }
+import ./held_prices { buying, of_large }
+import ./main { play }
+import ./prices { priced_sale }
+import ./reports { frozen_cod }
+import ./shortages { count_reports, left_field, reason_field, refusal_on, save, shortages_on }
+
+with scenarios, test_tabs
+
+const remark = "Word from the bridge, which buyers see too"
+
+const typed: List<(Text, Text)> = [
+  ("Cod Large", "80"),
+  ("Cod Medium", "140"),
+  ("Cod Small", "45"),
+  (remark, "Good fishing"),
+]
+
+fn type_report(tab: BrowserTab) {
+  for (field, text) in typed { tab.type(field, text) }
+}
+
+fn expect_report_is_back(tab: BrowserTab) {
+  for (field, text) in typed { expect tab.value(field) == text }
+  expect not tab.screen().contains("You had typed")
+}
+
+fn look_at_orders(tab: BrowserTab) {
+  tab.click("Orders")
+  wait(1s)
+  tab.back()
+  wait(1s)
+}
+
+test "a short report's figures are back after a look at the orders" {
+  play(() => {
+    (sale, ann) = (priced_sale(), joined("ann"))
+    _ = ann.send(buying(sale, of_large(100), [60.00]))
+    tab = sale.office.open_tab("/trips/{sale.trip}/reports/new")
+    type_report(tab)
+    tab.click(save)
+    expect shortages_on(tab) == ["Cod is 20 cartons short"]
+    look_at_orders(tab)
+    expect_report_is_back(tab)
+
+    tab.click(save)
+    expect refusal_on(tab) is [message] and message.contains("Cod 20 cartons short")
+    tab.type(left_field("Cod", 1), "80")
+    tab.type(reason_field, "Recount")
+    tab.click(save)
+    expect frozen_cod(sale) == [80, 140, 45] and count_reports(sale) == 2
+    expect standing(ann, sale) == [(80, ["100 to 80: Recount"])]
+  })
+}
