@@ -56,3 +56,46 @@ test "a short report's figures are back after a look at the orders" {
     expect standing(ann, sale) == [(80, ["100 to 80: Recount"])]
   })
 }
+
+// All that the office can do in the form once it has been found short.
+type Step = save_again | cut | mistype_cut | give_reason | turn_page | choose_not_to_cut
+
+fn take_step(tab: BrowserTab, step: Step) {
+  match step {
+    :save_again => tab.click(save)
+    :cut => tab.type(left_field("Cod", 1), "0")
+    :mistype_cut => tab.type(left_field("Cod", 1), "o")
+    :give_reason => tab.type(reason_field, "Recount")
+    :turn_page => tab.click(if tab.is_enabled("Next page") { "Next page" } else { "Previous page" })
+    :choose_not_to_cut => {
+      tab.type(left_field("Cod", 1), "0")
+      tab.type("Cod Large", "100")
+      tab.click("Don't cut Cod")
+      tab.type("Cod Large", "80")
+    }
+  }
+}
+
+test "whatever is done about a shortage, the counts, the day and the remarks come back" (
+  steps: [Step?; 3],
+  reloads: Bool,
+) {
+  set_time_limit(2m)
+  play(() => {
+    (sale, ann) = (priced_sale(), joined("ann"))
+    for _ in 0..33 { _ = ann.send(buying(sale, of_large(3), [60.00])) }
+    scenarios.wait(24h)
+    tab = sale.office.open_tab("/trips/{sale.trip}/reports/new")
+    type_report(tab)
+    tab.type("Day of the report", "2027-03-01")
+    tab.click(save)
+    for step in steps { take_step(tab, step else continue) }
+    if reloads { tab.reload() } else { look_at_orders(tab) }
+    expect_report_is_back(tab)
+    expect tab.value("Day of the report") == "2027-03-01"
+
+    // No cut that's out of sight is sent.
+    tab.click(save)
+    expect refusal_on(tab) is [message] and message.starts_with("That would leave Cod 19 cartons")
+  })
+}
