@@ -75,7 +75,8 @@ There are none.
 - A report is the total frozen so far, and not the day's catch. A mistake is mended by entering another.
 - A report gives each grade up to 999,999 cartons. It can't be dated in the future, or before the latest one. Buyers see the reports and the crew's remarks too.
 - Once a save has found a shortage, the report's form shows each short species, with its short grades, the fewest cartons that must be cut, and its standing orders, oldest first. Those follow the figures and the orders as they change.
-- There, an order that's left blank, or with the cartons that it has, gets no cut, and 0 cancels it. The office may cut more than it must. A reason is only needed if there's a cut.
+- A report's counts, day and remarks come back after Back or a reload, even once it has been found short. Its cuts don't, and its shortages are shown again at the next save.
+- In the list of a short species' orders, one that's left blank, or with the cartons that it has, gets no cut, and 0 cancels it. The office may cut more than it must. A reason is only needed if there's a cut.
 - Nothing is saved while an entry there doesn't read, whichever page it's on. The refusal names its buyer, and the entry stays in its field. It stops mattering once it's cleared, its order is cancelled, or the office chooses not to cut that species.
 - If an order changes after the office has entered its cartons, one save is refused. The next is for the order as it's then shown, or leaves it out if it was cancelled.
 - The sale never pauses, so the cartons that are freed by cutting one order by itself go back on sale at once.

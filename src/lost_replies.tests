@@ -102,6 +102,7 @@ test "so is a report with a cut, which its buyer gets once" {
     tab.type(left_field("Cod", 1), "{left}")
     tab.type(reason_field, "Recount")
     press_unanswered(tab, save_report, true, () => {})
+    expect tab.is_disabled("Don't cut Cod")
     expect_told_it_was_saved(tab, save_report)
     expect tab.address() == "/trips/{sale.trip}" and count_reports(sale) == 2
     expect standing(ann, sale) == [(left, ["100 to {left}: Recount"])]

@@ -73,6 +73,22 @@ test "a recount is saved with its cut, so the cartons that aren't there are neve
   })
 }
 
+test "Enter in a count or a cut saves the report, and neither can be changed while it's on its way" {
+  field = each(Text("Cod Large"), left_field("Cod", 1))
+  play(() => {
+    (sale, ann) = (hundred_large(), joined("ann"))
+    _ = ann.send(ordering(sale, 100, [large]))
+    tab = recount_of_80(sale)
+    tab.type(left_field("Cod", 1), "80")
+    tab.type(reason_field, "Recount")
+    tab.set_network(:late_request(1s))
+    tab.press_in(field, "enter")
+    expect tab.attribute(field, "readonly") is not none
+    wait(5s)
+    expect standing(ann, sale) == [(80, ["100 to 80: Recount"])]
+  })
+}
+
 test "the office may cut more than it must" {
   play(() => {
     (sale, ann) = (hundred_large(), joined("ann"))
@@ -90,6 +106,7 @@ test "nothing is saved with no reason, a raised order, a slip of the keys or tom
   (field, typed, refusal) = each(
     (Text(reason_field), "", "Give a reason"),
     (Text(reason_field), "  ", "Give a reason"),
+    (Text(reason_field), "x".repeat(301), "up to 300 characters"),
     (left_field("Cod", 1), "101", "Only its buyer can raise it."),
     (left_field("Cod", 1), "8o", "This isn't valid."),
     (Text("Day of the report"), "2027-03-02", "That day hasn't come yet."),

@@ -1,9 +1,13 @@
-// The part of the report's form where the office chooses what to cut, if the report is short.
+// The part of the report's screen where the office chooses what to cut, if the report is short.
+//
+// A form's typing only comes back after Back if nothing else in it has changed a var of a view
+// (`stet doc WEB.typing`). So this is drawn outside the report's form, and its vars are the file's.
 import calls
 import editing { Draft }
 import fields
 import locale
 import extra/data_table
+import ../../share/refusals { Refusal }
 import ../../src/cuts { ChosenCut, Left }
 import ../../src/hold { ShownLot }
 import ../../src/orders { SeenOrder, ShownOrder }
@@ -11,19 +15,42 @@ import ../../src/people
 import ../../src/reports { Tally }
 import ../../src/shortages { Shortage }
 import ./buyers { Buyer, BuyerName, Directory }
-import ./layout { Field }
 import ./wording { cartons_text }
 
 // What's typed for an order, whether or not it reads, and that order as it was then.
-pub data Entry { order: SeenOrder, species: Text, buyer: Buyer, left: Draft<Left> }
+data Entry { order: SeenOrder, species: Text, buyer: Buyer, left: Draft<Left> }
+
+// Shortages are only shown once a save has found one, since a half-typed count is usually short.
+pub var has_been_short = false
+pub var needs_reason = false
 
 // These are by order id, and not in the fields, so they last while their rows aren't drawn.
-pub type Cuts = Map<Text, Entry>
+var cuts = Map<Text, Entry>()
+
+// How many saves were refused because an order had changed.
+var changes_told = 0
+
+// What's entered once the report is on its way wouldn't be saved with it.
+pub live is_saving = not Server.reports.enter.pending.is_empty()
+
+pub fn note_refusal(code: Text?) {
+  match Refusal.from_name(code else return) else return {
+    :leaves_orders_short => @has_been_short = true
+    :order_has_changed => @changes_told += 1
+  }
+}
+
+// Call this as the report's screen goes, so that the next report starts with no cuts.
+pub fn forget() {
+  @has_been_short = false
+  @needs_reason = false
+  @cuts.clear()
+}
 
 // The cuts to send with the report. It fails unless every entry reads.
-pub fn chosen(cuts: Cuts) -> List<ChosenCut> {
+pub fn chosen() -> List<ChosenCut> {
   var found = List<ChosenCut>(), problems = List<Text>()
-  for _, Entry { order, species, buyer, left } in cuts {
+  for _, Entry { order, species, buyer, left } in @cuts {
     if left.value() is some(cartons) {
       found.push(ChosenCut { order, cartons })
     } else {
@@ -42,17 +69,16 @@ pub fn chosen(cuts: Cuts) -> List<ChosenCut> {
   found
 }
 
-// `tally` is none while a count doesn't read. `changes_told` counts the saves that were refused
-// because an order had changed.
+// `tally` is none while a count doesn't read. While a save `is_in_doubt`, its own cuts may be why a
+// species is no longer short. `on.enter` is for that key in a field.
 pub view ReportCuts(
   trip_id: Text,
   lots: List<ShownLot>,
   tally: Tally?,
-  changes_told: Int,
-  edit cuts: Cuts,
+  is_in_doubt: Bool,
+  on.enter,
 ) {
   var counts = Tally { lots: [] }
-  var reason = ""
   var changed = Set<Text>()
   live latest = Server.reports.shortages(trip_id, @counts)
   live short = calls.keep_previous(@latest)
@@ -65,6 +91,12 @@ pub view ReportCuts(
     restart on tally
 
     if tally is some(typed) { @counts = typed }
+  }
+
+  task ask_for_reason {
+    restart on @short.value, @cuts.is_empty()
+
+    @needs_reason = not (@short.value else []).is_empty() or not @cuts.is_empty()
   }
 
   // A cancelled order has no field in which to mend its entry. One that reads is left for the
@@ -81,10 +113,10 @@ pub view ReportCuts(
 
   // The office has now been told, so its next save is for the orders as they're shown.
   task look_again {
-    restart on changes_told
+    restart on @changes_told
 
     if @all_orders is none { return }
-    var kept = Cuts()
+    var kept = Map<Text, Entry>()
     for order in @standing {
       cut = @cuts.get(order.id.order) else continue
       if cut.order.terms != order.terms { @changed.add(order.id.order) }
@@ -113,6 +145,7 @@ pub view ReportCuts(
           <button
             type="button"
             class="end"
+            disabled={@is_saving or is_in_doubt}
             on.click={@cuts.retain((_, cut) => cut.order.id.lot != lot.id)}
           >
             "Don't cut {lot.name}"
@@ -124,17 +157,9 @@ pub view ReportCuts(
         standing={@standing.filter(order => order.id.lot == lot.id)}
         directory={@directory}
         changed={@changed}
-        cuts={edit @cuts}
+        on.enter={on.enter()}
       />
     </div>
-  }
-  if not shortages.is_empty() or not @cuts.is_empty() {
-    <Field
-      label="The reason for the cuts, which their buyers will see"
-      name="reason"
-      autocomplete="off"
-      value={edit @reason}
-    />
   }
 }
 
@@ -172,7 +197,7 @@ view OrdersToCut(
   standing: List<ShownOrder>,
   directory: Directory,
   changed: Set<Text>,
-  edit cuts: Cuts,
+  on.enter,
 ) {
   live by_id = Map.of(standing, order => (order.id.order, order))
   live columns = [
@@ -196,7 +221,7 @@ view OrdersToCut(
           order={order}
           buyer={buyer}
           has_changed={changed.has(row.id)}
-          cuts={edit @cuts}
+          on.enter={on.enter()}
         />
         else => "{@table.cell_text(row, field)}"
       }
@@ -205,7 +230,7 @@ view OrdersToCut(
   if @table.page_count > 1 { <data_table.Footer table={@table}/> }
 }
 
-view LeftField(order: ShownOrder, buyer: Buyer, has_changed: Bool, edit cuts: Cuts) {
+view LeftField(order: ShownOrder, buyer: Buyer, has_changed: Bool, on.enter) {
   var left = @cuts.get(order.id.order)?.left else Draft<Left>.blank()
   live is_blank = @left.text().is_blank()
 
@@ -227,8 +252,10 @@ view LeftField(order: ShownOrder, buyer: Buyer, has_changed: Bool, edit cuts: Cu
       aria-label="Cartons to leave of the {order.terms.cartons} {order.species} for {buyer.label()}"
       inputmode="numeric"
       autocomplete="off"
+      readonly={@is_saving}
       value={edit @left}
       on.input={store()}
+      on.keydown.enter={on.enter()}
     />
     if not @is_blank and @left.value() is none {
       <small class="danger">"That isn't a number of cartons."</small>

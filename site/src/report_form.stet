@@ -5,14 +5,13 @@ import locale
 import router
 import time
 import widgets/toasts
-import ../../share/refusals { Refusal }
 import ../../src/hold { ShownGrade }
 import ../../src/order { Reason }
 import ../../src/reports { Count, Tally }
 import ../../src/state { Remark }
 import ../../src/trips
 import ./layout { Field, Shell }
-import ./report_cuts { Cuts, ReportCuts }
+import ./report_cuts { ReportCuts }
 import ./tries { as_tried }
 import ./trip_header { TripHeader }
 import ./wording { signed }
@@ -24,22 +23,21 @@ view ReportForm(id: Text) at "/trips/{id}/reports/new" in Shell {
   live tried = as_tried(@blank)
   var draft = Draft.of(@tried.value.tally)
   live listed = Set.of(@lots.map(lot => lot.id))
-  var cuts = Cuts()
-  var changes_told = 0
 
-  // Shortages are only shown once a save has found one, since a half-typed count is usually short.
-  var has_been_short = false
-
-  fn enter(change: Edit<Tally>, day: time.Date, note: Remark, reason: Reason?) {
-    chosen = report_cuts.chosen(@cuts)
-    await @tried.send(() => await Server.reports.enter(id, change, day, note, reason, chosen))
+  task forget_cuts {
+    on_exit(() => report_cuts.forget())
+    await until false
   }
 
-  fn note_refusal(code: Text?) {
-    match Refusal.from_name(code else return) else return {
-      :leaves_orders_short => @has_been_short = true
-      :order_has_changed => @changes_told += 1
+  fn enter(change: Edit<Tally>, day: time.Date, note: Remark, reason: Text) {
+    cuts = report_cuts.chosen()
+    why: Reason? = if cuts.is_empty() or reason.is_blank() {
+      none
+    } else {
+      Reason.of(reason) else fail calls.invalid("Give a reason, in up to 300 characters.", "reason")
     }
+
+    await @tried.send(() => await Server.reports.enter(id, change, day, note, why, cuts))
   }
 
   <TripHeader trip={@trip} section={:reports} is_office/>
@@ -47,13 +45,57 @@ view ReportForm(id: Text) at "/trips/{id}/reports/new" in Shell {
     <h2>"Enter a daily report"</h2>
     <p>"Give the cartons frozen so far on this trip, and not just the day's."</p>
   </hgroup>
+  if @lots.is_empty() {
+    <p class="empty">
+      <span>
+        "There's nothing to count yet. " <a href="/trips/{id}">"Add a species"</a> " first."
+      </span>
+    </p>
+  }
+
+  // The counts join the form by its id, since the cuts that come between can't be inside it.
+  <div class="tallies">
+    for i, tally in @draft.lots {
+      lot = @lots.first_where(it => it.id == tally.id.value()) else continue
+      <div class="card tally" role="group" aria-label={lot.name}>
+        <h3>{lot.name}</h3>
+        for j, grade in lot.grades key j {
+          <CountField
+            species={lot.name}
+            grade={grade}
+            count={edit @draft.lots[i].grades[j].cartons}
+          />
+        }
+      </div>
+    }
+  </div>
+
+  // Such a row isn't drawn above, and the server refuses a report that has it.
+  if not @tried.is_in_doubt and @draft.lots.any(tally => not @listed.has(tally.id.text())) {
+    <p class="row warning">
+      "A species that you've counted has been removed from this trip."
+      <button type="button" on.click={@draft.lots.retain(tally => @listed.has(tally.id.text()))}>
+        "Leave it out"
+      </button>
+    </p>
+  }
+  if report_cuts.has_been_short {
+    <ReportCuts
+      trip_id={id}
+      lots={@lots}
+      tally={@draft.value()}
+      is_in_doubt={@tried.is_in_doubt}
+      on.enter={Window.click_match("#report .primary", 0)}
+    />
+  }
   <form
+    id="report"
     class="report-form"
     edits={edit @draft}
     key={id}
     on.submit={
       await enter(form) catch refusal {
-        note_refusal(refusal.code)
+        report_cuts.note_refusal(refusal.code)
         fail refusal
       }
 
@@ -61,46 +103,14 @@ view ReportForm(id: Text) at "/trips/{id}/reports/new" in Shell {
       router.push("/trips/{id}")
     }
   >
-    if @lots.is_empty() {
-      <p class="empty">
-        <span>
-          "There's nothing to count yet. " <a href="/trips/{id}">"Add a species"</a> " first."
-        </span>
-      </p>
-    }
-    <div class="tallies">
-      for i, tally in @draft.lots {
-        lot = @lots.first_where(it => it.id == tally.id.value()) else continue
-        <div class="card tally" role="group" aria-label={lot.name}>
-          <h3>{lot.name}</h3>
-          for j, grade in lot.grades key j {
-            <CountField
-              species={lot.name}
-              grade={grade}
-              count={edit @draft.lots[i].grades[j].cartons}
-            />
-          }
-        </div>
-      }
-    </div>
-    // Such a row isn't drawn above, and the server refuses a report that has it.
-    if @draft.lots.any(tally => not @listed.has(tally.id.text())) {
-      <p class="row warning">
-        "A species that you've counted has been removed from this trip."
-        <button type="button" on.click={@draft.lots.retain(tally => @listed.has(tally.id.text()))}>
-          "Leave it out"
-        </button>
-      </p>
-    }
-    if @has_been_short {
-      <ReportCuts
-        trip_id={id}
-        lots={@lots}
-        tally={@draft.value()}
-        changes_told={@changes_told}
-        cuts={edit @cuts}
+    // This is always drawn, so that Back has somewhere to put its text.
+    <div hidden={not report_cuts.needs_reason}>
+      <Field
+        label="The reason for the cuts, which their buyers will see"
+        name="reason"
+        autocomplete="off"
       />
-    }
+    </div>
     <div class="report-details">
       <Field
         label="Day of the report"
@@ -128,6 +138,13 @@ view CountField(species: Str, grade: ShownGrade, edit count: Draft<Count>) {
     <output class={if @added < 0 { "danger" } else { "success" }}>
       if @added != 0 { {signed(@added)} }
     </output>
-    <input aria-label="{species} {grade.name}" inputmode="numeric" value={edit @count} required/>
+    <input
+      form="report"
+      aria-label="{species} {grade.name}"
+      inputmode="numeric"
+      readonly={report_cuts.is_saving}
+      value={edit @count}
+      required
+    />
   </div>
 }
