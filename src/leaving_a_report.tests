@@ -29,7 +29,7 @@ fn expect_report_is_back(tab: BrowserTab) {
   expect not tab.screen().contains("You had typed")
 }
 
-fn look_at_orders(tab: BrowserTab) {
+pub fn look_at_orders(tab: BrowserTab) {
   tab.click("Orders")
   wait(1s)
   tab.back()

@@ -4,6 +4,7 @@ import server/scenarios
 import ./account { joined }
 import ./cuts { standing }
 import ./held_prices { at, buying, first_order, of_large }
+import ./leaving_a_report { look_at_orders }
 import ./main { play }
 import ./orders { orders_of }
 import ./price_changes { place, typing_ten_large }
@@ -125,5 +126,33 @@ test "so are a price and a weight" {
     }
 
     expect prices_of(sale) == [64.00, 50.00, 40.00] and weight_of(sale) == 24.0
+  })
+}
+
+// The form that comes back has the saved counts, which are the earlier try's if that arrived.
+test "a report isn't entered again by a press after Back or a reload" {
+  (reaches_server, reloads) = (each(true, false), each(true, false))
+  play(() => {
+    sale = priced_sale()
+    tab = sale.office.open_tab("/trips/{sale.trip}/reports/new")
+    tab.type("Cod Large", "120")
+    press_unanswered(tab, save_report, reaches_server, () => {})
+    if reloads { tab.reload() } else { look_at_orders(tab) }
+    before = count_reports(sale)
+    for _ in 0..2 {
+      wait(1s)
+      tab.click(save_report)
+      expect count_reports(sale) == before
+        and tab.has_text(css(".form-error"), "may have been saved")
+    }
+
+    tab.type("Cod Large", "130")
+    tab.click(save_report)
+    expect frozen_cod(sale) == [130, 80, 30]
+
+    // That one was answered, so a report with nothing new is accepted again.
+    tab.click("Enter a report")
+    tab.click(save_report)
+    expect count_reports(sale) == before + 2
   })
 }
