@@ -1,6 +1,7 @@
 // The screen where the office enters the crew's daily report.
 import calls { Edit }
 import editing { Draft }
+import form_state
 import locale
 import router
 import time
@@ -37,6 +38,18 @@ view ReportForm(id: Text) at "/trips/{id}/reports/new" in Shell {
       Reason.of(reason) else fail calls.invalid("Give a reason, in up to 300 characters.", "reason")
     }
 
+    // After Back or a reload, this form has the saved counts, and can't repeat an earlier one's
+    // try.
+    unanswered: Text = "unanswered report {id} {day}"
+    adds_nothing = form_state.typed(change) == @blank.tally and note.is_blank()
+    if adds_nothing and not @tried.is_in_doubt and Storage.get(:session, unanswered) is not none {
+      fail calls.invalid(
+        "Your earlier try may have been saved, and this adds nothing to the last report. Look at the reports before you enter it again."
+      )
+    }
+
+    _ = Storage.set(:session, unanswered, "")
+    on_exit(() => if not @tried.is_in_doubt { _ = Storage.set(:session, unanswered, none) })
     await @tried.send(() => await Server.reports.enter(id, change, day, note, why, cuts))
   }
 
