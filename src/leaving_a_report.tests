@@ -3,7 +3,7 @@ import test_tabs { BrowserTab, css, wait }
 import server/scenarios
 import ./account { joined }
 import ./cuts { standing }
-import ./held_prices { buying, of_large }
+import ./held_prices { buying, changing, first_order, of_large }
 import ./main { play }
 import ./prices { priced_sale }
 import ./reports { frozen_cod }
@@ -97,5 +97,36 @@ test "whatever is done about a shortage, the counts, the day and the remarks com
     // No cut that's out of sight is sent.
     tab.click(save)
     expect refusal_on(tab) is [message] and message.starts_with("That would leave Cod 19 cartons")
+  })
+}
+
+test "they come back though the orders change during the look, but not after Cancel" {
+  change = each("the office cuts", "the buyer changes", "time passes", "Cancel")
+  play(() => {
+    (sale, ann) = (priced_sale(), joined("ann"))
+    _ = ann.send(buying(sale, of_large(100), [60.00]))
+    tab = sale.office.open_tab("/trips/{sale.trip}/reports/new")
+    type_report(tab)
+    tab.click(save)
+    tab.type(left_field("Cod", 1), "70")
+    tab.click(if change == "Cancel" { "Cancel" } else { "Orders" })
+    if change == "the office cuts" {
+      tab.click("Cut 100 Cod for ann (ann@example.com)")
+      tab.type("Cartons to leave them, or 0 to cancel", "80")
+      tab.type("The reason, which they'll see", "Recount")
+      tab.click("Cut the order")
+    } else if change == "the buyer changes" {
+      _ = ann.send(changing(first_order(ann, sale), of_large(90), [60.00]))
+    }
+
+    wait(if change == "time passes" { 6m } else { 5s })
+    tab.back()
+    wait(5s)
+    expect shortages_on(tab) == []
+    if change == "Cancel" {
+      expect tab.value("Cod Large") == "100"
+    } else {
+      expect_report_is_back(tab)
+    }
   })
 }

@@ -258,7 +258,7 @@ view LeftField(order: ShownOrder, buyer: Buyer, has_changed: Bool, on.enter) {
       on.keydown.enter={on.enter()}
     />
     if not @is_blank and @left.value() is none {
-      <small class="danger">"That isn't a number of cartons."</small>
+      <small class="danger">"Enter a whole number."</small>
     } else if (@left.value() else 0) > order.terms.cartons {
       <small class="danger">"That's more than the order."</small>
     } else if has_changed {
