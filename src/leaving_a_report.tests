@@ -81,6 +81,15 @@ test "whatever is done about a shortage, the counts, the day and the remarks com
   reloads: Bool,
 ) {
   set_time_limit(2m)
+  leave_after(steps, reloads)
+}
+
+test "so they do after each step by itself" {
+  set_time_limit(2m)
+  leave_after([each(Step.all)], each(false, true))
+}
+
+fn leave_after(steps: [Step?], reloads: Bool) {
   play(() => {
     (sale, ann) = (priced_sale(), joined("ann"))
     for _ in 0..33 { _ = ann.send(buying(sale, of_large(3), [60.00])) }

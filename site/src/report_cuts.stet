@@ -80,6 +80,7 @@ pub view ReportCuts(
 ) {
   var counts = Tally { lots: [] }
   var changed = Set<Text>()
+  var spared_lot: Text? = none
   live latest = Server.reports.shortages(trip_id, @counts)
   live short = calls.keep_previous(@latest)
   live all_orders = Server.orders.for_office(trip_id)
@@ -91,6 +92,14 @@ pub view ReportCuts(
     restart on tally
 
     if tally is some(typed) { @counts = typed }
+  }
+
+  // This is a task because a reload loses the counts if a click has changed one of the file's vars.
+  task drop_spared {
+    run while @spared_lot is some(lot_id)
+
+    @cuts.retain((_, cut) => cut.order.id.lot != lot_id)
+    @spared_lot = none
   }
 
   task ask_for_reason {
@@ -146,7 +155,7 @@ pub view ReportCuts(
             type="button"
             class="end"
             disabled={@is_saving or is_in_doubt}
-            on.click={@cuts.retain((_, cut) => cut.order.id.lot != lot.id)}
+            on.click={@spared_lot = lot.id}
           >
             "Don't cut {lot.name}"
           </button>
