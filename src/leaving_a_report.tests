@@ -11,7 +11,7 @@ import ./shortages { count_reports, left_field, reason_field, refusal_on, save, 
 
 with scenarios, test_tabs
 
-const remark = "Word from the bridge, which buyers see too"
+pub const remark = "Word from the bridge, which buyers see too"
 
 const typed: List<(Text, Text)> = [
   ("Cod Large", "80"),

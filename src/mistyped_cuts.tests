@@ -17,7 +17,7 @@ const anns_label = "Ann (ann@example.com)"
 
 // Of 2,000 Large, Ann has 1,500 and Bo 25 orders of 20, so his last is on the second page. The
 // office has been told that 1,990 are too few, and has given a reason.
-fn short_by_ten() -> (Sale, TestClient, TestClient, BrowserTab) {
+pub fn short_by_ten() -> (Sale, TestClient, TestClient, BrowserTab) {
   (sale, (ann, _), bo) = (open_sale(), invited("ann", known_as: "Ann"), joined("bo"))
   report(sale, [2000, 0, 0])
   _ = ann.send(ordering(sale, 1500, [large]))

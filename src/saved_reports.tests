@@ -1,0 +1,183 @@
+// What the office is told once a report has been saved.
+import test_tabs { BrowserTab, css, wait }
+import server/scenarios { TestClient }
+import ./account { joined }
+import ./cuts { standing }
+import ./held_prices { cut_to, first_order }
+import ./hold { Sale }
+import ./landing { fixing }
+import ./leaving_a_report { look_at_orders, remark }
+import ./lost_replies { expect_told_it_was_saved, press_unanswered }
+import ./main { play }
+import ./mistyped_cuts { short_by_ten }
+import ./orders { large, ordering, orders_of, stocked_sale }
+import ./reports { frozen_cod }
+import ./shortages {
+  count_reports, left_field, reason_field, recount_of_80, refusal_on, save, shortages_on,
+}
+
+with scenarios, test_tabs
+
+// Each line on the page which says that something wasn't saved or may not have been.
+pub fn warnings_on(tab: BrowserTab) -> List<Text> {
+  phrases: [Str] = ["not have been saved", "may have been saved", "n't saved", "You had typed"]
+  tab.screen().lines().filter(line => phrases.any(it => line.contains(it))).map(it => Text(it))
+}
+
+fn expect_is_in_with_no_warning(tab: BrowserTab, sale: Sale) {
+  expect tab.address() == "/trips/{sale.trip}" and tab.is_visible("The report is in.")
+  expect warnings_on(tab) == []
+  wait(2m)
+  expect warnings_on(tab) == []
+  tab.click("Orders")
+  wait(1s)
+  expect warnings_on(tab) == []
+}
+
+// Cod has 100 Large, 80 Medium and 30 Small.
+fn ann_has_all_large() -> (Sale, TestClient) {
+  (sale, ann) = (stocked_sale(), joined("ann"))
+  _ = ann.send(ordering(sale, 100, [large]))
+  (sale, ann)
+}
+
+fn leave_ann_80(tab: BrowserTab) {
+  tab.type(left_field("Cod", 1), "80")
+  tab.type(reason_field, "Recount")
+}
+
+fn expect_ann_was_cut_once(sale: Sale, ann: TestClient) {
+  expect standing(ann, sale) == [(80, ["100 to 80: Recount"])] and count_reports(sale) == 2
+}
+
+test "a report with a cut is in, whichever is typed last and however it's sent" {
+  (is_cut_last, presses_enter) = (each(false, true), each(false, true))
+  play(() => {
+    (sale, ann) = ann_has_all_large()
+    tab = recount_of_80(sale)
+    expect shortages_on(tab) == ["Cod is 20 cartons short"]
+    if is_cut_last {
+      tab.type(reason_field, "Recount")
+      tab.type(left_field("Cod", 1), "80")
+    } else {
+      leave_ann_80(tab)
+    }
+
+    if presses_enter { tab.press_in(left_field("Cod", 1), "enter") } else { tab.click(save) }
+    expect_is_in_with_no_warning(tab, sale)
+    expect_ann_was_cut_once(sale, ann)
+  })
+}
+
+test "so is one that cancels an order, after two refusals" {
+  play(() => {
+    (sale, ann, bo) = (stocked_sale(), joined("ann"), joined("bo"))
+    _ = ann.send(ordering(sale, 70, [large]))
+    _ = bo.send(ordering(sale, 30, [large]))
+    tab = sale.office.open_tab("/trips/{sale.trip}/reports/new")
+    tab.type("Cod Large", "60")
+    tab.click(save)
+    expect shortages_on(tab) == ["Cod is 40 cartons short"]
+    tab.type(reason_field, "Recount")
+    tab.type(left_field("Cod", 1), "65")
+    tab.type(left_field("Cod", 2), "0")
+    tab.click(save)
+    expect refusal_on(tab) == ["Those cuts would still leave Cod 5 cartons short in Large."]
+    tab.type(left_field("Cod", 1), "6o")
+    tab.click(save)
+    expect refusal_on(tab) is [message] and message.contains("ann@example.com")
+    tab.type(left_field("Cod", 1), "60")
+    tab.click(save)
+    expect_is_in_with_no_warning(tab, sale)
+    expect standing(ann, sale) == [(60, ["70 to 60: Recount"])]
+    expect orders_of(bo, sale)[0].is_cancelled and count_reports(sale) == 2
+  })
+}
+
+test "so is one with cuts on two pages" {
+  play(() => {
+    (sale, ann, bo, tab) = short_by_ten()
+    tab.type(left_field("Cod", 1), "1490")
+    tab.click("Next page")
+    tab.type(left_field("Cod", 1), "10")
+    tab.click(save)
+    expect_is_in_with_no_warning(tab, sale)
+    expect standing(ann, sale)[0].0 == 1490 and standing(bo, sale)[24].0 == 10
+  })
+}
+
+test "so is one whose first try got no answer" {
+  reaches_server = each(true, false)
+  play(() => {
+    (sale, ann) = ann_has_all_large()
+    tab = recount_of_80(sale)
+    leave_ann_80(tab)
+    press_unanswered(tab, save, reaches_server, () => {})
+    if reaches_server { expect_told_it_was_saved(tab, save) } else { tab.click(save) }
+    expect_is_in_with_no_warning(tab, sale)
+    expect_ann_was_cut_once(sale, ann)
+  })
+}
+
+test "so is one that came back after Back or a reload" {
+  reloads = each(false, true)
+  typed: List<(Text, Text)> = [
+    ("Cod Large", "80"),
+    ("Cod Medium", "140"),
+    ("Cod Small", "30"),
+    (remark, "Good fishing"),
+  ]
+  play(() => {
+    (sale, ann) = ann_has_all_large()
+    tab = sale.office.open_tab("/trips/{sale.trip}/reports/new")
+    for (field, text) in typed { tab.type(field, text) }
+    tab.click(save)
+    tab.type(left_field("Cod", 1), "80")
+    if reloads { tab.reload() } else { look_at_orders(tab) }
+    for (field, text) in typed { expect tab.value(field) == text }
+    tab.click(save)
+    expect refusal_on(tab) is [message] and message.contains("Cod 20 cartons short")
+    leave_ann_80(tab)
+    tab.click(save)
+    expect_is_in_with_no_warning(tab, sale)
+    expect frozen_cod(sale) == [80, 140, 30]
+    expect_ann_was_cut_once(sale, ann)
+  })
+}
+
+// ## Typing that really wasn't saved
+
+// Types a report, and comes back to its screen by a link, which starts the form afresh.
+fn losing_a_report(sale: Sale) -> BrowserTab {
+  tab = sale.office.open_tab("/trips/{sale.trip}/reports/new")
+  tab.type("Cod Large", "120")
+  tab.type("Cod Medium", "140")
+  tab.type(remark, "Good fishing")
+  tab.click("Orders")
+  tab.click("Enter a report")
+  tab
+}
+
+fn quoting(text: Str) -> Text {
+  "This page has changed, and your text may not have been saved. You had typed: “{text}” [Dismiss]"
+}
+
+test "a report that was left unsaved is quoted" {
+  play(() => {
+    sale = stocked_sale()
+    expect warnings_on(losing_a_report(sale)) == [quoting("120 140 Good fishing")]
+    expect frozen_cod(sale) == [100, 80, 30]
+  })
+}
+
+test "so is a cut whose order is cancelled, or whose trip lands" {
+  lands = each(false, true)
+  play(() => {
+    (sale, ann) = ann_has_all_large()
+    tab = recount_of_80(sale)
+    tab.type(left_field("Cod", 1), "77")
+    if lands { sale.office.send(fixing(sale)) } else { cut_to(sale, first_order(ann, sale), 0) }
+    wait(15s)
+    expect warnings_on(tab) == [quoting(if lands { "80 77" } else { "77" })]
+  })
+}
