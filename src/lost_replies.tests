@@ -11,6 +11,7 @@ import ./price_changes { place, typing_ten_large }
 import ./prices { priced_sale, prices_of, set_prices }
 import ./reports { frozen_cod }
 import ./shortages { count_reports, left_field, reason_field, recount_of_80 }
+import ./warnings { warnings_on }
 import ./weights { correct, weight_of }
 
 with scenarios, test_tabs
@@ -33,6 +34,7 @@ pub fn expect_told_it_was_saved(tab: BrowserTab, button: Str) {
   tab.click(button)
   expect tab.texts(css(".form-error, .field-error")) == []
   expect tab.has_text(css("#notices"), saved_once) and not tab.is_visible(button)
+  expect warnings_on(tab) == []
 }
 
 // ## A new order

@@ -104,10 +104,10 @@ table Typed | text: Str  | reads: Bool | left: Int? {
 }
 
 // The orders are Ann's and Bo's first, on the first page, and Bo's last, on the second.
-table Place | position: Int | page: Int | row: Int {
-  anns      | 0             | 1         | 1
-  bos_first | 1             | 1         | 2
-  bos_last  | 25            | 2         | 1
+pub table Place | position: Int | page: Int | row: Int {
+  anns          | 0             | 1         | 1
+  bos_first     | 1             | 1         | 2
+  bos_last      | 25            | 2         | 1
 }
 
 test "a report is saved with every entry that was last typed, on any page, or not at all" (
@@ -147,7 +147,7 @@ test "a report is saved with every entry that was last typed, on any page, or no
   })
 }
 
-fn turn_to(tab: BrowserTab, edit page: Int, wanted: Int) {
+pub fn turn_to(tab: BrowserTab, edit page: Int, wanted: Int) {
   if wanted != page {
     tab.click(if wanted > page { "Next page" } else { "Previous page" })
   }

@@ -14,6 +14,7 @@ import ./prices { priced_sale, prices_of, set_prices }
 import ./reports { Count, ShownReport, frozen_cod, report }
 import ./shortages { left_field, reason_field }
 import ./trips { ListedTrip, TripDetails, havbris }
+import ./warnings { warnings_on }
 import ./weights { correct, typing, weight_of }
 
 with scenarios, test_tabs
@@ -164,6 +165,7 @@ test "if it never arrived, the next press saves it, or is the one refusal for wh
     if form is :weight and has_changed { tab.type("Kilos in a carton", "22") }
     tab.click(form.button)
     expect not tab.is_visible(form.button) and all_saved(sale) != before
+    expect warnings_on(tab) == []
   })
 }
 

@@ -1,5 +1,5 @@
 // What the office is told once a report has been saved.
-import test_tabs { BrowserTab, css, wait }
+import test_tabs { BrowserTab, becomes_true, wait }
 import server/scenarios { TestClient }
 import ./account { joined }
 import ./cuts { standing }
@@ -9,20 +9,15 @@ import ./landing { fixing }
 import ./leaving_a_report { look_at_orders, remark }
 import ./lost_replies { expect_told_it_was_saved, press_unanswered }
 import ./main { play }
-import ./mistyped_cuts { short_by_ten }
+import ./mistyped_cuts { Place, short_by_ten, turn_to }
 import ./orders { large, ordering, orders_of, stocked_sale }
 import ./reports { frozen_cod }
 import ./shortages {
   count_reports, left_field, reason_field, recount_of_80, refusal_on, save, shortages_on,
 }
+import ./warnings { quoting, warnings_on }
 
 with scenarios, test_tabs
-
-// Each line on the page which says that something wasn't saved or may not have been.
-pub fn warnings_on(tab: BrowserTab) -> List<Text> {
-  phrases: [Str] = ["not have been saved", "may have been saved", "n't saved", "You had typed"]
-  tab.screen().lines().filter(line => phrases.any(it => line.contains(it))).map(it => Text(it))
-}
 
 fn expect_is_in_with_no_warning(tab: BrowserTab, sale: Sale) {
   expect tab.address() == "/trips/{sale.trip}" and tab.is_visible("The report is in.")
@@ -145,6 +140,78 @@ test "so is one that came back after Back or a reload" {
   })
 }
 
+// ## Whatever comes before the save
+
+type Step = lower(Place) | cancel(Place) | turn_page | refusal | back | reload
+type Ending = click | enter | slow_reply | lost_reply | lost_request
+
+test "a report is saved with just the cuts that its form holds, and nothing warns of any" (
+  steps: [Step?; 4],
+  ending: Ending,
+) {
+  set_time_limit(3m)
+  save_after(steps, ending)
+}
+
+fn save_after(steps: [Step?], ending: Ending) {
+  play(() => {
+    (sale, ann, bo, tab) = short_by_ten()
+    var page = 1, left = mend_shortage(tab)
+    for drawn in steps {
+      step = drawn else continue
+      match step {
+        :lower(place) | :cancel(place) => {
+          turn_to(tab, edit page, place.page)
+          left[place.position] = if step is :lower(_) { 5 } else { 0 }
+          tab.type(left_field("Cod", place.row), "{left[place.position]}")
+        }
+        :turn_page => turn_to(tab, edit page, 3 - page)
+        :refusal => {
+          tab.type("Day of the report", "2027-03-02")
+          tab.click(save)
+          expect refusal_on(tab) is [message] and message.contains("hasn't come yet")
+          tab.type("Day of the report", "2027-03-01")
+        }
+        :back | :reload => {
+          if step is :reload { tab.reload() } else { look_at_orders(tab) }
+          expect tab.value("Cod Large") == "1990" and warnings_on(tab) == []
+          tab.click(save)
+          page = 1
+          left = mend_shortage(tab)
+        }
+      }
+    }
+
+    send(tab, ending)
+    expect_is_in_with_no_warning(tab, sale)
+    expect (standing(ann, sale) + standing(bo, sale)).map(it => it.0) == left
+    expect count_reports(sale) == 2
+  })
+}
+
+// Cuts an order that no step does, and returns what each order is then left with.
+fn mend_shortage(tab: BrowserTab) -> List<Int> {
+  tab.type(left_field("Cod", 3), "10")
+  [1500, 20, 10] + List.filled(23, 20)
+}
+
+fn send(tab: BrowserTab, ending: Ending) {
+  match ending {
+    :click => tab.click(save)
+    :enter => tab.press_in(left_field("Cod", 1), "enter")
+    :slow_reply => {
+      tab.set_network(:late_request(1s))
+      tab.click(save)
+      expect becomes_true(10s, () => not tab.is_visible(save))
+      tab.set_network(:ok)
+    }
+    :lost_reply | :lost_request => {
+      press_unanswered(tab, save, ending is :lost_reply, () => {})
+      tab.click(save)
+    }
+  }
+}
+
 // ## Typing that really wasn't saved
 
 // Types a report, and comes back to its screen by a link, which starts the form afresh.
@@ -156,10 +223,6 @@ fn losing_a_report(sale: Sale) -> BrowserTab {
   tab.click("Orders")
   tab.click("Enter a report")
   tab
-}
-
-fn quoting(text: Str) -> Text {
-  "This page has changed, and your text may not have been saved. You had typed: “{text}” [Dismiss]"
 }
 
 test "a report that was left unsaved is quoted" {

@@ -10,6 +10,7 @@ import ./model { Model, ModelLot, Recount }
 import ./orders { SeenOrder, Terms, cartons_of, large, medium, ordering, orders_of }
 import ./reports { frozen_cod, report }
 import ./selling { Market, Opening, listed }
+import ./warnings { warnings_on }
 
 with scenarios, test_tabs
 
@@ -355,6 +356,7 @@ fn press_save(tab: BrowserTab, market: Market, edit model: Model, typed: [Recoun
   tab.click(save)
   is_saved = model.try_step(:report(0, [typed[0], typed[1]]))
   expect tab.is_visible(save) == not is_saved
+  if is_saved { expect warnings_on(tab) == [] }
   market.check(model)
   is_saved
 }
