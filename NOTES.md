@@ -49,6 +49,7 @@ There are none.
 
 ### Forms
 - No form says that something wasn't saved when it was, and pressing again with nothing retyped never saves it twice.
+- Once a form has said that it's saved, nothing says that what was saved may not have been.
 
 ## Other rules that a user would notice
 - If a save gets no answer, its form says that it may have been saved, and keeps the prices, weight and figures that it was sent with until there's an answer. If it was saved, the next press says so and ends as a save does, whatever has changed since. If something has been retyped, that press says so and sends nothing. If it never arrived, the press is like any other from a page that hasn't heard of a change.

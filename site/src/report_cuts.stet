@@ -33,6 +33,11 @@ var changes_told = 0
 // What's entered once the report is on its way wouldn't be saved with it.
 pub live is_saving = not Server.reports.enter.pending.is_empty()
 
+// The screen stays for a moment after its save, while the hold loads.
+var is_saved = false
+
+pub fn note_saved() { @is_saved = true }
+
 pub fn note_refusal(code: Text?) {
   match Refusal.from_name(code else return) else return {
     :leaves_orders_short => @has_been_short = true
@@ -44,6 +49,7 @@ pub fn note_refusal(code: Text?) {
 pub fn forget() {
   @has_been_short = false
   @needs_reason = false
+  @is_saved = false
   @cuts.clear()
 }
 
@@ -256,8 +262,11 @@ view LeftField(order: ShownOrder, buyer: Buyer, has_changed: Bool, on.enter) {
     }
   }
 
+  // A field that's outside the form when it goes is quoted as unsaved. So this joins the form for
+  // the save, and no sooner, or Back wouldn't bring back the counts.
   <div class="left-field">
     <input
+      form={if @is_saving or @is_saved { "report" }}
       aria-label="Cartons to leave of the {order.terms.cartons} {order.species} for {buyer.label()}"
       inputmode="numeric"
       autocomplete="off"

@@ -112,6 +112,7 @@ view ReportForm(id: Text) at "/trips/{id}/reports/new" in Shell {
         fail refusal
       }
 
+      report_cuts.note_saved()
       toasts.show("The report is in.", kind: :success)
       router.push("/trips/{id}")
     }
