@@ -140,6 +140,58 @@ test "so is one that came back after Back or a reload" {
   })
 }
 
+// Back or a reload can't bring back a try that got no answer, so the page warns of it.
+test "so is one that's entered again after the page has warned of it" {
+  reloads = each(false, true)
+  play(() => {
+    (sale, ann) = ann_has_all_large()
+    tab = recount_of_80(sale)
+    leave_ann_80(tab)
+    press_unanswered(tab, save, false, () => {})
+    if reloads { tab.reload() } else { look_at_orders(tab) }
+    expect warnings_on(tab).has(quoting("80 Recount"))
+    tab.type("Cod Large", "80")
+    tab.click(save)
+    leave_ann_80(tab)
+    tab.click(save)
+    expect_is_in_with_no_warning(tab, sale)
+    expect_ann_was_cut_once(sale, ann)
+  })
+}
+
+test "so is the next one, after a try that was saved and then left" {
+  reloads = each(false, true)
+  play(() => {
+    (sale, ann) = ann_has_all_large()
+    tab = recount_of_80(sale)
+    leave_ann_80(tab)
+    press_unanswered(tab, save, true, () => {})
+    if reloads { tab.reload() } else { look_at_orders(tab) }
+    tab.type("Cod Medium", "140")
+    tab.click(save)
+    expect_is_in_with_no_warning(tab, sale)
+    expect frozen_cod(sale) == [80, 140, 30]
+    expect standing(ann, sale) == [(80, ["100 to 80: Recount"])]
+  })
+}
+
+// The page quotes a field whose row is moved, though the form still holds its cut.
+test "so is one with a cut that has been moved to another page" {
+  play(() => {
+    (sale, ann, bo, tab) = short_by_ten()
+    tab.type("Cod Large", "490")
+    tab.click("Next page")
+    tab.type(left_field("Cod", 1), "7")
+    cut_to(sale, first_order(ann, sale), 0)
+    for _ in 0..2 { _ = ann.send(ordering(sale, 1, [large])) }
+    wait(15s)
+    expect warnings_on(tab) == [quoting("7")]
+    tab.click(save)
+    expect_is_in_with_no_warning(tab, sale)
+    expect standing(bo, sale)[24].0 == 7
+  })
+}
+
 // ## Whatever comes before the save
 
 type Step = lower(Place) | cancel(Place) | turn_page | refusal | back | reload
