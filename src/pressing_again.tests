@@ -9,7 +9,6 @@ import ./lost_replies { expect_told_it_was_saved, press_unanswered }
 import ./main { play }
 import ./mistyped_weights { agree }
 import ./orders { ShownOrder, Terms }
-import ./price_changes { typing_ten_large }
 import ./prices { priced_sale, prices_of, set_prices }
 import ./reports { Count, ShownReport, frozen_cod, report }
 import ./shortages { left_field, reason_field }
@@ -19,7 +18,7 @@ import ./weights { correct, typing, weight_of }
 
 with scenarios, test_tabs
 
-table Form      | button: Str {
+pub table Form  | button: Str {
   new_order     | "Place the order"
   changed_order | "Save the change"
   cut           | "Cut the order"
@@ -33,12 +32,18 @@ table Form      | button: Str {
 }
 
 // Ann has 60 Large. Opens the form and fills it in.
-fn fill_in(form: Form, sale: Sale, ann: TestClient) -> BrowserTab {
+pub fn fill_in(form: Form, sale: Sale, ann: TestClient) -> BrowserTab {
   _ = ann.send(buying(sale, of_large(60), [60.00]))
-  if form is :new_order { return typing_ten_large(ann, sale) }
-  tab = (if form is :changed_order { ann } else { sale.office }).open_tab("/trips/{sale.trip}")
+  tab = (if form.is_buyers() { ann } else { sale.office }).open_tab("/trips/{sale.trip}")
+  type_into(form, tab)
+  tab
+}
+
+pub fn Form.is_buyers(self) -> Bool { self is :new_order | :changed_order }
+
+pub fn type_into(form: Form, tab: BrowserTab) {
   (clicks, entries): (List<Text>, List<(Text, Text)>) = match form {
-    :new_order => panic("that's filled in above")
+    :new_order => (["Order Cod", "Large"], [("Cartons", "10"), ("Your reference, if any", "PO 1")])
     :changed_order => (["Change 60 cartons of Cod"], [("Cartons", "61")])
     :cut => (
       ["Orders", "Cut 60 Cod for ann (ann@example.com)"],
@@ -63,8 +68,6 @@ fn fill_in(form: Form, sale: Sale, ann: TestClient) -> BrowserTab {
     tab.type(left_field("Cod", 1), "45")
     tab.type(reason_field, "Recount")
   }
-
-  tab
 }
 
 // Someone changes all that any form shows, apart from the parts that `fill_in` types.
@@ -84,7 +87,7 @@ fn change_everything(sale: Sale, ann: TestClient) {
   _ = sale.office.send(Server.trips.open(TripDetails { ..havbris(), vessel: "Senja" }))
 }
 
-fn all_saved(
+pub fn all_saved(
   sale: Sale,
 ) -> (List<ListedTrip>, List<ShownLot>, List<ShownOrder>, List<ShownReport>) {
   (

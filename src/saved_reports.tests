@@ -285,7 +285,26 @@ test "a report that was left unsaved is quoted" {
   })
 }
 
-test "so is a cut whose order is cancelled, or whose trip lands" {
+test "that stays until some of what it quotes is saved, on its own trip" {
+  (is_same_trip, is_same_text) = each((true, true), (true, false), (false, true))
+  play(() => {
+    sale = stocked_sale()
+    tab = losing_a_report(sale)
+    if not is_same_trip {
+      for target in ["Trips", "Open a trip"] { tab.click(target) }
+      tab.type("Expected landing", "2027-04-01")
+      for target in ["Open it", "Enter a report"] { tab.click(target) }
+    }
+
+    tab.type("Cod Large", if is_same_text { "120" } else { "130" })
+    tab.click(save)
+    expect tab.is_visible("The report is in.")
+    expect warnings_on(tab)
+      == if is_same_trip and is_same_text { [] } else { [quoting("120 140 Good fishing")] }
+  })
+}
+
+test "a cut is quoted if its order is cancelled or its trip lands" {
   lands = each(false, true)
   play(() => {
     (sale, ann) = ann_has_all_large()
