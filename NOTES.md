@@ -54,6 +54,9 @@ There are none.
 ## Other rules that a user would notice
 - If a save gets no answer, its form says that it may have been saved, and keeps the prices, weight and figures that it was sent with until there's an answer. If it was saved, the next press says so and ends as a save does, whatever has changed since. If something has been retyped, that press says so and sends nothing. If it never arrived, the press is like any other from a page that hasn't heard of a change.
 - If the report's form is left or reloaded with no answer, that tab refuses a report for the same day that changes no count and has no remarks, until another has been answered. It says that the earlier try may have been saved.
+- A warning that quotes lost typing stays until it's dismissed, or until a form on the same screen saves any of the entries that it quotes. So entering it again ends the warning, and saving something else doesn't.
+- The warnings about a tab's last unanswered save end when a form on the same screen saves any of the same entries, as any later report for that trip and day does. Until then they stay, even if that try was saved.
+- Closing a form and typing the same order again can make a second order. A price or a weight that changes and changes back, while a try has no answer, doesn't refuse the next press.
 - After 22 hours with no answer, a form can't tell. Each press then says that the earlier try may have been saved, and the form has to be opened again.
 - "Today" is the day in Norway. A trip's expected landing can't be set to a day that has passed, and passing it doesn't stop orders. Only fixing the allocation does.
 - A new trip starts with the last trip's species at their weights as they then stand, an empty hold and no prices.

@@ -14,7 +14,10 @@ pub view CutDialog(order: ShownOrder, buyer: Buyer, on.close) {
   live decision = calls.deciding_on(@tried.value)
 
   fn cut(cartons: Left, reason: Reason) {
-    await @tried.send(() => await Server.cuts.cut(@decision.seen, cartons, reason))
+    await @tried.send(
+      ["{cartons}", reason],
+      () => await Server.cuts.cut(@decision.seen, cartons, reason),
+    )
   }
 
   <dialog.Dialog aria-label="Cut an order" on.close={on.close()}>

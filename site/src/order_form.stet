@@ -22,7 +22,7 @@ pub view NewOrderDialog(trip_id: Text, lot: ShownLot, on.close) {
   fn place(terms: Terms) {
     {
       (prices, kg) = (@watch.shown_prices(), @quote.carton_kg)
-      await @tried.send(() => {
+      await @tried.send(entries_in(@draft), () => {
         _ = await Server.orders.place(trip_id, lot.id, terms, prices, kg)
       })
     } catch refusal {
@@ -63,7 +63,10 @@ pub view ChangeOrderDialog(lot: ShownLot, order: ShownOrder, on.close) {
   fn change(terms: Edit<Terms>) {
     {
       (prices, kg) = (@watch.shown_prices(), @quote.carton_kg)
-      await @tried.send(() => await Server.orders.change(order.id, terms, prices, kg))
+      await @tried.send(
+        entries_in(@draft),
+        () => await Server.orders.change(order.id, terms, prices, kg),
+      )
     } catch refusal {
       @watch.note_refusal(refusal.code)
       fail refusal
@@ -92,6 +95,8 @@ pub view ChangeOrderDialog(lot: ShownLot, order: ShownOrder, on.close) {
     </form>
   </dialog.Dialog>
 }
+
+fn entries_in(terms: Draft<Terms>) -> List<Text> { [terms.cartons.text(), terms.reference.text()] }
 
 fn quote_for(held: Held, terms: Draft<Terms>, lot: ShownLot) -> Quote {
   Quote {

@@ -4,10 +4,15 @@ import ../../src/account
 import ../../src/people { Person }
 import ../../src/roles { Role }
 import ./layout { Field, Shell }
+import ./warnings
 
 view PeopleScreen() at "/people" in Shell {
   live everyone = await Server.people.list()
   live is_admin = await Server.account.is_admin()
+
+  fn invite(name: account.UserName, email: Text, role: Role) {
+    await warnings.saving([name], () => await Server.people.invite(name, email, role))
+  }
 
   <title>"People"</title>
   <h1>"People"</h1>
@@ -18,7 +23,7 @@ view PeopleScreen() at "/people" in Shell {
   <form
     class="card form-card"
     on.submit={
-      await Server.people.invite(form)
+      await invite(form)
       form.reset()
     }
   >

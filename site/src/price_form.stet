@@ -14,7 +14,8 @@ pub view PricesDialog(trip_id: Text, lot: ShownLot, on.close) {
   var draft = Draft.of(@tried.value)
 
   fn save(change: Edit<PriceList>) {
-    await @tried.send(() => await Server.prices.set(trip_id, lot.id, change))
+    entries = @draft.map(it => Text(it.price.text()))
+    await @tried.send(entries, () => await Server.prices.set(trip_id, lot.id, change))
   }
 
   <dialog.Dialog aria-label="Prices for {lot.name}" on.close={on.close()}>

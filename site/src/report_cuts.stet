@@ -53,6 +53,9 @@ pub fn forget() {
   @cuts.clear()
 }
 
+// What's typed for the cuts, on every page.
+pub fn entries() -> List<Text> { @cuts.map((_, cut) => Text(cut.left.text())) }
+
 // The cuts to send with the report. It fails unless every entry reads.
 pub fn chosen() -> List<ChosenCut> {
   var found = List<ChosenCut>(), problems = List<Text>()

@@ -50,7 +50,9 @@ view ReportForm(id: Text) at "/trips/{id}/reports/new" in Shell {
 
     _ = Storage.set(:session, unanswered, "")
     on_exit(() => if not @tried.is_in_doubt { _ = Storage.set(:session, unanswered, none) })
-    await @tried.send(() => await Server.reports.enter(id, change, day, note, why, cuts))
+    counts = @draft.lots.flat_map(lot => lot.grades.map(grade => Text(grade.cartons.text())))
+    entries = counts + report_cuts.entries() + ["{day}", note, why else ""]
+    await @tried.send(entries, () => await Server.reports.enter(id, change, day, note, why, cuts))
   }
 
   <TripHeader trip={@trip} section={:reports} is_office/>

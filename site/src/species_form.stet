@@ -1,7 +1,9 @@
 // The office's form for adding a species to a trip.
 import widgets/dialog
 import ../../src/hold
+import ../../src/state { CartonWeight, Name }
 import ./layout { Field }
+import ./warnings
 
 // A start for the form. Every vessel grades a little differently, so all of it can be changed.
 table Usual | label: Str          | kg: Str | grades: Str {
@@ -16,6 +18,12 @@ table Usual | label: Str          | kg: Str | grades: Str {
 pub view AddSpeciesDialog(trip_id: Text, on.close) {
   var usual: Usual? = none
 
+  fn add(name: Name, carton_kg: CartonWeight, grades: Text) {
+    await warnings.saving([name, "{carton_kg}", grades], () => {
+      _ = await Server.hold.add_species(trip_id, name, carton_kg, grades)
+    })
+  }
+
   <dialog.Dialog aria-label="Add a species" class="stack" on.close={on.close()}>
     <h2>"Add a species"</h2>
     <div class="row" role="group" aria-label="Start from a usual species">
@@ -29,7 +37,7 @@ pub view AddSpeciesDialog(trip_id: Text, on.close) {
     <form
       key={@usual?.name else ""}
       on.submit={
-        _ = await Server.hold.add_species(trip_id, form)
+        await add(form)
         on.close()
       }
     >

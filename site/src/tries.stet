@@ -1,5 +1,6 @@
 // Pressing again, after a save that got no answer.
 import calls { CallError }
+import ./warnings
 
 // A little under the 23 hours for which a call can be tried again (`stet doc WEB.lost`).
 const max_doubt = 22h
@@ -14,7 +15,8 @@ pub helper as_tried<T: Owned + Copy + Equal>(latest: T) {
   pub live value: T = @held else latest
   pub live is_in_doubt = @doubted_since is not none
 
-  pub fn send(call: fn() fails CallError) {
+  // `entries` is the text in the form's fields.
+  pub fn send(entries: List<Text>, call: fn() fails CallError) {
     first_try = @doubted_since else Clock.now()
     if Clock.now() - first_try > max_doubt {
       fail calls.invalid(
@@ -23,7 +25,7 @@ pub helper as_tried<T: Owned + Copy + Equal>(latest: T) {
     }
 
     @held = @value
-    await call() catch failure {
+    await warnings.saving(entries, () => await call()) catch failure {
       // A later try that's only cut off, or signed out, says nothing of the first.
       is_refused = failure.kind is :invalid | :forbidden | :not_found
       if failure.kind is :uncertain or (@is_in_doubt and not is_refused) {

@@ -1,6 +1,7 @@
 // The office's forms for opening a trip and changing its details.
 import calls { Edit }
 import editing { Draft }
+import form_state
 import router
 import widgets/dialog
 import ../../src/trips { ShownTrip, TripDetails }
@@ -12,7 +13,8 @@ pub view OpenTripDialog(last: TripDetails?, on.close) {
   live tried = as_tried(last)
 
   fn open(details: TripDetails) {
-    await @tried.send(() => router.push("/trips/{await Server.trips.open(details)}"))
+    entries = entries_in(details)
+    await @tried.send(entries, () => router.push("/trips/{await Server.trips.open(details)}"))
   }
 
   <dialog.Dialog aria-label="Open a trip" on.close={on.close()}>
@@ -35,7 +37,8 @@ pub view EditTripDialog(trip: ShownTrip, on.close) {
   var draft = Draft.of(@tried.value)
 
   fn save(change: Edit<TripDetails>) {
-    await @tried.send(() => await Server.trips.update(trip.id, change))
+    entries = entries_in(form_state.typed(change))
+    await @tried.send(entries, () => await Server.trips.update(trip.id, change))
   }
 
   <dialog.Dialog aria-label="Edit this trip" on.close={on.close()}>
@@ -58,6 +61,10 @@ pub view EditTripDialog(trip: ShownTrip, on.close) {
       </footer>
     </form>
   </dialog.Dialog>
+}
+
+fn entries_in(details: TripDetails) -> List<Text> {
+  [details.vessel, details.port, "{details.expected_on}"]
 }
 
 view DiscardButton(trip: ShownTrip) {

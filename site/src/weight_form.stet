@@ -20,7 +20,10 @@ pub view WeightDialog(trip_id: Text, lot: ShownLot, on.close) {
     is_repeat = @tried.is_in_doubt and @last_sent == typed
     if not is_repeat and not await is_meant(lot.name, @tried.value, typed) { return }
     @last_sent = typed
-    await @tried.send(() => await Server.hold.correct_weight(trip_id, lot.id, change))
+    await @tried.send(
+      [@draft.text()],
+      () => await Server.hold.correct_weight(trip_id, lot.id, change),
+    )
     toasts.show("The weight is saved.", kind: :success)
     on.close()
   }
