@@ -6,7 +6,7 @@ Buyers order frozen fish from a trawler that's still at sea. They give a number 
 
 Sign in at http://127.0.0.1:8081, open a trip, add a species, set its prices and enter a report. Then invite a buyer under People. `stet run` prints the mail with their link. Admins give roles, and can demote or disable each other.
 
-To read the code, start at src/spares.stet and src/allocation.stet, which decide what can be sold and who gets it. share/money.stet has the prices that an order takes and what fish costs at them, src/state.stet what's saved, src/rules.stet the rules for every change, src/fixing.stet the landing, src/shortages.stet and src/cuts.stet a short recount, and src/access.stet who may see what. src/meanings.stet defines the words that the claims use, and src/privacy.stet and src/lemmas.stet are only for proofs. The other files in src/ export what the screens in site/src/ call. A form that draws from the server's data saves through site/src/tries.stet, so that it can be pressed again after a lost reply.
+To read the code, start at src/spares.stet and src/allocation.stet, which decide what can be sold and who gets it. share/money.stet has the prices that an order takes and what fish costs at them, src/state.stet what's saved, src/rules.stet the rules for every change, src/fixing.stet the landing, src/shortages.stet and src/cuts.stet a short recount, and src/access.stet who may see what. src/meanings.stet defines the words that the claims use, and src/privacy.stet and src/lemmas.stet are only for proofs. The other files in src/ export what the screens in site/src/ call. A form that draws from the server's data saves through site/src/tries.stet, so that it can be pressed again after a lost reply, and site/src/warnings.stet ends the page's warnings about text that has since been saved.
 
 ## How large a trip can be
 Standing orders have no limit. **A trip is known to land with 100,000 orders,** which takes the built server two to four seconds. A request may use 256 MB. With 180,000 orders the lists of orders needed more, and an earlier version's review couldn't land 140,000, so the limit depends on what's in them. One report has been saved with 5,000 cuts, and at about 9,000 its request would pass the server's limit of 2 MB.
@@ -52,6 +52,7 @@ By `stet test --scripts`:
 - That a new trip starts with the last one's weights, and that a refused correction says why and keeps what was typed. src/mistyped_weights.tests draws weights and orders, to test that the office is asked exactly when over a fifth would go, and that a refusal names just the orders that have to go.
 - That a press after a save with no answer says what became of it, and saves nothing twice. src/pressing_again.tests loses the replies to each of the ten forms for a trip, and then changes all that the form shows, restarts the server or waits a day. Someone who closes a form and types the same thing again does save it twice.
 - That a report isn't saved while a cut on any page doesn't read, and that its counts, day and remarks come back after Back or a reload. src/mistyped_cuts.tests and src/leaving_a_report.tests draw what the office does.
+- That nothing warns of text that has been saved, and that the warnings about other text stay. src/saved_reports.tests draws a report's cuts and what comes before its save, and src/entering_again.tests loses each form's typing and enters it again. The page doesn't say which form a warning is about, so one also ends if another form on its screen happens to save the same entry.
 - Races. src/races.tests makes any three steps at once, and expects what the model does when they take turns.
 - The number in a refusal's "The most that you can get", and everything on the page. That takes in the totals, the address beside each buyer's name, and a CSV's name and contents. That the lists fit on the paper and their columns line up is tested in Chromium, which `stet test` needs.
 - Who may call each export, that joining needs an invitation, that no other export tells a buyer who has ordered, and that none gives them another buyer's name, address or prices, or a report's author. Orders are private rows, and the compiler checks that only two functions open them.
