@@ -1,23 +1,18 @@
 # Notes
 
-## Open questions
-There are none.
-
 ## Rules that must always hold
 
 ### Who may see and do what
 - A **visitor** sees only the sign-in form. Nobody joins without an invitation from the office.
 - A **buyer** sees each trip, what's in its hold, the current prices, the daily reports and how much can still be ordered. They place, change and cancel their own orders, and get their own unloading list.
-- A buyer never sees who else has ordered, or another buyer's name, address, order, prices, amounts or unloading list.
-- Only the office is told who entered a report.
+- A buyer never sees who else has ordered, or another buyer's name, address, order, prices, amounts or unloading list. Only the office is told who entered a report.
 - The **office** opens trips, lists and prices their species, enters reports, sees every order, fixes the allocation and invites buyers. It doesn't order, and nobody orders in someone else's name.
 - An **admin** is one of the office who also gives out roles.
 
 ### Orders
 - An order is accepted exactly when it and all earlier orders can be filled together from the grades that each has ticked. The one exception is a price or a carton weight that has changed while its form was open.
-- There's no limit on standing orders. README.md gives the number with which a trip is known to land.
 - The hold is never oversold: whatever changes, all the orders that stand can be filled together.
-- "You could get N more" is exact. An order for N is accepted, and one for N + 1 isn't. It stays exact though a buyer who watches it can tell the cartons of other orders, and often their ticks.
+- "You could get N more" is exact. An order for N is accepted, and one for N + 1 isn't.
 - Every order gets exactly its cartons, and only of grades that its buyer ticked. No carton goes to two orders.
 - Another buyer may change which of your ticked grades you get, but never your carton count or your ticks.
 - The office can lower or cancel your order only with a reason that you can read. It can't raise it, or change your ticks or your reference. Nobody can erase or reword the reason for a cut.
@@ -32,64 +27,67 @@ There are none.
 - A species has a price for every grade or for none. Its prices are saved together, and can't be removed.
 
 ### Carton weights
-- Only the office corrects a weight, and that changes no other species and no other trip.
+- Only the office corrects a weight. A correction is for all of that species' cartons on that trip, sold or not, and for no others. One that's refused changes nothing.
 - A correction never changes an order's cartons, ticks, prices or place in the queue, or which grades it gets.
-- A correction is for all of that species' cartons on that trip, sold or not. One that's refused changes nothing.
 
 ### Reports
 - A report that would leave an order short saves nothing. The office chooses what to cut, and the app never does.
-- A report and its cuts are saved whole or not at all, so nobody can order between them.
-- A report is saved with every cut that its form holds, on any page, or not at all.
-- A report lowers only the orders that the office chose, as it saw them, to exactly the cartons that it entered. Each gets one cut, with a reason that its buyer can read.
-- A report only cuts a species that it would otherwise leave short.
+- A report is saved together with every cut that its form holds, on any page, or not at all. So nobody can order between them.
+- A report lowers only the orders that the office chose, as it saw them, to exactly the cartons that it entered, and only in a species that it would otherwise leave short. Each gets one cut, with a reason that its buyer can read.
 
 ### Landing
 - The office fixes the allocation that it was looking at, with its weights, prices and amounts, or none.
 - Nothing shifts after the allocation is fixed: no order, carton count, grade, weight, price, amount, report or detail of that trip.
 
 ### Forms
-- No form says that something wasn't saved when it was, and pressing again with nothing retyped never saves it twice.
-- Once a form has said that it's saved, nothing says that what was saved may not have been.
+- No form says that something wasn't saved when it was, and once a form has said that it's saved, nothing says that it may not have been.
+- Pressing again with nothing retyped never saves anything twice.
 
 ## Other rules that a user would notice
-- If a save gets no answer, its form says that it may have been saved, and keeps the prices, weight and figures that it was sent with until there's an answer. If it was saved, the next press says so and ends as a save does, whatever has changed since. If something has been retyped, that press says so and sends nothing. If it never arrived, the press is like any other from a page that hasn't heard of a change.
-- If the report's form is left or reloaded with no answer, that tab refuses a report for the same day that changes no count and has no remarks, until another has been answered. It says that the earlier try may have been saved.
-- A warning that quotes lost typing stays until it's dismissed, or until a form on the same screen saves any of the entries that it quotes. So entering it again ends the warning, and saving something else doesn't.
-- The warnings about a tab's last unanswered save end when a form on the same screen saves any of the same entries, as any later report for that trip and day does. Until then they stay, even if that try was saved.
-- Closing a form and typing the same order again can make a second order. A price or a weight that changes and changes back, while a try has no answer, doesn't refuse the next press.
-- After 22 hours with no answer, a form can't tell. Each press then says that the earlier try may have been saved, and the form has to be opened again.
-- "Today" is the day in Norway. A trip's expected landing can't be set to a day that has passed, and passing it doesn't stop orders. Only fixing the allocation does.
-- A new trip starts with the last trip's species at their weights as they then stand, an empty hold and no prices.
+
+### Trips and species
+- "Today" is the day in Norway. A trip's expected landing can't be set to a day that has passed, and passing it doesn't stop orders.
+- A new trip starts with the last trip's species at their weights as they then stand, an empty hold and no prices. It can be discarded until its first report.
 - A species has 1 to 8 grades. Those and its name can't be changed. It can be removed while it has no cartons and has never been ordered, and any prices go with it.
-- A carton weighs 0.1 to 1,000 kg, in tenths. The office may correct that from the hold until the allocation is fixed, and every weight and amount follows. Saving the same weight changes nothing. A correction that's refused says why, and its form keeps what was typed.
-- A correction is refused if a standing order, with all its cartons at its dearest price, would then cost more than the most that its form showed when its buyer last saved it. So cartons can always be made lighter, cancelled and unpriced orders never stand in the way, and a cut leaves room for heavier cartons. A mistaken correction downward can be undone, unless a priced order has been saved since.
-- That refusal names the orders in the way, oldest first, each with its buyer, email address, reference and cartons. It names 20 at most, and says how many more there are.
-- A correction that takes off more than a fifth of the present weight asks first. It gives both weights, and warns that a buyer's order may prevent going back. Declining saves nothing, and keeps what was typed.
-- A priced order that was last saved before weights could be corrected has no record of that most. While it stands, its cartons can't be made heavier than they were then, even if it has been cut.
-- A buyer who is given the office's role keeps their orders, which the office can then only cut.
+
+### Orders
 - Earlier orders pick first, and take the biggest ticked grade that later orders can spare.
 - A buyer may change or cancel an order until the allocation is fixed, and a changed order keeps its place in the queue. A buyer who has 100 cancelled orders for one species on a trip has to ask the office to cancel any more.
+- An order's "could get more" is for that order alone. Two orders that accept the same grades may be counting the same cartons.
+- The cartons that are freed by cutting one order by itself go back on sale at once.
+- A buyer who is given the office's role keeps their orders, which the office can then only cut.
+- Two buyers may have the same name, so a buyer's email address is shown with it on every unloading list, in the choice of buyer, and wherever the office sees or cuts an order.
+
+### Prices
 - A price is per kilo, in kroner, from 0.01 to 999.99, in whole øre. The office may change it until the allocation is fixed.
 - A new order takes the current price of each grade that it ticks. Lowering it, changing its reference or cutting it leaves its prices alone. Unticking a grade gives up that price, and ticking another takes the current price for just that grade.
 - Raising an order takes the current prices for all of it, even if that only undoes a cut. If that changes a price, the form shows the old and the new, and says that a second order would leave this one's alone.
-- An order's form shows the prices that saving would give it, and the most that it could cost: all its cartons at the dearest of those, rounded down.
-- If a price that an order would take changes while its form is open, one save is refused, and the form keeps what was typed. That goes for a species' first prices too, and for a grade that's only ticked after its price has changed.
-- If a carton's weight is corrected while an order's form is open, one save is refused in the same way, even if the order is unpriced or is only being lowered. If a price has changed too, it's still just one.
-- An order that was saved with no prices is "To be agreed", and setting prices doesn't price it. It takes the current prices when its buyer next saves it, even unchanged. The office may fix an allocation that has such orders, and they stay "To be agreed".
-- The buyer and the office see each standing order's prices, and its amount as things stand.
+- An order that was saved with no prices is "To be agreed" until its buyer next saves it, even unchanged, when it takes the current prices. The office may fix an allocation that has such orders, and they stay "To be agreed".
+- An order's form shows the prices that saving would give it, and its most: all its cartons at the dearest of those, rounded down. The buyer and the office then see each standing order's prices, and its amount as things stand.
+- If the carton's weight, or a price that an order would take, changes while its form is open, one save is refused, even if both have changed, and the form keeps what was typed. A species' first prices count, as does the price of a grade that's only ticked after it has changed. The weight counts even if the order is unpriced or is only being lowered.
+
+### Carton weights
+- A carton weighs 0.1 to 1,000 kg, in tenths. The office may correct that from the hold until the allocation is fixed, and every weight and amount follows. Saving the same weight changes nothing.
+- A correction is refused if a standing order, with all its cartons at its dearest price, would then cost more than the most that its form showed when its buyer last saved it. So cartons can always be made lighter, cancelled and unpriced orders never stand in the way, and a cut leaves room for heavier cartons. A mistaken correction downward can be undone, unless a priced order has been saved since.
+- A priced order that was last saved before weights could be corrected has no record of that most. While it stands, its cartons can't be made heavier than they were then, even if it has been cut.
+- A correction that's refused says why, and its form keeps what was typed. It names the orders in the way, oldest first, each with its buyer, email address, reference and cartons. It names 20 at most, and says how many more there are.
+- A correction that takes off more than a fifth of the present weight asks first. It gives both weights, and warns that a buyer's order may prevent going back. Declining saves nothing, and keeps what was typed.
+
+### Reports
 - A report is the total frozen so far, and not the day's catch. A mistake is mended by entering another.
-- A report gives each grade up to 999,999 cartons. It can't be dated in the future, or before the latest one. Buyers see the reports and the crew's remarks too.
+- A report gives each grade up to 999,999 cartons. It can't be dated in the future, or before the latest one. Buyers see the crew's remarks too.
 - Once a save has found a shortage, the report's form shows each short species, with its short grades, the fewest cartons that must be cut, and its standing orders, oldest first. Those follow the figures and the orders as they change.
+- An order there that's left blank, or with the cartons that it has, gets no cut, and 0 cancels it. The office may cut more than it must, and only needs a reason if there's a cut. An entry that doesn't read stays in its field, and refuses every save, naming its buyer, until it's mended or cleared, its order is cancelled, or the office chooses not to cut that species. If an order changes after its entry was typed, one save is refused, and the next is for the order as it's then shown, or leaves it out if it was cancelled.
 - A report's counts, day and remarks come back after Back or a reload, even once it has been found short. Its cuts don't, and its shortages are shown again at the next save.
-- In the list of a short species' orders, one that's left blank, or with the cartons that it has, gets no cut, and 0 cancels it. The office may cut more than it must. A reason is only needed if there's a cut.
-- Nothing is saved while an entry there doesn't read, whichever page it's on. The refusal names its buyer, and the entry stays in its field. It stops mattering once it's cleared, its order is cancelled, or the office chooses not to cut that species.
-- If an order changes after the office has entered its cartons, one save is refused. The next is for the order as it's then shown, or leaves it out if it was cancelled.
-- The sale never pauses, so the cartons that are freed by cutting one order by itself go back on sale at once.
-- An order's "could get more" is for that order alone. Two orders that accept the same grades may be counting the same cartons.
-- Two buyers may have the same name. A buyer's email address is shown with it on every unloading list, in the choice of buyer, and wherever the office sees or cuts an order.
-- An unloading list has one line for each species, grade and price, with the cheaper first and "To be agreed" last. A line has the references of the buyer's orders that draw on it, and the sum of their amounts. Until the allocation is fixed, it's marked as a draft, and shows the expected landing date. Fixing can't be undone.
+
+### Unloading lists
+- An unloading list has one line for each species, grade and price, with the cheaper first and "To be agreed" last. A line has the references of the buyer's orders that draw on it, and the sum of their amounts. Until the allocation is fixed, it's marked as a draft, and shows the expected landing date.
 - A trip's lists have the same columns, which line up. They all have one for references if any buyer's list needs it, and ones for price and amount if any has a priced line. A buyer's own copy goes by their own lines.
 - Where the lists have prices, each buyer's has a total, and the office sees the trip's. A total says how many unpriced cartons it leaves out. Unsold cartons have no amount.
 - The CSV always ends with Email, Price and Amount. The last two have two decimals, or are blank if the line is unpriced.
-- The CSV of every buyer's lists has a name such as "Havbris 2027-03-01 draft.csv", with "unloading" for "draft" once it's fixed. When one buyer is chosen, or downloads their own, a space and their name come before ".csv". Two buyers with one name get the same file name.
-- A trip can be discarded until its first report.
+- The CSV of every buyer's lists has a name such as "Havbris 2027-03-01 draft.csv", with "unloading" for "draft" once it's fixed. When one buyer is chosen, or downloads their own, a space and their name, without their address, come before ".csv".
+
+### Unanswered saves and lost typing
+- If a save gets no answer, its form says that it may have been saved, and keeps the prices, weight and figures that it was sent with until there's an answer. If it was saved, the next press says so and ends as a save does, whatever has changed since, or sends nothing if something has been retyped. If it never arrived, the press is like any other from a page that hasn't heard of a change, so a price or a weight that has changed and changed back doesn't refuse it. After 22 hours the form can't tell, so each press says that the try may have been saved, and the form has to be opened again.
+- Closing a form and typing the same thing again can save it twice, as a second order. But if the report's form is left or reloaded with no answer, that tab refuses a report for the same day that changes no count and has no remarks, until another has been answered. It says that the earlier try may have been saved.
+- A warning about lost typing, or about a tab's last unanswered save, stays until it's dismissed, or until a form on the same screen saves any of the same entries. Any later report for the same trip and day does that for an unanswered report. Saving something else doesn't.
