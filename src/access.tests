@@ -4,17 +4,17 @@ import server/scenarios { Reply, TestClient, anonymous }
 import server/two_worlds
 import ../share/money { Price }
 import ./account { joined, signed_in }
-import ./held_prices { buying, changing, first_order, of_large }
-import ./hold { Sale, open_sale }
-import ./landing { fixing }
+import ./cuts
+import ./hold
 import ./main { play }
 import ./order { Cartons, Reason }
-import ./orders { OrderId, SeenOrder, Terms, ordering, stocked_sale }
+import ./orders { SeenOrder, Terms }
 import ./people { invited }
-import ./prices { priced_sale, set_prices }
-import ./reports { report }
-import ./trips { havbris, march }
-import ./cuts
+import ./reports
+import ./trips
+import ./helpers/buyer_calls { buying, changing, first_order, of_large, ordering }
+import ./helpers/office_calls { fixing, report, set_prices }
+import ./helpers/sales { Sale, havbris, march, open_sale, priced_sale, stocked_sale }
 
 // This fails if a user can see or change what's another's, or use what's only for staff. It finds
 // each export by itself. What every user is meant to see is listed as shared.

@@ -1,3 +1,5 @@
+import ./model { Few }
+
 fn order(cartons: Size, grades: [Grade]) -> Demand {
   Demand { cartons, grades: GradeSet.of(grades) }
 }
@@ -32,7 +34,6 @@ test "the last grade is used like any other, and an empty hold has no room" {
 
 // ## Against a slow model that knows nothing of spares
 
-pub type Few = Int where 0 <= it <= 3
 pub data SmallOrder { cartons: Few, accepts: [Bool; 4] }
 
 fn SmallOrder.demand(self) -> Demand {

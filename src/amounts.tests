@@ -1,37 +1,15 @@
 // What orders cost, as their buyers and the office see it.
-import test_tabs { BrowserTab, css, wait }
+import test_tabs { wait }
 import server/scenarios
-import ../share/money { Price }
 import ./account { joined }
-import ./held_prices { buying, cut_to, of_large, quoted }
-import ./hold { Sale }
 import ./main { play }
-import ./orders { Terms, large, medium, orders_of, small }
-import ./prices { priced_sale, set_prices }
-import ./reports { Count, report }
-import ./state { CartonWeight, Name }
+import ./orders { Terms }
+import ./helpers/buyer_calls { buying, large, medium, of_large, orders_of, small }
+import ./helpers/office_calls { cut_to, set_prices }
+import ./helpers/order_page { amounts, quoted }
+import ./helpers/sales { dearest_species, eight_grades, priced_sale, with_species }
 
 with scenarios, test_tabs
-
-// Adds a species to the sale's trip, with these cartons of each grade.
-pub fn with_species(
-  sale: Sale,
-  name: Name,
-  kg: CartonWeight,
-  grades: Str,
-  frozen: List<Count>,
-) -> Sale {
-  added = Sale {
-    ..sale,
-    lot: sale.office.send(Server.hold.add_species(sale.trip, name, kg, grades)),
-  }
-
-  report(added, frozen)
-  added
-}
-
-// Each order's grades, and then its amount.
-pub fn amounts(tab: BrowserTab) -> List<Text> { tab.texts(css(":is(.share, .amount)")) }
 
 test "an order's amount follows the grades that it gets, at the prices that it holds" {
   play(() => {
@@ -75,15 +53,6 @@ test "each grade's amount is rounded down by itself, so an order can cost less t
     tab.click("Place the order")
     expect amounts(tab) == ["Large: 1 at 41.25", "Medium: 1 at 41.25", "Amount: 1,856.24 kr"]
   })
-}
-
-const eight_grades = "A\nB\nC\nD\nE\nF\nG\nH"
-
-// The heaviest cartons, the most grades, the most of each and the highest price.
-pub fn dearest_species(sale: Sale, name: Name) -> Sale {
-  added = with_species(sale, name, 1000.0, eight_grades, List.filled(8, Count(999_999)))
-  set_prices(added, List.filled(8, some(Price.units(99_999))))
-  added
 }
 
 test "the dearest order there can be is exact to the øre" {

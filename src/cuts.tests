@@ -1,12 +1,15 @@
-import calls { Edit, ExportCall }
+import calls { Edit }
 import test_tabs { css, wait }
-import server/scenarios { TestClient, kill, start }
+import server/scenarios { kill, start }
 import ./account { joined }
-import ./hold { Sale }
+import ./hold
 import ./main { play }
-import ./orders { ShownOrder, Terms, large, medium, ordering, orders_of, small, stocked_sale }
-import ./reports { Count, Tally, frozen_cod, report }
-import ./trips { havbris, march }
+import ./orders { ShownOrder, Terms }
+import ./reports
+import ./trips
+import ./helpers/buyer_calls { large, medium, ordering, orders_of, small, standing }
+import ./helpers/office_calls { frozen_cod, leaving, recounting, report }
+import ./helpers/sales { Sale, havbris, stocked_sale }
 
 with scenarios
 
@@ -81,28 +84,6 @@ test "a buyer can't cut an order, and the office can't cut one that has changed 
 }
 
 // ## With a report
-
-pub fn leaving(order: ShownOrder, cartons: Left) -> ChosenCut {
-  ChosenCut { order: SeenOrder { id: order.id, terms: order.terms }, cartons }
-}
-
-// The call that reports this many Large cod, with these cuts.
-pub fn recounting(sale: Sale, cartons: Count, chosen: List<ChosenCut>) -> ExportCall<Tally> {
-  was = sale.office.send(Server.reports.blank(sale.trip)).tally
-  var now = copy was
-  now.lots[0].grades[large].cartons = cartons
-  Server.reports.enter(sale.trip, Edit.of(was, now), march(1), "", "Recount", chosen)
-}
-
-// The cartons of each of a buyer's orders, and its cuts.
-pub fn standing(buyer: TestClient, sale: Sale) -> List<(Int, List<Text>)> {
-  orders_of(buyer, sale).map(
-    order => (
-      if order.is_cancelled { 0 } else { Int(order.terms.cartons) },
-      order.cuts.map(cut => Text("{cut.was} to {cut.now}: {cut.reason}")),
-    )
-  )
-}
 
 test "a report gives one cut to each order that it lowers, and none to the rest" {
   play(() => {

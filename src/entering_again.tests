@@ -2,11 +2,11 @@
 import test_tabs { BrowserTab, css, wait }
 import server/scenarios
 import ./account { joined, signed_in }
-import ./lost_replies { press_unanswered }
 import ./main { play }
-import ./pressing_again { Form, all_saved, fill_in, type_into }
-import ./prices { priced_sale }
-import ./warnings { quoting, warnings_on }
+import ./helpers/any_form {
+  Form, all_saved, fill_in, press_unanswered, quoting, type_into, warnings_on,
+}
+import ./helpers/sales { priced_sale }
 
 with scenarios, test_tabs
 

@@ -1,48 +1,18 @@
 // Which prices an order takes, and which it keeps.
-import calls { Edit, ExportCall, Seen }
-import test_tabs { BrowserTab, css, wait }
-import server/scenarios { TestClient }
-import ../share/money { Kilos, Price, Prices }
+import test_tabs { wait }
+import server/scenarios
+import ../share/money { Price }
 import ./account { joined }
-import ./cuts { Left }
-import ./hold { Sale }
 import ./main { play }
-import ./order { Cartons, Reference }
-import ./orders { OrderId, SeenOrder, ShownOrder, Terms, large, medium, orders_of, stocked_sale }
-import ./prices { priced_sale, set_prices }
+import ./orders { Terms }
+import ./helpers/buyer_calls {
+  at, buying, changing, first_order, large, medium, of_large, orders_of,
+}
+import ./helpers/office_calls { cut_to, set_prices }
+import ./helpers/order_page { quoted }
+import ./helpers/sales { priced_sale, stocked_sale }
 
 with scenarios
-
-// The prices of the first few grades, and none for the rest.
-pub fn at(prices: [Price?]) -> Prices {
-  var all = money.no_prices
-  for grade, price in prices { all[grade] = price }
-  all
-}
-
-pub fn buying(sale: Sale, terms: Terms, shown: [Price?], kg: Kilos? = none) -> ExportCall<OrderId> {
-  Server.orders.place(sale.trip, sale.lot, terms, at(shown), kg)
-}
-
-pub fn changing(
-  order: ShownOrder,
-  terms: Terms,
-  shown: [Price?],
-  kg: Kilos? = none,
-) -> ExportCall<Terms> {
-  Server.orders.change(order.id, Edit.of(order.terms, terms), at(shown), kg)
-}
-
-pub fn of_large(cartons: Cartons, reference: Reference = "") -> Terms {
-  Terms { cartons, grades: [large], reference }
-}
-
-pub fn first_order(buyer: TestClient, sale: Sale) -> ShownOrder { copy orders_of(buyer, sale)[0] }
-
-pub fn cut_to(sale: Sale, order: ShownOrder, cartons: Left) {
-  seen = Seen.of(SeenOrder { id: order.id, terms: order.terms })
-  sale.office.send(Server.cuts.cut(seen, cartons, "A recount."))
-}
 
 test "an order is only accepted at the current prices of the grades that it ticks" {
   play(() => {
@@ -115,9 +85,6 @@ test "an order without prices only gets them when its buyer saves it, having bee
 }
 
 // ## Through the page
-
-// The price beside each grade, and then what the form says of the cost.
-pub fn quoted(tab: BrowserTab) -> List<Text> { tab.texts(css("dialog :is(.price, .quote p)")) }
 
 test "the form shows the prices that saving would give, and the most that it could cost"
     with test_tabs {

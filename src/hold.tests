@@ -1,22 +1,10 @@
 import test_tabs { css }
-import server/scenarios { TestClient }
-import ./account { joined, signed_in }
+import server/scenarios
+import ./account { joined }
 import ./main { play }
-import ./trips { havbris }
+import ./helpers/sales { open_sale }
 
 with scenarios
-
-// A trip, one of its lots, and the office that opened it. `open_sale` lists cod, in three grades.
-pub type Sale { pub office: TestClient, pub trip: Text, pub lot: Text }
-
-pub fn open_sale() -> Sale {
-  office = signed_in("admin")
-  trip = office.send(Server.trips.open(havbris()))
-  lot = office.send(Server.hold.add_species(trip, "Cod", 25.0, "Large\nMedium\nSmall"))
-  Sale { office, trip, lot }
-}
-
-pub fn Sale.lots(self) -> List<ShownLot> { @office.send(Server.hold.lots(@trip)) }
 
 test "the office adds a usual species with grades of its own, and removes another" with test_tabs {
   play(() => {

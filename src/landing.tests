@@ -1,24 +1,17 @@
-import calls { Edit, ExportCall }
+import calls { Edit }
 import server/scenarios { kill, start }
 import ./account { joined }
-import ./hold { Sale }
-import ./main { play }
-import ./orders {
-  SeenOrder, Terms, cartons_of, large, medium, ordering, orders_of, small, stocked_sale,
-}
-import ./prices { pricing }
-import ./reports { report }
-import ./trips { havbris, march }
-import ./unloading { Plan }
-import ./weights { correcting }
 import ./cuts
+import ./hold
+import ./main { play }
+import ./orders { SeenOrder, Terms }
+import ./reports
+import ./trips
+import ./helpers/buyer_calls { cartons_of, large, medium, ordering, orders_of, small }
+import ./helpers/office_calls { correcting, fixing, plan_of, pricing, report }
+import ./helpers/sales { havbris, march, stocked_sale }
 
 with scenarios
-
-fn plan_of(sale: Sale) -> Plan { sale.office.send(Server.unloading.plan(sale.trip)) }
-
-// The call that fixes the allocation as it stands now.
-pub fn fixing(sale: Sale) -> ExportCall<()> { Server.landing.fix(Seen.of(plan_of(sale).stamp)) }
 
 test "what's fixed is what was shown, even if the server crashes or its disk fails" {
   play(() => {

@@ -1,23 +1,23 @@
 // The office looks at another screen while it's entering a report.
-import test_tabs { BrowserTab, css, wait }
+import test_tabs { BrowserTab, wait }
 import server/scenarios
 import ./account { joined }
-import ./cuts { standing }
-import ./held_prices { buying, changing, first_order, of_large }
 import ./main { play }
-import ./prices { priced_sale }
-import ./reports { frozen_cod }
-import ./shortages { count_reports, left_field, reason_field, refusal_on, save, shortages_on }
+import ./helpers/any_form { refusals_on }
+import ./helpers/buyer_calls { buying, changing, first_order, of_large, standing }
+import ./helpers/office_calls { count_reports, frozen_cod }
+import ./helpers/report_page {
+  left_field, look_at_orders, reason_field, remark_field, save_report, shortages_on,
+}
+import ./helpers/sales { priced_sale }
 
 with scenarios, test_tabs
-
-pub const remark = "Word from the bridge, which buyers see too"
 
 const typed: List<(Text, Text)> = [
   ("Cod Large", "80"),
   ("Cod Medium", "140"),
   ("Cod Small", "45"),
-  (remark, "Good fishing"),
+  (remark_field, "Good fishing"),
 ]
 
 fn type_report(tab: BrowserTab) {
@@ -29,29 +29,22 @@ fn expect_report_is_back(tab: BrowserTab) {
   expect not tab.screen().contains("You had typed")
 }
 
-pub fn look_at_orders(tab: BrowserTab) {
-  tab.click("Orders")
-  wait(1s)
-  tab.back()
-  wait(1s)
-}
-
 test "a short report's figures are back after a look at the orders" {
   play(() => {
     (sale, ann) = (priced_sale(), joined("ann"))
     _ = ann.send(buying(sale, of_large(100), [60.00]))
     tab = sale.office.open_tab("/trips/{sale.trip}/reports/new")
     type_report(tab)
-    tab.click(save)
+    tab.click(save_report)
     expect shortages_on(tab) == ["Cod is 20 cartons short"]
     look_at_orders(tab)
     expect_report_is_back(tab)
 
-    tab.click(save)
-    expect refusal_on(tab) is [message] and message.contains("Cod 20 cartons short")
+    tab.click(save_report)
+    expect refusals_on(tab) is [message] and message.contains("Cod 20 cartons short")
     tab.type(left_field("Cod", 1), "80")
     tab.type(reason_field, "Recount")
-    tab.click(save)
+    tab.click(save_report)
     expect frozen_cod(sale) == [80, 140, 45] and count_reports(sale) == 2
     expect standing(ann, sale) == [(80, ["100 to 80: Recount"])]
   })
@@ -62,7 +55,7 @@ type Step = save_again | cut | mistype_cut | give_reason | turn_page | choose_no
 
 fn take_step(tab: BrowserTab, step: Step) {
   match step {
-    :save_again => tab.click(save)
+    :save_again => tab.click(save_report)
     :cut => tab.type(left_field("Cod", 1), "0")
     :mistype_cut => tab.type(left_field("Cod", 1), "o")
     :give_reason => tab.type(reason_field, "Recount")
@@ -97,15 +90,15 @@ fn leave_after(steps: [Step?], reloads: Bool) {
     tab = sale.office.open_tab("/trips/{sale.trip}/reports/new")
     type_report(tab)
     tab.type("Day of the report", "2027-03-01")
-    tab.click(save)
+    tab.click(save_report)
     for step in steps { take_step(tab, step else continue) }
     if reloads { tab.reload() } else { look_at_orders(tab) }
     expect_report_is_back(tab)
     expect tab.value("Day of the report") == "2027-03-01"
 
     // No cut that's out of sight is sent.
-    tab.click(save)
-    expect refusal_on(tab) is [message] and message.starts_with("That would leave Cod 19 cartons")
+    tab.click(save_report)
+    expect refusals_on(tab) is [message] and message.starts_with("That would leave Cod 19 cartons")
   })
 }
 
@@ -116,7 +109,7 @@ test "they come back though the orders change during the look, but not after Can
     _ = ann.send(buying(sale, of_large(100), [60.00]))
     tab = sale.office.open_tab("/trips/{sale.trip}/reports/new")
     type_report(tab)
-    tab.click(save)
+    tab.click(save_report)
     tab.type(left_field("Cod", 1), "70")
     tab.click(if change == "Cancel" { "Cancel" } else { "Orders" })
     if change == "the office cuts" {

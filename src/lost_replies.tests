@@ -1,41 +1,20 @@
 // A form's save gets no answer for a minute, and the person presses again.
-import test_tabs { BrowserTab, css, wait }
+import test_tabs { css, wait }
 import server/scenarios
 import ./account { joined }
-import ./cuts { standing }
-import ./held_prices { at, buying, first_order, of_large }
-import ./leaving_a_report { look_at_orders }
 import ./main { play }
-import ./orders { orders_of }
-import ./price_changes { place, typing_ten_large }
-import ./prices { priced_sale, prices_of, set_prices }
-import ./reports { frozen_cod }
-import ./shortages { count_reports, left_field, reason_field, recount_of_80 }
-import ./warnings { warnings_on }
-import ./weights { correct, weight_of }
+import ./helpers/any_form { expect_told_it_was_saved, press_unanswered }
+import ./helpers/buyer_calls { at, buying, first_order, of_large, orders_of, standing }
+import ./helpers/office_calls {
+  correct, count_reports, frozen_cod, prices_of, set_prices, weight_of,
+}
+import ./helpers/order_page { place_order, typing_ten_large }
+import ./helpers/report_page {
+  left_field, look_at_orders, reason_field, recount_of_80, save_report,
+}
+import ./helpers/sales { priced_sale }
 
 with scenarios, test_tabs
-
-const saved_once = "That was the same as your earlier try, so it's been saved only once."
-const save_report = "Save the report"
-
-// This ends 15 seconds after the network is back.
-pub fn press_unanswered(tab: BrowserTab, button: Str, reaches_server: Bool, meanwhile: fn()) {
-  tab.set_network(if reaches_server { :lost_reply(100) } else { :lost_request(100) })
-  tab.click(button)
-  wait(1m)
-  expect tab.has_text(css(".form-error"), "may or may not have been saved")
-  meanwhile()
-  tab.set_network(:ok)
-  wait(15s)
-}
-
-pub fn expect_told_it_was_saved(tab: BrowserTab, button: Str) {
-  tab.click(button)
-  expect tab.texts(css(".form-error, .field-error")) == []
-  expect tab.has_text(css("#notices"), saved_once) and not tab.is_visible(button)
-  expect warnings_on(tab) == []
-}
 
 // ## A new order
 
@@ -44,11 +23,11 @@ test "an order that was saved is said to be, though the weight or a price has ch
   play(() => {
     (sale, ann) = (priced_sale(), joined("ann"))
     tab = typing_ten_large(ann, sale)
-    press_unanswered(tab, place, true, () => {
+    press_unanswered(tab, place_order, true, () => {
       if is_weight { correct(sale, 24.0) } else { set_prices(sale, [64.00, 50.00, 40.00]) }
     })
 
-    expect_told_it_was_saved(tab, place)
+    expect_told_it_was_saved(tab, place_order)
     expect orders_of(ann, sale) is [order] and order.prices == at([60.00])
     expect first_order(ann, sale).amount == if is_weight { 14_400.00 } else { 15_000.00 }
   })
@@ -58,11 +37,11 @@ test "one that never reached the server is refused once for the weight" {
   play(() => {
     (sale, ann) = (priced_sale(), joined("ann"))
     tab = typing_ten_large(ann, sale)
-    press_unanswered(tab, place, false, () => correct(sale, 24.0))
-    tab.click(place)
+    press_unanswered(tab, place_order, false, () => correct(sale, 24.0))
+    tab.click(place_order)
     expect tab.has_text(css(".form-error"), "The carton weight has been corrected")
     expect orders_of(ann, sale).is_empty() and tab.is_visible("It will cost at most 14,400.00 kr")
-    tab.click(place)
+    tab.click(place_order)
     expect orders_of(ann, sale) is [order] and order.amount == 14_400.00
   })
 }

@@ -1,33 +1,15 @@
 // An entry in a report's cuts doesn't read.
-import test_tabs { BrowserTab, css, wait }
-import server/scenarios { TestClient }
-import ./account { joined }
-import ./cuts { standing }
-import ./held_prices { cut_to, first_order }
-import ./hold { Sale, open_sale }
+import test_tabs { BrowserTab, wait }
+import server/scenarios
 import ./main { play }
-import ./orders { large, ordering }
-import ./people { invited }
-import ./reports { frozen_cod, report }
-import ./shortages { count_reports, left_field, reason_field, refusal_on, save }
+import ./helpers/any_form { refusals_on }
+import ./helpers/buyer_calls { first_order, standing }
+import ./helpers/office_calls { count_reports, cut_to, frozen_cod }
+import ./helpers/report_page { Place, left_field, save_report, short_by_ten, turn_to }
 
 with scenarios, test_tabs
 
 const anns_label = "Ann (ann@example.com)"
-
-// Of 2,000 Large, Ann has 1,500 and Bo 25 orders of 20, so his last is on the second page. The
-// office has been told that 1,990 are too few, and has given a reason.
-pub fn short_by_ten() -> (Sale, TestClient, TestClient, BrowserTab) {
-  (sale, (ann, _), bo) = (open_sale(), invited("ann", known_as: "Ann"), joined("bo"))
-  report(sale, [2000, 0, 0])
-  _ = ann.send(ordering(sale, 1500, [large]))
-  for _ in 0..25 { _ = bo.send(ordering(sale, 20, [large])) }
-  tab = sale.office.open_tab("/trips/{sale.trip}/reports/new")
-  tab.type("Cod Large", "1990")
-  tab.click(save)
-  tab.type(reason_field, "Recount")
-  (sale, ann, bo, tab)
-}
 
 // This leaves the second page showing, with Bo's last order cut to 10.
 fn mistype_for_ann(tab: BrowserTab, typed: Str) {
@@ -41,15 +23,15 @@ test "an entry on another page that doesn't read stops the save, and is there on
   play(() => {
     (sale, ann, bo, tab) = short_by_ten()
     mistype_for_ann(tab, typed)
-    tab.click(save)
+    tab.click(save_report)
     expect frozen_cod(sale) == [2000, 0, 0] and count_reports(sale) == 1
-    expect refusal_on(tab) is [message] and message.contains(anns_label)
+    expect refusals_on(tab) is [message] and message.contains(anns_label)
     expect standing(ann, sale) == [(1500, [])] and standing(bo, sale)[24] == (20, [])
 
     tab.click("Previous page")
     expect tab.value(left_field("Cod", 1)) == typed
     tab.type(left_field("Cod", 1), if typed == "1 490" { "1,490" } else { "1490" })
-    tab.click(save)
+    tab.click(save_report)
     expect standing(ann, sale) == [(1490, ["1500 to 1490: Recount"])]
     expect standing(bo, sale)[24] == (10, ["20 to 10: Recount"])
     expect sale.lots()[0].grades[0].unsold == 10
@@ -76,13 +58,13 @@ test "it stops mattering once it's cleared, its order is cancelled or its specie
       }
       :species_not_cut => {
         tab.type("Cod Large", "2100")
-        tab.click(save)
-        expect refusal_on(tab) is [message] and message.contains(anns_label)
+        tab.click(save_report)
+        expect refusals_on(tab) is [message] and message.contains(anns_label)
         tab.click("Don't cut Cod")
       }
     }
 
-    tab.click(save)
+    tab.click(save_report)
     expect count_reports(sale) == 2
     expect standing(ann, sale)[0].0 == if ending is :cancelled { 0 } else { 1500 }
   })
@@ -103,13 +85,6 @@ table Typed | text: Str  | reads: Bool | left: Int? {
   too_large | "10000000" | false       | none
 }
 
-// The orders are Ann's and Bo's first, on the first page, and Bo's last, on the second.
-pub table Place | position: Int | page: Int | row: Int {
-  anns          | 0             | 1         | 1
-  bos_first     | 1             | 1         | 2
-  bos_last      | 25            | 2         | 1
-}
-
 test "a report is saved with every entry that was last typed, on any page, or not at all" (
   entries: [(Place, Typed); 4],
   ends_on_second_page: Bool,
@@ -128,29 +103,21 @@ test "a report is saved with every entry that was last typed, on any page, or no
     }
 
     turn_to(tab, edit page, if ends_on_second_page { 2 } else { 1 })
-    tab.click(save)
+    tab.click(save_report)
     var expected: List<Int> = [1500] + List.filled(25, 20)
     is_saved = last_typed.all((_, typed) => typed.reads)
     if is_saved {
       expected[2] = 10
       for position, typed in last_typed { expected[position] = typed.left else continue }
     } else {
-      expect refusal_on(tab).size == 1
+      expect refusals_on(tab).size == 1
       expect last_typed.any((position, typed) => {
         not typed.reads
-          and refusal_on(tab)[0].contains(if position == 0 { anns_label } else { "bo@" })
+          and refusals_on(tab)[0].contains(if position == 0 { anns_label } else { "bo@" })
       })
     }
 
     expect (standing(ann, sale) + standing(bo, sale)).map(it => it.0) == expected
     expect count_reports(sale) == if is_saved { 2 } else { 1 }
   })
-}
-
-pub fn turn_to(tab: BrowserTab, edit page: Int, wanted: Int) {
-  if wanted != page {
-    tab.click(if wanted > page { "Next page" } else { "Previous page" })
-  }
-
-  page = wanted
 }

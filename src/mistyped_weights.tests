@@ -1,41 +1,39 @@
 // The office is asked before a large correction, and is told whose orders prevent going back.
 import sim
-import test_tabs { BrowserTab, css, wait }
+import test_tabs { css, wait }
 import server/scenarios
 import ../share/money { Kilos }
 import ./account { joined }
-import ./held_prices { buying, cut_to, first_order, of_large }
-import ./hold { Sale }
 import ./main { play }
 import ./order { Reference }
 import ./orders { ShownOrder }
 import ./people { invited }
-import ./prices { priced_sale }
 import ./state { CartonWeight }
-import ./weights { correct, field, overcharge, save, typing, weight_of }
+import ./helpers/any_form { refusals_on }
+import ./helpers/buyer_calls { buying, first_order, of_large }
+import ./helpers/office_calls { correct, cut_to, overcharge, weight_of }
+import ./helpers/sales { Sale, priced_sale }
+import ./helpers/weight_page { agree_to_weight, save_weight, typing_weight, weight_field }
 
 with scenarios, test_tabs
 
-pub const agree = "Yes, save it"
 const decline = "No, go back"
-
-fn refusal_on(tab: BrowserTab) -> Text { tab.texts(css(".form-error")).join("|") }
 
 test "taking off more than a fifth asks first, and declining keeps what was typed" {
   play(() => {
     (sale, ann) = (priced_sale(), joined("ann"))
     _ = ann.send(buying(sale, of_large(10), [60.00]))
-    tab = typing(sale, "19.9")
-    tab.click(save)
+    tab = typing_weight(sale, "19.9")
+    tab.click(save_weight)
     expect weight_of(sale) == 25.0
     expect tab.is_visible("Change a carton of Cod from 25 kg to 19.9 kg?")
     expect tab.has_text(css("dialog"), "a buyer's order may prevent going back")
     tab.click(decline)
-    expect weight_of(sale) == 25.0 and tab.value(field) == "19.9"
+    expect weight_of(sale) == 25.0 and tab.value(weight_field) == "19.9"
 
-    tab.type(field, "20")
-    tab.click(save)
-    expect not tab.is_visible(save) and first_order(ann, sale).amount == 12_000.00
+    tab.type(weight_field, "20")
+    tab.click(save_weight)
+    expect not tab.is_visible(save_weight) and first_order(ann, sale).amount == 12_000.00
   })
 }
 
@@ -44,25 +42,25 @@ test "a heavier carton that's refused names the orders in the way" {
     sale = priced_sale()
     ((ann, _), (bo, _)) = (invited("ann", known_as: "Ann"), invited("bo", known_as: "Bo"))
     _ = ann.send(buying(sale, of_large(10), [60.00]))
-    tab = typing(sale, "2.5")
-    tab.click(save)
-    tab.click(agree)
+    tab = typing_weight(sale, "2.5")
+    tab.click(save_weight)
+    tab.click(agree_to_weight)
     _ = bo.send(buying(sale, of_large(1, "PO 7"), [60.00], 2.5))
 
     wait(1s)
     tab.click("Correct weight for Cod")
-    tab.type(field, "25")
-    tab.click(save)
+    tab.type(weight_field, "25")
+    tab.click(save_weight)
     bos = "Bo (bo@example.com), “PO 7”: 1 carton"
-    expect refusal_on(tab) == "{overcharge("25.0", "1 order")} {bos}"
-    tab.type(field, "26")
-    tab.click(save)
-    expect refusal_on(tab)
-      == "{overcharge("26.0", "2 orders")} Ann (ann@example.com): 10 cartons {bos}"
+    expect refusals_on(tab) == ["{overcharge("25.0", "1 order")} {bos}"]
+    tab.type(weight_field, "26")
+    tab.click(save_weight)
+    expect refusals_on(tab)
+      == ["{overcharge("26.0", "2 orders")} Ann (ann@example.com): 10 cartons {bos}"]
 
     cut_to(sale, first_order(bo, sale), 0)
-    tab.type(field, "25")
-    tab.click(save)
+    tab.type(weight_field, "25")
+    tab.click(save_weight)
     expect first_order(ann, sale).amount == 15_000.00
   })
 }
@@ -75,10 +73,10 @@ test "it names the oldest 20, and says how many more there are" {
       _ = ann.send(buying(sale, of_large(1, Reference("PO {i}")), [60.00]))
     }
 
-    tab = typing(sale, "26")
-    tab.click(save)
+    tab = typing_weight(sale, "26")
+    tab.click(save_weight)
     named = List.filled_by(20, i => Text("ann (ann@example.com), “PO {i}”: 1 carton")).join(" ")
-    expect refusal_on(tab) == "{overcharge("26.0", "{count} orders")} {named}{more}"
+    expect refusals_on(tab) == ["{overcharge("26.0", "{count} orders")} {named}{more}"]
   })
 }
 
@@ -106,13 +104,13 @@ test "the office is asked exactly when over a fifth would go, and only its yes s
   play(() => {
     sale = priced_sale()
     correct(sale, present)
-    tab = typing(sale, "{typed}")
-    tab.click(save)
-    is_asked = tab.is_visible(agree)
+    tab = typing_weight(sale, "{typed}")
+    tab.click(save_weight)
+    is_asked = tab.is_visible(agree_to_weight)
     expect is_asked == (typed.units < four_fifths)
     if is_asked {
       expect weight_of(sale) == present
-      tab.click(if is_sure { agree } else { decline })
+      tab.click(if is_sure { agree_to_weight } else { decline })
     }
 
     expect weight_of(sale) == if is_asked and not is_sure { present } else { typed }

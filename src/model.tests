@@ -1,7 +1,7 @@
 // A slow model of a sale, which tries each carton in each grade. It's written from SPEC.md and
 // NOTES.md, and shares no code with the server.
-import ./allocation { Few }
 
+pub type Few = Int where 0 <= it <= 3
 pub type Wanted = Int where 1 <= it <= 3
 pub type Ticked = Int where 1 <= it <= 15  // A bit for each of up to four grades.
 pub data Wish { cartons: Wanted, ticked: Ticked, reference: Few = 0 }

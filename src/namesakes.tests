@@ -1,11 +1,12 @@
 // Two buyers who have the same name are told apart by their email addresses.
 import test_tabs { BrowserTab, css }
 import server/scenarios { TestClient }
-import ./hold { Sale }
-import ./landing { fixing }
 import ./main { play }
-import ./orders { large, ordering, stocked_sale }
 import ./people { invited }
+import ./helpers/buyer_calls { large, ordering }
+import ./helpers/list_page { downloaded }
+import ./helpers/office_calls { fixing }
+import ./helpers/sales { Sale, stocked_sale }
 
 with scenarios, test_tabs
 
@@ -16,15 +17,6 @@ fn two_nordfisks() -> (Sale, TestClient) {
   _ = ann.send(ordering(sale, 60, [large]))
   _ = bo.send(ordering(sale, 30, [large]))
   (sale, ann)
-}
-
-pub fn downloaded(tab: BrowserTab) -> List<Text> {
-  tab.click("Download CSV")
-  (tab.downloads().last()?.text() else "")
-    .replace("\"", "")
-    .replace("\u{feff}", "")
-    .lines()
-    .map(line => Text(line))
 }
 
 const heading = "Buyer,Species,Grade,Reference,Cartons,Kilos,Email,Price,Amount"

@@ -3,34 +3,15 @@ import test_tabs { css, wait }
 import server/scenarios { TestClient, kill, start }
 import ./account { joined }
 import ./cuts { Left }
-import ./hold { Sale, open_sale }
+import ./hold
 import ./main { play }
-import ./reports { Count, frozen_cod, report }
-import ./trips { havbris }
+import ./reports { Count }
+import ./trips
+import ./helpers/buyer_calls { cartons_of, changing, large, medium, ordering, orders_of }
+import ./helpers/office_calls { frozen_cod, report }
+import ./helpers/sales { Sale, havbris, open_sale, stocked_sale }
 
 with scenarios
-
-pub const large: Grade = 0
-pub const medium: Grade = 1
-pub const small: Grade = 2
-
-// A trip that has 100 cartons of large cod, 80 of medium and 30 of small.
-pub fn stocked_sale() -> Sale {
-  sale = open_sale()
-  report(sale, [100, 80, 30])
-  sale
-}
-
-pub fn ordering(sale: Sale, cartons: Cartons, grades: Ticks) -> ExportCall<OrderId> {
-  Server.orders.place(sale.trip, sale.lot, Terms { cartons, grades })
-}
-
-pub fn orders_of(user: TestClient, sale: Sale) -> List<ShownOrder> {
-  user.send(Server.orders.mine(sale.trip))
-}
-
-// What an order gets of each grade that's ticked.
-pub fn cartons_of(order: ShownOrder) -> List<Int> { order.shares.map(share => share.cartons) }
 
 test "a later order changes which grades an earlier one gets, but not how many cartons" {
   play(() => {

@@ -1,74 +1,21 @@
 // Every form that's used on a trip gets no answer, whatever else happens meanwhile.
 import calls { Edit }
-import test_tabs { BrowserTab, css, wait }
+import test_tabs { css, wait }
 import server/scenarios { TestClient, kill, start }
 import ./account { joined }
-import ./held_prices { buying, changing, first_order, of_large }
-import ./hold { Sale, ShownLot }
-import ./lost_replies { expect_told_it_was_saved, press_unanswered }
 import ./main { play }
-import ./mistyped_weights { agree }
-import ./orders { ShownOrder, Terms }
-import ./prices { priced_sale, prices_of, set_prices }
-import ./reports { Count, ShownReport, frozen_cod, report }
-import ./shortages { left_field, reason_field }
-import ./trips { ListedTrip, TripDetails, havbris }
-import ./warnings { warnings_on }
-import ./weights { correct, typing, weight_of }
+import ./orders { Terms }
+import ./reports { Count }
+import ./trips { TripDetails }
+import ./helpers/any_form {
+  Form, all_saved, expect_told_it_was_saved, fill_in, press_unanswered, warnings_on,
+}
+import ./helpers/buyer_calls { changing, first_order }
+import ./helpers/office_calls { correct, frozen_cod, prices_of, report, set_prices, weight_of }
+import ./helpers/sales { Sale, havbris, priced_sale }
+import ./helpers/weight_page { agree_to_weight, typing_weight }
 
 with scenarios, test_tabs
-
-pub table Form  | button: Str {
-  new_order     | "Place the order"
-  changed_order | "Save the change"
-  cut           | "Cut the order"
-  report        | "Save the report"
-  recount       | "Save the report"
-  prices        | "Save the prices"
-  weight        | "Save the weight"
-  species       | "Add it"
-  new_trip      | "Open it"
-  trip_details  | "Save"
-}
-
-// Ann has 60 Large. Opens the form and fills it in.
-pub fn fill_in(form: Form, sale: Sale, ann: TestClient) -> BrowserTab {
-  _ = ann.send(buying(sale, of_large(60), [60.00]))
-  tab = (if form.is_buyers() { ann } else { sale.office }).open_tab("/trips/{sale.trip}")
-  type_into(form, tab)
-  tab
-}
-
-pub fn Form.is_buyers(self) -> Bool { self is :new_order | :changed_order }
-
-pub fn type_into(form: Form, tab: BrowserTab) {
-  (clicks, entries): (List<Text>, List<(Text, Text)>) = match form {
-    :new_order => (["Order Cod", "Large"], [("Cartons", "10"), ("Your reference, if any", "PO 1")])
-    :changed_order => (["Change 60 cartons of Cod"], [("Cartons", "61")])
-    :cut => (
-      ["Orders", "Cut 60 Cod for ann (ann@example.com)"],
-      [
-        ("Cartons to leave them, or 0 to cancel", "40"),
-        ("The reason, which they'll see", "Thawed"),
-      ],
-    )
-    :report => (["Enter a report"], [("Cod Large", "120")])
-    :recount => (["Enter a report"], [("Cod Large", "50")])
-    :prices => (["Set prices for Cod"], [("Large", "64.00")])
-    :weight => (["Correct weight for Cod"], [("Kilos in a carton", "24")])
-    :species => (["Add a species", "Haddock"], [("Kilos in a carton", "20")])
-    :new_trip => (["Trips", "Open a trip"], [("Expected landing", "2027-04-01")])
-    :trip_details => (["Edit trip"], [("Vessel", "Nordlys")])
-  }
-
-  for target in clicks { tab.click(target) }
-  for (field, text) in entries { tab.type(field, text) }
-  if form is :recount {
-    tab.click(form.button)
-    tab.type(left_field("Cod", 1), "45")
-    tab.type(reason_field, "Recount")
-  }
-}
 
 // Someone changes all that any form shows, apart from the parts that `fill_in` types.
 fn change_everything(sale: Sale, ann: TestClient) {
@@ -85,17 +32,6 @@ fn change_everything(sale: Sale, ann: TestClient) {
   })))
 
   _ = sale.office.send(Server.trips.open(TripDetails { ..havbris(), vessel: "Senja" }))
-}
-
-pub fn all_saved(
-  sale: Sale,
-) -> (List<ListedTrip>, List<ShownLot>, List<ShownOrder>, List<ShownReport>) {
-  (
-    sale.office.send(Server.trips.list()),
-    sale.lots(),
-    sale.office.send(Server.orders.for_office(sale.trip)),
-    sale.office.send(Server.reports.list(sale.trip)),
-  )
 }
 
 type Meanwhile = nothing | all_changes | another_press | restart
@@ -194,9 +130,9 @@ test "a day later nobody can tell, so each press says that it may have been save
 test "a weight that the office has agreed to isn't asked about again" {
   play(() => {
     sale = priced_sale()
-    tab = typing(sale, "2.5")
+    tab = typing_weight(sale, "2.5")
     tab.click(Form.weight.button)
-    press_unanswered(tab, agree, true, () => {})
+    press_unanswered(tab, agree_to_weight, true, () => {})
     expect_told_it_was_saved(tab, Form.weight.button)
     expect weight_of(sale) == 2.5
   })

@@ -1,51 +1,21 @@
 // A price changes while an order's form is open.
 import test_tabs { BrowserTab, wait }
-import server/scenarios { TestClient }
+import server/scenarios
 import ../share/money { Price }
 import ./account { joined }
-import ./held_prices { at, buying, cut_to, first_order, of_large, quoted }
-import ./hold { Sale }
 import ./main { play }
-import ./orders { orders_of, stocked_sale }
-import ./prices { priced_sale, set_prices }
+import ./helpers/any_form { When, press_as }
+import ./helpers/buyer_calls { at, buying, first_order, of_large, orders_of }
+import ./helpers/office_calls { cut_to, set_prices }
+import ./helpers/order_page { place_order, quoted, save_change, typing_ten_large }
+import ./helpers/sales { Sale, priced_sale, stocked_sale }
 
 with scenarios, test_tabs
 
-pub const place = "Place the order"
-pub const save = "Save the change"
 const refusal = "A price has changed, so this wasn't saved. Check the prices, and save again."
-
-pub fn typing_ten_large(buyer: TestClient, sale: Sale) -> BrowserTab {
-  tab = buyer.open_tab("/trips/{sale.trip}")
-  tab.click("Order Cod")
-  tab.click("Large")
-  tab.type("Cartons", "10")
-  tab.type("Your reference, if any", "PO 1")
-  tab
-}
-
-// When the office saves, next to the press. The page only hears in time of the first.
-pub type When = well_before | while_offline | just_before | on_the_way
 
 fn press_as_prices_change(tab: BrowserTab, button: Str, sale: Sale, prices: [Price?], when: When) {
   press_as(tab, button, when, () => set_prices(sale, prices))
-}
-
-pub fn press_as(tab: BrowserTab, button: Str, when: When, office_saves: fn()) {
-  if when is :on_the_way {
-    tab.set_network(:late_request(1s))
-    tab.click(button)
-    office_saves()
-    tab.set_network(:ok)
-  } else {
-    if when is :while_offline { tab.set_network(:offline) }
-    office_saves()
-    if when is not :just_before { wait(5s) }
-    tab.click(button)
-    if when is :while_offline { tab.set_network(:ok) }
-  }
-
-  wait(15s)
 }
 
 test "exactly one save is refused, whenever the price changes and whichever way" {
@@ -55,11 +25,11 @@ test "exactly one save is refused, whenever the price changes and whichever way"
   play(() => {
     (sale, ann) = (if had_prices { priced_sale() } else { stocked_sale() }, joined("ann"))
     tab = typing_ten_large(ann, sale)
-    press_as_prices_change(tab, place, sale, [price, 50.00, 40.00], when)
+    press_as_prices_change(tab, place_order, sale, [price, 50.00, 40.00], when)
     expect tab.is_visible(refusal) and orders_of(ann, sale).is_empty()
     expect quoted(tab)[0] == "{price} kr/kg" and tab.value("Cartons") == "10"
 
-    tab.click(place)
+    tab.click(place_order)
     expect orders_of(ann, sale).map(it => (copy it.terms, it.prices))
       == [(of_large(10, "PO 1"), at([price]))]
   })
@@ -70,13 +40,13 @@ test "a price that the order wouldn't take refuses nothing" {
   play(() => {
     (sale, ann) = (priced_sale(), joined("ann"))
     tab = typing_ten_large(ann, sale)
-    press_as_prices_change(tab, place, sale, [60.00, 50.00, 45.00], when)
+    press_as_prices_change(tab, place_order, sale, [60.00, 50.00, 45.00], when)
     expect first_order(ann, sale).prices == at([60.00])
 
     // Lowering it keeps the price that it has.
     tab.click("Change 10 cartons of Cod")
     tab.type("Cartons", "9")
-    press_as_prices_change(tab, save, sale, [64.00, 50.00, 45.00], when)
+    press_as_prices_change(tab, save_change, sale, [64.00, 50.00, 45.00], when)
     expect orders_of(ann, sale).map(it => (it.terms.cartons, it.prices)) == [(9, at([60.00]))]
   })
 }
@@ -89,10 +59,10 @@ test "one save of a raised order is refused too" {
     tab = ann.open_tab("/trips/{sale.trip}")
     tab.click("Change 10 cartons of Cod")
     tab.type("Cartons", "11")
-    press_as_prices_change(tab, save, sale, [64.00, 50.00, 40.00], when)
+    press_as_prices_change(tab, save_change, sale, [64.00, 50.00, 40.00], when)
     expect tab.is_visible(refusal) and first_order(ann, sale).prices == at([60.00])
     expect quoted(tab)[0] == "60.00 becomes 64.00 kr/kg" and tab.value("Cartons") == "11"
-    tab.click(save)
+    tab.click(save_change)
     expect orders_of(ann, sale).map(it => (it.terms.cartons, it.prices)) == [(11, at([64.00]))]
   })
 }
@@ -104,11 +74,11 @@ test "a price that's shown falling and then goes back refuses a save, and so doe
     set_prices(sale, [58.00, 50.00, 40.00])
     wait(15s)
     for price in [Price(60), Price(61)] {
-      press_as_prices_change(tab, place, sale, [price, 50.00, 40.00], :well_before)
+      press_as_prices_change(tab, place_order, sale, [price, 50.00, 40.00], :well_before)
       expect tab.is_visible(refusal) and orders_of(ann, sale).is_empty()
     }
 
-    tab.click(place)
+    tab.click(place_order)
     expect first_order(ann, sale).prices == at([61.00])
   })
 }
@@ -122,11 +92,11 @@ test "a cut that turns a buyer's lowering into a raise doesn't reprice the order
     tab.click("Change 40 cartons of Cod")
     tab.type("Cartons", "30")
     cut_to(sale, first_order(ann, sale), 20)
-    tab.click(save)
+    tab.click(save_change)
     expect orders_of(ann, sale).map(it => (it.terms.cartons, it.prices)) == [(20, at([60.00]))]
     tab.click("Keep mine")
     expect quoted(tab)[0] == "60.00 becomes 64.00 kr/kg"
-    tab.click(save)
+    tab.click(save_change)
     expect orders_of(ann, sale).map(it => (it.terms.cartons, it.prices)) == [(30, at([64.00]))]
   })
 }

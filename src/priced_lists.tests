@@ -1,31 +1,25 @@
 // Prices, amounts and totals on the unloading lists and in the CSV.
-import test_tabs { BrowserTab, css }
-import server/scenarios { TestClient, kill, start }
-import ./account { joined }
-import ./amounts { dearest_species, with_species }
-import ./held_prices { at, buying, changing, cut_to, first_order, of_large, quoted }
-import ./hold { Sale }
-import ./landing { fixing }
-import ./main { play }
-import ./namesakes { downloaded }
-import ./orders { Terms, large, medium, orders_of, stocked_sale }
-import ./people { invited }
-import ./prices { priced_sale, set_prices }
-import ./reports { report }
-import ./trips { havbris }
-import ./unloading { fits_on_paper, printed, sheet }
+import test_tabs { css }
+import server/scenarios { kill, start }
 import ../share/money
+import ./account { joined }
+import ./hold
+import ./main { play }
+import ./orders { Terms }
+import ./people { invited }
 import ./state
+import ./trips
+import ./helpers/buyer_calls {
+  at, buying, changing, first_order, large, medium, of_large, orders_of,
+}
+import ./helpers/list_page {
+  all_lists, downloaded, fits_on_paper, own_list, printed, sheet, totals,
+}
+import ./helpers/office_calls { cut_to, fixing, report, set_prices }
+import ./helpers/order_page { quoted }
+import ./helpers/sales { Sale, dearest_species, havbris, priced_sale, stocked_sale, with_species }
 
 with scenarios, test_tabs
-
-pub fn own_list(buyer: TestClient, sale: Sale) -> BrowserTab {
-  buyer.open_tab("/trips/{sale.trip}/list")
-}
-
-pub fn all_lists(sale: Sale) -> BrowserTab { sale.office.open_tab("/trips/{sale.trip}/unloading") }
-
-pub fn totals(tab: BrowserTab) -> List<Text> { tab.texts(css(".total")) }
 
 test "each list has its amounts and a total, and only the office sees the trip's" {
   set_time_limit(2m)

@@ -1,32 +1,14 @@
-import calls { ExportCall }
 import test_tabs { css, wait }
 import server/scenarios { kill, start }
 import ../share/money { Price }
 import ./account { joined }
-import ./hold { Sale }
+import ./hold
 import ./main { play }
-import ./orders { stocked_sale }
-import ./trips { havbris }
+import ./trips
+import ./helpers/office_calls { prices_of, pricing, set_prices }
+import ./helpers/sales { havbris, priced_sale, stocked_sale }
 
 with scenarios
-
-pub fn prices_of(sale: Sale) -> List<Price?> {
-  lot = sale.lots().first_where(it => it.id == sale.lot) else panic("the lot is on the trip")
-  lot.prices[..lot.grades.size]
-}
-
-pub fn pricing(sale: Sale, prices: [Price?]) -> ExportCall<PriceList> {
-  Server.prices.set(sale.trip, sale.lot, Edit.of(price_list(prices_of(sale)), price_list(prices)))
-}
-
-pub fn set_prices(sale: Sale, prices: [Price?]) { _ = sale.office.send(pricing(sale, prices)) }
-
-// Cod is in cartons of 25 kg, with 100 Large at 60.00, 80 Medium at 50.00 and 30 Small at 40.00.
-pub fn priced_sale() -> Sale {
-  sale = stocked_sale()
-  set_prices(sale, [60.00, 50.00, 40.00])
-  sale
-}
 
 test "the office prices a species, and a buyer sees the prices beside its grades" with test_tabs {
   play(() => {

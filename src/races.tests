@@ -3,17 +3,15 @@
 import tasks
 import server/scenarios { Call, wait }
 import ./account { joined }
-import ./allocation { Few }
-import ./cuts { leaving, recounting, standing }
-import ./held_prices { buying, changing, first_order, of_large }
-import ./landing { fixing }
 import ./main { play }
-import ./model { Either, LotAt, Model, Step, Wish }
-import ./orders { large, ordering, orders_of, small, stocked_sale }
-import ./prices { priced_sale, pricing }
-import ./selling { Market, is_accepted, lists_for, unsold_lines }
-import ./weights { correcting, weight_of }
+import ./model { Either, Few, LotAt, Model, Step, Wish }
 import ./trips
+import ./helpers/buyer_calls {
+  buying, changing, first_order, large, of_large, ordering, orders_of, small, standing,
+}
+import ./helpers/market { Market, is_accepted, lists_for, unsold_lines }
+import ./helpers/office_calls { correcting, fixing, leaving, pricing, recounting, weight_of }
+import ./helpers/sales { priced_sale, stocked_sale }
 
 with scenarios
 

@@ -1,24 +1,14 @@
 import test_tabs { css }
 import server/scenarios { wait }
 import ./account { joined }
-import ./hold { Sale, open_sale }
+import ./hold
 import ./main { play }
 import ./people { invited }
-import ./trips { havbris, march }
+import ./trips
+import ./helpers/office_calls { frozen_cod, report }
+import ./helpers/sales { Sale, havbris, march, open_sale }
 
 with scenarios
-
-// Reports these totals for the grades of the sale's lot.
-pub fn report(sale: Sale, cartons: List<Count>, day: Int = 1) {
-  was = sale.office.send(Server.reports.blank(sale.trip)).tally
-  var now = copy was
-  at = now.lots.find_where(lot => lot.id == sale.lot) else panic("the lot is on the trip")
-  now.lots[at].grades =
-    List.filled_by(cartons.size, i => GradeTally { id: "{sale.lot}/{i}", cartons: cartons[i] })
-  _ = sale.office.send(Server.reports.enter(sale.trip, Edit.of(was, now), march(day), ""))
-}
-
-pub fn frozen_cod(sale: Sale) -> List<Int> { sale.lots()[0].grades.map(grade => grade.frozen) }
 
 test "the office enters totals, and the log shows what each report added" with test_tabs {
   play(() => {

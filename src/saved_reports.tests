@@ -2,20 +2,17 @@
 import test_tabs { BrowserTab, becomes_true, wait }
 import server/scenarios { TestClient }
 import ./account { joined }
-import ./cuts { standing }
-import ./held_prices { cut_to, first_order }
-import ./hold { Sale }
-import ./landing { fixing }
-import ./leaving_a_report { look_at_orders, remark }
-import ./lost_replies { expect_told_it_was_saved, press_unanswered }
 import ./main { play }
-import ./mistyped_cuts { Place, short_by_ten, turn_to }
-import ./orders { large, ordering, orders_of, stocked_sale }
-import ./reports { frozen_cod }
-import ./shortages {
-  count_reports, left_field, reason_field, recount_of_80, refusal_on, save, shortages_on,
+import ./helpers/any_form {
+  expect_told_it_was_saved, press_unanswered, quoting, refusals_on, warnings_on,
 }
-import ./warnings { quoting, warnings_on }
+import ./helpers/buyer_calls { first_order, large, ordering, orders_of, standing }
+import ./helpers/office_calls { count_reports, cut_to, fixing, frozen_cod, report }
+import ./helpers/report_page {
+  Place, left_field, look_at_orders, reason_field, recount_of_80, remark_field, save_report,
+  short_by_ten, shortages_on, turn_to,
+}
+import ./helpers/sales { Sale, stocked_sale }
 
 with scenarios, test_tabs
 
@@ -58,7 +55,7 @@ test "a report with a cut is in, whichever is typed last and however it's sent" 
       leave_ann_80(tab)
     }
 
-    if presses_enter { tab.press_in(left_field("Cod", 1), "enter") } else { tab.click(save) }
+    if presses_enter { tab.press_in(left_field("Cod", 1), "enter") } else { tab.click(save_report) }
     expect_is_in_with_no_warning(tab, sale)
     expect_ann_was_cut_once(sale, ann)
   })
@@ -71,18 +68,18 @@ test "so is one that cancels an order, after two refusals" {
     _ = bo.send(ordering(sale, 30, [large]))
     tab = sale.office.open_tab("/trips/{sale.trip}/reports/new")
     tab.type("Cod Large", "60")
-    tab.click(save)
+    tab.click(save_report)
     expect shortages_on(tab) == ["Cod is 40 cartons short"]
     tab.type(reason_field, "Recount")
     tab.type(left_field("Cod", 1), "65")
     tab.type(left_field("Cod", 2), "0")
-    tab.click(save)
-    expect refusal_on(tab) == ["Those cuts would still leave Cod 5 cartons short in Large."]
+    tab.click(save_report)
+    expect refusals_on(tab) == ["Those cuts would still leave Cod 5 cartons short in Large."]
     tab.type(left_field("Cod", 1), "6o")
-    tab.click(save)
-    expect refusal_on(tab) is [message] and message.contains("ann@example.com")
+    tab.click(save_report)
+    expect refusals_on(tab) is [message] and message.contains("ann@example.com")
     tab.type(left_field("Cod", 1), "60")
-    tab.click(save)
+    tab.click(save_report)
     expect_is_in_with_no_warning(tab, sale)
     expect standing(ann, sale) == [(60, ["70 to 60: Recount"])]
     expect orders_of(bo, sale)[0].is_cancelled and count_reports(sale) == 2
@@ -95,7 +92,7 @@ test "so is one with cuts on two pages" {
     tab.type(left_field("Cod", 1), "1490")
     tab.click("Next page")
     tab.type(left_field("Cod", 1), "10")
-    tab.click(save)
+    tab.click(save_report)
     expect_is_in_with_no_warning(tab, sale)
     expect standing(ann, sale)[0].0 == 1490 and standing(bo, sale)[24].0 == 10
   })
@@ -107,8 +104,8 @@ test "so is one whose first try got no answer" {
     (sale, ann) = ann_has_all_large()
     tab = recount_of_80(sale)
     leave_ann_80(tab)
-    press_unanswered(tab, save, reaches_server, () => {})
-    if reaches_server { expect_told_it_was_saved(tab, save) } else { tab.click(save) }
+    press_unanswered(tab, save_report, reaches_server, () => {})
+    if reaches_server { expect_told_it_was_saved(tab, save_report) } else { tab.click(save_report) }
     expect_is_in_with_no_warning(tab, sale)
     expect_ann_was_cut_once(sale, ann)
   })
@@ -120,20 +117,20 @@ test "so is one that came back after Back or a reload" {
     ("Cod Large", "80"),
     ("Cod Medium", "140"),
     ("Cod Small", "30"),
-    (remark, "Good fishing"),
+    (remark_field, "Good fishing"),
   ]
   play(() => {
     (sale, ann) = ann_has_all_large()
     tab = sale.office.open_tab("/trips/{sale.trip}/reports/new")
     for (field, text) in typed { tab.type(field, text) }
-    tab.click(save)
+    tab.click(save_report)
     tab.type(left_field("Cod", 1), "80")
     if reloads { tab.reload() } else { look_at_orders(tab) }
     for (field, text) in typed { expect tab.value(field) == text }
-    tab.click(save)
-    expect refusal_on(tab) is [message] and message.contains("Cod 20 cartons short")
+    tab.click(save_report)
+    expect refusals_on(tab) is [message] and message.contains("Cod 20 cartons short")
     leave_ann_80(tab)
-    tab.click(save)
+    tab.click(save_report)
     expect_is_in_with_no_warning(tab, sale)
     expect frozen_cod(sale) == [80, 140, 30]
     expect_ann_was_cut_once(sale, ann)
@@ -147,13 +144,13 @@ test "so is one that's entered again after the page has warned of it" {
     (sale, ann) = ann_has_all_large()
     tab = recount_of_80(sale)
     leave_ann_80(tab)
-    press_unanswered(tab, save, false, () => {})
+    press_unanswered(tab, save_report, false, () => {})
     if reloads { tab.reload() } else { look_at_orders(tab) }
     expect warnings_on(tab).has(quoting("80 Recount"))
     tab.type("Cod Large", "80")
-    tab.click(save)
+    tab.click(save_report)
     leave_ann_80(tab)
-    tab.click(save)
+    tab.click(save_report)
     expect_is_in_with_no_warning(tab, sale)
     expect_ann_was_cut_once(sale, ann)
   })
@@ -165,10 +162,10 @@ test "so is the next one, after a try that was saved and then left" {
     (sale, ann) = ann_has_all_large()
     tab = recount_of_80(sale)
     leave_ann_80(tab)
-    press_unanswered(tab, save, true, () => {})
+    press_unanswered(tab, save_report, true, () => {})
     if reloads { tab.reload() } else { look_at_orders(tab) }
     tab.type("Cod Medium", "140")
-    tab.click(save)
+    tab.click(save_report)
     expect_is_in_with_no_warning(tab, sale)
     expect frozen_cod(sale) == [80, 140, 30]
     expect standing(ann, sale) == [(80, ["100 to 80: Recount"])]
@@ -186,7 +183,7 @@ test "so is one with a cut that has been moved to another page" {
     for _ in 0..2 { _ = ann.send(ordering(sale, 1, [large])) }
     wait(15s)
     expect warnings_on(tab) == [quoting("7")]
-    tab.click(save)
+    tab.click(save_report)
     expect_is_in_with_no_warning(tab, sale)
     expect standing(bo, sale)[24].0 == 7
   })
@@ -220,14 +217,14 @@ fn save_after(steps: [Step?], ending: Ending) {
         :turn_page => turn_to(tab, edit page, 3 - page)
         :refusal => {
           tab.type("Day of the report", "2027-03-02")
-          tab.click(save)
-          expect refusal_on(tab) is [message] and message.contains("hasn't come yet")
+          tab.click(save_report)
+          expect refusals_on(tab) is [message] and message.contains("hasn't come yet")
           tab.type("Day of the report", "2027-03-01")
         }
         :back | :reload => {
           if step is :reload { tab.reload() } else { look_at_orders(tab) }
           expect tab.value("Cod Large") == "1990" and warnings_on(tab) == []
-          tab.click(save)
+          tab.click(save_report)
           page = 1
           left = mend_shortage(tab)
         }
@@ -249,17 +246,17 @@ fn mend_shortage(tab: BrowserTab) -> List<Int> {
 
 fn send(tab: BrowserTab, ending: Ending) {
   match ending {
-    :click => tab.click(save)
+    :click => tab.click(save_report)
     :enter => tab.press_in(left_field("Cod", 1), "enter")
     :slow_reply => {
       tab.set_network(:late_request(1s))
-      tab.click(save)
-      expect becomes_true(10s, () => not tab.is_visible(save))
+      tab.click(save_report)
+      expect becomes_true(10s, () => not tab.is_visible(save_report))
       tab.set_network(:ok)
     }
     :lost_reply | :lost_request => {
-      press_unanswered(tab, save, ending is :lost_reply, () => {})
-      tab.click(save)
+      press_unanswered(tab, save_report, ending is :lost_reply, () => {})
+      tab.click(save_report)
     }
   }
 }
@@ -271,7 +268,7 @@ fn losing_a_report(sale: Sale) -> BrowserTab {
   tab = sale.office.open_tab("/trips/{sale.trip}/reports/new")
   tab.type("Cod Large", "120")
   tab.type("Cod Medium", "140")
-  tab.type(remark, "Good fishing")
+  tab.type(remark_field, "Good fishing")
   tab.click("Orders")
   tab.click("Enter a report")
   tab
@@ -297,7 +294,7 @@ test "that stays until some of what it quotes is saved, on its own trip" {
     }
 
     tab.type("Cod Large", if is_same_text { "120" } else { "130" })
-    tab.click(save)
+    tab.click(save_report)
     expect tab.is_visible("The report is in.")
     expect warnings_on(tab)
       == if is_same_trip and is_same_text { [] } else { [quoting("120 140 Good fishing")] }

@@ -3,42 +3,24 @@ import calls { Edit, Seen }
 import test_tabs { BrowserTab, css, wait }
 import server/scenarios { TestClient }
 import ./account { joined }
-import ./cuts { standing }
-import ./hold { Sale, open_sale }
+import ./hold
 import ./main { play }
 import ./model { Model, ModelLot, Recount }
-import ./orders { SeenOrder, Terms, cartons_of, large, medium, ordering, orders_of }
-import ./reports { frozen_cod, report }
-import ./selling { Market, Opening, listed }
-import ./warnings { warnings_on }
+import ./orders { SeenOrder, Terms }
+import ./helpers/any_form { refusals_on, warnings_on }
+import ./helpers/buyer_calls { cartons_of, large, medium, ordering, orders_of, standing }
+import ./helpers/market { Market, Opening, listed }
+import ./helpers/office_calls { count_reports, frozen_cod, report }
+import ./helpers/report_page { left_field, reason_field, recount_of_80, save_report, shortages_on }
+import ./helpers/sales { Sale, open_sale }
 
 with scenarios, test_tabs
-
-pub const save = "Save the report"
-pub const reason_field = "The reason for the cuts, which their buyers will see"
 
 fn hundred_large() -> Sale {
   sale = open_sale()
   report(sale, [100, 0, 0])
   sale
 }
-
-// Opens the report's form, and tries to save a recount of 80 Large.
-pub fn recount_of_80(sale: Sale) -> BrowserTab {
-  tab = sale.office.open_tab("/trips/{sale.trip}/reports/new")
-  tab.type("Cod Large", "80")
-  tab.click(save)
-  tab
-}
-
-// The first row is 1.
-pub fn left_field(species: Str, row: Int) -> Text {
-  css(".shortage[aria-label={species}] tbody tr:nth-child({row}) input")
-}
-
-pub fn shortages_on(tab: BrowserTab) -> List<Text> { tab.texts(css(".shortage h3")) }
-
-pub fn refusal_on(tab: BrowserTab) -> List<Text> { tab.texts(css(".form-error, .field-error")) }
 
 // The cartons of each order that's listed under a species.
 fn listed_on(tab: BrowserTab, species: Str) -> List<Text> {
@@ -48,8 +30,6 @@ fn listed_on(tab: BrowserTab, species: Str) -> List<Text> {
 fn large_on_offer(buyer: TestClient, sale: Sale) -> Int {
   buyer.send(Server.hold.lots(sale.trip))[0].room[0b001]
 }
-
-pub fn count_reports(sale: Sale) -> Int { sale.office.send(Server.reports.list(sale.trip)).size }
 
 test "a recount is saved with its cut, so the cartons that aren't there are never on sale" {
   play(() => {
@@ -62,7 +42,7 @@ test "a recount is saved with its cut, so the cartons that aren't there are neve
     tab.type(left_field("Cod", 1), "80")
     tab.type(reason_field, "Recount")
     expect large_on_offer(bo, sale) == 0
-    tab.click(save)
+    tab.click(save_report)
     expect frozen_cod(sale) == [80, 0, 0] and count_reports(sale) == 2
     expect standing(ann, sale) == [(80, ["100 to 80: Recount"])]
 
@@ -97,7 +77,7 @@ test "the office may cut more than it must" {
     tab = recount_of_80(sale)
     tab.type(left_field("Cod", 1), "70")
     tab.type(reason_field, "Recount")
-    tab.click(save)
+    tab.click(save_report)
     expect standing(ann, sale) == [(70, ["100 to 70: Recount"])]
     expect large_on_offer(joined("bo"), sale) == 10
   })
@@ -120,8 +100,8 @@ test "nothing is saved with no reason, a raised order, a slip of the keys or tom
     tab.type(left_field("Cod", 1), "80")
     tab.type(reason_field, "Recount")
     tab.type(field, typed)
-    tab.click(save)
-    expect refusal_on(tab) is [message] and message.contains(refusal)
+    tab.click(save_report)
+    expect refusals_on(tab) is [message] and message.contains(refusal)
     expect tab.value(field) == typed and tab.value("Cod Large") == "80"
     expect frozen_cod(sale) == [100, 0, 0] and count_reports(sale) == 1
     expect standing(ann, sale) == [(100, [])]
@@ -144,7 +124,7 @@ test "every short species is shown at once, and no cut is saved until they're al
       tab.type(field, "{count}")
     }
 
-    tab.click(save)
+    tab.click(save_report)
     expect shortages_on(tab) == ["Cod is 20 cartons short", "Haddock is 5 cartons short"]
     expect tab.has_text(
       css(".shortage[aria-label=Cod]"),
@@ -164,13 +144,13 @@ test "every short species is shown at once, and no cut is saved until they're al
     tab.type(left_field("Cod", 2), "60")
     tab.type(left_field("Haddock", 1), "35")
     tab.type(reason_field, "Recount")
-    tab.click(save)
-    expect refusal_on(tab) == ["Those cuts would still leave Cod 10 cartons short in Large."]
+    tab.click(save_report)
+    expect refusals_on(tab) == ["Those cuts would still leave Cod 10 cartons short in Large."]
     expect standing(bo, sale) == [(80, []), (40, [])]
 
     tab.type(left_field("Cod", 1), "50")
     tab.type(left_field("Cod", 2), "70")
-    tab.click(save)
+    tab.click(save_report)
     expect orders_of(ann, sale).map(it => cartons_of(it)) == [[50]]
     expect orders_of(bo, sale).map(it => cartons_of(it)) == [[0, 70], [35]]
   })
@@ -187,7 +167,7 @@ test "what's short follows the figures as they're corrected, and then no reason 
     expect shortages_on(tab) == ["Cod is 1 carton short"]
     tab.type("Cod Large", "180")
     expect shortages_on(tab) == [] and not tab.is_visible(reason_field)
-    tab.click(save)
+    tab.click(save_report)
     expect frozen_cod(sale) == [180, 0, 0] and standing(ann, sale) == [(100, [])]
   })
 }
@@ -204,7 +184,7 @@ test "cuts on several pages of orders are all saved" {
     tab.type(left_field("Cod", 2), "1")
     tab.click("Previous page")
     expect tab.value(left_field("Cod", 1)) == "2" and count_reports(sale) == 1
-    tab.click(save)
+    tab.click(save_report)
     expect standing(ann, sale).map(it => it.0) == [2] + List.filled(25, 3) + [1]
   })
 }
@@ -218,10 +198,10 @@ fn save_after(tab: BrowserTab, has_heard: Bool, change: fn()) {
   if has_heard {
     change()
     wait(15s)
-    tab.click(save)
+    tab.click(save_report)
   } else {
     tab.set_network(:late_request(1s))
-    tab.click(save)
+    tab.click(save_report)
     change()
   }
 
@@ -242,13 +222,13 @@ test "a new order is listed, and what was typed stays" {
     tab.type(left_field("Cod", 1), "80")
     tab.type(reason_field, "Recount")
     save_after(tab, has_heard, () => { _ = bo.send(ordering(sale, 10, [large])) })
-    expect refusal_on(tab) == ["Those cuts would still leave Cod 10 cartons short in Large."]
+    expect refusals_on(tab) == ["Those cuts would still leave Cod 10 cartons short in Large."]
     expect listed_on(tab, "Cod") == ["90", "10"]
     expect tab.value("Cod Large") == "80" and tab.value(left_field("Cod", 1)) == "80"
     expect tab.value(reason_field) == "Recount"
 
     tab.type(left_field("Cod", 2), "0")
-    tab.click(save)
+    tab.click(save_report)
     expect standing(ann, sale) == [(80, ["90 to 80: Recount"])]
     expect standing(bo, sale) == [(0, ["10 to 0: Recount"])] and orders_of(bo, sale)[0].is_cancelled
   })
@@ -275,9 +255,9 @@ test "an order that its buyer changes isn't cut until the office has been told" 
     was = copy orders_of(ann, sale)[0]
     change = Edit.of(was.terms, Terms { ..was.terms, cartons: 65 })
     save_after(tab, has_heard, () => { _ = ann.send(Server.orders.change(was.id, change)) })
-    expect refusal_on(tab) == [has_changed] and standing(ann, sale) == [(65, [])]
+    expect refusals_on(tab) == [has_changed] and standing(ann, sale) == [(65, [])]
     expect listed_on(tab, "Cod") == ["65", "30"] and tab.is_visible("This order has changed.")
-    tab.click(save)
+    tab.click(save_report)
     expect standing(ann, sale) == [(50, ["65 to 50: Recount"])]
   })
 }
@@ -287,8 +267,8 @@ test "an order that its buyer cancels stops one save, and not the next" {
   play(() => {
     (sale, ann, _, tab) = leaving_ann_50()
     save_after(tab, has_heard, () => cancel_order(ann, sale))
-    expect refusal_on(tab) == [has_changed] and frozen_cod(sale) == [100, 0, 0]
-    tab.click(save)
+    expect refusals_on(tab) == [has_changed] and frozen_cod(sale) == [100, 0, 0]
+    tab.click(save_report)
     expect frozen_cod(sale) == [80, 0, 0] and standing(ann, sale) == [(0, [])]
   })
 }
@@ -298,11 +278,11 @@ test "a species that's no longer short can't be cut, and the report can be saved
   play(() => {
     (sale, ann, bo, tab) = leaving_ann_50()
     save_after(tab, has_heard, () => cancel_order(bo, sale))
-    expect refusal_on(tab) == ["Cod is no longer short, so this report can't cut its orders."]
+    expect refusals_on(tab) == ["Cod is no longer short, so this report can't cut its orders."]
     expect frozen_cod(sale) == [100, 0, 0] and listed_on(tab, "Cod") == ["70"]
     expect tab.value(left_field("Cod", 1)) == "50" and tab.value(reason_field) == "Recount"
     tab.click("Don't cut Cod")
-    tab.click(save)
+    tab.click(save_report)
     expect frozen_cod(sale) == [80, 0, 0] and standing(ann, sale) == [(70, [])]
   })
 }
@@ -353,9 +333,9 @@ test "whatever a recount leaves short, the form mends it in one save, as the mod
 // Returns whether the report was saved.
 fn press_save(tab: BrowserTab, market: Market, edit model: Model, typed: [Recount]) -> Bool {
   wait(1s)
-  tab.click(save)
+  tab.click(save_report)
   is_saved = model.try_step(:report(0, [typed[0], typed[1]]))
-  expect tab.is_visible(save) == not is_saved
+  expect tab.is_visible(save_report) == not is_saved
   if is_saved { expect warnings_on(tab) == [] }
   market.check(model)
   is_saved

@@ -1,21 +1,13 @@
 import test_tabs { css, wait }
-import time
 import server/scenarios { anonymous }
 import ./account { joined, signed_in }
-import ./hold { open_sale }
-import ./landing { fixing }
 import ./main { play }
-import ./orders { SeenOrder, Terms, large, medium, ordering, stocked_sale }
-import ./reports { report }
+import ./orders { SeenOrder, Terms }
+import ./helpers/buyer_calls { large, medium, ordering }
+import ./helpers/office_calls { fixing, report }
+import ./helpers/sales { havbris, open_sale, stocked_sale }
 
 with scenarios
-
-// A scene starts on 1 March 2027.
-pub fn march(day: Int) -> time.Date { time.Date.of(2027, 3, day) else panic("not a day of March") }
-
-pub fn havbris(day: Int = 12) -> TripDetails {
-  TripDetails { vessel: "Havbris", port: "Tromsø", expected_on: march(day) }
-}
 
 test "the office opens a trip, and a buyer sees it" with test_tabs {
   play(() => {

@@ -2,13 +2,15 @@ import calls { Edit, Seen }
 import test_tabs { BrowserTab, css, wait }
 import server/scenarios { TestClient }
 import ./account { joined }
-import ./hold { Sale }
-import ./landing { fixing }
+import ./hold
 import ./main { play }
-import ./orders { SeenOrder, Terms, large, medium, ordering, small, stocked_sale }
+import ./orders { SeenOrder, Terms }
 import ./people { invited }
-import ./reports { report }
-import ./trips { TripDetails, havbris }
+import ./trips { TripDetails }
+import ./helpers/buyer_calls { large, medium, ordering, small }
+import ./helpers/list_page { fits_on_paper, printed, sheet }
+import ./helpers/office_calls { fixing, report }
+import ./helpers/sales { Sale, havbris, stocked_sale }
 
 with scenarios
 
@@ -35,10 +37,6 @@ fn busy_sale() -> (Sale, TestClient) {
   })))
 
   (sale, ann)
-}
-
-pub fn sheet(tab: BrowserTab, title: Str) -> List<Text> {
-  tab.texts(css(".sheet[aria-label^={title}] tbody td"))
 }
 
 const anns_sheet: List<Text> = [
@@ -242,16 +240,6 @@ test "a buyer's draft shows the expected landing" with test_tabs {
   })
 }
 
-const paper_width = 700  // A4 less its margins, in pixels.
-
-// Opens the office's lists as they're printed.
-pub fn printed(sale: Sale) -> BrowserTab {
-  tab = sale.office.open_tab("/trips/{sale.trip}/unloading")
-  tab.resize(paper_width, 1000)
-  tab.set_printing(true)
-  tab
-}
-
 test "the columns line up from one list to the next, whatever is in them" with test_tabs {
   set_time_limit(2m)
   reference = each("", "PO 1", "W".repeat(40))
@@ -274,13 +262,6 @@ test "the columns line up from one list to the next, whatever is in them" with t
     expect columns[1] == columns[0] and columns[2] == columns[0]
     expect not tab.overflows_horizontally(css(".sheet[aria-label^=ann] td:last-child"))
   })
-}
-
-// Whether all of the lists' text is on the paper.
-pub fn fits_on_paper(sale: Sale) -> Bool {
-  tab = printed(sale)
-  boxes = tab.bounding_boxes(css(".sheet :is(td, h2, p, b)"))
-  not boxes.is_empty() and boxes.all(box => box.x + box.width <= F64(paper_width))
 }
 
 test "a reference with no spaces doesn't push the cartons off the paper" with test_tabs {

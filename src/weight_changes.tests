@@ -2,15 +2,14 @@
 import test_tabs { BrowserTab, css, wait }
 import server/scenarios
 import ./account { joined }
-import ./held_prices { buying, changing, first_order, of_large, quoted }
 import ./main { play }
-import ./orders { orders_of, stocked_sale }
-import ./price_changes { When, place, press_as, save, typing_ten_large }
-import ./priced_lists { own_list }
-import ./prices { priced_sale, set_prices }
 import ./state { CartonWeight }
-import ./unloading { sheet }
-import ./weights { correct }
+import ./helpers/any_form { When, press_as }
+import ./helpers/buyer_calls { at, buying, changing, first_order, of_large, orders_of }
+import ./helpers/list_page { own_list, sheet }
+import ./helpers/office_calls { correct, set_prices }
+import ./helpers/order_page { place_order, save_change, typing_ten_large }
+import ./helpers/sales { priced_sale, stocked_sale }
 
 with scenarios, test_tabs
 
@@ -30,7 +29,7 @@ test "a form that's opened after a correction has the new weight, and is accepte
     expect tab.has_text(css(".lot"), "210 of 210 cartons unsold · 27.5 kg each")
     expect tab.texts(css(".grades .price")) == ["60.00 kr/kg", "50.00 kr/kg", "40.00 kr/kg"]
     expect figures(tab) == ["10", "275 kg", "It will cost at most 16,500.00 kr"]
-    tab.click(place)
+    tab.click(place_order)
     expect first_order(ann, sale).amount == 16_500.00
   })
 }
@@ -43,10 +42,10 @@ test "exactly one save is refused, whenever the weight is corrected and whicheve
   play(() => {
     (sale, ann) = (priced_sale(), joined("ann"))
     tab = typing_ten_large(ann, sale)
-    press_as(tab, place, when, () => correct(sale, kg))
+    press_as(tab, place_order, when, () => correct(sale, kg))
     expect tab.is_visible(refusal) and orders_of(ann, sale).is_empty()
     expect figures(tab) == ["10", kilos, "It will cost at most {cost} kr"]
-    tab.click(place)
+    tab.click(place_order)
     expect sheet(own_list(ann, sale), "ann") == ["Cod", "Large", "PO 1", "10", kilos, "60.00", cost]
   })
 }
@@ -55,7 +54,7 @@ test "saving the same weight refuses nothing" {
   when = each(When.all)
   play(() => {
     (sale, ann) = (priced_sale(), joined("ann"))
-    press_as(typing_ten_large(ann, sale), place, when, () => correct(sale, 25.0))
+    press_as(typing_ten_large(ann, sale), place_order, when, () => correct(sale, 25.0))
     expect first_order(ann, sale).amount == 15_000.00
   })
 }
@@ -65,13 +64,13 @@ test "a weight and a price that both change refuse one save between them" {
   play(() => {
     (sale, ann) = (priced_sale(), joined("ann"))
     tab = typing_ten_large(ann, sale)
-    press_as(tab, place, when, () => {
+    press_as(tab, place_order, when, () => {
       set_prices(sale, [64.00, 50.00, 40.00])
       correct(sale, 24.0)
     })
 
     expect tab.is_visible(refusal) and orders_of(ann, sale).is_empty()
-    tab.click(place)
+    tab.click(place_order)
     expect first_order(ann, sale).amount == 15_360.00
   })
 }
@@ -85,10 +84,10 @@ test "one save is refused even if the order is unpriced, or is only being lowere
     tab = ann.open_tab("/trips/{sale.trip}")
     tab.click("Change 10 cartons of Cod")
     tab.type("Cartons", "9")
-    press_as(tab, save, when, () => correct(sale, 24.0))
+    press_as(tab, save_change, when, () => correct(sale, 24.0))
     expect tab.is_visible(refusal) and first_order(ann, sale).terms.cartons == 10
     expect figures(tab)[..2] == ["9", "216 kg"]
-    tab.click(save)
+    tab.click(save_change)
     expect first_order(ann, sale).terms.cartons == 9
   })
 }
@@ -100,11 +99,11 @@ test "a weight that's shown changing and then goes back refuses a save, and so d
     correct(sale, 24.0)
     wait(15s)
     for kg in [CartonWeight(25), CartonWeight(24)] {
-      press_as(tab, place, :well_before, () => correct(sale, kg))
+      press_as(tab, place_order, :well_before, () => correct(sale, kg))
       expect tab.is_visible(refusal) and orders_of(ann, sale).is_empty()
     }
 
-    tab.click(place)
+    tab.click(place_order)
     expect first_order(ann, sale).amount == 14_400.00
   })
 }

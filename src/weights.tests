@@ -1,34 +1,24 @@
 // The office corrects a carton's weight.
-import calls { Edit, ExportCall }
-import test_tabs { BrowserTab, css, wait }
+import test_tabs { css, wait }
 import server/scenarios { kill, start }
 import ./account { joined }
-import ./amounts { amounts, with_species }
-import ./held_prices { buying, changing, cut_to, first_order, of_large }
-import ./hold { Sale }
-import ./landing { fixing }
+import ./hold
 import ./main { play }
-import ./mistyped_weights { agree }
-import ./namesakes { downloaded }
-import ./orders { Terms, large, medium, orders_of }
+import ./orders { Terms }
 import ./people { invited }
-import ./priced_lists { all_lists, own_list, totals }
-import ./prices { priced_sale, set_prices }
-import ./state { CartonWeight }
-import ./trips { havbris }
-import ./unloading { sheet }
+import ./trips
+import ./helpers/buyer_calls { buying, changing, first_order, large, medium, of_large }
+import ./helpers/list_page { all_lists, downloaded, own_list, sheet, totals }
+import ./helpers/office_calls {
+  correct, correcting, cut_to, fixing, overcharge, set_prices, weight_of,
+}
+import ./helpers/order_page { amounts }
+import ./helpers/sales { Sale, havbris, priced_sale, with_species }
+import ./helpers/weight_page {
+  agree_to_weight, open_weight, save_weight, typing_weight, weight_field,
+}
 
 with scenarios, test_tabs
-
-pub fn weight_of(sale: Sale) -> CartonWeight {
-  sale.lots().first_where(it => it.id == sale.lot)?.carton_kg else panic("the lot is on the trip")
-}
-
-pub fn correcting(sale: Sale, kg: CartonWeight) -> ExportCall<CartonWeight> {
-  Server.hold.correct_weight(sale.trip, sale.lot, Edit.of(weight_of(sale), kg))
-}
-
-pub fn correct(sale: Sale, kg: CartonWeight) { _ = sale.office.send(correcting(sale, kg)) }
 
 test "kilos and amounts follow a correction, and cartons and grades don't" {
   play(() => {
@@ -117,10 +107,6 @@ test "the office fixes the weights that it saw, and the next trip starts from th
 
 // ## No order costs more than its buyer was shown
 
-pub fn overcharge(kg: Str, orders: Str) -> Text {
-  "No order may cost more than the most that its buyer was shown. At {kg} kg, {orders} could, so this wasn't saved."
-}
-
 test "cartons can go back to the weight that a priced order was shown, but not past it" {
   play(() => {
     (sale, ann) = (priced_sale(), joined("ann"))
@@ -181,34 +167,23 @@ test "a correction that's lost in the rounding is accepted" {
 
 // ## The office's form
 
-const open_form = "Correct weight for Cod"
-pub const field = "Kilos in a carton"
-pub const save = "Save the weight"
-
-pub fn typing(sale: Sale, kg: Str) -> BrowserTab {
-  tab = sale.office.open_tab("/trips/{sale.trip}")
-  tab.click(open_form)
-  tab.type(field, kg)
-  tab
-}
-
 test "the form starts with the present weight, and only the office is offered it" {
   (typed, shown) = each(("27.5", "27.5"), ("0.1", "0.1"), ("1000", "1,000"), ("25", "25"))
   play(() => {
     sale = priced_sale()
     ann = joined("ann").open_tab("/trips/{sale.trip}")
-    expect not ann.is_visible(open_form)
+    expect not ann.is_visible(open_weight)
     tab = sale.office.open_tab("/trips/{sale.trip}")
-    tab.click(open_form)
-    expect tab.value(field) == "25.0"
-    tab.type(field, typed)
-    tab.click(save)
-    if typed == "0.1" { tab.click(agree) }
+    tab.click(open_weight)
+    expect tab.value(weight_field) == "25.0"
+    tab.type(weight_field, typed)
+    tab.click(save_weight)
+    if typed == "0.1" { tab.click(agree_to_weight) }
     wait(15s)
-    expect not tab.is_visible(save) and tab.has_text(css(".lot"), "· {shown} kg each")
+    expect not tab.is_visible(save_weight) and tab.has_text(css(".lot"), "· {shown} kg each")
     expect ann.has_text(css(".lot"), "· {shown} kg each")
-    tab.click(open_form)
-    expect tab.value(field).to_float() == typed.to_float()
+    tab.click(open_weight)
+    expect tab.value(weight_field).to_float() == typed.to_float()
   })
 }
 
@@ -216,9 +191,9 @@ test "a weight that makes no sense is refused with a reason, and stays in the fo
   typed = each("0", "1000.1", "22.55", "", "22,5")
   play(() => {
     sale = priced_sale()
-    tab = typing(sale, typed)
-    tab.click(save)
-    expect tab.count(css(".field-error")) == 1 and tab.value(field) == typed
+    tab = typing_weight(sale, typed)
+    tab.click(save_weight)
+    expect tab.count(css(".field-error")) == 1 and tab.value(weight_field) == typed
     expect weight_of(sale) == 25.0
   })
 }
@@ -226,10 +201,11 @@ test "a weight that makes no sense is refused with a reason, and stays in the fo
 test "so is one that could overcharge a buyer" {
   play(() => {
     sale = priced_sale()
-    tab = typing(sale, "27.5")
+    tab = typing_weight(sale, "27.5")
     _ = joined("ann").send(buying(sale, of_large(10), [60.00]))
-    tab.click(save)
-    expect tab.has_text(css("dialog"), overcharge("27.5", "1 order")) and tab.value(field) == "27.5"
+    tab.click(save_weight)
+    expect tab.has_text(css("dialog"), overcharge("27.5", "1 order"))
+      and tab.value(weight_field) == "27.5"
     expect weight_of(sale) == 25.0
   })
 }
@@ -238,13 +214,14 @@ test "so is one that comes after a colleague has fixed the allocation" {
   has_heard = each(true, false)
   play(() => {
     sale = priced_sale()
-    tab = typing(sale, "23")
+    tab = typing_weight(sale, "23")
     sale.office.send(fixing(sale))
     if has_heard { wait(15s) }
-    tab.click(save)
-    expect tab.has_text(css("dialog"), "its allocation is fixed") and tab.value(field) == "23"
+    tab.click(save_weight)
+    expect tab.has_text(css("dialog"), "its allocation is fixed")
+      and tab.value(weight_field) == "23"
     tab.click("Cancel")
-    expect not tab.is_visible(open_form) and weight_of(sale) == 25.0
+    expect not tab.is_visible(open_weight) and weight_of(sale) == 25.0
   })
 }
 
@@ -252,13 +229,13 @@ test "a form that was left open doesn't undo a colleague's correction unasked" {
   has_heard = each(true, false)
   play(() => {
     sale = priced_sale()
-    tab = typing(sale, "23")
+    tab = typing_weight(sale, "23")
     correct(sale, 24.0)
     if has_heard { wait(15s) }
-    tab.click(save)
-    expect weight_of(sale) == 24.0 and tab.value(field) == "23"
+    tab.click(save_weight)
+    expect weight_of(sale) == 24.0 and tab.value(weight_field) == "23"
     tab.click("Keep mine")
-    tab.click(save)
+    tab.click(save_weight)
     expect weight_of(sale) == 23.0
   })
 }
