@@ -12,7 +12,7 @@ import ./orders { SeenOrder, Terms }
 import ./people { invited }
 import ./reports
 import ./trips
-import ./helpers/buyer_calls { buying, changing, first_order, of_large, ordering }
+import ./helpers/buyer_calls { changing, first_order, of_any, of_large, ordering }
 import ./helpers/office_calls { fixing, report, set_prices }
 import ./helpers/sales { Sale, havbris, march, open_sale, priced_sale, stocked_sale }
 
@@ -65,12 +65,12 @@ test "nor can a buyer tell the name or the address of someone who has ordered" w
     play,
     worlds => {
       (sale, bo) = (stocked_sale(), joined("bo"))
-      _ = bo.send(ordering(sale, 30, [0]))
+      _ = bo.send(ordering(sale, of_any(30, [0])))
       placed = worlds.secretly_either(
         owner: sale.office,
         outsiders: [bo, anonymous()],
-        () => invited("ann", known_as: "bo").0.post_call(ordering(sale, 60, [0])),
-        () => invited("amy", known_as: "Amy").0.post_call(ordering(sale, 60, [0])),
+        () => invited("ann", known_as: "bo").0.post_call(ordering(sale, of_any(60, [0]))),
+        () => invited("amy", known_as: "Amy").0.post_call(ordering(sale, of_any(60, [0]))),
       )
 
       terms = Terms { cartons: 60, grades: [0] }
@@ -84,22 +84,19 @@ test "a buyer can't tell who else has ordered, or under what reference" with sce
   set_time_limit(5m)
   two_worlds.run(play, worlds => {
     (sale, ann, bo, cy) = (stocked_sale(), joined("ann"), joined("bo"), joined("cy"))
-    own = bo.send(ordering(sale, 90, [0, 1]))
+    own = bo.send(ordering(sale, of_any(90, [0, 1])))
     terms = Terms { cartons: 50, grades: [0], reference: "For Porto" }
     placed = worlds.secretly_either(
       owner: sale.office,
       outsiders: [bo, anonymous()],
-      () => ann.post_call(Server.orders.place(sale.trip, sale.lot, terms)),
-      () => cy.post_call(Server.orders.place(sale.trip, sale.lot, Terms {
-        ..terms,
-        reference: "For Hull",
-      })),
+      () => ann.post_call(ordering(sale, terms)),
+      () => cy.post_call(ordering(sale, Terms { ..terms, reference: "For Hull" })),
     )
 
     for outsider in [copy bo, anonymous()] { pry(outsider, id_in(placed), terms) }
     was = Terms { cartons: 90, grades: [0, 1] }
     _ = bo.send(Server.orders.room_to_change(own))
-    expect bo.send(ordering(sale, 9000, [0])) fails e and e.message.contains("is now 40.")
+    expect bo.send(ordering(sale, of_any(9000, [0]))) fails e and e.message.contains("is now 40.")
     greedy = Server.orders.change(own, Edit.of(was, Terms { ..was, cartons: 9000 }))
     expect bo.send(greedy) fails e and e.message.contains("is now 130.")
     now = bo.send(Server.orders.change(own, Edit.of(was, Terms { ..was, cartons: 130 })))
@@ -117,9 +114,9 @@ test "a buyer can't tell another's prices or amounts" with scenarios {
   set_time_limit(5m)
   two_worlds.run(play, worlds => {
     (sale, ann, bo) = (priced_sale(), joined("ann"), joined("bo"))
-    id = ann.send(buying(sale, of_large(40), [60.00]))
+    id = ann.send(ordering(sale, of_large(40), [60.00]))
     set_prices(sale, [64.00, 50.00, 40.00])
-    _ = bo.send(buying(sale, Terms { cartons: 90, grades: [0, 1] }, [64.00, 50.00]))
+    _ = bo.send(ordering(sale, of_any(90, [0, 1]), [64.00, 50.00]))
     _ = worlds.secretly_either(
       owner: sale.office,
       outsiders: [bo, anonymous()],
@@ -152,9 +149,9 @@ test "a buyer can't tell who entered a report" with scenarios {
       () => ola.post_call(entering),
     )
 
-    id = joined("ann").send(ordering(sale, 5, [0]))
+    id = joined("ann").send(ordering(sale, of_any(5, [0])))
     for outsider in [copy bo, anonymous()] { pry(outsider, id, of_large(5)) }
-    _ = bo.send(ordering(sale, 5, [0]))
+    _ = bo.send(ordering(sale, of_any(5, [0])))
   })
 }
 
@@ -185,8 +182,8 @@ test "nor can they after a cut and a landing, or tell how many buyers there are"
   set_time_limit(5m)
   two_worlds.run(play, worlds => {
     (sale, ann, bo, cy) = (stocked_sale(), joined("ann"), joined("bo"), joined("cy"))
-    _ = ann.send(ordering(sale, 20, [1, 2]))
-    _ = bo.send(ordering(sale, 90, [0, 1]))
+    _ = ann.send(ordering(sale, of_any(20, [1, 2])))
+    _ = bo.send(ordering(sale, of_any(90, [0, 1])))
     terms = Terms { cartons: 50, grades: [0], reference: "For Porto" }
     placed = worlds.secretly_either(
       owner: sale.office,
@@ -209,7 +206,7 @@ test "nor can they after a cut and a landing, or tell how many buyers there are"
 
 // Leaves the order with 40 cartons, and returns the reply to placing it.
 fn place_and_cut(sale: Sale, buyer: TestClient, terms: Terms, reason: Reason) -> Reply {
-  placed = buyer.post_call(Server.orders.place(sale.trip, sale.lot, terms))
+  placed = buyer.post_call(ordering(sale, terms))
   sale.office.send(Server.cuts.cut(Seen.of(SeenOrder { id: id_in(placed), terms }), 40, reason))
   placed
 }
@@ -238,8 +235,8 @@ fn set_up_users(name: Str) -> Customer {
   sale = open_sale()
   report(sale, [50, 50, 50])
   terms = Terms { cartons: 10, grades: [0, 1], reference: "For {name}" }
-  _ = user.send(Server.orders.place(sale.trip, sale.lot, terms))
-  id = user.send(Server.orders.place(sale.trip, sale.lot, terms, shown_kg: 25.0))
+  _ = user.send(ordering(sale, terms))
+  id = user.send(ordering(sale, terms, kg: 25.0))
   lowering = Edit.of(terms, Terms { ..terms, cartons: 9 })
   changed = user.send(Server.orders.change(id, lowering, shown_kg: 25.0))
   user.send(Server.orders.cancel(Seen.of(SeenOrder { id, terms: changed })))

@@ -3,8 +3,7 @@ import test_tabs { wait }
 import server/scenarios
 import ./account { joined }
 import ./main { play }
-import ./orders { Terms }
-import ./helpers/buyer_calls { buying, large, medium, of_large, orders_of, small }
+import ./helpers/buyer_calls { large, medium, of_any, of_large, ordering, orders_of, small }
 import ./helpers/office_calls { cut_to, set_prices }
 import ./helpers/order_page { amounts, quoted }
 import ./helpers/sales { dearest_species, eight_grades, priced_sale, with_species }
@@ -14,11 +13,11 @@ with scenarios, test_tabs
 test "an order's amount follows the grades that it gets, at the prices that it holds" {
   play(() => {
     (sale, ann, bo) = (priced_sale(), joined("ann"), joined("bo"))
-    _ = ann.send(buying(sale, Terms { cartons: 60, grades: [large, medium] }, [60.00, 50.00]))
+    _ = ann.send(ordering(sale, of_any(60, [large, medium]), [60.00, 50.00]))
     tab = ann.open_tab("/trips/{sale.trip}")
     expect amounts(tab) == ["Large: 60 at 60.00", "Medium: 0 at 50.00", "Amount: 90,000.00 kr"]
 
-    _ = bo.send(buying(sale, of_large(70), [60.00]))
+    _ = bo.send(ordering(sale, of_large(70), [60.00]))
     set_prices(sale, [99.00, 98.00, 97.00])
     wait(15s)
     expect amounts(tab) == ["Large: 30 at 60.00", "Medium: 30 at 50.00", "Amount: 82,500.00 kr"]
@@ -29,9 +28,9 @@ test "the office sees each standing order's prices and amount, or that they're t
   play(() => {
     (sale, ann) = (priced_sale(), joined("ann"))
     haddock = with_species(sale, "Haddock", 20.0, "Large", [40])
-    _ = ann.send(buying(sale, Terms { cartons: 7, grades: [small] }, [none, none, 40.00]))
-    _ = ann.send(buying(sale, of_large(5), [60.00]))
-    _ = ann.send(buying(haddock, of_large(10), []))
+    _ = ann.send(ordering(sale, of_any(7, [small]), [none, none, 40.00]))
+    _ = ann.send(ordering(sale, of_large(5), [60.00]))
+    _ = ann.send(ordering(haddock, of_large(10)))
     cut_to(sale, orders_of(ann, sale)[1], 0)
     set_prices(haddock, [30.00])
     expect amounts(sale.office.open_tab("/trips/{sale.trip}/orders"))

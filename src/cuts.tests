@@ -6,10 +6,11 @@ import ./hold
 import ./main { play }
 import ./orders { ShownOrder, Terms }
 import ./reports
-import ./trips
-import ./helpers/buyer_calls { large, medium, ordering, orders_of, small, standing }
+import ./helpers/buyer_calls {
+  large, medium, of_any, of_large, ordering, orders_of, small, standing,
+}
 import ./helpers/office_calls { frozen_cod, leaving, recounting, report }
-import ./helpers/sales { Sale, havbris, stocked_sale }
+import ./helpers/sales { Sale, next_sale, stocked_sale }
 
 with scenarios
 
@@ -20,9 +21,9 @@ test "the office sees every order, with its grades and how many more it could ge
     tab.click("Orders")
     expect tab.is_visible("Nobody has ordered yet.")
 
-    _ = ann.send(ordering(sale, 120, [large, medium]))
-    _ = bo.send(ordering(sale, 45, [large]))
-    _ = bo.send(ordering(sale, 10, [medium, small]))
+    _ = ann.send(ordering(sale, of_any(120, [large, medium])))
+    _ = bo.send(ordering(sale, of_large(45)))
+    _ = bo.send(ordering(sale, of_any(10, [medium, small])))
     wait(15s)
     expect tab.texts(css("tbody td:nth-child(1)"))
       == ["ann ann@example.com", "bo bo@example.com", "bo bo@example.com"]
@@ -37,8 +38,8 @@ test "the office sees every order, with its grades and how many more it could ge
 test "the office cuts orders to fit a recount, and their buyer is told why" with test_tabs {
   play(() => {
     (sale, ann) = (stocked_sale(), joined("ann"))
-    _ = ann.send(ordering(sale, 100, [large]))
-    _ = ann.send(ordering(sale, 5, [small]))
+    _ = ann.send(ordering(sale, of_large(100)))
+    _ = ann.send(ordering(sale, of_any(5, [small])))
     office = sale.office.open_tab("/trips/{sale.trip}/orders")
     office.click("Cut 100 Cod for ann (ann@example.com)")
     office.type("Cartons to leave them, or 0 to cancel", "100")
@@ -55,7 +56,7 @@ test "the office cuts orders to fit a recount, and their buyer is told why" with
     report(sale, [60, 80, 0])
 
     // A cancelled order counts as none when the table is sorted.
-    _ = ann.send(ordering(sale, 2, [medium]))
+    _ = ann.send(ordering(sale, of_any(2, [medium])))
     wait(15s)
     office.click(css("th button", text: "Cartons"))
     expect office.texts(css("tbody td:nth-child(3)")) == ["5", "2", "60"]
@@ -73,7 +74,7 @@ test "the office cuts orders to fit a recount, and their buyer is told why" with
 test "a buyer can't cut an order, and the office can't cut one that has changed since it looked" {
   play(() => {
     (sale, ann) = (stocked_sale(), joined("ann"))
-    id = ann.send(ordering(sale, 50, [large]))
+    id = ann.send(ordering(sale, of_large(50)))
     terms = orders_of(ann, sale)[0].terms
     cutting = Server.cuts.cut(Seen.of(SeenOrder { id, terms }), 40, "A recount.")
     expect joined("bo").send(cutting) fails e and e.kind is :forbidden
@@ -88,7 +89,7 @@ test "a buyer can't cut an order, and the office can't cut one that has changed 
 test "a report gives one cut to each order that it lowers, and none to the rest" {
   play(() => {
     (sale, ann) = (stocked_sale(), joined("ann"))
-    for _ in 0..4 { _ = ann.send(ordering(sale, 25, [large])) }
+    for _ in 0..4 { _ = ann.send(ordering(sale, of_large(25))) }
     orders = orders_of(ann, sale)
     chosen = [leaving(orders[3], 0), leaving(orders[0], 25), leaving(orders[1], 24)]
     _ = sale.office.send(recounting(sale, 80, chosen))
@@ -100,13 +101,12 @@ test "a report gives one cut to each order that it lowers, and none to the rest"
 test "a report can't cut an order twice, or another trip's, or a species that has enough" {
   play(() => {
     (sale, ann) = (stocked_sale(), joined("ann"))
-    trip = sale.office.send(Server.trips.open(havbris()))
-    next = Sale { ..sale, trip, lot: sale.office.send(Server.hold.lots(trip))[0].id }
+    next = next_sale(sale)
     ling = sale.office.send(Server.hold.add_species(sale.trip, "Ling", 25.0, "Any size"))
     report(next, [9, 0, 0])
     report(Sale { ..sale, lot: ling }, [9])
-    _ = ann.send(ordering(sale, 100, [large]))
-    for it in [copy next, Sale { ..sale, lot: ling }] { _ = ann.send(ordering(it, 9, [0])) }
+    _ = ann.send(ordering(sale, of_large(100)))
+    for it in [copy next, Sale { ..sale, lot: ling }] { _ = ann.send(ordering(it, of_any(9, [0]))) }
 
     (cod_order, ling_order) = (copy orders_of(ann, sale)[0], copy orders_of(ann, sale)[1])
     after_a_cut = ShownOrder { ..cod_order, terms: Terms { ..cod_order.terms, cartons: 80 } }
@@ -126,7 +126,7 @@ test "a report can't cut an order twice, or another trip's, or a species that ha
 test "a report and its cuts are saved whole or not at all, even if the server or its disk fails" {
   play(() => {
     (sale, ann) = (stocked_sale(), joined("ann"))
-    for _ in 0..2 { _ = ann.send(ordering(sale, 50, [large])) }
+    for _ in 0..2 { _ = ann.send(ordering(sale, of_large(50))) }
     call = recounting(sale, 80, orders_of(ann, sale).map(order => leaving(order, 40)))
     _ = simulate(() => sale.office.post_call(call))
     kill()

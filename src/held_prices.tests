@@ -6,7 +6,7 @@ import ./account { joined }
 import ./main { play }
 import ./orders { Terms }
 import ./helpers/buyer_calls {
-  at, buying, changing, first_order, large, medium, of_large, orders_of,
+  at, changing, first_order, large, medium, of_any, of_large, ordering, orders_of,
 }
 import ./helpers/office_calls { cut_to, set_prices }
 import ./helpers/order_page { quoted }
@@ -27,10 +27,10 @@ test "an order is only accepted at the current prices of the grades that it tick
       [60.00, 50.00, 40.00],
     ]
     for shown in others {
-      expect ann.send(buying(sale, terms, shown)) fails e and e.code == "price_has_changed"
+      expect ann.send(ordering(sale, terms, shown)) fails e and e.code == "price_has_changed"
     }
 
-    _ = ann.send(buying(sale, terms, [60.00, 50.00]))
+    _ = ann.send(ordering(sale, terms, [60.00, 50.00]))
     expect orders_of(ann, sale).map(it => it.prices) == [at([60.00, 50.00])]
   })
 }
@@ -38,7 +38,7 @@ test "an order is only accepted at the current prices of the grades that it tick
 test "lowering, a new reference and a cut leave the prices alone, and raising takes the current" {
   play(() => {
     (sale, ann) = (priced_sale(), joined("ann"))
-    _ = ann.send(buying(sale, of_large(40), [60.00]))
+    _ = ann.send(ordering(sale, of_large(40), [60.00]))
     set_prices(sale, [64.00, 50.00, 40.00])
     _ = ann.send(changing(first_order(ann, sale), of_large(30), [60.00]))
     _ = ann.send(changing(first_order(ann, sale), of_large(30, "A"), [60.00]))
@@ -55,7 +55,7 @@ test "lowering, a new reference and a cut leave the prices alone, and raising ta
 test "ticking a grade takes just its current price, and unticking one gives its price up" {
   play(() => {
     (sale, ann) = (priced_sale(), joined("ann"))
-    _ = ann.send(buying(sale, of_large(40), [60.00]))
+    _ = ann.send(ordering(sale, of_large(40), [60.00]))
     set_prices(sale, [64.00, 55.00, 40.00])
     both = Terms { cartons: 40, grades: [large, medium] }
     _ = ann.send(changing(first_order(ann, sale), both, [60.00, 55.00]))
@@ -73,7 +73,7 @@ test "ticking a grade takes just its current price, and unticking one gives its 
 test "an order without prices only gets them when its buyer saves it, having been shown them" {
   play(() => {
     (sale, ann) = (stocked_sale(), joined("ann"))
-    _ = ann.send(buying(sale, of_large(40), []))
+    _ = ann.send(ordering(sale, of_large(40)))
     set_prices(sale, [60.00, 50.00, 40.00])
     cut_to(sale, first_order(ann, sale), 30)
     expect ann.send(changing(first_order(ann, sale), of_large(30), [])) fails e
@@ -107,7 +107,7 @@ test "raising an order shows each old price and the new, and that a second order
     with test_tabs {
   play(() => {
     (sale, ann) = (priced_sale(), joined("ann"))
-    _ = ann.send(buying(sale, Terms { cartons: 20, grades: [large, medium] }, [60.00, 50.00]))
+    _ = ann.send(ordering(sale, of_any(20, [large, medium]), [60.00, 50.00]))
     set_prices(sale, [64.00, 50.00, 70.00])
     tab = ann.open_tab("/trips/{sale.trip}")
     tab.click("Change 20 cartons of Cod")
@@ -134,7 +134,7 @@ test "raising an order shows each old price and the new, and that a second order
 test "an unpriced order can't be saved before its form has shown the prices" with test_tabs {
   play(() => {
     (sale, ann) = (stocked_sale(), joined("ann"))
-    _ = ann.send(buying(sale, of_large(10), []))
+    _ = ann.send(ordering(sale, of_large(10)))
     tab = ann.open_tab("/trips/{sale.trip}")
     tab.click("Change 10 cartons of Cod")
     expect quoted(tab) == ["Price: To be agreed"]

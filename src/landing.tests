@@ -7,7 +7,9 @@ import ./main { play }
 import ./orders { SeenOrder, Terms }
 import ./reports
 import ./trips
-import ./helpers/buyer_calls { cartons_of, large, medium, ordering, orders_of, small }
+import ./helpers/buyer_calls {
+  cartons_of, large, medium, of_any, of_large, ordering, orders_of, small,
+}
 import ./helpers/office_calls { correcting, fixing, plan_of, pricing, report }
 import ./helpers/sales { havbris, march, stocked_sale }
 
@@ -16,8 +18,8 @@ with scenarios
 test "what's fixed is what was shown, even if the server crashes or its disk fails" {
   play(() => {
     (sale, ann, bo) = (stocked_sale(), joined("ann"), joined("bo"))
-    _ = ann.send(ordering(sale, 120, [large, medium]))
-    _ = bo.send(ordering(sale, 45, [large]))
+    _ = ann.send(ordering(sale, of_any(120, [large, medium])))
+    _ = bo.send(ordering(sale, of_large(45)))
     (shown, call) = (plan_of(sale), fixing(sale))
     same_call = sale.office.with_header("idempotency-key", "landing")
     _ = simulate(() => same_call.post_call(call))
@@ -34,7 +36,7 @@ test "nothing can be changed once the allocation is fixed" {
   play(() => {
     (sale, ann) = (stocked_sale(), joined("ann"))
     ling = sale.office.send(Server.hold.add_species(sale.trip, "Ling", 25.0, "Any size"))
-    id = ann.send(ordering(sale, 20, [large, medium]))
+    id = ann.send(ordering(sale, of_any(20, [large, medium])))
     terms = orders_of(ann, sale)[0].terms
     tally = sale.office.send(Server.reports.blank(sale.trip)).tally
     expect ann.send(fixing(sale)) fails e and e.kind is :forbidden
@@ -42,7 +44,7 @@ test "nothing can be changed once the allocation is fixed" {
 
     (office, seen) = (sale.office, Seen.of(SeenOrder { id, terms }))
     for reply in [
-      ann.post_call(ordering(sale, 1, [small])),
+      ann.post_call(ordering(sale, of_any(1, [small]))),
       ann.post_call(Server.orders.change(id, Edit.of(terms, Terms { ..terms, grades: [medium] }))),
       ann.post_call(Server.orders.cancel(seen)),
       office.post_call(Server.cuts.cut(seen, 1, "A recount.")),

@@ -4,10 +4,11 @@ import server/scenarios
 import ./account { joined }
 import ./main { play }
 import ./helpers/any_form { refusals_on }
-import ./helpers/buyer_calls { buying, changing, first_order, of_large, standing }
+import ./helpers/buyer_calls { changing, first_order, of_large, ordering, standing }
 import ./helpers/office_calls { count_reports, frozen_cod }
 import ./helpers/report_page {
-  left_field, look_at_orders, reason_field, remark_field, save_report, shortages_on,
+  day_field, left_field, look_at_orders, open_report, reason_field, remark_field, save_report,
+  shortages_on,
 }
 import ./helpers/sales { priced_sale }
 
@@ -32,8 +33,8 @@ fn expect_report_is_back(tab: BrowserTab) {
 test "a short report's figures are back after a look at the orders" {
   play(() => {
     (sale, ann) = (priced_sale(), joined("ann"))
-    _ = ann.send(buying(sale, of_large(100), [60.00]))
-    tab = sale.office.open_tab("/trips/{sale.trip}/reports/new")
+    _ = ann.send(ordering(sale, of_large(100), [60.00]))
+    tab = open_report(sale)
     type_report(tab)
     tab.click(save_report)
     expect shortages_on(tab) == ["Cod is 20 cartons short"]
@@ -85,16 +86,16 @@ test "so they do after each step by itself" {
 fn leave_after(steps: [Step?], reloads: Bool) {
   play(() => {
     (sale, ann) = (priced_sale(), joined("ann"))
-    for _ in 0..33 { _ = ann.send(buying(sale, of_large(3), [60.00])) }
+    for _ in 0..33 { _ = ann.send(ordering(sale, of_large(3), [60.00])) }
     scenarios.wait(24h)
-    tab = sale.office.open_tab("/trips/{sale.trip}/reports/new")
+    tab = open_report(sale)
     type_report(tab)
-    tab.type("Day of the report", "2027-03-01")
+    tab.type(day_field, "2027-03-01")
     tab.click(save_report)
     for step in steps { take_step(tab, step else continue) }
     if reloads { tab.reload() } else { look_at_orders(tab) }
     expect_report_is_back(tab)
-    expect tab.value("Day of the report") == "2027-03-01"
+    expect tab.value(day_field) == "2027-03-01"
 
     // No cut that's out of sight is sent.
     tab.click(save_report)
@@ -106,8 +107,8 @@ test "they come back though the orders change during the look, but not after Can
   change = each("the office cuts", "the buyer changes", "time passes", "Cancel")
   play(() => {
     (sale, ann) = (priced_sale(), joined("ann"))
-    _ = ann.send(buying(sale, of_large(100), [60.00]))
-    tab = sale.office.open_tab("/trips/{sale.trip}/reports/new")
+    _ = ann.send(ordering(sale, of_large(100), [60.00]))
+    tab = open_report(sale)
     type_report(tab)
     tab.click(save_report)
     tab.type(left_field("Cod", 1), "70")

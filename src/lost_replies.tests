@@ -4,13 +4,13 @@ import server/scenarios
 import ./account { joined }
 import ./main { play }
 import ./helpers/any_form { expect_told_it_was_saved, press_unanswered }
-import ./helpers/buyer_calls { at, buying, first_order, of_large, orders_of, standing }
+import ./helpers/buyer_calls { at, first_order, of_large, ordering, orders_of, standing }
 import ./helpers/office_calls {
   correct, count_reports, frozen_cod, prices_of, set_prices, weight_of,
 }
 import ./helpers/order_page { place_order, typing_ten_large }
 import ./helpers/report_page {
-  left_field, look_at_orders, reason_field, recount_of_80, save_report,
+  left_field, look_at_orders, open_report, reason_field, recount_of_80, save_report,
 }
 import ./helpers/sales { priced_sale }
 
@@ -51,7 +51,7 @@ test "one that never reached the server is refused once for the weight" {
 test "a raised order that was saved is said to be" {
   play(() => {
     (sale, ann) = (priced_sale(), joined("ann"))
-    _ = ann.send(buying(sale, of_large(60), [60.00]))
+    _ = ann.send(ordering(sale, of_large(60), [60.00]))
     set_prices(sale, [64.00, 50.00, 40.00])
     tab = ann.open_tab("/trips/{sale.trip}")
     tab.click("Change 60 cartons of Cod")
@@ -66,7 +66,7 @@ test "a raised order that was saved is said to be" {
 test "so is a report, which the log has once" {
   play(() => {
     sale = priced_sale()
-    tab = sale.office.open_tab("/trips/{sale.trip}/reports/new")
+    tab = open_report(sale)
     tab.type("Cod Large", "120")
     press_unanswered(tab, save_report, true, () => {})
     expect_told_it_was_saved(tab, save_report)
@@ -79,7 +79,7 @@ test "so is a report with a cut, which its buyer gets once" {
   left = each(80, 0)
   play(() => {
     (sale, ann) = (priced_sale(), joined("ann"))
-    _ = ann.send(buying(sale, of_large(100), [60.00]))
+    _ = ann.send(ordering(sale, of_large(100), [60.00]))
     tab = recount_of_80(sale)
     tab.type(left_field("Cod", 1), "{left}")
     tab.type(reason_field, "Recount")
@@ -115,7 +115,7 @@ test "a report isn't entered again by a press after Back or a reload" {
   (reaches_server, reloads) = (each(true, false), each(true, false))
   play(() => {
     sale = priced_sale()
-    tab = sale.office.open_tab("/trips/{sale.trip}/reports/new")
+    tab = open_report(sale)
     tab.type("Cod Large", "120")
     press_unanswered(tab, save_report, reaches_server, () => {})
     if reloads { tab.reload() } else { look_at_orders(tab) }

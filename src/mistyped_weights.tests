@@ -10,7 +10,7 @@ import ./orders { ShownOrder }
 import ./people { invited }
 import ./state { CartonWeight }
 import ./helpers/any_form { refusals_on }
-import ./helpers/buyer_calls { buying, first_order, of_large }
+import ./helpers/buyer_calls { first_order, of_large, ordering }
 import ./helpers/office_calls { correct, cut_to, overcharge, weight_of }
 import ./helpers/sales { Sale, priced_sale }
 import ./helpers/weight_page { agree_to_weight, save_weight, typing_weight, weight_field }
@@ -22,7 +22,7 @@ const decline = "No, go back"
 test "taking off more than a fifth asks first, and declining keeps what was typed" {
   play(() => {
     (sale, ann) = (priced_sale(), joined("ann"))
-    _ = ann.send(buying(sale, of_large(10), [60.00]))
+    _ = ann.send(ordering(sale, of_large(10), [60.00]))
     tab = typing_weight(sale, "19.9")
     tab.click(save_weight)
     expect weight_of(sale) == 25.0
@@ -41,11 +41,11 @@ test "a heavier carton that's refused names the orders in the way" {
   play(() => {
     sale = priced_sale()
     ((ann, _), (bo, _)) = (invited("ann", known_as: "Ann"), invited("bo", known_as: "Bo"))
-    _ = ann.send(buying(sale, of_large(10), [60.00]))
+    _ = ann.send(ordering(sale, of_large(10), [60.00]))
     tab = typing_weight(sale, "2.5")
     tab.click(save_weight)
     tab.click(agree_to_weight)
-    _ = bo.send(buying(sale, of_large(1, "PO 7"), [60.00], 2.5))
+    _ = bo.send(ordering(sale, of_large(1, "PO 7"), [60.00], 2.5))
 
     wait(1s)
     tab.click("Correct weight for Cod")
@@ -70,7 +70,7 @@ test "it names the oldest 20, and says how many more there are" {
   play(() => {
     (sale, ann) = (priced_sale(), joined("ann"))
     for i in 0..count {
-      _ = ann.send(buying(sale, of_large(1, Reference("PO {i}")), [60.00]))
+      _ = ann.send(ordering(sale, of_large(1, Reference("PO {i}")), [60.00]))
     }
 
     tab = typing_weight(sale, "26")
@@ -83,7 +83,7 @@ test "it names the oldest 20, and says how many more there are" {
 test "a buyer who has been disabled is named too, and a reference stays on its own line" {
   play(() => {
     (sale, (bo, bo_id)) = (priced_sale(), invited("bo", known_as: "Bo"))
-    _ = bo.send(buying(sale, of_large(2, "PO 7\nAnn"), [60.00]))
+    _ = bo.send(ordering(sale, of_large(2, "PO 7\nAnn"), [60.00]))
     sale.office.send(Server.people.set_disabled(bo_id, true))
     expect correct(sale, 26.0) fails e
       and e.message.lines()[1..] == ["Bo (bo@example.com), “PO 7 Ann”: 2 cartons"]
@@ -141,7 +141,7 @@ test "the orders that a refusal names are just those that have to go" (
       (buyer, name) = if it.is_anns { (copy ann, "ann") } else { (copy bo, "bo") }
       kg = CartonWeight(Kilos.units(it.kg * 10))
       correct(sale, kg)
-      _ = buyer.send(buying(sale, of_large(4, Reference("PO {i}")), [60.00], kg))
+      _ = buyer.send(ordering(sale, of_large(4, Reference("PO {i}")), [60.00], kg))
       if it.left < 4 { cut_to(sale, all_orders(sale)[i], it.left) }
       cartons = it.left.with_noun("carton", "cartons")
       lines.push("{name} ({name}@example.com), “PO {i}”: {cartons}")

@@ -3,9 +3,10 @@ import test_tabs { BrowserTab, css }
 import server/scenarios { TestClient }
 import ./main { play }
 import ./people { invited }
-import ./helpers/buyer_calls { large, ordering }
+import ./helpers/buyer_calls { of_large, ordering }
 import ./helpers/list_page { downloaded }
 import ./helpers/office_calls { fixing }
+import ./helpers/report_page { save_report }
 import ./helpers/sales { Sale, stocked_sale }
 
 with scenarios, test_tabs
@@ -14,8 +15,8 @@ with scenarios, test_tabs
 fn two_nordfisks() -> (Sale, TestClient) {
   sale = stocked_sale()
   ((ann, _), (bo, _)) = (invited("ann", known_as: "Nordfisk"), invited("bo", known_as: "Nordfisk"))
-  _ = ann.send(ordering(sale, 60, [large]))
-  _ = bo.send(ordering(sale, 30, [large]))
+  _ = ann.send(ordering(sale, of_large(60)))
+  _ = bo.send(ordering(sale, of_large(30)))
   (sale, ann)
 }
 
@@ -39,10 +40,11 @@ test "the office's orders, its choice of buyer, the lists and the CSV say who ha
       == ["ann@example.com", "60", "bo@example.com", "30"]
     tab.click("Cut 30 Cod for Nordfisk (bo@example.com)")
     expect tab.is_visible("Nordfisk (bo@example.com) has ordered 30 cartons of Cod.")
+    tab.click("Leave it")
 
-    tab.visit("/trips/{sale.trip}/reports/new")
+    tab.click("Enter a report")
     tab.type("Cod Large", "80")
-    tab.click("Save the report")
+    tab.click(save_report)
     expect tab.texts(css(".shortage tbody :is(.email, td:nth-child(4))"))
       == ["ann@example.com", "60", "bo@example.com", "30"]
   })
@@ -92,7 +94,7 @@ test "no section of a trip, or dialog that it opens, names a buyer without their
     if has_landed { return }
     tab.click("Enter a report")
     tab.type("Cod Large", "0")
-    tab.click("Save the report")
+    tab.click(save_report)
     expect tab.screen().contains("Nordfisk") and bare_names(tab) == []
   })
 }

@@ -6,24 +6,26 @@ import ./cuts { Left }
 import ./hold
 import ./main { play }
 import ./reports { Count }
-import ./trips
-import ./helpers/buyer_calls { cartons_of, changing, large, medium, ordering, orders_of }
+import ./helpers/buyer_calls {
+  cartons_of, changing, large, medium, of_any, of_large, ordering, orders_of,
+}
 import ./helpers/office_calls { frozen_cod, report }
-import ./helpers/sales { Sale, havbris, open_sale, stocked_sale }
+import ./helpers/sales { Sale, next_sale, open_sale, stocked_sale }
 
 with scenarios
 
 test "a later order changes which grades an earlier one gets, but not how many cartons" {
   play(() => {
     (sale, ann, bo) = (stocked_sale(), joined("ann"), joined("bo"))
-    _ = ann.send(ordering(sale, 120, [large, medium]))
+    _ = ann.send(ordering(sale, of_any(120, [large, medium])))
     expect orders_of(ann, sale).map(it => (cartons_of(it), it.could_add)) == [([100, 20], 60)]
 
-    expect bo.send(ordering(sale, 61, [large])) fails e and e.message.contains("is now 60.")
-    _ = bo.send(ordering(sale, 60, [large]))
+    expect bo.send(ordering(sale, of_large(61))) fails e and e.message.contains("is now 60.")
+    _ = bo.send(ordering(sale, of_large(60)))
     expect orders_of(ann, sale).map(it => (cartons_of(it), it.could_add)) == [([40, 80], 0)]
     expect orders_of(bo, sale).map(it => cartons_of(it)) == [[60]]
-    expect bo.send(ordering(sale, 1, [medium])) fails e and e.message.contains("nothing left")
+    expect bo.send(ordering(sale, of_any(1, [medium]))) fails e
+      and e.message.contains("nothing left")
     expect sale.office.send(Server.orders.for_office(sale.trip)).map(it => it.buyer)
       == ["ann", "bo"]
   })
@@ -32,9 +34,10 @@ test "a later order changes which grades an earlier one gets, but not how many c
 test "an order is a buyer's, for a grade that the species has" {
   play(() => {
     (sale, ann) = (stocked_sale(), joined("ann"))
-    expect ann.send(ordering(sale, 1, [large, 3])) fails e and e.message == "Cod has no such grade."
-    expect sale.office.send(ordering(sale, 1, [large])) fails e and e.kind is :forbidden
-    expect ann.send(ordering(Sale { ..sale, lot: "ling" }, 1, [large])) fails e
+    expect ann.send(ordering(sale, of_any(1, [large, 3]))) fails e
+      and e.message == "Cod has no such grade."
+    expect sale.office.send(ordering(sale, of_large(1))) fails e and e.kind is :forbidden
+    expect ann.send(ordering(Sale { ..sale, lot: "ling" }, of_large(1))) fails e
       and e.kind is :not_found
   })
 }
@@ -69,8 +72,8 @@ test "an order is placed once, even if the server crashes or its disk fails" {
   play(() => {
     (sale, ann) = (stocked_sale(), joined("ann"))
     same_call = ann.with_header("idempotency-key", "first-order")
-    _ = simulate(() => same_call.post_call(ordering(sale, 40, [large])))
-    _ = same_call.send(ordering(sale, 40, [large]))
+    _ = simulate(() => same_call.post_call(ordering(sale, of_large(40))))
+    _ = same_call.send(ordering(sale, of_large(40)))
     kill()
     start([])
     expect orders_of(ann, sale).map(it => cartons_of(it)) == [[40]]
@@ -80,7 +83,7 @@ test "an order is placed once, even if the server crashes or its disk fails" {
 test "a correction moves flexible orders, and is refused if it would leave one short" {
   play(() => {
     (sale, ann) = (stocked_sale(), joined("ann"))
-    _ = ann.send(ordering(sale, 120, [large, medium]))
+    _ = ann.send(ordering(sale, of_any(120, [large, medium])))
     report(sale, [40, 80, 30])
     expect cartons_of(orders_of(ann, sale)[0]) == [40, 80]
     expect report(sale, [35, 70, 500]) fails e
@@ -93,8 +96,8 @@ test "a correction moves flexible orders, and is refused if it would leave one s
 test "a change that doesn't fit leaves the order as it was" {
   play(() => {
     (sale, ann) = (stocked_sale(), joined("ann"))
-    id = ann.send(ordering(sale, 120, [large, medium]))
-    _ = joined("bo").send(ordering(sale, 30, [large]))
+    id = ann.send(ordering(sale, of_any(120, [large, medium])))
+    _ = joined("bo").send(ordering(sale, of_large(30)))
     was = orders_of(ann, sale)[0].terms
     expect ann.send(Server.orders.change(id, Edit.of(was, Terms {
       ..was,
@@ -108,7 +111,7 @@ test "a change that doesn't fit leaves the order as it was" {
 test "only its buyer can change or cancel an order, and not once it's cancelled" {
   play(() => {
     (sale, ann, bo) = (stocked_sale(), joined("ann"), joined("bo"))
-    id = ann.send(ordering(sale, 20, [large]))
+    id = ann.send(ordering(sale, of_large(20)))
     terms = orders_of(ann, sale)[0].terms
     changing = Server.orders.change(id, Edit.of(terms, Terms { ..terms, cartons: 1 }))
     cancelling = Server.orders.cancel(Seen.of(SeenOrder { id, terms }))
@@ -126,7 +129,7 @@ test "only its buyer can change or cancel an order, and not once it's cancelled"
 }
 
 fn cancelling_new_order(buyer: TestClient, sale: Sale) -> ExportCall<()> {
-  id = buyer.send(ordering(sale, 1, [large]))
+  id = buyer.send(ordering(sale, of_large(1)))
   Server.orders.cancel(Seen.of(SeenOrder { id, terms: Terms { cartons: 1, grades: [large] } }))
 }
 
@@ -140,8 +143,7 @@ test "a buyer can cancel 100 orders for one species, and then only the office ca
 
     // The limit doesn't stop another buyer, another trip, a change or the office.
     bo.send(cancelling_new_order(bo, sale))
-    trip = sale.office.send(Server.trips.open(havbris()))
-    next = Sale { ..sale, trip, lot: sale.office.send(Server.hold.lots(trip))[0].id }
+    next = next_sale(sale)
     report(next, [1, 0, 0])
     ann.send(cancelling_new_order(ann, next))
 
@@ -157,7 +159,7 @@ test "a buyer can cancel 100 orders for one species, and then only the office ca
 test "the form says how much could be had as each grade is ticked" with test_tabs {
   play(() => {
     sale = stocked_sale()
-    _ = joined("bo").send(ordering(sale, 120, [large, medium]))
+    _ = joined("bo").send(ordering(sale, of_any(120, [large, medium])))
     tab = joined("ann").open_tab("/trips/{sale.trip}")
     tab.click("Order Cod")
     expect tab.texts(css(".gain")) == ["+60", "+60", "+30"]
@@ -181,7 +183,7 @@ test "the form says how much could be had as each grade is ticked" with test_tab
 test "the bars and a buyer's grades follow other people's orders" with test_tabs {
   play(() => {
     (sale, ann) = (stocked_sale(), joined("ann"))
-    _ = ann.send(ordering(sale, 120, [large, medium]))
+    _ = ann.send(ordering(sale, of_any(120, [large, medium])))
     tab = ann.open_tab("/trips/{sale.trip}")
     expect tab.is_visible("90 of 210 cartons unsold · 25 kg each")
     expect tab.texts(css(".grade-room")) == ["60 of 100", "60 of 80", "30 of 30"]
@@ -190,7 +192,7 @@ test "the bars and a buyer's grades follow other people's orders" with test_tabs
       expect style.contains(" {width}")
     }
 
-    _ = joined("bo").send(ordering(sale, 45, [large]))
+    _ = joined("bo").send(ordering(sale, of_large(45)))
     wait(15s)
     expect tab.texts(css(".grade-room")) == ["15 of 100", "15 of 80", "30 of 30"]
     expect tab.texts(css(".share")) == ["Large: 55", "Medium: 65"]
@@ -201,7 +203,7 @@ test "the bars and a buyer's grades follow other people's orders" with test_tabs
 test "a grade says how many of its cartons would come from moving orders" with test_tabs {
   play(() => {
     sale = stocked_sale()
-    _ = joined("bo").send(ordering(sale, 70, [large, medium]))
+    _ = joined("bo").send(ordering(sale, of_any(70, [large, medium])))
     tab = joined("ann").open_tab("/trips/{sale.trip}")
     expect tab.texts(css(".grade-room")) == ["100 of 100", "80 of 80", "30 of 30"]
     expect tab.texts(css(".by-moving")) == ["30 unsold, and 70 by moving orders"]
@@ -211,7 +213,7 @@ test "a grade says how many of its cartons would come from moving orders" with t
 test "no screen keeps anything in a tooltip that only a mouse can open" with test_tabs {
   play(() => {
     (sale, ann) = (stocked_sale(), joined("ann"))
-    _ = ann.send(ordering(sale, 70, [large, medium]))
+    _ = ann.send(ordering(sale, of_any(70, [large, medium])))
     check_tooltips(ann, sale, ["", "/reports", "/list"])
     check_tooltips(sale.office, sale, ["", "/orders", "/reports", "/reports/new", "/unloading"])
   })
@@ -235,7 +237,7 @@ test "a buyer who is overtaken is told what's left, and keeps what they typed" w
     tab.type("Cartons", "70")
     tab.set_network(:late_request(2s))
     tab.click("Place the order")
-    _ = bo.send(ordering(sale, 75, [large]))
+    _ = bo.send(ordering(sale, of_large(75)))
     wait(10s)
     expect tab.has_text(css("dialog"), "The most that you can get in those grades is now 25.")
     expect tab.value("Cartons") == "70" and tab.count(css(".own-orders h3")) == 0
@@ -260,8 +262,8 @@ test "a buyer changes an order, counting its own cartons as free, and then cance
     with test_tabs {
   play(() => {
     (sale, ann) = (stocked_sale(), joined("ann"))
-    _ = joined("bo").send(ordering(sale, 25, [large]))
-    _ = ann.send(ordering(sale, 60, [large]))
+    _ = joined("bo").send(ordering(sale, of_large(25)))
+    _ = ann.send(ordering(sale, of_large(60)))
     tab = ann.open_tab("/trips/{sale.trip}")
     tab.click("Change 60 cartons of Cod")
     expect tab.is_visible("You could get up to 75 cartons")

@@ -5,7 +5,7 @@ import ../share/money { Price }
 import ./account { joined }
 import ./main { play }
 import ./helpers/any_form { When, press_as }
-import ./helpers/buyer_calls { at, buying, first_order, of_large, orders_of }
+import ./helpers/buyer_calls { at, first_order, of_large, ordering, orders_of }
 import ./helpers/office_calls { cut_to, set_prices }
 import ./helpers/order_page { place_order, quoted, save_change, typing_ten_large }
 import ./helpers/sales { Sale, priced_sale, stocked_sale }
@@ -55,7 +55,7 @@ test "one save of a raised order is refused too" {
   when = each(When.all)
   play(() => {
     (sale, ann) = (priced_sale(), joined("ann"))
-    _ = ann.send(buying(sale, of_large(10), [60.00]))
+    _ = ann.send(ordering(sale, of_large(10), [60.00]))
     tab = ann.open_tab("/trips/{sale.trip}")
     tab.click("Change 10 cartons of Cod")
     tab.type("Cartons", "11")
@@ -86,7 +86,7 @@ test "a price that's shown falling and then goes back refuses a save, and so doe
 test "a cut that turns a buyer's lowering into a raise doesn't reprice the order unseen" {
   play(() => {
     (sale, ann) = (priced_sale(), joined("ann"))
-    _ = ann.send(buying(sale, of_large(40), [60.00]))
+    _ = ann.send(ordering(sale, of_large(40), [60.00]))
     set_prices(sale, [64.00, 50.00, 40.00])
     tab = ann.open_tab("/trips/{sale.trip}")
     tab.click("Change 40 cartons of Cod")

@@ -3,21 +3,19 @@ import test_tabs { css }
 import server/scenarios { kill, start }
 import ../share/money
 import ./account { joined }
-import ./hold
 import ./main { play }
 import ./orders { Terms }
 import ./people { invited }
 import ./state
-import ./trips
 import ./helpers/buyer_calls {
-  at, buying, changing, first_order, large, medium, of_large, orders_of,
+  at, changing, first_order, large, medium, of_any, of_large, ordering, orders_of,
 }
 import ./helpers/list_page {
   all_lists, downloaded, fits_on_paper, own_list, printed, sheet, totals,
 }
 import ./helpers/office_calls { cut_to, fixing, report, set_prices }
 import ./helpers/order_page { quoted }
-import ./helpers/sales { Sale, dearest_species, havbris, priced_sale, stocked_sale, with_species }
+import ./helpers/sales { dearest_species, next_sale, priced_sale, stocked_sale, with_species }
 
 with scenarios, test_tabs
 
@@ -25,8 +23,8 @@ test "each list has its amounts and a total, and only the office sees the trip's
   set_time_limit(2m)
   play(() => {
     (sale, ann, bo) = (priced_sale(), joined("ann"), joined("bo"))
-    _ = ann.send(buying(sale, Terms { cartons: 60, grades: [large, medium] }, [60.00, 50.00]))
-    _ = bo.send(buying(sale, of_large(70), [60.00]))
+    _ = ann.send(ordering(sale, of_any(60, [large, medium]), [60.00, 50.00]))
+    _ = bo.send(ordering(sale, of_large(70), [60.00]))
     office = all_lists(sale)
     expect sheet(office, "ann") == [
       "Cod", "Large", "30", "750 kg", "60.00", "45,000.00",
@@ -47,9 +45,9 @@ test "each list has its amounts and a total, and only the office sees the trip's
 test "a grade has a line for each price, with its own orders' references" {
   play(() => {
     (sale, (ann, _)) = (priced_sale(), invited("ann", known_as: "Ann"))
-    _ = ann.send(buying(sale, of_large(40, "A"), [60.00]))
+    _ = ann.send(ordering(sale, of_large(40, "A"), [60.00]))
     set_prices(sale, [64.00, 50.00, 40.00])
-    _ = ann.send(buying(sale, of_large(10, "B"), [64.00]))
+    _ = ann.send(ordering(sale, of_large(10, "B"), [64.00]))
     tab = own_list(ann, sale)
     expect tab.count(css("tbody tr")) == 2 and totals(tab) == ["Total: 76,000.00 kr"]
     expect downloaded(tab) == [
@@ -76,10 +74,10 @@ test "a grade has a line for each price, with its own orders' references" {
 test "the cheaper line comes first, and the one that's to be agreed last" {
   play(() => {
     (sale, ann) = (stocked_sale(), joined("ann"))
-    _ = ann.send(buying(sale, of_large(1), []))
+    _ = ann.send(ordering(sale, of_large(1)))
     for price in [money.Price(100), money.Price(9)] {
       set_prices(sale, [price, 50.00, 40.00])
-      _ = ann.send(buying(sale, of_large(1), [price]))
+      _ = ann.send(ordering(sale, of_large(1), [price]))
     }
 
     expect own_list(ann, sale).texts(css("tbody td:nth-child(5)"))
@@ -90,11 +88,11 @@ test "the cheaper line comes first, and the one that's to be agreed last" {
 test "an order pays for each grade at its own price, and a refused raise leaves those alone" {
   play(() => {
     (sale, ann, bo) = (priced_sale(), joined("ann"), joined("bo"))
-    _ = ann.send(buying(sale, of_large(40), [60.00]))
+    _ = ann.send(ordering(sale, of_large(40), [60.00]))
     set_prices(sale, [64.00, 55.00, 40.00])
     both = Terms { cartons: 40, grades: [large, medium] }
     _ = ann.send(changing(first_order(ann, sale), both, [60.00, 55.00]))
-    _ = bo.send(buying(sale, of_large(90), [64.00]))
+    _ = bo.send(ordering(sale, of_large(90), [64.00]))
     raising = changing(first_order(ann, sale), Terms { ..both, cartons: 91 }, [64.00, 55.00])
     expect ann.send(raising) fails e and e.message.contains("is now 90.")
 
@@ -108,8 +106,8 @@ test "a total says how many unpriced cartons it leaves out, until their order is
   play(() => {
     (sale, ann) = (priced_sale(), joined("ann"))
     haddock = with_species(sale, "Haddock", 20.0, "Large", [40])
-    _ = ann.send(buying(haddock, of_large(10), []))
-    _ = ann.send(buying(sale, of_large(10), [60.00]))
+    _ = ann.send(ordering(haddock, of_large(10)))
+    _ = ann.send(ordering(sale, of_large(10), [60.00]))
     set_prices(haddock, [30.00])
     tab = own_list(ann, sale)
     expect sheet(tab, "ann")[6..] == ["Haddock", "Large", "10", "200 kg", "To be agreed", ""]
@@ -131,7 +129,7 @@ test "a line's amount is the sum of its orders', and isn't worked out from its w
   play(() => {
     (redfish, ann) = (with_species(priced_sale(), "Redfish", 22.5, "Large", [2]), joined("ann"))
     set_prices(redfish, [41.25])
-    for _ in 0..2 { _ = ann.send(buying(redfish, of_large(1), [41.25])) }
+    for _ in 0..2 { _ = ann.send(ordering(redfish, of_large(1), [41.25])) }
     tab = own_list(ann, redfish)
     expect sheet(tab, "ann") == ["Redfish", "Large", "2", "45 kg", "41.25", "1,856.24"]
     expect totals(tab) == ["Total: 1,856.24 kr"]
@@ -146,11 +144,11 @@ test "a total is exact even past 2^53 øre" {
     all = Terms { cartons: 7_999_992, grades: [0, 1, 2, 3, 4, 5, 6, 7] }
     for i in 0..12 {
       lot = dearest_species(sale, state.Name("Ling {i}"))
-      _ = ann.send(Server.orders.place(sale.trip, lot.lot, all, [999.99; 8]))
+      _ = ann.send(ordering(lot, all, [999.99; 8]))
     }
 
     set_prices(sale, [0.01, 0.01, 0.01])
-    _ = ann.send(buying(sale, of_large(1), [0.01]))
+    _ = ann.send(ordering(sale, of_large(1), [0.01]))
     expect totals(own_list(ann, sale)) == ["Total: 95,998,944,000,960.25 kr"]
   })
 }
@@ -158,15 +156,14 @@ test "a total is exact even past 2^53 øre" {
 test "lists only have columns for money when they need them, and a buyer's goes by their own" {
   play(() => {
     (first, ann, bo) = (priced_sale(), joined("ann"), joined("bo"))
-    trip = first.office.send(Server.trips.open(havbris()))
-    sale = Sale { ..first, trip, lot: first.office.send(Server.hold.lots(trip))[0].id }
+    sale = next_sale(first)
     report(sale, [100, 80, 30])
-    _ = ann.send(buying(sale, of_large(10), []))
+    _ = ann.send(ordering(sale, of_large(10)))
     set_prices(sale, [60.00, 50.00, 40.00])
     plain: List<Text> = ["Cod", "Large", "10", "250 kg"]
     expect sheet(all_lists(sale), "ann") == plain and totals(all_lists(sale)) == []
 
-    _ = bo.send(buying(sale, of_large(10), [60.00]))
+    _ = bo.send(ordering(sale, of_large(10), [60.00]))
     expect sheet(all_lists(sale), "ann") == plain + ["To be agreed", ""]
     expect sheet(own_list(ann, sale), "ann") == plain and totals(own_list(ann, sale)) == []
   })
@@ -175,7 +172,7 @@ test "lists only have columns for money when they need them, and a buyer's goes 
 test "the office fixes the amounts that it saw, and they never change" {
   play(() => {
     (sale, ann) = (priced_sale(), joined("ann"))
-    _ = ann.send(buying(sale, of_large(40), [60.00]))
+    _ = ann.send(ordering(sale, of_large(40), [60.00]))
     set_prices(sale, [64.00, 50.00, 40.00])
     expect totals(all_lists(sale))[1] == "Total: 60,000.00 kr"
     as_seen = fixing(sale)
@@ -202,9 +199,9 @@ test "priced lists line up and fit the paper, with the largest figures and the l
     (sale, bo) = (priced_sale(), joined("bo"))
     ling = dearest_species(sale, "W".repeat(60))
     all = Terms { cartons: 7_999_992, grades: [0, 1, 2, 3, 4, 5, 6, 7] }
-    _ = joined("ann").send(Server.orders.place(ling.trip, ling.lot, all, [999.99; 8]))
+    _ = joined("ann").send(ordering(ling, all, [999.99; 8]))
     haddock = with_species(sale, "Haddock", 999.9, "W".repeat(24), [999_999])
-    _ = bo.send(buying(haddock, of_large(999_999, reference), []))
+    _ = bo.send(ordering(haddock, of_large(999_999, reference)))
     expect fits_on_paper(sale)
 
     tab = printed(sale)

@@ -7,7 +7,7 @@ import ./main { play }
 import ./model { Either, Few, LotAt, Model, Step, Wish }
 import ./trips
 import ./helpers/buyer_calls {
-  buying, changing, first_order, large, of_large, ordering, orders_of, small, standing,
+  changing, first_order, large, of_any, of_large, ordering, orders_of, small, standing,
 }
 import ./helpers/market { Market, is_accepted, lists_for, unsold_lines }
 import ./helpers/office_calls { correcting, fixing, leaving, pricing, recounting, weight_of }
@@ -28,7 +28,7 @@ test "five buyers race for 30 cartons each of 100, and exactly three get them" (
   play(() => {
     sale = stocked_sale()
     buyers = ["ann", "bo", "cy", "di", "ed"].map(name => joined(name))
-    accepted = race(buyers.map(buyer => buyer.new_call(ordering(sale, 30, [large]))), delays)
+    accepted = race(buyers.map(buyer => buyer.new_call(ordering(sale, of_large(30)))), delays)
     expect accepted.count(it => it) == 3
     expect buyers.map(buyer => orders_of(buyer, sale).size == 1) == accepted
     expect sale.lots()[0].grades[large].unsold == 10
@@ -41,8 +41,10 @@ test "an order that races the landing is either refused, or stops it until the o
   set_time_limit(5m)
   play(() => {
     (sale, ann) = (stocked_sale(), joined("ann"))
-    accepted =
-      race([ann.new_call(ordering(sale, 5, [small])), sale.office.new_call(fixing(sale))], delays)
+    accepted = race(
+      [ann.new_call(ordering(sale, of_any(5, [small]))), sale.office.new_call(fixing(sale))],
+      delays,
+    )
     if sale.office.send(Server.trips.one(sale.trip)).fixed_at is none {
       expect accepted == [true, false] and orders_of(ann, sale).size == 1
     } else {
@@ -57,11 +59,11 @@ test "nobody gets the cartons that a report's cut frees, however soon they order
   set_time_limit(5m)
   play(() => {
     (sale, ann, bo) = (stocked_sale(), joined("ann"), joined("bo"))
-    _ = ann.send(ordering(sale, 100, [large]))
+    _ = ann.send(ordering(sale, of_large(100)))
     calls = [
       sale.office.new_call(recounting(sale, 80, [leaving(orders_of(ann, sale)[0], 80)])),
-      ann.new_call(ordering(sale, 1, [large])),
-      bo.new_call(ordering(sale, 20, [large])),
+      ann.new_call(ordering(sale, of_large(1))),
+      bo.new_call(ordering(sale, of_large(20))),
     ]
 
     expect race(calls, delays) == [true, false, false]
@@ -75,10 +77,10 @@ test "an order that races a change of price gets the price that it was shown, or
   set_time_limit(5m)
   play(() => {
     (sale, ann, bo) = (priced_sale(), joined("ann"), joined("bo"))
-    _ = bo.send(buying(sale, of_large(1), [60.00]))
+    _ = bo.send(ordering(sale, of_large(1), [60.00]))
     calls = [
       sale.office.new_call(pricing(sale, [64.00, 50.00, 40.00])),
-      ann.new_call(buying(sale, of_large(10), [60.00])),
+      ann.new_call(ordering(sale, of_large(10), [60.00])),
       bo.new_call(changing(first_order(bo, sale), of_large(20), [60.00])),
     ]
 
@@ -95,7 +97,7 @@ test "of an order and a heavier carton that race, exactly one is accepted" (dela
     (sale, ann) = (priced_sale(), joined("ann"))
     calls = [
       sale.office.new_call(correcting(sale, 27.5)),
-      ann.new_call(buying(sale, of_large(10), [60.00], 25.0)),
+      ann.new_call(ordering(sale, of_large(10), [60.00], 25.0)),
     ]
 
     if race(calls, delays) is [true, is_placed] {

@@ -6,6 +6,7 @@ import ./main { play }
 import ./people { invited }
 import ./trips
 import ./helpers/office_calls { frozen_cod, report }
+import ./helpers/report_page { day_field, open_report, remark_field, save_report }
 import ./helpers/sales { Sale, havbris, march, open_sale }
 
 with scenarios
@@ -18,13 +19,13 @@ test "the office enters totals, and the log shows what each report added" with t
     wait(24h)
     tab = sale.office.open_tab("/trips/{sale.trip}")
     tab.click("Enter a report")
-    expect tab.value("Cod Large") == "100" and tab.value("Day of the report") == "2027-03-02"
+    expect tab.value("Cod Large") == "100" and tab.value(day_field) == "2027-03-02"
     tab.type("Cod Large", "1150")
     tab.type("Cod Medium", "35")
     tab.type("Haddock Any size", "60")
     expect tab.texts(css("output")).filter(text => text != "") == ["+1,050", "−5", "+60"]
-    tab.type("Word from the bridge, which buyers see too", "Good fishing")
-    tab.click("Save the report")
+    tab.type(remark_field, "Good fishing")
+    tab.click(save_report)
     expect frozen_cod(sale) == [1150, 35, 7]
 
     ann = joined("ann").open_tab("/trips/{sale.trip}/reports")
@@ -73,12 +74,12 @@ test "a report can't be for tomorrow, or put older totals over newer ones" {
 test "a form that was left open doesn't undo a colleague's report" with test_tabs {
   play(() => {
     sale = open_sale()
-    tab = sale.office.open_tab("/trips/{sale.trip}/reports/new")
+    tab = open_report(sale)
     tab.type("Cod Small", "30")
     report(sale, [100, 0, 0])
-    tab.click("Save the report")
+    tab.click(save_report)
     expect frozen_cod(sale) == [100, 0, 0]
-    tab.click("Save the report")
+    tab.click(save_report)
     expect frozen_cod(sale) == [100, 0, 30]
   })
 }
@@ -88,15 +89,15 @@ test "a report can still be saved if a colleague removes a species that it has c
   play(() => {
     sale = open_sale()
     ling = sale.office.send(Server.hold.add_species(sale.trip, "Ling", 25.0, "Any size"))
-    tab = sale.office.open_tab("/trips/{sale.trip}/reports/new")
+    tab = open_report(sale)
     tab.type("Cod Small", "30")
     tab.type("Ling Any size", "7")
     sale.office.send(Server.hold.remove_species(sale.trip, ling))
     test_tabs.wait(15s)
-    tab.click("Save the report")
+    tab.click(save_report)
     tab.click("Keep mine")
     tab.click("Leave it out")
-    tab.click("Save the report")
+    tab.click(save_report)
     expect frozen_cod(sale) == [0, 0, 30]
   })
 }
@@ -109,7 +110,7 @@ test "whatever a colleague does to the hold, an open report can be saved with wh
   play(() => {
     (sale, names) = (open_sale(), ["Ling", "Tusk", "Hake"])
     ids = names.map(name => sale.office.send(Server.hold.add_species(sale.trip, name, 25.0, "Any")))
-    tab = sale.office.open_tab("/trips/{sale.trip}/reports/new")
+    tab = open_report(sale)
     for name in names { tab.type("{name} Any", "7") }
 
     if ids.get(removed) is some(id) { sale.office.send(Server.hold.remove_species(sale.trip, id)) }
@@ -120,7 +121,7 @@ test "whatever a colleague does to the hold, an open report can be saved with wh
     if counts_cod { report(sale, [100, 0, 0]) }
 
     test_tabs.wait(15s)
-    for label in ["Save the report", answer, "Leave it out", "Save the report"] {
+    for label in [save_report, answer, "Leave it out", save_report] {
       if tab.is_visible(label) { tab.click(label) }
       test_tabs.wait(1s)
     }

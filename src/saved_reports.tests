@@ -6,11 +6,11 @@ import ./main { play }
 import ./helpers/any_form {
   expect_told_it_was_saved, press_unanswered, quoting, refusals_on, warnings_on,
 }
-import ./helpers/buyer_calls { first_order, large, ordering, orders_of, standing }
+import ./helpers/buyer_calls { first_order, of_large, ordering, orders_of, standing }
 import ./helpers/office_calls { count_reports, cut_to, fixing, frozen_cod, report }
 import ./helpers/report_page {
-  Place, left_field, look_at_orders, reason_field, recount_of_80, remark_field, save_report,
-  short_by_ten, shortages_on, turn_to,
+  Place, day_field, left_field, look_at_orders, open_report, reason_field, recount_of_80,
+  remark_field, save_report, short_by_ten, shortages_on, turn_to,
 }
 import ./helpers/sales { Sale, stocked_sale }
 
@@ -29,7 +29,7 @@ fn expect_is_in_with_no_warning(tab: BrowserTab, sale: Sale) {
 // Cod has 100 Large, 80 Medium and 30 Small.
 fn ann_has_all_large() -> (Sale, TestClient) {
   (sale, ann) = (stocked_sale(), joined("ann"))
-  _ = ann.send(ordering(sale, 100, [large]))
+  _ = ann.send(ordering(sale, of_large(100)))
   (sale, ann)
 }
 
@@ -64,9 +64,9 @@ test "a report with a cut is in, whichever is typed last and however it's sent" 
 test "so is one that cancels an order, after two refusals" {
   play(() => {
     (sale, ann, bo) = (stocked_sale(), joined("ann"), joined("bo"))
-    _ = ann.send(ordering(sale, 70, [large]))
-    _ = bo.send(ordering(sale, 30, [large]))
-    tab = sale.office.open_tab("/trips/{sale.trip}/reports/new")
+    _ = ann.send(ordering(sale, of_large(70)))
+    _ = bo.send(ordering(sale, of_large(30)))
+    tab = open_report(sale)
     tab.type("Cod Large", "60")
     tab.click(save_report)
     expect shortages_on(tab) == ["Cod is 40 cartons short"]
@@ -121,7 +121,7 @@ test "so is one that came back after Back or a reload" {
   ]
   play(() => {
     (sale, ann) = ann_has_all_large()
-    tab = sale.office.open_tab("/trips/{sale.trip}/reports/new")
+    tab = open_report(sale)
     for (field, text) in typed { tab.type(field, text) }
     tab.click(save_report)
     tab.type(left_field("Cod", 1), "80")
@@ -180,7 +180,7 @@ test "so is one with a cut that has been moved to another page" {
     tab.click("Next page")
     tab.type(left_field("Cod", 1), "7")
     cut_to(sale, first_order(ann, sale), 0)
-    for _ in 0..2 { _ = ann.send(ordering(sale, 1, [large])) }
+    for _ in 0..2 { _ = ann.send(ordering(sale, of_large(1))) }
     wait(15s)
     expect warnings_on(tab) == [quoting("7")]
     tab.click(save_report)
@@ -216,10 +216,10 @@ fn save_after(steps: [Step?], ending: Ending) {
         }
         :turn_page => turn_to(tab, edit page, 3 - page)
         :refusal => {
-          tab.type("Day of the report", "2027-03-02")
+          tab.type(day_field, "2027-03-02")
           tab.click(save_report)
           expect refusals_on(tab) is [message] and message.contains("hasn't come yet")
-          tab.type("Day of the report", "2027-03-01")
+          tab.type(day_field, "2027-03-01")
         }
         :back | :reload => {
           if step is :reload { tab.reload() } else { look_at_orders(tab) }
@@ -265,7 +265,7 @@ fn send(tab: BrowserTab, ending: Ending) {
 
 // Types a report, and comes back to its screen by a link, which starts the form afresh.
 fn losing_a_report(sale: Sale) -> BrowserTab {
-  tab = sale.office.open_tab("/trips/{sale.trip}/reports/new")
+  tab = open_report(sale)
   tab.type("Cod Large", "120")
   tab.type("Cod Medium", "140")
   tab.type(remark_field, "Good fishing")

@@ -8,10 +8,15 @@ import ./main { play }
 import ./model { Model, ModelLot, Recount }
 import ./orders { SeenOrder, Terms }
 import ./helpers/any_form { refusals_on, warnings_on }
-import ./helpers/buyer_calls { cartons_of, large, medium, ordering, orders_of, standing }
+import ./helpers/buyer_calls {
+  cartons_of, large, medium, of_any, of_large, ordering, orders_of, standing,
+}
 import ./helpers/market { Market, Opening, listed }
 import ./helpers/office_calls { count_reports, frozen_cod, report }
-import ./helpers/report_page { left_field, reason_field, recount_of_80, save_report, shortages_on }
+import ./helpers/report_page {
+  day_field, left_field, open_report, open_report_on, reason_field, recount_of_80, save_report,
+  shortages_on,
+}
 import ./helpers/sales { Sale, open_sale }
 
 with scenarios, test_tabs
@@ -34,7 +39,7 @@ fn large_on_offer(buyer: TestClient, sale: Sale) -> Int {
 test "a recount is saved with its cut, so the cartons that aren't there are never on sale" {
   play(() => {
     (sale, ann, bo) = (hundred_large(), joined("ann"), joined("bo"))
-    id = ann.send(ordering(sale, 100, [large]))
+    id = ann.send(ordering(sale, of_large(100)))
     tab = recount_of_80(sale)
     expect frozen_cod(sale) == [100, 0, 0] and count_reports(sale) == 1
     expect shortages_on(tab) == ["Cod is 20 cartons short"]
@@ -47,7 +52,7 @@ test "a recount is saved with its cut, so the cartons that aren't there are neve
     expect standing(ann, sale) == [(80, ["100 to 80: Recount"])]
 
     expect large_on_offer(bo, sale) == 0
-    expect bo.send(ordering(sale, 1, [large])) fails e and e.message.contains("nothing left")
+    expect bo.send(ordering(sale, of_large(1))) fails e and e.message.contains("nothing left")
     was = orders_of(ann, sale)[0].terms
     undoing = Server.orders.change(id, Edit.of(was, Terms { ..was, cartons: 81 }))
     expect ann.send(undoing) fails e and e.message.contains("is now 80.")
@@ -58,7 +63,7 @@ test "Enter in a count or a cut saves the report, and neither can be changed whi
   field = each(Text("Cod Large"), left_field("Cod", 1))
   play(() => {
     (sale, ann) = (hundred_large(), joined("ann"))
-    _ = ann.send(ordering(sale, 100, [large]))
+    _ = ann.send(ordering(sale, of_large(100)))
     tab = recount_of_80(sale)
     tab.type(left_field("Cod", 1), "80")
     tab.type(reason_field, "Recount")
@@ -73,7 +78,7 @@ test "Enter in a count or a cut saves the report, and neither can be changed whi
 test "the office may cut more than it must" {
   play(() => {
     (sale, ann) = (hundred_large(), joined("ann"))
-    _ = ann.send(ordering(sale, 100, [large]))
+    _ = ann.send(ordering(sale, of_large(100)))
     tab = recount_of_80(sale)
     tab.type(left_field("Cod", 1), "70")
     tab.type(reason_field, "Recount")
@@ -90,12 +95,12 @@ test "nothing is saved with no reason, a raised order, a slip of the keys or tom
     (Text(reason_field), "x".repeat(301), "up to 300 characters"),
     (left_field("Cod", 1), "101", "Only its buyer can raise it."),
     (left_field("Cod", 1), "8o", "This isn't valid."),
-    (Text("Day of the report"), "2027-03-02", "That day hasn't come yet."),
+    (Text(day_field), "2027-03-02", "That day hasn't come yet."),
   )
 
   play(() => {
     (sale, ann) = (hundred_large(), joined("ann"))
-    _ = ann.send(ordering(sale, 100, [large]))
+    _ = ann.send(ordering(sale, of_large(100)))
     tab = recount_of_80(sale)
     tab.type(left_field("Cod", 1), "80")
     tab.type(reason_field, "Recount")
@@ -115,11 +120,11 @@ test "every short species is shown at once, and no cut is saved until they're al
     report(sale, [100, 50, 0])
     report(Sale { ..sale, lot }, [40])
     terms = Terms { cartons: 60, grades: [large], reference: "PO 1" }
-    _ = ann.send(Server.orders.place(sale.trip, sale.lot, terms))
-    _ = bo.send(ordering(sale, 80, [large, medium]))
-    _ = bo.send(ordering(Sale { ..sale, lot }, 40, [large]))
+    _ = ann.send(ordering(sale, terms))
+    _ = bo.send(ordering(sale, of_any(80, [large, medium])))
+    _ = bo.send(ordering(Sale { ..sale, lot }, of_large(40)))
 
-    tab = sale.office.open_tab("/trips/{sale.trip}/reports/new")
+    tab = open_report(sale)
     for (field, count) in [("Cod Large", 50), ("Cod Medium", 70), ("Haddock Large", 35)] {
       tab.type(field, "{count}")
     }
@@ -159,7 +164,7 @@ test "every short species is shown at once, and no cut is saved until they're al
 test "what's short follows the figures as they're corrected, and then no reason is needed" {
   play(() => {
     (sale, ann) = (hundred_large(), joined("ann"))
-    _ = ann.send(ordering(sale, 100, [large]))
+    _ = ann.send(ordering(sale, of_large(100)))
     tab = recount_of_80(sale)
     tab.type("Cod Large", "")
     expect shortages_on(tab) == ["Cod is 20 cartons short"]
@@ -175,7 +180,7 @@ test "what's short follows the figures as they're corrected, and then no reason 
 test "cuts on several pages of orders are all saved" {
   play(() => {
     (sale, ann) = (hundred_large(), joined("ann"))
-    for _ in 0..27 { _ = ann.send(ordering(sale, 3, [large])) }
+    for _ in 0..27 { _ = ann.send(ordering(sale, of_large(3))) }
     tab = recount_of_80(sale)
     tab.type(reason_field, "Recount")
     tab.type(left_field("Cod", 1), "2")
@@ -217,11 +222,11 @@ test "a new order is listed, and what was typed stays" {
   has_heard = each(false, true)
   play(() => {
     (sale, ann, bo) = (hundred_large(), joined("ann"), joined("bo"))
-    _ = ann.send(ordering(sale, 90, [large]))
+    _ = ann.send(ordering(sale, of_large(90)))
     tab = recount_of_80(sale)
     tab.type(left_field("Cod", 1), "80")
     tab.type(reason_field, "Recount")
-    save_after(tab, has_heard, () => { _ = bo.send(ordering(sale, 10, [large])) })
+    save_after(tab, has_heard, () => { _ = bo.send(ordering(sale, of_large(10))) })
     expect refusals_on(tab) == ["Those cuts would still leave Cod 10 cartons short in Large."]
     expect listed_on(tab, "Cod") == ["90", "10"]
     expect tab.value("Cod Large") == "80" and tab.value(left_field("Cod", 1)) == "80"
@@ -237,8 +242,8 @@ test "a new order is listed, and what was typed stays" {
 // Ann has ordered 70 and Bo 30, and the office has typed a recount of 80 that leaves her 50.
 fn leaving_ann_50() -> (Sale, TestClient, TestClient, BrowserTab) {
   (sale, ann, bo) = (hundred_large(), joined("ann"), joined("bo"))
-  _ = ann.send(ordering(sale, 70, [large]))
-  _ = bo.send(ordering(sale, 30, [large]))
+  _ = ann.send(ordering(sale, of_large(70)))
+  _ = bo.send(ordering(sale, of_large(30)))
   tab = recount_of_80(sale)
   tab.type(left_field("Cod", 1), "50")
   tab.type(reason_field, "Recount")
@@ -299,7 +304,7 @@ test "whatever a recount leaves short, the form mends it in one save, as the mod
   play(() => {
     market = Market.open()
     var model = market.begin(openings)
-    tab = market.office.open_tab("/trips/{market.trips[0]}/reports/new")
+    tab = open_report_on(market.office, market.trips[0])
     for species, it in listed {
       for grade, name in it.grades {
         tab.type("{it.name} {name}", "{recounts[species].frozen[grade]}")

@@ -3,7 +3,7 @@ import server/scenarios { anonymous }
 import ./account { joined, signed_in }
 import ./main { play }
 import ./orders { SeenOrder, Terms }
-import ./helpers/buyer_calls { large, medium, ordering }
+import ./helpers/buyer_calls { large, medium, of_any, of_large, ordering }
 import ./helpers/office_calls { fixing, report }
 import ./helpers/sales { havbris, open_sale, stocked_sale }
 
@@ -65,8 +65,8 @@ test "the first screen totals what's unsold, and lists a trip as landed once it'
     with test_tabs {
   play(() => {
     (sale, ann) = (stocked_sale(), joined("ann"))
-    _ = ann.send(ordering(sale, 105, [large, medium]))
-    id = ann.send(ordering(sale, 9, [large]))
+    _ = ann.send(ordering(sale, of_any(105, [large, medium])))
+    id = ann.send(ordering(sale, of_large(9)))
     ann.send(Server.orders.cancel(calls.Seen.of(SeenOrder {
       id,
       terms: Terms { cartons: 9, grades: [large] },
@@ -77,7 +77,7 @@ test "the first screen totals what's unsold, and lists a trip as landed once it'
       and tab.has_text(css(".trip-card"), "Last report Mar 1")
     expect (tab.attribute(css(".unsold"), "style") else "").contains(" 50%")
 
-    _ = ann.send(ordering(sale, 5, [large]))
+    _ = ann.send(ordering(sale, of_large(5)))
     sale.office.send(fixing(sale))
     wait(15s)
     expect tab.is_visible("No trip is on sale right now.")

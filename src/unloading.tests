@@ -7,7 +7,7 @@ import ./main { play }
 import ./orders { SeenOrder, Terms }
 import ./people { invited }
 import ./trips { TripDetails }
-import ./helpers/buyer_calls { large, medium, ordering, small }
+import ./helpers/buyer_calls { large, medium, of_any, of_large, ordering, small }
 import ./helpers/list_page { fits_on_paper, printed, sheet }
 import ./helpers/office_calls { fixing, report }
 import ./helpers/sales { Sale, havbris, stocked_sale }
@@ -17,20 +17,12 @@ with scenarios
 // Bo gets 45 large. Ann's two orders that stand get 55 large, 65 + 15 medium and 5 small.
 fn busy_sale() -> (Sale, TestClient) {
   (sale, bo, ann) = (stocked_sale(), joined("Bo"), joined("ann"))
-  _ = bo.send(ordering(sale, 45, [large]))
-  _ = ann.send(Server.orders.place(sale.trip, sale.lot, Terms {
-    cartons: 120,
-    grades: [large, medium],
-    reference: "PO 1",
-  }))
+  _ = bo.send(ordering(sale, of_large(45)))
+  _ = ann.send(ordering(sale, Terms { cartons: 120, grades: [large, medium], reference: "PO 1" }))
 
-  _ = ann.send(Server.orders.place(sale.trip, sale.lot, Terms {
-    cartons: 20,
-    grades: [medium, small],
-    reference: "PO 2",
-  }))
+  _ = ann.send(ordering(sale, Terms { cartons: 20, grades: [medium, small], reference: "PO 2" }))
 
-  id = ann.send(ordering(sale, 9, [small]))
+  id = ann.send(ordering(sale, of_any(9, [small])))
   ann.send(Server.orders.cancel(Seen.of(SeenOrder {
     id,
     terms: Terms { cartons: 9, grades: [small] },
@@ -81,7 +73,7 @@ test "if the chosen buyer cancels, the office isn't given everyone's lists in pl
     with test_tabs {
   play(() => {
     ((sale, _), cy) = (busy_sale(), joined("cy"))
-    id = cy.send(ordering(sale, 6, [small]))
+    id = cy.send(ordering(sale, of_any(6, [small])))
     tab = sale.office.open_tab("/trips/{sale.trip}/unloading")
     tab.type("Buyer", "cy (cy@example.com)")
     cy.send(Server.orders.cancel(Seen.of(SeenOrder {
@@ -140,7 +132,7 @@ test "an order that comes while the office is being asked stops the landing" wit
     (sale, ann) = busy_sale()
     tab = sale.office.open_tab("/trips/{sale.trip}/unloading")
     tab.click("Fix the allocation")
-    _ = ann.send(ordering(sale, 25, [small]))
+    _ = ann.send(ordering(sale, of_any(25, [small])))
     wait(15s)
     tab.click("Fix it for good")
     expect tab.has_text(css("#notices"), "this has changed since you opened it")
@@ -156,8 +148,8 @@ test "each species is sold by itself, and they share a buyer's list" with test_t
     (sale, ann) = (stocked_sale(), joined("ann"))
     ling = sale.office.send(Server.hold.add_species(sale.trip, "Ling", 22.5, "Long\nShort"))
     report(Sale { ..sale, lot: ling }, [40, 10])
-    _ = ann.send(ordering(Sale { ..sale, lot: ling }, 45, [0, 1]))
-    _ = ann.send(ordering(sale, 100, [large]))
+    _ = ann.send(ordering(Sale { ..sale, lot: ling }, of_any(45, [0, 1])))
+    _ = ann.send(ordering(sale, of_large(100)))
 
     tab = ann.open_tab("/trips/{sale.trip}")
     expect tab.texts(css(".lot[aria-label=Cod] .share")) == ["Large: 100"]
@@ -190,7 +182,7 @@ fn download_name(tab: BrowserTab) -> Text {
 fn anns_sale() -> (Sale, TestClient) {
   (sale, (ann, _)) = (stocked_sale(), invited("ann", known_as: "Ann"))
   _ = sale.office.send(Server.trips.update(sale.trip, Edit.of(havbris(), havbris(day: 1))))
-  _ = ann.send(ordering(sale, 60, [large]))
+  _ = ann.send(ordering(sale, of_large(60)))
   (sale, ann)
 }
 
@@ -216,7 +208,7 @@ test "however a file is got, it's named for a buyer exactly when it's meant for 
   (names, has_landed) = (["ann", "Bo", "cy"][..each(1..=3)], each(false, true))
   play(() => {
     (sale, buyers) = (stocked_sale(), names.map(name => joined(name)))
-    for buyer in buyers { _ = buyer.send(ordering(sale, 5, [large])) }
+    for buyer in buyers { _ = buyer.send(ordering(sale, of_large(5))) }
     if has_landed { sale.office.send(fixing(sale)) }
     stem: Text = "Havbris 2027-03-12 {if has_landed { "unloading" } else { "draft" }}"
     office = sale.office.open_tab("/trips/{sale.trip}/unloading")
@@ -249,9 +241,9 @@ test "the columns line up from one list to the next, whatever is in them" with t
       Server.hold.add_species(sale.trip, "Greenland halibut", 1000.0, "Over 3 kg, headed")
     )
     report(Sale { ..sale, lot }, [999_999])
-    _ = joined("ann").send(ordering(Sale { ..sale, lot }, 999_999, [0]))
+    _ = joined("ann").send(ordering(Sale { ..sale, lot }, of_any(999_999, [0])))
     terms = Terms { cartons: 5, grades: [medium], reference }
-    _ = joined("bo").send(Server.orders.place(sale.trip, sale.lot, terms))
+    _ = joined("bo").send(ordering(sale, terms))
 
     tab = printed(sale)
     columns = ["ann", "bo", "Unsold"].map(title => {
@@ -269,7 +261,7 @@ test "a reference with no spaces doesn't push the cartons off the paper" with te
   play(() => {
     sale = stocked_sale()
     terms = Terms { cartons: 5, grades: [medium], reference: "W".repeat(40) }
-    _ = joined("ann").send(Server.orders.place(sale.trip, sale.lot, terms))
+    _ = joined("ann").send(ordering(sale, terms))
     expect fits_on_paper(sale)
   })
 }
@@ -287,7 +279,7 @@ test "a list fits on the paper with the longest of everything that people can ty
 
     (buyer, _) = invited("w".repeat(64), known_as: letter.repeat(100))
     terms = Terms { cartons: 1_500_000, grades: [0, 1], reference: letter.repeat(40) }
-    _ = buyer.send(Server.orders.place(sale.trip, lot, terms))
+    _ = buyer.send(ordering(Sale { ..sale, lot }, terms))
     expect fits_on_paper(sale)
   })
 }

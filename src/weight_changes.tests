@@ -5,7 +5,7 @@ import ./account { joined }
 import ./main { play }
 import ./state { CartonWeight }
 import ./helpers/any_form { When, press_as }
-import ./helpers/buyer_calls { at, buying, changing, first_order, of_large, orders_of }
+import ./helpers/buyer_calls { at, changing, first_order, of_large, ordering, orders_of }
 import ./helpers/list_page { own_list, sheet }
 import ./helpers/office_calls { correct, set_prices }
 import ./helpers/order_page { place_order, save_change, typing_ten_large }
@@ -80,7 +80,7 @@ test "one save is refused even if the order is unpriced, or is only being lowere
   (when, is_priced) = (each(When.all), each(true, false))
   play(() => {
     (sale, ann) = (if is_priced { priced_sale() } else { stocked_sale() }, joined("ann"))
-    _ = ann.send(buying(sale, of_large(10), [if is_priced { 60.00 } else { none }]))
+    _ = ann.send(ordering(sale, of_large(10), [if is_priced { 60.00 } else { none }]))
     tab = ann.open_tab("/trips/{sale.trip}")
     tab.click("Change 10 cartons of Cod")
     tab.type("Cartons", "9")
@@ -112,7 +112,7 @@ test "a tab from before weights could be corrected works until one is, and then 
   play(() => {
     (sale, ann) = (priced_sale(), joined("ann"))
     correct(sale, 25.0)
-    placing = buying(sale, of_large(10), [60.00], kg: none)
+    placing = ordering(sale, of_large(10), [60.00], kg: none)
     _ = ann.send(placing)
     correct(sale, 24.0)
     expect ann.send(placing) fails e and e.message.contains("Reload it")

@@ -2,18 +2,15 @@
 import test_tabs { css, wait }
 import server/scenarios { kill, start }
 import ./account { joined }
-import ./hold
 import ./main { play }
-import ./orders { Terms }
 import ./people { invited }
-import ./trips
-import ./helpers/buyer_calls { buying, changing, first_order, large, medium, of_large }
+import ./helpers/buyer_calls { changing, first_order, large, medium, of_any, of_large, ordering }
 import ./helpers/list_page { all_lists, downloaded, own_list, sheet, totals }
 import ./helpers/office_calls {
   correct, correcting, cut_to, fixing, overcharge, set_prices, weight_of,
 }
 import ./helpers/order_page { amounts }
-import ./helpers/sales { Sale, havbris, priced_sale, with_species }
+import ./helpers/sales { next_sale, priced_sale, with_species }
 import ./helpers/weight_page {
   agree_to_weight, open_weight, save_weight, typing_weight, weight_field,
 }
@@ -23,8 +20,8 @@ with scenarios, test_tabs
 test "kilos and amounts follow a correction, and cartons and grades don't" {
   play(() => {
     (sale, (ann, _), bo) = (priced_sale(), invited("ann", known_as: "Ann"), joined("bo"))
-    _ = ann.send(buying(sale, Terms { cartons: 60, grades: [large, medium] }, [60.00, 50.00]))
-    _ = bo.send(buying(sale, of_large(70), [60.00]))
+    _ = ann.send(ordering(sale, of_any(60, [large, medium]), [60.00, 50.00]))
+    _ = bo.send(ordering(sale, of_large(70), [60.00]))
     correct(sale, 22.5)
 
     tab = ann.open_tab("/trips/{sale.trip}")
@@ -48,7 +45,7 @@ test "an order keeps its own price through a correction, and its amount is round
   play(() => {
     (sale, ann) = (priced_sale(), joined("ann"))
     set_prices(sale, [41.25, 50.00, 40.00])
-    _ = ann.send(buying(sale, of_large(3), [41.25]))
+    _ = ann.send(ordering(sale, of_large(3), [41.25]))
     set_prices(sale, [64.00, 50.00, 40.00])
     correct(sale, 22.5)
     expect sheet(own_list(ann, sale), "ann")
@@ -60,8 +57,8 @@ test "an unpriced order's cartons can be made heavier, and no other species chan
   play(() => {
     (sale, ann) = (priced_sale(), joined("ann"))
     haddock = with_species(sale, "Haddock", 20.0, "Large", [40])
-    _ = ann.send(buying(haddock, of_large(10), []))
-    _ = ann.send(buying(sale, of_large(10), [60.00]))
+    _ = ann.send(ordering(haddock, of_large(10)))
+    _ = ann.send(ordering(sale, of_large(10), [60.00]))
     correct(haddock, 21.0)
     expect sheet(own_list(ann, sale), "ann") == [
       "Cod", "Large", "10", "250 kg", "60.00", "15,000.00",
@@ -86,15 +83,14 @@ test "the server refuses a weight that's out of range, and a buyer's correction"
 test "the office fixes the weights that it saw, and the next trip starts from those" {
   play(() => {
     (sale, ann) = (priced_sale(), joined("ann"))
-    _ = ann.send(buying(sale, of_large(40), [60.00]))
+    _ = ann.send(ordering(sale, of_large(40), [60.00]))
     as_seen = fixing(sale)
     _ = invited("kari", :office).0.send(correcting(sale, 24.0))
     expect sale.office.send(as_seen) fails e and e.message.contains("has just changed the lists")
     sale.office.send(fixing(sale))
     expect correct(sale, 23.0) fails e and e.kind is :forbidden
 
-    trip = sale.office.send(Server.trips.open(havbris()))
-    next = Sale { ..sale, trip, lot: sale.office.send(Server.hold.lots(trip))[0].id }
+    next = next_sale(sale)
     expect weight_of(next) == 24.0
     correct(next, 20.0)
     kill()
@@ -110,7 +106,7 @@ test "the office fixes the weights that it saw, and the next trip starts from th
 test "cartons can go back to the weight that a priced order was shown, but not past it" {
   play(() => {
     (sale, ann) = (priced_sale(), joined("ann"))
-    for _ in 0..2 { _ = ann.send(buying(sale, of_large(10), [60.00])) }
+    for _ in 0..2 { _ = ann.send(ordering(sale, of_large(10), [60.00])) }
     set_prices(sale, [1.00, 1.00, 1.00])  // The orders keep theirs, so this makes no room.
     correct(sale, 2.5)
     correct(sale, 25.0)
@@ -122,7 +118,7 @@ test "cartons can go back to the weight that a priced order was shown, but not p
 test "the most is the one that was shown when the buyer last saved" {
   play(() => {
     (sale, ann) = (priced_sale(), joined("ann"))
-    _ = ann.send(buying(sale, of_large(10), [60.00]))
+    _ = ann.send(ordering(sale, of_large(10), [60.00]))
     correct(sale, 22.5)
     _ = ann.send(changing(first_order(ann, sale), of_large(9), [60.00], 22.5))
     expect correct(sale, 22.6) fails e and e.message.lines()[0] == overcharge("22.6", "1 order")
@@ -133,10 +129,10 @@ test "an order that has a cheap grade for now still counts, since it can be move
   play(() => {
     (sale, ann, bo) = (priced_sale(), joined("ann"), joined("bo"))
     set_prices(sale, [30.00, 60.00, 40.00])
-    _ = ann.send(buying(sale, Terms { cartons: 10, grades: [large, medium] }, [30.00, 60.00]))
+    _ = ann.send(ordering(sale, of_any(10, [large, medium]), [30.00, 60.00]))
     expect correct(sale, 27.5) fails e and e.message.lines()[0] == overcharge("27.5", "1 order")
     expect first_order(ann, sale).amount == 7500.00
-    _ = bo.send(buying(sale, of_large(100), [30.00]))
+    _ = bo.send(ordering(sale, of_large(100), [30.00]))
     expect first_order(ann, sale).amount == 15_000.00
   })
 }
@@ -144,7 +140,7 @@ test "an order that has a cheap grade for now still counts, since it can be move
 test "a cut leaves room for heavier cartons, and a cancelled order is never in the way" {
   play(() => {
     (sale, ann) = (priced_sale(), joined("ann"))
-    _ = ann.send(buying(sale, of_large(11), [60.00]))
+    _ = ann.send(ordering(sale, of_large(11), [60.00]))
     cut_to(sale, first_order(ann, sale), 10)
     expect correct(sale, 27.6) fails e and e.message.lines()[0] == overcharge("27.6", "1 order")
     correct(sale, 27.5)
@@ -158,7 +154,7 @@ test "a correction that's lost in the rounding is accepted" {
   play(() => {
     (sale, ann) = (priced_sale(), joined("ann"))
     set_prices(sale, [0.01, 0.01, 0.01])
-    _ = ann.send(buying(sale, of_large(1), [0.01]))
+    _ = ann.send(ordering(sale, of_large(1), [0.01]))
     correct(sale, 25.9)
     expect correct(sale, 26.0) fails e and e.message.lines()[0] == overcharge("26.0", "1 order")
     expect first_order(ann, sale).amount == 0.25
@@ -202,7 +198,7 @@ test "so is one that could overcharge a buyer" {
   play(() => {
     sale = priced_sale()
     tab = typing_weight(sale, "27.5")
-    _ = joined("ann").send(buying(sale, of_large(10), [60.00]))
+    _ = joined("ann").send(ordering(sale, of_large(10), [60.00]))
     tab.click(save_weight)
     expect tab.has_text(css("dialog"), overcharge("27.5", "1 order"))
       and tab.value(weight_field) == "27.5"

@@ -5,7 +5,7 @@ import ../hold { ShownLot }
 import ../orders { ShownOrder }
 import ../reports { ShownReport }
 import ../trips { ListedTrip }
-import ./buyer_calls { buying, of_large }
+import ./buyer_calls { of_large, ordering }
 import ./report_page { left_field, reason_field }
 import ./sales { Sale }
 
@@ -78,7 +78,7 @@ pub table Form  | button: Str {
 
 // Ann has 60 Large. Opens the form and fills it in.
 pub fn fill_in(form: Form, sale: Sale, ann: TestClient) -> BrowserTab {
-  _ = ann.send(buying(sale, of_large(60), [60.00]))
+  _ = ann.send(ordering(sale, of_large(60), [60.00]))
   tab = (if form.is_buyers() { ann } else { sale.office }).open_tab("/trips/{sale.trip}")
   type_into(form, tab)
   tab

@@ -15,6 +15,8 @@ pub fn of_large(cartons: Cartons, reference: Reference = "") -> Terms {
   Terms { cartons, grades: [large], reference }
 }
 
+pub fn of_any(cartons: Cartons, grades: Ticks) -> Terms { Terms { cartons, grades } }
+
 // The prices of the first few grades, and none for the rest.
 pub fn at(prices: [Price?]) -> Prices {
   var all = money.no_prices
@@ -22,11 +24,13 @@ pub fn at(prices: [Price?]) -> Prices {
   all
 }
 
-pub fn ordering(sale: Sale, cartons: Cartons, grades: Ticks) -> ExportCall<OrderId> {
-  Server.orders.place(sale.trip, sale.lot, Terms { cartons, grades })
-}
-
-pub fn buying(sale: Sale, terms: Terms, shown: [Price?], kg: Kilos? = none) -> ExportCall<OrderId> {
+// `shown` and `kg` are the prices and the weight that the form showed.
+pub fn ordering(
+  sale: Sale,
+  terms: Terms,
+  shown: [Price?] = [],
+  kg: Kilos? = none,
+) -> ExportCall<OrderId> {
   Server.orders.place(sale.trip, sale.lot, terms, at(shown), kg)
 }
 

@@ -3,17 +3,24 @@ import test_tabs { BrowserTab, css, wait }
 import server/scenarios { TestClient }
 import ../account { joined }
 import ../people { invited }
-import ./buyer_calls { large, ordering }
+import ./buyer_calls { of_large, ordering }
 import ./office_calls { report }
 import ./sales { Sale, open_sale }
 
 pub const save_report = "Save the report"
 pub const reason_field = "The reason for the cuts, which their buyers will see"
+pub const day_field = "Day of the report"
 pub const remark_field = "Word from the bridge, which buyers see too"
+
+pub fn open_report(sale: Sale) -> BrowserTab { open_report_on(sale.office, sale.trip) }
+
+pub fn open_report_on(office: TestClient, trip_id: Str) -> BrowserTab {
+  office.open_tab("/trips/{trip_id}/reports/new")
+}
 
 // Opens the report's form, and tries to save a recount of 80 Large.
 pub fn recount_of_80(sale: Sale) -> BrowserTab {
-  tab = sale.office.open_tab("/trips/{sale.trip}/reports/new")
+  tab = open_report(sale)
   tab.type("Cod Large", "80")
   tab.click(save_report)
   tab
@@ -40,9 +47,9 @@ pub fn look_at_orders(tab: BrowserTab) {
 pub fn short_by_ten() -> (Sale, TestClient, TestClient, BrowserTab) {
   (sale, (ann, _), bo) = (open_sale(), invited("ann", known_as: "Ann"), joined("bo"))
   report(sale, [2000, 0, 0])
-  _ = ann.send(ordering(sale, 1500, [large]))
-  for _ in 0..25 { _ = bo.send(ordering(sale, 20, [large])) }
-  tab = sale.office.open_tab("/trips/{sale.trip}/reports/new")
+  _ = ann.send(ordering(sale, of_large(1500)))
+  for _ in 0..25 { _ = bo.send(ordering(sale, of_large(20))) }
+  tab = open_report(sale)
   tab.type("Cod Large", "1990")
   tab.click(save_report)
   tab.type(reason_field, "Recount")

@@ -42,6 +42,12 @@ pub fn priced_sale() -> Sale {
   sale
 }
 
+// Opens another trip, which starts with this one's species and an empty hold.
+pub fn next_sale(sale: Sale) -> Sale {
+  trip = sale.office.send(Server.trips.open(havbris()))
+  Sale { ..sale, trip, lot: sale.office.send(Server.hold.lots(trip))[0].id }
+}
+
 // Adds a species to the sale's trip, with these cartons of each grade.
 pub fn with_species(
   sale: Sale,
