@@ -154,31 +154,7 @@ test "a buyer can cancel 100 orders for one species, and then only the office ca
   })
 }
 
-// ## Through the page
-
-test "the form says how much could be had as each grade is ticked" with test_tabs {
-  play(() => {
-    sale = stocked_sale()
-    _ = joined("bo").send(ordering(sale, of_any(120, [large, medium])))
-    tab = joined("ann").open_tab("/trips/{sale.trip}")
-    tab.click("Order Cod")
-    expect tab.texts(css(".gain")) == ["+60", "+60", "+30"]
-    tab.click("Place the order")
-    expect tab.is_visible("Tick at least one grade.")
-
-    tab.click("Large")
-    expect tab.is_visible("You could get up to 60 cartons")
-    expect tab.texts(css(".gain")) == ["+0", "+30"]
-    tab.click("Small")
-    tab.click("Take them all")
-    expect tab.value("Cartons") == "90" and tab.is_visible("2,250 kg")
-    tab.type("Cartons", "70")
-    tab.click("Place the order")
-    expect tab.texts(css(".own-orders h3")) == ["Your order: 70 cartons"]
-    expect tab.texts(css(".share")) == ["Large: 40", "Small: 30"]
-    expect tab.is_visible("You could get 20 more")
-  })
-}
+// ## On the hold's screen
 
 test "the bars and a buyer's grades follow other people's orders" with test_tabs {
   play(() => {
@@ -226,56 +202,4 @@ fn check_tooltips(user: TestClient, sale: Sale, screens: [Str]) {
     tab.visit("/trips/{sale.trip}{screen}")
     expect tab.count(css("[title]")) == 0
   }
-}
-
-test "a buyer who is overtaken is told what's left, and keeps what they typed" with test_tabs {
-  play(() => {
-    (sale, bo) = (stocked_sale(), joined("bo"))
-    tab = joined("ann").open_tab("/trips/{sale.trip}")
-    tab.click("Order Cod")
-    tab.click("Large")
-    tab.type("Cartons", "70")
-    tab.set_network(:late_request(2s))
-    tab.click("Place the order")
-    _ = bo.send(ordering(sale, of_large(75)))
-    wait(10s)
-    expect tab.has_text(css("dialog"), "The most that you can get in those grades is now 25.")
-    expect tab.value("Cartons") == "70" and tab.count(css(".own-orders h3")) == 0
-  })
-}
-
-test "an order is placed once, whatever the network does" with test_tabs {
-  play(() => {
-    (sale, ann) = (stocked_sale(), joined("ann"))
-    tab = ann.open_tab("/trips/{sale.trip}")
-    tab.click("Order Cod")
-    tab.click("Small")
-    tab.type("Cartons", "10")
-    tab.set_network(each(:lost_request(1), :lost_reply(1), :repeat(5s)))
-    tab.click("Place the order")
-    wait(45s)
-    expect orders_of(ann, sale).size == 1 and not tab.is_visible("Place the order")
-  })
-}
-
-test "a buyer changes an order, counting its own cartons as free, and then cancels it"
-    with test_tabs {
-  play(() => {
-    (sale, ann) = (stocked_sale(), joined("ann"))
-    _ = joined("bo").send(ordering(sale, of_large(25)))
-    _ = ann.send(ordering(sale, of_large(60)))
-    tab = ann.open_tab("/trips/{sale.trip}")
-    tab.click("Change 60 cartons of Cod")
-    expect tab.is_visible("You could get up to 75 cartons")
-    tab.click("Small")
-    tab.click("Take them all")
-    tab.click("Save the change")
-    expect tab.texts(css(".share")) == ["Large: 75", "Small: 30"]
-    expect tab.is_visible("There's no more in these grades")
-
-    tab.click("Cancel 105 cartons of Cod")
-    tab.click("Cancel the order")
-    expect tab.texts(css(".own-orders h3")) == ["Cancelled: 105 cartons"]
-    expect tab.texts(css(".grade-room")) == ["75 of 100", "80 of 80", "30 of 30"]
-  })
 }

@@ -6,7 +6,7 @@ import ./main { play }
 import ./people { invited }
 import ./trips
 import ./helpers/office_calls { frozen_cod, report }
-import ./helpers/report_page { day_field, open_report, remark_field, save_report }
+import ./helpers/report_page { day_field, remark_field, save_report }
 import ./helpers/sales { Sale, havbris, march, open_sale }
 
 with scenarios
@@ -68,67 +68,6 @@ test "a report can't be for tomorrow, or put older totals over newer ones" {
     expect report(sale, [5, 5, 5], day: 1) fails e and e.message.contains("already in")
     report(sale, [9, 9, 8], day: 2)
     expect frozen_cod(sale) == [9, 9, 8]
-  })
-}
-
-test "a form that was left open doesn't undo a colleague's report" with test_tabs {
-  play(() => {
-    sale = open_sale()
-    tab = open_report(sale)
-    tab.type("Cod Small", "30")
-    report(sale, [100, 0, 0])
-    tab.click(save_report)
-    expect frozen_cod(sale) == [100, 0, 0]
-    tab.click(save_report)
-    expect frozen_cod(sale) == [100, 0, 30]
-  })
-}
-
-test "a report can still be saved if a colleague removes a species that it has counted"
-    with test_tabs {
-  play(() => {
-    sale = open_sale()
-    ling = sale.office.send(Server.hold.add_species(sale.trip, "Ling", 25.0, "Any size"))
-    tab = open_report(sale)
-    tab.type("Cod Small", "30")
-    tab.type("Ling Any size", "7")
-    sale.office.send(Server.hold.remove_species(sale.trip, ling))
-    test_tabs.wait(15s)
-    tab.click(save_report)
-    tab.click("Keep mine")
-    tab.click("Leave it out")
-    tab.click(save_report)
-    expect frozen_cod(sale) == [0, 0, 30]
-  })
-}
-
-test "whatever a colleague does to the hold, an open report can be saved with what was typed"
-    with test_tabs {
-  set_time_limit(5m)
-  (removed, answer) = (each(0..=3), each("Keep mine", "Use theirs"))
-  (adds_species, counts_cod) = (each(false, true), each(false, true))
-  play(() => {
-    (sale, names) = (open_sale(), ["Ling", "Tusk", "Hake"])
-    ids = names.map(name => sale.office.send(Server.hold.add_species(sale.trip, name, 25.0, "Any")))
-    tab = open_report(sale)
-    for name in names { tab.type("{name} Any", "7") }
-
-    if ids.get(removed) is some(id) { sale.office.send(Server.hold.remove_species(sale.trip, id)) }
-    if adds_species {
-      _ = sale.office.send(Server.hold.add_species(sale.trip, "Dab", 5.0, "Any"))
-    }
-
-    if counts_cod { report(sale, [100, 0, 0]) }
-
-    test_tabs.wait(15s)
-    for label in [save_report, answer, "Leave it out", save_report] {
-      if tab.is_visible(label) { tab.click(label) }
-      test_tabs.wait(1s)
-    }
-
-    expect tab.address() == "/trips/{sale.trip}"
-    expect sale.lots().filter(lot => ids.has(lot.id)).all(lot => lot.grades[0].frozen == 7)
-    expect frozen_cod(sale) == [if counts_cod { 100 } else { 0 }, 0, 0]
   })
 }
 

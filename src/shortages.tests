@@ -14,18 +14,11 @@ import ./helpers/buyer_calls {
 import ./helpers/market { Market, Opening, listed }
 import ./helpers/office_calls { count_reports, frozen_cod, report }
 import ./helpers/report_page {
-  day_field, left_field, open_report, open_report_on, reason_field, recount_of_80, save_report,
-  shortages_on,
+  left_field, open_report, open_report_on, reason_field, recount_of_80, save_report, shortages_on,
 }
-import ./helpers/sales { Sale, open_sale }
+import ./helpers/sales { Sale, hundred_large, open_sale }
 
 with scenarios, test_tabs
-
-fn hundred_large() -> Sale {
-  sale = open_sale()
-  report(sale, [100, 0, 0])
-  sale
-}
 
 // The cartons of each order that's listed under a species.
 fn listed_on(tab: BrowserTab, species: Str) -> List<Text> {
@@ -59,22 +52,6 @@ test "a recount is saved with its cut, so the cartons that aren't there are neve
   })
 }
 
-test "Enter in a count or a cut saves the report, and neither can be changed while it's on its way" {
-  field = each(Text("Cod Large"), left_field("Cod", 1))
-  play(() => {
-    (sale, ann) = (hundred_large(), joined("ann"))
-    _ = ann.send(ordering(sale, of_large(100)))
-    tab = recount_of_80(sale)
-    tab.type(left_field("Cod", 1), "80")
-    tab.type(reason_field, "Recount")
-    tab.set_network(:late_request(1s))
-    tab.press_in(field, "enter")
-    expect tab.attribute(field, "readonly") is not none
-    wait(5s)
-    expect standing(ann, sale) == [(80, ["100 to 80: Recount"])]
-  })
-}
-
 test "the office may cut more than it must" {
   play(() => {
     (sale, ann) = (hundred_large(), joined("ann"))
@@ -85,31 +62,6 @@ test "the office may cut more than it must" {
     tab.click(save_report)
     expect standing(ann, sale) == [(70, ["100 to 70: Recount"])]
     expect large_on_offer(joined("bo"), sale) == 10
-  })
-}
-
-test "nothing is saved with no reason, a raised order, a slip of the keys or tomorrow's date" {
-  (field, typed, refusal) = each(
-    (Text(reason_field), "", "Give a reason"),
-    (Text(reason_field), "  ", "Give a reason"),
-    (Text(reason_field), "x".repeat(301), "up to 300 characters"),
-    (left_field("Cod", 1), "101", "Only its buyer can raise it."),
-    (left_field("Cod", 1), "8o", "This isn't valid."),
-    (Text(day_field), "2027-03-02", "That day hasn't come yet."),
-  )
-
-  play(() => {
-    (sale, ann) = (hundred_large(), joined("ann"))
-    _ = ann.send(ordering(sale, of_large(100)))
-    tab = recount_of_80(sale)
-    tab.type(left_field("Cod", 1), "80")
-    tab.type(reason_field, "Recount")
-    tab.type(field, typed)
-    tab.click(save_report)
-    expect refusals_on(tab) is [message] and message.contains(refusal)
-    expect tab.value(field) == typed and tab.value("Cod Large") == "80"
-    expect frozen_cod(sale) == [100, 0, 0] and count_reports(sale) == 1
-    expect standing(ann, sale) == [(100, [])]
   })
 }
 
@@ -174,23 +126,6 @@ test "what's short follows the figures as they're corrected, and then no reason 
     expect shortages_on(tab) == [] and not tab.is_visible(reason_field)
     tab.click(save_report)
     expect frozen_cod(sale) == [180, 0, 0] and standing(ann, sale) == [(100, [])]
-  })
-}
-
-test "cuts on several pages of orders are all saved" {
-  play(() => {
-    (sale, ann) = (hundred_large(), joined("ann"))
-    for _ in 0..27 { _ = ann.send(ordering(sale, of_large(3))) }
-    tab = recount_of_80(sale)
-    tab.type(reason_field, "Recount")
-    tab.type(left_field("Cod", 1), "2")
-    tab.click("Next page")
-    expect tab.value(left_field("Cod", 1)) == ""
-    tab.type(left_field("Cod", 2), "1")
-    tab.click("Previous page")
-    expect tab.value(left_field("Cod", 1)) == "2" and count_reports(sale) == 1
-    tab.click(save_report)
-    expect standing(ann, sale).map(it => it.0) == [2] + List.filled(25, 3) + [1]
   })
 }
 

@@ -1,19 +1,21 @@
 // The office corrects a carton's weight.
-import test_tabs { css, wait }
+import sim
+import test_tabs { css }
 import server/scenarios { kill, start }
+import ../share/money { Kilos }
 import ./account { joined }
 import ./main { play }
+import ./order { Reference }
+import ./orders { ShownOrder }
 import ./people { invited }
+import ./state { CartonWeight }
 import ./helpers/buyer_calls { changing, first_order, large, medium, of_any, of_large, ordering }
 import ./helpers/list_page { all_lists, downloaded, own_list, sheet, totals }
 import ./helpers/office_calls {
   correct, correcting, cut_to, fixing, overcharge, set_prices, weight_of,
 }
 import ./helpers/order_page { amounts }
-import ./helpers/sales { next_sale, priced_sale, with_species }
-import ./helpers/weight_page {
-  agree_to_weight, open_weight, save_weight, typing_weight, weight_field,
-}
+import ./helpers/sales { Sale, next_sale, priced_sale, with_species }
 
 with scenarios, test_tabs
 
@@ -161,77 +163,60 @@ test "a correction that's lost in the rounding is accepted" {
   })
 }
 
-// ## The office's form
+// ## The orders that a refusal names
 
-test "the form starts with the present weight, and only the office is offered it" {
-  (typed, shown) = each(("27.5", "27.5"), ("0.1", "0.1"), ("1000", "1,000"), ("25", "25"))
+test "a buyer who has been disabled is named too, and a reference stays on its own line" {
   play(() => {
-    sale = priced_sale()
-    ann = joined("ann").open_tab("/trips/{sale.trip}")
-    expect not ann.is_visible(open_weight)
-    tab = sale.office.open_tab("/trips/{sale.trip}")
-    tab.click(open_weight)
-    expect tab.value(weight_field) == "25.0"
-    tab.type(weight_field, typed)
-    tab.click(save_weight)
-    if typed == "0.1" { tab.click(agree_to_weight) }
-    wait(15s)
-    expect not tab.is_visible(save_weight) and tab.has_text(css(".lot"), "· {shown} kg each")
-    expect ann.has_text(css(".lot"), "· {shown} kg each")
-    tab.click(open_weight)
-    expect tab.value(weight_field).to_float() == typed.to_float()
+    (sale, (bo, bo_id)) = (priced_sale(), invited("bo", known_as: "Bo"))
+    _ = bo.send(ordering(sale, of_large(2, "PO 7\nAnn"), [60.00]))
+    sale.office.send(Server.people.set_disabled(bo_id, true))
+    expect correct(sale, 26.0) fails e
+      and e.message.lines()[1..] == ["Bo (bo@example.com), “PO 7 Ann”: 2 cartons"]
   })
 }
 
-test "a weight that makes no sense is refused with a reason, and stays in the form" {
-  typed = each("0", "1000.1", "22.55", "", "22,5")
-  play(() => {
-    sale = priced_sale()
-    tab = typing_weight(sale, typed)
-    tab.click(save_weight)
-    expect tab.count(css(".field-error")) == 1 and tab.value(weight_field) == typed
-    expect weight_of(sale) == 25.0
-  })
+type FewKilos = Int where 22 <= it <= 26
+type FewCartons = Int where 0 <= it <= 4
+
+// An order for 4 cartons that's placed at this weight, and is then cut to `left`.
+data Placing { is_anns: Bool, kg: FewKilos, left: FewCartons }
+
+fn all_orders(sale: Sale) -> List<ShownOrder> {
+  sale.office.send(Server.orders.for_office(sale.trip))
 }
 
-test "so is one that could overcharge a buyer" {
+// This doesn't work out who is in the way. It cancels the named orders, in a drawn order, and
+// expects the correction to go through after the last of them and no sooner.
+test "the orders that a refusal names are just those that have to go" (
+  placings: [Placing; 5],
+  wanted: FewKilos,
+) {
+  set_time_limit(2m)
   play(() => {
-    sale = priced_sale()
-    tab = typing_weight(sale, "27.5")
-    _ = joined("ann").send(ordering(sale, of_large(10), [60.00]))
-    tab.click(save_weight)
-    expect tab.has_text(css("dialog"), overcharge("27.5", "1 order"))
-      and tab.value(weight_field) == "27.5"
-    expect weight_of(sale) == 25.0
-  })
-}
+    (sale, ann, bo) = (priced_sale(), joined("ann"), joined("bo"))
+    var lines = List<Text>()
+    for i, it in placings.sorted_by(it => -it.kg) {
+      (buyer, name) = if it.is_anns { (copy ann, "ann") } else { (copy bo, "bo") }
+      kg = CartonWeight(Kilos.units(it.kg * 10))
+      correct(sale, kg)
+      _ = buyer.send(ordering(sale, of_large(4, Reference("PO {i}")), [60.00], kg))
+      if it.left < 4 { cut_to(sale, all_orders(sale)[i], it.left) }
+      cartons = it.left.with_noun("carton", "cartons")
+      lines.push("{name} ({name}@example.com), “PO {i}”: {cartons}")
+    }
 
-test "so is one that comes after a colleague has fixed the allocation" {
-  has_heard = each(true, false)
-  play(() => {
-    sale = priced_sale()
-    tab = typing_weight(sale, "23")
-    sale.office.send(fixing(sale))
-    if has_heard { wait(15s) }
-    tab.click(save_weight)
-    expect tab.has_text(css("dialog"), "its allocation is fixed")
-      and tab.value(weight_field) == "23"
-    tab.click("Cancel")
-    expect not tab.is_visible(open_weight) and weight_of(sale) == 25.0
-  })
-}
+    kg = CartonWeight(Kilos.units(wanted * 10))
+    var named = List<Int>()
+    correct(sale, kg) catch refusal {
+      named = refusal.message.lines()[1..].map(line => lines.find(line) else panic("{line}"))
+      expect not named.is_empty() and named == named.sorted()
+    }
 
-test "a form that was left open doesn't undo a colleague's correction unasked" {
-  has_heard = each(true, false)
-  play(() => {
-    sale = priced_sale()
-    tab = typing_weight(sale, "23")
-    correct(sale, 24.0)
-    if has_heard { wait(15s) }
-    tab.click(save_weight)
-    expect weight_of(sale) == 24.0 and tab.value(weight_field) == "23"
-    tab.click("Keep mine")
-    tab.click(save_weight)
-    expect weight_of(sale) == 23.0
+    while not named.is_empty() {
+      expect correct(sale, kg) fails _
+      cut_to(sale, all_orders(sale)[named.remove(Sim.below(named.size))], 0)
+    }
+
+    correct(sale, kg)
   })
 }

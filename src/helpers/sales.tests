@@ -35,6 +35,13 @@ pub fn stocked_sale() -> Sale {
   sale
 }
 
+// The same trip with 100 cartons of large cod, and no others.
+pub fn hundred_large() -> Sale {
+  sale = open_sale()
+  report(sale, [100, 0, 0])
+  sale
+}
+
 // Cod is in cartons of 25 kg, with 100 Large at 60.00, 80 Medium at 50.00 and 30 Small at 40.00.
 pub fn priced_sale() -> Sale {
   sale = stocked_sale()

@@ -1,10 +1,11 @@
-// What the office is told once a report has been saved.
-import test_tabs { BrowserTab, becomes_true, wait }
+// When the page warns that typing may not have been saved, and when it mustn't.
+import test_tabs { BrowserTab, becomes_true, css, wait }
 import server/scenarios { TestClient }
-import ./account { joined }
+import ./account { joined, signed_in }
 import ./main { play }
 import ./helpers/any_form {
-  expect_told_it_was_saved, press_unanswered, quoting, refusals_on, warnings_on,
+  Form, all_saved, expect_told_it_was_saved, fill_in, press_unanswered, quoting, refusals_on,
+  type_into, warnings_on,
 }
 import ./helpers/buyer_calls { first_order, of_large, ordering, orders_of, standing }
 import ./helpers/office_calls { count_reports, cut_to, fixing, frozen_cod, report }
@@ -12,9 +13,133 @@ import ./helpers/report_page {
   Place, day_field, left_field, look_at_orders, open_report, reason_field, recount_of_80,
   remark_field, save_report, short_by_ten, shortages_on, turn_to,
 }
-import ./helpers/sales { Sale, stocked_sale }
+import ./helpers/sales { Sale, priced_sale, stocked_sale }
 
 with scenarios, test_tabs
+
+// ## Any form's typing is lost, and then something is saved
+
+// The unanswered presses never reach the server.
+type Loss = reload | unanswered_and_reload | unanswered_and_closed | reload_while_waiting
+
+fn lose_typing(tab: BrowserTab, form: Form, loss: Loss) {
+  if loss is :reload_while_waiting {
+    tab.set_network(:lost_request(1))
+    tab.click(form.button)
+  } else if loss is not :reload {
+    press_unanswered(tab, form.button, false, () => {})
+  }
+
+  if loss is not :unanswered_and_closed {
+    tab.reload()
+  } else if form is :report | :recount {
+    tab.click("Cancel")
+  } else {
+    tab.press("escape")
+  }
+
+  wait(15s)
+}
+
+test "once any form has saved it after all, nothing warns of it" {
+  set_time_limit(2m)
+  (form, loss) = (each(Form.all), each(Loss.all))
+  play(() => {
+    (sale, ann) = (priced_sale(), joined("ann"))
+    tab = fill_in(form, sale, ann)
+    before = all_saved(sale)
+    lose_typing(tab, form, loss)
+    type_into(form, tab)
+    tab.click(form.button)
+    expect not tab.is_visible(form.button) and all_saved(sale) != before
+    expect warnings_on(tab) == []
+    wait(15s)
+    expect warnings_on(tab) == []
+  })
+}
+
+test "saving another form leaves every warning as it was" (lost: Form, saved: Form, loss: Loss) {
+  set_time_limit(2m)
+  is_same_form = lost == saved or [lost, saved].all(it => it is :report | :recount)
+  if is_same_form or lost.is_buyers() != saved.is_buyers() { return }
+  play(() => {
+    (sale, ann) = (priced_sale(), joined("ann"))
+    tab = fill_in(lost, sale, ann)
+    lose_typing(tab, lost, loss)
+    tab.click("Trips")
+    tab.click(css("a[href='/trips/{sale.trip}']"))
+    type_into(saved, tab)
+    warned = tab.texts(css("#notices > *"))
+    tab.click(saved.button)
+    expect not tab.is_visible(saved.button) and tab.texts(css("#notices > *")) == warned
+  })
+}
+
+test "an invitation that's typed again after a reload isn't warned of either" {
+  play(() => {
+    tab = signed_in("admin").open_tab("/people")
+    for is_lost in [true, false] {
+      tab.type("Their name, or their firm's", "Bo")
+      tab.type("Their email", "bo@example.com")
+      if is_lost { tab.reload() } else { tab.click("Invite") }
+      expect warnings_on(tab) == if is_lost { [quoting("Bo")] } else { [] }
+    }
+  })
+}
+
+// ## A report that really wasn't saved
+
+// Types a report, and comes back to its screen by a link, which starts the form afresh.
+fn losing_a_report(sale: Sale) -> BrowserTab {
+  tab = open_report(sale)
+  tab.type("Cod Large", "120")
+  tab.type("Cod Medium", "140")
+  tab.type(remark_field, "Good fishing")
+  tab.click("Orders")
+  tab.click("Enter a report")
+  tab
+}
+
+test "a report that was left unsaved is quoted" {
+  play(() => {
+    sale = stocked_sale()
+    expect warnings_on(losing_a_report(sale)) == [quoting("120 140 Good fishing")]
+    expect frozen_cod(sale) == [100, 80, 30]
+  })
+}
+
+test "that stays until some of what it quotes is saved, on its own trip" {
+  (is_same_trip, is_same_text) = each((true, true), (true, false), (false, true))
+  play(() => {
+    sale = stocked_sale()
+    tab = losing_a_report(sale)
+    if not is_same_trip {
+      for target in ["Trips", "Open a trip"] { tab.click(target) }
+      tab.type("Expected landing", "2027-04-01")
+      for target in ["Open it", "Enter a report"] { tab.click(target) }
+    }
+
+    tab.type("Cod Large", if is_same_text { "120" } else { "130" })
+    tab.click(save_report)
+    expect tab.is_visible("The report is in.")
+    expect warnings_on(tab)
+      == if is_same_trip and is_same_text { [] } else { [quoting("120 140 Good fishing")] }
+  })
+}
+
+test "a cut is quoted if its order is cancelled or its trip lands" {
+  lands = each(false, true)
+  play(() => {
+    (sale, ann) = ann_has_all_large()
+    tab = recount_of_80(sale)
+    tab.type(left_field("Cod", 1), "77")
+    if lands { sale.office.send(fixing(sale)) } else { cut_to(sale, first_order(ann, sale), 0) }
+    wait(15s)
+    expect warnings_on(tab) == [quoting(if lands { "80 77" } else { "77" })]
+  })
+}
+
+// ## A report that has been saved
 
 fn expect_is_in_with_no_warning(tab: BrowserTab, sale: Sale) {
   expect tab.address() == "/trips/{sale.trip}" and tab.is_visible("The report is in.")
@@ -189,7 +314,7 @@ test "so is one with a cut that has been moved to another page" {
   })
 }
 
-// ## Whatever comes before the save
+// ## Whatever comes before a report's save
 
 type Step = lower(Place) | cancel(Place) | turn_page | refusal | back | reload
 type Ending = click | enter | slow_reply | lost_reply | lost_request
@@ -259,56 +384,4 @@ fn send(tab: BrowserTab, ending: Ending) {
       tab.click(save_report)
     }
   }
-}
-
-// ## Typing that really wasn't saved
-
-// Types a report, and comes back to its screen by a link, which starts the form afresh.
-fn losing_a_report(sale: Sale) -> BrowserTab {
-  tab = open_report(sale)
-  tab.type("Cod Large", "120")
-  tab.type("Cod Medium", "140")
-  tab.type(remark_field, "Good fishing")
-  tab.click("Orders")
-  tab.click("Enter a report")
-  tab
-}
-
-test "a report that was left unsaved is quoted" {
-  play(() => {
-    sale = stocked_sale()
-    expect warnings_on(losing_a_report(sale)) == [quoting("120 140 Good fishing")]
-    expect frozen_cod(sale) == [100, 80, 30]
-  })
-}
-
-test "that stays until some of what it quotes is saved, on its own trip" {
-  (is_same_trip, is_same_text) = each((true, true), (true, false), (false, true))
-  play(() => {
-    sale = stocked_sale()
-    tab = losing_a_report(sale)
-    if not is_same_trip {
-      for target in ["Trips", "Open a trip"] { tab.click(target) }
-      tab.type("Expected landing", "2027-04-01")
-      for target in ["Open it", "Enter a report"] { tab.click(target) }
-    }
-
-    tab.type("Cod Large", if is_same_text { "120" } else { "130" })
-    tab.click(save_report)
-    expect tab.is_visible("The report is in.")
-    expect warnings_on(tab)
-      == if is_same_trip and is_same_text { [] } else { [quoting("120 140 Good fishing")] }
-  })
-}
-
-test "a cut is quoted if its order is cancelled or its trip lands" {
-  lands = each(false, true)
-  play(() => {
-    (sale, ann) = ann_has_all_large()
-    tab = recount_of_80(sale)
-    tab.type(left_field("Cod", 1), "77")
-    if lands { sale.office.send(fixing(sale)) } else { cut_to(sale, first_order(ann, sale), 0) }
-    wait(15s)
-    expect warnings_on(tab) == [quoting(if lands { "80 77" } else { "77" })]
-  })
 }

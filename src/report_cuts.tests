@@ -1,13 +1,78 @@
-// An entry in a report's cuts doesn't read.
+// What the office types for a report's cuts. What's short, and what mends it, is in
+// shortages.tests.
 import test_tabs { BrowserTab, wait }
 import server/scenarios
+import ./account { joined }
 import ./main { play }
 import ./helpers/any_form { refusals_on }
-import ./helpers/buyer_calls { first_order, standing }
+import ./helpers/buyer_calls { first_order, of_large, ordering, standing }
 import ./helpers/office_calls { count_reports, cut_to, frozen_cod }
-import ./helpers/report_page { Place, left_field, save_report, short_by_ten, turn_to }
+import ./helpers/report_page {
+  Place, day_field, left_field, reason_field, recount_of_80, save_report, short_by_ten, turn_to,
+}
+import ./helpers/sales { hundred_large }
 
 with scenarios, test_tabs
+
+test "Enter in a count or a cut saves the report, and neither can be changed while it's on its way" {
+  field = each(Text("Cod Large"), left_field("Cod", 1))
+  play(() => {
+    (sale, ann) = (hundred_large(), joined("ann"))
+    _ = ann.send(ordering(sale, of_large(100)))
+    tab = recount_of_80(sale)
+    tab.type(left_field("Cod", 1), "80")
+    tab.type(reason_field, "Recount")
+    tab.set_network(:late_request(1s))
+    tab.press_in(field, "enter")
+    expect tab.attribute(field, "readonly") is not none
+    wait(5s)
+    expect standing(ann, sale) == [(80, ["100 to 80: Recount"])]
+  })
+}
+
+test "nothing is saved with no reason, a raised order, a slip of the keys or tomorrow's date" {
+  (field, typed, refusal) = each(
+    (Text(reason_field), "", "Give a reason"),
+    (Text(reason_field), "  ", "Give a reason"),
+    (Text(reason_field), "x".repeat(301), "up to 300 characters"),
+    (left_field("Cod", 1), "101", "Only its buyer can raise it."),
+    (left_field("Cod", 1), "8o", "This isn't valid."),
+    (Text(day_field), "2027-03-02", "That day hasn't come yet."),
+  )
+
+  play(() => {
+    (sale, ann) = (hundred_large(), joined("ann"))
+    _ = ann.send(ordering(sale, of_large(100)))
+    tab = recount_of_80(sale)
+    tab.type(left_field("Cod", 1), "80")
+    tab.type(reason_field, "Recount")
+    tab.type(field, typed)
+    tab.click(save_report)
+    expect refusals_on(tab) is [message] and message.contains(refusal)
+    expect tab.value(field) == typed and tab.value("Cod Large") == "80"
+    expect frozen_cod(sale) == [100, 0, 0] and count_reports(sale) == 1
+    expect standing(ann, sale) == [(100, [])]
+  })
+}
+
+test "cuts on several pages of orders are all saved" {
+  play(() => {
+    (sale, ann) = (hundred_large(), joined("ann"))
+    for _ in 0..27 { _ = ann.send(ordering(sale, of_large(3))) }
+    tab = recount_of_80(sale)
+    tab.type(reason_field, "Recount")
+    tab.type(left_field("Cod", 1), "2")
+    tab.click("Next page")
+    expect tab.value(left_field("Cod", 1)) == ""
+    tab.type(left_field("Cod", 2), "1")
+    tab.click("Previous page")
+    expect tab.value(left_field("Cod", 1)) == "2" and count_reports(sale) == 1
+    tab.click(save_report)
+    expect standing(ann, sale).map(it => it.0) == [2] + List.filled(25, 3) + [1]
+  })
+}
+
+// ## An entry that doesn't read
 
 const anns_label = "Ann (ann@example.com)"
 
