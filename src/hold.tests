@@ -1,7 +1,9 @@
-import test_tabs { css }
+import test_tabs { BrowserTab, css, wait }
 import server/scenarios
 import ./account { joined }
 import ./main { play }
+import ./helpers/buyer_calls { first_order, large, medium, of_any, ordering, small }
+import ./helpers/office_calls { cut_to, report }
 import ./helpers/sales { open_sale }
 
 with scenarios
@@ -51,4 +53,30 @@ test "a buyer can't add or remove a species" with test_tabs {
     expect ann.send(Server.hold.remove_species(sale.trip, sale.lot)) fails e
       and e.kind is :forbidden
   })
+}
+
+test "a species says why it can't be ordered, and stays listed once it has been" with test_tabs {
+  play(() => {
+    (sale, bo) = (open_sale(), joined("bo"))
+    ann = joined("ann").open_tab("/trips/{sale.trip}")
+    expect offer_on(ann) == ["None frozen yet"]
+    report(sale, [100, 80, 30])
+    expect offer_on(ann) == ["Order"]
+    _ = bo.send(ordering(sale, of_any(210, [large, medium, small])))
+    expect offer_on(ann) == ["Sold out for now"]
+    cut_to(sale, first_order(bo, sale), 0)
+    report(sale, [0, 0, 0])
+    expect offer_on(ann) == ["None frozen yet"]
+
+    office = sale.office.open_tab("/trips/{sale.trip}")
+    expect office.is_visible("Set prices for Cod") and not office.is_visible("Remove Cod")
+    expect sale.office.send(Server.hold.remove_species(sale.trip, sale.lot)) fails e
+      and e.message == "Cod has been frozen or ordered, so it has to stay on the list."
+  })
+}
+
+// The button to order, or what's in its place, once the page has heard of any change.
+fn offer_on(tab: BrowserTab) -> List<Text> {
+  wait(15s)
+  tab.texts(css(".lot header .end > *"))
 }

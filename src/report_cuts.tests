@@ -1,18 +1,58 @@
 // What the office types for a report's cuts. What's short, and what mends it, is in
 // shortages.tests.
-import test_tabs { BrowserTab, wait }
+import test_tabs { BrowserTab, css, wait }
 import server/scenarios
 import ./account { joined }
 import ./main { play }
-import ./helpers/any_form { refusals_on }
+import ./helpers/any_form { refusals_on, warnings_on }
 import ./helpers/buyer_calls { first_order, of_large, ordering, standing }
 import ./helpers/office_calls { count_reports, cut_to, frozen_cod }
 import ./helpers/report_page {
-  Place, day_field, left_field, reason_field, recount_of_80, save_report, short_by_ten, turn_to,
+  Place, ann_has_all_large, day_field, leave_ann_80, left_field, reason_field, recount_of_80,
+  save_report, short_by_ten, shortages_on, turn_to,
 }
 import ./helpers/sales { hundred_large }
 
 with scenarios, test_tabs
+
+test "a cut's field says what's wrong with it as it's typed" {
+  play(() => {
+    (sale, _) = ann_has_all_large()
+    tab = recount_of_80(sale)
+    expect shortages_on(tab) == ["Cod is 20 cartons short"]
+    expect tab.has_text(css(".shortage"), "Cut those by at least 20.")
+    for (typed, hint) in [
+      ("8o", "Enter a whole number."),
+      ("100", ""),
+      ("101", "That's more than the order."),
+      ("80", ""),
+      ("", ""),
+    ] {
+      tab.type(left_field("Cod", 1), typed)
+      expect tab.texts(css(".left-field small")).join("|") == hint
+    }
+  })
+}
+
+test "the next report starts with no shortage, cut or reason, whether this is cancelled or saved" {
+  (ending, cartons) = each((Text("Cancel"), 100), (Text(save_report), 80))
+  play(() => {
+    (sale, ann) = ann_has_all_large()
+    tab = recount_of_80(sale)
+    leave_ann_80(tab)
+    tab.click(ending)
+    tab.click("Enter a report")
+    expect tab.value("Cod Large") == "{cartons}" and shortages_on(tab) == []
+    expect not tab.is_visible(reason_field) and warnings_on(tab) == []
+    tab.type("Cod Large", "70")
+    expect shortages_on(tab) == []
+
+    tab.click(save_report)
+    expect refusals_on(tab) is [message] and message.contains("Cod {cartons - 70} cartons short")
+    expect tab.value(left_field("Cod", 1)) == "" and tab.value(reason_field) == ""
+    expect first_order(ann, sale).terms.cartons == cartons
+  })
+}
 
 test "Enter in a count or a cut saves the report, and neither can be changed while it's on its way" {
   field = each(Text("Cod Large"), left_field("Cod", 1))

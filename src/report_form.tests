@@ -11,9 +11,31 @@ import ./helpers/report_page {
   day_field, left_field, look_at_orders, open_report, reason_field, remark_field, save_report,
   shortages_on,
 }
-import ./helpers/sales { open_sale, priced_sale }
+import ./helpers/sales { open_sale, priced_sale, stocked_sale }
 
 with scenarios, test_tabs
+
+test "a count that doesn't read is refused with a reason, and stays in its field" {
+  play(() => {
+    sale = stocked_sale()
+    tab = open_report(sale)
+    for (typed, refusal) in [
+      ("8o", "Enter a whole number."),
+      ("", "This is required."),
+      ("-1", "Enter a whole number from 0 to 999,999."),
+      ("1000000", "Enter a whole number from 0 to 999,999."),
+    ] {
+      tab.type("Cod Large", typed)
+      tab.click(save_report)
+      expect refusals_on(tab) == [refusal] and tab.value("Cod Large") == typed
+      expect frozen_cod(sale) == [100, 80, 30] and count_reports(sale) == 1
+    }
+
+    tab.type("Cod Large", "1,200")
+    tab.click(save_report)
+    expect frozen_cod(sale) == [1200, 80, 30]
+  })
+}
 
 // ## While a colleague changes the hold
 
@@ -78,7 +100,7 @@ test "whatever a colleague does to the hold, an open report can be saved with wh
 
 // ## After a look at another screen
 
-const typed: List<(Text, Text)> = [
+const figures: List<(Text, Text)> = [
   ("Cod Large", "80"),
   ("Cod Medium", "140"),
   ("Cod Small", "45"),
@@ -86,11 +108,11 @@ const typed: List<(Text, Text)> = [
 ]
 
 fn type_report(tab: BrowserTab) {
-  for (field, text) in typed { tab.type(field, text) }
+  for (field, text) in figures { tab.type(field, text) }
 }
 
 fn expect_report_is_back(tab: BrowserTab) {
-  for (field, text) in typed { expect tab.value(field) == text }
+  for (field, text) in figures { expect tab.value(field) == text }
   expect not tab.screen().contains("You had typed")
 }
 

@@ -4,11 +4,13 @@ import test_tabs { css, wait }
 import server/scenarios { TestClient, kill, start }
 import ./account { joined }
 import ./main { play }
+import ./model { Recount }
 import ./orders { Terms }
 import ./reports { Count }
 import ./trips { TripDetails }
 import ./helpers/any_form {
-  Form, all_saved, expect_told_it_was_saved, fill_in, press_unanswered, warnings_on,
+  Form, all_saved, expect_told_it_was_saved, fill_in, press_unanswered, refusals_on, type_into,
+  warnings_on,
 }
 import ./helpers/buyer_calls { at, changing, first_order, of_large, ordering, orders_of, standing }
 import ./helpers/office_calls {
@@ -16,10 +18,11 @@ import ./helpers/office_calls {
 }
 import ./helpers/order_page { place_order, typing_ten_large }
 import ./helpers/report_page {
-  left_field, look_at_orders, open_report, reason_field, recount_of_80, save_report,
+  day_field, left_field, look_at_orders, open_report, reason_field, recount_of_80, remark_field,
+  save_report,
 }
-import ./helpers/sales { Sale, havbris, priced_sale }
-import ./helpers/weight_page { agree_to_weight, typing_weight }
+import ./helpers/sales { Sale, havbris, priced_sale, stocked_sale }
+import ./helpers/weight_page { agree_to_weight, save_weight, typing_weight, weight_field }
 
 with scenarios, test_tabs
 
@@ -238,6 +241,24 @@ test "a weight that the office has agreed to isn't asked about again" {
   })
 }
 
+test "that goes by the weight, and not by how it's spelled" {
+  (first, second, is_asked) =
+    each(("2.5", "2.50", false), ("2.5", "2.4", true), ("1,000", "1", true))
+  play(() => {
+    tab = typing_weight(priced_sale(), first)
+    if first == "2.5" { tab.click(save_weight) }
+    press_unanswered(
+      tab,
+      if first == "2.5" { agree_to_weight } else { save_weight },
+      false,
+      () => {},
+    )
+    tab.type(weight_field, second)
+    tab.click(save_weight)
+    expect tab.is_visible(agree_to_weight) == is_asked
+  })
+}
+
 // ## Once the form has gone
 
 // The form that comes back has the saved counts, which are the earlier try's if that arrived.
@@ -265,5 +286,46 @@ test "a report isn't entered again by a press after Back or a reload" {
     tab.click("Enter a report")
     tab.click(save_report)
     expect count_reports(sale) == before + 2
+  })
+}
+
+const adds_nothing = "Your earlier try may have been saved, and this adds nothing to the last report. Look at the reports before you enter it again."
+
+test "a remark or another day is enough for it to be accepted" {
+  (field, typed) = each((remark_field, "No fishing"), (day_field, "2027-03-01"))
+  play(() => {
+    sale = stocked_sale()
+    scenarios.wait(24h)
+    tab = open_report(sale)
+    tab.type("Cod Large", "120")
+    press_unanswered(tab, save_report, false, () => {})
+    tab.reload()
+    tab.click(save_report)
+    expect refusals_on(tab) == [adds_nothing]
+    tab.type(field, typed)
+    tab.click(save_report)
+    expect frozen_cod(sale) == [100, 80, 30] and count_reports(sale) == 2
+  })
+}
+
+test "another form's save doesn't make the tab forget it, answered or not" {
+  is_answered = each(true, false)
+  play(() => {
+    sale = stocked_sale()
+    tab = open_report(sale)
+    tab.type("Cod Large", "120")
+    press_unanswered(tab, save_report, true, () => {})
+    tab.click("Hold")
+    type_into(:weight, tab)
+    if is_answered {
+      tab.click(save_weight)
+    } else {
+      press_unanswered(tab, save_weight, true, () => {})
+    }
+
+    tab.reload()
+    tab.click("Enter a report")
+    tab.click(save_report)
+    expect refusals_on(tab) == [adds_nothing] and count_reports(sale) == 2
   })
 }

@@ -3,17 +3,19 @@ import test_tabs { BrowserTab, becomes_true, css, wait }
 import server/scenarios { TestClient }
 import ./account { joined, signed_in }
 import ./main { play }
+import ./state { CartonWeight }
 import ./helpers/any_form {
   Form, all_saved, expect_told_it_was_saved, fill_in, press_unanswered, quoting, refusals_on,
   type_into, warnings_on,
 }
 import ./helpers/buyer_calls { first_order, of_large, ordering, orders_of, standing }
-import ./helpers/office_calls { count_reports, cut_to, fixing, frozen_cod, report }
+import ./helpers/office_calls { count_reports, cut_to, fixing, frozen_cod, report, weight_of }
 import ./helpers/report_page {
-  Place, day_field, left_field, look_at_orders, open_report, reason_field, recount_of_80,
-  remark_field, save_report, short_by_ten, shortages_on, turn_to,
+  Place, ann_has_all_large, day_field, leave_ann_80, left_field, look_at_orders, open_report,
+  reason_field, recount_of_80, remark_field, save_report, short_by_ten, shortages_on, turn_to,
 }
 import ./helpers/sales { Sale, priced_sale, stocked_sale }
+import ./helpers/weight_page { open_weight, save_weight, typing_weight, weight_field }
 
 with scenarios, test_tabs
 
@@ -72,6 +74,21 @@ test "saving another form leaves every warning as it was" (lost: Form, saved: Fo
     warned = tab.texts(css("#notices > *"))
     tab.click(saved.button)
     expect not tab.is_visible(saved.button) and tab.texts(css("#notices > *")) == warned
+  })
+}
+
+test "a lost weight's warning goes once that weight is saved, however it's spelled" {
+  (typed, kg) = each(("24.0", CartonWeight(24)), ("23", CartonWeight(23)))
+  play(() => {
+    sale = stocked_sale()
+    tab = typing_weight(sale, "24")
+    tab.reload()
+    expect warnings_on(tab) == [quoting("24")]
+    tab.click(open_weight)
+    tab.type(weight_field, typed)
+    tab.click(save_weight)
+    expect tab.is_visible("The weight is saved.") and weight_of(sale) == kg
+    expect warnings_on(tab) == if kg == 24.0 { [] } else { [quoting("24")] }
   })
 }
 
@@ -149,18 +166,6 @@ fn expect_is_in_with_no_warning(tab: BrowserTab, sale: Sale) {
   tab.click("Orders")
   wait(1s)
   expect warnings_on(tab) == []
-}
-
-// Cod has 100 Large, 80 Medium and 30 Small.
-fn ann_has_all_large() -> (Sale, TestClient) {
-  (sale, ann) = (stocked_sale(), joined("ann"))
-  _ = ann.send(ordering(sale, of_large(100)))
-  (sale, ann)
-}
-
-fn leave_ann_80(tab: BrowserTab) {
-  tab.type(left_field("Cod", 1), "80")
-  tab.type(reason_field, "Recount")
 }
 
 fn expect_ann_was_cut_once(sale: Sale, ann: TestClient) {

@@ -5,7 +5,7 @@ import ../account { joined }
 import ../people { invited }
 import ./buyer_calls { of_large, ordering }
 import ./office_calls { report }
-import ./sales { Sale, open_sale }
+import ./sales { Sale, open_sale, stocked_sale }
 
 pub const save_report = "Save the report"
 pub const reason_field = "The reason for the cuts, which their buyers will see"
@@ -38,6 +38,20 @@ pub fn look_at_orders(tab: BrowserTab) {
   wait(1s)
   tab.back()
   wait(1s)
+}
+
+// ## One order
+
+// Cod has 100 Large, 80 Medium and 30 Small.
+pub fn ann_has_all_large() -> (Sale, TestClient) {
+  (sale, ann) = (stocked_sale(), joined("ann"))
+  _ = ann.send(ordering(sale, of_large(100)))
+  (sale, ann)
+}
+
+pub fn leave_ann_80(tab: BrowserTab) {
+  tab.type(left_field("Cod", 1), "80")
+  tab.type(reason_field, "Recount")
 }
 
 // ## Two pages of orders
