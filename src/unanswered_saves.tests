@@ -4,7 +4,6 @@ import test_tabs { css, wait }
 import server/scenarios { TestClient, kill, start }
 import ./account { joined }
 import ./main { play }
-import ./model { Recount }
 import ./orders { Terms }
 import ./reports { Count }
 import ./trips { TripDetails }

@@ -1,4 +1,5 @@
-// The screen where the office enters the crew's daily report.
+// The screen where the office enters the crew's daily report. Its stages are in
+// report_progress.stet.
 import calls { Edit }
 import editing { Draft }
 import form_state
@@ -6,6 +7,7 @@ import locale
 import router
 import time
 import widgets/toasts
+import ../../src/cuts { ChosenCut }
 import ../../src/hold { ShownGrade }
 import ../../src/order { Reason }
 import ../../src/reports { Count, Tally }
@@ -13,6 +15,7 @@ import ../../src/state { Remark }
 import ../../src/trips
 import ./layout { Field, Shell }
 import ./report_cuts { ReportCuts }
+import ./report_progress
 import ./tries { as_tried }
 import ./trip_header { TripHeader }
 import ./wording { signed }
@@ -25,34 +28,32 @@ view ReportForm(id: Text) at "/trips/{id}/reports/new" in Shell {
   var draft = Draft.of(@tried.value.tally)
   live listed = Set.of(@lots.map(lot => lot.id))
 
-  task forget_cuts {
-    on_exit(() => report_cuts.forget())
+  task start_over_on_leaving {
+    on_exit(() => report_progress.start_over())
     await until false
   }
 
   fn enter(change: Edit<Tally>, day: time.Date, note: Remark, reason: Text) {
-    cuts = report_cuts.chosen()
-    why: Reason? = if cuts.is_empty() or reason.is_blank() {
-      none
-    } else {
-      Reason.of(reason) else fail calls.invalid("Give a reason, in up to 300 characters.", "reason")
-    }
-
-    // After Back or a reload, this form has the saved counts, and can't repeat an earlier one's
-    // try.
+    cuts = report_progress.chosen_cuts()
+    why = reason_for(cuts, reason)
     unanswered: Text = "unanswered report {id} {day}"
-    adds_nothing = form_state.typed(change) == @blank.tally and note.is_blank()
+    check_is_no_repeat(unanswered, form_state.typed(change), note)
+    _ = Storage.set(:session, unanswered, "")
+    on_exit(() => if not @tried.is_in_doubt { _ = Storage.set(:session, unanswered, none) })
+    entries = entries_in(@draft, day, note, why)
+    await report_progress.follow_save(() => {
+      await @tried.send(entries, () => await Server.reports.enter(id, change, day, note, why, cuts))
+    })
+  }
+
+  // After Back or a reload, this form has the saved counts, and can't repeat an earlier one's try.
+  fn check_is_no_repeat(unanswered: Str, typed: Tally, note: Str) {
+    adds_nothing = typed == @blank.tally and note.is_blank()
     if adds_nothing and not @tried.is_in_doubt and Storage.get(:session, unanswered) is not none {
       fail calls.invalid(
         "Your earlier try may have been saved, and this adds nothing to the last report. Look at the reports before you enter it again."
       )
     }
-
-    _ = Storage.set(:session, unanswered, "")
-    on_exit(() => if not @tried.is_in_doubt { _ = Storage.set(:session, unanswered, none) })
-    counts = @draft.lots.flat_map(lot => lot.grades.map(grade => Text(grade.cartons.text())))
-    entries = counts + report_cuts.entries() + ["{day}", note, why else ""]
-    await @tried.send(entries, () => await Server.reports.enter(id, change, day, note, why, cuts))
   }
 
   <TripHeader trip={@trip} section={:reports} is_office/>
@@ -94,14 +95,8 @@ view ReportForm(id: Text) at "/trips/{id}/reports/new" in Shell {
       </button>
     </p>
   }
-  if report_cuts.has_been_short {
-    <ReportCuts
-      trip_id={id}
-      lots={@lots}
-      tally={@draft.value()}
-      is_in_doubt={@tried.is_in_doubt}
-      on.enter={Window.click_match("#report .primary", 0)}
-    />
+  if report_progress.shows_cuts {
+    <ReportCuts trip_id={id} lots={@lots} tally={@draft.value()} is_in_doubt={@tried.is_in_doubt}/>
   }
   <form
     id="report"
@@ -109,18 +104,13 @@ view ReportForm(id: Text) at "/trips/{id}/reports/new" in Shell {
     edits={edit @draft}
     key={id}
     on.submit={
-      await enter(form) catch refusal {
-        report_cuts.note_refusal(refusal.code)
-        fail refusal
-      }
-
-      report_cuts.note_saved()
+      await enter(form)
       toasts.show("The report is in.", kind: :success)
       router.push("/trips/{id}")
     }
   >
     // This is always drawn, so that Back has somewhere to put its text.
-    <div hidden={not report_cuts.needs_reason}>
+    <div hidden={not report_progress.needs_reason}>
       <Field
         label="The reason for the cuts, which their buyers will see"
         name="reason"
@@ -144,6 +134,18 @@ view ReportForm(id: Text) at "/trips/{id}/reports/new" in Shell {
   </form>
 }
 
+// A blank reason is left for the server to refuse, since only an entry that lowers an order needs
+// one.
+fn reason_for(cuts: [ChosenCut], typed: Str) -> Reason? {
+  if cuts.is_empty() or typed.is_blank() { return none }
+  Reason.of(typed) else fail calls.invalid("Give a reason, in up to 300 characters.", "reason")
+}
+
+fn entries_in(tally: Draft<Tally>, day: time.Date, note: Str, reason: Reason?) -> List<Text> {
+  counts = tally.lots.flat_map(lot => lot.grades.map(grade => Text(grade.cartons.text())))
+  counts + report_progress.entries() + ["{day}", note, reason else ""]
+}
+
 // The difference is shown as it's typed, since a day's catch that's typed as the total looks like a
 // large loss.
 view CountField(species: Str, grade: ShownGrade, edit count: Draft<Count>) {
@@ -158,7 +160,7 @@ view CountField(species: Str, grade: ShownGrade, edit count: Draft<Count>) {
       form="report"
       aria-label="{species} {grade.name}"
       inputmode="numeric"
-      readonly={report_cuts.is_saving}
+      readonly={report_progress.is_saving}
       value={edit @count}
       required
     />
