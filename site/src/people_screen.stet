@@ -4,14 +4,14 @@ import ../../src/account
 import ../../src/people { Person }
 import ../../src/roles { Role }
 import ./layout { Field, Shell }
-import ./warnings
+import ./tries
 
 view PeopleScreen() at "/people" in Shell {
   live everyone = await Server.people.list()
   live is_admin = await Server.account.is_admin()
 
   fn invite(name: account.UserName, email: Text, role: Role) {
-    await warnings.saving([name], () => await Server.people.invite(name, email, role))
+    await tries.send([name], () => await Server.people.invite(name, email, role))
   }
 
   <title>"People"</title>

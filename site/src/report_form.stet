@@ -36,20 +36,18 @@ view ReportForm(id: Text) at "/trips/{id}/reports/new" in Shell {
   fn enter(change: Edit<Tally>, day: time.Date, note: Remark, reason: Text) {
     cuts = report_progress.chosen_cuts()
     why = reason_for(cuts, reason)
-    unanswered: Text = "unanswered report {id} {day}"
-    check_is_no_repeat(unanswered, form_state.typed(change), note)
-    _ = Storage.set(:session, unanswered, "")
-    on_exit(() => if not @tried.is_in_doubt { _ = Storage.set(:session, unanswered, none) })
-    entries = entries_in(@draft, day, note, why)
+    subject: Text = "report {id} {day}"
+    check_is_no_repeat(subject, form_state.typed(change), note)
     await report_progress.follow_save(() => {
-      await @tried.send(entries, () => await Server.reports.enter(id, change, day, note, why, cuts))
+      await @tried.send(entries_in(@draft, day, note, why), subject, () => {
+        await Server.reports.enter(id, change, day, note, why, cuts)
+      })
     })
   }
 
-  // After Back or a reload, this form has the saved counts, and can't repeat an earlier one's try.
-  fn check_is_no_repeat(unanswered: Str, typed: Tally, note: Str) {
-    adds_nothing = typed == @blank.tally and note.is_blank()
-    if adds_nothing and not @tried.is_in_doubt and Storage.get(:session, unanswered) is not none {
+  // After Back or a reload, this form has the saved counts, which may be an unanswered try's.
+  fn check_is_no_repeat(subject: Str, typed: Tally, note: Str) {
+    if typed == @blank.tally and note.is_blank() and @tried.follows_unanswered(subject) {
       fail calls.invalid(
         "Your earlier try may have been saved, and this adds nothing to the last report. Look at the reports before you enter it again."
       )

@@ -3,7 +3,7 @@ import widgets/dialog
 import ../../src/hold
 import ../../src/state { CartonWeight, Name }
 import ./layout { Field }
-import ./warnings
+import ./tries
 
 // A start for the form. Every vessel grades a little differently, so all of it can be changed.
 table Usual | label: Str          | kg: Str | grades: Str {
@@ -19,7 +19,7 @@ pub view AddSpeciesDialog(trip_id: Text, on.close) {
   var usual: Usual? = none
 
   fn add(name: Name, carton_kg: CartonWeight, grades: Text) {
-    await warnings.saving([name, "{carton_kg}", grades], () => {
+    await tries.send([name, "{carton_kg}", grades], () => {
       _ = await Server.hold.add_species(trip_id, name, carton_kg, grades)
     })
   }

@@ -1,7 +1,6 @@
 // The office's forms for opening a trip and changing its details.
 import calls { Edit }
 import editing { Draft }
-import form_state
 import router
 import widgets/dialog
 import ../../src/trips { ShownTrip, TripDetails }
@@ -13,7 +12,7 @@ pub view OpenTripDialog(last: TripDetails?, on.close) {
   live tried = as_tried(last)
 
   fn open(details: TripDetails) {
-    entries = entries_in(details)
+    entries: List<Text> = [details.vessel, details.port, "{details.expected_on}"]
     await @tried.send(entries, () => router.push("/trips/{await Server.trips.open(details)}"))
   }
 
@@ -37,7 +36,7 @@ pub view EditTripDialog(trip: ShownTrip, on.close) {
   var draft = Draft.of(@tried.value)
 
   fn save(change: Edit<TripDetails>) {
-    entries = entries_in(form_state.typed(change))
+    entries: List<Text> = [@draft.vessel.text(), @draft.port.text(), @draft.expected_on.text()]
     await @tried.send(entries, () => await Server.trips.update(trip.id, change))
   }
 
@@ -61,10 +60,6 @@ pub view EditTripDialog(trip: ShownTrip, on.close) {
       </footer>
     </form>
   </dialog.Dialog>
-}
-
-fn entries_in(details: TripDetails) -> List<Text> {
-  [details.vessel, details.port, "{details.expected_on}"]
 }
 
 view DiscardButton(trip: ShownTrip) {

@@ -13,15 +13,15 @@ import ./wording { weight_text }
 pub view WeightDialog(trip_id: Text, lot: ShownLot, on.close) {
   live tried = as_tried(lot.carton_kg)
   var draft = Draft.of(@tried.value)
-  var last_sent: CartonWeight? = none
 
   fn correct(change: Edit<CartonWeight>) {
     typed = form_state.typed(change)
-    is_repeat = @tried.is_in_doubt and @last_sent == typed
+    subject: Text = "weight {lot.id} {typed}"
+    is_repeat = @tried.would_repeat(subject)
     if not is_repeat and not await is_meant(lot.name, @tried.value, typed) { return }
-    @last_sent = typed
     await @tried.send(
       [@draft.text()],
+      subject,
       () => await Server.hold.correct_weight(trip_id, lot.id, change),
     )
     toasts.show("The weight is saved.", kind: :success)
