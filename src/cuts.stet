@@ -165,9 +165,9 @@ spec fn are_all_short(db: State, trip_id: Str, chosen: [ChosenCut]) -> Bool {
 }
 
 fn order_as_seen(staff: Staff, db: State, seen: SeenOrder) -> (Text, Order) {
-  changed = calls.invalid(
+  changed = Refusal.order_has_changed.saying(
     "An order that you're cutting has been changed or cancelled. Look again, and then save."
-  ).with_code(Refusal.order_has_changed.name)
+  )
 
   // It's only refused as invalid if it has been cancelled.
   (buyer_id, saved) = access.order_to_cut(db, staff, seen.id) catch refusal {

@@ -1,4 +1,3 @@
-import calls { Edit }
 import test_tabs { css, wait }
 import server/scenarios { kill, start }
 import ./account { joined }
@@ -7,9 +6,9 @@ import ./main { play }
 import ./orders { ShownOrder, Terms }
 import ./reports
 import ./helpers/buyer_calls {
-  large, medium, of_any, of_large, ordering, orders_of, small, standing,
+  changing, first_order, large, medium, of_any, of_large, ordering, orders_of, small, standing,
 }
-import ./helpers/office_calls { frozen_cod, leaving, recounting, report }
+import ./helpers/office_calls { cut_to, cutting, frozen_cod, leaving, recounting, report }
 import ./helpers/sales { Sale, next_sale, stocked_sale }
 
 with scenarios
@@ -74,12 +73,11 @@ test "the office cuts orders to fit a recount, and their buyer is told why" with
 test "a buyer can't cut an order, and the office can't cut one that has changed since it looked" {
   play(() => {
     (sale, ann) = (stocked_sale(), joined("ann"))
-    id = ann.send(ordering(sale, of_large(50)))
-    terms = orders_of(ann, sale)[0].terms
-    cutting = Server.cuts.cut(Seen.of(SeenOrder { id, terms }), 40, "A recount.")
-    expect joined("bo").send(cutting) fails e and e.kind is :forbidden
-    _ = ann.send(Server.orders.change(id, Edit.of(terms, Terms { ..terms, cartons: 90 })))
-    expect sale.office.send(cutting) fails e and e.code == "changed_elsewhere"
+    _ = ann.send(ordering(sale, of_large(50)))
+    order = first_order(ann, sale)
+    expect joined("bo").send(cutting(order, 40)) fails e and e.kind is :forbidden
+    _ = ann.send(changing(order, of_large(90)))
+    expect cut_to(sale, order, 40) fails e and e.code == "changed_elsewhere"
     expect orders_of(ann, sale)[0].terms.cartons == 90
   })
 }

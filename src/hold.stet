@@ -4,6 +4,7 @@ import unicode
 import server/backend { Staff, Tx, User }
 import ../share/grades { GradeSet, max_grades }
 import ../share/money { Prices }
+import ../share/names { with_email }
 import ./access
 import ./account
 import ./spares { is_room }
@@ -188,7 +189,7 @@ fn overcharge(
   for (_, row) in rows[..min(rows.size, max_named)] {
     order = access.read_order(User.of_staff(staff), row) else panic("the office may read any order")
     email = tx.members.get(row.owner)?.name else panic("a buyer's account is never removed")
-    message.add("\n{account.name_of(db, row.owner)} ({email})")
+    message.add("\n{with_email(account.name_of(db, row.owner), email)}")
     reference = order.reference.replace("\n", " ")  // so that it can't pass for another's line
     if not reference.is_blank() { message.add(", “{reference}”") }
     message.add(": {order.booking.cartons.with_noun("carton", "cartons")}")

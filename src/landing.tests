@@ -1,16 +1,15 @@
 import calls { Edit }
 import server/scenarios { kill, start }
 import ./account { joined }
-import ./cuts
 import ./hold
 import ./main { play }
-import ./orders { SeenOrder, Terms }
 import ./reports
 import ./trips
 import ./helpers/buyer_calls {
-  cartons_of, large, medium, of_any, of_large, ordering, orders_of, small,
+  cancelling, cartons_of, changing, first_order, large, medium, of_any, of_large, ordering,
+  orders_of, small,
 }
-import ./helpers/office_calls { correcting, fixing, plan_of, pricing, report }
+import ./helpers/office_calls { correcting, cutting, fixing, plan_of, pricing, report }
 import ./helpers/sales { havbris, march, stocked_sale }
 
 with scenarios
@@ -36,18 +35,18 @@ test "nothing can be changed once the allocation is fixed" {
   play(() => {
     (sale, ann) = (stocked_sale(), joined("ann"))
     ling = sale.office.send(Server.hold.add_species(sale.trip, "Ling", 25.0, "Any size"))
-    id = ann.send(ordering(sale, of_any(20, [large, medium])))
-    terms = orders_of(ann, sale)[0].terms
+    _ = ann.send(ordering(sale, of_any(20, [large, medium])))
+    order = first_order(ann, sale)
     tally = sale.office.send(Server.reports.blank(sale.trip)).tally
     expect ann.send(fixing(sale)) fails e and e.kind is :forbidden
     sale.office.send(fixing(sale))
 
-    (office, seen) = (sale.office, Seen.of(SeenOrder { id, terms }))
+    office = sale.office
     for reply in [
       ann.post_call(ordering(sale, of_any(1, [small]))),
-      ann.post_call(Server.orders.change(id, Edit.of(terms, Terms { ..terms, grades: [medium] }))),
-      ann.post_call(Server.orders.cancel(seen)),
-      office.post_call(Server.cuts.cut(seen, 1, "A recount.")),
+      ann.post_call(changing(order, of_any(20, [medium]))),
+      ann.post_call(cancelling(order)),
+      office.post_call(cutting(order, 1)),
       office.post_call(Server.reports.enter(sale.trip, Edit.of(tally, tally), march(1), "")),
       office.post_call(Server.hold.add_species(sale.trip, "Tusk", 25.0, "Any size")),
       office.post_call(Server.hold.remove_species(sale.trip, ling)),

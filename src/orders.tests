@@ -7,9 +7,10 @@ import ./hold
 import ./main { play }
 import ./reports { Count }
 import ./helpers/buyer_calls {
-  cartons_of, changing, large, medium, of_any, of_large, ordering, orders_of,
+  cancelling, cartons_of, changing, first_order, large, last_order, medium, of_any, of_large,
+  ordering, orders_of,
 }
-import ./helpers/office_calls { frozen_cod, report }
+import ./helpers/office_calls { cut_to, frozen_cod, report }
 import ./helpers/sales { Sale, next_sale, open_sale, stocked_sale }
 
 with scenarios
@@ -62,8 +63,7 @@ test "all that's on offer can be ordered, even from the fullest hold" with test_
     order = copy orders_of(ann, sale)[0]
     expect (order.terms.cartons, order.could_add) == (7_999_992, 0)
 
-    seen = Seen.of(SeenOrder { id: order.id, terms: order.terms })
-    sale.office.send(Server.cuts.cut(seen, Left(order.terms.cartons - 1), "One thawed."))
+    cut_to(sale, order, Left(order.terms.cartons - 1))
     expect orders_of(ann, sale)[0].could_add == 1
   })
 }
@@ -111,26 +111,25 @@ test "a change that doesn't fit leaves the order as it was" {
 test "only its buyer can change or cancel an order, and not once it's cancelled" {
   play(() => {
     (sale, ann, bo) = (stocked_sale(), joined("ann"), joined("bo"))
-    id = ann.send(ordering(sale, of_large(20)))
-    terms = orders_of(ann, sale)[0].terms
-    changing = Server.orders.change(id, Edit.of(terms, Terms { ..terms, cartons: 1 }))
-    cancelling = Server.orders.cancel(Seen.of(SeenOrder { id, terms }))
-    expect bo.send(changing) fails e and e.kind is :not_found
-    expect bo.send(cancelling) fails e and e.kind is :not_found
-    expect bo.send(Server.orders.room_to_change(id)) fails e and e.kind is :not_found
-    expect sale.office.send(changing) fails e and e.kind is :forbidden
-    expect sale.office.send(cancelling) fails e and e.kind is :forbidden
+    _ = ann.send(ordering(sale, of_large(20)))
+    order = first_order(ann, sale)
+    lowering = changing(order, of_large(1))
+    expect bo.send(lowering) fails e and e.kind is :not_found
+    expect bo.send(cancelling(order)) fails e and e.kind is :not_found
+    expect bo.send(Server.orders.room_to_change(order.id)) fails e and e.kind is :not_found
+    expect sale.office.send(lowering) fails e and e.kind is :forbidden
+    expect sale.office.send(cancelling(order)) fails e and e.kind is :forbidden
 
-    out_of_date = Seen.of(SeenOrder { id, terms: Terms { ..terms, cartons: 5 } })
-    expect ann.send(Server.orders.cancel(out_of_date)) fails e and e.code == "changed_elsewhere"
-    ann.send(cancelling)
-    expect ann.send(changing) fails e and e.message == "That order has been cancelled."
+    out_of_date = ShownOrder { ..order, terms: of_large(5) }
+    expect ann.send(cancelling(out_of_date)) fails e and e.code == "changed_elsewhere"
+    ann.send(cancelling(order))
+    expect ann.send(lowering) fails e and e.message == "That order has been cancelled."
   })
 }
 
 fn cancelling_new_order(buyer: TestClient, sale: Sale) -> ExportCall<()> {
-  id = buyer.send(ordering(sale, of_large(1)))
-  Server.orders.cancel(Seen.of(SeenOrder { id, terms: Terms { cartons: 1, grades: [large] } }))
+  _ = buyer.send(ordering(sale, of_large(1)))
+  cancelling(last_order(buyer, sale))
 }
 
 test "a buyer can cancel 100 orders for one species, and then only the office can cancel theirs" {
@@ -147,9 +146,8 @@ test "a buyer can cancel 100 orders for one species, and then only the office ca
     report(next, [1, 0, 0])
     ann.send(cancelling_new_order(ann, next))
 
-    ShownOrder { id, terms: was, .. } = copy orders_of(ann, sale)[100]
-    terms = ann.send(Server.orders.change(id, Edit.of(was, Terms { ..was, cartons: 2 })))
-    sale.office.send(Server.cuts.cut(Seen.of(SeenOrder { id, terms }), 0, "She asked."))
+    _ = ann.send(changing(last_order(ann, sale), of_large(2)))
+    cut_to(sale, last_order(ann, sale), 0)
     expect orders_of(ann, sale).count(order => order.is_cancelled) == 101
   })
 }

@@ -175,10 +175,11 @@ test "the office fixes the amounts that it saw, and they never change" {
     _ = ann.send(ordering(sale, of_large(40), [60.00]))
     set_prices(sale, [64.00, 50.00, 40.00])
     expect totals(all_lists(sale))[1] == "Total: 60,000.00 kr"
-    as_seen = fixing(sale)
+    out_of_date = fixing(sale)
     _ = ann.send(changing(first_order(ann, sale), of_large(41), [64.00]))
     _ = ann.send(changing(first_order(ann, sale), of_large(40), [64.00]))
-    expect sale.office.send(as_seen) fails e and e.message.contains("has just changed the lists")
+    expect sale.office.send(out_of_date) fails e
+      and e.message.contains("has just changed the lists")
 
     // The price list isn't part of what's fixed.
     seen_again = fixing(sale)

@@ -1,5 +1,4 @@
 // What a count of the hold leaves short, so that the office can choose what to cut.
-import calls
 import ../share/refusals { Refusal }
 import ./access
 import ../share/grades { GradeSet }
@@ -61,7 +60,7 @@ pub fn check_none_short(db: State, trip_id: Str, has_cuts: Bool) {
     "That would leave {each_species}. Check the figures, or choose what to cut."
   }
 
-  fail calls.invalid(message).with_code(Refusal.leaves_orders_short.name)
+  fail Refusal.leaves_orders_short.saying(message)
 }
 
 fn describe(it: Shortage) -> Text {

@@ -1,15 +1,16 @@
 // A report that leaves orders short, and the cuts that are saved with it.
-import calls { Edit, Seen }
+import calls { Edit }
 import test_tabs { BrowserTab, css, wait }
 import server/scenarios { TestClient }
 import ./account { joined }
 import ./hold
 import ./main { play }
 import ./model { Model, ModelLot, Recount }
-import ./orders { SeenOrder, Terms }
+import ./orders { Terms }
 import ./helpers/any_form { refusals_on, warnings_on }
 import ./helpers/buyer_calls {
-  cartons_of, large, medium, of_any, of_large, ordering, orders_of, standing,
+  cancelling, cartons_of, first_order, large, medium, of_any, of_large, ordering, orders_of,
+  standing,
 }
 import ./helpers/market { Market, Opening, listed }
 import ./helpers/office_calls { count_reports, frozen_cod, report }
@@ -148,11 +149,6 @@ fn save_after(tab: BrowserTab, has_heard: Bool, change: fn()) {
   wait(5s)
 }
 
-fn cancel_order(buyer: TestClient, sale: Sale) {
-  order = copy orders_of(buyer, sale)[0]
-  buyer.send(Server.orders.cancel(Seen.of(SeenOrder { id: order.id, terms: order.terms })))
-}
-
 test "a new order is listed, and what was typed stays" {
   has_heard = each(false, true)
   play(() => {
@@ -206,7 +202,7 @@ test "an order that its buyer cancels stops one save, and not the next" {
   has_heard = each(false, true)
   play(() => {
     (sale, ann, _, tab) = leaving_ann_50()
-    save_after(tab, has_heard, () => cancel_order(ann, sale))
+    save_after(tab, has_heard, () => ann.send(cancelling(first_order(ann, sale))))
     expect refusals_on(tab) == [has_changed] and frozen_cod(sale) == [100, 0, 0]
     tab.click(save_report)
     expect frozen_cod(sale) == [80, 0, 0] and standing(ann, sale) == [(0, [])]
@@ -217,7 +213,7 @@ test "a species that's no longer short can't be cut, and the report can be saved
   has_heard = each(false, true)
   play(() => {
     (sale, ann, bo, tab) = leaving_ann_50()
-    save_after(tab, has_heard, () => cancel_order(bo, sale))
+    save_after(tab, has_heard, () => bo.send(cancelling(first_order(bo, sale))))
     expect refusals_on(tab) == ["Cod is no longer short, so this report can't cut its orders."]
     expect frozen_cod(sale) == [100, 0, 0] and listed_on(tab, "Cod") == ["70"]
     expect tab.value(left_field("Cod", 1)) == "50" and tab.value(reason_field) == "Recount"

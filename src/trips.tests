@@ -2,8 +2,7 @@ import test_tabs { css, wait }
 import server/scenarios { anonymous }
 import ./account { joined, signed_in }
 import ./main { play }
-import ./orders { SeenOrder, Terms }
-import ./helpers/buyer_calls { large, medium, of_any, of_large, ordering }
+import ./helpers/buyer_calls { cancelling, large, last_order, medium, of_any, of_large, ordering }
 import ./helpers/office_calls { fixing, report }
 import ./helpers/sales { havbris, open_sale, stocked_sale }
 
@@ -66,12 +65,8 @@ test "the first screen totals what's unsold, and lists a trip as landed once it'
   play(() => {
     (sale, ann) = (stocked_sale(), joined("ann"))
     _ = ann.send(ordering(sale, of_any(105, [large, medium])))
-    id = ann.send(ordering(sale, of_large(9)))
-    ann.send(Server.orders.cancel(calls.Seen.of(SeenOrder {
-      id,
-      terms: Terms { cartons: 9, grades: [large] },
-    })))
-
+    _ = ann.send(ordering(sale, of_large(9)))
+    ann.send(cancelling(last_order(ann, sale)))
     tab = ann.open_tab("/")
     expect tab.is_visible("105 of 210 cartons unsold")
       and tab.has_text(css(".trip-card"), "Last report Mar 1")

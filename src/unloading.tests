@@ -1,13 +1,15 @@
-import calls { Edit, Seen }
+import calls { Edit }
 import test_tabs { BrowserTab, css, wait }
 import server/scenarios { TestClient }
 import ./account { joined }
 import ./hold
 import ./main { play }
-import ./orders { SeenOrder, Terms }
+import ./orders { Terms }
 import ./people { invited }
 import ./trips { TripDetails }
-import ./helpers/buyer_calls { large, medium, of_any, of_large, ordering, small }
+import ./helpers/buyer_calls {
+  cancelling, large, last_order, medium, of_any, of_large, ordering, small,
+}
 import ./helpers/list_page { fits_on_paper, printed, sheet }
 import ./helpers/office_calls { fixing, report }
 import ./helpers/sales { Sale, havbris, stocked_sale }
@@ -19,15 +21,9 @@ fn busy_sale() -> (Sale, TestClient) {
   (sale, bo, ann) = (stocked_sale(), joined("Bo"), joined("ann"))
   _ = bo.send(ordering(sale, of_large(45)))
   _ = ann.send(ordering(sale, Terms { cartons: 120, grades: [large, medium], reference: "PO 1" }))
-
   _ = ann.send(ordering(sale, Terms { cartons: 20, grades: [medium, small], reference: "PO 2" }))
-
-  id = ann.send(ordering(sale, of_any(9, [small])))
-  ann.send(Server.orders.cancel(Seen.of(SeenOrder {
-    id,
-    terms: Terms { cartons: 9, grades: [small] },
-  })))
-
+  _ = ann.send(ordering(sale, of_any(9, [small])))
+  ann.send(cancelling(last_order(ann, sale)))
   (sale, ann)
 }
 
@@ -73,14 +69,10 @@ test "if the chosen buyer cancels, the office isn't given everyone's lists in pl
     with test_tabs {
   play(() => {
     ((sale, _), cy) = (busy_sale(), joined("cy"))
-    id = cy.send(ordering(sale, of_any(6, [small])))
+    _ = cy.send(ordering(sale, of_any(6, [small])))
     tab = sale.office.open_tab("/trips/{sale.trip}/unloading")
     tab.type("Buyer", "cy (cy@example.com)")
-    cy.send(Server.orders.cancel(Seen.of(SeenOrder {
-      id,
-      terms: Terms { cartons: 6, grades: [small] },
-    })))
-
+    cy.send(cancelling(last_order(cy, sale)))
     wait(15s)
     expect tab.texts(css(".sheet h2")) == []
     expect tab.is_visible("That buyer has nothing to collect from this trip.")

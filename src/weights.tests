@@ -86,9 +86,10 @@ test "the office fixes the weights that it saw, and the next trip starts from th
   play(() => {
     (sale, ann) = (priced_sale(), joined("ann"))
     _ = ann.send(ordering(sale, of_large(40), [60.00]))
-    as_seen = fixing(sale)
+    out_of_date = fixing(sale)
     _ = invited("kari", :office).0.send(correcting(sale, 24.0))
-    expect sale.office.send(as_seen) fails e and e.message.contains("has just changed the lists")
+    expect sale.office.send(out_of_date) fails e
+      and e.message.contains("has just changed the lists")
     sale.office.send(fixing(sale))
     expect correct(sale, 23.0) fails e and e.kind is :forbidden
 

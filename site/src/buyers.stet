@@ -1,9 +1,10 @@
 // Two buyers may have the same name, so each is shown with their email address.
+import ../../share/names { with_email }
 import ../../src/people { Person }
 
 pub data Buyer { name: Text, email: Text }
 
-pub fn Buyer.label(self) -> Text { "{@name} ({@email})" }
+pub fn Buyer.label(self) -> Text { with_email(@name, @email) }
 
 pub view BuyerName(buyer: Buyer) {
   <span class="two-lines">"{buyer.name} " <small class="email">{buyer.email}</small></span>

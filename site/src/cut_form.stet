@@ -3,14 +3,15 @@ import calls
 import widgets/dialog
 import ../../src/cuts { Left }
 import ../../src/order { Reason }
-import ../../src/orders { SeenOrder, ShownOrder }
+import ../../src/orders { ShownOrder }
 import ./buyers { Buyer }
 import ./layout { Field }
+import ./order_parts { as_seen }
 import ./tries { as_tried }
 import ./wording { cartons_text }
 
 pub view CutDialog(order: ShownOrder, buyer: Buyer, on.close) {
-  live tried = as_tried(SeenOrder { id: order.id, terms: order.terms })
+  live tried = as_tried(as_seen(order))
   live decision = calls.deciding_on(@tried.value)
 
   fn cut(cartons: Left, reason: Reason) {

@@ -26,7 +26,7 @@ pub view NewOrderDialog(trip_id: Text, lot: ShownLot, on.close) {
         _ = await Server.orders.place(trip_id, lot.id, terms, prices, kg)
       })
     } catch refusal {
-      @watch.note_refusal(refusal.code)
+      @watch.note_refusal(refusal)
       fail refusal
     }
   }
@@ -68,7 +68,7 @@ pub view ChangeOrderDialog(lot: ShownLot, order: ShownOrder, on.close) {
         () => await Server.orders.change(order.id, terms, prices, kg),
       )
     } catch refusal {
-      @watch.note_refusal(refusal.code)
+      @watch.note_refusal(refusal)
       fail refusal
     }
   }

@@ -1,7 +1,10 @@
 // The parts of an order that its buyer and the office are both shown.
 import locale
-import ../../src/orders { ShownOrder }
+import ../../src/orders { SeenOrder, ShownOrder }
 import ./wording { money_text }
+
+// What a cancellation or a cut sends, so that it's refused if the order has changed since.
+pub fn as_seen(order: ShownOrder) -> SeenOrder { SeenOrder { id: order.id, terms: order.terms } }
 
 // Each grade that an order accepts, with the cartons that it gets of that grade and its price.
 pub view ShareChips(order: ShownOrder) {

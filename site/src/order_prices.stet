@@ -1,4 +1,5 @@
 // The prices in a buyer's form for an order.
+import calls { CallError }
 import ../../share/grades { Grade, GradeSet, max_grades }
 import ../../share/money { Held, Kilos, Price, Prices, most_cost }
 import ../../share/refusals
@@ -63,8 +64,8 @@ pub helper price_watch(quote: Quote) {
     quote.prices()
   }
 
-  pub fn note_refusal(code: Text?) {
-    if code == refusals.price_has_changed or code == refusals.weight_has_changed {
+  pub fn note_refusal(failure: CallError) {
+    if refusals.refusal_in(failure) is some(:price_has_changed | :weight_has_changed) {
       @changes_told += 1
     }
   }

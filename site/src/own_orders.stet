@@ -3,9 +3,9 @@ import calls
 import locale
 import widgets/dialog
 import ../../src/hold { ShownLot }
-import ../../src/orders { SeenOrder, ShownOrder }
+import ../../src/orders { ShownOrder }
 import ./order_form { ChangeOrderDialog }
-import ./order_parts { CutNotes, ShareChips }
+import ./order_parts { CutNotes, ShareChips, as_seen }
 import ./wording { cartons_text, money_text }
 
 pub view OwnOrders(lot: ShownLot, own: List<ShownOrder>, is_on_sale: Bool) {
@@ -64,7 +64,7 @@ fn could_add_text(cartons: Int) -> Text {
 
 view OrderButtons(lot: ShownLot, order: ShownOrder) {
   live name = "{cartons_text(order.terms.cartons)} of {lot.name}"
-  live decision = calls.deciding_on(SeenOrder { id: order.id, terms: order.terms })
+  live decision = calls.deciding_on(as_seen(order))
   var is_changing = false
 
   <div class="end">

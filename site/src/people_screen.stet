@@ -1,5 +1,6 @@
 // The staff's list of accounts. For anyone else the query is refused, and they get the error page.
 import widgets/dialog
+import ../../share/names { with_email }
 import ../../src/account
 import ../../src/people { Person }
 import ../../src/roles { Role }
@@ -47,7 +48,7 @@ view PeopleScreen() at "/people" in Shell {
 view PersonRow(person: Person, is_admin: Bool) {
   <li tabindex="-1">
     <div>
-      "{person.name} ({person.email})"
+      {with_email(person.name, person.email)}
       <small>
         {person.role.name}
         if person.is_invited { ", invited" }

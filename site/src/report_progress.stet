@@ -1,10 +1,11 @@
 // The stages that the report's screen passes through, and the cuts that are typed on it.
 import calls { CallError }
 import editing { Draft }
-import ../../share/refusals { Refusal }
+import ../../share/refusals { Refusal, refusal_in }
 import ../../src/cuts { ChosenCut, Left }
 import ../../src/orders { SeenOrder, ShownOrder }
 import ./buyers { Buyer }
+import ./order_parts { as_seen }
 import ./wording { cartons_text }
 import ../../src/reports
 
@@ -14,14 +15,14 @@ type Stage =
   | looking_again  // An order has changed under its cut, which now has to catch up with it.
   | cuts_saved     // The screen stays for a moment, while the hold loads.
 
-type Event = refused_as_short | refused_as_changed | caught_up | accepted
+type Event = refused(Refusal) | caught_up | accepted
 
 table stage_after(stage: Stage, event: Event) -> Stage {
-  :counting      | :refused_as_short   => :cutting
-  :cutting       | :refused_as_changed => :looking_again
-  :looking_again | :caught_up          => :cutting
-  :cutting       | :accepted           => :cuts_saved
-  _              | _                   => stage
+  :counting      | :refused(:leaves_orders_short) => :cutting
+  :cutting       | :refused(:order_has_changed)   => :looking_again
+  :looking_again | :caught_up                     => :cutting
+  :cutting       | :accepted                      => :cuts_saved
+  _              | _                              => stage
 }
 
 // What's typed for an order, whether or not it reads, and that order as it was then.
@@ -56,10 +57,9 @@ pub live is_saving = not Server.reports.enter.pending.is_empty()
 
 // Makes the report's `call`, and moves to the stage that its answer leads to.
 pub fn follow_save(call: fn() fails CallError) {
-  await call() catch refusal {
-    if refusal.code == Refusal.leaves_orders_short.name { advance(:refused_as_short) }
-    if refusal.code == Refusal.order_has_changed.name { advance(:refused_as_changed) }
-    fail refusal
+  await call() catch failure {
+    if refusal_in(failure) is some(refusal) { advance(:refused(refusal)) }
+    fail failure
   }
 
   advance(:accepted)
@@ -101,7 +101,7 @@ pub fn set_left(order: ShownOrder, buyer: Buyer, left: Draft<Left>) {
     _ = @progress.cuts.swap_remove(order.id.order)
   } else {
     @progress.cuts[order.id.order] = Entry {
-      order: seen(order),
+      order: as_seen(order),
       species: order.species,
       buyer,
       left,
@@ -139,7 +139,7 @@ fn catch_up(shown: [ShownOrder]) {
     if order.is_cancelled { continue }
     cut = @progress.cuts.get(order.id.order) else continue
     if cut.order.terms != order.terms { @progress.changed_orders.add(order.id.order) }
-    kept[order.id.order] = Entry { ..cut, order: seen(order) }
+    kept[order.id.order] = Entry { ..cut, order: as_seen(order) }
   }
 
   @progress.cuts = kept
@@ -156,5 +156,3 @@ fn drop_unmendable(shown: [ShownOrder]) {
     }
   }
 }
-
-fn seen(order: ShownOrder) -> SeenOrder { SeenOrder { id: order.id, terms: order.terms } }

@@ -1,10 +1,10 @@
 // What a buyer sends and reads, with no page. A name such as `ordering` returns a call to send.
-import calls { Edit, ExportCall }
+import calls { Edit, ExportCall, Seen }
 import server/scenarios { TestClient }
 import ../../share/grades { Grade }
 import ../../share/money { Kilos, Price, Prices }
 import ../order { Cartons, Reference }
-import ../orders { OrderId, ShownOrder, Terms, Ticks }
+import ../orders { OrderId, SeenOrder, ShownOrder, Terms, Ticks }
 import ./sales { Sale }
 
 pub const large: Grade = 0
@@ -37,10 +37,16 @@ pub fn ordering(
 pub fn changing(
   order: ShownOrder,
   terms: Terms,
-  shown: [Price?],
+  shown: [Price?] = [],
   kg: Kilos? = none,
 ) -> ExportCall<Terms> {
   Server.orders.change(order.id, Edit.of(order.terms, terms), at(shown), kg)
+}
+
+pub fn as_seen(order: ShownOrder) -> SeenOrder { SeenOrder { id: order.id, terms: order.terms } }
+
+pub fn cancelling(order: ShownOrder) -> ExportCall<()> {
+  Server.orders.cancel(Seen.of(as_seen(order)))
 }
 
 pub fn orders_of(user: TestClient, sale: Sale) -> List<ShownOrder> {
@@ -48,6 +54,10 @@ pub fn orders_of(user: TestClient, sale: Sale) -> List<ShownOrder> {
 }
 
 pub fn first_order(buyer: TestClient, sale: Sale) -> ShownOrder { copy orders_of(buyer, sale)[0] }
+
+pub fn last_order(buyer: TestClient, sale: Sale) -> ShownOrder {
+  copy (orders_of(buyer, sale).last() else panic("they have no order"))
+}
 
 // What an order gets of each grade that's ticked.
 pub fn cartons_of(order: ShownOrder) -> List<Int> { order.shares.map(share => share.cartons) }

@@ -11,12 +11,13 @@ import ../landing
 import ../model {
   Either, Few, LotAt, Model, ModelLot, ModelTrip, Step, Wish, amount_of, grades_in, weight_levels,
 }
-import ../orders { GradeShare, SeenOrder, ShownOrder, Terms }
+import ../orders { GradeShare, ShownOrder, Terms }
 import ../prices
 import ../reports
 import ../state { CartonWeight }
 import ../trips
 import ../unloading { Line }
+import ./buyer_calls { as_seen, at }
 import ./sales { havbris, march }
 
 pub data Listed { name: Text, carton_kg: CartonWeight, grades: List<Text> }
@@ -84,7 +85,7 @@ pub fn Market.call_for(self, model: Model, step: Step) -> Call? {
         for grade, edit it in now.lots[species].grades { it.cartons = recount.frozen[grade] }
         for position, order in @orders_in(LotAt { trip: which_trip, species }) {
           cartons = recount.left_for(position) else continue
-          chosen.push(ChosenCut { order: SeenOrder { id: order.id, terms: order.terms }, cartons })
+          chosen.push(ChosenCut { order: as_seen(order), cartons })
         }
       }
 
@@ -112,7 +113,7 @@ pub fn Market.call_for(self, model: Model, step: Step) -> Call? {
       position = try model.lot(at).pick(which)
       (order, buyer) =
         (copy @orders_in(at)[position], @buyers[model.lot(at).orders[position].buyer])
-      seen = Seen.of(SeenOrder { id: order.id, terms: order.terms })
+      seen = Seen.of(as_seen(order))
       match step {
         :change(_, _, wish) => buyer.new_call(
           Server.orders.change(

@@ -4,12 +4,12 @@ import ../../share/money { Price, PriceList, price_list }
 import ../cuts { ChosenCut, Left }
 import ../hold
 import ../landing
-import ../orders { SeenOrder, ShownOrder }
+import ../orders { ShownOrder }
 import ../prices
 import ../reports { Count, GradeTally, Tally }
 import ../state { CartonWeight }
 import ../unloading { Plan }
-import ./buyer_calls { at, large }
+import ./buyer_calls { as_seen, at, large }
 import ./sales { Sale, march }
 
 // ## Reports
@@ -57,13 +57,16 @@ pub fn overcharge(kg: Str, orders: Str) -> Text {
 
 // ## Cuts
 
+pub fn cutting(order: ShownOrder, cartons: Left) -> ExportCall<()> {
+  Server.cuts.cut(Seen.of(as_seen(order)), cartons, "A recount.")
+}
+
 pub fn cut_to(sale: Sale, order: ShownOrder, cartons: Left) {
-  seen = Seen.of(SeenOrder { id: order.id, terms: order.terms })
-  sale.office.send(Server.cuts.cut(seen, cartons, "A recount."))
+  sale.office.send(cutting(order, cartons))
 }
 
 pub fn leaving(order: ShownOrder, cartons: Left) -> ChosenCut {
-  ChosenCut { order: SeenOrder { id: order.id, terms: order.terms }, cartons }
+  ChosenCut { order: as_seen(order), cartons }
 }
 
 // The call that reports this many Large cod, with these cuts.
