@@ -112,15 +112,16 @@ export mutation place(
       and has_terms(saved, terms)
       and saved.prices == shown_prices
       and has_most(saved, shown_kg, (old db).lots.row((trip_id, lot_id)))
+      and saved.cuts.is_empty()
   }
+
+  claim if succeeds { db.is_fairly_charged(result.key()) }
 
   access.check_is_buyer(user)
   lot = access.lot_on_sale(db, trip_id, lot_id)
-  booking = booking_for(lot, terms)
-  check_weight(lot, shown_kg)
-  prices = agreed_prices(not_placed, booking, lot, shown_prices)
-  most_shown = most_cost(terms.cartons, lot.species.carton_kg, prices)
+  Agreed { booking, prices, most_shown } = agree(lot, not_placed, terms, shown_prices, shown_kg)
   order = Order { booking, reference: terms.reference, placed_at: tx.now, prices, most_shown }
+  proof state.own_most_is_enough(order, lot)
   id = OrderId { trip: trip_id, lot: lot_id, order: tx.new_id() }
   db.orders.insert(id.key(), Private(user.id, copy order))
   proof state.order_is_saved(old db, db, id.key())
@@ -241,7 +242,7 @@ fn revise(
   user: User,
   edit db: State,
   id: OrderId,
-  take order: Order,
+  was: Order,
   terms: Terms,
   shown_prices: Prices,
   shown_kg: Kilos?,
@@ -249,7 +250,7 @@ fn revise(
   spec with_others = (old db).asked_beside(id.key()) + [demand_of(terms)]
   claim succeeds
     == (is_on_offer(old db, id.trip, id.lot, terms)
-      and are_due(shown_prices, (old db).lots.row((id.trip, id.lot)), old order, terms)
+      and are_due(shown_prices, (old db).lots.row((id.trip, id.lot)), was, terms)
       and is_current(shown_kg, (old db).lots.row((id.trip, id.lot)))
       and can_fill((old db).held_in(id.trip, id.lot), with_others))
   claim if succeeds {
@@ -257,18 +258,15 @@ fn revise(
       and has_terms(saved, terms)
       and saved.prices == shown_prices
       and has_most(saved, shown_kg, (old db).lots.row((id.trip, id.lot)))
-      and saved.cuts == (old order).cuts
+      and saved.cuts == was.cuts
   }
 
   claim if succeeds { db.is_fairly_charged(id.key()) }
 
   lot = access.lot_on_sale(db, id.trip, id.lot)
-  held = Held { cartons: order.booking.cartons, prices: order.prices }
-  order.booking = booking_for(lot, terms)
-  check_weight(lot, shown_kg)
-  order.prices = agreed_prices(held, order.booking, lot, shown_prices)
-  order.most_shown = most_cost(terms.cartons, lot.species.carton_kg, order.prices)
-  order.reference = terms.reference
+  held = Held { cartons: was.booking.cartons, prices: was.prices }
+  Agreed { booking, prices, most_shown } = agree(lot, held, terms, shown_prices, shown_kg)
+  order = Order { ..was, booking, reference: terms.reference, prices, most_shown }
   proof state.own_most_is_enough(order, lot)
   db.orders.put(id.key(), Private(user.id, copy order))
   proof state.order_is_saved(old db, db, id.key())
@@ -302,6 +300,18 @@ export mutation cancel(user: User, edit db: State, seen: Seen<SeenOrder>) {
   }
 }
 
+// The parts of an order that are settled afresh each time that its buyer saves it.
+data Agreed { booking: Booking, prices: Prices, most_shown: Kroner? }
+
+// It's refused unless the form showed the weight and the prices that the order would take.
+fn agree(lot: Lot, held: Held, terms: Terms, shown_prices: Prices, shown_kg: Kilos?) -> Agreed {
+  booking = booking_for(lot, terms)
+  check_weight(lot, shown_kg)
+  prices = held.prices_on_saving(booking.cartons, booking.grades, lot.prices)
+  if prices != shown_prices { fail refusals.changed_price() }
+  Agreed { booking, prices, most_shown: most_cost(terms.cartons, lot.species.carton_kg, prices) }
+}
+
 fn booking_for(lot: Lot, terms: Terms) -> Booking {
   ticked = GradeSet.of(terms.grades)
   if not lot.species.has_all(ticked) {
@@ -319,12 +329,6 @@ fn check_weight(lot: Lot, shown_kg: Kilos?) {
   } else if lot.first_kg is not none {
     fail calls.invalid("This page is out of date, so this wasn't saved. Reload it, and try again.")
   }
-}
-
-fn agreed_prices(held: Held, booking: Booking, lot: Lot, shown_prices: Prices) -> Prices {
-  prices = held.prices_on_saving(booking.cartons, booking.grades, lot.prices)
-  if prices != shown_prices { fail refusals.changed_price() }
-  prices
 }
 
 // Call this once the booking has been saved. A refusal undoes the whole change.

@@ -1,15 +1,15 @@
 // A buyer's form for an order, which says how much could be had as the grades are ticked.
-import calls { Edit }
+import calls { CallError, Edit }
 import editing { Draft }
 import locale
 import widgets/dialog
 import widgets/toasts
 import ../../share/grades { Grade, GradeSet }
-import ../../share/money { Held, not_placed }
+import ../../share/money { Held, Kilos, Prices, not_placed }
 import ../../src/hold { ShownLot }
 import ../../src/orders { ShownOrder, Terms }
 import ./layout { Field }
-import ./order_prices { Quote, QuotedCost, QuotedPrice, price_watch }
+import ./order_quote { Quote, QuotedCost, QuotedPrice, quote_watch }
 import ./tries { as_tried }
 import ./wording { cartons_text, weight_text }
 
@@ -17,18 +17,12 @@ pub view NewOrderDialog(trip_id: Text, lot: ShownLot, on.close) {
   live tried = as_tried(lot)
   var draft = Draft<Terms>.blank()
   live quote = quote_for(not_placed, @draft, @tried.value)
-  live watch = price_watch(@quote)
+  live watch = quote_watch(@quote)
 
   fn place(terms: Terms) {
-    {
-      (prices, kg) = (@watch.shown_prices(), @quote.carton_kg)
-      await @tried.send(entries_in(@draft), () => {
-        _ = await Server.orders.place(trip_id, lot.id, terms, prices, kg)
-      })
-    } catch refusal {
-      @watch.note_refusal(refusal)
-      fail refusal
-    }
+    await save_order(@tried, @watch, @draft, (prices, kg) => {
+      _ = await Server.orders.place(trip_id, lot.id, terms, prices, kg)
+    })
   }
 
   <dialog.Dialog aria-label="Order {lot.name}" on.close={on.close()}>
@@ -58,19 +52,12 @@ pub view ChangeOrderDialog(lot: ShownLot, order: ShownOrder, on.close) {
   var draft = Draft.of(@saved.terms)
   live held = Held { cartons: @saved.terms.cartons, prices: @saved.prices }
   live quote = quote_for(@held, @draft, @tried.value.0)
-  live watch = price_watch(@quote)
+  live watch = quote_watch(@quote)
 
   fn change(terms: Edit<Terms>) {
-    {
-      (prices, kg) = (@watch.shown_prices(), @quote.carton_kg)
-      await @tried.send(
-        entries_in(@draft),
-        () => await Server.orders.change(order.id, terms, prices, kg),
-      )
-    } catch refusal {
-      @watch.note_refusal(refusal)
-      fail refusal
-    }
+    await save_order(@tried, @watch, @draft, (prices, kg) => {
+      await Server.orders.change(order.id, terms, prices, kg)
+    })
   }
 
   <dialog.Dialog aria-label="Change your order" on.close={on.close()}>
@@ -96,7 +83,18 @@ pub view ChangeOrderDialog(lot: ShownLot, order: ShownOrder, on.close) {
   </dialog.Dialog>
 }
 
-fn entries_in(terms: Draft<Terms>) -> List<Text> { [terms.cartons.text(), terms.reference.text()] }
+// `call` is given the prices and the weight that the form shows.
+fn save_order<T: Owned + Copy + Equal>(
+  tried: as_tried<T>,
+  watch: quote_watch,
+  terms: Draft<Terms>,
+  call: fn(Prices, Kilos) fails CallError,
+) {
+  entries: List<Text> = [terms.cartons.text(), terms.reference.text()]
+  await watch.send_if_unchanged(
+    (prices, kg) => await tried.send(entries, () => await call(prices, kg))
+  )
+}
 
 fn quote_for(held: Held, terms: Draft<Terms>, lot: ShownLot) -> Quote {
   Quote {

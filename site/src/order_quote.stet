@@ -1,8 +1,8 @@
-// The prices in a buyer's form for an order.
+// The prices and the weight in a buyer's form for an order.
 import calls { CallError }
 import ../../share/grades { Grade, GradeSet, max_grades }
 import ../../share/money { Held, Kilos, Price, Prices, most_cost }
-import ../../share/refusals
+import ../../share/refusals { refusal_in }
 import ./wording { money_text }
 
 // An order as it's typed, beside the order as it's saved and its species' prices and weight.
@@ -22,7 +22,7 @@ fn Quote.replaced(self, grade: Grade) -> Price? {
 
 // The form follows the prices and the weight, so a buyer could press just as one changes. This
 // refuses one save if the page has heard of that, and the server refuses it if the page hasn't.
-pub helper price_watch(quote: Quote) {
+pub helper quote_watch(quote: Quote) {
   var known = quote.current
   var changed = GradeSet { bits: 0 }
   var known_kg = quote.carton_kg
@@ -56,18 +56,25 @@ pub helper price_watch(quote: Quote) {
     @is_weight_changed = false
   }
 
-  // The prices to send with the form. An order may keep its own, but it never keeps a weight.
-  pub fn shown_prices() -> Prices {
+  // Gives `save` the prices and the weight that the form shows, unless those have changed.
+  pub fn send_if_unchanged(save: fn(Prices, Kilos) fails CallError) {
+    {
+      check_unchanged()
+      await save(quote.prices(), quote.carton_kg)
+    } catch failure {
+      if refusal_in(failure) is some(:price_has_changed | :weight_has_changed) {
+        @changes_told += 1
+      }
+
+      fail failure
+    }
+  }
+
+  // An order may keep its own prices, but it never keeps a weight.
+  fn check_unchanged() {
     if @is_weight_changed { fail refusals.changed_weight() }
     taken = quote.ticked.to_list().filter(grade => not quote.held.keeps_price(quote.cartons, grade))
     if taken.any(grade => @changed.has(grade)) { fail refusals.changed_price() }
-    quote.prices()
-  }
-
-  pub fn note_refusal(failure: CallError) {
-    if refusals.refusal_in(failure) is some(:price_has_changed | :weight_has_changed) {
-      @changes_told += 1
-    }
   }
 }
 
