@@ -167,8 +167,8 @@ export mutation correct_weight(
   species = Species { ..lot.species, carton_kg }
   corrected = Lot { ..lot, species, first_kg: lot.first_weight() }
   if carton_kg > lot.species.carton_kg {
-    in_the_way = db.overcharged_rows(trip_id, lot_id, corrected)
-    if not in_the_way.is_empty() { fail overcharge(staff, db, tx, carton_kg, in_the_way) }
+    in_the_way = db.rows_exceeding_most(trip_id, lot_id, corrected)
+    if not in_the_way.is_empty() { fail most_exceeded(staff, db, tx, carton_kg, in_the_way) }
   }
 
   db.lots.put((trip_id, lot_id), corrected)
@@ -178,7 +178,7 @@ export mutation correct_weight(
 const max_named = 20
 
 // The refusal has a line for each of the oldest orders that are in the way.
-fn overcharge(
+fn most_exceeded(
   staff: Staff,
   db: State,
   tx: Tx,

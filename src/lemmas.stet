@@ -5,7 +5,7 @@ part of state
 
 // A change needn't test a lot again if its hold is the same and none of its orders asks for more.
 proof fn no_lot_is_oversold(before: State, after: State) {
-  require before.is_valid()
+  require before.oversells_nothing()
   require every key: OrderKey {
     asks_no_more(before.orders.row(key), after.orders.row(key)) or after.is_fillable(key.0, key.1)
   }
@@ -17,7 +17,7 @@ proof fn no_lot_is_oversold(before: State, after: State) {
       or after.is_fillable(key.0, key.1)
   }
 
-  claim after.is_valid()
+  claim after.oversells_nothing()
 
   prove every trip_id: Text {
     every lot_id: Text { after.is_fillable(trip_id, lot_id) }
@@ -111,10 +111,10 @@ pub proof fn own_most_is_enough(order: Order, lot: Lot) {
 }
 
 // A change needn't test an order again if it hasn't grown and its cartons are no heavier.
-proof fn nobody_is_overcharged(before: State, after: State) {
-  require before.overcharges_nobody()
+proof fn no_order_exceeds_most(before: State, after: State) {
+  require before.is_all_within_most()
   require every key: OrderKey {
-    costs_no_more(before.orders.row(key), after.orders.row(key)) or after.is_fairly_charged(key)
+    costs_no_more(before.orders.row(key), after.orders.row(key)) or after.is_order_within_most(key)
   }
 
   require every key: (Text, Text) {
@@ -129,11 +129,11 @@ proof fn nobody_is_overcharged(before: State, after: State) {
     }
   }
 
-  claim after.overcharges_nobody()
+  claim after.is_all_within_most()
 
-  prove every key: OrderKey { after.is_fairly_charged(key) } by {
+  prove every key: OrderKey { after.is_order_within_most(key) } by {
     if after.orders.row(key) is some(row) and costs_no_more(before.orders.row(key), row) {
-      prove before.is_fairly_charged(key)
+      prove before.is_order_within_most(key)
       prove after.rows_of(key.0, key.1).has((key, row))
       prove after.lots.row((key.0, key.1)) is not none
       if before.order_at(key) is some(earlier)

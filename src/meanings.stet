@@ -48,13 +48,13 @@ pub spec fn State.is_fillable(self, trip_id: Str, lot_id: Str) -> Bool {
   can_fill(@held_in(trip_id, lot_id), @asked_of(trip_id, lot_id))
 }
 
-pub spec fn State.is_valid(self) -> Bool {
+pub spec fn State.oversells_nothing(self) -> Bool {
   every trip_id: Text {
     every lot_id: Text { @is_fillable(trip_id, lot_id) }
   }
 }
 
-pub proof fn new_state_is_valid() { claim State {}.is_valid() }
+pub proof fn new_state_oversells_nothing() { claim State {}.oversells_nothing() }
 
 // ## No order costs more than its buyer was shown
 
@@ -82,22 +82,22 @@ pub spec fn State.are_within_most(
   every (_, row) in @rows_of(trip_id, lot_id) { is_within_most(inside(row), carton_kg, first_kg) }
 }
 
-pub spec fn State.is_fairly_charged(self, key: OrderKey) -> Bool {
+pub spec fn State.is_order_within_most(self, key: OrderKey) -> Bool {
   if @order_at(key) is some(order) {
     @lots.row((key.0, key.1)) is some(lot)
       and is_within_most(order, lot.species.carton_kg, lot.first_weight())
   }
 }
 
-pub spec fn State.overcharges_nobody(self) -> Bool {
-  every key: OrderKey { @is_fairly_charged(key) }
+pub spec fn State.is_all_within_most(self) -> Bool {
+  every key: OrderKey { @is_order_within_most(key) }
 }
 
-pub proof fn new_state_overcharges_nobody() { claim State {}.overcharges_nobody() }
+pub proof fn new_state_is_within_most() { claim State {}.is_all_within_most() }
 
 // So whichever grades a standing order is given, its amount isn't above what its buyer was shown.
 pub proof fn amount_is_within_most(db: State, key: OrderKey, share: ByGrade) {
-  require db.overcharges_nobody()
+  require db.is_all_within_most()
   claim if db.order_at(key) is some(order)
       and order.most_shown is some(most)
       and order.booking.status is not :cancelled
@@ -107,7 +107,7 @@ pub proof fn amount_is_within_most(db: State, key: OrderKey, share: ByGrade) {
     amount <= most
   }
 
-  prove db.is_fairly_charged(key)
+  prove db.is_order_within_most(key)
 
   if db.order_at(key) is some(it)
       and db.lots.row((key.0, key.1)) is some(lot)

@@ -115,7 +115,7 @@ export mutation place(
       and saved.cuts.is_empty()
   }
 
-  claim if succeeds { db.is_fairly_charged(result.key()) }
+  claim if succeeds { db.is_order_within_most(result.key()) }
 
   access.check_is_buyer(user)
   lot = access.lot_on_sale(db, trip_id, lot_id)
@@ -230,7 +230,7 @@ export mutation change(
       and has_terms(saved, wanted)
       and saved.prices == shown_prices
       and has_most(saved, shown_kg, (old db).lots.row((id.trip, id.lot)))
-      and db.is_fairly_charged(id.key())
+      and db.is_order_within_most(id.key())
   }
 
   order = access.own_order(db, user, id)
@@ -261,7 +261,7 @@ fn revise(
       and saved.cuts == was.cuts
   }
 
-  claim if succeeds { db.is_fairly_charged(id.key()) }
+  claim if succeeds { db.is_order_within_most(id.key()) }
 
   lot = access.lot_on_sale(db, id.trip, id.lot)
   held = Held { cartons: was.booking.cartons, prices: was.prices }

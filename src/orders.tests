@@ -80,7 +80,7 @@ test "an order is placed once, even if the server crashes or its disk fails" {
   })
 }
 
-test "a correction moves flexible orders, and is refused if it would leave one short" {
+test "a lowered count moves flexible orders, and is refused if it would leave one short" {
   play(() => {
     (sale, ann) = (stocked_sale(), joined("ann"))
     _ = ann.send(ordering(sale, of_any(120, [large, medium])))

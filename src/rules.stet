@@ -59,7 +59,7 @@ pub State is saved_state.Stored {
       now = new_row else return false
       now.owner == was.owner
         and if is_office {
-          is_fair_to_buyer(inside(was), inside(now))
+          is_fixed_or_cut(inside(was), inside(now))
         } else {
           was.owner == tx.user_id
         }
@@ -78,13 +78,13 @@ pub State is saved_state.Stored {
     proved require kept_cuts
 
     // The office can't change an order's prices at all, as is covered above.
-    fair_prices = orders.all_changes(before.orders, (key, old_row, new_row) => {
-      is_office or has_fair_prices(old_row, new_row, after.prices_in(key))
+    own_or_current = orders.all_changes(before.orders, (key, old_row, new_row) => {
+      is_office or has_own_or_current_prices(old_row, new_row, after.prices_in(key))
     })
 
-    kept_fair_prices =
-      tx.keeps_rule("an order takes the current prices, unless it may keep its own", fair_prices)
-    proved require kept_fair_prices
+    kept_prices =
+      tx.keeps_rule("an order takes the current prices, unless it may keep its own", own_or_current)
+    proved require kept_prices
 
     stays_cancelled = orders.all_old_rows(before.orders, row => not is_cancelled(row))
     kept_cancelled = tx.keeps_rule("a cancelled order never changes", stays_cancelled)
@@ -134,17 +134,17 @@ pub State is saved_state.Stored {
     kept_filled = checks.keeps_rule("the hold is never oversold", orders_fit and lots_suffice)
     proved require kept_filled
 
-    // An order can be overcharged by a change to it, or by making its cartons heavier. A start is
-    // left to `all_fair`.
+    // An order can exceed its most by a change to it, or by making its cartons heavier. A start is
+    // left to `all_within_most`.
     orders_within_most = is_first or orders.all_changes(before.orders, (key, old_row, new_row) => {
-      costs_no_more(old_row, new_row) or after.charges_fairly(key)
+      costs_no_more(old_row, new_row) or after.stays_within_most(key)
     })
 
     weights_within_most = lots.all_changes(before.lots, (key, old_lot, new_lot) => {
       if old_lot is some(was) and new_lot is some(now) {
         now.first_weight() == was.first_weight()
           and (now.species.carton_kg <= was.species.carton_kg
-            or after.overcharged_rows(key.0, key.1, now).is_empty())
+            or after.rows_exceeding_most(key.0, key.1, now).is_empty())
       } else {
         true
       }
@@ -195,29 +195,33 @@ pub State is saved_state.Stored {
 
     // These guards are enough for every lot, even one that they didn't look at. That holds whatever
     // a mutation does, so `stet prove` calls the last line empty. It fails if a guard is weakened.
-    prove if before.is_valid() and checks.have_passed() and not is_first { after.is_valid() } by {
+    prove if before.oversells_nothing() and checks.have_passed() and not is_first {
+      after.oversells_nothing()
+    } by {
       no_lot_is_oversold(before, after)
     }
 
-    proved require if before.is_valid() and all_fit and checks.have_passed() { after.is_valid() }
-
-    // The same goes for what every order could cost.
-    all_fair = not is_first or after.charges_all_fairly()
-    checks.guard_rule("no saved order can cost more than its buyer was shown", all_fair)
-    prove if before.overcharges_nobody() and checks.have_passed() and not is_first {
-      after.overcharges_nobody()
-    } by {
-      nobody_is_overcharged(before, after)
+    proved require if before.oversells_nothing() and all_fit and checks.have_passed() {
+      after.oversells_nothing()
     }
 
-    proved require if before.overcharges_nobody() and all_fair and checks.have_passed() {
-      after.overcharges_nobody()
+    // The same goes for what every order could cost.
+    all_within_most = not is_first or after.all_stay_within_most()
+    checks.guard_rule("no saved order can cost more than its buyer was shown", all_within_most)
+    prove if before.is_all_within_most() and checks.have_passed() and not is_first {
+      after.is_all_within_most()
+    } by {
+      no_order_exceeds_most(before, after)
+    }
+
+    proved require if before.is_all_within_most() and all_within_most and checks.have_passed() {
+      after.is_all_within_most()
     }
   }
 }
 
 fn State.can_fill_every_lot(self) -> Bool {
-  claim if result { @is_valid() }
+  claim if result { @oversells_nothing() }
 
   ordered = Set.of(@orders.all().keys().map(((trip_id, lot_id, _)) => (copy trip_id, copy lot_id)))
   for lot in ordered {
@@ -260,7 +264,7 @@ fn State.is_lot_given_out(self, trip_id: Str, lot_id: Str) -> Bool {
 
 // The office may give an open order its share, or else cut it. Each compares the whole order, so a
 // field that's added later is kept from the office too.
-fn is_fair_to_buyer(was: Order, now: Order) -> Bool {
+fn is_fixed_or_cut(was: Order, now: Order) -> Bool {
   was.booking.status is :open
     and if now.booking.status is :fixed(_) {
       is_same_but_for_status(was, now)
@@ -289,7 +293,11 @@ fn is_cut(was: Order, now: Order) -> Bool {
 
 // Each price is one that the order had, if it hasn't been raised, or else is a ticked grade's
 // current one.
-fn has_fair_prices(old_row: Private<Order>?, new_row: Private<Order>?, current: Prices) -> Bool {
+fn has_own_or_current_prices(
+  old_row: Private<Order>?,
+  new_row: Private<Order>?,
+  current: Prices,
+) -> Bool {
   now = inside(new_row else return true)
   for grade, price in now.prices {
     is_kept = old_row is some(row)
@@ -333,15 +341,15 @@ fn costs_no_more(old_row: Private<Order>?, new_row: Private<Order>?) -> Bool {
   now.prices == was.prices and now.most_shown == was.most_shown and asks_no_more(old_row, new_row)
 }
 
-fn State.charges_fairly(self, key: OrderKey) -> Bool {
-  claim result == @is_fairly_charged(key)
+fn State.stays_within_most(self, key: OrderKey) -> Bool {
+  claim result == @is_order_within_most(key)
 
   row = @orders.get(key) else return true
-  @lots.get((key.0, key.1)) is some(lot) and not lot.could_overcharge(inside(row))
+  @lots.get((key.0, key.1)) is some(lot) and not lot.could_exceed_most(inside(row))
 }
 
-fn State.charges_all_fairly(self) -> Bool {
-  claim if result { @overcharges_nobody() }
+fn State.all_stay_within_most(self) -> Bool {
+  claim if result { @is_all_within_most() }
 
-  @orders.all().keys().all(key => @charges_fairly(key))
+  @orders.all().keys().all(key => @stays_within_most(key))
 }

@@ -114,7 +114,7 @@ test "every short species is shown at once, and no cut is saved until they're al
   })
 }
 
-test "what's short follows the figures as they're corrected, and then no reason is needed" {
+test "what's short follows the figures as they're retyped, and then no reason is needed" {
   play(() => {
     (sale, ann) = (hundred_large(), joined("ann"))
     _ = ann.send(ordering(sale, of_large(100)))

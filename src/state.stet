@@ -56,7 +56,7 @@ pub fn Lot.first_weight(self) -> CartonWeight { @first_kg else @species.carton_k
 
 // Whether the order could cost more than its buyer was shown. It goes by the dearest grade, and not
 // by the grades that the order has now, since other people's changes can move it there.
-fn Lot.could_overcharge(self, order: Order) -> Bool {
+fn Lot.could_exceed_most(self, order: Order) -> Bool {
   claim result == not is_within_most(order, @species.carton_kg, @first_weight())
 
   if order.booking.status is :cancelled { return false }
@@ -69,7 +69,7 @@ fn Lot.could_overcharge(self, order: Order) -> Bool {
 
 pub type Remark = Text where it.char_count() <= 300, "Keep that to 300 characters."
 
-// `added` is below zero for a correction.
+// `added` is below zero if the report lowers a count.
 pub data ReportLine { species: Name, grade: GradeName, added: Int }
 
 // `total` is of all the cartons in the hold.
@@ -200,11 +200,11 @@ pub fn State.count_cancelled(self, trip_id: Str, lot_id: Str, buyer_id: Str) -> 
 
 // Those of a lot's orders that could cost more than their buyers were shown, if it were `lot`. The
 // earliest comes first.
-pub fn State.overcharged_rows(self, trip_id: Str, lot_id: Str, lot: Lot) -> List<OrderRow> {
+pub fn State.rows_exceeding_most(self, trip_id: Str, lot_id: Str, lot: Lot) -> List<OrderRow> {
   claim result.is_empty()
     == @are_within_most(trip_id, lot_id, lot.species.carton_kg, lot.first_weight())
 
-  @order_rows(trip_id, lot_id).filter(((_, row)) => lot.could_overcharge(inside(row)))
+  @order_rows(trip_id, lot_id).filter(((_, row)) => lot.could_exceed_most(inside(row)))
 }
 
 fn is_cancelled(row: Private<Order>) -> Bool { inside(row).booking.status is :cancelled }

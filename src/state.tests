@@ -301,7 +301,7 @@ test "the test at a start finds an order that could cost more than its most" {
   var saved = repriced()
   if each(false, true) { show_most(edit saved, 12_000.00) }
   weigh_cod(edit saved, kg)
-  expect saved.charges_all_fairly() == (kg == 25.0)
+  expect saved.all_stay_within_most() == (kg == 25.0)
 }
 
 test "a cancelled order stays as it was" {

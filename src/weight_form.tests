@@ -9,7 +9,7 @@ import ./people { invited }
 import ./state { CartonWeight }
 import ./helpers/any_form { refusals_on }
 import ./helpers/buyer_calls { first_order, of_large, ordering }
-import ./helpers/office_calls { correct, cut_to, fixing, overcharge, weight_of }
+import ./helpers/office_calls { correct, cut_to, fixing, most_exceeded, weight_of }
 import ./helpers/sales { priced_sale }
 import ./helpers/weight_page {
   agree_to_weight, open_weight, save_weight, typing_weight, weight_field,
@@ -48,13 +48,13 @@ test "a weight that makes no sense is refused with a reason, and stays in the fo
   })
 }
 
-test "so is one that could overcharge a buyer" {
+test "so is one that could take an order past its most" {
   play(() => {
     sale = priced_sale()
     tab = typing_weight(sale, "27.5")
     _ = joined("ann").send(ordering(sale, of_large(10), [60.00]))
     tab.click(save_weight)
-    expect tab.has_text(css("dialog"), overcharge("27.5", "1 order"))
+    expect tab.has_text(css("dialog"), most_exceeded("27.5", "1 order"))
       and tab.value(weight_field) == "27.5"
     expect weight_of(sale) == 25.0
   })
@@ -154,11 +154,11 @@ test "a heavier carton that's refused names the orders in the way" {
     tab.type(weight_field, "25")
     tab.click(save_weight)
     bos = "Bo (bo@example.com), “PO 7”: 1 carton"
-    expect refusals_on(tab) == ["{overcharge("25.0", "1 order")} {bos}"]
+    expect refusals_on(tab) == ["{most_exceeded("25.0", "1 order")} {bos}"]
     tab.type(weight_field, "26")
     tab.click(save_weight)
     expect refusals_on(tab)
-      == ["{overcharge("26.0", "2 orders")} Ann (ann@example.com): 10 cartons {bos}"]
+      == ["{most_exceeded("26.0", "2 orders")} Ann (ann@example.com): 10 cartons {bos}"]
 
     cut_to(sale, first_order(bo, sale), 0)
     tab.type(weight_field, "25")
@@ -178,6 +178,6 @@ test "it names the oldest 20, and says how many more there are" {
     tab = typing_weight(sale, "26")
     tab.click(save_weight)
     named = List.filled_by(20, i => Text("ann (ann@example.com), “PO {i}”: 1 carton")).join(" ")
-    expect refusals_on(tab) == ["{overcharge("26.0", "{count} orders")} {named}{more}"]
+    expect refusals_on(tab) == ["{most_exceeded("26.0", "{count} orders")} {named}{more}"]
   })
 }

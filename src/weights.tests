@@ -12,7 +12,7 @@ import ./state { CartonWeight }
 import ./helpers/buyer_calls { changing, first_order, large, medium, of_any, of_large, ordering }
 import ./helpers/list_page { all_lists, downloaded, own_list, sheet, totals }
 import ./helpers/office_calls {
-  correct, correcting, cut_to, fixing, overcharge, set_prices, weight_of,
+  correct, correcting, cut_to, fixing, most_exceeded, set_prices, weight_of,
 }
 import ./helpers/order_page { amounts }
 import ./helpers/sales { Sale, next_sale, priced_sale, with_species }
@@ -113,7 +113,7 @@ test "cartons can go back to the weight that a priced order was shown, but not p
     set_prices(sale, [1.00, 1.00, 1.00])  // The orders keep theirs, so this makes no room.
     correct(sale, 2.5)
     correct(sale, 25.0)
-    expect correct(sale, 25.1) fails e and e.message.lines()[0] == overcharge("25.1", "2 orders")
+    expect correct(sale, 25.1) fails e and e.message.lines()[0] == most_exceeded("25.1", "2 orders")
     expect weight_of(sale) == 25.0 and first_order(ann, sale).amount == 15_000.00
   })
 }
@@ -124,7 +124,7 @@ test "the most is the one that was shown when the buyer last saved" {
     _ = ann.send(ordering(sale, of_large(10), [60.00]))
     correct(sale, 22.5)
     _ = ann.send(changing(first_order(ann, sale), of_large(9), [60.00], 22.5))
-    expect correct(sale, 22.6) fails e and e.message.lines()[0] == overcharge("22.6", "1 order")
+    expect correct(sale, 22.6) fails e and e.message.lines()[0] == most_exceeded("22.6", "1 order")
   })
 }
 
@@ -133,7 +133,7 @@ test "an order that has a cheap grade for now still counts, since it can be move
     (sale, ann, bo) = (priced_sale(), joined("ann"), joined("bo"))
     set_prices(sale, [30.00, 60.00, 40.00])
     _ = ann.send(ordering(sale, of_any(10, [large, medium]), [30.00, 60.00]))
-    expect correct(sale, 27.5) fails e and e.message.lines()[0] == overcharge("27.5", "1 order")
+    expect correct(sale, 27.5) fails e and e.message.lines()[0] == most_exceeded("27.5", "1 order")
     expect first_order(ann, sale).amount == 7500.00
     _ = bo.send(ordering(sale, of_large(100), [30.00]))
     expect first_order(ann, sale).amount == 15_000.00
@@ -145,7 +145,7 @@ test "a cut leaves room for heavier cartons, and a cancelled order is never in t
     (sale, ann) = (priced_sale(), joined("ann"))
     _ = ann.send(ordering(sale, of_large(11), [60.00]))
     cut_to(sale, first_order(ann, sale), 10)
-    expect correct(sale, 27.6) fails e and e.message.lines()[0] == overcharge("27.6", "1 order")
+    expect correct(sale, 27.6) fails e and e.message.lines()[0] == most_exceeded("27.6", "1 order")
     correct(sale, 27.5)
     expect first_order(ann, sale).amount == 16_500.00
     cut_to(sale, first_order(ann, sale), 0)
@@ -159,7 +159,7 @@ test "a correction that's lost in the rounding is accepted" {
     set_prices(sale, [0.01, 0.01, 0.01])
     _ = ann.send(ordering(sale, of_large(1), [0.01]))
     correct(sale, 25.9)
-    expect correct(sale, 26.0) fails e and e.message.lines()[0] == overcharge("26.0", "1 order")
+    expect correct(sale, 26.0) fails e and e.message.lines()[0] == most_exceeded("26.0", "1 order")
     expect first_order(ann, sale).amount == 0.25
   })
 }

@@ -34,8 +34,8 @@ fn Row.new(report: ShownReport) -> Row {
   }
 }
 
-// What each species gained, as in "Cod +120, Haddock +45". A grade that went down is a correction,
-// so it's listed by itself.
+// What each species gained, as in "Cod +120, Haddock +45". A grade whose count was lowered is
+// listed by itself.
 fn changes_text(report: ShownReport) -> Text {
   var added = Map<Text, Int>()
   for line in report.changes {

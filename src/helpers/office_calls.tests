@@ -51,7 +51,7 @@ pub fn correcting(sale: Sale, kg: CartonWeight) -> ExportCall<CartonWeight> {
 
 pub fn correct(sale: Sale, kg: CartonWeight) { _ = sale.office.send(correcting(sale, kg)) }
 
-pub fn overcharge(kg: Str, orders: Str) -> Text {
+pub fn most_exceeded(kg: Str, orders: Str) -> Text {
   "No order may cost more than the most that its buyer was shown. At {kg} kg, {orders} could, so this wasn't saved."
 }
 
