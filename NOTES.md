@@ -74,8 +74,7 @@
 - A correction that takes off more than a fifth of the present weight asks first. It gives both weights, and warns that a buyer's order may prevent going back. Declining saves nothing, and keeps what was typed.
 
 ### Reports
-- A report is the total frozen so far, and not the day's catch. A mistake is mended by entering another.
-- A report gives each grade up to 999,999 cartons. It can't be dated in the future, or before the latest one. Buyers see the crew's remarks too.
+- A report gives each grade's total so far, up to 999,999 cartons, so a mistake is mended by entering another. It can't be dated in the future, or before the latest one. Buyers see the crew's remarks too.
 - Once a save has found a shortage, the report's form shows each short species, with its short grades, the fewest cartons that must be cut, and its standing orders, oldest first. Those follow the figures and the orders as they change.
 - An order there that's left blank, or with the cartons that it has, gets no cut, and 0 cancels it. The office may cut more than it must, and only needs a reason if there's a cut. An entry that doesn't read stays in its field, and refuses every save, naming its buyer, until it's mended or cleared, its order is cancelled, or the office chooses not to cut that species. If an order changes after its entry was typed, one save is refused, and the next is for the order as it's then shown, or leaves it out if it was cancelled.
 - A report's counts, day and remarks come back after Back or a reload, even once it has been found short. Its cuts don't, and its shortages are shown again at the next save.
