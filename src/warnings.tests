@@ -9,7 +9,7 @@ import ./helpers/any_form {
   type_into, warnings_on,
 }
 import ./helpers/buyer_calls { first_order, of_large, ordering, orders_of, standing }
-import ./helpers/office_calls { count_reports, cut_to, fixing, frozen_cod, report, weight_of }
+import ./helpers/office_calls { count_reports, cut_to, fixing, frozen_cod, weight_of }
 import ./helpers/report_page {
   Place, ann_has_all_large, day_field, leave_ann_80, left_field, look_at_orders, open_report,
   reason_field, recount_of_80, remark_field, save_report, short_by_ten, shortages_on, turn_to,

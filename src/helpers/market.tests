@@ -17,7 +17,7 @@ import ../reports
 import ../state { CartonWeight }
 import ../trips
 import ../unloading { Line }
-import ./buyer_calls { as_seen, at }
+import ./buyer_calls { as_seen }
 import ./sales { havbris, march }
 
 pub data Listed { name: Text, carton_kg: CartonWeight, grades: List<Text> }

@@ -9,7 +9,7 @@ import ../prices
 import ../reports { Count, GradeTally, Tally }
 import ../state { CartonWeight }
 import ../unloading { Plan }
-import ./buyer_calls { as_seen, at, large }
+import ./buyer_calls { as_seen, large }
 import ./sales { Sale, march }
 
 // ## Reports
