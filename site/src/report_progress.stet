@@ -4,10 +4,10 @@ import editing { Draft }
 import ../../share/refusals { Refusal, refusal_in }
 import ../../src/cuts { ChosenCut, Left }
 import ../../src/orders { SeenOrder, ShownOrder }
+import ../../src/reports
 import ./buyers { Buyer }
 import ./order_parts { as_seen }
 import ./wording { cartons_text }
-import ../../src/reports
 
 type Stage =
   | counting       // No shortage is shown yet, since a half-typed count is usually short.
